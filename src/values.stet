@@ -1,0 +1,100 @@
+// The values that a program computes with, and how they're written.
+
+// A list is a chain of shared pairs, so copying any value takes constant time.
+pub type Value = number(Int) | truth(Bool) | text(Frozen<Text>) | empty | pair(Frozen<Pair>)
+
+// `tail` is always a list. Sharing lets a value double at each step, so a pair stores its weight:
+// counting it could take longer than anyone would wait.
+pub data Pair { weight: Weight, head: Value, tail: Value }
+
+// The number of items in a value, at any depth. It stops at a count that's too large to print.
+pub type Weight = Int where 0 <= it <= max_weight
+
+const max_weight = 1 << 60
+
+// Up to this weight, the built-in comparison, which recurses, is sure to fit on the stack.
+const max_recursive_weight = 10_000
+
+pub fn Value.weight(self) -> Weight {
+  if self is :pair(pair) { pair.weight } else { 0 }
+}
+
+pub fn Value.is_list(self) -> Bool { self is :empty | :pair(_) }
+
+pub fn text(contents: Str) -> Value { :text(Frozen.of(copy contents)) }
+
+pub fn prepend(head: Value, tail: Value) -> Value {
+  weight = min(1 + head.weight() + tail.weight(), max_weight)
+  :pair(Frozen.of(Pair { weight, head, tail }))
+}
+
+pub fn list(items: [Value]) -> Value {
+  var built: Value = :empty
+  for item in reverse items { built = prepend(item, built) }
+  built
+}
+
+// Compares two values, however long or deeply nested they are.
+pub fn are_equal(left: Value, right: Value) -> Bool {
+  if left.weight() <= max_recursive_weight { return left == right }
+
+  var pending: List<(Value, Value)> = [(left, right)]
+  while pending.pop() is some((first, second)) {
+    if first is :pair(one) and second is :pair(other) and one.weight > max_recursive_weight {
+      if one.weight != other.weight { return false }
+      pending.push((one.tail, other.tail))
+      pending.push((one.head, other.head))
+    } else if first != second {
+      return false
+    }
+  }
+
+  true
+}
+
+// Writes the value as it would be written in a program.
+pub fn Value.source(self) -> Text { @source_up_to(Int.max_value()) }
+
+// Writes the start of the value, for a message or a comment.
+pub fn Value.summary(self) -> Text {
+  room = 60
+  written = @source_up_to(room)
+  if written.size <= room { written } else { "{written.first_bytes(room)}..." }
+}
+
+// Stops once it has written more than `room` bytes.
+fn Value.source_up_to(self, room: Int) -> Text {
+  var out = "", next: Value? = self
+  var open_lists = List<Value>()  // What's left to write of each list that has been opened.
+  while out.size <= room {
+    if next.take() is some(value) {
+      match value {
+        :number(number) => out.add_int(number)
+        :truth(truth) => out.add("{truth}")
+        :text(contents) => out.add(quoted(contents.value))
+        :empty => out.add("[]")
+        :pair(pair) => {
+          out.add("[")
+          open_lists.push(pair.tail)
+          next = pair.head
+        }
+      }
+    } else {
+      rest = open_lists.pop() else break
+      if rest is :pair(pair) {
+        out.add(", ")
+        open_lists.push(pair.tail)
+        next = pair.head
+      } else {
+        out.add("]")
+      }
+    }
+  }
+
+  out
+}
+
+fn quoted(contents: Str) -> Text {
+  escaped = contents.replace("\\", "\\\\").replace("\"", "\\\"")
+  "\"{escaped.replace("\n", "\\n").replace("\t", "\\t")}\""
+}

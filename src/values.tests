@@ -1,0 +1,26 @@
+fn nested(depth: Int, innermost: Value) -> Value {
+  var value = innermost
+  for _ in 0..depth { value = list([value]) }
+  value
+}
+
+test "a value is written as it would be in a program" {
+  value = list([:number(-1), list([:truth(true), :empty]), text("a\"\\\n\té")])
+  expect value.source() == `[-1, [true, []], "a\"\\\n\té"]`
+  expect value.weight() == 5
+}
+
+test "a value that doubles a hundred times still has a weight and a summary" {
+  var value: Value = :number(1)
+  for _ in 0..100 { value = list([value, value]) }
+  expect value.weight() == 1 << 60
+  expect value.summary() == "[".repeat(60) + "..."
+}
+
+test "deep values are compared and written" {
+  deep = nested(100_000, :number(1))
+  expect are_equal(deep, nested(100_000, :number(1)))
+  expect not are_equal(deep, nested(100_000, :number(2)))
+  expect not are_equal(deep, nested(99_999, :number(1)))
+  expect deep.source() == "[".repeat(100_000) + "1" + "]".repeat(100_000)
+}
