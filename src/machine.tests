@@ -1,0 +1,33 @@
+import ./parser
+
+fn outcome(source: Str) -> Text {
+  match run(parser.parse_program(source), 0, []).answer {
+    :value(value) => value.source()
+    :fault(fault) => fault.message()
+  }
+}
+
+test "variables, branches and calls" {
+  expect outcome("def f() = let a = 2 in let a = a * 3 in [a, g(a, 1)] def g(a, b) = a - b")
+    == "[6, 5]"
+  expect outcome("def f() = false and 1 / 0 or true or 1 / 0") == "true"
+  expect outcome("def f() = if 1 then 2 else 3") == "expected true or false, but got 1"
+}
+
+test "evaluation is strict, and goes from left to right" {
+  expect outcome("def f() = let unused = fail(1) in 2") == "fail(1)"
+  expect outcome("def f() = fail(1) + fail(2)") == "fail(1)"
+  expect outcome("def f() = g(fail(1), fail(2)) def g(a, b) = b") == "fail(1)"
+}
+
+test "recursion can go deep" {
+  expect outcome("def f() = sum(50000) def sum(n) = if n == 0 then 0 else n + sum(n - 1)")
+    == "1250025000"
+}
+
+test "a run can be limited to a number of steps" {
+  program = parser.parse_program("def f() = 1 + 2 def forever() = forever()")
+  expect run(program, 0, [], max_steps: 5) == Run { answer: :value(:number(3)), steps: 5 }
+  expect run(program, 0, [], max_steps: 4) fails OutOfSteps {}
+  expect run(program, 1, [], max_steps: 1000) fails OutOfSteps {}
+}
