@@ -1,4 +1,6 @@
 import ./parser
+import ./model
+import ./samples
 
 fn outcome(source: Str) -> Text {
   match run(parser.parse_program(source), 0, []).answer {
@@ -30,4 +32,26 @@ test "a run can be limited to a number of steps" {
   expect run(program, 0, [], max_steps: 5) == Run { answer: :value(:number(3)), steps: 5 }
   expect run(program, 0, [], max_steps: 4) fails OutOfSteps {}
   expect run(program, 1, [], max_steps: 1000) fails OutOfSteps {}
+}
+
+test "made-up programs give the same answers as in the model" (seed: u32) {
+  var sample = samples.new(seed)
+  inputs = sample.inputs()
+  expected = model.outcome(sample.definitions, inputs) else return
+  answer = run(sample.program(), 0, inputs.map(input => samples.to_value(input))).answer
+  expect samples.outcome(answer) == expected
+}
+
+test "the made-up programs mostly succeed, but some fail and some don't end" {
+  var succeeded = 0, failed = 0, endless = 0
+  for seed in 0..300 {
+    var sample = samples.new(u32(seed))
+    inputs = sample.inputs()
+    match model.outcome(sample.definitions, inputs) {
+      some(outcome) => if outcome.starts_with("failed") { failed += 1 } else { succeeded += 1 }
+      none => endless += 1
+    }
+  }
+
+  expect succeeded > 150 and failed > 20 and endless > 10
 }
