@@ -1,0 +1,51 @@
+import ./machine
+import ./model
+import ./parser
+import ./samples
+
+fn program_source(program: Program) -> Text {
+  program.functions.map(function => function_source(program, function)).join("\n")
+}
+
+fn reprinted(source: Str) -> Text { program_source(parser.parse_program(source)) }
+
+test "only the parentheses that matter are written" {
+  body = each(
+    "a - b - (a - b) * -a % -3",
+    "(a :: b) :: a + 1 :: [2]",
+    "(a < b) == (a or b) and (a and b) and -(3) != -(-a)",
+    "[a, 1, not(b), f(let c = a in c, b)]",
+    "(if a then b else 1) + (let c = a in c)",
+  )
+  expect reprinted("def f(a, b) = ({body})") == "def f(a, b) = {body}"
+}
+
+test "a variable that shadows another gets a name of its own" {
+  expect reprinted("def f(a, a_2) = let a = a in a + a_2")
+    == "def f(a, a_2) = let a_3 = a in a_3 + a_2"
+}
+
+test "long code is broken into lines" {
+  source = """
+    def f(first_number, second_number) =
+      let total = first_number + second_number in
+      let difference = first_number - second_number in
+      if total < 0 then f(total, difference)
+      else if total == 0 then
+        first_number * first_number * first_number + second_number * second_number
+            + difference
+      else 0
+    """
+  expect reprinted(source.replace("\n", " ")) == source
+}
+
+test "a made-up program means the same once it's printed" (seed: u32) {
+  var sample = samples.new(seed)
+  printed = program_source(sample.program())
+  expect reprinted(printed) == printed
+
+  inputs = sample.inputs()
+  expected = model.outcome(sample.definitions, inputs) else return
+  run = machine.run(parser.parse_program(printed), 0, inputs.map(input => samples.to_value(input)))
+  expect samples.outcome(run.answer) == expected
+}
