@@ -66,3 +66,6 @@ pub fn Expr.children(self) -> List<Expr> {
 pub fn Expr.nests_within(self, levels: Size) -> Bool {
   levels > 0 and @children().all(child => child.nests_within(levels - 1))
 }
+
+// An atom takes no work and can't fail, so it may be copied or dropped.
+pub fn Expr.is_atom(self) -> Bool { @form is :literal(_) | :variable(_) }

@@ -1,0 +1,59 @@
+import ./inputs
+import ./parser
+import ./printer
+import ./syntax { Function }
+
+const library = """
+  def power(x, n) = if n == 0 then 1 else x * power(x, n - 1)
+  def twice(a) = a + a
+  def first(a, b) = a
+  def larger(a, b) = if a > b then a else b
+  def clamp(a) = larger(a, 1 - 1)
+  def forever(a) = forever(a)
+  """
+
+// Reduces the body of f(x, k), where k is 3.
+fn reduced(body: Str, unfold_limit: Size = 100) -> Text {
+  program = parser.parse_program("def f(x, k) = {body}\n{library}")
+  variant = Variant { function: 0, known: inputs.read_some(program.functions[0], ["k=3"]) }
+  body_left = reduce(program, variant, unfold_limit)
+  function = Function { ..program.functions[0], parameters: ["x"], body: body_left }
+  printer.function_source(program, function).words().list().join(" ").trim_prefix("def f(x) = ")
+}
+
+test "what depends only on known values is computed" {
+  expect reduced("let a = k * 2 in x + (a + head([k]))") == "x + 9"
+  expect reduced("if k > 2 then x else fail(k)") == "x"
+  expect reduced("if x then k + 1 else power(2, k)") == "if x then 4 else 8"
+}
+
+test "a call whose tests are all decided is unfolded" {
+  expect reduced("power(x, k)") == "x * (x * (x * 1))"
+}
+
+test "a call with a test that can't be decided stays, even inside one that's unfolded" {
+  expect reduced("larger(k + 1, x)") == "larger(4, x)"
+  expect reduced("clamp(x)") == "larger(x, 0)"
+}
+
+test "unfolding doesn't repeat, drop or reorder an argument's work" {
+  expect reduced("twice(x * x)") == "let a = x * x in a + a"
+  expect reduced("first(k, head(x))") == "let b = head(x) in 3"
+  expect reduced("first(x + 1, x / 2)") == "let a = x + 1 in let b = x / 2 in a"
+}
+
+test "an operation that fails is left to fail at run time" {
+  expect reduced("if x then k / 0 else head([])") == "if x then 3 / 0 else head([])"
+  expect reduced("if k then 1 else 2") == "if 3 then 1 else 2"
+}
+
+test "each outermost call is unfolded within the limit, or not at all" {
+  expect reduced("power(2, k) + power(3, k)", unfold_limit: 4) == "35"
+  expect reduced("power(2, k) + twice(k)", unfold_limit: 3) == "power(2, 3) + 6"
+  expect reduced("twice(k)", unfold_limit: 0) == "twice(3)"
+}
+
+test "however high the limit is, unfolding stops before it nests too deeply" {
+  expect reduced("forever(x)", unfold_limit: 1_000_000_000) == "forever(x)"
+  expect reduced("power(x, 2000)", unfold_limit: 1_000_000_000) == "power(x, 2000)"
+}
