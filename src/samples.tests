@@ -66,7 +66,7 @@ pub fn outcome(answer: Answer) -> Text {
   }
 }
 
-fn Sample.pick<T: Copy>(edit self, choices: [T]) -> T { choices[@rng.below(choices.size)] }
+pub fn Sample.pick<T: Copy>(edit self, choices: [T]) -> T { choices[@rng.below(choices.size)] }
 
 fn Sample.sort(edit self) -> Sort { @pick([Sort.number, :number, :truth, :list]) }
 

@@ -1,0 +1,91 @@
+import ./inputs
+import ./machine
+import ./model
+import ./parser
+import ./samples
+import ./values { Value }
+
+const roomy = Limits { unfolding: 1_000, copies: 20 }
+
+fn specialized(source: Str, words: [Text], limits: Limits = roomy) -> Text {
+  program = parser.parse_program(source)
+  entry = Variant { function: 0, known: inputs.read_some(program.functions[0], words) }
+  specialize(program, entry, limits).source(program).trim().replace("\n\n", "\n")
+}
+
+test "a function that's specialized twice for the same values is emitted once" {
+  source = """
+    def main(x, y, k) = [larger(x, k), larger(y, 1 + 2), larger(x, 4), larger(k, x), larger(x, y)]
+    def larger(a, b) = if a > b then a else b
+    def unused() = 0
+    """
+  expect specialized(source, ["k=3"]) == """
+    # main(x, y, k = 3)
+    def main(x, y) =
+      [larger_1(x), larger_1(y), larger_2(x), larger_3(x), larger(x, y)]
+    # larger(a, b = 3)
+    def larger_1(a) = if a > 3 then a else 3
+    # larger(a, b = 4)
+    def larger_2(a) = if a > 4 then a else 4
+    # larger(a = 3, b)
+    def larger_3(b) = if 3 > b then 3 else b
+    # larger(a, b)
+    def larger(a, b) = if a > b then a else b
+    """
+}
+
+test "a recursive call with the same known values goes back to the same copy" {
+  source = "def power(x, n) = if n == 0 then 1 else x * power(x, n - 1)"
+  expect specialized(source, ["x=2"]) == """
+    # power(x = 2, n)
+    def power(n) = if n == 0 then 1 else 2 * (let n_2 = n - 1 in power(n_2))
+    """
+}
+
+test "a known value that keeps changing is passed at run time, and the others stay known" {
+  source = "def count(step, n, total) = if total > n then total else count(step, n, total + step)"
+  expect specialized(source, ["step=5", "total=0"]) == """
+    # count(step = 5, n, total = 0)
+    def count(n) = if 0 > n then 0 else count_1(n, 5)
+    # count(step = 5, n, total)
+    def count_1(n, total) =
+      if total > n then total else let total_2 = total + 5 in count_1(n, total_2)
+    """
+}
+
+test "a function may have as many copies as the limit, and no more" {
+  source = "def main(x) = [f(x, 1), f(x, 2)] def f(x, k) = if x then k else 0"
+  expect specialized(source, [], Limits { ..roomy, copies: 2 }).contains("[f_1(x), f_2(x)]")
+  expect specialized(source, [], Limits { ..roomy, copies: 1 }).contains("[f(x, 1), f(x, 2)]")
+}
+
+test "a made-up program gives the same answers once it's specialized and printed" (seed: u32) {
+  var sample = samples.new(seed)
+  program = sample.program()
+  fixed = sample.inputs()
+  is_known = List.filled_by(fixed.size, _ => sample.pick([true, false]))
+  known = List.filled_by(fixed.size, at => if is_known[at] {
+    some(samples.to_value(fixed[at]))
+  } else {
+    none
+  })
+
+  limits = Limits {
+    unfolding: sample.pick([Size(0), 1, 3, 60, 60]),
+    copies: sample.pick([Size(0), 1, 3, 8]),
+  }
+
+  result = specialize(program, Variant { function: 0, known }, limits)
+  expect Set.of(result.variants).size == result.program.functions.size
+
+  remaining = parser.parse_program(result.source(program))
+  for _ in 0..4 {
+    var all = sample.inputs(), rest = List<Value>()
+    for at in 0..all.size {
+      if is_known[at] { all[at] = fixed[at] } else { rest.push(samples.to_value(all[at])) }
+    }
+
+    expected = model.outcome(sample.definitions, all) else continue
+    expect samples.outcome(machine.run(remaining, 0, rest, max_steps: 1_000_000).answer) == expected
+  }
+}
