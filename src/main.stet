@@ -6,11 +6,22 @@ import system
 import ./inputs { InputError }
 import ./machine
 import ./parser
+import ./reducer { Variant }
+import ./specializer { Limits }
 import ./syntax { Program }
 
 // Specializes a program for the inputs that are already known.
 type Command =
-  | run(file: cli.File, inputs: List<Text>, RunOptions)  // run a program, given each NAME=VALUE
+  // print the program that's left, given some NAME=VALUE
+  | specialize(file: cli.File, inputs: List<Text>, SpecializeOptions)
+  // run a program, given each NAME=VALUE
+  | run(file: cli.File, inputs: List<Text>, RunOptions)
+
+data SpecializeOptions {
+  entry: Text?,                 // the function to specialize, if not the first
+  unfold_limit: Size = 10_000,  // how many calls one call may unfold into
+  copy_limit: Size = 200,       // how many specialized copies one function may have
+}
 
 data RunOptions {
   entry: Text?,       // the function to run, if not the first
@@ -21,6 +32,7 @@ data RunOptions {
 type Count = Int where it >= 0
 
 Command is cli.Cli
+SpecializeOptions is cli.Cli { entry as "--entry NAME" }
 RunOptions is cli.Cli { entry as "--entry NAME" }
 
 data Failure { kind: FailureKind, message: Text }
@@ -49,6 +61,24 @@ fn print(text: Str) {
   }
 }
 
+fn specialize(file: cli.File, words: [Text], options: SpecializeOptions) {
+  program = load(file).program
+  function = inputs.find_entry(program, options.entry)
+  entry = Variant { function, known: inputs.read_some(program.functions[function], words) }
+  limits = Limits { unfolding: options.unfold_limit, copies: options.copy_limit }
+  remaining = specializer.specialize(program, entry, limits).source(program)
+
+  // A source that nests almost as deeply as is allowed can leave code that nests deeper.
+  _ = parser.parse_program(remaining) catch e {
+    fail Failure {
+      kind: :no_answer,
+      message: "the remaining program can't be read back: {e.message}",
+    }
+  }
+
+  print(remaining)
+}
+
 fn run(file: cli.File, words: [Text], options: RunOptions) {
   program = load(file).program
   entry = inputs.find_entry(program, options.entry)
@@ -75,6 +105,7 @@ fn main() -> u8 {
   command = cli.read<Command>("mix") catch e { return cli.report(e) }
   {
     match command {
+      :specialize(file, words, options) => specialize(file, words, options)
       :run(file, words, options) => run(file, words, options)
     }
   } catch e {

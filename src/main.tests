@@ -1,5 +1,5 @@
 // These tests run the real main on a simulated machine.
-import server/scenarios { CommandResult, run_command, start_command }
+import server/scenarios { CommandResult, run_command, start_command, write_file }
 
 const power = """
   def power(x, n) =
@@ -21,6 +21,33 @@ test "run prints the answer" with scenarios {
     expect run_command("run power.fun n=10 x=-2") == CommandResult { stdout: "1024\n" }
     expect run_command(`run power.fun --entry same 'a=["b=c", [true]]' --show-steps`)
       == CommandResult { stdout: "[\"b=c\", [true]]\n", stderr: "1 step\n" }
+  })
+}
+
+test "specialize prints a program that needs only the other inputs" with scenarios {
+  with_tool(() => {
+    remaining = "# power(x, n = 3)\ndef power(x) = x * (x * (x * 1))\n"
+    expect run_command("specialize power.fun n=3") == CommandResult { stdout: remaining }
+    write_file("cube.fun", remaining)
+    expect run_command("run cube.fun x=5") == CommandResult { stdout: "125\n" }
+  })
+}
+
+test "specialize takes any function as the entry, with all of its inputs or none" with scenarios {
+  with_tool(() => {
+    expect run_command("specialize power.fun x=2 n=5").stdout.contains("def power() = 32\n")
+    expect run_command("specialize power.fun --entry same").stdout.contains("def same(a) = a\n")
+    expect run_command("specialize power.fun y=1") == refused("`power` has no parameter `y`")
+  })
+}
+
+test "specialize doesn't print a program that's too deep to be read" with scenarios {
+  with_tool(() => {
+    write_file("deep.fun", "def f(x) = {"x :: ".repeat(3_990)}power(x, 20)\n{power}")
+    expect run_command("specialize deep.fun") == CommandResult {
+      exit_code: 1,
+      stderr: "mix: the remaining program can't be read back: this nests more than 4,000 levels deep\n",
+    }
   })
 }
 
