@@ -3,6 +3,7 @@ import ./copies { Copies, Parameter }
 import ./printer
 import ./reducer { Variant }
 import ./syntax { Expr, Function, Program }
+import ./tidy
 
 pub data Limits {
   unfolding: Size,  // How many calls one call may unfold into.
@@ -42,7 +43,7 @@ fn attempt(program: Program, take copies: Copies, limits: Limits) -> Specialized
     functions.push(Function { ..original, name, parameters, body: copies.link(bodies[number]) })
   }
 
-  Specialized { program: Program { functions }, variants: copies.variants }
+  Specialized { program: tidy.tidy(Program { functions }), variants: copies.variants }
 }
 
 fn unknown_parameters(function: Function, variant: Variant) -> List<Text> {

@@ -38,7 +38,7 @@ test "a recursive call with the same known values goes back to the same copy" {
   source = "def power(x, n) = if n == 0 then 1 else x * power(x, n - 1)"
   expect specialized(source, ["x=2"]) == """
     # power(x = 2, n)
-    def power(n) = if n == 0 then 1 else 2 * (let n_2 = n - 1 in power(n_2))
+    def power(n) = if n == 0 then 1 else 2 * power(n - 1)
     """
 }
 
@@ -48,8 +48,7 @@ test "a known value that keeps changing is passed at run time, and the others st
     # count(step = 5, n, total = 0)
     def count(n) = if 0 > n then 0 else count_1(n, 5)
     # count(step = 5, n, total)
-    def count_1(n, total) =
-      if total > n then total else let total_2 = total + 5 in count_1(n, total_2)
+    def count_1(n, total) = if total > n then total else count_1(n, total + 5)
     """
 }
 

@@ -1,0 +1,112 @@
+// Removes each `let` whose variable is used just once, and before anything else that takes work.
+// Its value is then still computed exactly once, and in the same order.
+import ./syntax { Expr, Function, Program }
+
+// Only a small value is moved, and only a little way down. That's easier to read, and it stops a
+// long run of `let`s from becoming one expression that's too deep to parse.
+const max_levels = 12
+
+pub fn tidy(program: Program) -> Program {
+  functions = program.functions.map(function => Function {
+    ..function,
+    body: tidied(function.body, function.parameters.size),
+  })
+
+  Program { functions }
+}
+
+// `slots` is the number of variables in scope.
+fn tidied(expr: Expr, slots: Size) -> Expr {
+  match expr.form {
+    :literal(_) | :variable(_) => expr
+    :bind(name, value, body) => {
+      bound = tidied(value.value, slots)
+      rest = tidied(body.value, slots + 1)
+      if bound.nests_within(max_levels)
+          and inlined(rest, slots, bound, max_levels) is some(merged) {
+        return merged
+      }
+
+      syntax.bind(expr.span, name, bound, rest)
+    }
+    :branch(condition, yes, no) => {
+      decided = tidied(condition.value, slots)
+      syntax.branch(expr.span, decided, tidied(yes.value, slots), tidied(no.value, slots))
+    }
+    :unary(operator, operand) => syntax.unary(expr.span, operator, tidied(operand.value, slots))
+    :binary(operator, left, right) =>
+      syntax.binary(expr.span, operator, tidied(left.value, slots), tidied(right.value, slots))
+    :call(function, arguments) =>
+      syntax.call(expr.span, function, arguments.value.map(argument => tidied(argument, slots)))
+  }
+}
+
+// Puts `value` in place of the variable in `slot`, which is the last in scope. Returns none unless
+// that variable is the first thing to be evaluated, apart from atoms, and has no other use.
+fn inlined(expr: Expr, slot: Size, value: Expr, levels: Size) -> Expr? {
+  if levels == 0 { return none }
+  match expr.form {
+    :literal(_) => none
+    :variable(used) => if used == slot { value } else { none }
+    :bind(name, first, body) => {
+      merged = try inlined(first.value, slot, value, levels - 1)
+      syntax.bind(expr.span, name, merged, try without(body.value, slot))
+    }
+    :branch(condition, yes, no) => {
+      merged = try inlined(condition.value, slot, value, levels - 1)
+      syntax.branch(expr.span, merged, try without(yes.value, slot), try without(no.value, slot))
+    }
+    :unary(operator, operand) =>
+      syntax.unary(expr.span, operator, try inlined(operand.value, slot, value, levels - 1))
+    :binary(operator, left, right) if is_atom_before(left.value, slot) => syntax.binary(
+      expr.span,
+      operator,
+      left.value,
+      try inlined(right.value, slot, value, levels - 1),
+    )
+    :binary(operator, left, right) => {
+      merged = try inlined(left.value, slot, value, levels - 1)
+      syntax.binary(expr.span, operator, merged, try without(right.value, slot))
+    }
+    :call(function, arguments) => {
+      all = arguments.value
+      at = try all.find_where(argument => not is_atom_before(argument, slot))
+      merged = try inlined(all[at], slot, value, levels - 1)
+      syntax.call(expr.span, function, all[..at] + [merged] + try all_without(all[at + 1..], slot))
+    }
+  }
+}
+
+fn is_atom_before(expr: Expr, slot: Size) -> Bool {
+  expr.form is :literal(_) or (expr.form is :variable(used) and used < slot)
+}
+
+// Renumbers the variables as if `slot` had never been bound. Returns none if it's used.
+fn without(expr: Expr, slot: Size) -> Expr? {
+  match expr.form {
+    :literal(_) => expr
+    :variable(used) if used == slot => none
+    :variable(used) => if used < slot { expr } else { syntax.variable(expr.span, used - 1) }
+    :bind(name, value, body) =>
+      syntax.bind(expr.span, name, try without(value.value, slot), try without(body.value, slot))
+    :branch(condition, yes, no) => {
+      decided = try without(condition.value, slot)
+      syntax.branch(expr.span, decided, try without(yes.value, slot), try without(no.value, slot))
+    }
+    :unary(operator, operand) => syntax.unary(expr.span, operator, try without(operand.value, slot))
+    :binary(operator, left, right) => syntax.binary(
+      expr.span,
+      operator,
+      try without(left.value, slot),
+      try without(right.value, slot),
+    )
+    :call(function, arguments) =>
+      syntax.call(expr.span, function, try all_without(arguments.value, slot))
+  }
+}
+
+fn all_without(exprs: [Expr], slot: Size) -> List<Expr>? {
+  var renumbered = List<Expr>()
+  for expr in exprs { renumbered.push(try without(expr, slot)) }
+  renumbered
+}
