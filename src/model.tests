@@ -110,6 +110,7 @@ fn built_in(name: Str, operands: [Datum]) -> Datum {
     "is_number" => :truth(operands[0] is :number(_))
     "is_text" => :truth(operands[0] is :text(_))
     "fail" => fail Stop.fault(operands[0].source())
+    "later" => operands[0]
     "negate" => fitted(-number_of(operands[0]))
     else => arithmetic(name, number_of(operands[0]), number_of(operands[1]))
   }

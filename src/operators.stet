@@ -17,7 +17,8 @@ pub table Kind | description: Str {
   list         | "a list"
 }
 
-// All but `negate` are written as calls.
+// All but `negate` are written as calls. `later` returns its operand, but the specializer treats
+// its result as unknown.
 pub table Unary | spelling: Str {
   negate        | "-"
   invert        | "not"
@@ -28,6 +29,7 @@ pub table Unary | spelling: Str {
   is_number     | "is_number"
   is_text       | "is_text"
   raise         | "fail"
+  later         | "later"
 }
 
 pub table Binary | spelling: Str {
@@ -68,6 +70,7 @@ pub fn Unary.apply(self, operand: Value) -> Answer {
     :is_number => truth(operand is :number(_))
     :is_text => truth(operand is :text(_))
     :raise => :fault(:raised(operand))
+    :later => :value(operand)
   }
 }
 

@@ -15,7 +15,14 @@ const max_depth_of_unfolding = 50_000
 // An unfolding that nests deeper than this is too much code to be worth having.
 const max_unfolded_nesting = 1_000
 
-type Reducer { program: read Program, unfold_limit: Size, calls_left: Size = 0 }
+type Reducer {
+  program: read Program,
+  unfold_limit: Size,
+  calls_left: Size = 0,
+  // The function of the outermost call that's being unfolded, and its latest call's arguments.
+  outermost_function: Size = 0,
+  latest_atoms: List<Expr> = [],
+}
 
 // Where the code that's being made will go.
 data Place {
@@ -82,6 +89,7 @@ fn Reducer.reduce(edit self, expr: Expr, scope: [Expr], outer: Place) -> Expr {
       inner = @reduce(operand.value, scope, place)
       code = syntax.unary(expr.span, operator, inner)
       :literal(value) = inner.form else return code
+      if operator is :later { return code }
       computed(code, operator.apply(value))
     }
     :binary(operator, left, right) => {
@@ -130,11 +138,29 @@ fn Reducer.bind_arguments(
 // Unfolds an outermost call in full or not at all, since half of a runaway recursion is just bulk.
 fn Reducer.unfold_within_limit(edit self, call: Call, atoms: [Expr], place: Place) -> Expr {
   @calls_left = @unfold_limit
-  unfolded = @unfold(call, atoms, place) catch _ { return call.with_arguments(atoms) }
-  if unfolded.nests_within(max_unfolded_nesting) { unfolded } else { call.with_arguments(atoms) }
+  @outermost_function = call.function
+  unfolded = @unfold(call, atoms, place) catch _ { return @leave(call, atoms) }
+  if unfolded.nests_within(max_unfolded_nesting) { unfolded } else { @leave(call, atoms) }
+}
+
+// Leaves a call for run time. The known arguments that its recursion was changing are hidden, or
+// its copy would only run into the limit again. The steady ones are still worth specializing for.
+fn Reducer.leave(self, call: Call, atoms: [Expr]) -> Expr {
+  var arguments = List<Expr>()
+  for position, atom in atoms {
+    is_changing = atom.form is :literal(value) and not is_constant(@latest_atoms[position], value)
+    arguments.push(if is_changing { syntax.unary(atom.span, :later, atom) } else { atom })
+  }
+
+  call.with_arguments(arguments)
+}
+
+fn is_constant(expr: Expr, value: Value) -> Bool {
+  expr.form is :literal(held) and values.are_equal(held, value)
 }
 
 fn Reducer.unfold(edit self, call: Call, atoms: [Expr], place: Place) -> Expr {
+  if call.function == @outermost_function { @latest_atoms = copy atoms }
   if @calls_left == 0 or place.depth > max_depth_of_unfolding { fail Stop.limit }
   @calls_left -= 1
   body = copy @program.functions[call.function].body

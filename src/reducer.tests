@@ -47,13 +47,17 @@ test "an operation that fails is left to fail at run time" {
   expect reduced("if k then 1 else 2") == "if 3 then 1 else 2"
 }
 
+test "later keeps a known value for run time" {
+  expect reduced("later(k + 1) * 2") == "later(4) * 2"
+}
+
 test "each outermost call is unfolded within the limit, or not at all" {
   expect reduced("power(2, k) + power(3, k)", unfold_limit: 4) == "35"
-  expect reduced("power(2, k) + twice(k)", unfold_limit: 3) == "power(2, 3) + 6"
+  expect reduced("power(2, k) + twice(k)", unfold_limit: 3) == "power(2, later(3)) + 6"
   expect reduced("twice(k)", unfold_limit: 0) == "twice(3)"
 }
 
 test "however high the limit is, unfolding stops before it nests too deeply" {
   expect reduced("forever(x)", unfold_limit: 1_000_000_000) == "forever(x)"
-  expect reduced("power(x, 2000)", unfold_limit: 1_000_000_000) == "power(x, 2000)"
+  expect reduced("power(x, 2000)", unfold_limit: 1_000_000_000) == "power(x, later(2000))"
 }

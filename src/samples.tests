@@ -128,6 +128,7 @@ fn Sample.term(edit self, wanted: Sort, scope: [Variable], depth: Int, may_call:
 fn Sample.operator(edit self, sort: Sort) -> (Text, List<Sort>) {
   if @rng.chance(0.15) { return ("if", [:truth, sort, sort]) }
   if @rng.chance(0.01) { return ("fail", [sort]) }
+  if @rng.chance(0.02) { return ("later", [sort]) }
   any_sort = @sort()
   match (sort, @rng.below(6)) {
     (:number, 0) => if @rng.chance(0.5) { ("head", [:list]) } else { ("negate", [:number]) }

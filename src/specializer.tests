@@ -52,6 +52,34 @@ test "a known value that keeps changing is passed at run time, and the others st
     """
 }
 
+test "a loop that's too long to unfold stays a loop, and is specialized for its steady values" {
+  source = """
+    def main(x) = repeat([2, 7], 1000000, x)
+    def repeat(line, times, x) =
+      if times == 0 then x else repeat(line, times - 1, x / head(line) + head(tail(line)))
+    """
+  expect specialized(source, []) == """
+    # main(x)
+    def main(x) = repeat_1(1000000, x)
+    # repeat(line = [2, 7], times, x)
+    def repeat_1(times, x) =
+      if times == 0 then x else repeat_1(times - 1, x / 2 + 7)
+    """
+}
+
+test "a computation that never ends is left for run time" {
+  source =
+    "def main(x) = if x then up(0) + same(1) else 0 def up(n) = up(n + 1) def same(n) = same(n)"
+  expect specialized(source, []) == """
+    # main(x)
+    def main(x) = if x then up(0) + same_1() else 0
+    # up(n)
+    def up(n) = up(n + 1)
+    # same(n = 1)
+    def same_1() = same_1()
+    """
+}
+
 test "a function may have as many copies as the limit, and no more" {
   source = "def main(x) = [f(x, 1), f(x, 2)] def f(x, k) = if x then k else 0"
   expect specialized(source, [], Limits { ..roomy, copies: 2 }).contains("[f_1(x), f_2(x)]")

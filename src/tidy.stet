@@ -33,6 +33,7 @@ fn tidied(expr: Expr, slots: Size) -> Expr {
       decided = tidied(condition.value, slots)
       syntax.branch(expr.span, decided, tidied(yes.value, slots), tidied(no.value, slots))
     }
+    :unary(:later, operand) => tidied(operand.value, slots)  // It has done its job by now.
     :unary(operator, operand) => syntax.unary(expr.span, operator, tidied(operand.value, slots))
     :binary(operator, left, right) =>
       syntax.binary(expr.span, operator, tidied(left.value, slots), tidied(right.value, slots))
