@@ -15,6 +15,10 @@ const max_depth_of_unfolding = 50_000
 // An unfolding that nests deeper than this is too much code to be worth having.
 const max_unfolded_nesting = 1_000
 
+// A few calls can build a list that's too large to print, so past these it's built at run time.
+const max_built_weight = 100_000
+const max_built_nesting = 1_000
+
 type Reducer {
   program: read Program,
   unfold_limit: Size,
@@ -97,11 +101,16 @@ fn Reducer.reduce(edit self, expr: Expr, scope: [Expr], outer: Place) -> Expr {
       second = @reduce(right.value, scope, place)
       code = syntax.binary(expr.span, operator, first, second)
       (:literal(a), :literal(b)) = (first.form, second.form) else return code
-      computed(code, operator.apply(a, b))
+      answer = operator.apply(a, b)
+      if answer is :value(built) and is_too_large(built) { code } else { computed(code, answer) }
     }
     :call(function, arguments) =>
       @bind_arguments(Call { span: expr.span, function, arguments }, [], scope, place)
   }
+}
+
+fn is_too_large(value: Value) -> Bool {
+  value.weight() > max_built_weight or value.nesting() > max_built_nesting
 }
 
 // An operation that fails is kept, so that it fails at run time, and only if it's reached.

@@ -80,6 +80,19 @@ test "a computation that never ends is left for run time" {
     """
 }
 
+test "a value that grows too large to print is finished at run time" {
+  set_time_limit(120s)
+  (grown, times) = each(("[list, list]", 100), ("[list]", 5_000))
+  source = """
+    def main() = grow({times}, [])
+    def grow(n, list) = if n == 0 then list else grow(n - 1, {grown})
+    """
+  remaining = specialized(source, [], Limits { ..roomy, unfolding: 10_000 })
+  :value(answer) =
+    machine.run(parser.parse_program(remaining), 0, []).answer else panic("it failed")
+  expect remaining.size < 1_000_000 and answer.nesting() == times
+}
+
 test "a function may have as many copies as the limit, and no more" {
   source = "def main(x) = [f(x, 1), f(x, 2)] def f(x, k) = if x then k else 0"
   expect specialized(source, [], Limits { ..roomy, copies: 2 }).contains("[f_1(x), f_2(x)]")
@@ -115,4 +128,43 @@ test "a made-up program gives the same answers once it's specialized and printed
     expected = model.outcome(sample.definitions, all) else continue
     expect samples.outcome(machine.run(remaining, 0, rest, max_steps: 1_000_000).answer) == expected
   }
+}
+
+// Whether any operation, test or `let` is left whose inputs are all there.
+fn has_work_left(expr: Expr) -> Bool {
+  is_ready = match expr.form {
+    :literal(_) | :variable(_) | :call(_, _) => false
+    :bind(_, value, _) => value.value.is_atom()
+    :branch(condition, _, _) => condition.form is :literal(:truth(_))
+    :unary(operator, operand) =>
+      operand.form is :literal(value) and operator.apply(value) is :value(_)
+    :binary(operator, left, right) =>
+      left.form is :literal(a) and right.form is :literal(b) and operator.apply(a, b) is :value(_)
+  }
+
+  is_ready or expr.children().any(child => has_work_left(child))
+}
+
+test "with every input known, a made-up program that ends becomes its answer" (seed: u32) {
+  var sample = samples.new(seed)
+  all = sample.inputs()
+  expected = model.outcome(sample.definitions, all) else return
+  if expected.starts_with("failed") or sample.source().contains("later") { return }
+
+  entry = Variant { function: 0, known: all.map(input => some(samples.to_value(input))) }
+  [only] = specialize(sample.program(), entry, roomy).program.functions else panic("a copy is left")
+  expect only.body.constant()?.source() == expected
+}
+
+test "nothing that could be computed is left in a made-up program" (seed: u32) {
+  var sample = samples.new(seed)
+  if sample.source().contains("later") { return }
+  known = sample.inputs()
+    .map(input => if sample.pick([true, false]) { some(samples.to_value(input)) } else { none })
+  result = specialize(
+    sample.program(),
+    Variant { function: 0, known },
+    Limits { unfolding: 60, copies: 8 },
+  )
+  expect not result.program.functions.any(function => has_work_left(function.body))
 }

@@ -3,20 +3,26 @@
 // A list is a chain of shared pairs, so copying any value takes constant time.
 pub type Value = number(Int) | truth(Bool) | text(Frozen<Text>) | empty | pair(Frozen<Pair>)
 
-// `tail` is always a list. Sharing lets a value double at each step, so a pair stores its weight:
-// counting it could take longer than anyone would wait.
-pub data Pair { weight: Weight, head: Value, tail: Value }
+// `tail` is always a list. Sharing lets a value double at each step, so a pair stores its measures:
+// working them out could take longer than anyone would wait.
+pub data Pair { weight: Measure, nesting: Measure, head: Value, tail: Value }
 
-// The number of items in a value, at any depth. It stops at a count that's too large to print.
-pub type Weight = Int where 0 <= it <= max_weight
+// A measure stops growing at a count that's far too large to print.
+pub type Measure = Int where 0 <= it <= max_measure
 
-const max_weight = 1 << 60
+const max_measure = 1 << 60
 
 // Up to this weight, the built-in comparison, which recurses, is sure to fit on the stack.
 const max_recursive_weight = 10_000
 
-pub fn Value.weight(self) -> Weight {
+// The number of items in the value, at any depth.
+pub fn Value.weight(self) -> Measure {
   if self is :pair(pair) { pair.weight } else { 0 }
+}
+
+// How many lists the deepest item is inside.
+pub fn Value.nesting(self) -> Measure {
+  if self is :pair(pair) { pair.nesting } else { 0 }
 }
 
 pub fn Value.is_list(self) -> Bool { self is :empty | :pair(_) }
@@ -24,8 +30,9 @@ pub fn Value.is_list(self) -> Bool { self is :empty | :pair(_) }
 pub fn text(contents: Str) -> Value { :text(Frozen.of(copy contents)) }
 
 pub fn prepend(head: Value, tail: Value) -> Value {
-  weight = min(1 + head.weight() + tail.weight(), max_weight)
-  :pair(Frozen.of(Pair { weight, head, tail }))
+  weight = min(1 + head.weight() + tail.weight(), max_measure)
+  nesting = min(max(1 + head.nesting(), tail.nesting()), max_measure)
+  :pair(Frozen.of(Pair { weight, nesting, head, tail }))
 }
 
 pub fn list(items: [Value]) -> Value {

@@ -7,7 +7,7 @@ fn nested(depth: Int, innermost: Value) -> Value {
 test "a value is written as it would be in a program" {
   value = list([:number(-1), list([:truth(true), :empty]), text("a\"\\\n\té")])
   expect value.source() == `[-1, [true, []], "a\"\\\n\té"]`
-  expect value.weight() == 5
+  expect value.weight() == 5 and value.nesting() == 2
 }
 
 test "a value that doubles a hundred times still has a weight and a summary" {
