@@ -1,9 +1,8 @@
 // The copies that the specialized program is made of, and which copy each call goes to.
-import ./reducer { Variant }
-import ./syntax { Expr }
+import ./notes { Cause }
+import ./reducer { Variant, WaitingCall }
+import ./syntax { Expr, Parameter }
 import ./values { Value }
-
-pub data Parameter { function: Size, position: Size }
 
 // A function has reached the limit on copies, and this parameter is the most to blame.
 pub data TooManyCopies { parameter: Parameter }
@@ -11,6 +10,7 @@ pub data TooManyCopies { parameter: Parameter }
 // A copy's number is its position in `variants`.
 pub type Copies {
   pub readonly variants: List<Variant> = [],
+  pub readonly causes: List<List<Cause>> = [],  // Why each copy's first caller left its parameters.
   numbers: Map<Variant, Size> = Map(),
   count_by_function: Map<Size, Int> = Map(),
   varying: Set<Parameter>,  // These are passed at run time, even if they're known.
@@ -18,16 +18,32 @@ pub type Copies {
 }
 
 // The entry is copy 0, and keeps all of its known values.
-pub fn Copies.new(entry: Variant, varying: Set<Parameter>, limit: Size) -> Copies {
+pub fn Copies.new(entry: Variant, causes: [Cause], varying: Set<Parameter>, limit: Size) -> Copies {
   var copies = Copies { varying, limit }
-  copies.add(entry)
+  copies.add(entry, causes)
   copies
 }
 
-// Makes sure that there's a copy for each call in the expression.
-pub fn Copies.request_all(edit self, expr: Expr) {
-  for child in expr.children() { @request_all(child) }
-  if expr.form is :call(function, arguments) { @request(@variant_for(function, arguments.value)) }
+// Makes sure that there's a copy for the call. There's always room for the copy that knows nothing,
+// which any call can fall back on.
+pub fn Copies.request(edit self, call: WaitingCall) {
+  variant = @variant_for(call.function, call.arguments.map(argument => argument.code()))
+  if @numbers.has(variant) { return }
+  is_full = (@count_by_function.get(variant.function) else 0) >= @limit
+  if is_full and variant.known.any(value => value is not none) {
+    fail TooManyCopies { parameter: @most_varied(variant) }
+  }
+
+  var causes = List<Cause>()
+  for position, argument in call.arguments {
+    if argument is :delayed(_, delay) {
+      causes.push(delay.cause)
+    } else if variant.known[position] is none {
+      causes.push(:copy_limit(Parameter { function: call.function, position }))
+    }
+  }
+
+  @add(variant, causes)
 }
 
 // Sends each call to its copy, and drops the arguments that the copy has built in.
@@ -64,20 +80,10 @@ fn Copies.variant_for(self, function: Size, arguments: [Expr]) -> Variant {
   Variant { function, known }
 }
 
-// There's always room for the copy that knows nothing, which any call can fall back on.
-fn Copies.request(edit self, variant: Variant) {
-  if @numbers.has(variant) { return }
-  is_full = (@count_by_function.get(variant.function) else 0) >= @limit
-  if is_full and variant.known.any(value => value is not none) {
-    fail TooManyCopies { parameter: @most_varied(variant) }
-  }
-
-  @add(variant)
-}
-
-fn Copies.add(edit self, variant: Variant) {
+fn Copies.add(edit self, variant: Variant, causes: [Cause]) {
   @numbers[variant] = @variants.size
   @variants.push(variant)
+  @causes.push(copy causes)
   @count_by_function.increment(variant.function)
 }
 

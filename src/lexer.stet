@@ -4,6 +4,9 @@ import scan
 // The bytes of the source that something came from.
 pub data Span { start: Size, end: Size }
 
+// The span of an expression that isn't spelled out in the source.
+pub const nowhere = Span { start: 0, end: 0 }
+
 pub data SyntaxError { message: Text, at: Size }
 
 pub data Token { kind: TokenKind, span: Span }

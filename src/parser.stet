@@ -1,5 +1,5 @@
 // Reads a program, and resolves its names.
-import ./lexer { Span, SyntaxError, Token }
+import ./lexer { Span, SyntaxError, Token, nowhere }
 import ./operators { Binary, Unary }
 import ./syntax { Expr, Function, Program, max_nesting }
 import ./values { Value }
@@ -271,8 +271,5 @@ fn Parser.call(edit self, at: Size, name: Str) -> Expr {
 fn wrong_count(at: Size, name: Str, wanted: Int, given: Int) -> SyntaxError {
   SyntaxError { message: "`{name}` takes {wanted.with_noun("argument")}, not {given}", at }
 }
-
-// The span of an expression that the source implies, and doesn't spell out.
-const nowhere = Span { start: 0, end: 0 }
 
 fn implied(value: Value) -> Expr { syntax.literal(nowhere, value) }

@@ -1,13 +1,22 @@
 // Reduces one function's body for the arguments that are known. It computes what it can, and
 // unfolds each call whose tests can all be decided. The calls that are left still go to the
 // original functions.
-import ./lexer { Span }
-import ./operators { Answer }
+import ./lexer { Span, nowhere }
+import ./notes { Cause, Context, Delay, Notes, Route }
+import ./operators { Answer, Binary, Fault, Unary }
 import ./syntax { Expr, Program }
 import ./values { Value }
 
 // A function, and the value of each of its parameters that's known.
 pub data Variant { function: Size, known: List<Value?> }
+
+// What's left of an expression.
+pub type Residue = known(Value) | delayed(Expr, Delay)
+
+pub data WaitingCall { function: Size, arguments: List<Residue> }
+
+// `calls` lists the calls in `body`.
+pub data Reduced { body: Expr, calls: List<WaitingCall> }
 
 // The reducer recurses, so it stops unfolding before it could run out of stack.
 const max_depth_of_unfolding = 50_000
@@ -20,92 +29,189 @@ const max_built_weight = 100_000
 const max_built_nesting = 1_000
 
 type Reducer {
-  program: read Program,
   unfold_limit: Size,
+  notes: Notes,
+  waiting_calls: List<WaitingCall> = [],
   calls_left: Size = 0,
   // The function of the outermost call that's being unfolded, and its latest call's arguments.
   outermost_function: Size = 0,
-  latest_atoms: List<Expr> = [],
+  latest_atoms: List<Residue> = [],
 }
 
 // Where the code that's being made will go.
 data Place {
   slots: Size,  // How many variables the reduced code has there.
+  context: Size,
   depth: Size = 0,
   is_unfolding: Bool = false,
+}
+
+data Call { span: Span, function: Size, arguments: Frozen<List<Expr>> }
+
+data Checkpoint { marks: Size, waiting_calls: Size }
+
+// Why an unfolding is abandoned. `must_wait` gives up the innermost call, and `limit` the
+// outermost.
+type Stop = must_wait(Cause) | limit
+
+pub fn Residue.code(self) -> Expr {
+  match self {
+    :known(value) => syntax.literal(nowhere, value)
+    :delayed(code, _) => code
+  }
+}
+
+fn Residue.delay(self) -> Delay? {
+  if self is :delayed(_, delay) { delay } else { none }
+}
+
+// The same residue, as the residue of an expression around this one.
+fn Residue.by(take self, route: Route) -> Residue {
+  match take self {
+    :known(value) => :known(value)
+    :delayed(code, delay) => delayed(code, route, delay.cause)
+  }
+}
+
+fn delayed(take code: Expr, route: Route, take cause: Cause) -> Residue {
+  :delayed(code, Delay { route, cause })
+}
+
+fn in_slot(slot: Size, cause: Cause) -> Residue {
+  delayed(syntax.variable(nowhere, slot), :variable, cause)
 }
 
 fn Place.deeper(self) -> Place { Place { ..self, depth: @depth + 1 } }
 
 fn Place.under_let(self) -> Place { Place { ..self, slots: @slots + 1 } }
 
-data Call { span: Span, function: Size, arguments: Frozen<List<Expr>> }
-
-// Why an unfolding is abandoned. `must_wait` gives up the innermost call, and `limit` the
-// outermost.
-type Stop = must_wait | limit
-
-// Returns a body whose parameters are the variant's unknown ones. Each call in the original body
-// may unfold into `unfold_limit` calls, counting itself.
-pub fn reduce(program: Program, variant: Variant, unfold_limit: Size) -> Expr {
-  function = program.functions[variant.function]
-  var scope = List<Expr>(), slots: Size = 0
+// Returns a body whose parameters are the variant's unknown ones. `causes` says why each of those
+// is unknown. Each call in the original body may unfold into `unfold_limit` calls, counting itself.
+pub fn reduce(
+  program: Program,
+  variant: Variant,
+  causes: [Cause],
+  unfold_limit: Size,
+  edit notes: Notes,
+) -> Reduced {
+  var scope = List<Residue>(), slots: Size = 0
   for known in variant.known {
     if known is some(value) {
-      scope.push(syntax.literal(function.span, value))
+      scope.push(:known(value))
     } else {
-      scope.push(syntax.variable(function.span, slots))
+      scope.push(in_slot(slots, causes[slots]))
       slots += 1
     }
   }
 
-  var reducer = Reducer { program, unfold_limit }
-  reducer.reduce(function.body, scope, Place { slots }) catch _ { panic("only an unfolding stops") }
+  var reducer = Reducer { unfold_limit, notes: replace(edit notes, Notes.new()) }
+  place = Place { slots, context: reducer.context_of(variant.function, scope) }
+  residue = reducer.reduce(
+    program,
+    program.functions[variant.function].body,
+    scope,
+    place,
+  ) catch _ {
+    panic("only an unfolding stops")
+  }
+
+  notes = take reducer.notes
+  notes.settle()
+  Reduced { body: residue.code(), calls: take reducer.waiting_calls }
+}
+
+fn Reducer.context_of(edit self, function: Size, atoms: [Residue]) -> Size {
+  @notes.number_of(Context { function, is_known: atoms.map(atom => atom is :known(_)) })
 }
 
 // `scope` has the atom that stands for each of the source's variables.
-fn Reducer.reduce(edit self, expr: Expr, scope: [Expr], outer: Place) -> Expr {
+fn Reducer.reduce(
+  edit self,
+  program: Program,
+  expr: Expr,
+  scope: [Residue],
+  outer: Place,
+) -> Residue {
   place = outer.deeper()
-  match expr.form {
-    :literal(_) => expr
-    :variable(slot) => scope[slot]
-    :bind(name, value, body) => {
-      bound = @reduce(value.value, scope, place)
-      if bound.is_atom() { return @reduce(body.value, scope + [bound], place) }
-
-      // The `let` stays even if nothing uses it, since its value may fail or never end.
-      shared = syntax.variable(expr.span, place.slots)
-      rest = @reduce(body.value, scope + [shared], place.under_let())
-      syntax.bind(expr.span, name, bound, rest)
-    }
-    :branch(condition, yes, no) => {
-      decided = @reduce(condition.value, scope, place)
-      if decided.form is :literal(:truth(holds)) {
-        return @reduce(if holds { yes.value } else { no.value }, scope, place)
-      }
-
-      if place.is_unfolding { fail Stop.must_wait }
-      if_true = @reduce(yes.value, scope, place)
-      if_false = @reduce(no.value, scope, place)
-      syntax.branch(expr.span, decided, if_true, if_false)
-    }
-    :unary(operator, operand) => {
-      inner = @reduce(operand.value, scope, place)
-      code = syntax.unary(expr.span, operator, inner)
-      :literal(value) = inner.form else return code
-      if operator is :later { return code }
-      computed(code, operator.apply(value))
-    }
+  residue = match expr.form {
+    :literal(value) => Residue.known(value)
+    :variable(slot) => scope[slot].by(:variable)
+    :bind(name, value, body) => @bind(program, name, value.value, body.value, scope, place)
+    :branch(condition, yes, no) =>
+      @branch(program, condition.value, yes.value, no.value, scope, place)
+    :unary(operator, operand) =>
+      unary(expr.span, operator, @reduce(program, operand.value, scope, place))
     :binary(operator, left, right) => {
-      first = @reduce(left.value, scope, place)
-      second = @reduce(right.value, scope, place)
-      code = syntax.binary(expr.span, operator, first, second)
-      (:literal(a), :literal(b)) = (first.form, second.form) else return code
-      answer = operator.apply(a, b)
-      if answer is :value(built) and is_too_large(built) { code } else { computed(code, answer) }
+      first = @reduce(program, left.value, scope, place)
+      binary(expr.span, operator, first, @reduce(program, right.value, scope, place))
     }
     :call(function, arguments) =>
-      @bind_arguments(Call { span: expr.span, function, arguments }, [], scope, place)
+      @bind_arguments(program, Call { span: expr.span, function, arguments }, [], scope, place)
+  }
+
+  @notes.mark(place.context, expr.span, residue.delay())
+  residue
+}
+
+fn Reducer.bind(
+  edit self,
+  program: Program,
+  name: Str,
+  value: Expr,
+  body: Expr,
+  scope: [Residue],
+  place: Place,
+) -> Residue {
+  bound = @reduce(program, value, scope, place)
+  if bound is :delayed(code, delay) and not code.is_atom() {
+    // The `let` stays even if nothing uses it, since its value may fail or never end.
+    rest = @reduce(program, body, scope + [in_slot(place.slots, delay.cause)], place.under_let())
+    return delayed(syntax.bind(nowhere, name, code, rest.code()), :bound_value, delay.cause)
+  }
+
+  @reduce(program, body, scope + [bound], place).by(:body)
+}
+
+fn Reducer.branch(
+  edit self,
+  program: Program,
+  condition: Expr,
+  yes: Expr,
+  no: Expr,
+  scope: [Residue],
+  place: Place,
+) -> Residue {
+  decided = @reduce(program, condition, scope, place)
+  cause = match decided {
+    :known(:truth(true)) => return @reduce(program, yes, scope, place).by(:branch_taken)
+    :known(:truth(false)) => return @reduce(program, no, scope, place).by(:branch_taken)
+    :known(other) => Cause.failure(condition.span, Fault.wrong_type(:truth, other).message())
+    :delayed(_, delay) => delay.cause
+  }
+
+  if place.is_unfolding { fail Stop.must_wait(cause) }
+  if_true = @reduce(program, yes, scope, place).code()
+  if_false = @reduce(program, no, scope, place).code()
+  delayed(syntax.branch(nowhere, decided.code(), if_true, if_false), :condition, cause)
+}
+
+fn unary(span: Span, operator: Unary, operand: Residue) -> Residue {
+  code = syntax.unary(nowhere, operator, operand.code())
+  match operand {
+    :delayed(_, delay) => delayed(code, :operand, delay.cause)
+    :known(_) if operator is :later => delayed(code, :itself, :later(span))
+    :known(value) => computed(span, code, operator.apply(value))
+  }
+}
+
+fn binary(span: Span, operator: Binary, left: Residue, right: Residue) -> Residue {
+  code = syntax.binary(nowhere, operator, left.code(), right.code())
+  match (left, right) {
+    (:delayed(_, delay), _) | (_, :delayed(_, delay)) => delayed(code, :operand, delay.cause)
+    (:known(first), :known(second)) => match operator.apply(first, second) {
+      :value(built) if is_too_large(built) => delayed(code, :itself, :too_large(span))
+      answer => computed(span, code, answer)
+    }
   }
 }
 
@@ -114,70 +220,118 @@ fn is_too_large(value: Value) -> Bool {
 }
 
 // An operation that fails is kept, so that it fails at run time, and only if it's reached.
-fn computed(code: Expr, answer: Answer) -> Expr {
-  if answer is :value(value) { syntax.literal(code.span, value) } else { code }
+fn computed(span: Span, code: Expr, answer: Answer) -> Residue {
+  match answer {
+    :value(value) => :known(value)
+    :fault(fault) => delayed(code, :itself, :failure(span, fault.message()))
+  }
 }
 
 // Turns the rest of the arguments into atoms, and then makes the call. One that takes work gets a
 // `let`, so that unfolding can't repeat that work, drop it or change its order.
 fn Reducer.bind_arguments(
   edit self,
+  program: Program,
   call: Call,
-  atoms: [Expr],
-  scope: [Expr],
+  atoms: [Residue],
+  scope: [Residue],
   outer: Place,
-) -> Expr {
+) -> Residue {
   place = outer.deeper()
   argument = call.arguments.value.get(atoms.size) else {
-    return if place.is_unfolding {
-      @unfold(call, atoms, place)
-    } else {
-      @unfold_within_limit(call, atoms, place)
-    }
+    if place.is_unfolding { return @unfold(program, call, atoms, place) }
+    return @unfold_within_limit(program, call, atoms, place)
   }
 
-  bound = @reduce(argument, scope, place)
-  if bound.is_atom() { return @bind_arguments(call, atoms + [bound], scope, place) }
+  bound = @reduce(program, argument, scope, place)
+  if bound is :delayed(code, delay) and not code.is_atom() {
+    shared = in_slot(place.slots, delay.cause)
+    rest = @bind_arguments(program, call, atoms + [shared], scope, place.under_let())
+    name = program.functions[call.function].parameters[atoms.size]
+    why = rest.delay() else Delay { route: :argument, cause: delay.cause }
+    return :delayed(syntax.bind(nowhere, name, code, rest.code()), why)
+  }
 
-  shared = syntax.variable(argument.span, place.slots)
-  rest = @bind_arguments(call, atoms + [shared], scope, place.under_let())
-  syntax.bind(call.span, @program.functions[call.function].parameters[atoms.size], bound, rest)
+  @bind_arguments(program, call, atoms + [bound], scope, place)
 }
 
 // Unfolds an outermost call in full or not at all, since half of a runaway recursion is just bulk.
-fn Reducer.unfold_within_limit(edit self, call: Call, atoms: [Expr], place: Place) -> Expr {
+fn Reducer.unfold_within_limit(
+  edit self,
+  program: Program,
+  call: Call,
+  atoms: [Residue],
+  place: Place,
+) -> Residue {
+  @notes.settle()  // Nothing before this call can be taken back.
+  start = @checkpoint()
   @calls_left = @unfold_limit
   @outermost_function = call.function
-  unfolded = @unfold(call, atoms, place) catch _ { return @leave(call, atoms) }
-  if unfolded.nests_within(max_unfolded_nesting) { unfolded } else { @leave(call, atoms) }
+  unfolded = @unfold(program, call, atoms, place) catch _ { return @leave(call, atoms, start) }
+  if unfolded.code().nests_within(max_unfolded_nesting) {
+    unfolded
+  } else {
+    @leave(call, atoms, start)
+  }
 }
 
 // Leaves a call for run time. The known arguments that its recursion was changing are hidden, or
 // its copy would only run into the limit again. The steady ones are still worth specializing for.
-fn Reducer.leave(self, call: Call, atoms: [Expr]) -> Expr {
-  var arguments = List<Expr>()
+fn Reducer.leave(edit self, call: Call, atoms: [Residue], start: Checkpoint) -> Residue {
+  @roll_back(start)
+  cause: Cause = :unfold_limit(call.span)
+  var arguments = List<Residue>()
   for position, atom in atoms {
-    is_changing = atom.form is :literal(value) and not is_constant(@latest_atoms[position], value)
-    arguments.push(if is_changing { syntax.unary(atom.span, :later, atom) } else { atom })
+    if atom is :known(value) and not is_known_as(@latest_atoms[position], value) {
+      arguments.push(delayed(syntax.unary(nowhere, :later, atom.code()), :itself, cause))
+    } else {
+      arguments.push(atom)
+    }
   }
 
-  call.with_arguments(arguments)
+  delayed(@wait_for(call.function, arguments), :itself, cause)
 }
 
-fn is_constant(expr: Expr, value: Value) -> Bool {
-  expr.form is :literal(held) and values.are_equal(held, value)
+fn is_known_as(atom: Residue, value: Value) -> Bool {
+  atom is :known(held) and values.are_equal(held, value)
 }
 
-fn Reducer.unfold(edit self, call: Call, atoms: [Expr], place: Place) -> Expr {
+fn Reducer.unfold(
+  edit self,
+  program: Program,
+  call: Call,
+  atoms: [Residue],
+  outer: Place,
+) -> Residue {
   if call.function == @outermost_function { @latest_atoms = copy atoms }
-  if @calls_left == 0 or place.depth > max_depth_of_unfolding { fail Stop.limit }
+  if @calls_left == 0 or outer.depth > max_depth_of_unfolding { fail Stop.limit }
   @calls_left -= 1
-  body = copy @program.functions[call.function].body
-  @reduce(body, atoms, Place { ..place, is_unfolding: true }) catch :must_wait {
-    call.with_arguments(atoms)
+
+  start = @checkpoint()
+  place = Place { ..outer, context: @context_of(call.function, atoms), is_unfolding: true }
+  residue = @reduce(
+    program,
+    program.functions[call.function].body,
+    atoms,
+    place,
+  ) catch :must_wait(cause) {
+    @roll_back(start)
+    return delayed(@wait_for(call.function, atoms), :copied, cause)
   }
+
+  residue.by(:unfolded)
 }
 
-fn Call.with_arguments(self, arguments: [Expr]) -> Expr {
-  syntax.call(@span, @function, copy arguments)
+fn Reducer.wait_for(edit self, function: Size, arguments: [Residue]) -> Expr {
+  @waiting_calls.push(WaitingCall { function, arguments: copy arguments })
+  syntax.call(nowhere, function, arguments.map(argument => argument.code()))
+}
+
+fn Reducer.checkpoint(self) -> Checkpoint {
+  Checkpoint { marks: @notes.checkpoint(), waiting_calls: @waiting_calls.size }
+}
+
+fn Reducer.roll_back(edit self, checkpoint: Checkpoint) {
+  @notes.roll_back(checkpoint.marks)
+  @waiting_calls.truncate(checkpoint.waiting_calls)
 }

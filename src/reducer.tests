@@ -16,7 +16,8 @@ const library = """
 fn reduced(body: Str, unfold_limit: Size = 100) -> Text {
   program = parser.parse_program("def f(x, k) = {body}\n{library}")
   variant = Variant { function: 0, known: inputs.read_some(program.functions[0], ["k=3"]) }
-  body_left = reduce(program, variant, unfold_limit)
+  var notes = Notes.new()
+  body_left = reduce(program, variant, [:input("x")], unfold_limit, edit notes).body
   function = Function { ..program.functions[0], parameters: ["x"], body: body_left }
   printer.function_source(program, function).words().list().join(" ").trim_prefix("def f(x) = ")
 }
@@ -60,4 +61,44 @@ test "each outermost call is unfolded within the limit, or not at all" {
 test "however high the limit is, unfolding stops before it nests too deeply" {
   expect reduced("forever(x)", unfold_limit: 1_000_000_000) == "forever(x)"
   expect reduced("power(x, 2000)", unfold_limit: 1_000_000_000) == "power(x, later(2000))"
+}
+
+// Returns what was noted about the whole body of f(x, k), where k is 3.
+fn delays(body: Str) -> List<Delay> {
+  program = parser.parse_program("def f(x, k) = {body}\n{library}")
+  var notes = Notes.new()
+  _ = reduce(
+    program,
+    Variant { function: 0, known: [none, :number(3)] },
+    [:input("x")],
+    10,
+    edit notes,
+  )
+  tally = notes.tally(0, program.functions[0].body.span) else panic("the body is always reached")
+  tally.delays.keys()
+}
+
+test "a delay is traced back to the input, by the route that it took" {
+  (body, route) = each(
+    ("x", Route.variable),
+    ("k + x", Route.operand),
+    ("if x then 1 else 2", Route.condition),
+    ("if k > 0 then x else 2", Route.branch_taken),
+    ("let a = -x in 1", Route.bound_value),
+    ("let a = k in x", Route.body),
+    ("first(k, -x)", Route.argument),
+    ("twice(x)", Route.unfolded),
+    ("larger(x, k)", Route.copied),
+  )
+  expect delays(body) == [Delay { route, cause: :input("x") }]
+}
+
+test "a delay can also begin at a failure, a limit or a later" {
+  expect delays("twice(k)") == []
+  expect delays("1 + k / 0")
+    == [Delay { route: :operand, cause: :failure(Span { start: 18, end: 23 }, "division by zero") }]
+  expect delays("forever(k)")
+    == [Delay { route: :itself, cause: :unfold_limit(Span { start: 14, end: 24 }) }]
+  expect delays("later(k)")
+    == [Delay { route: :itself, cause: :later(Span { start: 14, end: 22 }) }]
 }

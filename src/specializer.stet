@@ -1,8 +1,9 @@
 // Specializes a whole program: the entry, and a copy for each call that's left in it, and so on.
-import ./copies { Copies, Parameter }
+import ./copies { Copies }
+import ./notes { Cause, Notes }
 import ./printer
 import ./reducer { Variant }
-import ./syntax { Expr, Function, Program }
+import ./syntax { Expr, Function, Parameter, Program }
 import ./tidy
 
 pub data Limits {
@@ -11,14 +12,18 @@ pub data Limits {
 }
 
 // `variants` says what each of the program's functions is a copy of. The first is the entry.
-pub data Specialized { program: Program, variants: List<Variant> }
+pub data Specialized { program: Program, variants: List<Variant>, notes: Notes }
 
 pub fn specialize(program: Program, entry: Variant, limits: Limits) -> Specialized {
+  causes =
+    unknown_parameters(program.functions[entry.function], entry).map(name => Cause.input(name))
+
   // Starting again, without the parameter that kept changing, gives one loop where carrying on
   // would give a long chain of copies with that loop at its end.
   var varying = Set<Parameter>()
   loop {
-    specialized = attempt(program, Copies.new(entry, varying, limits.copies), limits) catch e {
+    copies = Copies.new(entry, causes, varying, limits.copies)
+    specialized = attempt(program, copies, limits) catch e {
       varying.add(e.parameter)
       continue
     }
@@ -28,11 +33,18 @@ pub fn specialize(program: Program, entry: Variant, limits: Limits) -> Specializ
 }
 
 fn attempt(program: Program, take copies: Copies, limits: Limits) -> Specialized {
-  var bodies = List<Expr>()
+  var bodies = List<Expr>(), notes = Notes.new()
   while bodies.size < copies.variants.size {
-    body = reducer.reduce(program, copies.variants[bodies.size], limits.unfolding)
-    copies.request_all(body)
-    bodies.push(body)
+    next = bodies.size
+    reduced = reducer.reduce(
+      program,
+      copies.variants[next],
+      copies.causes[next],
+      limits.unfolding,
+      edit notes,
+    )
+    for call in reduced.calls { copies.request(call) }
+    bodies.push(reduced.body)
   }
 
   var functions = List<Function>()
@@ -43,7 +55,7 @@ fn attempt(program: Program, take copies: Copies, limits: Limits) -> Specialized
     functions.push(Function { ..original, name, parameters, body: copies.link(bodies[number]) })
   }
 
-  Specialized { program: tidy.tidy(Program { functions }), variants: copies.variants }
+  Specialized { program: tidy.tidy(Program { functions }), variants: copies.variants, notes }
 }
 
 fn unknown_parameters(function: Function, variant: Variant) -> List<Text> {

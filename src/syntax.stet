@@ -11,6 +11,8 @@ pub data Program { functions: List<Function> }
 
 pub data Function { name: Text, parameters: List<Text>, body: Expr, span: Span }
 
+pub data Parameter { function: Size, position: Size }
+
 pub data Expr { span: Span, form: Form }
 
 // A variable is the number of its slot. A function's parameters take the first slots, and each

@@ -1,0 +1,72 @@
+// What happened to each expression of the source: whether it was computed, and if not, why not.
+import ./lexer { Span }
+import ./syntax { Parameter }
+
+// Where a delay began.
+pub type Cause =
+  | input(name: Text)
+  | later(Span)
+  | failure(Span, message: Text)
+  | too_large(Span)
+  | unfold_limit(Span)
+  | copy_limit(Parameter)
+
+// How the cause reached an expression.
+pub type Route =
+  | itself
+  | variable
+  | operand
+  | condition
+  | branch_taken
+  | bound_value
+  | body
+  | argument
+  | unfolded
+  | copied
+
+pub data Delay { route: Route, cause: Cause }
+
+// A function's expressions are counted apart for each choice of which parameters are known.
+pub data Context { function: Size, is_known: List<Bool> }
+
+pub data Tally { computed: Int = 0, delayed: Int = 0, delays: Set<Delay> = Set() }
+
+// `delay` is none if the expression was computed.
+data Mark { context: Size, span: Span, delay: Delay? }
+
+// Marks are pending until they're settled, so that an abandoned unfolding can take them back.
+pub type Notes {
+  pub readonly contexts: Map<Context, Size> = Map(),
+  tallies: Map<(Size, Span), Tally> = Map(),
+  pending: List<Mark> = [],
+}
+
+pub fn Notes.new() -> Notes { Notes {} }
+
+pub fn Notes.number_of(edit self, context: Context) -> Size {
+  next = @contexts.size
+  @contexts.get_or_insert(context, next)
+}
+
+pub fn Notes.mark(edit self, context: Size, span: Span, take delay: Delay?) {
+  @pending.push(Mark { context, span, delay })
+}
+
+pub fn Notes.checkpoint(self) -> Size { @pending.size }
+
+pub fn Notes.roll_back(edit self, checkpoint: Size) { @pending.truncate(checkpoint) }
+
+pub fn Notes.settle(edit self) {
+  for mark in take replace(edit @pending, []) {
+    edit tally = @tallies.get_or_insert((mark.context, mark.span), Tally {})
+    if mark.delay is some(delay) {
+      tally.delayed += 1
+      tally.delays.add(delay)
+    } else {
+      tally.computed += 1
+    }
+  }
+}
+
+// Returns none if the expression was never reached in that context.
+pub fn Notes.tally(self, context: Size, span: Span) -> read Tally? { @tallies.get((context, span)) }
