@@ -4,6 +4,7 @@ import io
 import scan
 import system
 import ./inputs { InputError }
+import ./listing
 import ./machine
 import ./parser
 import ./reducer { Variant }
@@ -21,6 +22,7 @@ data SpecializeOptions {
   entry: Text?,                 // the function to specialize, if not the first
   unfold_limit: Size = 10_000,  // how many calls one call may unfold into
   copy_limit: Size = 200,       // how many specialized copies one function may have
+  quiet: Bool,                  // leave out the annotated source
 }
 
 data RunOptions {
@@ -32,7 +34,7 @@ data RunOptions {
 type Count = Int where it >= 0
 
 Command is cli.Cli
-SpecializeOptions is cli.Cli { entry as "--entry NAME" }
+SpecializeOptions is cli.Cli { entry as "--entry NAME", quiet as "-q --quiet" }
 RunOptions is cli.Cli { entry as "--entry NAME" }
 
 data Failure { kind: FailureKind, message: Text }
@@ -62,11 +64,12 @@ fn print(text: Str) {
 }
 
 fn specialize(file: cli.File, words: [Text], options: SpecializeOptions) {
-  program = load(file).program
+  Source { text, program } = load(file)
   function = inputs.find_entry(program, options.entry)
   entry = Variant { function, known: inputs.read_some(program.functions[function], words) }
   limits = Limits { unfolding: options.unfold_limit, copies: options.copy_limit }
-  remaining = specializer.specialize(program, entry, limits).source(program)
+  specialized = specializer.specialize(program, entry, limits)
+  remaining = specialized.source(program)
 
   // A source that nests almost as deeply as is allowed can leave code that nests deeper.
   _ = parser.parse_program(remaining) catch e {
@@ -77,6 +80,9 @@ fn specialize(file: cli.File, words: [Text], options: SpecializeOptions) {
   }
 
   print(remaining)
+  if not options.quiet {
+    print("\n{listing.annotate(text, program, specialized.notes, limits)}")
+  }
 }
 
 fn run(file: cli.File, words: [Text], options: RunOptions) {

@@ -27,8 +27,11 @@ test "run prints the answer" with scenarios {
 test "specialize prints a program that needs only the other inputs" with scenarios {
   with_tool(() => {
     remaining = "# power(x, n = 3)\ndef power(x) = x * (x * (x * 1))\n"
-    expect run_command("specialize power.fun n=3") == CommandResult { stdout: remaining }
-    write_file("cube.fun", remaining)
+    expect run_command("specialize power.fun n=3 -q") == CommandResult { stdout: remaining }
+
+    annotated = run_command("specialize power.fun n=3").stdout
+    expect annotated.starts_with("{remaining}\n# Annotated source")
+    write_file("cube.fun", annotated)
     expect run_command("run cube.fun x=5") == CommandResult { stdout: "125\n" }
   })
 }
@@ -38,6 +41,15 @@ test "specialize takes any function as the entry, with all of its inputs or none
     expect run_command("specialize power.fun x=2 n=5").stdout.contains("def power() = 32\n")
     expect run_command("specialize power.fun --entry same").stdout.contains("def same(a) = a\n")
     expect run_command("specialize power.fun y=1") == refused("`power` has no parameter `y`")
+  })
+}
+
+test "the limits can be set" with scenarios {
+  with_tool(() => {
+    expect run_command("specialize power.fun n=9 --unfold-limit 8").stdout.contains("power_1(x, 8)")
+    expect run_command("specialize power.fun n=9 --unfold-limit 0").stdout.contains("power_9(x)")
+    expect run_command("specialize power.fun n=9 --unfold-limit 0 --copy-limit 9").stdout
+      .contains("power_1(x, 8)")
   })
 }
 

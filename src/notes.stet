@@ -7,9 +7,11 @@ pub type Cause =
   | input(name: Text)
   | later(Span)
   | failure(Span, message: Text)
-  | too_large(Span)
-  | unfold_limit(Span)
+  | too_large
+  | unfold_limit(Span, Exceeded)
   | copy_limit(Parameter)
+
+pub type Exceeded = calls | nesting
 
 // How the cause reached an expression.
 pub type Route =

@@ -2,7 +2,7 @@
 // unfolds each call whose tests can all be decided. The calls that are left still go to the
 // original functions.
 import ./lexer { Span, nowhere }
-import ./notes { Cause, Context, Delay, Notes, Route }
+import ./notes { Cause, Context, Delay, Exceeded, Notes, Route }
 import ./operators { Answer, Binary, Fault, Unary }
 import ./syntax { Expr, Program }
 import ./values { Value }
@@ -52,7 +52,7 @@ data Checkpoint { marks: Size, waiting_calls: Size }
 
 // Why an unfolding is abandoned. `must_wait` gives up the innermost call, and `limit` the
 // outermost.
-type Stop = must_wait(Cause) | limit
+type Stop = must_wait(Cause) | limit(Exceeded)
 
 pub fn Residue.code(self) -> Expr {
   match self {
@@ -196,7 +196,7 @@ fn Reducer.branch(
 }
 
 fn unary(span: Span, operator: Unary, operand: Residue) -> Residue {
-  code = syntax.unary(nowhere, operator, operand.code())
+  code = syntax.unary(span, operator, operand.code())
   match operand {
     :delayed(_, delay) => delayed(code, :operand, delay.cause)
     :known(_) if operator is :later => delayed(code, :itself, :later(span))
@@ -205,11 +205,11 @@ fn unary(span: Span, operator: Unary, operand: Residue) -> Residue {
 }
 
 fn binary(span: Span, operator: Binary, left: Residue, right: Residue) -> Residue {
-  code = syntax.binary(nowhere, operator, left.code(), right.code())
+  code = syntax.binary(span, operator, left.code(), right.code())
   match (left, right) {
     (:delayed(_, delay), _) | (_, :delayed(_, delay)) => delayed(code, :operand, delay.cause)
     (:known(first), :known(second)) => match operator.apply(first, second) {
-      :value(built) if is_too_large(built) => delayed(code, :itself, :too_large(span))
+      :value(built) if is_too_large(built) => delayed(code, :itself, :too_large)
       answer => computed(span, code, answer)
     }
   }
@@ -267,19 +267,26 @@ fn Reducer.unfold_within_limit(
   start = @checkpoint()
   @calls_left = @unfold_limit
   @outermost_function = call.function
-  unfolded = @unfold(program, call, atoms, place) catch _ { return @leave(call, atoms, start) }
-  if unfolded.code().nests_within(max_unfolded_nesting) {
-    unfolded
-  } else {
-    @leave(call, atoms, start)
+  unfolded = @unfold(program, call, atoms, place) catch stop {
+    :limit(exceeded) = stop else panic("a call that must wait is still made")
+    return @leave(call, atoms, start, exceeded)
   }
+
+  if unfolded.code().nests_within(max_unfolded_nesting) { return unfolded }
+  @leave(call, atoms, start, :nesting)
 }
 
 // Leaves a call for run time. The known arguments that its recursion was changing are hidden, or
 // its copy would only run into the limit again. The steady ones are still worth specializing for.
-fn Reducer.leave(edit self, call: Call, atoms: [Residue], start: Checkpoint) -> Residue {
+fn Reducer.leave(
+  edit self,
+  call: Call,
+  atoms: [Residue],
+  start: Checkpoint,
+  exceeded: Exceeded,
+) -> Residue {
   @roll_back(start)
-  cause: Cause = :unfold_limit(call.span)
+  cause: Cause = :unfold_limit(call.span, exceeded)
   var arguments = List<Residue>()
   for position, atom in atoms {
     if atom is :known(value) and not is_known_as(@latest_atoms[position], value) {
@@ -289,7 +296,7 @@ fn Reducer.leave(edit self, call: Call, atoms: [Residue], start: Checkpoint) -> 
     }
   }
 
-  delayed(@wait_for(call.function, arguments), :itself, cause)
+  delayed(@wait_for(call, arguments), :itself, cause)
 }
 
 fn is_known_as(atom: Residue, value: Value) -> Bool {
@@ -304,7 +311,8 @@ fn Reducer.unfold(
   outer: Place,
 ) -> Residue {
   if call.function == @outermost_function { @latest_atoms = copy atoms }
-  if @calls_left == 0 or outer.depth > max_depth_of_unfolding { fail Stop.limit }
+  if @calls_left == 0 { fail Stop.limit(:calls) }
+  if outer.depth > max_depth_of_unfolding { fail Stop.limit(:nesting) }
   @calls_left -= 1
 
   start = @checkpoint()
@@ -316,15 +324,15 @@ fn Reducer.unfold(
     place,
   ) catch :must_wait(cause) {
     @roll_back(start)
-    return delayed(@wait_for(call.function, atoms), :copied, cause)
+    return delayed(@wait_for(call, atoms), :copied, cause)
   }
 
   residue.by(:unfolded)
 }
 
-fn Reducer.wait_for(edit self, function: Size, arguments: [Residue]) -> Expr {
-  @waiting_calls.push(WaitingCall { function, arguments: copy arguments })
-  syntax.call(nowhere, function, arguments.map(argument => argument.code()))
+fn Reducer.wait_for(edit self, call: Call, arguments: [Residue]) -> Expr {
+  @waiting_calls.push(WaitingCall { function: call.function, arguments: copy arguments })
+  syntax.call(call.span, call.function, arguments.map(argument => argument.code()))
 }
 
 fn Reducer.checkpoint(self) -> Checkpoint {

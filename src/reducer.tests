@@ -98,7 +98,7 @@ test "a delay can also begin at a failure, a limit or a later" {
   expect delays("1 + k / 0")
     == [Delay { route: :operand, cause: :failure(Span { start: 18, end: 23 }, "division by zero") }]
   expect delays("forever(k)")
-    == [Delay { route: :itself, cause: :unfold_limit(Span { start: 14, end: 24 }) }]
+    == [Delay { route: :itself, cause: :unfold_limit(Span { start: 14, end: 24 }, :calls) }]
   expect delays("later(k)")
     == [Delay { route: :itself, cause: :later(Span { start: 14, end: 22 }) }]
 }

@@ -52,6 +52,11 @@ pub fn Sample.inputs(edit self) -> List<Datum> {
   inputs
 }
 
+// Makes up a value for about half of them.
+pub fn Sample.some_inputs(edit self) -> List<Value?> {
+  @inputs().map(input => if @rng.chance(0.5) { some(to_value(input)) } else { none })
+}
+
 pub fn to_value(datum: Datum) -> Value { parser.parse_value(datum.source()) }
 
 // Words an answer as the model does.

@@ -159,8 +159,7 @@ test "with every input known, a made-up program that ends becomes its answer" (s
 test "nothing that could be computed is left in a made-up program" (seed: u32) {
   var sample = samples.new(seed)
   if sample.source().contains("later") { return }
-  known = sample.inputs()
-    .map(input => if sample.pick([true, false]) { some(samples.to_value(input)) } else { none })
+  known = sample.some_inputs()
   result = specialize(
     sample.program(),
     Variant { function: 0, known },

@@ -1,0 +1,186 @@
+// Writes the annotated source. It's all comments, so that it can follow the remaining program.
+import printf
+import scan
+import unicode
+import ./lexer { Span, nowhere }
+import ./notes { Cause, Context, Delay, Exceeded, Notes, Route, Tally }
+import ./specializer { Limits }
+import ./syntax { Expr, Function, Program }
+
+// A longer line is shown in pieces. Otherwise each of its underlines could be as long as it is.
+const max_row_bytes = 100
+
+const max_reasons_shown = 3
+
+type Listing {
+  source: Str,
+  lines: scan.LineIndex,
+  program: read Program,
+  notes: read Notes,
+  limits: Limits,
+}
+
+data Remark { span: Span, underline: Str, message: Text }
+
+pub fn annotate(source: Str, program: Program, notes: Notes, limits: Limits) -> Text {
+  listing = Listing { source, lines: scan.LineIndex.new(source), program, notes, limits }
+  var sections: List<List<Text>> = program.functions.map(_ => [])
+  for context, number in notes.contexts {
+    if listing.section(context, number) is some(section) {
+      sections[context.function].push(section)
+    }
+  }
+
+  var out = "# Annotated source: --- is done now, ^^^ waits for run time, ... is never reached.\n"
+  for at, function in program.functions {
+    if sections[at].is_empty() { out.add("#\n# {function.name}: never called\n") }
+    for section in sections[at] { out.add("#\n{section}") }
+  }
+
+  out
+}
+
+// Returns none if every unfolding in this context was abandoned.
+fn Listing.section(self, context: Context, number: Size) -> Text? {
+  function = @program.functions[context.function]
+  whole = try @notes.tally(number, function.body.span)
+  heading = "# {function.name}{knowledge(function, context)}"
+  count = whole.computed + whole.delayed
+  times = if count == 1 { "once" } else { count.with_noun("time") }
+  if whole.delayed == 0 { return "{heading}: computed now, {times}\n" }
+
+  var remarks = List<Remark>()
+  @collect_remarks(function.body, number, edit remarks)
+  "{heading}: specialized {times}\n{@excerpt(function.span, remarks)}"
+}
+
+fn knowledge(function: Function, context: Context) -> Text {
+  var known = List<Text>()
+  for position, name in function.parameters {
+    if context.is_known[position] { known.push(name) }
+  }
+
+  if function.parameters.is_empty() { return "" }
+  last = known.pop() else "nothing"
+  if known.is_empty() {
+    ", with {last} known"
+  } else {
+    ", with {known.join(", ")} and {last} known"
+  }
+}
+
+// The remarks come out in the order of their starts. Only a delayed expression's parts get any.
+fn Listing.collect_remarks(self, expr: Expr, context: Size, edit remarks: List<Remark>) {
+  span = expr.span
+  if span != nowhere {
+    tally = @notes.tally(context, span) else {
+      remarks.push(Remark { span, underline: ".", message: "never reached" })
+      return
+    }
+
+    if expr.form is :literal(_) { return }
+    if tally.delayed == 0 {
+      remarks.push(Remark { span, underline: "-", message: "now" })
+      return
+    }
+
+    remarks.push(Remark { span, underline: "^", message: @explanation(tally) })
+  }
+
+  for child in expr.children() { @collect_remarks(child, context, edit remarks) }
+}
+
+fn Listing.explanation(self, tally: Tally) -> Text {
+  delays = tally.delays.keys()
+  var reasons = delays.first_items(max_reasons_shown).map(delay => @reason(delay))
+  if delays.size > reasons.size {
+    reasons.push("and {(delays.size - reasons.size).with_noun("other reason")}")
+  }
+
+  share = if tally.computed == 0 {
+    ""
+  } else {
+    " ({tally.delayed} of {tally.delayed + tally.computed} times)"
+  }
+
+  "{reasons.join("; ")}{share}"
+}
+
+fn Listing.reason(self, delay: Delay) -> Text {
+  match (delay.route, delay.cause) {
+    (:itself, :later(_)) => "it's marked to be left until later"
+    (:itself, :failure(_, message)) => "it fails ({message}), which has to happen at run time"
+    (:itself, :too_large) => "the list is too large to build now"
+    (:itself, :unfold_limit(_, exceeded)) => "unfolding it {@excess(exceeded)}"
+    (route, cause) => "{subject(route)} needs {@origin(cause)}"
+  }
+}
+
+table subject(route: Route) -> Str {
+  :itself or :variable => "it"
+  :operand             => "an operand"
+  :condition           => "its test"
+  :branch_taken        => "the branch taken"
+  :bound_value         => "the value that it binds"
+  :body                => "its body"
+  :argument            => "unfolded, but an argument"
+  :unfolded            => "unfolded, but its result"
+  :copied              => "calls a copy, as a test in the function"
+}
+
+fn Listing.origin(self, cause: Cause) -> Text {
+  match cause {
+    :input(name) => "the input `{name}`"
+    :later(span) => "the `later` at {@position(span)}"
+    :failure(span, message) => "the code at {@position(span)}, which fails ({message})"
+    :too_large => "a list that's too large to build now"
+    :unfold_limit(span, exceeded) =>
+      "the work left at {@position(span)}, where unfolding {@excess(exceeded)}"
+    :copy_limit(parameter) => {
+      function = @program.functions[parameter.function]
+      "`{function.parameters[parameter.position]}`, which varies too much for {@limits.copies.with_noun("copy", "copies")} of `{function.name}`"
+    }
+  }
+}
+
+fn Listing.excess(self, exceeded: Exceeded) -> Text {
+  match exceeded {
+    :calls => "passed the limit of {@limits.unfolding.with_noun("call")}"
+    :nesting => "nested too deeply"
+  }
+}
+
+fn Listing.position(self, span: Span) -> Text {
+  at = @lines.position(span.start)
+  "{at.line}:{at.column}"
+}
+
+// Shows some source, with each remark below the row that it starts in.
+fn Listing.excerpt(self, span: Span, remarks: [Remark]) -> Text {
+  var out = "", start = span.start, next: Size = 0
+  while start < span.end {
+    (row, _) = @source[start..span.end].first_bytes(max_row_bytes).cut('\n')
+    end = start + row.size
+    out.add("# {"{@lines.line_at(start)}".pad_start(4)} | {shown(row)}".trim_end())
+    out.add("\n")
+    while remarks.get(next) is some(remark) and remark.span.start < end {
+      margin = " ".repeat(width(@source[start..remark.span.start]))
+      underline = remark.underline.repeat(
+        width(@source[remark.span.start..min(remark.span.end, end)].trim_end())
+      )
+      out.add("#      | {margin}{underline} {remark.message}\n")
+      next += 1
+    }
+
+    start = if @source.get(end) == '\n' { end + 1 } else { end }
+  }
+
+  out
+}
+
+// A comment in the source may hold anything.
+fn shown(text: Str) -> Text {
+  printf.replace_control_chars(text.replace("\t", " ").replace("\r", " "))
+}
+
+fn width(text: Str) -> Int { unicode.display_width(shown(text)) }

@@ -1,0 +1,115 @@
+import ./inputs
+import ./parser
+import ./reducer { Variant }
+import ./samples
+import ./specializer
+
+const limits = Limits { unfolding: 20, copies: 5 }
+
+// Returns the listing without its legend.
+fn annotated(source: Str, words: [Text]) -> Text {
+  program = parser.parse_program(source)
+  entry = Variant { function: 0, known: inputs.read_some(program.functions[0], words) }
+  notes = specializer.specialize(program, entry, limits).notes
+  annotate(source, program, notes, limits).lines()[2..].join("\n")
+}
+
+test "each expression is marked as done now, delayed or never reached" {
+  source = """
+    def power(x, n) =
+      if n < 0 then fail(n)
+      else if n == 0 then one()
+      else x * power(x, n - 1)
+    def one() = 1
+    def unused(a) = a
+    """
+  expect annotated(source, ["n=2"]) == """
+    # power, with n known: specialized 3 times
+    #    1 | def power(x, n) =
+    #    2 |   if n < 0 then fail(n)
+    #      |   ^^^^^^^^^^^^^^^^^^^^^ the branch taken needs the input `x` (2 of 3 times)
+    #      |      ----- now
+    #      |                 ....... never reached
+    #    3 |   else if n == 0 then one()
+    #      |        ^^^^^^^^^^^^^^^^^^^^ the branch taken needs the input `x` (2 of 3 times)
+    #      |           ------ now
+    #      |                       ----- now
+    #    4 |   else x * power(x, n - 1)
+    #      |        ^^^^^^^^^^^^^^^^^^^ an operand needs the input `x`
+    #      |        ^ it needs the input `x`
+    #      |            ^^^^^^^^^^^^^^^ unfolded, but its result needs the input `x` (1 of 2 times)
+    #      |                  ^ it needs the input `x`
+    #      |                     ----- now
+    #
+    # one: computed now, once
+    #
+    # unused: never called
+    """
+}
+
+test "each kind of cause has its own explanation" {
+  library = """
+    def count(n, i) = if i == n then i else count(n, i + 1)
+    def double(n, a) = if n == 0 then a else double(n - 1, [a, a])
+    """
+  (body, reason) = each(
+    ("count(x, 0)", "calls a copy, as a test in the function needs the input `x`"),
+    ("count(x, 0)", "it needs `i`, which varies too much for 5 copies of `count`"),
+    ("count(50, 0)", "unfolding it passed the limit of 20 calls"),
+    ("-count(50, 0)", "needs the work left at 1:13, where unfolding passed the limit of 20 calls"),
+    ("1 / 0", "it fails (division by zero), which has to happen at run time"),
+    ("if 1 then 2 else 3", "its test needs the code at 1:15, which fails (expected true or false"),
+    ("later(1)", "it's marked to be left until later"),
+    ("1 + later(1)", "an operand needs the `later` at 1:16"),
+    ("double(17, 1)", "the list is too large to build now"),
+  )
+  expect annotated("def f(x) = {body}\n{library}", []).contains(reason)
+}
+
+test "underlines stay in line after tabs and wide characters, and controls aren't passed on" {
+  expect annotated("def f(x) = # \u{1b}\r\n\t[\"日本\", x]\r\n", []) == """
+    # f, with nothing known: specialized once
+    #    1 | def f(x) = # \u{fffd}
+    #    2 |  ["日本", x]
+    #      |  ^^^^^^^^^^^ an operand needs the input `x`
+    #      |           ^ it needs the input `x`
+    """
+}
+
+test "a long line is shown in pieces" {
+  listing = annotated("def f(x) = {"x + ".repeat(100)}x", [])
+  expect listing.count("#    1 | ") == 5 and listing.count("^ ") == 201
+  expect listing.lines().all(line => line.size < 150)
+}
+
+fn has_remarks_throughout(expr: Expr, remarks: [Remark]) -> Bool {
+  is_operation = expr.span != nowhere and not expr.is_atom()
+  (not is_operation or remarks.any(remark => remark.span == expr.span and remark.underline == "^"))
+    and expr.children().all(child => has_remarks_throughout(child, remarks))
+}
+
+test "every operation and call that's left of a made-up program has its reason shown" (seed: u32) {
+  var sample = samples.new(seed)
+  source = sample.source()
+  program = sample.program()
+  known = sample.some_inputs()
+  result = specializer.specialize(program, Variant { function: 0, known }, limits)
+
+  listing = Listing {
+    source,
+    lines: scan.LineIndex.new(source),
+    program,
+    notes: result.notes,
+    limits,
+  }
+
+  var remarks = List<Remark>()
+  for context, number in result.notes.contexts {
+    listing.collect_remarks(program.functions[context.function].body, number, edit remarks)
+  }
+
+  expect result.program.functions.all(function => has_remarks_throughout(function.body, remarks))
+  text = annotate(source, program, result.notes, limits)
+  expect text.count("^ ") == 1 + remarks.count(remark => remark.underline == "^")
+  expect text.lines().all(line => line.starts_with("#"))
+}
