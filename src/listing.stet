@@ -147,6 +147,7 @@ fn Listing.excess(self, exceeded: Exceeded) -> Text {
   match exceeded {
     :calls => "passed the limit of {@limits.unfolding.with_noun("call")}"
     :nesting => "nested too deeply"
+    :size => "made too much code"
   }
 }
 

@@ -61,7 +61,8 @@ test "each kind of cause has its own explanation" {
     ("if 1 then 2 else 3", "its test needs the code at 1:15, which fails (expected true or false"),
     ("later(1)", "it's marked to be left until later"),
     ("1 + later(1)", "an operand needs the `later` at 1:16"),
-    ("double(17, 1)", "the list is too large to build now"),
+    ("double(17, 1)", "unfolding it made too much code"),
+    ("let a = double(15, 1) in [a, a]", "the list is too large to build now"),
   )
   expect annotated("def f(x) = {body}\n{library}", []).contains(reason)
 }

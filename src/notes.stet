@@ -11,7 +11,7 @@ pub type Cause =
   | unfold_limit(Span, Exceeded)
   | copy_limit(Parameter)
 
-pub type Exceeded = calls | nesting
+pub type Exceeded = calls | nesting | size
 
 // How the cause reached an expression.
 pub type Route =

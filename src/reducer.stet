@@ -21,8 +21,9 @@ pub data Reduced { body: Expr, calls: List<WaitingCall> }
 // The reducer recurses, so it stops unfolding before it could run out of stack.
 const max_depth_of_unfolding = 50_000
 
-// An unfolding that nests deeper than this is too much code to be worth having.
+// An unfolding that's deeper or heavier than this is too much code to be worth having.
 const max_unfolded_nesting = 1_000
+const max_unfolded_weight = 100_000
 
 // A few calls can build a list that's too large to print, so past these it's built at run time.
 const max_built_weight = 100_000
@@ -272,8 +273,23 @@ fn Reducer.unfold_within_limit(
     return @leave(call, atoms, start, exceeded)
   }
 
-  if unfolded.code().nests_within(max_unfolded_nesting) { return unfolded }
-  @leave(call, atoms, start, :nesting)
+  if excess_of(unfolded) is some(exceeded) {
+    @leave(call, atoms, start, exceeded)
+  } else {
+    unfolded
+  }
+}
+
+fn excess_of(unfolded: Residue) -> Exceeded? {
+  :delayed(code, _) = unfolded else return none
+  if not code.nests_within(max_unfolded_nesting) { return :nesting }
+  if weight(code) > max_unfolded_weight { :size } else { none }
+}
+
+// Counts the expressions, and the items of each constant wherever it's written.
+fn weight(expr: Expr) -> i128 {
+  if expr.form is :literal(value) { return 1 + value.weight() }
+  1 + expr.children().sum(child => weight(child))
 }
 
 // Leaves a call for run time. The known arguments that its recursion was changing are hidden, or

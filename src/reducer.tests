@@ -63,6 +63,12 @@ test "however high the limit is, unfolding stops before it nests too deeply" {
   expect reduced("power(x, 2000)", unfold_limit: 1_000_000_000) == "power(x, later(2000))"
 }
 
+test "a large constant isn't repeated all through an unfolding" {
+  table = "[{"0, ".repeat(19_999)}0]"
+  expect reduced("power({table}, 4) + x").count(table) == 4
+  expect reduced("power({table}, 6) + x") == "power({table}, later(6)) + x"
+}
+
 // Returns what was noted about the whole body of f(x, k), where k is 3.
 fn delays(body: Str) -> List<Delay> {
   program = parser.parse_program("def f(x, k) = {body}\n{library}")
