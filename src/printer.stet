@@ -43,11 +43,10 @@ fn Printer.phrase(edit self, expr: Expr) -> Phrase {
     :branch(condition, yes, no) => @branch(condition.value, yes.value, no.value)
     :unary(:negate, operand) => {
       // Without parentheses, a minus and a number would be read as one negative number.
-      is_variable = operand.form is :variable(_)
-      negated = if is_variable {
-        @operand(operand.value, :atom)
-      } else {
+      negated = if operand.form is :literal(_) {
         @listed("(", [operand.value], ")")
+      } else {
+        @operand(operand.value, :negation)
       }
 
       Phrase { level: :negation, layout: sequence([text("-"), negated]) }

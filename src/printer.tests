@@ -13,7 +13,7 @@ test "only the parentheses that matter are written" {
   body = each(
     "a - b - (a - b) * -a % -3",
     "(a :: b) :: a + 1 :: [2]",
-    "(a < b) == (a or b) and (a and b) and -(3) != -(-a)",
+    "(a < b) == (a or b) and (a and b) and -(3) != --f(a, -(a + b))",
     "[a, 1, not(b), f(let c = a in c, b)]",
     "(if a then b else 1) + (let c = a in c)",
   )
