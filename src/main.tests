@@ -7,6 +7,9 @@ const power = """
   def same(a) = a
   """
 
+const glob: [u8] = embed "../examples/glob.fun"
+const interpreter: [u8] = embed "../examples/interpreter.fun"
+
 fn with_tool(scene: fn()) {
   files: List<(Str, [u8])> = [("power.fun", power), ("bad.fun", "def f(x) =\n  x + y")]
   scenarios.run(main, autostart: false, files: files, scene)
@@ -33,6 +36,38 @@ test "specialize prints a program that needs only the other inputs" with scenari
     expect annotated.starts_with("{remaining}\n# Annotated source")
     write_file("cube.fun", annotated)
     expect run_command("run cube.fun x=5") == CommandResult { stdout: "125\n" }
+  })
+}
+
+test "specializing an interpreter for a script compiles the script" with scenarios {
+  script = `'script=[["if", ["<", "x", 2], "x", ["+", ["call", 0, ["-", "x", 1]], ["call", 0, ["-", "x", 2]]]]]'`
+  with_tool(() => {
+    write_file("interpreter.fun", interpreter)
+    compiled = run_command("specialize interpreter.fun {script}").stdout
+    expect compiled.lines().filter(line => line.starts_with("def")) == [
+      "def interpret(x) = evaluate_1(x)",
+      "def evaluate_1(x) = if x < 2 then x else evaluate_1(x - 1) + evaluate_1(x - 2)",
+    ]
+
+    write_file("fibonacci.fun", compiled)
+    expect run_command("run interpreter.fun {script} x=10").stdout == "55\n"
+    expect run_command("run fibonacci.fun x=10").stdout == "55\n"
+  })
+}
+
+test "a matcher that's specialized for a pattern accepts the same paths" with scenarios {
+  (path, answer) = each(
+    (`["src", "a", "test"]`, "true\n"),
+    (`["src", "a", "b", "c", "test"]`, "true\n"),
+    (`["src", "test"]`, "false\n"),
+    ("[]", "false\n"),
+  )
+  pattern = `'pattern=["src", "**", "*", "test"]'`
+  with_tool(() => {
+    write_file("glob.fun", glob)
+    write_file("tests.fun", run_command("specialize glob.fun {pattern}").stdout)
+    expect run_command("run glob.fun {pattern} 'path={path}'").stdout == answer
+    expect run_command("run tests.fun 'path={path}'").stdout == answer
   })
 }
 

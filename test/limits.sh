@@ -1,0 +1,61 @@
+#!/bin/sh
+# Specializes programs that are as deep as is allowed, very large, or endless, with the built
+# program, $PROGRAM. Each has to finish, and give the answer that the original gives.
+set -eu
+
+repeat() { awk -v text="$1" -v times="$2" 'BEGIN { while (times-- > 0) printf "%s", text }'; }
+
+# Takes a value for x, and then any options for specializing.
+expect_same_answer() {
+  input=$1
+  shift
+  "$PROGRAM" specialize original.fun "$@" > remaining.fun
+  "$PROGRAM" run original.fun "x=$input" > expected
+  "$PROGRAM" run remaining.fun "x=$input" > actual
+  cmp expected actual
+}
+
+echo "def f(x) = $(repeat 'let x = x + 1 in ' 3990) x" > original.fun
+expect_same_answer 1
+
+echo "def f(x) = $(repeat 'if x then ' 3990) 1 $(repeat 'else 2 ' 3990)" > original.fun
+expect_same_answer true
+
+echo "def f(x) = $(repeat '[' 3990) x $(repeat ']' 3990)" > original.fun
+expect_same_answer 1
+
+# The specializer's own stack is deepest in an endless unfolding of a deep body.
+cat > original.fun <<END
+def f(x) = if x then 0 else forever(x)
+def forever(x) = $(repeat 'first(1, 2, ' 3990) forever(x) $(repeat ')' 3990)
+def first(a, b, c) = c
+END
+expect_same_answer true --unfold-limit 1000000000
+
+cat > original.fun <<END
+def f(x) = if x then 0 else forever(x)
+def forever(x) = $(repeat '- ' 3990) forever(x)
+END
+expect_same_answer true --unfold-limit 1000000000
+
+awk 'BEGIN {
+  print "def f(x) = g0(x, 3)"
+  for (i = 0; i < 20000; i++) printf "def g%d(x, k) = if x > 0 then g%d(x - 1, k) else k + %d\n", i, i + 1, i
+  print "def g20000(x, k) = k"
+}' > original.fun
+expect_same_answer 15000
+
+cat > original.fun <<END
+def f(x) = has([$(seq -s , 1 50000)], x)
+def has(list, x) = not(is_empty(list)) and (head(list) == x or has(tail(list), x))
+END
+expect_same_answer 49999
+
+cat > original.fun <<'END'
+def f(x) = if x < 0 then ackermann(4, 2) else ackermann(2, x)
+def ackermann(m, n) =
+  if m == 0 then n + 1
+  else if n == 0 then ackermann(m - 1, 1)
+  else ackermann(m - 1, ackermann(m, n - 1))
+END
+expect_same_answer 100
