@@ -5,12 +5,37 @@
   runs. Should it have functions as values?
 - The spec doesn't say whether a failure is an "answer". Here it is: a program that would divide by
   zero still does so after it's specialized, and only on the inputs where it did before.
+- The spec says "a smaller program". Here that means less work at run time, and no function that
+  isn't called. Unfolding a loop can make the text longer.
 
 ## Rules that must always hold
 1. On the remaining inputs, the specialized program gives the same answer as the original, or fails
    in the same way.
 2. A function specialized twice for the same known values is emitted once.
 3. Specializing always finishes. When unfolding reaches its limit, the work is left for run time.
-4. Short of a limit, nothing that could be computed from the known inputs is left for run time.
+4. Short of a limit, no operation or test whose inputs are all known is left for run time, unless it
+   would fail.
 5. The annotated source gives a reason for each delayed expression.
 6. What's printed is a program that can be run as it stands.
+
+## Other rules
+- A value is wholly known or wholly unknown, so `head([1, x])` waits for `x`.
+- Work on unknown values is never dropped or simplified, since it might fail. So `x * 1` stays, and
+  `let a = head(x) in 3` counts as delayed.
+- `/` rounds toward zero, and `%` has the sign of its left operand. Texts can only be compared with
+  `==` and `!=`.
+- `a and b` means `if a then b else false`, and `a or b` means `if a then true else b`. So `b` needn't
+  be true or false.
+- The unfolding limit is counted afresh for each call that's written in a copy's own body. Such a call
+  is unfolded in full or not at all.
+- Whatever that limit is, an unfolding is also given up if it recurses through 50,000 expressions, or
+  makes code that's over 1,000 levels deep or has over 100,000 parts.
+- A list with over 100,000 items in all, or over 1,000 levels, isn't built early.
+- The entry, and the copy of a function that knows nothing, are made even past the copy limit.
+- The entry keeps its name, and its unknown parameters keep theirs. A copy that knows nothing keeps
+  its function's name if that's free, and the others are numbered.
+- A function is annotated once for each set of its parameters that was known. Where several calls
+  share a copy, the reasons for its unknown parameters are those of the first call.
+- An expression may nest 4,000 levels deep. If the remaining program would nest deeper, nothing is
+  printed and the exit code is 1.
+- `run` has no limit on recursion but memory, and a call in tail position takes none.
