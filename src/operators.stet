@@ -1,4 +1,5 @@
 // What each operator and built-in function does. Running and specializing both use these.
+import ./meaning
 import ./values { Value }
 
 // How a computation ends.
@@ -60,6 +61,8 @@ pub fn Fault.message(self) -> Text {
 pub fn wrong_type(expected: Kind, found: Value) -> Answer { :fault(:wrong_type(expected, found)) }
 
 pub fn Unary.apply(self, operand: Value) -> Answer {
+  claim result == meaning.of_unary(self, operand)
+
   match self {
     :negate => Binary.subtract.apply(:number(0), operand)
     :invert => if operand is :truth(holds) { truth(not holds) } else { wrong_type(:truth, operand) }
@@ -75,6 +78,8 @@ pub fn Unary.apply(self, operand: Value) -> Answer {
 }
 
 pub fn Binary.apply(self, left: Value, right: Value) -> Answer {
+  claim result == meaning.of_binary(self, left, right)
+
   match self {
     :equal => truth(values.are_equal(left, right))
     :unequal => truth(not values.are_equal(left, right))

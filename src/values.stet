@@ -43,12 +43,16 @@ pub fn list(items: [Value]) -> Value {
 
 // Compares two values, however long or deeply nested they are.
 pub fn are_equal(left: Value, right: Value) -> Bool {
+  claim result == (left == right)
+
   if left.weight() <= max_recursive_weight { return left == right }
 
   var pending: List<(Value, Value)> = [(left, right)]
   while pending.pop() is some((first, second)) {
+    invariant (left == right) == every pair in pending { pair.0 == pair.1 }
+
     if first is :pair(one) and second is :pair(other) and one.weight > max_recursive_weight {
-      if one.weight != other.weight { return false }
+      if one.weight != other.weight or one.nesting != other.nesting { return false }
       pending.push((one.tail, other.tail))
       pending.push((one.head, other.head))
     } else if first != second {
