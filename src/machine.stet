@@ -1,5 +1,8 @@
 // Runs a program. The machine has a stack of its own, so recursion is limited only by memory, and a
 // call in tail position takes none.
+part proofs/machine
+
+import ./meaning
 import ./operators { Answer, Binary, Unary }
 import ./syntax { Expr, Program }
 import ./values { Value }
@@ -26,10 +29,17 @@ data Call { function: Size, arguments: Frozen<List<Expr>>, done: List<Value>, sl
 pub fn run(program: Program, function: Size, inputs: [Value], max_steps: Int? = none) -> Run {
   require function < program.functions.size
   require inputs.size == program.functions[function].parameters.size
+  claim if succeeds {
+    meaning.of_call(program, function, inputs, result.steps + 1) == result.answer
+  }
 
   var task: Task = :evaluate(program.functions[function].body, Frozen.of(copy inputs))
   var stack = List<Frame>(), steps = 0
   loop {
+    invariant is_on_course(program, function, inputs, task, stack, steps)
+
+    spec (task_before, stack_before) = (task, stack)
+    proof at_the_end(program, function, inputs, task, stack, steps)
     task = match take task {
       :evaluate(expr, slots) => evaluate(program, expr, slots, edit stack)
       :deliver(answer) => {
@@ -39,12 +49,17 @@ pub fn run(program: Program, function: Size, inputs: [Value], max_steps: Int? = 
       }
     }
 
+    proof stays_on_course(program, function, inputs, task_before, stack_before, task, stack, steps)
     steps += 1
     if max_steps is some(limit) and steps > limit { fail OutOfSteps {} }
   }
 }
 
 fn evaluate(program: Program, expr: Expr, take slots: Slots, edit stack: List<Frame>) -> Task {
+  claim is_step(program, :evaluate(expr, slots), old stack, result, stack) by {
+    same_outcome_is_step(program, :evaluate(expr, slots), old stack, result, stack)
+  }
+
   match expr.form {
     :literal(value) => :deliver(:value(value))
     :variable(slot) => :deliver(:value(slots.value[slot]))
@@ -70,6 +85,10 @@ fn evaluate(program: Program, expr: Expr, take slots: Slots, edit stack: List<Fr
 }
 
 fn resume(program: Program, take frame: Frame, value: Value, edit stack: List<Frame>) -> Task {
+  claim is_step(program, :deliver(:value(value)), old stack + [frame], result, stack) by {
+    same_outcome_is_step(program, :deliver(:value(value)), old stack + [frame], result, stack)
+  }
+
   match take frame {
     :bind(body, slots) => {
       var extended = slots.into_owned()
@@ -96,6 +115,27 @@ fn resume(program: Program, take frame: Frame, value: Value, edit stack: List<Fr
 
 // Starts on the next argument, or on the function once it has them all.
 fn continue_call(program: Program, take call: Call, edit stack: List<Frame>) -> Task {
+  claim every fuel: Fuel {
+    meaning.keeps(
+      outcome(program, result, stack, fuel.amount),
+      unwound(
+        program,
+        old stack,
+        of_rest(program, call, call.done, fuel.amount + 1),
+        fuel.amount + 1,
+      ),
+    )
+  } by {
+    outcome_with_more_fuel(program, result, stack, fuel.amount)
+    unwinding_with_more_fuel(
+      program,
+      stack,
+      of_task(program, result, fuel.amount),
+      of_task(program, result, fuel.amount),
+      fuel.amount,
+    )
+  }
+
   if call.done.size >= call.arguments.value.size {
     return :evaluate(program.functions[call.function].body, Frozen.of(take call.done))
   }
