@@ -1,8 +1,9 @@
 // The copies that the specialized program is made of, and which copy each call goes to.
 import ./notes { Cause }
-import ./reducer { Variant, WaitingCall }
+import ./reducer { WaitingCall }
 import ./syntax { Expr, Parameter }
 import ./values { Value }
+import ./variants { Variant }
 
 // A function has reached the limit on copies, and this parameter is the most to blame.
 pub data TooManyCopies { parameter: Parameter }

@@ -1,8 +1,8 @@
 import ./inputs
 import ./parser
-import ./reducer { Variant }
 import ./samples
 import ./specializer
+import ./variants { Variant }
 
 const limits = Limits { unfolding: 20, copies: 5 }
 

@@ -7,9 +7,9 @@ import ./inputs { InputError }
 import ./listing
 import ./machine
 import ./parser
-import ./reducer { Variant }
 import ./specializer { Limits }
 import ./syntax { Program }
+import ./variants { Variant }
 
 // Specializes a program for the inputs that are already known.
 type Command =

@@ -1,14 +1,15 @@
 // Reduces one function's body for the arguments that are known. It computes what it can, and
 // unfolds each call whose tests can all be decided. The calls that are left still go to the
 // original functions.
+part proofs/reducer
+
 import ./lexer { Span, nowhere }
+import ./meaning
 import ./notes { Cause, Context, Delay, Exceeded, Notes, Route }
 import ./operators { Answer, Binary, Fault, Unary }
 import ./syntax { Expr, Program }
 import ./values { Value }
-
-// A function, and the value of each of its parameters that's known.
-pub data Variant { function: Size, known: List<Value?> }
+import ./variants { Variant, is_body_for, unknown_before }
 
 // What's left of an expression.
 pub type Residue = known(Value) | delayed(Expr, Delay)
@@ -82,6 +83,8 @@ fn in_slot(slot: Size, cause: Cause) -> Residue {
   delayed(syntax.variable(nowhere, slot), :variable, cause)
 }
 
+fn extended(atoms: [Residue], atom: Residue) -> List<Residue> { atoms + [atom] }
+
 fn Place.deeper(self) -> Place { Place { ..self, depth: @depth + 1 } }
 
 fn Place.under_let(self) -> Place { Place { ..self, slots: @slots + 1 } }
@@ -95,8 +98,13 @@ pub fn reduce(
   unfold_limit: Size,
   edit notes: Notes,
 ) -> Reduced {
+  claim is_body_for(program, variant, result.body)
+
   var scope = List<Residue>(), slots: Size = 0
-  for known in variant.known {
+  for position, known in variant.known {
+    invariant is_scope_for(variant.known, position, scope)
+      and slots == unknown_before(variant.known, position)
+
     if known is some(value) {
       scope.push(:known(value))
     } else {
@@ -116,6 +124,7 @@ pub fn reduce(
     panic("only an unfolding stops")
   }
 
+  proof body_agrees(program, variant, scope, residue)
   notes = take reducer.notes
   notes.settle()
   Reduced { body: residue.code(), calls: take reducer.waiting_calls }
@@ -133,6 +142,8 @@ fn Reducer.reduce(
   scope: [Residue],
   outer: Place,
 ) -> Residue {
+  claim if succeeds { agrees(program, expr, scope, outer.slots, result) }
+
   place = outer.deeper()
   residue = match expr.form {
     :literal(value) => Residue.known(value)
@@ -150,6 +161,10 @@ fn Reducer.reduce(
       @bind_arguments(program, Call { span: expr.span, function, arguments }, [], scope, place)
   }
 
+  proof if expr.form is :call(_, _) {
+    whole_call_agrees(program, expr, scope, place.slots, residue)
+  }
+
   @notes.mark(place.context, expr.span, residue.delay())
   residue
 }
@@ -163,14 +178,22 @@ fn Reducer.bind(
   scope: [Residue],
   place: Place,
 ) -> Residue {
+  spec source = syntax.bind(nowhere, name, value, body)
+  claim if succeeds { agrees(program, source, scope, place.slots, result) }
+
   bound = @reduce(program, value, scope, place)
   if bound is :delayed(code, delay) and not code.is_atom() {
     // The `let` stays even if nothing uses it, since its value may fail or never end.
-    rest = @reduce(program, body, scope + [in_slot(place.slots, delay.cause)], place.under_let())
-    return delayed(syntax.bind(nowhere, name, code, rest.code()), :bound_value, delay.cause)
+    shared = in_slot(place.slots, delay.cause)
+    rest = @reduce(program, body, extended(scope, shared), place.under_let())
+    whole = delayed(syntax.bind(nowhere, name, code, rest.code()), :bound_value, delay.cause)
+    proof keeping_a_let_agrees(program, source, scope, place.slots, bound, shared, rest, whole)
+    return whole
   }
 
-  @reduce(program, body, scope + [bound], place).by(:body)
+  rest = @reduce(program, body, extended(scope, bound), place)
+  proof substituting_agrees(program, source, scope, place.slots, bound, rest)
+  rest.by(:body)
 }
 
 fn Reducer.branch(
@@ -182,6 +205,10 @@ fn Reducer.branch(
   scope: [Residue],
   place: Place,
 ) -> Residue {
+  claim if succeeds {
+    agrees(program, syntax.branch(nowhere, condition, yes, no), scope, place.slots, result)
+  }
+
   decided = @reduce(program, condition, scope, place)
   cause = match decided {
     :known(:truth(true)) => return @reduce(program, yes, scope, place).by(:branch_taken)
@@ -197,6 +224,8 @@ fn Reducer.branch(
 }
 
 fn unary(span: Span, operator: Unary, operand: Residue) -> Residue {
+  claim is_unary(result, operator, operand)
+
   code = syntax.unary(span, operator, operand.code())
   match operand {
     :delayed(_, delay) => delayed(code, :operand, delay.cause)
@@ -206,6 +235,8 @@ fn unary(span: Span, operator: Unary, operand: Residue) -> Residue {
 }
 
 fn binary(span: Span, operator: Binary, left: Residue, right: Residue) -> Residue {
+  claim is_binary(result, operator, left, right)
+
   code = syntax.binary(span, operator, left.code(), right.code())
   match (left, right) {
     (:delayed(_, delay), _) | (_, :delayed(_, delay)) => delayed(code, :operand, delay.cause)
@@ -238,6 +269,10 @@ fn Reducer.bind_arguments(
   scope: [Residue],
   outer: Place,
 ) -> Residue {
+  claim if succeeds {
+    agrees_with_rest(program, call, atoms, scope, outer.slots, result)
+  }
+
   place = outer.deeper()
   argument = call.arguments.value.get(atoms.size) else {
     if place.is_unfolding { return @unfold(program, call, atoms, place) }
@@ -247,13 +282,19 @@ fn Reducer.bind_arguments(
   bound = @reduce(program, argument, scope, place)
   if bound is :delayed(code, delay) and not code.is_atom() {
     shared = in_slot(place.slots, delay.cause)
-    rest = @bind_arguments(program, call, atoms + [shared], scope, place.under_let())
+    rest = @bind_arguments(program, call, extended(atoms, shared), scope, place.under_let())
     name = program.functions[call.function].parameters[atoms.size]
     why = rest.delay() else Delay { route: :argument, cause: delay.cause }
-    return :delayed(syntax.bind(nowhere, name, code, rest.code()), why)
+    whole: Residue = :delayed(syntax.bind(nowhere, name, code, rest.code()), why)
+    proof binding_an_argument_agrees(
+      program, call, atoms, scope, place.slots, bound, shared, rest, whole,
+    )
+    return whole
   }
 
-  @bind_arguments(program, call, atoms + [bound], scope, place)
+  rest = @bind_arguments(program, call, extended(atoms, bound), scope, place)
+  proof passing_an_atom_agrees(program, call, atoms, scope, place.slots, bound, rest)
+  rest
 }
 
 // Unfolds an outermost call in full or not at all, since half of a runaway recursion is just bulk.
@@ -264,6 +305,10 @@ fn Reducer.unfold_within_limit(
   atoms: [Residue],
   place: Place,
 ) -> Residue {
+  claim if succeeds {
+    agrees_with_call(program, call.function, atoms, place.slots, code_of(result))
+  }
+
   @notes.settle()  // Nothing before this call can be taken back.
   start = @checkpoint()
   @calls_left = @unfold_limit
@@ -301,10 +346,21 @@ fn Reducer.leave(
   start: Checkpoint,
   exceeded: Exceeded,
 ) -> Residue {
+  claim every program: Program {
+    every slots: Size {
+      agrees_with_call(program, call.function, atoms, slots, code_of(result))
+    }
+  }
+
   @roll_back(start)
   cause: Cause = :unfold_limit(call.span, exceeded)
   var arguments = List<Residue>()
   for position, atom in atoms {
+    invariant arguments.size == position
+    invariant every i in 0..position {
+      arguments[i] == atoms[i] or is_hidden(arguments[i], atoms[i])
+    }
+
     if atom is :known(value) and not is_known_as(@latest_atoms[position], value) {
       arguments.push(delayed(syntax.unary(nowhere, :later, atom.code()), :itself, cause))
     } else {
@@ -312,7 +368,14 @@ fn Reducer.leave(
     }
   }
 
-  delayed(@wait_for(call, arguments), :itself, cause)
+  code = @wait_for(call, arguments)
+  prove every program: Program {
+    every slots: Size { agrees_with_call(program, call.function, atoms, slots, code) }
+  } by {
+    hiding_agrees(program, call.function, atoms, arguments, slots, code)
+  }
+
+  delayed(code, :itself, cause)
 }
 
 fn is_known_as(atom: Residue, value: Value) -> Bool {
@@ -326,6 +389,10 @@ fn Reducer.unfold(
   atoms: [Residue],
   outer: Place,
 ) -> Residue {
+  claim if succeeds {
+    agrees_with_call(program, call.function, atoms, outer.slots, code_of(result))
+  }
+
   if call.function == @outermost_function { @latest_atoms = copy atoms }
   if @calls_left == 0 { fail Stop.limit(:calls) }
   if outer.depth > max_depth_of_unfolding { fail Stop.limit(:nesting) }
@@ -340,13 +407,18 @@ fn Reducer.unfold(
     place,
   ) catch :must_wait(cause) {
     @roll_back(start)
-    return delayed(@wait_for(call, atoms), :copied, cause)
+    code = @wait_for(call, atoms)
+    proof waiting_agrees(program, call.function, atoms, outer.slots, code)
+    return delayed(code, :copied, cause)
   }
 
+  proof unfolding_agrees(program, call.function, atoms, outer.slots, residue)
   residue.by(:unfolded)
 }
 
 fn Reducer.wait_for(edit self, call: Call, arguments: [Residue]) -> Expr {
+  claim is_call_on(result, call.function, arguments)
+
   @waiting_calls.push(WaitingCall { function: call.function, arguments: copy arguments })
   syntax.call(call.span, call.function, arguments.map(argument => argument.code()))
 }

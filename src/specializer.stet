@@ -2,9 +2,10 @@
 import ./copies { Copies }
 import ./notes { Cause, Notes }
 import ./printer
-import ./reducer { Variant }
+import ./reducer
 import ./syntax { Expr, Function, Parameter, Program }
 import ./tidy
+import ./variants { Variant }
 
 pub data Limits {
   unfolding: Size,  // How many calls one call may unfold into.

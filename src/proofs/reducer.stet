@@ -1,0 +1,518 @@
+part of reducer
+
+// One moment in a run of both programs: the reduced code's slots, the source's variables, and the
+// values of the arguments that a call has evaluated so far.
+spec data World { slots: List<Value>, variables: List<Value>, done: List<Value>, fuel: Int }
+
+spec fn code_of(residue: Residue) -> Expr {
+  match residue {
+    :known(value) => Expr { span: nowhere, form: :literal(value) }
+    :delayed(code, _) => code
+  }
+}
+
+// The value of an atom, which may be under a `later`.
+spec fn value_of(atom: Residue, slots: [Value]) -> Value? {
+  match code_of(atom).form {
+    :literal(value) => value
+    :variable(slot) if slot < slots.size => slots[slot]
+    :unary(:later, operand) => if operand.form is :literal(value) { value } else { none }
+    else => none
+  }
+}
+
+spec fn stand_for(atoms: [Residue], slots: [Value], values: [Value]) -> Bool {
+  atoms.size == values.size and every i in 0..atoms.size { value_of(atoms[i], slots) == values[i] }
+}
+
+spec fn agrees(
+  program: Program,
+  expr: Expr,
+  scope: [Residue],
+  slots: Int,
+  residue: Residue,
+) -> Bool {
+  every world: World {
+    if world.slots.size == slots and stand_for(scope, world.slots, world.variables) {
+      meaning.keeps(
+        meaning.of(program, expr, world.variables, world.fuel),
+        meaning.of(program, code_of(residue), world.slots, world.fuel),
+      )
+    }
+  }
+}
+
+spec fn agrees_with_rest(
+  program: Program,
+  call: Call,
+  atoms: [Residue],
+  scope: [Residue],
+  slots: Int,
+  residue: Residue,
+) -> Bool {
+  every world: World {
+    if world.slots.size == slots
+        and stand_for(scope, world.slots, world.variables)
+        and stand_for(atoms, world.slots, world.done) {
+      meaning.keeps(
+        meaning.of_rest(
+          program, call.function, call.arguments.value, world.done, world.variables, world.fuel,
+        ),
+        meaning.of(program, code_of(residue), world.slots, world.fuel),
+      )
+    }
+  }
+}
+
+spec fn agrees_with_call(
+  program: Program,
+  function: Int,
+  atoms: [Residue],
+  slots: Int,
+  code: Expr,
+) -> Bool {
+  every world: World {
+    if world.slots.size == slots and stand_for(atoms, world.slots, world.done) {
+      meaning.keeps(
+        meaning.of_call(program, function, world.done, world.fuel),
+        meaning.of(program, code, world.slots, world.fuel),
+      )
+    }
+  }
+}
+
+proof fn arguments_give_their_values(
+  program: Program,
+  function: Int,
+  arguments: [Expr],
+  values: [Value],
+  count: Int,
+  slots: [Value],
+  fuel: Int,
+) {
+  require arguments.size == values.size, 0 <= count <= values.size
+  require every i in 0..values.size {
+    meaning.of(program, arguments[i], slots, fuel) == :value(values[i])
+  }
+
+  decreases values.size - count
+  claim meaning.of_rest(program, function, arguments, values[..count], slots, fuel)
+    == meaning.of_call(program, function, values, fuel)
+
+  if count < values.size {
+    prove values[..count] + [values[count]] == values[..count + 1]
+    arguments_give_their_values(program, function, arguments, values, count + 1, slots, fuel)
+  }
+}
+
+spec fn is_call_on(code: Expr, function: Int, atoms: [Residue]) -> Bool {
+  code.form is :call(called, arguments)
+    and called == function
+    and arguments.value.size == atoms.size
+    and every i in 0..atoms.size { arguments.value[i] == code_of(atoms[i]) }
+}
+
+proof fn waiting_agrees(program: Program, function: Int, atoms: [Residue], slots: Int, code: Expr) {
+  require is_call_on(code, function, atoms)
+  claim agrees_with_call(program, function, atoms, slots, code)
+
+  :call(_, arguments) = code.form else return
+  prove every world: World {
+    if stand_for(atoms, world.slots, world.done) {
+      meaning.of(program, code, world.slots, world.fuel)
+        == meaning.of_call(program, function, world.done, world.fuel)
+    }
+  } by {
+    arguments_give_their_values(
+      program,
+      function,
+      arguments.value,
+      world.done,
+      0,
+      world.slots,
+      world.fuel,
+    )
+  }
+}
+
+proof fn unfolding_agrees(
+  program: Program,
+  function: Int,
+  atoms: [Residue],
+  slots: Int,
+  residue: Residue,
+) {
+  require 0 <= function < program.functions.size
+  require agrees(program, program.functions[function].body, atoms, slots, residue)
+  claim agrees_with_call(program, function, atoms, slots, code_of(residue))
+
+  prove every world: World {
+    if world.slots.size == slots and stand_for(atoms, world.slots, world.done) {
+      meaning.keeps(
+        meaning.of_call(program, function, world.done, world.fuel),
+        meaning.of(program, code_of(residue), world.slots, world.fuel),
+      )
+    }
+  } by {
+    inside = World { ..world, variables: world.done, fuel: world.fuel - 1 }
+    prove meaning.keeps(
+      meaning.of(program, program.functions[function].body, inside.variables, inside.fuel),
+      meaning.of(program, code_of(residue), inside.slots, inside.fuel),
+    )
+    meaning.more_fuel(program, code_of(residue), world.slots, world.fuel - 1, world.fuel)
+  }
+}
+
+spec fn is_atom(residue: Residue) -> Bool { code_of(residue).form is :literal(_) | :variable(_) }
+
+spec fn is_let(residue: Residue, bound: Residue, rest: Residue) -> Bool {
+  code_of(residue).form is :bind(_, value, body)
+    and value.value == code_of(bound)
+    and body.value == code_of(rest)
+}
+
+proof fn one_more_slot(atoms: [Residue], slots: [Value], values: [Value], extra: Value) {
+  require stand_for(atoms, slots, values)
+  claim stand_for(atoms, slots + [extra], values)
+}
+
+proof fn one_more_atom(
+  atoms: [Residue],
+  slots: [Value],
+  values: [Value],
+  atom: Residue,
+  value: Value,
+) {
+  require stand_for(atoms, slots, values), value_of(atom, slots) == value
+  claim stand_for(atoms + [atom], slots, values + [value])
+}
+
+// These two apply `agrees` and `agrees_with_rest` to one world.
+proof fn agreement_in(
+  world: World,
+  program: Program,
+  expr: Expr,
+  scope: [Residue],
+  residue: Residue,
+) {
+  require agrees(program, expr, scope, world.slots.size, residue),
+    stand_for(scope, world.slots, world.variables)
+  claim meaning.keeps(
+    meaning.of(program, expr, world.variables, world.fuel),
+    meaning.of(program, code_of(residue), world.slots, world.fuel),
+  )
+}
+
+proof fn agreement_with_rest_in(
+  world: World,
+  program: Program,
+  call: Call,
+  atoms: [Residue],
+  scope: [Residue],
+  residue: Residue,
+) {
+  require agrees_with_rest(program, call, atoms, scope, world.slots.size, residue)
+  require stand_for(scope, world.slots, world.variables), stand_for(atoms, world.slots, world.done)
+  claim meaning.keeps(
+    meaning.of_rest(
+      program, call.function, call.arguments.value, world.done, world.variables, world.fuel,
+    ),
+    meaning.of(program, code_of(residue), world.slots, world.fuel),
+  )
+}
+
+// A `let` whose value is an atom is dropped.
+proof fn substituting_agrees(
+  program: Program,
+  expr: Expr,
+  scope: [Residue],
+  slots: Int,
+  bound: Residue,
+  rest: Residue,
+) {
+  require expr.form is :bind(_, value, body)
+    and agrees(program, value.value, scope, slots, bound)
+    and agrees(program, body.value, scope + [bound], slots, rest)
+  require is_atom(bound)
+  claim agrees(program, expr, scope, slots, rest)
+
+  :bind(_, value, body) = expr.form else return
+  prove every world: World {
+    if world.slots.size == slots and stand_for(scope, world.slots, world.variables) {
+      meaning.keeps(
+        meaning.of(program, expr, world.variables, world.fuel),
+        meaning.of(program, code_of(rest), world.slots, world.fuel),
+      )
+    }
+  } by {
+    agreement_in(world, program, value.value, scope, bound)
+    if meaning.of(program, value.value, world.variables, world.fuel) is some(:value(held)) {
+      one_more_atom(scope, world.slots, world.variables, bound, held)
+      agreement_in(
+        World { ..world, variables: world.variables + [held] },
+        program,
+        body.value,
+        scope + [bound],
+        rest,
+      )
+    }
+  }
+}
+
+proof fn keeping_a_let_agrees(
+  program: Program,
+  expr: Expr,
+  scope: [Residue],
+  slots: Int,
+  bound: Residue,
+  shared: Residue,
+  rest: Residue,
+  whole: Residue,
+) {
+  require expr.form is :bind(_, value, body)
+    and agrees(program, value.value, scope, slots, bound)
+    and agrees(program, body.value, scope + [shared], slots + 1, rest)
+  require code_of(shared).form is :variable(slot) and slot == slots, is_let(whole, bound, rest)
+  claim agrees(program, expr, scope, slots, whole)
+
+  :bind(_, value, body) = expr.form else return
+  prove every world: World {
+    if world.slots.size == slots and stand_for(scope, world.slots, world.variables) {
+      meaning.keeps(
+        meaning.of(program, expr, world.variables, world.fuel),
+        meaning.of(program, code_of(whole), world.slots, world.fuel),
+      )
+    }
+  } by {
+    agreement_in(world, program, value.value, scope, bound)
+    if meaning.of(program, value.value, world.variables, world.fuel) is some(:value(held)) {
+      inside = World { ..world, slots: world.slots + [held], variables: world.variables + [held] }
+      one_more_slot(scope, world.slots, world.variables, held)
+      one_more_atom(scope, inside.slots, world.variables, shared, held)
+      agreement_in(inside, program, body.value, scope + [shared], rest)
+    }
+  }
+}
+
+proof fn passing_an_atom_agrees(
+  program: Program,
+  call: Call,
+  atoms: [Residue],
+  scope: [Residue],
+  slots: Int,
+  bound: Residue,
+  rest: Residue,
+) {
+  require atoms.size < call.arguments.value.size, is_atom(bound)
+  require agrees(program, call.arguments.value[atoms.size], scope, slots, bound)
+  require agrees_with_rest(program, call, atoms + [bound], scope, slots, rest)
+  claim agrees_with_rest(program, call, atoms, scope, slots, rest)
+
+  argument = call.arguments.value[atoms.size]
+  prove every world: World {
+    if world.slots.size == slots
+        and stand_for(scope, world.slots, world.variables)
+        and stand_for(atoms, world.slots, world.done) {
+      meaning.keeps(
+        meaning.of_rest(
+          program, call.function, call.arguments.value, world.done, world.variables, world.fuel,
+        ),
+        meaning.of(program, code_of(rest), world.slots, world.fuel),
+      )
+    }
+  } by {
+    agreement_in(world, program, argument, scope, bound)
+    if meaning.of(program, argument, world.variables, world.fuel) is some(:value(held)) {
+      one_more_atom(atoms, world.slots, world.done, bound, held)
+      agreement_with_rest_in(
+        World { ..world, done: world.done + [held] },
+        program,
+        call,
+        atoms + [bound],
+        scope,
+        rest,
+      )
+    }
+  }
+}
+
+proof fn binding_an_argument_agrees(
+  program: Program,
+  call: Call,
+  atoms: [Residue],
+  scope: [Residue],
+  slots: Int,
+  bound: Residue,
+  shared: Residue,
+  rest: Residue,
+  whole: Residue,
+) {
+  require atoms.size < call.arguments.value.size
+  require agrees(program, call.arguments.value[atoms.size], scope, slots, bound)
+  require agrees_with_rest(program, call, atoms + [shared], scope, slots + 1, rest)
+  require code_of(shared).form is :variable(slot) and slot == slots, is_let(whole, bound, rest)
+  claim agrees_with_rest(program, call, atoms, scope, slots, whole)
+
+  argument = call.arguments.value[atoms.size]
+  prove every world: World {
+    if world.slots.size == slots
+        and stand_for(scope, world.slots, world.variables)
+        and stand_for(atoms, world.slots, world.done) {
+      meaning.keeps(
+        meaning.of_rest(
+          program, call.function, call.arguments.value, world.done, world.variables, world.fuel,
+        ),
+        meaning.of(program, code_of(whole), world.slots, world.fuel),
+      )
+    }
+  } by {
+    agreement_in(world, program, argument, scope, bound)
+    if meaning.of(program, argument, world.variables, world.fuel) is some(:value(held)) {
+      inside = World { ..world, slots: world.slots + [held], done: world.done + [held] }
+      one_more_slot(scope, world.slots, world.variables, held)
+      one_more_slot(atoms, world.slots, world.done, held)
+      one_more_atom(atoms, inside.slots, world.done, shared, held)
+      agreement_with_rest_in(inside, program, call, atoms + [shared], scope, rest)
+    }
+  }
+}
+
+spec fn is_unary(residue: Residue, operator: Unary, operand: Residue) -> Bool {
+  match residue {
+    :known(value) => operand is :known(inner) and meaning.of_unary(operator, inner) == :value(value)
+    :delayed(code, _) =>
+      code.form is :unary(kept, inner) and kept == operator and inner.value == code_of(operand)
+  }
+}
+
+spec fn is_binary(residue: Residue, operator: Binary, left: Residue, right: Residue) -> Bool {
+  match residue {
+    :known(value) => left is :known(a)
+      and right is :known(b)
+      and meaning.of_binary(operator, a, b) == :value(value)
+    :delayed(code, _) => code.form is :binary(kept, a, b)
+      and kept == operator
+      and a.value == code_of(left)
+      and b.value == code_of(right)
+  }
+}
+
+spec fn is_hidden(argument: Residue, atom: Residue) -> Bool {
+  atom is :known(_)
+    and code_of(argument).form is :unary(:later, inner)
+    and inner.value == code_of(atom)
+}
+
+proof fn hiding_agrees(
+  program: Program,
+  function: Int,
+  atoms: [Residue],
+  arguments: [Residue],
+  slots: Int,
+  code: Expr,
+) {
+  require is_call_on(code, function, arguments), arguments.size == atoms.size
+  require every i in 0..atoms.size {
+    arguments[i] == atoms[i] or is_hidden(arguments[i], atoms[i])
+  }
+
+  claim agrees_with_call(program, function, atoms, slots, code)
+
+  waiting_agrees(program, function, arguments, slots, code)
+  prove every world: World {
+    if stand_for(atoms, world.slots, world.done) { stand_for(arguments, world.slots, world.done) }
+  }
+}
+
+proof fn whole_call_agrees(
+  program: Program,
+  expr: Expr,
+  scope: [Residue],
+  slots: Int,
+  residue: Residue,
+) {
+  require expr.form is :call(function, arguments)
+    and agrees_with_rest(
+      program,
+      Call { span: expr.span, function, arguments },
+      [],
+      scope,
+      slots,
+      residue,
+    )
+  claim agrees(program, expr, scope, slots, residue)
+
+  :call(function, arguments) = expr.form else return
+  prove every world: World {
+    if world.slots.size == slots and stand_for(scope, world.slots, world.variables) {
+      meaning.keeps(
+        meaning.of(program, expr, world.variables, world.fuel),
+        meaning.of(program, code_of(residue), world.slots, world.fuel),
+      )
+    }
+  } by {
+    agreement_with_rest_in(
+      World { ..world, done: [] },
+      program,
+      Call { span: expr.span, function, arguments },
+      [],
+      scope,
+      residue,
+    )
+  }
+}
+
+spec fn is_scope_for(known: [Value?], count: Int, scope: [Residue]) -> Bool {
+  scope.size == count and count <= known.size and every i in 0..count {
+    match known[i] {
+      some(value) => scope[i] == :known(value)
+      none => code_of(scope[i]).form is :variable(slot) and slot == unknown_before(known, i)
+    }
+  }
+}
+
+proof fn where_it_remains(variant: Variant, inputs: [Value], position: Int) {
+  require 0 <= position < inputs.size <= variant.known.size, variant.known[position] is none
+  decreases inputs.size
+  claim unknown_before(variant.known, position) < variant.remaining(inputs).size
+  claim variant.remaining(inputs)[unknown_before(variant.known, position)] == inputs[position]
+
+  if position < inputs.size - 1 {
+    where_it_remains(variant, inputs[..inputs.size - 1], position)
+  }
+}
+
+proof fn body_agrees(program: Program, variant: Variant, scope: [Residue], residue: Residue) {
+  require variant.function < program.functions.size,
+    is_scope_for(variant.known, variant.known.size, scope)
+  require agrees(
+    program,
+    program.functions[variant.function].body,
+    scope,
+    unknown_before(variant.known, variant.known.size),
+    residue,
+  )
+  claim is_body_for(program, variant, code_of(residue))
+
+  prove every trial: variants.Trial {
+    if variant.covers(trial.inputs) {
+      meaning.keeps(
+        meaning.of_call(program, variant.function, trial.inputs, trial.fuel + 1),
+        meaning.of(program, code_of(residue), variant.remaining(trial.inputs), trial.fuel),
+      )
+    }
+  } by {
+    world = World {
+      slots: variant.remaining(trial.inputs),
+      variables: trial.inputs,
+      done: [],
+      fuel: trial.fuel,
+    }
+
+    prove every i in 0..scope.size { value_of(scope[i], world.slots) == trial.inputs[i] } by {
+      if variant.known[i] is none { where_it_remains(variant, trial.inputs, i) }
+    }
+
+    agreement_in(world, program, program.functions[variant.function].body, scope, residue)
+  }
+}
