@@ -53,10 +53,11 @@ fn attempt(program: Program, take copies: Copies, limits: Limits) -> Specialized
     variant = copies.variants[number]
     original = program.functions[variant.function]
     parameters = unknown_parameters(original, variant)
-    functions.push(Function { ..original, name, parameters, body: copies.link(bodies[number]) })
+    body = tidy.tidied(copies.link(bodies[number]), parameters.size)
+    functions.push(Function { ..original, name, parameters, body })
   }
 
-  Specialized { program: tidy.tidy(Program { functions }), variants: copies.variants, notes }
+  Specialized { program: Program { functions }, variants: copies.variants, notes }
 }
 
 fn unknown_parameters(function: Function, variant: Variant) -> List<Text> {

@@ -1,27 +1,39 @@
 // Removes each `let` whose variable is used just once, and before anything else that takes work.
 // Its value is then still computed exactly once, and in the same order.
-import ./syntax { Expr, Function, Program }
+part proofs/tidy
+
+import ./meaning
+import ./operators { Answer }
+import ./syntax { Expr, Program }
+import ./values { Value }
 
 // Only a small value is moved, and only a little way down. That's easier to read, and it stops a
 // long run of `let`s from becoming one expression that's too deep to parse.
 const max_levels = 12
 
-pub fn tidy(program: Program) -> Program {
-  functions = program.functions.map(function => Function {
-    ..function,
-    body: tidied(function.body, function.parameters.size),
-  })
+// Anywhere that an expression might be evaluated.
+pub spec data Setting { program: Program, slots: List<Value>, fuel: Int }
 
-  Program { functions }
+pub spec fn Setting.of(self, expr: Expr) -> Answer? { meaning.of(@program, expr, @slots, @fuel) }
+
+pub spec fn are_alike(expr: Expr, other: Expr, slots: Int) -> Bool {
+  every setting: Setting {
+    if setting.slots.size == slots { setting.of(expr) == setting.of(other) }
+  }
 }
 
 // `slots` is the number of variables in scope.
-fn tidied(expr: Expr, slots: Size) -> Expr {
+pub fn tidied(expr: Expr, slots: Size) -> Expr {
+  claim are_alike(expr, result, slots) by {
+    if expr.form is :call(_, _) { alike_calls(expr, slots, result) }
+  }
+
   match expr.form {
     :literal(_) | :variable(_) => expr
     :bind(name, value, body) => {
       bound = tidied(value.value, slots)
       rest = tidied(body.value, slots + 1)
+      proof alike_lets(expr, slots, bound, rest)
       if bound.nests_within(max_levels)
           and inlined(rest, slots, bound, max_levels) is some(merged) {
         return merged
@@ -45,6 +57,12 @@ fn tidied(expr: Expr, slots: Size) -> Expr {
 // Puts `value` in place of the variable in `slot`, which is the last in scope. Returns none unless
 // that variable is the first thing to be evaluated, apart from atoms, and has no other use.
 fn inlined(expr: Expr, slot: Size, value: Expr, levels: Size) -> Expr? {
+  claim if result is some(merged) { is_inlined(expr, slot, value, merged) } by {
+    if result is some(merged) and expr.form is not :call(_, _) {
+      inlining_step(expr, slot, value, merged)
+    }
+  }
+
   if levels == 0 { return none }
   match expr.form {
     :literal(_) => none
@@ -73,7 +91,10 @@ fn inlined(expr: Expr, slot: Size, value: Expr, levels: Size) -> Expr? {
       all = arguments.value
       at = try all.find_where(argument => not is_atom_before(argument, slot))
       merged = try inlined(all[at], slot, value, levels - 1)
-      syntax.call(expr.span, function, all[..at] + [merged] + try all_without(all[at + 1..], slot))
+      after = try all_without(all[at + 1..], slot)
+      call = syntax.call(expr.span, function, all[..at] + [merged] + after)
+      proof inlining_an_argument(expr, slot, value, at, call)
+      call
     }
   }
 }
@@ -84,6 +105,10 @@ fn is_atom_before(expr: Expr, slot: Size) -> Bool {
 
 // Renumbers the variables as if `slot` had never been bound. Returns none if it's used.
 fn without(expr: Expr, slot: Size) -> Expr? {
+  claim if result is some(renumbered) { is_without(expr, slot, renumbered) } by {
+    if result is some(renumbered) { renumbering_step(expr, slot, renumbered) }
+  }
+
   match expr.form {
     :literal(_) => expr
     :variable(used) if used == slot => none
@@ -107,7 +132,14 @@ fn without(expr: Expr, slot: Size) -> Expr? {
 }
 
 fn all_without(exprs: [Expr], slot: Size) -> List<Expr>? {
+  claim if result is some(all) { are_without(exprs, slot, all) }
+
   var renumbered = List<Expr>()
-  for expr in exprs { renumbered.push(try without(expr, slot)) }
+  for at, expr in exprs {
+    invariant are_without(exprs[..at], slot, renumbered)
+
+    renumbered.push(try without(expr, slot))
+  }
+
   renumbered
 }

@@ -1,9 +1,11 @@
 import ./parser
 import ./printer
+import ./syntax { Function }
 
 fn tidied_body(body: Str) -> Text {
-  program = tidy(parser.parse_program("def f(x, y) = {body}"))
-  source = printer.function_source(program, program.functions[0])
+  program = parser.parse_program("def f(x, y) = {body}")
+  function = Function { ..program.functions[0], body: tidied(program.functions[0].body, 2) }
+  source = printer.function_source(program, function)
   source.words().list().join(" ").trim_prefix("def f(x, y) = ")
 }
 
@@ -27,6 +29,6 @@ test "a value stays if moving it would repeat it, drop it or change the order" {
 }
 
 test "a long run of lets doesn't become one deep expression" {
-  program = tidy(parser.parse_program("def f(x) = {"let x = x + 1 + 1 + 1 in ".repeat(300)}x"))
-  expect program.functions[0].body.nests_within(100)
+  program = parser.parse_program("def f(x) = {"let x = x + 1 + 1 + 1 in ".repeat(300)}x")
+  expect tidied(program.functions[0].body, 1).nests_within(100)
 }
