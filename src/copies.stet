@@ -1,9 +1,10 @@
 // The copies that the specialized program is made of, and which copy each call goes to.
+import ./meaning
 import ./notes { Cause }
 import ./reducer { WaitingCall }
 import ./syntax { Expr, Parameter }
 import ./values { Value }
-import ./variants { Variant }
+import ./variants { Variant, unknown_before }
 
 // A function has reached the limit on copies, and this parameter is the most to blame.
 pub data TooManyCopies { parameter: Parameter }
@@ -17,9 +18,65 @@ pub type Copies {
   varying: Set<Parameter>,  // These are passed at run time, even if they're known.
   limit: Size,
 }
+  claim every number, variant in @variants { @numbers.get(variant) == number }
+  claim every variant, number in @numbers { @variants.get(number) == variant }
+
+// Whether `linked` is `expr`, with each call sent to a copy that fits its arguments.
+pub spec fn is_linked(variants: [Variant], expr: Expr, linked: Expr) -> Bool {
+  decreases (meaning.size(expr), 0)
+
+  match (expr.form, linked.form) {
+    (:literal(a), :literal(b)) => a == b
+    (:variable(a), :variable(b)) => a == b
+    (:bind(_, a, c), :bind(_, b, d)) =>
+      is_linked(variants, a.value, b.value) and is_linked(variants, c.value, d.value)
+    (:branch(a, c, e), :branch(b, d, f)) => is_linked(variants, a.value, b.value)
+      and is_linked(variants, c.value, d.value)
+      and is_linked(variants, e.value, f.value)
+    (:unary(ours, a), :unary(theirs, b)) => ours == theirs and is_linked(variants, a.value, b.value)
+    (:binary(ours, a, c), :binary(theirs, b, d)) => ours == theirs
+      and is_linked(variants, a.value, b.value)
+      and is_linked(variants, c.value, d.value)
+    (:call(function, arguments), :call(number, passed)) => number < variants.size
+      and variants[number].function == function
+      and variants[number].known.size == arguments.value.size
+      and are_passed(
+        variants,
+        variants[number].known,
+        arguments.value,
+        arguments.value.size,
+        passed.value,
+      )
+    else => false
+  }
+}
+
+// Whether each of the first `count` arguments is either the known value, or is passed in its turn.
+pub spec fn are_passed(
+  variants: [Variant],
+  known: [Value?],
+  arguments: [Expr],
+  count: Int,
+  passed: [Expr],
+) -> Bool {
+  decreases (1 + meaning.total_size(arguments), 0)
+
+  count <= known.size
+    and count <= arguments.size
+    and passed.size == unknown_before(known, count)
+    and every i in 0..count {
+      match known[i] {
+        some(value) => arguments[i].form is :literal(written) and written == value
+        none => unknown_before(known, i) < passed.size
+          and is_linked(variants, arguments[i], passed[unknown_before(known, i)])
+      }
+    }
+}
 
 // The entry is copy 0, and keeps all of its known values.
 pub fn Copies.new(entry: Variant, causes: [Cause], varying: Set<Parameter>, limit: Size) -> Copies {
+  claim result.variants == [entry]
+
   var copies = Copies { varying, limit }
   copies.add(entry, causes)
   copies
@@ -28,6 +85,8 @@ pub fn Copies.new(entry: Variant, causes: [Cause], varying: Set<Parameter>, limi
 // Makes sure that there's a copy for the call. There's always room for the copy that knows nothing,
 // which any call can fall back on.
 pub fn Copies.request(edit self, call: WaitingCall) {
+  claim (old @variants).is_prefix_of(@variants)
+
   variant = @variant_for(call.function, call.arguments.map(argument => argument.code()))
   if @numbers.has(variant) { return }
   is_full = (@count_by_function.get(variant.function) else 0) >= @limit
@@ -49,6 +108,8 @@ pub fn Copies.request(edit self, call: WaitingCall) {
 
 // Sends each call to its copy, and drops the arguments that the copy has built in.
 pub fn Copies.link(self, expr: Expr) -> Expr {
+  claim is_linked(@variants, expr, result)
+
   match expr.form {
     :literal(_) | :variable(_) => expr
     :bind(name, value, body) => syntax.bind(expr.span, name, @link(value.value), @link(body.value))
@@ -62,6 +123,8 @@ pub fn Copies.link(self, expr: Expr) -> Expr {
       number = @numbers.get(variant) else panic("a call is requested before it's linked")
       var passed = List<Expr>()
       for position, argument in arguments.value {
+        invariant are_passed(@variants, variant.known, arguments.value, position, passed)
+
         if variant.known[position] is none { passed.push(@link(argument)) }
       }
 
@@ -71,6 +134,9 @@ pub fn Copies.link(self, expr: Expr) -> Expr {
 }
 
 fn Copies.variant_for(self, function: Size, arguments: [Expr]) -> Variant {
+  claim result.function == function and result.known.size == arguments.size
+  claim every i, known in result.known { known is none or known == arguments[i].constant() }
+
   var known = List<Value?>()
   for position, argument in arguments {
     known.push(
@@ -82,6 +148,8 @@ fn Copies.variant_for(self, function: Size, arguments: [Expr]) -> Variant {
 }
 
 fn Copies.add(edit self, variant: Variant, causes: [Cause]) {
+  proved require not @numbers.has(variant)
+
   @numbers[variant] = @variants.size
   @variants.push(variant)
   @causes.push(copy causes)

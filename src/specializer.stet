@@ -1,11 +1,15 @@
 // Specializes a whole program: the entry, and a copy for each call that's left in it, and so on.
-import ./copies { Copies }
+part proofs/specializer
+
+import ./copies { Copies, are_passed, is_linked }
+import ./meaning
 import ./notes { Cause, Notes }
 import ./printer
 import ./reducer
 import ./syntax { Expr, Function, Parameter, Program }
 import ./tidy
-import ./variants { Variant }
+import ./values { Value }
+import ./variants { Trial, Variant, is_body_for, unknown_before }
 
 pub data Limits {
   unfolding: Size,  // How many calls one call may unfold into.
@@ -15,7 +19,39 @@ pub data Limits {
 // `variants` says what each of the program's functions is a copy of. The first is the entry.
 pub data Specialized { program: Program, variants: List<Variant>, notes: Notes }
 
+// Whether the function at `number`, given just the remaining inputs, ends as the original does.
+pub spec fn is_copy_of(
+  original: Program,
+  variant: Variant,
+  specialized: Program,
+  number: Int,
+) -> Bool {
+  every trial: Trial {
+    if variant.covers(trial.inputs) {
+      meaning.keeps(
+        meaning.of_call(original, variant.function, trial.inputs, trial.fuel),
+        meaning.of_call(specialized, number, variant.remaining(trial.inputs), trial.fuel),
+      )
+    }
+  }
+}
+
+// Whether each function is a copy of its variant, and no variant has two.
+pub spec fn Specialized.has_one_copy_each(self, original: Program) -> Bool {
+  @program.functions.size == @variants.size
+    and (every number, variant in @variants { is_copy_of(original, variant, @program, number) })
+    and every number, variant in @variants {
+      every earlier in 0..number { @variants[earlier] != variant }
+    }
+}
+
 pub fn specialize(program: Program, entry: Variant, limits: Limits) -> Specialized {
+  // On the remaining inputs, the specialized program gives the same answer as the original.
+  claim is_copy_of(program, entry, result.program, 0)
+
+  // A function specialized twice for the same known values is emitted once.
+  claim result.has_one_copy_each(program)
+
   causes =
     unknown_parameters(program.functions[entry.function], entry).map(name => Cause.input(name))
 
@@ -34,8 +70,16 @@ pub fn specialize(program: Program, entry: Variant, limits: Limits) -> Specializ
 }
 
 fn attempt(program: Program, take copies: Copies, limits: Limits) -> Specialized {
+  claim if succeeds {
+    result.has_one_copy_each(program) and copies.variants.is_prefix_of(result.variants)
+  }
+
   var bodies = List<Expr>(), notes = Notes.new()
   while bodies.size < copies.variants.size {
+    invariant (old copies).variants.is_prefix_of(copies.variants)
+      and bodies.size <= copies.variants.size
+    invariant every number, body in bodies { is_body_for(program, copies.variants[number], body) }
+
     next = bodies.size
     reduced = reducer.reduce(
       program,
@@ -44,25 +88,57 @@ fn attempt(program: Program, take copies: Copies, limits: Limits) -> Specialized
       limits.unfolding,
       edit notes,
     )
-    for call in reduced.calls { copies.request(call) }
+    spec so_far = copies.variants
+    for call in reduced.calls {
+      invariant so_far.is_prefix_of(copies.variants)
+
+      copies.request(call)
+    }
+
     bodies.push(reduced.body)
   }
 
   var functions = List<Function>()
+  spec var all_linked: List<Expr> = []
   for number, name in names(program, copies.variants) {
+    invariant functions.size == number and all_linked.size == number
+    invariant every at in 0..number {
+      is_linked(copies.variants, bodies[at], all_linked[at])
+        and tidy.are_alike(
+          all_linked[at],
+          functions[at].body,
+          unknown_before(copies.variants[at].known, copies.variants[at].known.size),
+        )
+    }
+
     variant = copies.variants[number]
     original = program.functions[variant.function]
     parameters = unknown_parameters(original, variant)
-    body = tidy.tidied(copies.link(bodies[number]), parameters.size)
+    linked = copies.link(bodies[number])
+    spec all_linked += [linked]
+    body = tidy.tidied(linked, parameters.size)
     functions.push(Function { ..original, name, parameters, body })
   }
 
-  Specialized { program: Program { functions }, variants: copies.variants, notes }
+  specialized = Program { functions }
+  proof every_copy_is_right(Stages {
+    original: program,
+    variants: copies.variants,
+    bodies,
+    linked: all_linked,
+    specialized,
+  })
+
+  Specialized { program: specialized, variants: copies.variants, notes }
 }
 
 fn unknown_parameters(function: Function, variant: Variant) -> List<Text> {
+  claim result.size == unknown_before(variant.known, variant.known.size)
+
   var unknown = List<Text>()
   for position, known in variant.known {
+    invariant unknown.size == unknown_before(variant.known, position)
+
     if known is none { unknown.push(function.parameters[position]) }
   }
 
@@ -71,6 +147,8 @@ fn unknown_parameters(function: Function, variant: Variant) -> List<Text> {
 
 // The entry keeps its name, and so does a copy that knows nothing. The others are numbered.
 fn names(program: Program, variants: [Variant]) -> List<Text> {
+  claim result.size == variants.size
+
   var taken = Set.of(program.functions.map(function => function.name)), chosen = List<Text>()
   for number, variant in variants {
     original = program.functions[variant.function].name
