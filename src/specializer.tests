@@ -130,6 +130,23 @@ test "a made-up program gives the same answers once it's specialized and printed
   }
 }
 
+test "a specialized program has no answer where the original runs forever" (seed: u32) {
+  var sample = samples.new(seed)
+  program = sample.program()
+  all = sample.inputs().map(input => samples.to_value(input))
+  var known = List<Value?>(), rest = List<Value>()
+  for value in all {
+    is_known = sample.pick([true, false])
+    known.push(if is_known { value } else { none })
+    if not is_known { rest.push(value) }
+  }
+
+  entry = Variant { function: 0, known }
+  remaining = specialize(program, entry, Limits { unfolding: 20, copies: 8 }).program
+  run = machine.run(remaining, 0, rest, max_steps: 2_000) catch _ { return }
+  expect machine.run(program, 0, all, max_steps: 10_000_000).answer == run.answer
+}
+
 // Whether any operation, test or `let` is left whose inputs are all there.
 fn has_work_left(expr: Expr) -> Bool {
   is_ready = match expr.form {
