@@ -99,6 +99,7 @@ pub fn reduce(
   edit notes: Notes,
 ) -> Reduced {
   claim is_body_for(program, variant, result.body)
+  claim terminates
 
   var scope = List<Residue>(), slots: Size = 0
   for position, known in variant.known {
@@ -142,6 +143,7 @@ fn Reducer.reduce(
   scope: [Residue],
   outer: Place,
 ) -> Residue {
+  decreases (room(outer.depth + 1), meaning.size(expr), 1)
   claim if succeeds { agrees(program, expr, scope, outer.slots, result) }
 
   place = outer.deeper()
@@ -178,6 +180,7 @@ fn Reducer.bind(
   scope: [Residue],
   place: Place,
 ) -> Residue {
+  decreases (room(place.depth), 1 + meaning.size(value) + meaning.size(body), 0)
   spec source = syntax.bind(nowhere, name, value, body)
   claim if succeeds { agrees(program, source, scope, place.slots, result) }
 
@@ -205,6 +208,11 @@ fn Reducer.branch(
   scope: [Residue],
   place: Place,
 ) -> Residue {
+  decreases (
+    room(place.depth),
+    1 + meaning.size(condition) + meaning.size(yes) + meaning.size(no),
+    0,
+  )
   claim if succeeds {
     agrees(program, syntax.branch(nowhere, condition, yes, no), scope, place.slots, result)
   }
@@ -269,6 +277,11 @@ fn Reducer.bind_arguments(
   scope: [Residue],
   outer: Place,
 ) -> Residue {
+  decreases (
+    room(outer.depth + 1),
+    1 + meaning.total_size(call.arguments.value),
+    max(call.arguments.value.size - atoms.size, 0),
+  )
   claim if succeeds {
     agrees_with_rest(program, call, atoms, scope, outer.slots, result)
   }
@@ -305,6 +318,7 @@ fn Reducer.unfold_within_limit(
   atoms: [Residue],
   place: Place,
 ) -> Residue {
+  decreases (room(place.depth), 0, 1)
   claim if succeeds {
     agrees_with_call(program, call.function, atoms, place.slots, code_of(result))
   }
@@ -389,6 +403,7 @@ fn Reducer.unfold(
   atoms: [Residue],
   outer: Place,
 ) -> Residue {
+  decreases (room(outer.depth), 0, 0)
   claim if succeeds {
     agrees_with_call(program, call.function, atoms, outer.slots, code_of(result))
   }

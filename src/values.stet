@@ -50,6 +50,7 @@ pub fn are_equal(left: Value, right: Value) -> Bool {
   var pending: List<(Value, Value)> = [(left, right)]
   while pending.pop() is some((first, second)) {
     invariant (left == right) == every pair in pending { pair.0 == pair.1 }
+    decreases pending.sum(pair => node_count(pair.0))
 
     if first is :pair(one) and second is :pair(other) and one.weight > max_recursive_weight {
       if one.weight != other.weight or one.nesting != other.nesting { return false }
@@ -61,6 +62,12 @@ pub fn are_equal(left: Value, right: Value) -> Bool {
   }
 
   true
+}
+
+spec fn node_count(value: Value) -> Int {
+  claim result > 0
+
+  if value is :pair(pair) { 1 + node_count(pair.head) + node_count(pair.tail) } else { 1 }
 }
 
 // Writes the value as it would be written in a program.

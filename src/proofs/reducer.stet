@@ -516,3 +516,6 @@ proof fn body_agrees(program: Program, variant: Variant, scope: [Residue], resid
     agreement_in(world, program, program.functions[variant.function].body, scope, residue)
   }
 }
+
+// How much deeper unfolding may go.
+spec fn room(depth: Int) -> Int { max(max_depth_of_unfolding + 1 - depth, 0) }
