@@ -69,3 +69,26 @@ Evaluation is strict and goes from left to right, and types are checked as the p
   copy is still specialized for the known arguments that its recursion doesn't change.
 - If a function would need more than `--copy-limit` copies (200), the parameter that varies most is
   passed at run time instead.
+
+## What's proved, and what's tested
+
+src/meaning.stet defines the language. These are proved against it, for every program, choice of
+known inputs and limit. They're about the program's tree, after it's parsed and before it's printed.
+
+- If the original ends, with a value or a failure, the specialized program ends in the same way on
+  the remaining inputs. That holds when a limit is reached, too.
+- No two functions of the specialized program are copies of the same function for the same known
+  values.
+- Unfolding one function's body always comes to an end.
+- The value or failure that `run` arrives at is the one that the definition gives.
+
+It's checked on every call that the remaining program, as printed, can be parsed.
+
+The rest is only tested, on examples and on made-up programs that are compared with a separate, plain
+interpreter:
+
+- Parsing and printing keep a program's meaning.
+- What could be computed early is computed, and the limits apply at the numbers given above.
+- The making of copies comes to an end, and the specializer doesn't crash.
+- Where the original runs forever, so does the specialized program.
+- Each operation and call that's left is shown with a reason, and the reasons are right.

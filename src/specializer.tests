@@ -34,6 +34,14 @@ test "a function that's specialized twice for the same values is emitted once" {
     """
 }
 
+test "lists that are equal share a copy, however they were built" {
+  source = """
+    def main(x, k) = [f(x, k), f(x, [1] :: ["a"]), f(x, tail([[[0]], [1], "a"]))]
+    def f(x, k) = if x then k else 0
+    """
+  expect specialized(source, [`k=[[1], "a"]`]).contains("[f_1(x), f_1(x), f_1(x)]")
+}
+
 test "a recursive call with the same known values goes back to the same copy" {
   source = "def power(x, n) = if n == 0 then 1 else x * power(x, n - 1)"
   expect specialized(source, ["x=2"]) == """

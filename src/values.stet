@@ -30,6 +30,8 @@ pub fn Value.is_list(self) -> Bool { self is :empty | :pair(_) }
 pub fn text(contents: Str) -> Value { :text(Frozen.of(copy contents)) }
 
 pub fn prepend(head: Value, tail: Value) -> Value {
+  claim result is :pair(pair) and pair.head == head and pair.tail == tail
+
   weight = min(1 + head.weight() + tail.weight(), max_measure)
   nesting = min(max(1 + head.nesting(), tail.nesting()), max_measure)
   :pair(Frozen.of(Pair { weight, nesting, head, tail }))
