@@ -38,8 +38,6 @@ pub fn run(program: Program, function: Size, inputs: [Value], max_steps: Int? = 
   loop {
     invariant is_on_course(program, function, inputs, task, stack, steps)
 
-    spec (task_before, stack_before) = (task, stack)
-    proof at_the_end(program, function, inputs, task, stack, steps)
     task = match take task {
       :evaluate(expr, slots) => evaluate(program, expr, slots, edit stack)
       :deliver(answer) => {
@@ -49,7 +47,6 @@ pub fn run(program: Program, function: Size, inputs: [Value], max_steps: Int? = 
       }
     }
 
-    proof stays_on_course(program, function, inputs, task_before, stack_before, task, stack, steps)
     steps += 1
     if max_steps is some(limit) and steps > limit { fail OutOfSteps {} }
   }

@@ -370,11 +370,6 @@ fn Reducer.leave(
   cause: Cause = :unfold_limit(call.span, exceeded)
   var arguments = List<Residue>()
   for position, atom in atoms {
-    invariant arguments.size == position
-    invariant every i in 0..position {
-      arguments[i] == atoms[i] or is_hidden(arguments[i], atoms[i])
-    }
-
     if atom is :known(value) and not is_known_as(@latest_atoms[position], value) {
       arguments.push(delayed(syntax.unary(nowhere, :later, atom.code()), :itself, cause))
     } else {

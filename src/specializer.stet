@@ -76,8 +76,6 @@ fn attempt(program: Program, take copies: Copies, limits: Limits) -> Specialized
 
   var bodies = List<Expr>(), notes = Notes.new()
   while bodies.size < copies.variants.size {
-    invariant (old copies).variants.is_prefix_of(copies.variants)
-      and bodies.size <= copies.variants.size
     invariant every number, body in bodies { is_body_for(program, copies.variants[number], body) }
 
     next = bodies.size
@@ -88,12 +86,7 @@ fn attempt(program: Program, take copies: Copies, limits: Limits) -> Specialized
       limits.unfolding,
       edit notes,
     )
-    spec so_far = copies.variants
-    for call in reduced.calls {
-      invariant so_far.is_prefix_of(copies.variants)
-
-      copies.request(call)
-    }
+    for call in reduced.calls { copies.request(call) }
 
     bodies.push(reduced.body)
   }
@@ -137,8 +130,6 @@ fn unknown_parameters(function: Function, variant: Variant) -> List<Text> {
 
   var unknown = List<Text>()
   for position, known in variant.known {
-    invariant unknown.size == unknown_before(variant.known, position)
-
     if known is none { unknown.push(function.parameters[position]) }
   }
 

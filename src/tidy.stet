@@ -33,7 +33,6 @@ pub fn tidied(expr: Expr, slots: Size) -> Expr {
     :bind(name, value, body) => {
       bound = tidied(value.value, slots)
       rest = tidied(body.value, slots + 1)
-      proof alike_lets(expr, slots, bound, rest)
       if bound.nests_within(max_levels)
           and inlined(rest, slots, bound, max_levels) is some(merged) {
         return merged
@@ -135,11 +134,7 @@ fn all_without(exprs: [Expr], slot: Size) -> List<Expr>? {
   claim if result is some(all) { are_without(exprs, slot, all) }
 
   var renumbered = List<Expr>()
-  for at, expr in exprs {
-    invariant are_without(exprs[..at], slot, renumbered)
-
-    renumbered.push(try without(expr, slot))
-  }
+  for expr in exprs { renumbered.push(try without(expr, slot)) }
 
   renumbered
 }

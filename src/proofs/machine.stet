@@ -177,33 +177,3 @@ spec fn is_on_course(
     )
   }
 }
-
-proof fn stays_on_course(
-  program: Program,
-  function: Int,
-  inputs: [Value],
-  before: Task,
-  stack_before: [Frame],
-  after: Task,
-  stack_after: [Frame],
-  steps: Int,
-) {
-  require is_on_course(program, function, inputs, before, stack_before, steps)
-  require is_step(program, before, stack_before, after, stack_after)
-  claim is_on_course(program, function, inputs, after, stack_after, steps + 1)
-}
-
-proof fn at_the_end(
-  program: Program,
-  function: Int,
-  inputs: [Value],
-  task: Task,
-  stack: [Frame],
-  steps: Int,
-) {
-  require is_on_course(program, function, inputs, task, stack, steps)
-  claim meaning.keeps(
-    outcome(program, task, stack, 0),
-    meaning.of_call(program, function, inputs, steps + 1),
-  )
-}

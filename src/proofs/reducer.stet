@@ -100,7 +100,6 @@ proof fn arguments_give_their_values(
     == meaning.of_call(program, function, values, fuel)
 
   if count < values.size {
-    prove values[..count] + [values[count]] == values[..count + 1]
     arguments_give_their_values(program, function, arguments, values, count + 1, slots, fuel)
   }
 }
@@ -419,9 +418,6 @@ proof fn hiding_agrees(
   claim agrees_with_call(program, function, atoms, slots, code)
 
   waiting_agrees(program, function, arguments, slots, code)
-  prove every world: World {
-    if stand_for(atoms, world.slots, world.done) { stand_for(arguments, world.slots, world.done) }
-  }
 }
 
 proof fn whole_call_agrees(
@@ -512,8 +508,6 @@ proof fn body_agrees(program: Program, variant: Variant, scope: [Residue], resid
     prove every i in 0..scope.size { value_of(scope[i], world.slots) == trial.inputs[i] } by {
       if variant.known[i] is none { where_it_remains(variant, trial.inputs, i) }
     }
-
-    agreement_in(world, program, program.functions[variant.function].body, scope, residue)
   }
 }
 

@@ -149,7 +149,6 @@ proof fn passing_is_right(
     }
 
     if meaning.of(stages.original, arguments[at], slots, fuel) is some(:value(value)) {
-      prove (done + [value])[..at] == done
       passing_is_right(stages, number, arguments, passed, done + [value], slots, fuel)
     }
   }

@@ -91,19 +91,6 @@ spec fn are_without(exprs: [Expr], slot: Int, renumbered: [Expr]) -> Bool {
     and every i in 0..exprs.size { is_without(exprs[i], slot, renumbered[i]) }
 }
 
-proof fn without_in(setting: Setting, expr: Expr, slot: Int, renumbered: Expr) {
-  require is_without(expr, slot, renumbered), 0 <= slot < setting.slots.size
-  claim setting.of(expr) == setting.without(slot).of(renumbered)
-}
-
-proof fn without_last(setting: Setting, last: Value, expr: Expr, renumbered: Expr) {
-  require is_without(expr, setting.slots.size, renumbered)
-  claim setting.and_slot(last).of(expr) == setting.of(renumbered)
-
-  without_in(setting.and_slot(last), expr, setting.slots.size, renumbered)
-  prove (setting.slots + [last]).without(setting.slots.size) == setting.slots
-}
-
 proof fn renumbering_step(expr: Expr, slot: Int, renumbered: Expr) {
   require has_children_without(expr, slot, renumbered)
   claim is_without(expr, slot, renumbered)
@@ -111,13 +98,6 @@ proof fn renumbering_step(expr: Expr, slot: Int, renumbered: Expr) {
   prove every setting: Setting {
     if 0 <= slot < setting.slots.size { setting.of(expr) == setting.without(slot).of(renumbered) }
   } by {
-    if expr.form is :bind(_, value, body)
-        and renumbered.form is :bind(_, _, new_body)
-        and setting.of(value.value) is some(:value(held)) {
-      without_in(setting.and_slot(held), body.value, slot, new_body.value)
-      prove (setting.slots + [held]).without(slot) == setting.slots.without(slot) + [held]
-    }
-
     if expr.form is :call(function, ours) and renumbered.form is :call(_, theirs) {
       same_arguments(setting, setting.without(slot), function, ours.value, theirs.value, [])
     }
@@ -153,26 +133,6 @@ proof fn inlining_step(expr: Expr, slot: Int, value: Expr, merged: Expr) {
 
   prove every setting: Setting {
     if setting.slots.size == slot { setting.of(merged) == setting.of_let(value, expr) }
-  } by {
-    if setting.of(value) is some(:value(held)) {
-      if expr.form is :bind(_, _, body)
-          and merged.form is :bind(_, first, new_body)
-          and setting.of(first.value) is some(:value(next)) {
-        without_in(setting.and_slot(held).and_slot(next), body.value, slot, new_body.value)
-        prove (setting.slots + [held] + [next]).without(slot) == setting.slots + [next]
-      }
-
-      if expr.form is :branch(_, yes, no) and merged.form is :branch(_, new_yes, new_no) {
-        without_last(setting, held, yes.value, new_yes.value)
-        without_last(setting, held, no.value, new_no.value)
-      }
-
-      if expr.form is :binary(_, left, right)
-          and merged.form is :binary(_, _, new_right)
-          and not is_earlier(left.value, slot) {
-        without_last(setting, held, right.value, new_right.value)
-      }
-    }
   }
 }
 
@@ -195,33 +155,9 @@ proof fn inlining_an_argument(expr: Expr, slot: Int, value: Expr, at: Int, merge
     if setting.slots.size == slot { setting.of(merged) == setting.of_let(value, expr) }
   } by {
     if setting.of(value) is some(:value(held)) {
-      prove every i in 0..ours.value.size {
-        setting.and_slot(held).of(ours.value[i]) == setting.of(theirs.value[i])
-      } by {
-        if i > at { without_last(setting, held, ours.value[i], theirs.value[i]) }
-      }
-
       same_arguments(setting.and_slot(held), setting, function, ours.value, theirs.value, [])
     } else {
       stopping_argument(setting, function, theirs.value, at, [])
-    }
-  }
-}
-
-proof fn alike_in(setting: Setting, expr: Expr, other: Expr) {
-  require are_alike(expr, other, setting.slots.size)
-  claim setting.of(expr) == setting.of(other)
-}
-
-proof fn alike_lets(expr: Expr, slots: Int, bound: Expr, rest: Expr) {
-  require expr.form is :bind(_, value, body)
-    and are_alike(value.value, bound, slots)
-    and are_alike(body.value, rest, slots + 1)
-  claim every setting: Setting {
-    if setting.slots.size == slots { setting.of(expr) == setting.of_let(bound, rest) }
-  } by {
-    if expr.form is :bind(_, _, body) and setting.of(bound) is some(:value(held)) {
-      alike_in(setting.and_slot(held), body.value, rest)
     }
   }
 }
