@@ -129,16 +129,30 @@ fn is_open(expr: Expr) -> Bool {
   }
 }
 
-// A chain of `::` that ends in `[]` is written in brackets.
+// A chain of `::` that ends in a constant list is written in brackets.
 fn Printer.list(edit self, head: Expr, tail: Expr) -> Phrase {
   var items: List<Expr> = [head], rest = copy tail
-  while copy rest.form is :binary(:prepend, item, after) {
-    items.push(item.value)
-    rest = after.value
+  while split_first(rest) is some((item, after)) {
+    items.push(item)
+    rest = after
   }
 
   if rest.form is :literal(:empty) { return atom(@listed("[", items, "]")) }
-  @infix(:prepend, head, :sum, "::", tail, :prepend)
+  var parts: List<Layout> = [@operand(head, :sum)]
+  for operand in items[1..] + [rest] {
+    parts.push(wrapped(sequence([text(":: "), @operand(operand, :sum)])))
+  }
+
+  Phrase { level: :prepend, layout: sequence(parts) }
+}
+
+fn split_first(list: Expr) -> (Expr, Expr)? {
+  match list.form {
+    :binary(:prepend, item, rest) => (item.value, rest.value)
+    :literal(:pair(pair)) =>
+      (syntax.literal(list.span, pair.head), syntax.literal(list.span, pair.tail))
+    else => none
+  }
 }
 
 fn Printer.binary(edit self, operator: Binary, left: Expr, right: Expr) -> Phrase {

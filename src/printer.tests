@@ -12,12 +12,17 @@ fn reprinted(source: Str) -> Text { program_source(parser.parse_program(source))
 test "only the parentheses that matter are written" {
   body = each(
     "a - b - (a - b) * -a % -3",
-    "(a :: b) :: a + 1 :: [2]",
+    "(a :: b) :: a + 1 :: b",
     "(a < b) == (a or b) and (a and b) and -(3) != --f(a, -(a + b))",
     "[a, 1, not(b), f(let c = a in c, b)]",
     "(if a then b else 1) + (let c = a in c)",
   )
   expect reprinted("def f(a, b) = ({body})") == "def f(a, b) = {body}"
+}
+
+test "a list is written in brackets, however its constant end was written" {
+  body = each("[a + 1, 1, 2]", "a + 1 :: [1, 2]", "a + 1 :: 1 :: 2 :: []")
+  expect reprinted("def f(a) = {body}") == "def f(a) = [a + 1, 1, 2]"
 }
 
 test "a variable that shadows another gets a name of its own" {
