@@ -35,7 +35,7 @@ test "numbers are ordered, and any two values can be compared for equality" {
 }
 
 test "lists are built and taken apart" {
-  one = values.list([:number(1)])
+  one = values.prepend(:number(1), :empty)
   expect Binary.prepend.apply(:number(1), :empty) == :value(one)
   expect Binary.prepend.apply(one, :number(1)) == :fault(:wrong_type(:list, :number(1)))
   expect Unary.head.apply(one) == :value(:number(1))

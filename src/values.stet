@@ -37,12 +37,6 @@ pub fn prepend(head: Value, tail: Value) -> Value {
   :pair(Frozen.of(Pair { weight, nesting, head, tail }))
 }
 
-pub fn list(items: [Value]) -> Value {
-  var built: Value = :empty
-  for item in reverse items { built = prepend(item, built) }
-  built
-}
-
 // Compares two values, however long or deeply nested they are.
 pub fn are_equal(left: Value, right: Value) -> Bool {
   claim result == (left == right)

@@ -1,3 +1,9 @@
+fn list(items: [Value]) -> Value {
+  var built: Value = :empty
+  for item in reverse items { built = prepend(item, built) }
+  built
+}
+
 fn nested(depth: Int, innermost: Value) -> Value {
   var value = innermost
   for _ in 0..depth { value = list([value]) }
