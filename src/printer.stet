@@ -37,13 +37,14 @@ fn below(take inner: Layout) -> Layout { group(indented(sequence([line(), group(
 
 fn Printer.phrase(edit self, expr: Expr) -> Phrase {
   match expr.form {
+    :literal(:pair(_)) | :binary(:prepend, _, _) => @list(expr)
     :literal(value) => atom(text(value.source()))
     :variable(slot) => atom(text(@scope[slot]))
     :bind(hint, value, body) => @bind(hint, value.value, body.value)
     :branch(condition, yes, no) => @branch(condition.value, yes.value, no.value)
     :unary(:negate, operand) => {
       // Without parentheses, a minus and a number would be read as one negative number.
-      negated = if operand.form is :literal(_) {
+      negated = if operand.form is :literal(:number(_)) {
         @listed("(", [operand.value], ")")
       } else {
         @operand(operand.value, :negation)
@@ -52,7 +53,6 @@ fn Printer.phrase(edit self, expr: Expr) -> Phrase {
       Phrase { level: :negation, layout: sequence([text("-"), negated]) }
     }
     :unary(operator, operand) => atom(@listed("{operator.spelling}(", [operand.value], ")"))
-    :binary(:prepend, head, tail) => @list(head.value, tail.value)
     :binary(operator, left, right) => @binary(operator, left.value, right.value)
     :call(function, arguments) =>
       atom(@listed("{@program.functions[function].name}(", arguments.value, ")"))
@@ -130,15 +130,15 @@ fn is_open(expr: Expr) -> Bool {
 }
 
 // A chain of `::` that ends in a constant list is written in brackets.
-fn Printer.list(edit self, head: Expr, tail: Expr) -> Phrase {
-  var items: List<Expr> = [head], rest = copy tail
+fn Printer.list(edit self, list: Expr) -> Phrase {
+  var items = List<Expr>(), rest = copy list
   while split_first(rest) is some((item, after)) {
     items.push(item)
     rest = after
   }
 
   if rest.form is :literal(:empty) { return atom(@listed("[", items, "]")) }
-  var parts: List<Layout> = [@operand(head, :sum)]
+  var parts: List<Layout> = [@operand(items[0], :sum)]
   for operand in items[1..] + [rest] {
     parts.push(wrapped(sequence([text(":: "), @operand(operand, :sum)])))
   }

@@ -25,6 +25,12 @@ test "a list is written in brackets, however its constant end was written" {
   expect reprinted("def f(a) = {body}") == "def f(a) = [a + 1, 1, 2]"
 }
 
+test "a list is laid out in the same way whether or not it's a constant" {
+  constant = reprinted("def f() = -[{"1000, ".repeat(30)}]")
+  expect constant == reprinted("def f() = -({"1000 :: ".repeat(30)}[])")
+  expect constant.lines().all(line => line.size <= 82)
+}
+
 test "a variable that shadows another gets a name of its own" {
   expect reprinted("def f(a, a_2) = let a = a in a + a_2")
     == "def f(a, a_2) = let a_3 = a in a_3 + a_2"
