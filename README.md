@@ -79,7 +79,8 @@ known inputs and limit. They're about the program's tree, after it's parsed and 
   the remaining inputs. That holds when a limit is reached, too.
 - No two functions of the specialized program are copies of the same function for the same known
   values.
-- Unfolding one function's body always comes to an end.
+- Specializing always comes to an end: unfolding, the making of copies, and the fresh starts after a
+  function reaches the copy limit.
 - The value or failure that `run` arrives at is the one that the definition gives.
 
 It's checked on every call that the remaining program, as printed, can be parsed.
@@ -89,6 +90,6 @@ interpreter:
 
 - Parsing and printing keep a program's meaning.
 - What could be computed early is computed, and the limits apply at the numbers given above.
-- The making of copies comes to an end, and the specializer doesn't crash.
+- The specializer doesn't crash.
 - Where the original runs forever, so does the specialized program.
 - Each operation and call that's left is shown with a reason, and the reasons are right.

@@ -2,7 +2,7 @@
 import ./meaning
 import ./notes { Cause }
 import ./reducer { WaitingCall }
-import ./syntax { Expr, Parameter }
+import ./syntax { Expr, Parameter, Program }
 import ./values { Value }
 import ./variants { Variant, unknown_before }
 
@@ -14,9 +14,9 @@ pub type Copies {
   pub readonly variants: List<Variant> = [],
   pub readonly causes: List<List<Cause>> = [],  // Why each copy's first caller left its parameters.
   numbers: Map<Variant, Size> = Map(),
-  count_by_function: Map<Size, Int> = Map(),
-  varying: Set<Parameter>,  // These are passed at run time, even if they're known.
-  limit: Size,
+  pub readonly steady: Set<Parameter>,  // The others are passed at run time, even if they're known.
+  allowances: List<Size>,               // How many more copies each function may have.
+  fallbacks: List<Variant>,             // Each function's variant that knows nothing.
 }
   claim every number, variant in @variants { @numbers.get(variant) == number }
   claim every variant, number in @numbers { @variants.get(number) == variant }
@@ -73,11 +73,29 @@ pub spec fn are_passed(
     }
 }
 
-// The entry is copy 0, and keeps all of its known values.
-pub fn Copies.new(entry: Variant, causes: [Cause], varying: Set<Parameter>, limit: Size) -> Copies {
-  claim result.variants == [entry]
+// How many more copies could be made. Each one uses some of this up, so the making of them ends.
+pub spec fn Copies.room(self) -> Int {
+  claim result >= 0
 
-  var copies = Copies { varying, limit }
+  @allowances.sum() + @fallbacks.count(fallback => not @numbers.has(fallback))
+}
+
+// The entry is copy 0, and keeps all of its known values.
+pub fn Copies.new(
+  program: Program,
+  entry: Variant,
+  causes: [Cause],
+  steady: Set<Parameter>,
+  limit: Size,
+) -> Copies {
+  claim result.variants == [entry] and identical(result.steady, steady)
+
+  var fallbacks = List<Variant>()
+  for function, original in program.functions {
+    fallbacks.push(Variant { function, known: original.parameters.map(_ => none) })
+  }
+
+  var copies = Copies { steady, allowances: List.filled(fallbacks.size, limit), fallbacks }
   copies.add(entry, causes)
   copies
 }
@@ -85,12 +103,13 @@ pub fn Copies.new(entry: Variant, causes: [Cause], varying: Set<Parameter>, limi
 // Makes sure that there's a copy for the call. There's always room for the copy that knows nothing,
 // which any call can fall back on.
 pub fn Copies.request(edit self, call: WaitingCall) {
-  claim (old @variants).is_prefix_of(@variants)
+  claim (old @variants).is_prefix_of(@variants) and identical(@steady, old @steady)
+  claim @variants.size + @room() <= (old @variants).size + (old self).room()
+  claim if fails TooManyCopies { parameter } { @steady.has(parameter) }
 
   variant = @variant_for(call.function, call.arguments.map(argument => argument.code()))
   if @numbers.has(variant) { return }
-  is_full = (@count_by_function.get(variant.function) else 0) >= @limit
-  if is_full and variant.known.any(value => value is not none) {
+  if @allowances[call.function] == 0 and variant != @fallbacks[call.function] {
     fail TooManyCopies { parameter: @most_varied(variant) }
   }
 
@@ -140,7 +159,7 @@ fn Copies.variant_for(self, function: Size, arguments: [Expr]) -> Variant {
   var known = List<Value?>()
   for position, argument in arguments {
     known.push(
-      if @varying.has(Parameter { function, position }) { none } else { argument.constant() }
+      if @steady.has(Parameter { function, position }) { argument.constant() } else { none }
     )
   }
 
@@ -149,25 +168,30 @@ fn Copies.variant_for(self, function: Size, arguments: [Expr]) -> Variant {
 
 fn Copies.add(edit self, variant: Variant, causes: [Cause]) {
   proved require not @numbers.has(variant)
+  claim if ((old @allowances).get(variant.function) else 0) > 0 or (old @fallbacks).has(variant) {
+    @room() < (old self).room()
+  }
 
   @numbers[variant] = @variants.size
   @variants.push(variant)
   @causes.push(copy causes)
-  @count_by_function.increment(variant.function)
+  if @allowances[variant.function] > 0 { @allowances[variant.function] -= 1 }
 }
 
 // A counter takes a new value in each copy, and a setting doesn't, so this picks the counter.
 fn Copies.most_varied(self, latest: Variant) -> Parameter {
+  claim @steady.has(result)
+
   siblings = @variants.filter(variant => variant.function == latest.function) + [latest]
   var best: Parameter? = none, most_values = 0
   for position in 0..latest.known.size {
     parameter = Parameter { function: latest.function, position }
     values = Set.of(siblings.filter_map(variant => variant.known[position])).size
-    if values > most_values and not @varying.has(parameter) {
+    if values > most_values and @steady.has(parameter) {
       best = parameter
       most_values = values
     }
   }
 
-  best else panic("the latest variant knows a parameter, which can't be a varying one")
+  best else panic("the latest variant knows a parameter, which has to be a steady one")
 }

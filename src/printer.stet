@@ -23,13 +23,13 @@ pub fn function_source(program: Program, function: Function) -> Text {
 
 // Returns `name` if it's free, or else the first free name made by numbering it from `first`.
 pub fn free_name(name: Str, taken: Set<Text>, first: Int) -> Text {
-  var candidate = copy name, number = first
-  while taken.has(candidate) {
+  if not taken.has(name) { return name }
+  for number in first..=first + taken.size {
     candidate = "{name}_{number}"
-    number += 1
+    if not taken.has(candidate) { return candidate }
   }
 
-  candidate
+  panic("there are more candidates than names that are taken")
 }
 
 // On the same line if it fits, or else indented on the next.

@@ -36,6 +36,11 @@ test "a variable that shadows another gets a name of its own" {
     == "def f(a, a_2) = let a_3 = a in a_3 + a_2"
 }
 
+test "a free name is found even if each name that's taken is in the way" {
+  expect free_name("a", Set(), 1) == "a"
+  expect free_name("a", Set.of(["a", "a_1", "a_2"].map(name => copy name)), 1) == "a_3"
+}
+
 test "long code is broken into lines" {
   source = """
     def f(first_number, second_number) =

@@ -1,7 +1,7 @@
 // Specializes a whole program: the entry, and a copy for each call that's left in it, and so on.
 part proofs/specializer
 
-import ./copies { Copies, are_passed, is_linked }
+import ./copies { Copies, TooManyCopies, are_passed, is_linked }
 import ./meaning
 import ./notes { Cause, Notes }
 import ./printer
@@ -52,16 +52,21 @@ pub fn specialize(program: Program, entry: Variant, limits: Limits) -> Specializ
   // A function specialized twice for the same known values is emitted once.
   claim result.has_one_copy_each(program)
 
+  // Specializing always finishes.
+  claim terminates
+
   causes =
     unknown_parameters(program.functions[entry.function], entry).map(name => Cause.input(name))
 
   // Starting again, without the parameter that kept changing, gives one loop where carrying on
   // would give a long chain of copies with that loop at its end.
-  var varying = Set<Parameter>()
+  var steady = all_parameters(program)
   loop {
-    copies = Copies.new(entry, causes, varying, limits.copies)
+    decreases steady.size
+
+    copies = Copies.new(program, entry, causes, steady, limits.copies)
     specialized = attempt(program, copies, limits) catch e {
-      varying.add(e.parameter)
+      _ = steady.swap_remove(e.parameter)
       continue
     }
 
@@ -69,14 +74,26 @@ pub fn specialize(program: Program, entry: Variant, limits: Limits) -> Specializ
   }
 }
 
+fn all_parameters(program: Program) -> Set<Parameter> {
+  var all = Set<Parameter>()
+  for function, original in program.functions {
+    for position in 0..original.parameters.size { all.add(Parameter { function, position }) }
+  }
+
+  all
+}
+
 fn attempt(program: Program, take copies: Copies, limits: Limits) -> Specialized {
   claim if succeeds {
     result.has_one_copy_each(program) and copies.variants.is_prefix_of(result.variants)
   }
 
+  claim if fails TooManyCopies { parameter } { copies.steady.has(parameter) }
+
   var bodies = List<Expr>(), notes = Notes.new()
   while bodies.size < copies.variants.size {
     invariant every number, body in bodies { is_body_for(program, copies.variants[number], body) }
+    decreases copies.variants.size + copies.room() - bodies.size
 
     next = bodies.size
     reduced = reducer.reduce(
