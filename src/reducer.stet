@@ -3,6 +3,7 @@
 // original functions.
 part proofs/reducer
 
+import ./effort { Effort, Runaway }
 import ./lexer { Span, nowhere }
 import ./meaning
 import ./notes { Cause, Context, Delay, Exceeded, Notes, Route }
@@ -33,11 +34,13 @@ const max_built_nesting = 1_000
 type Reducer {
   unfold_limit: Size,
   notes: Notes,
+  effort: Effort,
   waiting_calls: List<WaitingCall> = [],
   calls_left: Size = 0,
   // The function of the outermost call that's being unfolded, and its latest call's arguments.
   outermost_function: Size = 0,
   latest_atoms: List<Residue> = [],
+  entered: Set<Size> = Set(),  // The functions that the outermost call has reached.
 }
 
 // Where the code that's being made will go.
@@ -97,6 +100,7 @@ pub fn reduce(
   causes: [Cause],
   unfold_limit: Size,
   edit notes: Notes,
+  edit effort: Effort,
 ) -> Reduced {
   claim is_body_for(program, variant, result.body)
   claim terminates
@@ -114,7 +118,12 @@ pub fn reduce(
     }
   }
 
-  var reducer = Reducer { unfold_limit, notes: replace(edit notes, Notes.new()) }
+  var reducer = Reducer {
+    unfold_limit,
+    notes: replace(edit notes, Notes.new()),
+    effort: replace(edit effort, Effort.new()),
+  }
+
   place = Place { slots, context: reducer.context_of(variant.function, scope) }
   residue = reducer.reduce(
     program,
@@ -126,6 +135,7 @@ pub fn reduce(
   }
 
   proof body_agrees(program, variant, scope, residue)
+  effort = take reducer.effort
   notes = take reducer.notes
   notes.settle()
   Reduced { body: residue.code(), calls: take reducer.waiting_calls }
@@ -324,19 +334,47 @@ fn Reducer.unfold_within_limit(
   }
 
   @notes.settle()  // Nothing before this call can be taken back.
+  variant = variant_of(call, atoms)
+  if copy @effort.recall(variant, place.depth) is some(runaway) {
+    return @leave(call, atoms, runaway)
+  }
+
   start = @checkpoint()
   @calls_left = @unfold_limit
   @outermost_function = call.function
+  @entered = Set()
   unfolded = @unfold(program, call, atoms, place) catch stop {
     :limit(exceeded) = stop else panic("a call that must wait is still made")
-    return @leave(call, atoms, start, exceeded)
+    runaway = @give_up(atoms, start, place, exceeded)
+    @effort.remember(variant, runaway)
+    return @leave(call, atoms, runaway)
   }
 
   if excess_of(unfolded) is some(exceeded) {
-    @leave(call, atoms, start, exceeded)
+    runaway = @give_up(atoms, start, place, exceeded)
+    @leave(call, atoms, runaway)
   } else {
     unfolded
   }
+}
+
+fn variant_of(call: Call, atoms: [Residue]) -> Variant {
+  Variant { function: call.function, known: atoms.map(atom => atom.code().constant()) }
+}
+
+fn Reducer.give_up(
+  edit self,
+  atoms: [Residue],
+  start: Checkpoint,
+  place: Place,
+  exceeded: Exceeded,
+) -> Runaway {
+  @roll_back(start)
+  is_steady = List.filled_by(
+    atoms.size,
+    at => atoms[at] is :known(value) and is_known_as(@latest_atoms[at], value),
+  )
+  Runaway { exceeded, depth: place.depth, is_steady, entered: @entered }
 }
 
 fn excess_of(unfolded: Residue) -> Exceeded? {
@@ -353,24 +391,17 @@ fn weight(expr: Expr) -> i128 {
 
 // Leaves a call for run time. The known arguments that its recursion was changing are hidden, or
 // its copy would only run into the limit again. The steady ones are still worth specializing for.
-fn Reducer.leave(
-  edit self,
-  call: Call,
-  atoms: [Residue],
-  start: Checkpoint,
-  exceeded: Exceeded,
-) -> Residue {
+fn Reducer.leave(edit self, call: Call, atoms: [Residue], runaway: Runaway) -> Residue {
   claim every program: Program {
     every slots: Size {
       agrees_with_call(program, call.function, atoms, slots, code_of(result))
     }
   }
 
-  @roll_back(start)
-  cause: Cause = :unfold_limit(call.span, exceeded)
+  cause: Cause = :unfold_limit(call.span, runaway.exceeded)
   var arguments = List<Residue>()
   for position, atom in atoms {
-    if atom is :known(value) and not is_known_as(@latest_atoms[position], value) {
+    if atom is :known(_) and not runaway.is_steady[position] {
       arguments.push(delayed(syntax.unary(nowhere, :later, atom.code()), :itself, cause))
     } else {
       arguments.push(atom)
@@ -406,7 +437,9 @@ fn Reducer.unfold(
   if call.function == @outermost_function { @latest_atoms = copy atoms }
   if @calls_left == 0 { fail Stop.limit(:calls) }
   if outer.depth > max_depth_of_unfolding { fail Stop.limit(:nesting) }
+  if not @entered.has(call.function) { @enter(call, atoms, outer) }
   @calls_left -= 1
+  @effort.count_call()
 
   start = @checkpoint()
   place = Place { ..outer, context: @context_of(call.function, atoms), is_unfolding: true }
@@ -424,6 +457,16 @@ fn Reducer.unfold(
 
   proof unfolding_agrees(program, call.function, atoms, outer.slots, residue)
   residue.by(:unfolded)
+}
+
+// Stops at once if a function's first call is one that ran away before. One that leads back to the
+// outermost function has to be followed, to see which of that one's arguments it changes.
+fn Reducer.enter(edit self, call: Call, atoms: [Residue], place: Place) {
+  @entered.add(call.function)
+  runaway = @effort.recall(variant_of(call, atoms), place.depth) else return
+  if runaway.entered.has(@outermost_function) { return }
+  @entered.add_all(runaway.entered)
+  fail Stop.limit(runaway.exceeded)
 }
 
 fn Reducer.wait_for(edit self, call: Call, arguments: [Residue]) -> Expr {

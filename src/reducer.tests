@@ -16,8 +16,8 @@ const library = """
 fn reduced(body: Str, unfold_limit: Size = 100) -> Text {
   program = parser.parse_program("def f(x, k) = {body}\n{library}")
   variant = Variant { function: 0, known: inputs.read_some(program.functions[0], ["k=3"]) }
-  var notes = Notes.new()
-  body_left = reduce(program, variant, [:input("x")], unfold_limit, edit notes).body
+  var notes = Notes.new(), effort = Effort.new()
+  body_left = reduce(program, variant, [:input("x")], unfold_limit, edit notes, edit effort).body
   function = Function { ..program.functions[0], parameters: ["x"], body: body_left }
   printer.function_source(program, function).words().list().join(" ").trim_prefix("def f(x) = ")
 }
@@ -63,6 +63,11 @@ test "however high the limit is, unfolding stops before it nests too deeply" {
   expect reduced("power(x, 2000)", unfold_limit: 1_000_000_000) == "power(x, later(2000))"
 }
 
+test "a call that ran away is left in the same way again, and doesn't stop a shorter one" {
+  expect reduced("power(x, 200) + power(x, 200) + power(x, 1)")
+    == "power(x, later(200)) + power(x, later(200)) + x * 1"
+}
+
 test "a large constant isn't repeated all through an unfolding" {
   table = "[{"0, ".repeat(19_999)}0]"
   expect reduced("power({table}, 4) + x").count(table) == 4
@@ -72,13 +77,14 @@ test "a large constant isn't repeated all through an unfolding" {
 // Returns what was noted about the whole body of f(x, k), where k is 3.
 fn delays(body: Str) -> List<Delay> {
   program = parser.parse_program("def f(x, k) = {body}\n{library}")
-  var notes = Notes.new()
+  var notes = Notes.new(), effort = Effort.new()
   _ = reduce(
     program,
     Variant { function: 0, known: [none, :number(3)] },
     [:input("x")],
     10,
     edit notes,
+    edit effort,
   )
   tally = notes.tally(0, program.functions[0].body.span) else panic("the body is always reached")
   tally.delays.keys()

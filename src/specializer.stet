@@ -2,6 +2,7 @@
 part proofs/specializer
 
 import ./copies { Copies, TooManyCopies, are_passed, is_linked }
+import ./effort { Effort }
 import ./meaning
 import ./notes { Cause, Notes }
 import ./printer
@@ -17,7 +18,12 @@ pub data Limits {
 }
 
 // `variants` says what each of the program's functions is a copy of. The first is the entry.
-pub data Specialized { program: Program, variants: List<Variant>, notes: Notes }
+pub data Specialized {
+  program: Program,
+  variants: List<Variant>,
+  notes: Notes,
+  unfolded_calls: Int,  // The work that it took, including all that was thrown away.
+}
 
 // Whether the function at `number`, given just the remaining inputs, ends as the original does.
 pub spec fn is_copy_of(
@@ -60,12 +66,12 @@ pub fn specialize(program: Program, entry: Variant, limits: Limits) -> Specializ
 
   // Starting again, without the parameter that kept changing, gives one loop where carrying on
   // would give a long chain of copies with that loop at its end.
-  var steady = all_parameters(program)
+  var steady = all_parameters(program), effort = Effort.new()
   loop {
     decreases steady.size
 
     copies = Copies.new(program, entry, causes, steady, limits.copies)
-    specialized = attempt(program, copies, limits) catch e {
+    specialized = attempt(program, copies, limits, edit effort) catch e {
       _ = steady.swap_remove(e.parameter)
       continue
     }
@@ -83,7 +89,12 @@ fn all_parameters(program: Program) -> Set<Parameter> {
   all
 }
 
-fn attempt(program: Program, take copies: Copies, limits: Limits) -> Specialized {
+fn attempt(
+  program: Program,
+  take copies: Copies,
+  limits: Limits,
+  edit effort: Effort,
+) -> Specialized {
   claim if succeeds {
     result.has_one_copy_each(program) and copies.variants.is_prefix_of(result.variants)
   }
@@ -102,6 +113,7 @@ fn attempt(program: Program, take copies: Copies, limits: Limits) -> Specialized
       copies.causes[next],
       limits.unfolding,
       edit notes,
+      edit effort,
     )
     for call in reduced.calls { copies.request(call) }
 
@@ -139,7 +151,12 @@ fn attempt(program: Program, take copies: Copies, limits: Limits) -> Specialized
     specialized,
   })
 
-  Specialized { program: specialized, variants: copies.variants, notes }
+  Specialized {
+    program: specialized,
+    variants: copies.variants,
+    notes,
+    unfolded_calls: effort.unfolded_calls,
+  }
 }
 
 fn unknown_parameters(function: Function, variant: Variant) -> List<Text> {

@@ -107,6 +107,54 @@ test "a function may have as many copies as the limit, and no more" {
   expect specialized(source, [], Limits { ..roomy, copies: 1 }).contains("[f(x, 1), f(x, 2)]")
 }
 
+fn unfolded_calls(source: Str) -> Int {
+  entry = Variant { function: 0, known: [none] }
+  specialize(parser.parse_program(source), entry, roomy).unfolded_calls
+}
+
+test "a call that runs away is followed once, however many copies and fresh starts meet it" {
+  source = """
+    def f(x) = g(x, [])
+    def g(x, seen) = spin(x) + g(x, 1 :: seen) + (if x then 1 else 2)
+    def spin(x) = 1 + spin(x)
+    """
+
+  // The first calls of `g` and `spin` reach the limit. Then each copy of `g` takes one call.
+  expect unfolded_calls(source) == 2 * roomy.unfolding + roomy.copies + 1
+}
+
+test "when both limits are reached by calls that all differ, the work is their product" {
+  source = "def f(x) = g(x, 0) def g(x, k) = if x then up(k) else g(x, k + 1) def up(n) = up(n + 1)"
+  expect unfolded_calls(source) == (roomy.copies + 1) * (roomy.unfolding + 1) + 2
+}
+
+test "a runaway that leads back to its caller still shows which arguments change" {
+  source = "def f(x) = if x then b(1) else a(0, 7) def a(n, k) = b(n + 1) def b(n) = a(n, 7)"
+  expect specialized(source, []).contains("else a_1(0)")
+}
+
+fn calls_in(expr: Expr) -> List<Size> {
+  inner = expr.children().flat_map(child => calls_in(child))
+  if expr.form is :call(function, _) { inner + [function] } else { inner }
+}
+
+test "the limits bound the copies of a made-up program, and the work of making them" (seed: u32) {
+  var sample = samples.new(seed)
+  program = sample.program()
+  known = sample.some_inputs()
+  limits = Limits { unfolding: sample.pick([Size(1), 3, 20]), copies: sample.pick([Size(0), 1, 3]) }
+  result = specialize(program, Variant { function: 0, known }, limits)
+  for function in 0..program.functions.size {
+    made = result.variants[1..].filter(variant => variant.function == function)
+    expect made.count(variant => variant.known.any(value => value is not none)) <= limits.copies
+  }
+
+  starts = 1 + program.functions.sum(function => function.parameters.size)
+  written = program.functions.map(function => calls_in(function.body).size)
+  tried = written[0] + written.sum() * (limits.copies + 1)
+  expect result.unfolded_calls <= starts * tried * limits.unfolding
+}
+
 test "a made-up program gives the same answers once it's specialized and printed" (seed: u32) {
   var sample = samples.new(seed)
   program = sample.program()

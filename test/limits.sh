@@ -59,3 +59,11 @@ def ackermann(m, n) =
   else ackermann(m - 1, ackermann(m, n - 1))
 END
 expect_same_answer 100
+
+# Both limits are reached together. Following `spin` afresh in each copy would take many minutes.
+cat > original.fun <<END
+def f(x) = if x then 0 else g(x, [])
+def g(x, seen) = $(repeat 'spin(x) + ' 500) g(x, 1 :: seen) + (if x then 1 else 2)
+def spin(x) = 1 + spin(x)
+END
+(ulimit -t 10 && expect_same_answer true)

@@ -1,0 +1,36 @@
+// The work that unfolding has taken so far, and the calls on which it was wasted. This outlives the
+// copies and their fresh starts, so that each of them doesn't run into the same limit again.
+import ./notes { Exceeded }
+import ./variants { Variant }
+
+// Looking a call up takes time for each item of its known values, so larger ones aren't remembered.
+const max_remembered_weight = 1_000
+
+// An outermost call whose unfolding was given up at a limit.
+pub data Runaway {
+  exceeded: Exceeded,
+  depth: Size,            // How deep the call was.
+  is_steady: List<Bool>,  // Whether its recursion left each argument known and unchanged.
+  entered: Set<Size>,     // The functions that it had reached.
+}
+
+pub type Effort { pub readonly unfolded_calls: Int = 0, runaways: Map<Variant, Runaway> = Map() }
+
+pub fn Effort.new() -> Effort { Effort {} }
+
+pub fn Effort.count_call(edit self) { @unfolded_calls += 1 }
+
+pub fn Effort.remember(edit self, variant: Variant, runaway: Runaway) {
+  if is_small(variant) { @runaways[variant] = runaway }
+}
+
+// How the same call ran away before, if it's sure to do so again at this depth.
+pub fn Effort.recall(self, variant: Variant, depth: Size) -> read Runaway? {
+  if @runaways.is_empty() or not is_small(variant) { return none }
+  runaway = try @runaways.get(variant)
+  if runaway.exceeded is :nesting and depth < runaway.depth { none } else { runaway }
+}
+
+fn is_small(variant: Variant) -> Bool {
+  variant.known.all(known => (known?.weight() else 0) <= max_remembered_weight)
+}
