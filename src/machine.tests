@@ -55,3 +55,16 @@ test "the made-up programs mostly succeed, but some fail and some don't end" {
 
   expect succeeded > 150 and failed > 20 and endless > 10
 }
+
+test "the made-up inputs include nested lists, and texts that need escapes" {
+  var inputs = List<Value>()
+  for seed in 0..300 {
+    var sample = samples.new(u32(seed))
+    inputs.append(sample.inputs().map(input => samples.to_value(input)))
+  }
+
+  expect inputs.count(input => input.nesting() > 1) > 20
+  for escape in [`\n`, `\t`, `\"`, `\\`] {
+    expect inputs.count(input => input.source().contains(escape)) > 5
+  }
+}

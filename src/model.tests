@@ -18,8 +18,17 @@ pub fn Datum.source(self) -> Text {
   match self {
     :number(number) => "{number}"
     :truth(holds) => "{holds}"
-    :text(contents) => "\"{contents}\""
+    :text(contents) => "\"{contents.char_list().map(c => escaped(c)).join("")}\""
     :list(items) => "[{items.map(item => item.source()).join(", ")}]"
+  }
+}
+
+fn escaped(c: Char) -> Text {
+  match c {
+    '\n' => `\n`
+    '\t' => `\t`
+    '"' | '\\' => "\\{c}"
+    else => "{c}"
   }
 }
 

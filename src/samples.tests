@@ -7,7 +7,8 @@ import ./parser
 import ./syntax { Program }
 import ./values { Value }
 
-type Sort = number | truth | list
+// A `list` holds numbers. A `tree` is a list of items, and an `item` is any value.
+type Sort = number | truth | list | tree | item
 
 data Variable { name: Text, sort: Sort }
 
@@ -19,6 +20,11 @@ pub type Sample { pub definitions: List<Definition>, signatures: List<Signature>
 // These names shadow each other, and clash with the names that a printer is likely to make up.
 const function_names: List<Text> = ["f", "f_1", "g", "a"]
 const variable_names: List<Text> = ["n", "a", "a_2", "b"]
+
+// Texts are made of what a printer has to escape, and what a parser might take for code.
+const text_pieces: List<Text> = [
+  "a", "b", "n", " ", "\n", "\t", "\"", "\\", "#", "é", "日本", "def f() = 1", "], [", "-1",
+]
 
 pub fn new(seed: u32) -> Sample {
   var sample = Sample { definitions: [], signatures: [], rng: random.new(seed) }
@@ -73,16 +79,38 @@ pub fn outcome(answer: Answer) -> Text {
 
 pub fn Sample.pick<T: Copy>(edit self, choices: [T]) -> T { choices[@rng.below(choices.size)] }
 
-fn Sample.sort(edit self) -> Sort { @pick([Sort.number, :number, :truth, :list]) }
+fn Sample.sort(edit self) -> Sort {
+  @pick([Sort.number, :number, :number, :truth, :truth, :list, :tree, :item])
+}
 
 fn Sample.datum(edit self, sort: Sort) -> Datum {
   match sort {
-    _ if @rng.chance(0.01) => :text(@pick(["a", "b"]))
+    _ if @rng.chance(0.01) => @text()
     :number if @rng.chance(0.02) => :number(@pick([Int.min_value(), Int.max_value()]))
     :number => :number(@rng.below(7) - 1)
     :truth => :truth(@rng.chance(0.5))
     :list => :list(List.filled_by(@rng.below(4), at => Datum.number(at + 1)))
+    :tree => @tree(3)
+    :item => @item(3)
   }
+}
+
+// A few are longer than a line.
+fn Sample.text(edit self) -> Datum {
+  count = if @rng.chance(0.05) { 50 } else { @rng.below(4) }
+  :text(List.filled_by(count, _ => @pick(text_pieces)).join(""))
+}
+
+fn Sample.tree(edit self, depth: Int) -> Datum {
+  count = @rng.below(4)
+  :list(List.filled_by(count, _ => @item(depth - 1)))
+}
+
+fn Sample.item(edit self, depth: Int) -> Datum {
+  if depth > 0 and @rng.chance(0.4) { return @tree(depth) }
+  if @rng.chance(0.6) { return @text() }
+  sort = @pick([Sort.number, :truth])
+  @datum(sort)
 }
 
 fn Sample.body(edit self, signature: Signature) -> Term {
@@ -146,5 +174,12 @@ fn Sample.operator(edit self, sort: Sort) -> (Text, List<Sort>) {
     (:list, 0) => ("tail", [:list])
     (:list, 1) => ("[]", [:number, :number])
     (:list, _) => ("::", [:number, :list])
+    // A tree is never put inside itself, since one that doubles at each call can't be compared.
+    (:tree, 0) => ("tail", [:tree])
+    (:tree, 1 | 2) => ("[]", [:item, :list])
+    (:tree, _) => ("::", [@pick([Sort.truth, :list]), :tree])
+    (:item, 0) => ("head", [:tree])
+    (:item, 1 | 2) => ("::", [:item, :list])
+    (:item, _) => ("if", [:truth, :item, :item])
   }
 }
