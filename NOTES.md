@@ -10,7 +10,7 @@
 
 ## Rules that must always hold
 1. On the remaining inputs, the specialized program gives the same answer as the original, or fails
-   in the same way.
+   in the same way. Where the original runs forever, so does it.
 2. A function specialized twice for the same known values is emitted once.
 3. Specializing always finishes. When unfolding reaches its limit, the work is left for run time.
 4. Short of a limit, no operation or test whose inputs are all known is left for run time, unless it

@@ -76,7 +76,8 @@ src/meaning.stet defines the language. These are proved against it, for every pr
 known inputs and limit. They're about the program's tree, after it's parsed and before it's printed.
 
 - If the original ends, with a value or a failure, the specialized program ends in the same way on
-  the remaining inputs. That holds when a limit is reached, too.
+  the remaining inputs. If the original runs forever, so does the specialized program. Both hold when
+  a limit is reached, too.
 - No two functions of the specialized program are copies of the same function for the same known
   values.
 - Specializing always comes to an end: unfolding, the making of copies, and the fresh starts after a
@@ -91,5 +92,4 @@ interpreter:
 - Parsing and printing keep a program's meaning.
 - What could be computed early is computed, and the limits apply at the numbers given above.
 - The specializer doesn't crash.
-- Where the original runs forever, so does the specialized program.
 - Each operation and call that's left is shown with a reason, and the reasons are right.

@@ -23,6 +23,9 @@ pub data Reduced { body: Expr, calls: List<WaitingCall> }
 // The reducer recurses, so it stops unfolding before it could run out of stack.
 const max_depth_of_unfolding = 50_000
 
+// A call of a reduced body stands for calls of the source that are nested at most this deep.
+pub const calls_per_body = 1 + max_depth_of_unfolding
+
 // An unfolding that's deeper or heavier than this is too much code to be worth having.
 const max_unfolded_nesting = 1_000
 const max_unfolded_weight = 100_000
@@ -154,7 +157,8 @@ fn Reducer.reduce(
   outer: Place,
 ) -> Residue {
   decreases (room(outer.depth + 1), meaning.size(expr), 1)
-  claim if succeeds { agrees(program, expr, scope, outer.slots, result) }
+  spec slack = room(outer.depth + 1)
+  claim if succeeds { agrees(program, expr, scope, outer.slots, result, slack) }
 
   place = outer.deeper()
   residue = match expr.form {
@@ -174,7 +178,7 @@ fn Reducer.reduce(
   }
 
   proof if expr.form is :call(_, _) {
-    whole_call_agrees(program, expr, scope, place.slots, residue)
+    whole_call_agrees(program, expr, scope, place.slots, residue, slack)
   }
 
   @notes.mark(place.context, expr.span, residue.delay())
@@ -192,7 +196,8 @@ fn Reducer.bind(
 ) -> Residue {
   decreases (room(place.depth), 1 + meaning.size(value) + meaning.size(body), 0)
   spec source = syntax.bind(nowhere, name, value, body)
-  claim if succeeds { agrees(program, source, scope, place.slots, result) }
+  spec slack = room(place.depth + 1)
+  claim if succeeds { agrees(program, source, scope, place.slots, result, slack) }
 
   bound = @reduce(program, value, scope, place)
   if bound is :delayed(code, delay) and not code.is_atom() {
@@ -200,12 +205,14 @@ fn Reducer.bind(
     shared = in_slot(place.slots, delay.cause)
     rest = @reduce(program, body, extended(scope, shared), place.under_let())
     whole = delayed(syntax.bind(nowhere, name, code, rest.code()), :bound_value, delay.cause)
-    proof keeping_a_let_agrees(program, source, scope, place.slots, bound, shared, rest, whole)
+    proof keeping_a_let_agrees(
+      program, source, scope, place.slots, bound, shared, rest, whole, slack,
+    )
     return whole
   }
 
   rest = @reduce(program, body, extended(scope, bound), place)
-  proof substituting_agrees(program, source, scope, place.slots, bound, rest)
+  proof substituting_agrees(program, source, scope, place.slots, bound, rest, slack)
   rest.by(:body)
 }
 
@@ -224,7 +231,14 @@ fn Reducer.branch(
     0,
   )
   claim if succeeds {
-    agrees(program, syntax.branch(nowhere, condition, yes, no), scope, place.slots, result)
+    agrees(
+      program,
+      syntax.branch(nowhere, condition, yes, no),
+      scope,
+      place.slots,
+      result,
+      room(place.depth + 1),
+    )
   }
 
   decided = @reduce(program, condition, scope, place)
@@ -292,8 +306,9 @@ fn Reducer.bind_arguments(
     1 + meaning.total_size(call.arguments.value),
     max(call.arguments.value.size - atoms.size, 0),
   )
+  spec slack = room(outer.depth + 1)
   claim if succeeds {
-    agrees_with_rest(program, call, atoms, scope, outer.slots, result)
+    agrees_with_rest(program, call, atoms, scope, outer.slots, result, slack)
   }
 
   place = outer.deeper()
@@ -310,13 +325,13 @@ fn Reducer.bind_arguments(
     why = rest.delay() else Delay { route: :argument, cause: delay.cause }
     whole: Residue = :delayed(syntax.bind(nowhere, name, code, rest.code()), why)
     proof binding_an_argument_agrees(
-      program, call, atoms, scope, place.slots, bound, shared, rest, whole,
+      program, call, atoms, scope, place.slots, bound, shared, rest, whole, slack,
     )
     return whole
   }
 
   rest = @bind_arguments(program, call, extended(atoms, bound), scope, place)
-  proof passing_an_atom_agrees(program, call, atoms, scope, place.slots, bound, rest)
+  proof passing_an_atom_agrees(program, call, atoms, scope, place.slots, bound, rest, slack)
   rest
 }
 
@@ -330,7 +345,7 @@ fn Reducer.unfold_within_limit(
 ) -> Residue {
   decreases (room(place.depth), 0, 1)
   claim if succeeds {
-    agrees_with_call(program, call.function, atoms, place.slots, code_of(result))
+    agrees_with_call(program, call.function, atoms, place.slots, code_of(result), room(place.depth))
   }
 
   @notes.settle()  // Nothing before this call can be taken back.
@@ -394,7 +409,7 @@ fn weight(expr: Expr) -> i128 {
 fn Reducer.leave(edit self, call: Call, atoms: [Residue], runaway: Runaway) -> Residue {
   claim every program: Program {
     every slots: Size {
-      agrees_with_call(program, call.function, atoms, slots, code_of(result))
+      agrees_with_call(program, call.function, atoms, slots, code_of(result), 0)
     }
   }
 
@@ -410,9 +425,11 @@ fn Reducer.leave(edit self, call: Call, atoms: [Residue], runaway: Runaway) -> R
 
   code = @wait_for(call, arguments)
   prove every program: Program {
-    every slots: Size { agrees_with_call(program, call.function, atoms, slots, code) }
+    every slots: Size {
+      agrees_with_call(program, call.function, atoms, slots, code, 0)
+    }
   } by {
-    hiding_agrees(program, call.function, atoms, arguments, slots, code)
+    hiding_agrees(program, call.function, atoms, arguments, slots, code, 0)
   }
 
   delayed(code, :itself, cause)
@@ -430,8 +447,9 @@ fn Reducer.unfold(
   outer: Place,
 ) -> Residue {
   decreases (room(outer.depth), 0, 0)
+  spec slack = room(outer.depth)
   claim if succeeds {
-    agrees_with_call(program, call.function, atoms, outer.slots, code_of(result))
+    agrees_with_call(program, call.function, atoms, outer.slots, code_of(result), slack)
   }
 
   if call.function == @outermost_function { @latest_atoms = copy atoms }
@@ -451,11 +469,11 @@ fn Reducer.unfold(
   ) catch :must_wait(cause) {
     @roll_back(start)
     code = @wait_for(call, atoms)
-    proof waiting_agrees(program, call.function, atoms, outer.slots, code)
+    proof waiting_agrees(program, call.function, atoms, outer.slots, code, slack)
     return delayed(code, :copied, cause)
   }
 
-  proof unfolding_agrees(program, call.function, atoms, outer.slots, residue)
+  proof unfolding_agrees(program, call.function, atoms, outer.slots, residue, slack - 1)
   residue.by(:unfolded)
 }
 

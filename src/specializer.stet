@@ -5,8 +5,9 @@ import ./copies { Copies, TooManyCopies, are_passed, is_linked }
 import ./effort { Effort }
 import ./meaning
 import ./notes { Cause, Notes }
+import ./operators { Answer }
 import ./printer
-import ./reducer
+import ./reducer { calls_per_body }
 import ./syntax { Expr, Function, Parameter, Program }
 import ./tidy
 import ./values { Value }
@@ -25,7 +26,8 @@ pub data Specialized {
   unfolded_calls: Int,  // The work that it took, including all that was thrown away.
 }
 
-// Whether the function at `number`, given just the remaining inputs, ends as the original does.
+// Whether the function at `number`, given just the remaining inputs, ends as the original does,
+// and only if it does. The original may need more fuel, for the calls that were unfolded.
 pub spec fn is_copy_of(
   original: Program,
   variant: Variant,
@@ -38,6 +40,10 @@ pub spec fn is_copy_of(
         meaning.of_call(original, variant.function, trial.inputs, trial.fuel),
         meaning.of_call(specialized, number, variant.remaining(trial.inputs), trial.fuel),
       )
+        and meaning.keeps(
+          meaning.of_call(specialized, number, variant.remaining(trial.inputs), trial.fuel),
+          meaning.of_call(original, variant.function, trial.inputs, trial.fuel * calls_per_body),
+        )
     }
   }
 }
@@ -52,7 +58,8 @@ pub spec fn Specialized.has_one_copy_each(self, original: Program) -> Bool {
 }
 
 pub fn specialize(program: Program, entry: Variant, limits: Limits) -> Specialized {
-  // On the remaining inputs, the specialized program gives the same answer as the original.
+  // On the remaining inputs, the specialized program gives the same answer as the original, and
+  // runs forever where that does.
   claim is_copy_of(program, entry, result.program, 0)
 
   // A function specialized twice for the same known values is emitted once.

@@ -1,5 +1,6 @@
 // What a function is specialized for, and what it means for a body to do that job.
 import ./meaning
+import ./reducer { calls_per_body }
 import ./syntax { Expr, Program }
 import ./values { Value }
 
@@ -33,14 +34,17 @@ pub spec fn unknown_before(known: [Value?], position: Int) -> Int {
 // Any inputs and any fuel. Unlike in code, these have no limit on their size.
 pub spec data Trial { inputs: List<Value>, fuel: Int }
 
+// Whether the function and the body each end as the other does.
+pub spec fn Trial.is_passed_by(self, program: Program, variant: Variant, body: Expr) -> Bool {
+  reduced = meaning.of(program, body, variant.remaining(@inputs), @fuel)
+  enough = max(@fuel, 0) + calls_per_body
+  meaning.keeps(meaning.of_call(program, variant.function, @inputs, @fuel + 1), reduced)
+    and meaning.keeps(reduced, meaning.of_call(program, variant.function, @inputs, enough))
+}
+
 // Whether `body` does the variant's work, given its remaining inputs.
 pub spec fn is_body_for(program: Program, variant: Variant, body: Expr) -> Bool {
   every trial: Trial {
-    if variant.covers(trial.inputs) {
-      meaning.keeps(
-        meaning.of_call(program, variant.function, trial.inputs, trial.fuel + 1),
-        meaning.of(program, body, variant.remaining(trial.inputs), trial.fuel),
-      )
-    }
+    if variant.covers(trial.inputs) { trial.is_passed_by(program, variant, body) }
   }
 }

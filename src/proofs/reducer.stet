@@ -1,8 +1,23 @@
 part of reducer
 
 // One moment in a run of both programs: the reduced code's slots, the source's variables, and the
-// values of the arguments that a call has evaluated so far.
-spec data World { slots: List<Value>, variables: List<Value>, done: List<Value>, fuel: Int }
+// values of the arguments that a call has evaluated so far. `fuel` is the source's.
+spec data World {
+  slots: List<Value>,
+  variables: List<Value>,
+  done: List<Value>,
+  fuel: Int,
+  code_fuel: Int,
+}
+
+// Whether the source and its reduced code each end as the other does. The source still makes the
+// calls that were unfolded, so it may need `slack` more fuel.
+spec fn World.matches(self, program: Program, source: Answer?, code: Expr, slack: Int) -> Bool {
+  reduced = meaning.of(program, code, @slots, @code_fuel)
+  (@fuel > @code_fuel or meaning.keeps(source, reduced))
+    and (@fuel < max(@code_fuel, 0) + slack or meaning.keeps(reduced, source))
+    and if code.form is :variable(slot) { slot < @slots.size } else { true }
+}
 
 spec fn code_of(residue: Residue) -> Expr {
   match residue {
@@ -31,12 +46,15 @@ spec fn agrees(
   scope: [Residue],
   slots: Int,
   residue: Residue,
+  slack: Int,
 ) -> Bool {
   every world: World {
     if world.slots.size == slots and stand_for(scope, world.slots, world.variables) {
-      meaning.keeps(
+      world.matches(
+        program,
         meaning.of(program, expr, world.variables, world.fuel),
-        meaning.of(program, code_of(residue), world.slots, world.fuel),
+        code_of(residue),
+        slack,
       )
     }
   }
@@ -49,16 +67,19 @@ spec fn agrees_with_rest(
   scope: [Residue],
   slots: Int,
   residue: Residue,
+  slack: Int,
 ) -> Bool {
   every world: World {
     if world.slots.size == slots
         and stand_for(scope, world.slots, world.variables)
         and stand_for(atoms, world.slots, world.done) {
-      meaning.keeps(
+      world.matches(
+        program,
         meaning.of_rest(
           program, call.function, call.arguments.value, world.done, world.variables, world.fuel,
         ),
-        meaning.of(program, code_of(residue), world.slots, world.fuel),
+        code_of(residue),
+        slack,
       )
     }
   }
@@ -70,12 +91,15 @@ spec fn agrees_with_call(
   atoms: [Residue],
   slots: Int,
   code: Expr,
+  slack: Int,
 ) -> Bool {
   every world: World {
     if world.slots.size == slots and stand_for(atoms, world.slots, world.done) {
-      meaning.keeps(
+      world.matches(
+        program,
         meaning.of_call(program, function, world.done, world.fuel),
-        meaning.of(program, code, world.slots, world.fuel),
+        code,
+        slack,
       )
     }
   }
@@ -111,15 +135,26 @@ spec fn is_call_on(code: Expr, function: Int, atoms: [Residue]) -> Bool {
     and every i in 0..atoms.size { arguments.value[i] == code_of(atoms[i]) }
 }
 
-proof fn waiting_agrees(program: Program, function: Int, atoms: [Residue], slots: Int, code: Expr) {
-  require is_call_on(code, function, atoms)
-  claim agrees_with_call(program, function, atoms, slots, code)
+proof fn waiting_agrees(
+  program: Program,
+  function: Int,
+  atoms: [Residue],
+  slots: Int,
+  code: Expr,
+  slack: Int,
+) {
+  require is_call_on(code, function, atoms), slack >= 0
+  claim agrees_with_call(program, function, atoms, slots, code, slack)
 
   :call(_, arguments) = code.form else return
   prove every world: World {
     if stand_for(atoms, world.slots, world.done) {
-      meaning.of(program, code, world.slots, world.fuel)
-        == meaning.of_call(program, function, world.done, world.fuel)
+      world.matches(
+        program,
+        meaning.of_call(program, function, world.done, world.fuel),
+        code,
+        slack,
+      )
     }
   } by {
     arguments_give_their_values(
@@ -129,8 +164,11 @@ proof fn waiting_agrees(program: Program, function: Int, atoms: [Residue], slots
       world.done,
       0,
       world.slots,
-      world.fuel,
+      world.code_fuel,
     )
+    less = min(world.fuel, world.code_fuel)
+    more = max(world.fuel, world.code_fuel)
+    meaning.more_fuel_for_rest(program, function, [], world.done, [], less, more)
   }
 }
 
@@ -140,25 +178,29 @@ proof fn unfolding_agrees(
   atoms: [Residue],
   slots: Int,
   residue: Residue,
+  slack: Int,
 ) {
-  require 0 <= function < program.functions.size
-  require agrees(program, program.functions[function].body, atoms, slots, residue)
-  claim agrees_with_call(program, function, atoms, slots, code_of(residue))
+  require 0 <= function < program.functions.size, slack >= 0
+  require agrees(program, program.functions[function].body, atoms, slots, residue, slack)
+  claim agrees_with_call(program, function, atoms, slots, code_of(residue), slack + 1)
 
   prove every world: World {
     if world.slots.size == slots and stand_for(atoms, world.slots, world.done) {
-      meaning.keeps(
+      world.matches(
+        program,
         meaning.of_call(program, function, world.done, world.fuel),
-        meaning.of(program, code_of(residue), world.slots, world.fuel),
+        code_of(residue),
+        slack + 1,
       )
     }
   } by {
     inside = World { ..world, variables: world.done, fuel: world.fuel - 1 }
-    prove meaning.keeps(
+    prove inside.matches(
+      program,
       meaning.of(program, program.functions[function].body, inside.variables, inside.fuel),
-      meaning.of(program, code_of(residue), inside.slots, inside.fuel),
+      code_of(residue),
+      slack,
     )
-    meaning.more_fuel(program, code_of(residue), world.slots, world.fuel - 1, world.fuel)
   }
 }
 
@@ -193,12 +235,15 @@ proof fn agreement_in(
   expr: Expr,
   scope: [Residue],
   residue: Residue,
+  slack: Int,
 ) {
-  require agrees(program, expr, scope, world.slots.size, residue),
+  require agrees(program, expr, scope, world.slots.size, residue, slack),
     stand_for(scope, world.slots, world.variables)
-  claim meaning.keeps(
+  claim world.matches(
+    program,
     meaning.of(program, expr, world.variables, world.fuel),
-    meaning.of(program, code_of(residue), world.slots, world.fuel),
+    code_of(residue),
+    slack,
   )
 }
 
@@ -209,14 +254,17 @@ proof fn agreement_with_rest_in(
   atoms: [Residue],
   scope: [Residue],
   residue: Residue,
+  slack: Int,
 ) {
-  require agrees_with_rest(program, call, atoms, scope, world.slots.size, residue)
+  require agrees_with_rest(program, call, atoms, scope, world.slots.size, residue, slack)
   require stand_for(scope, world.slots, world.variables), stand_for(atoms, world.slots, world.done)
-  claim meaning.keeps(
+  claim world.matches(
+    program,
     meaning.of_rest(
       program, call.function, call.arguments.value, world.done, world.variables, world.fuel,
     ),
-    meaning.of(program, code_of(residue), world.slots, world.fuel),
+    code_of(residue),
+    slack,
   )
 }
 
@@ -228,24 +276,27 @@ proof fn substituting_agrees(
   slots: Int,
   bound: Residue,
   rest: Residue,
+  slack: Int,
 ) {
   require expr.form is :bind(_, value, body)
-    and agrees(program, value.value, scope, slots, bound)
-    and agrees(program, body.value, scope + [bound], slots, rest)
+    and agrees(program, value.value, scope, slots, bound, slack)
+    and agrees(program, body.value, scope + [bound], slots, rest, slack)
   require is_atom(bound)
-  claim agrees(program, expr, scope, slots, rest)
+  claim agrees(program, expr, scope, slots, rest, slack)
 
   :bind(_, value, body) = expr.form else return
   prove every world: World {
     if world.slots.size == slots and stand_for(scope, world.slots, world.variables) {
-      meaning.keeps(
+      world.matches(
+        program,
         meaning.of(program, expr, world.variables, world.fuel),
-        meaning.of(program, code_of(rest), world.slots, world.fuel),
+        code_of(rest),
+        slack,
       )
     }
   } by {
-    agreement_in(world, program, value.value, scope, bound)
-    if meaning.of(program, value.value, world.variables, world.fuel) is some(:value(held)) {
+    agreement_in(world, program, value.value, scope, bound, slack)
+    if value_of(bound, world.slots) is some(held) {
       one_more_atom(scope, world.slots, world.variables, bound, held)
       agreement_in(
         World { ..world, variables: world.variables + [held] },
@@ -253,6 +304,7 @@ proof fn substituting_agrees(
         body.value,
         scope + [bound],
         rest,
+        slack,
       )
     }
   }
@@ -267,28 +319,31 @@ proof fn keeping_a_let_agrees(
   shared: Residue,
   rest: Residue,
   whole: Residue,
+  slack: Int,
 ) {
   require expr.form is :bind(_, value, body)
-    and agrees(program, value.value, scope, slots, bound)
-    and agrees(program, body.value, scope + [shared], slots + 1, rest)
+    and agrees(program, value.value, scope, slots, bound, slack)
+    and agrees(program, body.value, scope + [shared], slots + 1, rest, slack)
   require code_of(shared).form is :variable(slot) and slot == slots, is_let(whole, bound, rest)
-  claim agrees(program, expr, scope, slots, whole)
+  claim agrees(program, expr, scope, slots, whole, slack)
 
   :bind(_, value, body) = expr.form else return
   prove every world: World {
     if world.slots.size == slots and stand_for(scope, world.slots, world.variables) {
-      meaning.keeps(
+      world.matches(
+        program,
         meaning.of(program, expr, world.variables, world.fuel),
-        meaning.of(program, code_of(whole), world.slots, world.fuel),
+        code_of(whole),
+        slack,
       )
     }
   } by {
-    agreement_in(world, program, value.value, scope, bound)
+    agreement_in(world, program, value.value, scope, bound, slack)
     if meaning.of(program, value.value, world.variables, world.fuel) is some(:value(held)) {
       inside = World { ..world, slots: world.slots + [held], variables: world.variables + [held] }
       one_more_slot(scope, world.slots, world.variables, held)
       one_more_atom(scope, inside.slots, world.variables, shared, held)
-      agreement_in(inside, program, body.value, scope + [shared], rest)
+      agreement_in(inside, program, body.value, scope + [shared], rest, slack)
     }
   }
 }
@@ -301,27 +356,30 @@ proof fn passing_an_atom_agrees(
   slots: Int,
   bound: Residue,
   rest: Residue,
+  slack: Int,
 ) {
   require atoms.size < call.arguments.value.size, is_atom(bound)
-  require agrees(program, call.arguments.value[atoms.size], scope, slots, bound)
-  require agrees_with_rest(program, call, atoms + [bound], scope, slots, rest)
-  claim agrees_with_rest(program, call, atoms, scope, slots, rest)
+  require agrees(program, call.arguments.value[atoms.size], scope, slots, bound, slack)
+  require agrees_with_rest(program, call, atoms + [bound], scope, slots, rest, slack)
+  claim agrees_with_rest(program, call, atoms, scope, slots, rest, slack)
 
   argument = call.arguments.value[atoms.size]
   prove every world: World {
     if world.slots.size == slots
         and stand_for(scope, world.slots, world.variables)
         and stand_for(atoms, world.slots, world.done) {
-      meaning.keeps(
+      world.matches(
+        program,
         meaning.of_rest(
           program, call.function, call.arguments.value, world.done, world.variables, world.fuel,
         ),
-        meaning.of(program, code_of(rest), world.slots, world.fuel),
+        code_of(rest),
+        slack,
       )
     }
   } by {
-    agreement_in(world, program, argument, scope, bound)
-    if meaning.of(program, argument, world.variables, world.fuel) is some(:value(held)) {
+    agreement_in(world, program, argument, scope, bound, slack)
+    if value_of(bound, world.slots) is some(held) {
       one_more_atom(atoms, world.slots, world.done, bound, held)
       agreement_with_rest_in(
         World { ..world, done: world.done + [held] },
@@ -330,6 +388,7 @@ proof fn passing_an_atom_agrees(
         atoms + [bound],
         scope,
         rest,
+        slack,
       )
     }
   }
@@ -345,33 +404,36 @@ proof fn binding_an_argument_agrees(
   shared: Residue,
   rest: Residue,
   whole: Residue,
+  slack: Int,
 ) {
   require atoms.size < call.arguments.value.size
-  require agrees(program, call.arguments.value[atoms.size], scope, slots, bound)
-  require agrees_with_rest(program, call, atoms + [shared], scope, slots + 1, rest)
+  require agrees(program, call.arguments.value[atoms.size], scope, slots, bound, slack)
+  require agrees_with_rest(program, call, atoms + [shared], scope, slots + 1, rest, slack)
   require code_of(shared).form is :variable(slot) and slot == slots, is_let(whole, bound, rest)
-  claim agrees_with_rest(program, call, atoms, scope, slots, whole)
+  claim agrees_with_rest(program, call, atoms, scope, slots, whole, slack)
 
   argument = call.arguments.value[atoms.size]
   prove every world: World {
     if world.slots.size == slots
         and stand_for(scope, world.slots, world.variables)
         and stand_for(atoms, world.slots, world.done) {
-      meaning.keeps(
+      world.matches(
+        program,
         meaning.of_rest(
           program, call.function, call.arguments.value, world.done, world.variables, world.fuel,
         ),
-        meaning.of(program, code_of(whole), world.slots, world.fuel),
+        code_of(whole),
+        slack,
       )
     }
   } by {
-    agreement_in(world, program, argument, scope, bound)
+    agreement_in(world, program, argument, scope, bound, slack)
     if meaning.of(program, argument, world.variables, world.fuel) is some(:value(held)) {
       inside = World { ..world, slots: world.slots + [held], done: world.done + [held] }
       one_more_slot(scope, world.slots, world.variables, held)
       one_more_slot(atoms, world.slots, world.done, held)
       one_more_atom(atoms, inside.slots, world.done, shared, held)
-      agreement_with_rest_in(inside, program, call, atoms + [shared], scope, rest)
+      agreement_with_rest_in(inside, program, call, atoms + [shared], scope, rest, slack)
     }
   }
 }
@@ -409,15 +471,16 @@ proof fn hiding_agrees(
   arguments: [Residue],
   slots: Int,
   code: Expr,
+  slack: Int,
 ) {
-  require is_call_on(code, function, arguments), arguments.size == atoms.size
+  require is_call_on(code, function, arguments), arguments.size == atoms.size, slack >= 0
   require every i in 0..atoms.size {
     arguments[i] == atoms[i] or is_hidden(arguments[i], atoms[i])
   }
 
-  claim agrees_with_call(program, function, atoms, slots, code)
+  claim agrees_with_call(program, function, atoms, slots, code, slack)
 
-  waiting_agrees(program, function, arguments, slots, code)
+  waiting_agrees(program, function, arguments, slots, code, slack)
 }
 
 proof fn whole_call_agrees(
@@ -426,6 +489,7 @@ proof fn whole_call_agrees(
   scope: [Residue],
   slots: Int,
   residue: Residue,
+  slack: Int,
 ) {
   require expr.form is :call(function, arguments)
     and agrees_with_rest(
@@ -435,15 +499,18 @@ proof fn whole_call_agrees(
       scope,
       slots,
       residue,
+      slack,
     )
-  claim agrees(program, expr, scope, slots, residue)
+  claim agrees(program, expr, scope, slots, residue, slack)
 
   :call(function, arguments) = expr.form else return
   prove every world: World {
     if world.slots.size == slots and stand_for(scope, world.slots, world.variables) {
-      meaning.keeps(
+      world.matches(
+        program,
         meaning.of(program, expr, world.variables, world.fuel),
-        meaning.of(program, code_of(residue), world.slots, world.fuel),
+        code_of(residue),
+        slack,
       )
     }
   } by {
@@ -454,6 +521,7 @@ proof fn whole_call_agrees(
       [],
       scope,
       residue,
+      slack,
     )
   }
 }
@@ -487,27 +555,29 @@ proof fn body_agrees(program: Program, variant: Variant, scope: [Residue], resid
     scope,
     unknown_before(variant.known, variant.known.size),
     residue,
+    max_depth_of_unfolding,
   )
   claim is_body_for(program, variant, code_of(residue))
 
   prove every trial: variants.Trial {
-    if variant.covers(trial.inputs) {
-      meaning.keeps(
-        meaning.of_call(program, variant.function, trial.inputs, trial.fuel + 1),
-        meaning.of(program, code_of(residue), variant.remaining(trial.inputs), trial.fuel),
-      )
-    }
+    if variant.covers(trial.inputs) { trial.is_passed_by(program, variant, code_of(residue)) }
   } by {
     world = World {
       slots: variant.remaining(trial.inputs),
       variables: trial.inputs,
       done: [],
       fuel: trial.fuel,
+      code_fuel: trial.fuel,
     }
 
     prove every i in 0..scope.size { value_of(scope[i], world.slots) == trial.inputs[i] } by {
       if variant.known[i] is none { where_it_remains(variant, trial.inputs, i) }
     }
+
+    body = program.functions[variant.function].body
+    ahead = World { ..world, fuel: max(trial.fuel, 0) + max_depth_of_unfolding }
+    agreement_in(world, program, body, scope, residue, max_depth_of_unfolding)
+    agreement_in(ahead, program, body, scope, residue, max_depth_of_unfolding)
   }
 }
 

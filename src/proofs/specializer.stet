@@ -25,47 +25,59 @@ spec fn Stages.are_complete(self) -> Bool {
     }
 }
 
+spec data Fuel { original: Int, specialized: Int }
+
+// Whether each program ends as the other does, if it has the fuel for that.
+spec fn Fuel.matches(self, original: Answer?, specialized: Answer?) -> Bool {
+  (@original > @specialized or meaning.keeps(original, specialized))
+    and (@original < @specialized * calls_per_body or meaning.keeps(specialized, original))
+}
+
 // The copies call each other, so each is right only if the rest are. Every call uses up some fuel,
 // which is what keeps this from being circular.
-proof fn copy_is_right(stages: Stages, number: Int, inputs: [Value], fuel: Int) {
+proof fn copy_is_right(stages: Stages, number: Int, inputs: [Value], fuel: Fuel) {
   require stages.are_complete(),
     0 <= number < stages.variants.size,
     stages.variants[number].covers(inputs)
-  decreases (max(fuel, 0), 0, 0)
-  claim meaning.keeps(
-    meaning.of_call(stages.original, stages.variants[number].function, inputs, fuel),
-    meaning.of_call(stages.specialized, number, stages.variants[number].remaining(inputs), fuel),
+  decreases (max(fuel.specialized, 0), 0, 0)
+  claim fuel.matches(
+    meaning.of_call(stages.original, stages.variants[number].function, inputs, fuel.original),
+    meaning.of_call(
+      stages.specialized,
+      number,
+      stages.variants[number].remaining(inputs),
+      fuel.specialized,
+    ),
   )
 
-  if fuel > 0 {
+  if fuel.specialized > 0 {
     variant = stages.variants[number]
     remaining = variant.remaining(inputs)
-    body_in(Trial { inputs, fuel: fuel - 1 }, stages.original, variant, stages.bodies[number])
-    linking_is_right(stages, stages.bodies[number], stages.linked[number], remaining, fuel - 1)
-    setting = tidy.Setting { program: stages.specialized, slots: remaining, fuel: fuel - 1 }
+    spent = if fuel.original <= fuel.specialized { 1 } else { calls_per_body }
+    left = Fuel { original: fuel.original - spent, specialized: fuel.specialized - 1 }
+    body_in(Trial { inputs, fuel: left.original }, stages.original, variant, stages.bodies[number])
+    linking_is_right(stages, stages.bodies[number], stages.linked[number], remaining, left)
+    setting = tidy.Setting { program: stages.specialized, slots: remaining, fuel: left.specialized }
     prove setting.of(stages.linked[number]) == setting.of(stages.specialized.functions[number].body)
   }
 }
 
 proof fn body_in(trial: Trial, program: Program, variant: Variant, body: Expr) {
   require is_body_for(program, variant, body), variant.covers(trial.inputs)
-  claim meaning.keeps(
-    meaning.of_call(program, variant.function, trial.inputs, trial.fuel + 1),
-    meaning.of(program, body, variant.remaining(trial.inputs), trial.fuel),
-  )
+  claim trial.is_passed_by(program, variant, body)
 }
 
-proof fn linking_is_right(stages: Stages, expr: Expr, linked: Expr, slots: [Value], fuel: Int) {
+proof fn linking_is_right(stages: Stages, expr: Expr, linked: Expr, slots: [Value], fuel: Fuel) {
   require stages.are_complete(), is_linked(stages.variants, expr, linked)
-  decreases (max(fuel, 0), meaning.size(expr), 0)
-  claim meaning.keeps(
-    meaning.of(stages.original, expr, slots, fuel),
-    meaning.of(stages.specialized, linked, slots, fuel),
+  decreases (max(fuel.specialized, 0), meaning.size(expr), 0)
+  claim fuel.matches(
+    meaning.of(stages.original, expr, slots, fuel.original),
+    meaning.of(stages.specialized, linked, slots, fuel.specialized),
   )
 
   if expr.form is :bind(_, value, body) and linked.form is :bind(_, new_value, new_body) {
     linking_is_right(stages, value.value, new_value.value, slots, fuel)
-    if meaning.of(stages.original, value.value, slots, fuel) is some(:value(held)) {
+    if meaning.of(stages.original, value.value, slots, fuel.original) is some(:value(held)) {
       linking_is_right(stages, body.value, new_body.value, slots + [held], fuel)
     }
   }
@@ -98,7 +110,7 @@ proof fn passing_is_right(
   passed: [Expr],
   done: [Value],
   slots: [Value],
-  fuel: Int,
+  fuel: Fuel,
 ) {
   require stages.are_complete(), 0 <= number < stages.variants.size
   require are_passed(
@@ -113,15 +125,19 @@ proof fn passing_is_right(
     stages.variants[number].known[i] is none or stages.variants[number].known[i] == done[i]
   }
 
-  decreases (max(fuel, 0), 1 + meaning.total_size(arguments), arguments.size - done.size)
-  claim meaning.keeps(
+  decreases (
+    max(fuel.specialized, 0),
+    1 + meaning.total_size(arguments),
+    arguments.size - done.size,
+  )
+  claim fuel.matches(
     meaning.of_rest(
       stages.original,
       stages.variants[number].function,
       arguments,
       done,
       slots,
-      fuel,
+      fuel.original,
     ),
     meaning.of_rest(
       stages.specialized,
@@ -129,7 +145,7 @@ proof fn passing_is_right(
       passed,
       stages.variants[number].remaining(done),
       slots,
-      fuel,
+      fuel.specialized,
     ),
   )
 
@@ -148,7 +164,7 @@ proof fn passing_is_right(
       )
     }
 
-    if meaning.of(stages.original, arguments[at], slots, fuel) is some(:value(value)) {
+    if meaning.of(stages.original, arguments[at], slots, fuel.original) is some(:value(value)) {
       passing_is_right(stages, number, arguments, passed, done + [value], slots, fuel)
     }
   }
@@ -165,9 +181,26 @@ proof fn every_copy_is_right(stages: Stages) {
           meaning.of_call(stages.original, variant.function, trial.inputs, trial.fuel),
           meaning.of_call(stages.specialized, number, variant.remaining(trial.inputs), trial.fuel),
         )
+          and meaning.keeps(
+            meaning.of_call(
+              stages.specialized,
+              number,
+              variant.remaining(trial.inputs),
+              trial.fuel,
+            ),
+            meaning.of_call(
+              stages.original,
+              variant.function,
+              trial.inputs,
+              trial.fuel * calls_per_body,
+            ),
+          )
       }
     } by {
-      copy_is_right(stages, number, trial.inputs, trial.fuel)
+      same = Fuel { original: trial.fuel, specialized: trial.fuel }
+      ahead = Fuel { ..same, original: trial.fuel * calls_per_body }
+      copy_is_right(stages, number, trial.inputs, same)
+      copy_is_right(stages, number, trial.inputs, ahead)
     }
   }
 }
