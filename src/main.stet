@@ -4,8 +4,8 @@ import io
 import scan
 import system
 import ./inputs { InputError }
-import ./listing
 import ./machine
+import ./output
 import ./parser
 import ./specializer { Limits }
 import ./syntax { Program }
@@ -64,15 +64,17 @@ fn print(text: Str) {
 }
 
 fn specialize(file: cli.File, words: [Text], options: SpecializeOptions) {
+  // It prints the text that was checked, and nothing else.
+  claim if succeeds {
+    any output.specialized_text(_, _, _, _) returned checked { io.printed() == checked.bytes }
+  }
+
   Source { text, program } = load(file)
   function = inputs.find_entry(program, options.entry)
   entry = Variant { function, known: inputs.read_some(program.functions[function], words) }
   limits = Limits { unfolding: options.unfold_limit, copies: options.copy_limit }
-  specialized = specializer.specialize(program, entry, limits)
-  remaining = specialized.source(program)
-
-  // A source that nests almost as deeply as is allowed can leave code that nests deeper.
-  _ = parser.parse_program(remaining) catch e {
+  annotated: Str? = if options.quiet { none } else { text }
+  remaining = output.specialized_text(program, entry, limits, annotated) catch e {
     fail Failure {
       kind: :no_answer,
       message: "the remaining program can't be read back: {e.message}",
@@ -80,9 +82,6 @@ fn specialize(file: cli.File, words: [Text], options: SpecializeOptions) {
   }
 
   print(remaining)
-  if not options.quiet {
-    print("\n{listing.annotate(text, program, specialized.notes, limits)}")
-  }
 }
 
 fn run(file: cli.File, words: [Text], options: RunOptions) {
