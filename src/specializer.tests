@@ -1,3 +1,4 @@
+import ./decisions
 import ./inputs
 import ./machine
 import ./model
@@ -239,4 +240,10 @@ test "nothing that could be computed is left in a made-up program" (seed: u32) {
     Limits { unfolding: 60, copies: 8 },
   )
   expect not result.program.functions.any(function => has_work_left(function.body))
+}
+
+test "the operations, tests and calls that are left are just those that have to wait" (seed: u32) {
+  study = decisions.study(seed) else return
+  left = study.specialized.program.functions.map(function => decisions.work_in(function.body))
+  expect left.map(all => all.map(work => decisions.place_of(work))) == study.work_left
 }
