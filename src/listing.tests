@@ -1,3 +1,4 @@
+import ./decisions
 import ./inputs
 import ./parser
 import ./samples
@@ -67,6 +68,26 @@ test "each kind of cause has its own explanation" {
   expect annotated("def f(x) = {body}\n{library}", []).contains(reason)
 }
 
+test "each route has its own words, and names the input that it leads to" {
+  (body, reason) = each(
+    ("y", "it"),
+    ("k + y", "an operand"),
+    ("if y then x else k", "its test"),
+    ("if k > 0 then y else x", "the branch taken"),
+    ("let a = -y in k", "the value that it binds"),
+    ("let a = x in y", "its body"),
+    ("first(k, -y)", "unfolded, but an argument"),
+    ("first(y, x)", "unfolded, but its result"),
+    ("choose(k, x, y)", "calls a copy, as a test in the function"),
+  )
+  source = """
+    def f(x, k, y) = {body}
+    def first(x, y) = x
+    def choose(x, y, k) = if k then x else y
+    """
+  expect annotated(source, ["k=3"]).lines()[2].ends_with("^ {reason} needs the input `y`")
+}
+
 test "underlines stay in line after tabs and wide characters, and controls aren't passed on" {
   expect annotated("def f(x) = # \u{1b}\r\n\t[\"日本\", x]\r\n", []) == """
     # f, with nothing known: specialized once
@@ -113,4 +134,38 @@ test "every operation and call that's left of a made-up program has its reason s
   text = annotate(source, program, result.notes, limits)
   expect text.count("^ ") == 1 + remarks.count(remark => remark.underline == "^")
   expect text.lines().all(line => line.starts_with("#"))
+}
+
+test "each reason for a made-up program is true, and so is each count" (seed: u32) {
+  study = decisions.study(seed) else return
+  notes = study.specialized.notes
+  listing = Listing {
+    source: study.source,
+    lines: scan.LineIndex.new(study.source),
+    program: study.program,
+    notes,
+    limits: study.limits,
+  }
+
+  by_place = study.visits.group_by(visit => (visit.context, visit.span))
+  expect study.visits.all(visit => notes.contexts.has(visit.context))
+  for context, number in notes.contexts {
+    var remarks = List<Remark>()
+    listing.collect_remarks(study.program.functions[context.function].body, number, edit remarks)
+    for remark in remarks {
+      expect (remark.underline == ".") == not by_place.has((context, remark.span))
+      visits = by_place.get((context, remark.span)) else continue
+      reasons = visits.flat_map(visit => visit.reasons)
+      expect (remark.underline == "-") == reasons.is_empty()
+
+      tally = notes.tally(number, remark.span) else panic("it was reached")
+      expect tally.computed == visits.count(visit => visit.reasons.is_empty())
+      expect tally.computed + tally.delayed == visits.size
+      expect tally.delays.keys().filter(delay => not reasons.has(delay)) == []
+      for name in study.program.functions[0].parameters {
+        is_needed = reasons.any(reason => reason.cause == :input(name))
+        expect is_needed or not remark.message.contains("the input `{name}`")
+      }
+    }
+  }
 }
