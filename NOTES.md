@@ -6,7 +6,9 @@
 - The spec doesn't say whether a failure is an "answer". Here it is: a program that would divide by
   zero still does so after it's specialized, and only on the inputs where it did before.
 - The spec says "a smaller program". Here that means less work at run time, and no function that
-  isn't called. Unfolding a loop can make the text longer.
+  isn't called. Unfolding a loop can make the text longer. Work is counted as in rule 7.
+  `run --show-steps` also counts the `let`s that stand in for an unfolded call, and the expressions
+  that a failure cuts short, so its number can go up. Should such a call be left as it is?
 
 ## Rules that must always hold
 1. On the remaining inputs, the specialized program gives the same answer as the original, or fails
@@ -17,6 +19,8 @@
    would fail.
 5. The annotated source gives a reason for each delayed expression.
 6. What's printed is a program that can be run as it stands.
+7. On any inputs, the specialized program does no more operations, tests or calls than the original.
+   Each of its functions can be reached from the entry.
 
 ## Other rules
 - A value is wholly known or wholly unknown, so `head([1, x])` waits for `x`.

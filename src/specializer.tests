@@ -1,3 +1,4 @@
+import ./costs
 import ./decisions
 import ./inputs
 import ./machine
@@ -246,4 +247,76 @@ test "the operations, tests and calls that are left are just those that have to 
   study = decisions.study(seed) else return
   left = study.specialized.program.functions.map(function => decisions.work_in(function.body))
   expect left.map(all => all.map(work => decisions.place_of(work))) == study.work_left
+}
+
+test "every function of a specialized program is called, starting from the entry" (seed: u32) {
+  var sample = samples.new(seed)
+  entry = Variant { function: 0, known: sample.some_inputs() }
+  limits = Limits { unfolding: sample.pick([Size(0), 3, 60]), copies: sample.pick([Size(1), 8]) }
+  functions = specialize(sample.program(), entry, limits).program.functions
+  var reached = Set<Size>(), pending: List<Size> = [0]
+  while pending.pop() is some(function) {
+    if not reached.has(function) { pending.append(calls_in(functions[function].body)) }
+    reached.add(function)
+  }
+
+  expect reached.size == functions.size
+}
+
+// A made-up program before or after it's specialized, on inputs for which it ends.
+data Measured { run: machine.Run, cost: costs.Cost }
+
+fn measured(program: Program, given: [Value]) -> Measured {
+  Measured { run: machine.run(program, 0, given), cost: costs.of_run(program, given) }
+}
+
+fn before_and_after(seed: u32) -> (Measured, Measured)? {
+  var sample = samples.new(seed)
+  given = sample.inputs()
+  _ = try model.outcome(sample.definitions, given)
+  all = given.map(input => samples.to_value(input))
+  var known = List<Value?>(), rest = List<Value>()
+  for value in all {
+    is_known = sample.pick([true, false])
+    known.push(if is_known { value } else { none })
+    if not is_known { rest.push(value) }
+  }
+
+  program = sample.program()
+  limits = Limits { unfolding: sample.pick([Size(0), 3, 30]), copies: sample.pick([Size(0), 4]) }
+  remaining = specialize(program, Variant { function: 0, known }, limits).program
+  (measured(program, all), measured(remaining, rest))
+}
+
+test "a specialized program never does more operations, tests or calls" (seed: u32) {
+  (before, after) = before_and_after(seed) else return
+  expect after.cost.operations <= before.cost.operations
+  expect after.cost.tests <= before.cost.tests
+  expect after.cost.calls <= before.cost.calls
+
+  // Naming an argument takes the machine two steps, and reading it takes a third. Starting an
+  // expression takes one, even if a failure inside it means that it's never done.
+  expect after.run.steps <= before.run.steps + 3 * after.cost.lets + after.cost.unfinished
+}
+
+test "the lets that stand in for an unfolded call can take more steps than the call did" {
+  source = "def f(x) = g(x + 1, x + 2) def g(a, b) = a * a + b * b"
+  before = measured(parser.parse_program(source), [:number(1)])
+  after = measured(parser.parse_program(specialized(source, [])), [:number(1)])
+  expect (before.run.steps, before.cost) == (26, costs.Cost { operations: 5, calls: 1 })
+  expect (after.run.steps, after.cost) == (27, costs.Cost { operations: 5, lets: 2 })
+  expect before_and_after(3675).map(pair => (pair.0.run.steps, pair.1.run.steps)) == (141, 153)
+}
+
+test "a failure that's moved inside an expression is reached after that has been started" {
+  source = "def f(x) = let a = head(x) in - - -a"
+  before = measured(parser.parse_program(source), [:empty])
+  after = measured(parser.parse_program(specialized(source, [])), [:empty])
+  expect (before.run.steps, before.cost.unfinished) == (4, 2)
+  expect (after.run.steps, after.cost.unfinished) == (6, 4)
+}
+
+test "the made-up programs take far fewer steps in all, even at low limits" {
+  pairs = List.filled_by(100, seed => before_and_after(u32(seed))).filter_map(pair => pair)
+  expect 3 * pairs.sum(pair => pair.1.run.steps) < 2 * pairs.sum(pair => pair.0.run.steps)
 }
