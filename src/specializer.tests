@@ -263,6 +263,15 @@ test "every function of a specialized program is called, starting from the entry
   expect reached.size == functions.size
 }
 
+test "no copy is made for a call in an unfolding that was given up" {
+  source = """
+    def f(x) = down(x, 5000)
+    def down(x, n) = if n == 0 then 0 else pick(x, n) + down(x, n - 1)
+    def pick(x, n) = if x then n else 0
+    """
+  expect specialized(source, []).count("def pick") == 1
+}
+
 // A made-up program before or after it's specialized, on inputs for which it ends.
 data Measured { run: machine.Run, cost: costs.Cost }
 
