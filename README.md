@@ -73,23 +73,33 @@ Evaluation is strict and goes from left to right, and types are checked as the p
 ## What's proved, and what's tested
 
 src/meaning.stet defines the language. These are proved against it, for every program, choice of
-known inputs and limit. They're about the program's tree, after it's parsed and before it's printed.
+known inputs and limit. They start from the program's tree and the inputs' values, once those are
+parsed, and stop at the specialized program's tree.
 
 - If the original ends, with a value or a failure, the specialized program ends in the same way on
   the remaining inputs. If the original runs forever, so does the specialized program. Both hold when
   a limit is reached, too.
 - No two functions of the specialized program are copies of the same function for the same known
   values.
-- Specializing always comes to an end: unfolding, the making of copies, and the fresh starts after a
-  function reaches the copy limit.
+- Specializing never runs forever. That covers unfolding, the making of copies, and the fresh starts
+  after a function reaches the copy limit. It doesn't say how long they take, or rule out a crash.
 - The value or failure that `run` arrives at is the one that the definition gives.
 
-It's checked on every call that the remaining program, as printed, can be parsed.
+It's checked on every call that the whole output, annotations included, parses back to the
+specialized program. If it doesn't, nothing is printed. It's proved that a text which passes this
+check ends just as the original does, and that this text is what `specialize` prints.
 
-The rest is only tested, on examples and on made-up programs that are compared with a separate, plain
-interpreter:
+The rest is only tested, on examples and on made-up programs. Those are compared with a separate, plain
+interpreter (src/model.tests), and with a plain model of what has to wait (src/decisions.tests).
 
-- Parsing and printing keep a program's meaning.
-- What could be computed early is computed, and the limits apply at the numbers given above.
-- The specializer doesn't crash.
-- Each operation and call that's left is shown with a reason, and the reasons are right.
+- The parser reads programs and inputs as the language says.
+- The output passes its check, its entry asks for just the unknown inputs, and nothing crashes.
+- The operations, tests and calls that are left are just those that have to wait. Only examples show
+  which known arguments a copy is given, and that the limits on size and depth apply.
+- Each delayed expression is shown with a reason. What a reason names does reach that expression, by
+  the route that it gives, and the counts are right.
+- The specialized program does no more operations, tests or calls than the original, and has no
+  function that isn't called. `--show-steps` counts `let`s too, so it's usually lower but not always.
+- The work of specializing is bounded by the limits. There's at most one fresh start for each
+  parameter, and each call in each copy unfolds up to the limit. So the limits multiply, and a program
+  whose copies each run away in a different call can take seconds.
