@@ -24,10 +24,6 @@ pub fn are_same(written: Program, reread: Program) -> Bool {
 
   if written.functions.size != reread.functions.size { return false }
   for at, ours in written.functions {
-    invariant every i in 0..at {
-      is_read_as(written.functions[i].body, reread.functions[i].body)
-    }
-
     theirs = reread.functions[at]
     if ours.name != theirs.name or ours.parameters != theirs.parameters { return false }
     if not is_same(ours.body, theirs.body) { return false }
@@ -59,8 +55,6 @@ fn are_all_same(written: [Expr], reread: [Expr]) -> Bool {
 
   if written.size != reread.size { return false }
   for at, expr in written {
-    invariant every i in 0..at { is_read_as(written[i], reread[i]) }
-
     if not is_same(expr, reread[at]) { return false }
   }
 

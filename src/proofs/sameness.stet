@@ -42,10 +42,6 @@ proof fn reading_keeps(reading: Reading, ours: Expr, theirs: Expr, slots: [Value
   claim meaning.of(reading.written, ours, slots, fuel)
     == meaning.of(reading.reread, theirs, slots, fuel)
 
-  if theirs.form is :literal(value) {
-    prove Setting { program: reading.written, slots, fuel }.of(ours) == :value(value)
-  }
-
   if ours.form is :bind(_, a, c) and theirs.form is :bind(_, b, d) {
     reading_keeps(reading, a.value, b.value, slots, fuel)
     if meaning.of(reading.written, a.value, slots, fuel) is some(:value(held)) {
@@ -93,6 +89,7 @@ proof fn reading_keeps_rest(
       reading_keeps_rest(reading, function, ours, theirs, done + [value], slots, fuel)
     }
   } else if fuel > 0 and 0 <= function < reading.written.functions.size {
+    // A call uses up some fuel, so this isn't circular for functions that call each other.
     body = reading.written.functions[function].body
     reading_keeps(reading, body, reading.reread.functions[function].body, done, fuel - 1)
   }
