@@ -55,6 +55,24 @@ test "specializing an interpreter for a script compiles the script" with scenari
   })
 }
 
+// An expression for interpreter.fun, which adds up `count` tests.
+fn sum_of_tests(count: Int) -> Text {
+  if count == 1 { return `["if", ["<", "x", 1], 2, "x"]` }
+  "[\"+\", {sum_of_tests(count / 2)}, {sum_of_tests(count - count / 2)}]"
+}
+
+test "a script with many tests is compiled too" with scenarios {
+  with_tool(() => {
+    write_file("interpreter.fun", interpreter)
+    compiled = run_command("specialize interpreter.fun -q 'script=[{sum_of_tests(120)}]'").stdout
+    expect compiled.lines().filter(line => line.starts_with("def"))
+      == ["def interpret(x) =", "def evaluate_1(x) = if x < 1 then 2 else x"]
+
+    write_file("sum.fun", compiled)
+    expect run_command("run sum.fun x=3").stdout == "360\n"
+  })
+}
+
 test "a matcher that's specialized for a pattern accepts the same paths" with scenarios {
   (path, answer) = each(
     (`["src", "a", "test"]`, "true\n"),
