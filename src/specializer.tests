@@ -103,6 +103,25 @@ test "a value that grows too large to print is finished at run time" {
   expect remaining.size < 1_000_000 and answer.nesting() == times
 }
 
+type Uses = Int where 2 <= it <= 120
+
+test "a constant counts toward the size of an unfolding just where it's printed" (uses: Uses) {
+  (use, copies, is_printed) = each(
+    ("x == table", Size(20), true),
+    ("pick(table, x)", Size(20), false),
+    ("pick(table, pick(table, x))", Size(20), false),
+    ("pick(later(table), x)", Size(20), true),
+    ("pick(table, x)", Size(0), true),
+  )
+  source = """
+    def f(x) = repeat([{"0, ".repeat(1_800)}], {uses}, x)
+    def repeat(table, n, x) = if n == 0 then [] else ({use}) :: repeat(table, n - 1, x)
+    def pick(table, x) = if x then head(table) else 1
+    """
+  is_left = specialized(source, [], Limits { ..roomy, copies }).contains("def repeat")
+  expect is_left == (is_printed and uses * 1_800 > 100_000)
+}
+
 test "a function may have as many copies as the limit, and no more" {
   source = "def main(x) = [f(x, 1), f(x, 2)] def f(x, k) = if x then k else 0"
   expect specialized(source, [], Limits { ..roomy, copies: 2 }).contains("[f_1(x), f_2(x)]")
