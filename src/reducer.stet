@@ -8,7 +8,7 @@ import ./lexer { Span, nowhere }
 import ./meaning
 import ./notes { Cause, Context, Delay, Exceeded, Notes, Route }
 import ./operators { Answer, Binary, Fault, Unary }
-import ./syntax { Expr, Program }
+import ./syntax { Expr, Parameter, Program }
 import ./values { Value }
 import ./variants { Variant, is_body_for, unknown_before }
 
@@ -35,6 +35,7 @@ const max_built_weight = 100_000
 const max_built_nesting = 1_000
 
 type Reducer {
+  steady: read Set<Parameter>,
   unfold_limit: Size,
   notes: Notes,
   effort: Effort,
@@ -97,10 +98,12 @@ fn Place.under_let(self) -> Place { Place { ..self, slots: @slots + 1 } }
 
 // Returns a body whose parameters are the variant's unknown ones. `causes` says why each of those
 // is unknown. Each call in the original body may unfold into `unfold_limit` calls, counting itself.
+// A copy has its known arguments built in, for the parameters that are `steady`.
 pub fn reduce(
   program: Program,
   variant: Variant,
   causes: [Cause],
+  steady: Set<Parameter>,
   unfold_limit: Size,
   edit notes: Notes,
   edit effort: Effort,
@@ -122,6 +125,7 @@ pub fn reduce(
   }
 
   var reducer = Reducer {
+    steady,
     unfold_limit,
     notes: replace(edit notes, Notes.new()),
     effort: replace(edit effort, Effort.new()),
@@ -365,7 +369,7 @@ fn Reducer.unfold_within_limit(
     return @leave(call, atoms, runaway)
   }
 
-  if excess_of(unfolded) is some(exceeded) {
+  if excess_of(unfolded, @steady) is some(exceeded) {
     runaway = @give_up(atoms, start, place, exceeded)
     @leave(call, atoms, runaway)
   } else {
@@ -392,16 +396,24 @@ fn Reducer.give_up(
   Runaway { exceeded, depth: place.depth, is_steady, entered: @entered }
 }
 
-fn excess_of(unfolded: Residue) -> Exceeded? {
+fn excess_of(unfolded: Residue, steady: Set<Parameter>) -> Exceeded? {
   :delayed(code, _) = unfolded else return none
   if not code.nests_within(max_unfolded_nesting) { return :nesting }
-  if weight(code) > max_unfolded_weight { :size } else { none }
+  if weight(code, steady) > max_unfolded_weight { :size } else { none }
 }
 
-// Counts the expressions, and the items of each constant wherever it's written.
-fn weight(expr: Expr) -> i128 {
+// Counts the expressions, and the items of each constant wherever it will be printed.
+fn weight(expr: Expr, steady: Set<Parameter>) -> i128 {
   if expr.form is :literal(value) { return 1 + value.weight() }
-  1 + expr.children().sum(child => weight(child))
+  var total: i128 = 1
+  for position, child in expr.children() {
+    is_built_in = child.form is :literal(_)
+      and expr.form is :call(function, _)
+      and steady.has(Parameter { function, position })
+    if not is_built_in { total += weight(child, steady) }
+  }
+
+  total
 }
 
 // Leaves a call for run time. The known arguments that its recursion was changing are hidden, or

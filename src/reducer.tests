@@ -17,7 +17,8 @@ fn reduced(body: Str, unfold_limit: Size = 100) -> Text {
   program = parser.parse_program("def f(x, k) = {body}\n{library}")
   variant = Variant { function: 0, known: inputs.read_some(program.functions[0], ["k=3"]) }
   var notes = Notes.new(), effort = Effort.new()
-  body_left = reduce(program, variant, [:input("x")], unfold_limit, edit notes, edit effort).body
+  body_left =
+    reduce(program, variant, [:input("x")], Set(), unfold_limit, edit notes, edit effort).body
   function = Function { ..program.functions[0], parameters: ["x"], body: body_left }
   printer.function_source(program, function).words().list().join(" ").trim_prefix("def f(x) = ")
 }
@@ -82,6 +83,7 @@ fn delays(body: Str) -> List<Delay> {
     program,
     Variant { function: 0, known: [none, :number(3)] },
     [:input("x")],
+    Set(),
     10,
     edit notes,
     edit effort,

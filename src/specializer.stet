@@ -118,6 +118,7 @@ fn attempt(
       program,
       copies.variants[next],
       copies.causes[next],
+      copies.steady,
       limits.unfolding,
       edit notes,
       edit effort,
