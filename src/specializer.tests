@@ -103,6 +103,17 @@ test "a value that grows too large to print is finished at run time" {
   expect remaining.size < 1_000_000 and answer.nesting() == times
 }
 
+test "a long text isn't printed thousands of times" {
+  repeated = each("grow(12, text)", "compare(9, text, x)")
+  source = """
+    def main(text, x) = {repeated}
+    def grow(n, a) = if n == 0 then a else grow(n - 1, [a, a])
+    def compare(n, a, x) = if n == 0 then x == a else [compare(n - 1, a, x), compare(n - 1, a, x)]
+    """
+  text = "text=\"{"a".repeat(20_000)}\""
+  expect specialized(source, [text], Limits { ..roomy, unfolding: 10_000 }).size < 100_000
+}
+
 type Uses = Int where 2 <= it <= 120
 
 test "a constant counts toward the size of an unfolding just where it's printed" (uses: Uses) {
