@@ -23,6 +23,12 @@ test "a value that doubles a hundred times still has a weight and a summary" {
   expect value.summary() == "[".repeat(60) + "..."
 }
 
+test "a value's weight bounds the bytes that it's written in" (number: Int, piece: Text, n: u8) {
+  item = each(Value.number(number), Value.truth(false), Value.empty, text(piece.repeat(Int(n))))
+  value = each(item, list([item]), list([list([item, item]), item]))
+  expect value.source().size <= 40 * (1 + value.weight())
+}
+
 test "deep values are compared and written" {
   deep = nested(100_000, :number(1))
   expect are_equal(deep, nested(100_000, :number(1)))
