@@ -37,6 +37,8 @@
 - A call that ran into the limit on calls or on recursion isn't followed again for the same known
   values, unless one has over 1,000 items. If it would pass both limits, its reason may name either.
 - A list with over 100,000 items in all, or over 1,000 levels, isn't built early.
+- In those counts of items and parts, each 16 bytes of a text count as one more. A constant counts
+  wherever it's printed, and so not as an argument that a copy has built in.
 - The entry, and the copy of a function that knows nothing, are made even past the copy limit.
 - The entry keeps its name, and its unknown parameters keep theirs. A copy that knows nothing keeps
   its function's name if that's free, and the others are numbered.

@@ -15,9 +15,16 @@ const max_measure = 1 << 60
 // Up to this weight, the built-in comparison, which recurses, is sure to fit on the stack.
 const max_recursive_weight = 10_000
 
-// The number of items in the value, at any depth.
+// About as much room as a large number takes.
+const bytes_per_item = 16
+
+// The number of items in the value, at any depth. A long text counts as many.
 pub fn Value.weight(self) -> Measure {
-  if self is :pair(pair) { pair.weight } else { 0 }
+  match self {
+    :pair(pair) => pair.weight
+    :text(contents) => contents.value.size / bytes_per_item
+    :number(_) | :truth(_) | :empty => 0
+  }
 }
 
 // How many lists the deepest item is inside.
