@@ -139,6 +139,12 @@ test "a function may have as many copies as the limit, and no more" {
   expect specialized(source, [], Limits { ..roomy, copies: 1 }).contains("[f(x, 1), f(x, 2)]")
 }
 
+test "the copy that knows nothing doesn't take a specialized copy's place" {
+  source = "def main(x) = [f(x, x), f(x, 1), f(x, 2)] def f(x, k) = if x then k else 0"
+  expect specialized(source, [], Limits { ..roomy, copies: 2 })
+    .contains("[f(x, x), f_1(x), f_2(x)]")
+}
+
 fn unfolded_calls(source: Str) -> Int {
   entry = Variant { function: 0, known: [none] }
   specialize(parser.parse_program(source), entry, roomy).unfolded_calls
