@@ -193,6 +193,21 @@ test "the limits bound the copies of a made-up program, and the work of making t
   expect result.unfolded_calls <= starts * tried * limits.unfolding
 }
 
+test "a copy limit that's just enough for a made-up program changes nothing" (seed: u32) {
+  var sample = samples.new(seed)
+  program = sample.program()
+  entry = Variant { function: 0, known: sample.some_inputs() }
+  limits = Limits { unfolding: 20, copies: 8 }
+  causes = entry.known.map(_ => Cause.input("n"))
+  copies = Copies.new(program, entry, causes, all_parameters(program), limits.copies)
+  var effort = Effort.new()
+  wanted = attempt(program, copies, limits, edit effort) catch _ { return }
+
+  knowing = wanted.variants.filter(variant => variant.known.any(value => value is not none))
+  enough = knowing.group_by(variant => variant.function).map((_, all) => all.size).max() else 0
+  expect specialize(program, entry, Limits { ..limits, copies: enough }).variants == wanted.variants
+}
+
 test "a made-up program gives the same answers once it's specialized and printed" (seed: u32) {
   var sample = samples.new(seed)
   program = sample.program()
