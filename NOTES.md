@@ -39,7 +39,8 @@
 - A list with over 100,000 items in all, or over 1,000 levels, isn't built early.
 - In those counts of items and parts, each 16 bytes of a text count as one more. A constant counts
   wherever it's printed, and so not as an argument that a copy has built in.
-- The entry, and the copy of a function that knows nothing, are made even past the copy limit.
+- The copy of a function that knows nothing doesn't count toward the copy limit. An entry that knows
+  something does, but it's made even if the limit is 0.
 - The entry keeps its name, and its unknown parameters keep theirs. A copy that knows nothing keeps
   its function's name if that's free, and the others are numbered.
 - A function is annotated once for each set of its parameters that was known. Where several calls

@@ -175,7 +175,9 @@ fn Copies.add(edit self, variant: Variant, causes: [Cause]) {
   @numbers[variant] = @variants.size
   @variants.push(variant)
   @causes.push(copy causes)
-  if @allowances[variant.function] > 0 { @allowances[variant.function] -= 1 }
+  if @allowances[variant.function] > 0 and variant != @fallbacks[variant.function] {
+    @allowances[variant.function] -= 1
+  }
 }
 
 // A counter takes a new value in each copy, and a setting doesn't, so this picks the counter.
