@@ -116,6 +116,17 @@ test "specialize doesn't print a program that's too deep to be read" with scenar
   })
 }
 
+test "the parentheses that specialize adds don't make a program too deep" with scenarios {
+  with_tool(() => {
+    write_file("deep.fun", "def f(x) = {"1 + if x then 1 else ".repeat(1_500)}0")
+    result = run_command("specialize deep.fun -q")
+    expect result.stderr == ""
+
+    write_file("same.fun", result.stdout)
+    expect run_command("run same.fun x=false").stdout == "1500\n"
+  })
+}
+
 test "a program that fails or is stopped exits with 1" with scenarios {
   with_tool(() => {
     expect run_command("run power.fun x=2 n=64") == CommandResult {
