@@ -1,3 +1,4 @@
+import ./lexer { nowhere }
 import ./machine
 import ./model
 import ./parser
@@ -53,6 +54,27 @@ test "long code is broken into lines" {
       else 0
     """
   expect reprinted(source.replace("\n", " ")) == source
+}
+
+test "an expression that's as deep as is allowed can be read once it's printed" {
+  a = syntax.variable(nowhere, 0)
+  operator = each(Binary.less, Binary.prepend, Binary.subtract)
+  shape = each(0..6)
+  var body = copy a
+  for _ in 1..syntax.max_nesting {
+    body = match shape {
+      0 => syntax.binary(nowhere, operator, a, body)
+      1 => syntax.binary(nowhere, operator, body, a)
+      2 => syntax.branch(nowhere, body, a, a)
+      3 => syntax.branch(nowhere, body, a, syntax.literal(nowhere, :truth(false)))
+      _ if body.form is not :binary(_, _, _) => syntax.binary(nowhere, operator, a, body)
+      4 => syntax.unary(nowhere, :negate, body)
+      else => syntax.bind(nowhere, "b", body, a)
+    }
+  }
+
+  program = Program { functions: [Function { name: "f", parameters: ["a"], body, span: nowhere }] }
+  expect parser.parse_program(program_source(program)) succeeds
 }
 
 test "a made-up program means the same once it's printed" (seed: u32) {
