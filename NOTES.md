@@ -45,6 +45,7 @@
   its function's name if that's free, and the others are numbered.
 - A function is annotated once for each set of its parameters that was known. Where several calls
   share a copy, the reasons for its unknown parameters are those of the first call.
-- An expression may nest 4,000 levels deep. If the remaining program would nest deeper, nothing is
-  printed and the exit code is 1.
+- An expression may nest 4,000 levels deep, or 8,000 counting its parentheses and the brackets of its
+  constants. Each item of a list is a level, up to the last that isn't a constant. If the remaining
+  program would nest deeper, nothing is printed and the exit code is 1.
 - `run` has no limit on recursion but memory, and a call in tail position takes none.

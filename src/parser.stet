@@ -24,6 +24,7 @@ type Parser {
   headers: List<Header> = [],
   functions_by_name: Map<Text, Size> = Map(),
   scope: List<Text> = [],  // The name in each slot.
+  depth: Int = 0,          // How many expressions are being read.
 }
 
 pub fn parse_program(source: Str) -> Program {
@@ -132,8 +133,14 @@ fn Parser.whole_expression(edit self) -> Expr {
 
 // Reads an expression whose operators bind more tightly than `outer`.
 fn Parser.expression(edit self, outer: Level) -> Expr {
-  max_depth max_nesting
+  if @depth == 2 * max_nesting { fail TooDeep {} }  // Each level may be in parentheses.
+  @depth += 1
+  expr = @chain(outer)
+  @depth -= 1
+  expr
+}
 
+fn Parser.chain(edit self, outer: Level) -> Expr {
   start = @next().span.start
   var left = @operand()
   loop {

@@ -24,6 +24,9 @@ expect_same_answer true
 echo "def f(x) = $(repeat '[' 3990) x $(repeat ']' 3990)" > original.fun
 expect_same_answer 1
 
+echo "def f(x) = $(repeat '[' 7990) 1 $(repeat ']' 7990)" > original.fun
+expect_same_answer 1
+
 # The specializer's own stack is deepest in an endless unfolding of a deep body.
 cat > original.fun <<END
 def f(x) = if x then 0 else forever(x)
