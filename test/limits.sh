@@ -70,3 +70,11 @@ def g(x, seen) = $(repeat 'spin(x) + ' 500) g(x, 1 :: seen) + (if x then 1 else 
 def spin(x) = 1 + spin(x)
 END
 (ulimit -t 10 && expect_same_answer true)
+
+# Naming a copy doesn't take longer for each one that there already is.
+cat > original.fun <<'END'
+def f(x) = g(x, 0)
+def g(x, i) = if i > x then i else g(x, (i + 1) % 50000)
+END
+(ulimit -t 10 && expect_same_answer 40000 --copy-limit 50000)
+grep -q '^def g_50000(x)' remaining.fun
