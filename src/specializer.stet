@@ -183,11 +183,17 @@ fn names(program: Program, variants: [Variant]) -> List<Text> {
   claim result.size == variants.size
 
   var taken = Set.of(program.functions.map(function => function.name)), chosen = List<Text>()
+  var numbered = List.filled(program.functions.size, 0)  // How many of each function's copies.
   for number, variant in variants {
     original = program.functions[variant.function].name
     is_general = variant.known.all(known => known is none)
-    keeps_name = number == 0 or (is_general and variant.function != variants[0].function)
-    name = if keeps_name { original } else { printer.free_name(original, taken, 1) }
+    if number == 0 or (is_general and variant.function != variants[0].function) {
+      chosen.push(original)
+      continue
+    }
+
+    numbered[variant.function] += 1
+    name = printer.free_name(original, taken, numbered[variant.function])
     taken.add(name)
     chosen.push(name)
   }
