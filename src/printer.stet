@@ -64,11 +64,12 @@ fn atom(take layout: Layout) -> Phrase { Phrase { level: :atom, layout } }
 // Adds parentheses if the expression binds more loosely than `level`.
 fn Printer.operand(edit self, expr: Expr, level: Level) -> Layout {
   phrase = @phrase(expr)
+  is_tight = Int(phrase.level) >= Int(level)
   inner = self_contained(phrase)
-  if Int(phrase.level) >= Int(level) { inner } else { sequence([text("("), inner, text(")")]) }
+  if is_tight { inner } else { sequence([text("("), inner, text(")")]) }
 }
 
-fn self_contained(phrase: Phrase) -> Layout {
+fn self_contained(take phrase: Phrase) -> Layout {
   if phrase.level is :open { group(indented(phrase.layout)) } else { phrase.layout }
 }
 
