@@ -97,6 +97,14 @@ test "specialize takes any function as the entry, with all of its inputs or none
   })
 }
 
+test "a loop that's within the default limit is computed" with scenarios {
+  with_tool(() => {
+    write_file("sum.fun", "def sum(n, a, step) = if n == 0 then a else sum(n - 1, a + step, step)")
+    expect run_command("specialize sum.fun -q n=9000 a=0 step=2").stdout
+      == "# sum(n = 9000, a = 0, step = 2)\ndef sum() = 18000\n"
+  })
+}
+
 test "the limits can be set" with scenarios {
   with_tool(() => {
     expect run_command("specialize power.fun n=9 --unfold-limit 8").stdout.contains("power_1(x, 8)")

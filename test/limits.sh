@@ -41,6 +41,13 @@ def forever(x) = $(repeat '- ' 3990) forever(x)
 END
 expect_same_answer true --unfold-limit 1000000000
 
+# A call's arguments don't add to the depth.
+cat > original.fun <<END
+def f(x) = $(repeat "last($(repeat '1, ' 100)" 3000) x $(repeat ')' 3000)
+def last($(seq -s , -f a%g 100), z) = z
+END
+expect_same_answer 1 -q
+
 awk 'BEGIN {
   print "def f(x) = g0(x, 3)"
   for (i = 0; i < 20000; i++) printf "def g%d(x, k) = if x > 0 then g%d(x - 1, k) else k + %d\n", i, i + 1, i
