@@ -77,6 +77,17 @@ test "a loop that's too long to unfold stays a loop, and is specialized for its 
     """
 }
 
+test "an unfolding recurses through 50,000 expressions, however many arguments its calls have" {
+  others = List.filled_by(each(0, 1, 6), at => ", a{at}")
+  (times, is_computed) = each((24_999, true), (25_000, false))  // Each has an `if` and a call.
+  source = """
+    def f() = down({times}{", 1".repeat(others.size)})
+    def down(n{others.join("")}) = if n == 0 then 7 else down(n - 1{others.join("")})
+    """
+  remaining = specialized(source, [], Limits { ..roomy, unfolding: 1_000_000 })
+  expect remaining.ends_with("def f() = 7") == is_computed
+}
+
 test "a computation that never ends is left for run time" {
   source =
     "def main(x) = if x then up(0) + same(1) else 0 def up(n) = up(n + 1) def same(n) = same(n)"
