@@ -57,6 +57,9 @@ data Place {
 
 data Call { span: Span, function: Size, arguments: Frozen<List<Expr>> }
 
+// `slot` is where the argument's value goes, if it needs a `let`.
+data Argument { residue: Residue, slot: Size }
+
 data Checkpoint { marks: Size, waiting_calls: Size }
 
 // Why an unfolding is abandoned. `must_wait` gives up the innermost call, and `limit` the
@@ -178,7 +181,7 @@ fn Reducer.reduce(
       binary(expr.span, operator, first, @reduce(program, right.value, scope, place))
     }
     :call(function, arguments) =>
-      @bind_arguments(program, Call { span: expr.span, function, arguments }, [], scope, place)
+      @call(program, Call { span: expr.span, function, arguments }, scope, place)
   }
 
   proof if expr.form is :call(_, _) {
@@ -295,48 +298,86 @@ fn computed(span: Span, code: Expr, answer: Answer) -> Residue {
   }
 }
 
-// Turns the rest of the arguments into atoms, and then makes the call. One that takes work gets a
-// `let`, so that unfolding can't repeat that work, drop it or change its order.
-fn Reducer.bind_arguments(
+// Turns the arguments into atoms, and then makes the call. One that takes work gets a `let`, so
+// that unfolding can't repeat that work, drop it or change its order.
+fn Reducer.call(
   edit self,
   program: Program,
   call: Call,
-  atoms: [Residue],
   scope: [Residue],
   outer: Place,
 ) -> Residue {
-  decreases (
-    room(outer.depth + 1),
-    1 + meaning.total_size(call.arguments.value),
-    max(call.arguments.value.size - atoms.size, 0),
-  )
-  spec slack = room(outer.depth + 1)
+  decreases (room(outer.depth), 1 + meaning.total_size(call.arguments.value), 0)
+  spec slack = room(outer.depth)
   claim if succeeds {
-    agrees_with_rest(program, call, atoms, scope, outer.slots, result, slack)
+    agrees_with_rest(program, call, [], scope, outer.slots, result, slack)
   }
 
-  place = outer.deeper()
-  argument = call.arguments.value.get(atoms.size) else {
-    if place.is_unfolding { return @unfold(program, call, atoms, place) }
-    return @unfold_within_limit(program, call, atoms, place)
+  var arguments = List<Argument>(), place = outer
+  for at, source in call.arguments.value {
+    invariant arguments.size == at and place.depth == outer.depth
+    invariant place.slots == slots_before(arguments, outer.slots, at)
+    invariant are_reduced(program, call, scope, outer.slots, arguments, slack)
+
+    argument = Argument { residue: @reduce(program, source, scope, place), slot: place.slots }
+    if argument.takes_work() { place = place.under_let() }
+    arguments.push(argument)
   }
 
-  bound = @reduce(program, argument, scope, place)
-  if bound is :delayed(code, delay) and not code.is_atom() {
-    shared = in_slot(place.slots, delay.cause)
-    rest = @bind_arguments(program, call, extended(atoms, shared), scope, place.under_let())
-    name = program.functions[call.function].parameters[atoms.size]
-    why = rest.delay() else Delay { route: :argument, cause: delay.cause }
-    whole: Residue = :delayed(syntax.bind(nowhere, name, code, rest.code()), why)
-    proof binding_an_argument_agrees(
-      program, call, atoms, scope, place.slots, bound, shared, rest, whole, slack,
+  atoms = arguments.map(argument => argument.atom())
+  var whole = if place.is_unfolding {
+    @unfold(program, call, atoms, place)
+  } else {
+    @unfold_within_limit(program, call, atoms, place)
+  }
+
+  for at, argument in reverse arguments {
+    invariant agrees_with_rest(
+      program,
+      call,
+      atoms[..at],
+      scope,
+      slots_before(arguments, outer.slots, at),
+      whole,
+      slack,
     )
-    return whole
+
+    spec rest = whole
+    whole = argument.bound_in(whole, program.functions[call.function].parameters[at])
+    proof an_argument_agrees(
+      program,
+      call,
+      atoms[..at],
+      scope,
+      argument,
+      atoms[at],
+      rest,
+      whole,
+      slack,
+    )
   }
 
-  rest = @bind_arguments(program, call, extended(atoms, bound), scope, place)
-  proof passing_an_atom_agrees(program, call, atoms, scope, place.slots, bound, rest, slack)
-  rest
+  whole
+}
+
+fn Argument.takes_work(self) -> Bool { @residue is :delayed(code, _) and not code.is_atom() }
+
+fn Argument.atom(self) -> Residue {
+  if @takes_work() and @residue is :delayed(_, delay) {
+    in_slot(@slot, delay.cause)
+  } else {
+    @residue
+  }
+}
+
+// Puts the argument's `let`, if it needs one, around the rest of its call.
+fn Argument.bound_in(self, take rest: Residue, name: Str) -> Residue {
+  if @takes_work() and @residue is :delayed(code, delay) {
+    why = rest.delay() else Delay { route: :argument, cause: delay.cause }
+    :delayed(syntax.bind(nowhere, name, code, rest.code()), why)
+  } else {
+    rest
+  }
 }
 
 // Unfolds an outermost call in full or not at all, since half of a runaway recursion is just bulk.

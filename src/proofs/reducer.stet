@@ -438,6 +438,67 @@ proof fn binding_an_argument_agrees(
   }
 }
 
+// How many variables the reduced code has once the first `count` arguments have their `let`s.
+spec fn slots_before(arguments: [Argument], first: Int, count: Int) -> Int {
+  previous = arguments.get(count - 1) else return first
+  if is_atom(previous.residue) { previous.slot } else { previous.slot + 1 }
+}
+
+spec fn are_reduced(
+  program: Program,
+  call: Call,
+  scope: [Residue],
+  slots: Int,
+  arguments: [Argument],
+  slack: Int,
+) -> Bool {
+  arguments.size <= call.arguments.value.size and every i, argument in arguments {
+    argument.slot == slots_before(arguments, slots, i)
+      and agrees(program, call.arguments.value[i], scope, argument.slot, argument.residue, slack)
+  }
+}
+
+proof fn an_argument_agrees(
+  program: Program,
+  call: Call,
+  atoms: [Residue],
+  scope: [Residue],
+  argument: Argument,
+  atom: Residue,
+  rest: Residue,
+  whole: Residue,
+  slack: Int,
+) {
+  require atoms.size < call.arguments.value.size
+  require agrees(
+    program,
+    call.arguments.value[atoms.size],
+    scope,
+    argument.slot,
+    argument.residue,
+    slack,
+  )
+  require if is_atom(argument.residue) {
+    atom == argument.residue
+      and whole == rest
+      and agrees_with_rest(program, call, atoms + [atom], scope, argument.slot, rest, slack)
+  } else {
+    code_of(atom).form is :variable(slot)
+      and slot == argument.slot
+      and is_let(whole, argument.residue, rest)
+      and agrees_with_rest(program, call, atoms + [atom], scope, argument.slot + 1, rest, slack)
+  }
+
+  claim agrees_with_rest(program, call, atoms, scope, argument.slot, whole, slack)
+
+  Argument { residue, slot } = argument
+  if is_atom(residue) {
+    passing_an_atom_agrees(program, call, atoms, scope, slot, residue, rest, slack)
+  } else {
+    binding_an_argument_agrees(program, call, atoms, scope, slot, residue, atom, rest, whole, slack)
+  }
+}
+
 spec fn is_unary(residue: Residue, operator: Unary, operand: Residue) -> Bool {
   match residue {
     :known(value) => operand is :known(inner) and meaning.of_unary(operator, inner) == :value(value)
