@@ -48,6 +48,13 @@ def last($(seq -s , -f a%g 100), z) = z
 END
 expect_same_answer 1 -q
 
+# With a `let` for each argument, this would nest 290,000 deep.
+cat > original.fun <<END
+def f(x) = $(repeat "last($(repeat '-x, ' 100)" 2900) x $(repeat ')' 2900)
+def last($(seq -s , -f a%g 100), z) = z
+END
+expect_same_answer 1 -q
+
 awk 'BEGIN {
   print "def f(x) = g0(x, 3)"
   for (i = 0; i < 20000; i++) printf "def g%d(x, k) = if x > 0 then g%d(x - 1, k) else k + %d\n", i, i + 1, i
