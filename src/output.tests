@@ -24,6 +24,19 @@ test "a made-up program's text is accepted, and asks for just the unknown inputs
   expect reread.functions[0].parameters == unknown
 }
 
+test "calls that nest half as deep as is allowed are accepted, however wide they are" {
+  (width, depth) = each((1, 1_990), (3, 1_990), (10, 450), (900, 5), (1_100, 4))
+  body = each("z", "if z then a0 else z")
+  source = """
+    def f(x) = {"g({"-x, ".repeat(width)}".repeat(depth)}last(x){")".repeat(depth)}
+    def g({List.filled_by(width, at => "a{at}, ").join("")}z) = {body}
+    def last(x) = {"- ".repeat(990)}x
+    """
+  entry = Variant { function: 0, known: [none] }
+  limits = Limits { unfolding: 10, copies: 1 }
+  expect specialized_text(parser.parse_program(source), entry, limits, none) succeeds
+}
+
 test "any text that's accepted as an input can be printed, in code and comments" (contents: Text) {
   value = parser.parse_value("\"{contents}\"") catch _ { return }
   source = "def f(x, k) = if x then k else fail([k])"
