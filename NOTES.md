@@ -34,6 +34,8 @@
   is unfolded in full or not at all.
 - Whatever that limit is, an unfolding is also given up if it recurses through 50,000 expressions, or
   makes code that's over 1,000 levels deep or has over 100,000 parts.
+- An argument that takes work gets a `let`. A call isn't unfolded where that could put over 1,000 of
+  those around each other.
 - A call that ran into the limit on calls or on recursion isn't followed again for the same known
   values, unless one has over 1,000 items. If it would pass both limits, its reason may name either.
 - A list with over 100,000 items in all, or over 1,000 levels, isn't built early.

@@ -30,6 +30,9 @@ pub const calls_per_body = 1 + max_depth_of_unfolding
 const max_unfolded_nesting = 1_000
 const max_unfolded_weight = 100_000
 
+// An argument's `let` nests the rest of its call deeper than the source did.
+const max_named_arguments = 1_000
+
 // A few calls can build a list that's too large to print, so past these it's built at run time.
 const max_built_weight = 100_000
 const max_built_nesting = 1_000
@@ -52,6 +55,7 @@ data Place {
   slots: Size,  // How many variables the reduced code has there.
   context: Size,
   depth: Size = 0,
+  named_arguments: Size = 0,  // How many of the variables are arguments' `let`s.
   is_unfolding: Bool = false,
 }
 
@@ -98,6 +102,10 @@ fn extended(atoms: [Residue], atom: Residue) -> List<Residue> { atoms + [atom] }
 fn Place.deeper(self) -> Place { Place { ..self, depth: @depth + 1 } }
 
 fn Place.under_let(self) -> Place { Place { ..self, slots: @slots + 1 } }
+
+fn Place.under_argument(self) -> Place {
+  Place { ..@under_let(), named_arguments: @named_arguments + 1 }
+}
 
 // Returns a body whose parameters are the variant's unknown ones. `causes` says why each of those
 // is unknown. Each call in the original body may unfold into `unfold_limit` calls, counting itself.
@@ -307,10 +315,15 @@ fn Reducer.call(
   scope: [Residue],
   outer: Place,
 ) -> Residue {
-  decreases (room(outer.depth), 1 + meaning.total_size(call.arguments.value), 0)
+  decreases (room(outer.depth), 1 + meaning.total_size(call.arguments.value), 1)
   spec slack = room(outer.depth)
   claim if succeeds {
     agrees_with_rest(program, call, [], scope, outer.slots, result, slack)
+  }
+
+  most_lets = call.arguments.value.count(source => not source.is_atom())
+  if not outer.is_unfolding and outer.named_arguments + most_lets > max_named_arguments {
+    return @leave_without_lets(program, call, scope, outer)
   }
 
   var arguments = List<Argument>(), place = outer
@@ -320,7 +333,7 @@ fn Reducer.call(
     invariant are_reduced(program, call, scope, outer.slots, arguments, slack)
 
     argument = Argument { residue: @reduce(program, source, scope, place), slot: place.slots }
-    if argument.takes_work() { place = place.under_let() }
+    if argument.takes_work() { place = place.under_argument() }
     arguments.push(argument)
   }
 
@@ -358,6 +371,33 @@ fn Reducer.call(
   }
 
   whole
+}
+
+// Leaves a call for run time, with its arguments where they were written.
+fn Reducer.leave_without_lets(
+  edit self,
+  program: Program,
+  call: Call,
+  scope: [Residue],
+  place: Place,
+) -> Residue {
+  decreases (room(place.depth), 1 + meaning.total_size(call.arguments.value), 0)
+  spec slack = room(place.depth)
+  claim if succeeds {
+    agrees_with_rest(program, call, [], scope, place.slots, result, slack)
+  }
+
+  var arguments = List<Residue>()
+  for at, source in call.arguments.value {
+    invariant arguments.size == at
+      and all_agree(program, call, scope, place.slots, arguments, slack)
+
+    arguments.push(@reduce(program, source, scope, place))
+  }
+
+  left = delayed(@wait_for(call, arguments), :itself, :unfold_limit(call.span, :nesting))
+  proof staying_in_place_agrees(program, call, scope, place.slots, arguments, left, slack)
+  left
 }
 
 fn Argument.takes_work(self) -> Bool { @residue is :delayed(code, _) and not code.is_atom() }

@@ -499,6 +499,87 @@ proof fn an_argument_agrees(
   }
 }
 
+spec fn all_agree(
+  program: Program,
+  call: Call,
+  scope: [Residue],
+  slots: Int,
+  arguments: [Residue],
+  slack: Int,
+) -> Bool {
+  arguments.size <= call.arguments.value.size and every i, argument in arguments {
+    agrees(program, call.arguments.value[i], scope, slots, argument, slack)
+  }
+}
+
+proof fn staying_in_place_agrees(
+  program: Program,
+  call: Call,
+  scope: [Residue],
+  slots: Int,
+  arguments: [Residue],
+  left: Residue,
+  slack: Int,
+) {
+  require arguments.size == call.arguments.value.size, slack >= 0
+  require all_agree(program, call, scope, slots, arguments, slack)
+  require is_call_on(code_of(left), call.function, arguments)
+  claim agrees_with_rest(program, call, [], scope, slots, left, slack)
+
+  :call(_, passed) = code_of(left).form else return
+  prove every world: World {
+    if world.slots.size == slots
+        and stand_for(scope, world.slots, world.variables)
+        and world.done.size == 0 {
+      world.matches(
+        program,
+        meaning.of_rest(
+          program, call.function, call.arguments.value, world.done, world.variables, world.fuel,
+        ),
+        code_of(left),
+        slack,
+      )
+    }
+  } by {
+    the_rest_agrees_in(world, program, call, scope, arguments, passed.value, world.done, slack)
+  }
+}
+
+proof fn the_rest_agrees_in(
+  world: World,
+  program: Program,
+  call: Call,
+  scope: [Residue],
+  arguments: [Residue],
+  passed: [Expr],
+  done: [Value],
+  slack: Int,
+) {
+  require arguments.size == call.arguments.value.size, passed.size == arguments.size, slack >= 0
+  require every i in 0..passed.size { passed[i] == code_of(arguments[i]) }
+  require all_agree(program, call, scope, world.slots.size, arguments, slack)
+  require stand_for(scope, world.slots, world.variables)
+  decreases max(passed.size - done.size, 0)
+
+  spec source =
+    meaning.of_rest(program, call.function, call.arguments.value, done, world.variables, world.fuel)
+  spec reduced = meaning.of_rest(program, call.function, passed, done, world.slots, world.code_fuel)
+  claim world.fuel > world.code_fuel or meaning.keeps(source, reduced)
+  claim world.fuel < max(world.code_fuel, 0) + slack or meaning.keeps(reduced, source)
+
+  if done.size < passed.size {
+    next = call.arguments.value[done.size]
+    agreement_in(world, program, next, scope, arguments[done.size], slack)
+    if meaning.of(program, next, world.variables, world.fuel) is some(:value(held)) {
+      the_rest_agrees_in(world, program, call, scope, arguments, passed, done + [held], slack)
+    }
+  } else {
+    less = min(world.fuel, world.code_fuel)
+    more = max(world.fuel, world.code_fuel)
+    meaning.more_fuel_for_rest(program, call.function, [], done, [], less, more)
+  }
+}
+
 spec fn is_unary(residue: Residue, operator: Unary, operand: Residue) -> Bool {
   match residue {
     :known(value) => operand is :known(inner) and meaning.of_unary(operator, inner) == :value(value)
