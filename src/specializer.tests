@@ -177,6 +177,11 @@ test "when both limits are reached by calls that all differ, the work is their p
   expect unfolded_calls(source) == (roomy.copies + 1) * (roomy.unfolding + 1) + 2
 }
 
+test "a runaway with a long body is given up before it has made all of its calls" {
+  source = "def f(x) = spin(x) def spin(x) = [{"-x, ".repeat(500)}] == spin(x)"
+  expect unfolded_calls(source) == 101  // Each call leaves 1,000 operations.
+}
+
 test "a runaway that leads back to its caller still shows which arguments change" {
   source = "def f(x) = if x then b(1) else a(0, 7) def a(n, k) = b(n + 1) def b(n) = a(n, 7)"
   expect specialized(source, []).contains("else a_1(0)")
