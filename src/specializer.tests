@@ -182,6 +182,22 @@ test "a runaway with a long body is given up before it has made all of its calls
   expect unfolded_calls(source) == 101  // Each call leaves 1,000 operations.
 }
 
+test "an unfolding stops at the first call past the limit on size, wherever its code is kept" {
+  operations = each(400, 3_000)
+  work = each("({"- ".repeat(operations)}x)", "({"x + ".repeat(operations)}x)")
+  body = each("{work} + spin(x)", "let a = {work} in spin(x)", "spin({work})")
+  expect unfolded_calls("def f(x) = spin(x) def spin(x) = {body}") == 100_000 / operations + 1
+}
+
+test "the code of a call that had to wait doesn't count toward the limit on size" {
+  source = """
+    def f(x) = repeat(200, x)
+    def repeat(n, x) = if n == 0 then 0 else pick(x) + repeat(n - 1, x)
+    def pick(x) = if {"- ".repeat(1_000)}x > 0 then 1 else 0
+    """
+  expect not specialized(source, []).contains("def repeat")
+}
+
 test "a runaway that leads back to its caller still shows which arguments change" {
   source = "def f(x) = if x then b(1) else a(0, 7) def a(n, k) = b(n + 1) def b(n) = a(n, 7)"
   expect specialized(source, []).contains("else a_1(0)")
