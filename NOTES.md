@@ -36,8 +36,8 @@
   makes code that's over 1,000 levels deep or has over 100,000 parts.
 - An argument that takes work gets a `let`. A call isn't unfolded where that could put over 1,000 of
   those around each other.
-- A call that ran into the limit on calls or on recursion isn't followed again for the same known
-  values, unless one has over 1,000 items. If it would pass both limits, its reason may name either.
+- A call whose unfolding was stopped partway by a limit isn't followed again for the same known
+  values, unless one has over 1,000 items. If it would pass several limits, its reason may name any.
 - A list with over 100,000 items in all, or over 1,000 levels, isn't built early.
 - In those counts of items and parts, each 16 bytes of a text count as one more. A constant counts
   wherever it's printed, and so not as an argument that a copy has built in.

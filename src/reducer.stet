@@ -44,6 +44,7 @@ type Reducer {
   effort: Effort,
   waiting_calls: List<WaitingCall> = [],
   calls_left: Size = 0,
+  operations: Int = 0,  // How many the outermost call has left for run time so far.
   // The function of the outermost call that's being unfolded, and its latest call's arguments.
   outermost_function: Size = 0,
   latest_atoms: List<Residue> = [],
@@ -64,7 +65,7 @@ data Call { span: Span, function: Size, arguments: Frozen<List<Expr>> }
 // `slot` is where the argument's value goes, if it needs a `let`.
 data Argument { residue: Residue, slot: Size }
 
-data Checkpoint { marks: Size, waiting_calls: Size }
+data Checkpoint { marks: Size, waiting_calls: Size, operations: Int }
 
 // Why an unfolding is abandoned. `must_wait` gives up the innermost call, and `limit` the
 // outermost.
@@ -196,6 +197,7 @@ fn Reducer.reduce(
     whole_call_agrees(program, expr, scope, place.slots, residue, slack)
   }
 
+  if residue is :delayed(_, _) and expr.form is :unary(_, _) | :binary(_, _, _) { @operations += 1 }
   @notes.mark(place.context, expr.span, residue.delay())
   residue
 }
@@ -441,6 +443,7 @@ fn Reducer.unfold_within_limit(
 
   start = @checkpoint()
   @calls_left = @unfold_limit
+  @operations = 0
   @outermost_function = call.function
   @entered = Set()
   unfolded = @unfold(program, call, atoms, place) catch stop {
@@ -548,6 +551,7 @@ fn Reducer.unfold(
   if call.function == @outermost_function { @latest_atoms = copy atoms }
   if @calls_left == 0 { fail Stop.limit(:calls) }
   if outer.depth > max_depth_of_unfolding { fail Stop.limit(:nesting) }
+  if @operations > max_unfolded_weight { fail Stop.limit(:size) }
   if not @entered.has(call.function) { @enter(call, atoms, outer) }
   @calls_left -= 1
   @effort.count_call()
@@ -588,10 +592,15 @@ fn Reducer.wait_for(edit self, call: Call, arguments: [Residue]) -> Expr {
 }
 
 fn Reducer.checkpoint(self) -> Checkpoint {
-  Checkpoint { marks: @notes.checkpoint(), waiting_calls: @waiting_calls.size }
+  Checkpoint {
+    marks: @notes.checkpoint(),
+    waiting_calls: @waiting_calls.size,
+    operations: @operations,
+  }
 }
 
 fn Reducer.roll_back(edit self, checkpoint: Checkpoint) {
   @notes.roll_back(checkpoint.marks)
   @waiting_calls.truncate(checkpoint.waiting_calls)
+  @operations = checkpoint.operations
 }
