@@ -92,3 +92,10 @@ def g(x, i) = if i > x then i else g(x, (i + 1) % 50000)
 END
 (ulimit -t 10 && expect_same_answer 40000 --copy-limit 50000)
 grep -q '^def g_50000(x)' remaining.fun
+
+# Nor does a `let` take longer for each variable that's in scope.
+cat > original.fun <<END
+def f(x) = $(repeat 'g(x) + ' 200) 0
+def g(x) = $(repeat 'let a = 1 in ' 3990) x
+END
+(ulimit -t 10 && expect_same_answer 1)
