@@ -98,8 +98,6 @@ fn in_slot(slot: Size, cause: Cause) -> Residue {
   delayed(syntax.variable(nowhere, slot), :variable, cause)
 }
 
-fn extended(atoms: [Residue], atom: Residue) -> List<Residue> { atoms + [atom] }
-
 fn Place.deeper(self) -> Place { Place { ..self, depth: @depth + 1 } }
 
 fn Place.under_let(self) -> Place { Place { ..self, slots: @slots + 1 } }
@@ -147,7 +145,7 @@ pub fn reduce(
   residue = reducer.reduce(
     program,
     program.functions[variant.function].body,
-    scope,
+    edit scope,
     place,
   ) catch _ {
     panic("only an unfolding stops")
@@ -169,28 +167,29 @@ fn Reducer.reduce(
   edit self,
   program: Program,
   expr: Expr,
-  scope: [Residue],
+  edit scope: List<Residue>,
   outer: Place,
 ) -> Residue {
   decreases (room(outer.depth + 1), meaning.size(expr), 1)
   spec slack = room(outer.depth + 1)
+  claim if succeeds { scope == old scope }
   claim if succeeds { agrees(program, expr, scope, outer.slots, result, slack) }
 
   place = outer.deeper()
   residue = match expr.form {
     :literal(value) => Residue.known(value)
     :variable(slot) => scope[slot].by(:variable)
-    :bind(name, value, body) => @bind(program, name, value.value, body.value, scope, place)
+    :bind(name, value, body) => @bind(program, name, value.value, body.value, edit scope, place)
     :branch(condition, yes, no) =>
-      @branch(program, condition.value, yes.value, no.value, scope, place)
+      @branch(program, condition.value, yes.value, no.value, edit scope, place)
     :unary(operator, operand) =>
-      unary(expr.span, operator, @reduce(program, operand.value, scope, place))
+      unary(expr.span, operator, @reduce(program, operand.value, edit scope, place))
     :binary(operator, left, right) => {
-      first = @reduce(program, left.value, scope, place)
-      binary(expr.span, operator, first, @reduce(program, right.value, scope, place))
+      first = @reduce(program, left.value, edit scope, place)
+      binary(expr.span, operator, first, @reduce(program, right.value, edit scope, place))
     }
     :call(function, arguments) =>
-      @call(program, Call { span: expr.span, function, arguments }, scope, place)
+      @call(program, Call { span: expr.span, function, arguments }, edit scope, place)
   }
 
   proof if expr.form is :call(_, _) {
@@ -208,19 +207,22 @@ fn Reducer.bind(
   name: Str,
   value: Expr,
   body: Expr,
-  scope: [Residue],
+  edit scope: List<Residue>,
   place: Place,
 ) -> Residue {
   decreases (room(place.depth), 1 + meaning.size(value) + meaning.size(body), 0)
   spec source = syntax.bind(nowhere, name, value, body)
   spec slack = room(place.depth + 1)
+  claim if succeeds { scope == old scope }
   claim if succeeds { agrees(program, source, scope, place.slots, result, slack) }
 
-  bound = @reduce(program, value, scope, place)
+  bound = @reduce(program, value, edit scope, place)
   if bound is :delayed(code, delay) and not code.is_atom() {
     // The `let` stays even if nothing uses it, since its value may fail or never end.
     shared = in_slot(place.slots, delay.cause)
-    rest = @reduce(program, body, extended(scope, shared), place.under_let())
+    scope.push(copy shared)
+    rest = @reduce(program, body, edit scope, place.under_let())
+    _ = scope.pop()
     whole = delayed(syntax.bind(nowhere, name, code, rest.code()), :bound_value, delay.cause)
     proof keeping_a_let_agrees(
       program, source, scope, place.slots, bound, shared, rest, whole, slack,
@@ -228,7 +230,9 @@ fn Reducer.bind(
     return whole
   }
 
-  rest = @reduce(program, body, extended(scope, bound), place)
+  scope.push(copy bound)
+  rest = @reduce(program, body, edit scope, place)
+  _ = scope.pop()
   proof substituting_agrees(program, source, scope, place.slots, bound, rest, slack)
   rest.by(:body)
 }
@@ -239,7 +243,7 @@ fn Reducer.branch(
   condition: Expr,
   yes: Expr,
   no: Expr,
-  scope: [Residue],
+  edit scope: List<Residue>,
   place: Place,
 ) -> Residue {
   decreases (
@@ -247,6 +251,7 @@ fn Reducer.branch(
     1 + meaning.size(condition) + meaning.size(yes) + meaning.size(no),
     0,
   )
+  claim if succeeds { scope == old scope }
   claim if succeeds {
     agrees(
       program,
@@ -258,17 +263,17 @@ fn Reducer.branch(
     )
   }
 
-  decided = @reduce(program, condition, scope, place)
+  decided = @reduce(program, condition, edit scope, place)
   cause = match decided {
-    :known(:truth(true)) => return @reduce(program, yes, scope, place).by(:branch_taken)
-    :known(:truth(false)) => return @reduce(program, no, scope, place).by(:branch_taken)
+    :known(:truth(true)) => return @reduce(program, yes, edit scope, place).by(:branch_taken)
+    :known(:truth(false)) => return @reduce(program, no, edit scope, place).by(:branch_taken)
     :known(other) => Cause.failure(condition.span, Fault.wrong_type(:truth, other).message())
     :delayed(_, delay) => delay.cause
   }
 
   if place.is_unfolding { fail Stop.must_wait(cause) }
-  if_true = @reduce(program, yes, scope, place).code()
-  if_false = @reduce(program, no, scope, place).code()
+  if_true = @reduce(program, yes, edit scope, place).code()
+  if_false = @reduce(program, no, edit scope, place).code()
   delayed(syntax.branch(nowhere, decided.code(), if_true, if_false), :condition, cause)
 }
 
@@ -314,27 +319,29 @@ fn Reducer.call(
   edit self,
   program: Program,
   call: Call,
-  scope: [Residue],
+  edit scope: List<Residue>,
   outer: Place,
 ) -> Residue {
   decreases (room(outer.depth), 1 + meaning.total_size(call.arguments.value), 1)
   spec slack = room(outer.depth)
+  claim if succeeds { scope == old scope }
   claim if succeeds {
     agrees_with_rest(program, call, [], scope, outer.slots, result, slack)
   }
 
   most_lets = call.arguments.value.count(source => not source.is_atom())
   if not outer.is_unfolding and outer.named_arguments + most_lets > max_named_arguments {
-    return @leave_without_lets(program, call, scope, outer)
+    return @leave_without_lets(program, call, edit scope, outer)
   }
 
   var arguments = List<Argument>(), place = outer
   for at, source in call.arguments.value {
+    invariant scope == old scope
     invariant arguments.size == at and place.depth == outer.depth
     invariant place.slots == slots_before(arguments, outer.slots, at)
     invariant are_reduced(program, call, scope, outer.slots, arguments, slack)
 
-    argument = Argument { residue: @reduce(program, source, scope, place), slot: place.slots }
+    argument = Argument { residue: @reduce(program, source, edit scope, place), slot: place.slots }
     if argument.takes_work() { place = place.under_argument() }
     arguments.push(argument)
   }
@@ -380,21 +387,23 @@ fn Reducer.leave_without_lets(
   edit self,
   program: Program,
   call: Call,
-  scope: [Residue],
+  edit scope: List<Residue>,
   place: Place,
 ) -> Residue {
   decreases (room(place.depth), 1 + meaning.total_size(call.arguments.value), 0)
   spec slack = room(place.depth)
+  claim if succeeds { scope == old scope }
   claim if succeeds {
     agrees_with_rest(program, call, [], scope, place.slots, result, slack)
   }
 
   var arguments = List<Residue>()
   for at, source in call.arguments.value {
+    invariant scope == old scope
     invariant arguments.size == at
       and all_agree(program, call, scope, place.slots, arguments, slack)
 
-    arguments.push(@reduce(program, source, scope, place))
+    arguments.push(@reduce(program, source, edit scope, place))
   }
 
   left = delayed(@wait_for(call, arguments), :itself, :unfold_limit(call.span, :nesting))
@@ -558,10 +567,11 @@ fn Reducer.unfold(
 
   start = @checkpoint()
   place = Place { ..outer, context: @context_of(call.function, atoms), is_unfolding: true }
+  var scope = copy atoms
   residue = @reduce(
     program,
     program.functions[call.function].body,
-    atoms,
+    edit scope,
     place,
   ) catch :must_wait(cause) {
     @roll_back(start)
