@@ -189,6 +189,14 @@ test "an unfolding stops at the first call past the limit on size, wherever its 
   expect unfolded_calls("def f(x) = spin(x) def spin(x) = {body}") == 100_000 / operations + 1
 }
 
+test "an unfolding that makes its code as its calls return is stopped too, and followed once" {
+  source = """
+    def f(x) = down(500, x) + down(500, x)
+    def down(n, x) = if n == 0 then 0 else down(n - 1, x) + {"- ".repeat(1_000)}x
+    """
+  expect unfolded_calls(source) == 501 + 1  // The copy of `down` takes one.
+}
+
 test "the code of a call that had to wait doesn't count toward the limit on size" {
   source = """
     def f(x) = repeat(200, x)
