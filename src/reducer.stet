@@ -196,7 +196,11 @@ fn Reducer.reduce(
     whole_call_agrees(program, expr, scope, place.slots, residue, slack)
   }
 
-  if residue is :delayed(_, _) and expr.form is :unary(_, _) | :binary(_, _, _) { @operations += 1 }
+  if residue is :delayed(_, _) and expr.form is :unary(_, _) | :binary(_, _, _) {
+    @operations += 1
+    if place.is_unfolding and @operations > max_unfolded_weight { fail Stop.limit(:size) }
+  }
+
   @notes.mark(place.context, expr.span, residue.delay())
   residue
 }
@@ -560,7 +564,6 @@ fn Reducer.unfold(
   if call.function == @outermost_function { @latest_atoms = copy atoms }
   if @calls_left == 0 { fail Stop.limit(:calls) }
   if outer.depth > max_depth_of_unfolding { fail Stop.limit(:nesting) }
-  if @operations > max_unfolded_weight { fail Stop.limit(:size) }
   if not @entered.has(call.function) { @enter(call, atoms, outer) }
   @calls_left -= 1
   @effort.count_call()

@@ -182,7 +182,7 @@ test "a runaway with a long body is given up before it has made all of its calls
   expect unfolded_calls(source) == 101  // Each call leaves 1,000 operations.
 }
 
-test "an unfolding stops at the first call past the limit on size, wherever its code is kept" {
+test "an unfolding stops in the call that passes the limit on size, wherever its code is kept" {
   operations = each(400, 3_000)
   work = each("({"- ".repeat(operations)}x)", "({"x + ".repeat(operations)}x)")
   body = each("{work} + spin(x)", "let a = {work} in spin(x)", "spin({work})")
