@@ -32,8 +32,8 @@
   be true or false.
 - The unfolding limit is counted afresh for each call that's written in a copy's own body. Such a call
   is unfolded in full or not at all.
-- Whatever that limit is, an unfolding is also given up if it recurses through 50,000 expressions, or
-  makes code that's over 1,000 levels deep or has over 100,000 parts.
+- Whatever that limit is, an unfolding is also given up if it recurses through 50,000 expressions, with
+  calls counted twice, or makes code that's over 1,000 levels deep or has over 100,000 parts.
 - An argument that takes work gets a `let`. A call isn't unfolded where that could put over 1,000 of
   those around each other.
 - A call whose unfolding was stopped partway by a limit isn't followed again for the same known

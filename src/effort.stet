@@ -18,7 +18,8 @@ pub type Effort { pub readonly unfolded_calls: Int = 0, runaways: Map<Variant, R
 
 pub fn Effort.new() -> Effort { Effort {} }
 
-pub fn Effort.count_call(edit self) { @unfolded_calls += 1 }
+// An unfolding counts once, though one that is kept is gone through again for its notes.
+pub fn Effort.count_calls(edit self, calls: Int) { @unfolded_calls += calls }
 
 pub fn Effort.remember(edit self, variant: Variant, runaway: Runaway) {
   if is_small(variant) { @runaways[variant] = runaway }

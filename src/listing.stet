@@ -26,9 +26,7 @@ pub fn annotate(source: Str, program: Program, notes: Notes, limits: Limits) -> 
   listing = Listing { source, lines: scan.LineIndex.new(source), program, notes, limits }
   var sections: List<List<Text>> = program.functions.map(_ => [])
   for context, number in notes.contexts {
-    if listing.section(context, number) is some(section) {
-      sections[context.function].push(section)
-    }
+    sections[context.function].push(listing.section(context, number))
   }
 
   var out = "# Annotated source: --- is done now, ^^^ waits for run time, ... is never reached.\n"
@@ -40,10 +38,9 @@ pub fn annotate(source: Str, program: Program, notes: Notes, limits: Limits) -> 
   out
 }
 
-// Returns none if every unfolding in this context was abandoned.
-fn Listing.section(self, context: Context, number: Size) -> Text? {
+fn Listing.section(self, context: Context, number: Size) -> Text {
   function = @program.functions[context.function]
-  whole = try @notes.tally(number, function.body.span)
+  whole = @notes.tally(number, function.body.span) else panic("a context's body is reached")
   heading = "# {function.name}{knowledge(function, context)}"
   count = whole.computed + whole.delayed
   times = if count == 1 { "once" } else { count.with_noun("time") }

@@ -33,14 +33,9 @@ pub data Context { function: Size, is_known: List<Bool> }
 
 pub data Tally { computed: Int = 0, delayed: Int = 0, delays: Set<Delay> = Set() }
 
-// `delay` is none if the expression was computed.
-data Mark { context: Size, span: Span, delay: Delay? }
-
-// Marks are pending until they're settled, so that an abandoned unfolding can take them back.
 pub type Notes {
   pub readonly contexts: Map<Context, Size> = Map(),
   tallies: Map<(Size, Span), Tally> = Map(),
-  pending: List<Mark> = [],
 }
 
 pub fn Notes.new() -> Notes { Notes {} }
@@ -50,23 +45,14 @@ pub fn Notes.number_of(edit self, context: Context) -> Size {
   @contexts.get_or_insert(context, next)
 }
 
+// `delay` is none if the expression was computed.
 pub fn Notes.mark(edit self, context: Size, span: Span, take delay: Delay?) {
-  @pending.push(Mark { context, span, delay })
-}
-
-pub fn Notes.checkpoint(self) -> Size { @pending.size }
-
-pub fn Notes.roll_back(edit self, checkpoint: Size) { @pending.truncate(checkpoint) }
-
-pub fn Notes.settle(edit self) {
-  for mark in take replace(edit @pending, []) {
-    edit tally = @tallies.get_or_insert((mark.context, mark.span), Tally {})
-    if mark.delay is some(delay) {
-      tally.delayed += 1
-      tally.delays.add(delay)
-    } else {
-      tally.computed += 1
-    }
+  edit tally = @tallies.get_or_insert((context, span), Tally {})
+  if delay is some(why) {
+    tally.delayed += 1
+    tally.delays.add(why)
+  } else {
+    tally.computed += 1
   }
 }
 

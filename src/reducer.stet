@@ -48,13 +48,14 @@ type Reducer {
   // The function of the outermost call that's being unfolded, and its latest call's arguments.
   outermost_function: Size = 0,
   latest_atoms: List<Residue> = [],
-  entered: Set<Size> = Set(),  // The functions that the outermost call has reached.
+  entered: Set<Size> = Set(),    // The functions that the outermost call has reached.
+  undecided: Set<Size> = Set(),  // Its calls that must wait, each named by `calls_left`.
 }
 
 // Where the code that's being made will go.
 data Place {
-  slots: Size,  // How many variables the reduced code has there.
-  context: Size,
+  slots: Size,     // How many variables the reduced code has there.
+  context: Size?,  // This is none if the code may be thrown away, and so gets no notes.
   depth: Size = 0,
   named_arguments: Size = 0,  // How many of the variables are arguments' `let`s.
   is_unfolding: Bool = false,
@@ -65,7 +66,7 @@ data Call { span: Span, function: Size, arguments: Frozen<List<Expr>> }
 // `slot` is where the argument's value goes, if it needs a `let`.
 data Argument { residue: Residue, slot: Size }
 
-data Checkpoint { marks: Size, waiting_calls: Size, operations: Int }
+data Checkpoint { waiting_calls: Size, operations: Int }
 
 // Why an unfolding is abandoned. `must_wait` gives up the innermost call, and `limit` the
 // outermost.
@@ -154,7 +155,6 @@ pub fn reduce(
   proof body_agrees(program, variant, scope, residue)
   effort = take reducer.effort
   notes = take reducer.notes
-  notes.settle()
   Reduced { body: residue.code(), calls: take reducer.waiting_calls }
 }
 
@@ -188,8 +188,9 @@ fn Reducer.reduce(
       first = @reduce(program, left.value, edit scope, place)
       binary(expr.span, operator, first, @reduce(program, right.value, edit scope, place))
     }
+    // A call takes twice as much stack as the others do.
     :call(function, arguments) =>
-      @call(program, Call { span: expr.span, function, arguments }, edit scope, place)
+      @call(program, Call { span: expr.span, function, arguments }, edit scope, place.deeper())
   }
 
   proof if expr.form is :call(_, _) {
@@ -201,7 +202,7 @@ fn Reducer.reduce(
     if place.is_unfolding and @operations > max_unfolded_weight { fail Stop.limit(:size) }
   }
 
-  @notes.mark(place.context, expr.span, residue.delay())
+  if place.context is some(context) { @notes.mark(context, expr.span, residue.delay()) }
   residue
 }
 
@@ -436,6 +437,8 @@ fn Argument.bound_in(self, take rest: Residue, name: Str) -> Residue {
 }
 
 // Unfolds an outermost call in full or not at all, since half of a runaway recursion is just bulk.
+// It's tried without notes first, since notes that could be taken back would need memory for each
+// step.
 fn Reducer.unfold_within_limit(
   edit self,
   program: Program,
@@ -448,30 +451,38 @@ fn Reducer.unfold_within_limit(
     agrees_with_call(program, call.function, atoms, place.slots, code_of(result), room(place.depth))
   }
 
-  @notes.settle()  // Nothing before this call can be taken back.
   variant = variant_of(call, atoms)
   if copy @effort.recall(variant, place.depth) is some(runaway) {
     return @leave(call, atoms, runaway)
   }
 
   start = @checkpoint()
-  @calls_left = @unfold_limit
-  @operations = 0
-  @outermost_function = call.function
-  @entered = Set()
-  unfolded = @unfold(program, call, atoms, place) catch stop {
+  @undecided = Set()
+  @begin_unfolding(call)
+  tried = @unfold(program, call, atoms, Place { ..place, context: none }) catch stop {
     :limit(exceeded) = stop else panic("a call that must wait is still made")
+    @effort.count_calls(@unfold_limit - @calls_left)
     runaway = @give_up(atoms, start, place, exceeded)
     @effort.remember(variant, runaway)
     return @leave(call, atoms, runaway)
   }
 
-  if excess_of(unfolded, @steady) is some(exceeded) {
+  @effort.count_calls(@unfold_limit - @calls_left)
+  if excess_of(tried, @steady) is some(exceeded) {
     runaway = @give_up(atoms, start, place, exceeded)
-    @leave(call, atoms, runaway)
-  } else {
-    unfolded
+    return @leave(call, atoms, runaway)
   }
+
+  @roll_back(start)
+  @begin_unfolding(call)
+  @unfold(program, call, atoms, place) catch _ { panic("it goes just as it did when it was tried") }
+}
+
+fn Reducer.begin_unfolding(edit self, call: Call) {
+  @calls_left = @unfold_limit
+  @operations = 0
+  @outermost_function = call.function
+  @entered = Set()
 }
 
 fn variant_of(call: Call, atoms: [Residue]) -> Variant {
@@ -566,10 +577,12 @@ fn Reducer.unfold(
   if outer.depth > max_depth_of_unfolding { fail Stop.limit(:nesting) }
   if not @entered.has(call.function) { @enter(call, atoms, outer) }
   @calls_left -= 1
-  @effort.count_call()
 
   start = @checkpoint()
-  place = Place { ..outer, context: @context_of(call.function, atoms), is_unfolding: true }
+  number = @calls_left
+  is_kept = outer.context is not none and not @undecided.has(number)
+  context: Size? = if is_kept { @context_of(call.function, atoms) } else { none }
+  place = Place { ..outer, context, is_unfolding: true }
   var scope = copy atoms
   residue = @reduce(
     program,
@@ -577,6 +590,7 @@ fn Reducer.unfold(
     edit scope,
     place,
   ) catch :must_wait(cause) {
+    @undecided.add(number)
     @roll_back(start)
     code = @wait_for(call, atoms)
     proof waiting_agrees(program, call.function, atoms, outer.slots, code, slack)
@@ -605,15 +619,10 @@ fn Reducer.wait_for(edit self, call: Call, arguments: [Residue]) -> Expr {
 }
 
 fn Reducer.checkpoint(self) -> Checkpoint {
-  Checkpoint {
-    marks: @notes.checkpoint(),
-    waiting_calls: @waiting_calls.size,
-    operations: @operations,
-  }
+  Checkpoint { waiting_calls: @waiting_calls.size, operations: @operations }
 }
 
 fn Reducer.roll_back(edit self, checkpoint: Checkpoint) {
-  @notes.roll_back(checkpoint.marks)
   @waiting_calls.truncate(checkpoint.waiting_calls)
   @operations = checkpoint.operations
 }

@@ -79,7 +79,9 @@ test "a loop that's too long to unfold stays a loop, and is specialized for its 
 
 test "an unfolding recurses through 50,000 expressions, however many arguments its calls have" {
   others = List.filled_by(each(0, 1, 6), at => ", a{at}")
-  (times, is_computed) = each((24_999, true), (25_000, false))  // Each has an `if` and a call.
+
+  // Each time has an `if`, and a call, which counts twice.
+  (times, is_computed) = each((16_666, true), (16_667, false))
   source = """
     def f() = down({times}{", 1".repeat(others.size)})
     def down(n{others.join("")}) = if n == 0 then 7 else down(n - 1{others.join("")})

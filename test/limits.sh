@@ -41,6 +41,9 @@ def forever(x) = $(repeat '- ' 3990) forever(x)
 END
 expect_same_answer true --unfold-limit 1000000000
 
+echo 'def f(x) = if x then 0 else forever() def forever() = forever()' > original.fun
+expect_same_answer true --unfold-limit 1000000000
+
 # A call's arguments don't add to the depth.
 cat > original.fun <<END
 def f(x) = $(repeat "last($(repeat '1, ' 100)" 3000) x $(repeat ')' 3000)
