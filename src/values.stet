@@ -4,8 +4,14 @@
 pub type Value = number(Int) | truth(Bool) | text(Frozen<Text>) | empty | pair(Frozen<Pair>)
 
 // `tail` is always a list. Sharing lets a value double at each step, so a pair stores its measures:
-// working them out could take longer than anyone would wait.
-pub data Pair { weight: Measure, nesting: Measure, head: Value, tail: Value }
+// working them out could take longer than anyone would wait. `==` compares them too, so only this
+// module may make a pair: with a wrong measure, equal lists would differ and get a copy each.
+pub type Pair {
+  weight: Measure,
+  nesting: Measure,
+  pub readonly head: Value,
+  pub readonly tail: Value,
+}
 
 // A measure stops growing at a count that's far too large to print.
 pub type Measure = Int where 0 <= it <= max_measure
