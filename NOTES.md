@@ -9,6 +9,19 @@
   isn't called. Unfolding a loop can make the text longer. Work is counted as in rule 7.
   `run --show-steps` also counts the `let`s that stand in for an unfolded call, and the expressions
   that a failure cuts short, so its number can go up. Should such a call be left as it is?
+- A known value is printed in full wherever it's used. So a 133 KB program that compares `x` with one
+  table 500 times becomes 70 MB. Should a large constant be named once? That would take a call, against
+  rule 7, or a new kind of definition.
+- Should there be a budget for the whole job? Each limit applies to one call or one function. So a
+  program with 400 counting loops takes about 40 s, for a fresh start each, and 20 endless calls that
+  differ in each of 200 copies take about 20 s. A budget would leave some known work undone.
+- A program or an input that nests very deeply can leave a program that's too deep to read.
+  That's refused. Should it be specialized less instead?
+- A known result waits if it comes with unknown work. With `def first(a, b) = a`, the test in
+  `if first(3, x + 1) > 2` stays. Should that work be moved out, so that the test can be decided?
+- `--max-steps` counts `==` as one step, and printing the answer as none. Neither ends in any useful
+  time on a list that has been doubled 60 times. Should they count each item?
+- In `[g(x), g(y)]`, the shared copy of `g` is said to need `x`. Should it name `y` too?
 
 ## Rules that must always hold
 1. On the remaining inputs, the specialized program gives the same answer as the original, or fails
@@ -50,4 +63,5 @@
 - An expression may nest 4,000 levels deep, or 8,000 counting its parentheses and the brackets of its
   constants. Each item of a list is a level, up to the last that isn't a constant. If the remaining
   program would nest deeper, nothing is printed and the exit code is 1.
+- A line ends with LF or CR LF. A file that starts with a byte-order mark is refused.
 - `run` has no limit on recursion but memory, and a call in tail position takes none.

@@ -44,7 +44,8 @@ def interpret(x) = x * (x + 1)
 
 Both commands start at the file's first function, or at `--entry NAME`. `run --show-steps` says how
 much work a run took, and `--max-steps N` stops it. The exit code is 1 if there's no answer, 2 for a
-mistake in the program or the command line, and 3 if the output couldn't be written.
+mistake in the program or the command line, and 3 if the output couldn't be written, or 141 if
+that's because a pipe was closed.
 
 ## The language
 
@@ -66,7 +67,9 @@ Evaluation is strict and goes from left to right, and types are checked as the p
 - A call is unfolded if each test that it reaches in that function can be decided. Otherwise it
   calls a copy of the function that's specialized for its known arguments.
 - A call that would unfold into more than `--unfold-limit` calls (10,000) is left for run time. Its
-  copy is still specialized for the known arguments that its recursion doesn't change.
+  copy is still specialized for the known arguments that its recursion doesn't change. There are
+  fixed limits on depth and size too, which NOTES.md gives, so a loop of over about 16,000 rounds
+  always stays.
 - If a function would need more than `--copy-limit` copies (200), the parameter that varies most is
   passed at run time instead.
 
@@ -92,8 +95,11 @@ check ends just as the original does, and that this text is what `specialize` pr
 The rest is only tested, on examples and on made-up programs. Those are compared with a separate, plain
 interpreter (src/model.tests), and with a plain model of what has to wait (src/decisions.tests).
 
-- The parser reads programs and inputs as the language says.
-- The output passes its check, its entry asks for just the unknown inputs, and nothing crashes.
+- The parser reads programs and inputs as the language says, each `NAME=VALUE` reaches its parameter,
+  and `run` prints the value that it arrived at.
+- The output passes its check, unless it nests too deeply. Its entry asks for just the unknown inputs,
+  and nothing crashes.
+- A function gets as many copies as the limit allows, and no more.
 - The operations, tests and calls that are left are just those that have to wait. Only examples show
   which known arguments a copy is given, and that the limits on size and depth apply.
 - Each delayed expression is shown with a reason. What a reason names does reach that expression, by
@@ -102,4 +108,5 @@ interpreter (src/model.tests), and with a plain model of what has to wait (src/d
   function that isn't called. `--show-steps` counts `let`s too, so it's usually lower but not always.
 - The work of specializing is bounded by the limits. There's at most one fresh start for each
   parameter, and each call in each copy unfolds up to the limit. So the limits multiply, and a program
-  whose copies each run away in a different call can take seconds.
+  with hundreds of counting loops, or whose copies each run away in different calls, can take minutes.
+  No test measures memory.
