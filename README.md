@@ -69,7 +69,7 @@ Evaluation is strict and goes from left to right, and types are checked as the p
 - A call that would unfold into more than `--unfold-limit` calls (10,000) is left for run time. Its
   copy is still specialized for the known arguments that its recursion doesn't change. There are
   fixed limits on depth and size too, which NOTES.md gives, so a loop of over about 16,000 rounds
-  always stays.
+  is never unfolded.
 - If a function would need more than `--copy-limit` copies (200), the parameter that varies most is
   passed at run time instead.
 

@@ -341,7 +341,6 @@ fn Reducer.call(
 
   var arguments = List<Argument>(), place = outer
   for at, source in call.arguments.value {
-    invariant scope == old scope
     invariant arguments.size == at and place.depth == outer.depth
     invariant place.slots == slots_before(arguments, outer.slots, at)
     invariant are_reduced(program, call, scope, outer.slots, arguments, slack)
@@ -404,7 +403,6 @@ fn Reducer.leave_without_lets(
 
   var arguments = List<Residue>()
   for at, source in call.arguments.value {
-    invariant scope == old scope
     invariant arguments.size == at
       and all_agree(program, call, scope, place.slots, arguments, slack)
 
