@@ -9,9 +9,9 @@
   isn't called. Unfolding a loop can make the text longer. Work is counted as in rule 7.
   `run --show-steps` also counts the `let`s that stand in for an unfolded call, and the expressions
   that a failure cuts short, so its number can go up. Should such a call be left as it is?
-- A known value is printed in full wherever it's used. So a 133 KB program that compares `x` with one
-  table 500 times becomes 70 MB. Should a large constant be named once? That would take a call, against
-  rule 7, or a new kind of definition.
+- A known value is printed in full wherever it's used. So a 133 KB program that compares `x` with
+  one table 500 times becomes 70 MB. Should a large constant be named once? That would take a call,
+  against rule 7, or a new kind of definition.
 - Should there be a budget for the whole job? Each limit applies to one call or one function. So a
   program with 400 counting loops takes about 40 s, for a fresh start each, and 20 endless calls that
   differ in each of 200 copies take about 20 s. A budget would leave some known work undone.
@@ -45,8 +45,8 @@
   be true or false.
 - The unfolding limit is counted afresh for each call that's written in a copy's own body. Such a call
   is unfolded in full or not at all.
-- Whatever that limit is, an unfolding is also given up if it recurses through 50,000 expressions, with
-  calls counted twice, or makes code that's over 1,000 levels deep or has over 100,000 parts.
+- Whatever that limit is, an unfolding is also given up if it recurses through 50,000 expressions,
+  with calls counted twice, or makes code that's over 1,000 levels deep or has over 100,000 parts.
 - An argument that takes work gets a `let`. A call isn't unfolded where that could put over 1,000 of
   those around each other.
 - A call whose unfolding was stopped partway by a limit isn't followed again for the same known

@@ -569,6 +569,7 @@ proof fn the_rest_agrees_in(
 
   if done.size < passed.size {
     next = call.arguments.value[done.size]
+
     // The next argument ends in the same way in both, so both go on with the same value.
     agreement_in(world, program, next, scope, arguments[done.size], slack)
     if meaning.of(program, next, world.variables, world.fuel) is some(:value(held)) {
