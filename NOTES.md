@@ -1,27 +1,9 @@
 # Notes
 
 ## Open questions
-- The spec doesn't give the language. This one is strict and first-order, and checks its types as it
-  runs. Should it have functions as values?
-- The spec doesn't say whether a failure is an "answer". Here it is: a program that would divide by
-  zero still does so after it's specialized, and only on the inputs where it did before.
-- The spec says "a smaller program". Here that means less work at run time, and no function that
-  isn't called. Unfolding a loop can make the text longer. Work is counted as in rule 7.
-  `run --show-steps` also counts the `let`s that stand in for an unfolded call, and the expressions
-  that a failure cuts short, so its number can go up. Should such a call be left as it is?
 - A known value is printed in full wherever it's used. So a 133 KB program that compares `x` with
   one table 500 times becomes 70 MB. Should a large constant be named once? That would take a call,
   against rule 7, or a new kind of definition.
-- Should there be a budget for the whole job? Each limit applies to one call or one function. So a
-  program with 400 counting loops takes about 40 s, for a fresh start each, and 20 endless calls that
-  differ in each of 200 copies take about 20 s. A budget would leave some known work undone.
-- A program or an input that nests very deeply can leave a program that's too deep to read.
-  That's refused. Should it be specialized less instead?
-- A known result waits if it comes with unknown work. With `def first(a, b) = a`, the test in
-  `if first(3, x + 1) > 2` stays. Should that work be moved out, so that the test can be decided?
-- `--max-steps` counts `==` as one step, and printing the answer as none. Neither ends in any useful
-  time on a list that has been doubled 60 times. Should they count each item?
-- In `[g(x), g(y)]`, the shared copy of `g` is said to need `x`. Should it name `y` too?
 
 ## Rules that must always hold
 1. On the remaining inputs, the specialized program gives the same answer as the original, or fails
@@ -36,9 +18,18 @@
    Each of its functions can be reached from the entry.
 
 ## Other rules
+- Functions aren't values.
+- A failure is an answer. A program that would divide by zero still does so after it's specialized,
+  and only on the inputs where it did before.
+- "A smaller program" means rule 7, so the text can be longer. `run --show-steps` also counts the
+  `let`s that stand in for an unfolded call, and the expressions that a failure cuts short. A call is
+  still unfolded where that raises the number.
+- There's no budget for the whole job. Each limit applies to one call or one function.
 - A value is wholly known or wholly unknown, so `head([1, x])` waits for `x`.
 - Work on unknown values is never dropped or simplified, since it might fail. So `x * 1` stays, and
   `let a = head(x) in 3` counts as delayed.
+- A known result waits if it comes with unknown work. With `def first(a, b) = a`, the test in
+  `if first(3, x + 1) > 2` stays.
 - `/` rounds toward zero, and `%` has the sign of its left operand. Texts can only be compared with
   `==` and `!=`.
 - `a and b` means `if a then b else false`, and `a or b` means `if a then true else b`. So `b` needn't

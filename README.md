@@ -43,9 +43,11 @@ def interpret(x) = x * (x + 1)
 ```
 
 Both commands start at the file's first function, or at `--entry NAME`. `run --show-steps` says how
-much work a run took, and `--max-steps N` stops it. The exit code is 1 if there's no answer, 2 for a
-mistake in the program or the command line, and 3 if the output couldn't be written, or 141 if
-that's because a pipe was closed.
+much work a run took, and `--max-steps N` stops it. That counts `==` as one step, and printing the
+answer as none, so it doesn't bound the time on a huge list.
+
+The exit code is 1 if there's no answer, 2 for a mistake in the program or the command line, and 3 if
+the output couldn't be written, or 141 if that's because a pipe was closed.
 
 ## The language
 
