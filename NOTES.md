@@ -19,6 +19,9 @@
 
 ## Other rules
 - Functions aren't values.
+- No two definitions share a name, whether they're functions or constants, and none takes a built-in
+  function's. A file needs at least one function.
+- After `def k = 3`, `-k` is the number -3, and so takes one step.
 - A failure is an answer. A program that would divide by zero still does so after it's specialized,
   and only on the inputs where it did before.
 - "A smaller program" means rule 7, so the text can be longer. `run --show-steps` also counts the

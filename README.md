@@ -54,6 +54,10 @@ the output couldn't be written, or 141 if that's because a pipe was closed.
 A program is a list of functions, each written `def name(a, b) = expression`. `#` starts a comment.
 Evaluation is strict and goes from left to right, and types are checked as the program runs.
 
+Constants may be defined anywhere among the functions, as in `def sizes = [1, 2, 4]`. The value is
+written as on the command line, with no names or operations. In any function, the name means just what
+the value would mean there, unless a parameter or a `let` hides it.
+
 | Kind | Written as |
 |-|-|
 | Values | 64-bit integers, `true`, `false`, `"text"` (with `\n`, `\t`, `\"` and `\\`), and lists such as `[1, ["a"]]` |

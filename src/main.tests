@@ -7,6 +7,8 @@ const power = """
   def same(a) = a
   """
 
+const table = "[7, 12, 3, 16, 0, 9, 14, 5, 1, 17, 10, 4, 13, 8, 2, 15, 6, 11]"
+
 const glob: [u8] = embed "../examples/glob.fun"
 const interpreter: [u8] = embed "../examples/interpreter.fun"
 
@@ -94,6 +96,44 @@ test "specialize takes any function as the entry, with all of its inputs or none
     expect run_command("specialize power.fun x=2 n=5").stdout.contains("def power() = 32\n")
     expect run_command("specialize power.fun --entry same").stdout.contains("def same(a) = a\n")
     expect run_command("specialize power.fun y=1") == refused("`power` has no parameter `y`")
+  })
+}
+
+test "a program may define constants, and still starts at its first function" with scenarios {
+  source = """
+    def rate = -3
+    def f(x) = [x * rate, g(x), let rate = 7 in rate, sizes]
+    def sizes = [1, ["a"], true]
+    def g(rate) = rate + head(sizes)
+    """
+  with_tool(() => {
+    write_file("p.fun", source)
+    expect run_command("run p.fun x=5")
+      == CommandResult { stdout: "[-15, 6, 7, [1, [\"a\"], true]]\n" }
+    expect run_command("run p.fun --entry rate") == refused("there's no function `rate`")
+  })
+}
+
+test "a constant is known when specializing" with scenarios {
+  with_tool(() => {
+    write_file(
+      "p.fun",
+      "def f(x) = x * head(tail(table)) + rate\ndef table = {table}\ndef rate = 4",
+    )
+    expect run_command("specialize p.fun -q")
+      == CommandResult { stdout: "# f(x)\ndef f(x) = x * 12 + 4\n" }
+  })
+}
+
+test "a mistake in a constant exits with 2" with scenarios {
+  (source, message) = each(
+    ("def f(x) = x\ndef f = 2\n", "2:5: `f` is defined twice"),
+    ("def f(x) = x + k\ndef k = 1 + 2\n", "2:9: expected a constant, with no names or operations"),
+    ("def k = 1\n", "1:10: there's no function, only constants"),
+  )
+  with_tool(() => {
+    write_file("p.fun", source)
+    expect run_command("run p.fun x=1") == refused("p.fun:{message}")
   })
 }
 

@@ -23,6 +23,7 @@ type Parser {
   at: Size = 0,
   headers: List<Header> = [],
   functions_by_name: Map<Text, Size> = Map(),
+  constants: Map<Text, Value> = Map(),
   scope: List<Text> = [],  // The name in each slot.
   depth: Int = 0,          // How many expressions are being read.
 }
@@ -30,16 +31,16 @@ type Parser {
 pub fn parse_program(source: Str) -> Program {
   var parser = Parser { tokens: lexer.tokens(source) }, functions = List<Function>()
   loop {
-    parser.header()
-    while not parser.is_at_end_of_function() { parser.at += 1 }
+    parser.definition()
     if parser.next().kind is :end { break }
   }
 
+  if parser.headers.is_empty() { fail parser.error("there's no function, only constants") }
   for header in copy parser.headers {
     parser.at = header.body_at
     parser.scope = header.parameters
     body = parser.whole_expression()
-    if not parser.is_at_end_of_function() { fail parser.error("expected an operator or `def`") }
+    if not parser.is_at_end_of_definition() { fail parser.error("expected an operator or `def`") }
     functions.push(Function {
       name: header.name,
       parameters: header.parameters,
@@ -64,7 +65,7 @@ fn Parser.next(self) -> read Token { @tokens[@at] }
 
 fn Parser.is_at(self, mark: Str) -> Bool { @next().kind is :mark(found) and found == mark }
 
-fn Parser.is_at_end_of_function(self) -> Bool { @is_at("def") or @next().kind is :end }
+fn Parser.is_at_end_of_definition(self) -> Bool { @is_at("def") or @next().kind is :end }
 
 fn Parser.error(self, message: Str) -> SyntaxError {
   SyntaxError { message, at: @next().span.start }
@@ -97,17 +98,24 @@ fn Parser.has_item(edit self, closing: Str, items_read: Size) -> Bool {
   not @eat(closing)
 }
 
-fn Parser.header(edit self) {
+// Reads a constant, or a function's header. A body has to wait until every name is known.
+fn Parser.definition(edit self) {
   start = @next().span.start
   @skip("def")
   at = @next().span.start
   name = @name()
   if built_in(name) is not none { fail SyntaxError { message: "`{name}` is built in", at } }
-  if @functions_by_name.has(name) {
+  if @functions_by_name.has(name) or @constants.has(name) {
     fail SyntaxError { message: "`{name}` is defined twice", at }
   }
 
-  @skip("(")
+  if @eat("=") {
+    value = @constant()
+    @constants[name] = value
+    return
+  }
+
+  if not @eat("(") { fail @error("expected `(` or `=`") }
   var parameters = List<Text>()
   while @has_item(")", parameters.size) {
     if @next().kind is :name(next) and parameters.has(next) {
@@ -120,6 +128,23 @@ fn Parser.header(edit self) {
   @skip("=")
   @functions_by_name[name] = @headers.size
   @headers.push(Header { name, span: @span_from(start), parameters, body_at: @at })
+  @skip_definition()
+}
+
+fn Parser.skip_definition(edit self) {
+  while not @is_at_end_of_definition() { @at += 1 }
+}
+
+fn Parser.constant(edit self) -> Value {
+  not_constant = @error("expected a constant, with no names or operations")
+  start = @at
+  @skip_definition()
+  if @tokens[start..@at].any(token => token.kind is :name(_)) { fail not_constant }
+
+  @at = start
+  value = @whole_expression().constant() else fail not_constant
+  if not @is_at_end_of_definition() { fail @error("expected the end of the constant") }
+  value
 }
 
 // A chain such as `a + b + c` makes the tree deeper without making the parser recurse, so the depth
@@ -210,11 +235,28 @@ fn Parser.negation(edit self, start: Size) -> Expr {
     return @number(start, "-{digits}")
   }
 
+  // A constant's name stands for its digits, so it makes a negative number too, and not an
+  // operation.
+  if @next().kind is :name(name)
+      and @named_constant(name) is some(:number(number))
+      and number >= 0
+      and @tokens[@at + 1].kind is not :mark("(") {
+    @at += 1
+    return syntax.literal(@span_from(start), :number(-number))
+  }
+
   operand = @expression(:negation)
   syntax.unary(@span_from(start), :negate, operand)
 }
 
+// Returns none if a parameter or a `let` hides it.
+fn Parser.named_constant(self, name: Str) -> Value? {
+  value = try @constants.get(name)
+  if @scope.any(bound => bound == name) { none } else { value }
+}
+
 fn Parser.variable(self, span: Span, name: Str) -> Expr {
+  if @named_constant(name) is some(value) { return syntax.literal(span, value) }
   slot = @scope.find_last_where(bound => bound == name)
     else fail SyntaxError { message: "`{name}` isn't a variable here", at: span.start }
   syntax.variable(span, slot)

@@ -40,6 +40,40 @@ test "lists, and values on their own" {
   expect parse_value("1 1") fails SyntaxError { at: 2, .. }
 }
 
+test "a constant's name is read just as its value would be, wherever it's defined" {
+  value = each("3", "0", "-3", "-9223372036854775808", "true", `"a"`, "[]", `[1, ["a"]]`)
+  body = each("k", "-k", "--k * 2", "-(k)", "a -k", "[k, k]", "[k, a, k]", "a :: k", "g(k) or k")
+  source = each(
+    "def k = {value} def f(a, b) = {body} def g(c) = c",
+    "def f(a, b) = {body} def k = {value} def g(c) = c",
+    "def f(a, b) = {body} def g(c) = c def k = {value}",
+  )
+  expect shape(parse_program(source).functions[0].body) == parsed(body.replace("k", value))
+}
+
+test "a parameter or a let hides a constant, for as long as it's in scope" {
+  expect parsed("[a, -a] def a = 1") == "(:: $0 (:: (- $0) []))"
+  expect parsed("(let k = k in -k) + k def k = 1") == "(+ (let 1 (- $2)) 1)"
+}
+
+test "a constant has no names or operations" {
+  value = each("1 + 2", "1 :: []", "-(1)", "j", "[1, j]", "f()", "head([1])", "let a = 1 in 2")
+  expect refusal("def j = 1 def k = {value} def f() = 1")
+    == "18: expected a constant, with no names or operations"
+}
+
+test "the other mistakes with constants are reported where they are" {
+  expect refusal("def k = 1") == "9: there's no function, only constants"
+  expect refusal("def k = 1 def k = 1 def f() = 1") == "14: `k` is defined twice"
+  expect refusal("def k = 1 def k() = 1") == "14: `k` is defined twice"
+  expect refusal("def k() = 1 def k = 1") == "16: `k` is defined twice"
+  expect refusal("def head = 1") == "4: `head` is built in"
+  expect refusal("def k 1") == "6: expected `(` or `=`"
+  expect refusal("def k = def f() = 1") == "8: expected an expression"
+  expect refusal("def k = 1 2 def f() = 1") == "10: expected the end of the constant"
+  expect refusal("def k = 1 def f() = -k(2)") == "21: there's no function `k`"
+}
+
 test "mistakes are reported where they are" {
   expect refusal("") == "0: expected `def`"
   expect refusal("def f() =") == "9: expected an expression"
@@ -64,7 +98,10 @@ test "nesting is limited, whether or not the parser recurses" {
 }
 
 test "damaged source is read or refused, without a panic" (position: u8, inserted: Char?) {
-  source = `def f(a, b) = let c = [a, "x"] in if -a < 1 or b then g(c) else head(c) def g(c) = c`
+  source = each(
+    `def f(a, b) = let c = [a, "x"] in if -a < 1 or b then g(c) else head(c) def g(c) = c`,
+    `def j = [-1, "x"] def k = 2 def f(a) = a :: j == -k`,
+  )
   at = Int(position) % source.size
   _ = refusal(
     if inserted is some(c) { "{source[..at]}{c}{source[at + 1..]}" } else { source[..at] }
