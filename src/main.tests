@@ -137,6 +137,37 @@ test "a mistake in a constant exits with 2" with scenarios {
   })
 }
 
+fn hash(size: Int) -> Text {
+  """
+    def hash(table, n, data) = go(table, n, data, 0)
+    def go(table, n, data, h) =
+      if n == 0 then h else go(table, n - 1, tail(data), at(table, (h + head(data)) % {size}))
+    def at(l, i) = if i == 0 then head(l) else at(tail(l), i - 1)
+    """
+}
+
+test "a table that's used twice is printed once" with scenarios {
+  remaining = """
+    # hash(table = [7, 12, 3, 16, 0, 9, 14, 5, 1, 17, 10, 4, 13, 8, 2, 15, 6, 1..., n = 2, data)
+    def hash(data) =
+      let data_2 = tail(data) in
+      let h = at(constant_1, (0 + head(data)) % 18) in
+      let data_3 = tail(data_2) in
+      at(constant_1, (h + head(data_2)) % 18)
+
+    # at(l, i)
+    def at(l, i) = if i == 0 then head(l) else at(tail(l), i - 1)
+
+    def constant_1 = {table}
+    """
+  command = "specialize p.fun --copy-limit 5 'table={table}' n=2"
+  with_tool(() => {
+    write_file("p.fun", hash(18))
+    expect run_command("{command} -q") == CommandResult { stdout: "{remaining}\n" }
+    expect run_command(command).stdout.starts_with("{remaining}\n\n# Annotated source")
+  })
+}
+
 test "a loop that's within the default limit is computed" with scenarios {
   with_tool(() => {
     write_file("sum.fun", "def sum(n, a, step) = if n == 0 then a else sum(n - 1, a + step, step)")

@@ -102,3 +102,13 @@ def f(x) = $(repeat 'g(x) + ' 200) 0
 def g(x) = $(repeat 'let a = 1 in ' 3990) x
 END
 (ulimit -t 10 && expect_same_answer 1)
+
+# A table of 256 numbers, which is used 64 times, is printed once.
+cat > original.fun <<END
+def f(x) = go([$(seq -s , 255 -1 0)], 64, x, 0)
+def go(table, n, data, h) =
+  if n == 0 then h else go(table, n - 1, tail(data), at(table, (h + head(data)) % 256))
+def at(l, i) = if i == 0 then head(l) else at(tail(l), i - 1)
+END
+expect_same_answer "[$(seq -s , 64)]" -q
+[ "$(grep -c '\[255, 254' remaining.fun)" = 1 ]
