@@ -1,4 +1,6 @@
+import random
 import ./samples
+import ./syntax { Expr }
 
 test "a text that parses as another program is refused" {
   program = parser.parse_program("def f(x) = x - (1 - 2)")
@@ -43,4 +45,80 @@ test "any text that's accepted as an input can be printed, in code and comments"
   entry = Variant { function: 0, known: [none, value] }
   limits = Limits { unfolding: 1, copies: 1 }
   expect specialized_text(parser.parse_program(source), entry, limits, source) succeeds
+}
+
+// The first of each kind is printed in 60 bytes, and the second in 61.
+const constants: List<Text> = [
+  "[10, 11, 12, 13, 14, 15, 16, 17, 18, 19, 20, 21, 22, 23, 24]",
+  "[100, 11, 12, 13, 14, 15, 16, 17, 18, 19, 20, 21, 22, 23, 24]",
+  `"The quantity at this café must be a number from 1 to\tten"`,
+  `"The quantity at this café must be a number from 1 to\tten."`,
+]
+
+// Makes up code in which the same constants are reached in many ways: whole, as parts, as the ends
+// of lists, and in pieces that only join once they're printed. Its names get in the way, too.
+fn code_with_constants(edit rng: random.Rng, depth: Int) -> Text {
+  if depth == 0 or rng.chance(0.1) {
+    long = constants[1]
+    leaves = constants + ["x", "x", "1", "[]", "tail(0 :: {long})", "(later(100) :: tail({long}))"]
+    return leaves[rng.below(leaves.size)]
+  }
+
+  a = code_with_constants(edit rng, depth - 1)
+  b = code_with_constants(edit rng, depth - 1)
+  forms = [
+    "[{a}, {b}]",
+    "[later({a}), {b}]",
+    "({a} :: {b})",
+    "({a} == {b})",
+    "(if x == {a} then {b} else {a})",
+    "(let constant = is_list(x) in [{a}, constant, constant, {b}])",
+    "constant({a}, {b})",
+  ]
+  forms[rng.below(forms.size)]
+}
+
+fn program_with_constants(seed: u32) -> Program {
+  var rng = random.new(seed)
+  entry = code_with_constants(edit rng, 4)
+  helper = constants[rng.below(constants.size)]
+  parser.parse_program("def f(x) = {entry} def constant(a, b) = if a == b then {helper} else b")
+}
+
+const unknown_x = Variant { function: 0, known: [none] }
+const few = Limits { unfolding: 10, copies: 3 }
+
+// The whole constants of a program, in order, as `run` prints them.
+fn constants_of(program: Program) -> List<Text> {
+  program.functions.flat_map(function => constants_in(function.body))
+}
+
+fn constants_in(expr: Expr) -> List<Text> {
+  if expr.form is :literal(value) { return [value.source()] }
+  expr.children().flat_map(child => constants_in(child))
+}
+
+// The constants in a text's functions, with a named one as its name in quotes, and the definitions.
+data Written { uses: List<Text>, definitions: List<(Text, Text)> }
+
+fn written_in(text: Str) -> Written {
+  var marked = "", definitions = List<(Text, Text)>()
+  for section in text.split_text("\n\n") {
+    if section.strip_prefix("def ") is some(rest) and rest.cut_text(" =") is (name, some(value)) {
+      definitions.push((name, parser.parse_value(value).source()))
+      marked.add("def {name} = \"{name}\"\n")
+    } else {
+      marked.add("{section}\n")
+    }
+  }
+
+  Written { uses: constants_of(parser.parse_program(marked)), definitions }
+}
+
+test "no whole constant of over 60 bytes is written twice" (seed: u32) {
+  expect constants.map(constant => constant.size) == [60, 61, 60, 61]
+
+  written = written_in(specialized_text(program_with_constants(seed), unknown_x, few, none))
+  all = written.uses + written.definitions.map(definition => definition.1)
+  expect all.filter(one => one.size > 60 and all.count(other => other == one) > 1) == []
 }
