@@ -1,9 +1,7 @@
 # Notes
 
 ## Open questions
-- A known value is printed in full wherever it's used. So a 133 KB program that compares `x` with
-  one table 500 times becomes 70 MB. Should a large constant be named once? That would take a call,
-  against rule 7, or a new kind of definition.
+None.
 
 ## Rules that must always hold
 1. On the remaining inputs, the specialized program gives the same answer as the original, or fails
@@ -13,9 +11,11 @@
 4. Short of a limit, no operation or test whose inputs are all known is left for run time, unless it
    would fail.
 5. The annotated source gives a reason for each delayed expression.
-6. What's printed is a program that can be run as it stands.
+6. What's printed is a program that can be run, or specialized again, as it stands.
 7. On any inputs, the specialized program does no more operations, tests or calls than the original.
    Each of its functions can be reached from the entry.
+8. No whole constant of over 60 bytes is written twice in the remaining code.
+9. Naming a constant changes no answer, failure or count of steps.
 
 ## Other rules
 - Functions aren't values.
@@ -46,12 +46,16 @@
 - A call whose unfolding was stopped partway by a limit isn't followed again for the same known
   values, unless one has over 1,000 items. If it would pass several limits, its reason may name any.
 - A list with over 100,000 items in all, or over 1,000 levels, isn't built early.
-- In those counts of items and parts, each 16 bytes of a text count as one more. A constant counts
-  wherever it's printed, and so not as an argument that a copy has built in.
+- In those counts of items and parts, each 16 bytes of a text count as one more. A constant counts in
+  full wherever it's used, even by name, but not as an argument that a copy has built in.
+- A whole constant is all that the remaining program would be read as having there. So `[later(1), 2]`
+  leaves one constant, and the one that ends `[x, table]` is a list that holds the table.
 - The copy of a function that knows nothing doesn't count toward the copy limit. An entry that knows
   something does, but it's made even if the limit is 0.
 - The entry keeps its name, and its unknown parameters keep theirs. A copy that knows nothing keeps
   its function's name if that's free, and the others are numbered.
+- Constants are numbered in the order of their first uses in the output, whatever the source called
+  them. A number is skipped if a function, a parameter or a `let` is printed with that name.
 - A function is annotated once for each set of its parameters that was known. Where several calls
   share a copy, the reasons for its unknown parameters are those of the first call.
 - An expression may nest 4,000 levels deep, or 8,000 counting its parentheses and the brackets of its

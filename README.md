@@ -78,6 +78,9 @@ the value would mean there, unless a parameter or a `let` hides it.
   is never unfolded.
 - If a function would need more than `--copy-limit` copies (200), the parameter that varies most is
   passed at run time instead.
+- A list or a text of over 60 bytes that would be written at two or more places is defined once, after
+  the last function, as `constant_1`, `constant_2` and so on. Only whole constants count, and not their
+  parts. One that ends a list counts too, as in `x :: constant_1`.
 
 ## What's proved, and what's tested
 

@@ -292,14 +292,7 @@ fn Parser.items(edit self, closing: Str) -> List<Expr> {
 fn Parser.list(edit self, start: Size) -> Expr {
   items = @items("]")
   var list = implied(:empty)
-  for item in reverse items {
-    list = if item.form is :literal(head) and list.form is :literal(tail) {
-      implied(values.prepend(head, tail))
-    } else {
-      syntax.binary(nowhere, :prepend, item, list)
-    }
-  }
-
+  for item in reverse items { list = syntax.prepend(nowhere, item, list) }
   Expr { ..list, span: @span_from(start) }
 }
 

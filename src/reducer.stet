@@ -508,7 +508,7 @@ fn excess_of(unfolded: Residue, steady: Set<Parameter>) -> Exceeded? {
   if weight(code, steady) > max_unfolded_weight { :size } else { none }
 }
 
-// Counts the expressions, and the items of each constant wherever it will be printed.
+// Counts the expressions, and the items of each constant wherever it will be used.
 fn weight(expr: Expr, steady: Set<Parameter>) -> i128 {
   if expr.form is :literal(value) { return 1 + value.weight() }
   var total: i128 = 1

@@ -203,12 +203,13 @@ fn names(program: Program, variants: [Variant]) -> List<Text> {
 
 // Writes the specialized program, with a comment on each function that says what it knows.
 pub fn Specialized.source(self, original: Program) -> Text {
+  definitions = printer.definitions(@program)
   var sections = List<Text>()
-  for number, function in @program.functions {
-    comment = description(original, @variants[number])
-    sections.push("# {comment}\n{printer.function_source(@program, function)}\n")
+  for number, function in definitions.functions {
+    sections.push("# {description(original, @variants[number])}\n{function}\n")
   }
 
+  for constant in definitions.constants { sections.push("{constant}\n") }
   sections.join("\n")
 }
 

@@ -46,6 +46,15 @@ pub fn binary(span: Span, operator: Binary, take left: Expr, take right: Expr) -
   Expr { span, form: :binary(operator, Frozen.of(left), Frozen.of(right)) }
 }
 
+// A constant before a constant list makes one constant, as it does inside brackets.
+pub fn prepend(span: Span, take item: Expr, take list: Expr) -> Expr {
+  if item.form is :literal(head) and list.form is :literal(tail) and tail.is_list() {
+    return literal(span, values.prepend(head, tail))
+  }
+
+  binary(span, :prepend, item, list)
+}
+
 pub fn call(span: Span, function: Size, take arguments: List<Expr>) -> Expr {
   Expr { span, form: :call(function, Frozen.of(arguments)) }
 }
