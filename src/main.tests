@@ -168,6 +168,53 @@ test "a table that's used twice is printed once" with scenarios {
   })
 }
 
+test "a constant of 60 bytes isn't named, and nor is one that's used once" with scenarios {
+  source = """
+    def f(x, y) = let a = [10, 11, 12, 13, 14, 15, 16, 17, 18, 19, 20, 21, 22, 23, 24] in
+      if x == a then y == a else y == [100, 11, 12, 13, 14, 15, 16, 17, 18, 19, 20, 21, 22, 23, 24]
+    """
+  remaining = """
+    # f(x, y)
+    def f(x, y) =
+      if x == [10, 11, 12, 13, 14, 15, 16, 17, 18, 19, 20, 21, 22, 23, 24] then
+        y == [10, 11, 12, 13, 14, 15, 16, 17, 18, 19, 20, 21, 22, 23, 24]
+      else y == [100, 11, 12, 13, 14, 15, 16, 17, 18, 19, 20, 21, 22, 23, 24]
+    """
+  with_tool(() => {
+    write_file("p.fun", source)
+    expect run_command("specialize p.fun -q") == CommandResult { stdout: "{remaining}\n" }
+  })
+}
+
+test "texts and the ends of lists are named, and the output can be specialized" with scenarios {
+  text = `"The quantity at the café must be a number from one to ten."`
+  list = "[100, 11, 12, 13, 14, 15, 16, 17, 18, 19, 20, 21, 22, 23, 24]"
+  source = """
+    def f(constant_1, y) =
+      if y == {text} then constant_1 :: {list}
+      else if y == {list} then 0
+      else fail({text})
+    """
+  remaining = """
+    # f(constant_1, y)
+    def f(constant_1, y) =
+      if y == constant_2 then constant_1 :: constant_3
+      else if y == constant_3 then 0
+      else fail(constant_2)
+
+    def constant_2 = {text}
+
+    def constant_3 = {list}
+    """
+  with_tool(() => {
+    write_file("p.fun", source)
+    expect run_command("specialize p.fun -q") == CommandResult { stdout: "{remaining}\n" }
+
+    write_file("again.fun", run_command("specialize p.fun").stdout)
+    expect run_command("specialize again.fun -q") == CommandResult { stdout: "{remaining}\n" }
+  })
+}
+
 test "a loop that's within the default limit is computed" with scenarios {
   with_tool(() => {
     write_file("sum.fun", "def sum(n, a, step) = if n == 0 then a else sum(n - 1, a + step, step)")

@@ -1,4 +1,7 @@
 import random
+import ./lexer
+import ./machine
+import ./printer
 import ./samples
 import ./syntax { Expr }
 
@@ -121,4 +124,53 @@ test "no whole constant of over 60 bytes is written twice" (seed: u32) {
   written = written_in(specialized_text(program_with_constants(seed), unknown_x, few, none))
   all = written.uses + written.definitions.map(definition => definition.1)
   expect all.filter(one => one.size > 60 and all.count(other => other == one) > 1) == []
+}
+
+// What would be printed if nothing were named.
+fn unnamed_text(program: Program) -> Text {
+  remaining = specializer.specialize(program, unknown_x, few).program
+  remaining.functions.map(function => printer.function_source(remaining, function)).join("\n")
+}
+
+test "just the repeated large constants are named, in order, by the first free names" (seed: u32) {
+  program = program_with_constants(seed)
+  unnamed = unnamed_text(program)
+  tokens = lexer.tokens(unnamed)
+  all = constants_of(parser.parse_program(unnamed))
+  var expected = Written { uses: [], definitions: [] }, number = 0
+  for one in all {
+    if one.size <= 60 or all.count(other => other == one) == 1 {
+      expected.uses.push(one)
+      continue
+    }
+
+    while not expected.definitions.any(definition => definition.1 == one) {
+      number += 1
+      name = "constant_{number}"
+      if not tokens.any(token => token.kind == :name(name)) {
+        expected.definitions.push((name, one))
+      }
+    }
+
+    for (name, value) in expected.definitions {
+      if value == one { expected.uses.push("\"{name}\"") }
+    }
+  }
+
+  expect written_in(specialized_text(program, unknown_x, few, none)) == expected
+}
+
+test "naming changes no answer, failure or count of steps, and can be done again" (seed: u32) {
+  program = program_with_constants(seed)
+  unnamed = parser.parse_program(unnamed_text(program))
+  named = parser.parse_program(specialized_text(program, unknown_x, few, none))
+  again = specialized_text(named, unknown_x, few, none)
+  expect again == specialized_text(unnamed, unknown_x, few, none)
+
+  for input in constants + ["1", "[]"] {
+    x = parser.parse_value(input)
+    expect machine.run(named, 0, [x]) == machine.run(unnamed, 0, [x])
+    expect machine.run(parser.parse_program(again), 0, [x]).answer
+      == machine.run(program, 0, [x]).answer
+  }
 }

@@ -56,6 +56,41 @@ test "long code is broken into lines" {
   expect reprinted(source.replace("\n", " ")) == source
 }
 
+const large = "[100, 11, 12, 13, 14, 15, 16, 17, 18, 19, 20, 21, 22, 23, 24]"
+
+// The definitions of a program in which `k` is a large constant.
+fn defined(source: Str) -> Definitions {
+  definitions(parser.parse_program("{source} def k = {large}"))
+}
+
+test "a constant's name skips those that functions and variables are printed with" {
+  (source, name) = each(
+    ("def f(a) = k == k", "constant_1"),
+    ("def f(a) = k == k def constant_1(constant_2) = 1", "constant_3"),
+    ("def f(constant_2) = k == k", "constant_1"),
+    ("def f(a) = (let constant_1 = a in a) + (k == k)", "constant_2"),
+    ("def f(constant, constant_1) = let constant = 1 in k == k", "constant_3"),
+    ("def f(a) = constant_1 == k def constant_1 = {large}", "constant_1"),
+  )
+  expect defined(source).constants == ["def {name} = {large}"]
+}
+
+test "the parts of a constant aren't counted or named" {
+  expect defined("def f(a) = [k, k] == k").constants == []
+  expect defined("def f(a) = [k == k, [k], a]").functions[0].count("constant_1") == 2
+}
+
+test "a list that ends in a named constant is written with ::" {
+  expect defined("def f(a) = [k, a :: 1 :: a :: k, -(a :: k), a]").functions
+    == ["def f(a) = [constant_1, a :: 1 :: a :: constant_1, -(a :: constant_1), a]"]
+}
+
+test "a constant is laid out as a function is" {
+  long = "[{"1000, ".repeat(each(12, 30))}]"
+  expect defined("def f() = {long} == {long}").constants
+    == [reprinted("def constant() = {long}").replace("constant()", "constant_1")]
+}
+
 test "an expression that's as deep as is allowed can be read once it's printed" {
   a = syntax.variable(nowhere, 0)
   operator = each(Binary.less, Binary.prepend, Binary.subtract)

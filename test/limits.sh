@@ -112,3 +112,15 @@ def at(l, i) = if i == 0 then head(l) else at(tail(l), i - 1)
 END
 expect_same_answer "[$(seq -s , 64)]" -q
 [ "$(grep -c '\[255, 254' remaining.fun)" = 1 ]
+
+# So is one of 20,000 numbers, which is used 500 times.
+echo "def f(x) = [$(repeat 'x == table, ' 500)] def table = [$(seq -s , 20000)]" > original.fun
+expect_same_answer 1 -q
+[ "$(wc -c < remaining.fun)" -lt 200000 ]
+
+# The deepest constant is named in the deepest code.
+cat > original.fun <<END
+def deep = $(repeat '[' 7990) 1 $(repeat ']' 7990)
+def f(x) = $(repeat '[' 3990) x == deep, x == deep $(repeat ']' 3990)
+END
+expect_same_answer 1
