@@ -1,3 +1,4 @@
+import tasks
 import ./costs
 import ./decisions
 import ./inputs
@@ -421,4 +422,29 @@ test "a failure that's moved inside an expression is reached after that has been
 test "the made-up programs take far fewer steps in all, even at low limits" {
   pairs = List.filled_by(100, seed => before_and_after(u32(seed))).filter_map(pair => pair)
   expect 3 * pairs.sum(pair => pair.1.run.steps) < 2 * pairs.sum(pair => pair.0.run.steps)
+}
+
+// Each of these unfolds hundreds of thousands of calls, and has no code to show for them.
+const long_unfoldings: List<Text> = [
+  "def f(x) = fib(25) def fib(n) = if n < 2 then n else fib(n - 1) + fib(n - 2)",
+  """
+    def f(x) = g(x, 16)
+    def g(x, n) = if n == 0 then x else let a = g(x, n - 1) in first(g(a, n - 1), [n, "a"])
+    def first(a, b) = a
+    """,
+  // This one is given up at the limit.
+  "def f(x) = g(x, 20) def g(x, n) = if n == 0 then x else g(g(x, n - 1), n - 1)",
+]
+
+test "an unfolding keeps no memory for the steps that it has finished" {
+  set_time_limit(120s)
+  program = parser.parse_program(each(long_unfoldings))
+  entry = Variant { function: 0, known: [none] }
+
+  // The stack counts too, and takes about a quarter of this.
+  calls = tasks.isolated(limits: tasks.Limits { memory: 1 << 20 }, () => {
+    specialize(program, entry, Limits { ..roomy, unfolding: 300_000 }).unfolded_calls
+  })
+
+  expect calls > 190_000
 }

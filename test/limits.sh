@@ -124,3 +124,8 @@ def deep = $(repeat '[' 7990) 1 $(repeat ']' 7990)
 def f(x) = $(repeat '[' 3990) x == deep, x == deep $(repeat ']' 3990)
 END
 expect_same_answer 1
+
+# Millions of calls are unfolded. src/specializer.tests limits the memory that this may take.
+echo 'def fib(n) = if n < 2 then n else fib(n - 1) + fib(n - 2)' > original.fun
+"$PROGRAM" specialize original.fun -q --unfold-limit 10000000 n=30 > remaining.fun
+printf '# fib(n = 30)\ndef fib() = 832040\n' | cmp - remaining.fun
