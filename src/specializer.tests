@@ -436,15 +436,25 @@ const long_unfoldings: List<Text> = [
   "def f(x) = g(x, 20) def g(x, n) = if n == 0 then x else g(g(x, n - 1), n - 1)",
 ]
 
+// The test fails if this takes over a megabyte. The stack counts too, and takes about a quarter.
+fn calls_in_little_memory(source: Str) -> Int {
+  program = parser.parse_program(source)
+  entry = Variant { function: 0, known: [none] }
+  tasks.isolated(limits: tasks.Limits { memory: 1 << 20 }, () => {
+    specialize(program, entry, Limits { unfolding: 300_000, copies: 0 }).unfolded_calls
+  })
+}
+
 test "an unfolding keeps no memory for the steps that it has finished" {
   set_time_limit(120s)
-  program = parser.parse_program(each(long_unfoldings))
-  entry = Variant { function: 0, known: [none] }
+  expect calls_in_little_memory(each(long_unfoldings)) > 190_000
+}
 
-  // The stack counts too, and takes about a quarter of this.
-  calls = tasks.isolated(limits: tasks.Limits { memory: 1 << 20 }, () => {
-    specialize(program, entry, Limits { ..roomy, unfolding: 300_000 }).unfolded_calls
-  })
-
-  expect calls > 190_000
+test "an unfolding keeps no memory for the calls inside one that had to wait" {
+  set_time_limit(120s)
+  source = """
+    def f(x) = g(x, 16)
+    def g(x, n) = if (if n == 0 then x else g(x, n - 1) == g(x, n - 1)) then 1 else 0
+    """
+  expect calls_in_little_memory(source) > 130_000
 }
