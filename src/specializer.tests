@@ -458,3 +458,17 @@ test "an unfolding keeps no memory for the calls inside one that had to wait" {
     """
   expect calls_in_little_memory(source) > 130_000
 }
+
+test "code that's thrown away leaves no memory behind, whatever it waited for" {
+  set_time_limit(120s)
+  leaf = each("x", "-x", "1 / n", "later(n)", "if x then 1 else 0")
+  inner = "g(x, n - 1)"
+  condition =
+    each("{inner} == {inner}", "let a = {inner} in {inner} == a", "same({inner}, {inner})")
+  source = """
+    def f(x) = g(x, 16)
+    def g(x, n) = if n == 0 then {leaf} else if {condition} then 1 else 0
+    def same(a, b) = a == b
+    """
+  expect calls_in_little_memory(source) > 130_000
+}
