@@ -1,7 +1,10 @@
 # Notes
 
 ## Open questions
-None.
+- Only operations stop an unfolding as soon as it has too much code. One that leaves just `let`s and
+  calls holds them until it ends or reaches `--unfold-limit`: about 300 MB for three million calls,
+  and little at the default limit. Should it stop sooner? That could change what's unfolded, and the
+  reason that's given.
 
 ## Rules that must always hold
 1. On the remaining inputs, the specialized program gives the same answer as the original, or fails
@@ -16,6 +19,7 @@ None.
    Each of its functions can be reached from the entry.
 8. No whole constant of over 60 bytes is written twice in the remaining code.
 9. Naming a constant changes no answer, failure or count of steps.
+10. Unfolding keeps no memory for a step that it has finished, apart from the code that it has made.
 
 ## Other rules
 - Functions aren't values.

@@ -578,6 +578,7 @@ fn Reducer.unfold(
 
   start = @checkpoint()
   number = @calls_left
+  undecided_before = @undecided.size
   is_kept = outer.context is not none and not @undecided.has(number)
   context: Size? = if is_kept { @context_of(call.function, atoms) } else { none }
   place = Place { ..outer, context, is_unfolding: true }
@@ -588,7 +589,7 @@ fn Reducer.unfold(
     edit scope,
     place,
   ) catch :must_wait(cause) {
-    @undecided.add(number)
+    @note_undecided(number, undecided_before)
     @roll_back(start)
     code = @wait_for(call, atoms)
     proof waiting_agrees(program, call.function, atoms, outer.slots, code, slack)
@@ -597,6 +598,19 @@ fn Reducer.unfold(
 
   proof unfolding_agrees(program, call.function, atoms, outer.slots, residue, slack - 1)
   residue.by(:unfolded)
+}
+
+// Keeps just the first `before` of the others. The rest were inside this call, so they'll get no
+// notes anyway, and keeping them would take memory for each step.
+fn Reducer.note_undecided(edit self, number: Size, before: Size) {
+  while @undecided.size > before {
+    decreases @undecided.size
+
+    latest = copy @undecided.key_at(@undecided.size - 1)
+    _ = @undecided.swap_remove(latest)
+  }
+
+  @undecided.add(number)
 }
 
 // Stops at once if a function's first call is one that ran away before. One that leads back to the
