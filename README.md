@@ -97,9 +97,9 @@ parsed, and stop at the specialized program's tree.
   after a function reaches the copy limit. It doesn't say how long they take, or rule out a crash.
 - The value or failure that `run` arrives at is the one that the definition gives.
 
-It's checked on every call that the whole output, annotations included, parses back to the
-specialized program. If it doesn't, nothing is printed. It's proved that a text which passes this
-check ends just as the original does, and that this text is what `specialize` prints.
+It's checked on every call that the whole output, with its named constants and annotations, parses back
+to the specialized program. If it doesn't, nothing is printed. It's proved that a text which passes
+this check ends just as the original does, and that this text is what `specialize` prints.
 
 The rest is only tested, on examples and on made-up programs. Those are compared with a separate, plain
 interpreter (src/model.tests), and with a plain model of what has to wait (src/decisions.tests).
@@ -108,6 +108,8 @@ interpreter (src/model.tests), and with a plain model of what has to wait (src/d
   and `run` prints the value that it arrived at.
 - The output passes its check, unless it nests too deeply. Its entry asks for just the unknown inputs,
   and nothing crashes.
+- Just the large constants that would be repeated are named, so none is written twice. Naming changes
+  no count of steps, and the output can be specialized again.
 - A function gets as many copies as the limit allows, and no more.
 - The operations, tests and calls that are left are just those that have to wait. Only examples show
   which known arguments a copy is given, and that the limits on size and depth apply.
@@ -118,4 +120,5 @@ interpreter (src/model.tests), and with a plain model of what has to wait (src/d
 - The work of specializing is bounded by the limits. There's at most one fresh start for each
   parameter, and each call in each copy unfolds up to the limit. So the limits multiply, and a program
   with hundreds of counting loops, or whose copies each run away in different calls, can take minutes.
-  No test measures memory.
+- Unfolding keeps no memory for the steps that it has finished, apart from the code that it's making.
+  Unfoldings of 130,000 to 300,000 calls have to fit in a megabyte. No other use of memory is tested.
