@@ -2,9 +2,9 @@
 
 ## Open questions
 - Only operations stop an unfolding as soon as it has too much code. One that leaves just `let`s and
-  calls holds them until it ends or reaches `--unfold-limit`: about 300 MB for three million calls,
-  and little at the default limit. Should it stop sooner? That could change what's unfolded, and the
-  reason that's given.
+  calls holds them until it ends or reaches `--unfold-limit`, which took 315 MB for one program with
+  the limit at ten million. Should it stop sooner? That could change what's unfolded, and the reason
+  that's given.
 
 ## Rules that must always hold
 1. On the remaining inputs, the specialized program gives the same answer as the original, or fails
