@@ -1,22 +1,20 @@
 # Notes
 
 ## Open questions
-- Only operations stop an unfolding as soon as it has too much code. One that leaves just `let`s and
-  calls holds them until it ends or reaches `--unfold-limit`, which took 315 MB for one program with
-  the limit at ten million. Should it stop sooner? That could change what's unfolded, and the reason
-  that's given.
+None.
 
 ## Rules that must always hold
 1. On the remaining inputs, the specialized program gives the same answer as the original, or fails
    in the same way. Where the original runs forever, so does it.
-2. A function specialized twice for the same known values is emitted once.
+2. A function specialized twice for the same known values, or known parts, is emitted once.
 3. Specializing always finishes. When unfolding reaches its limit, the work is left for run time.
-4. Short of a limit, no operation or test whose inputs are all known is left for run time, unless it
-   would fail.
+4. Short of a limit, no operation or test that's settled by known values, or by the known parts of a
+   list, is left for run time, unless it would fail. A partly known list that's only taken apart is
+   never built.
 5. The annotated source gives a reason for each delayed expression.
 6. What's printed is a program that can be run, or specialized again, as it stands.
-7. On any inputs, the specialized program does no more operations, tests or calls than the original.
-   Each of its functions can be reached from the entry.
+7. On any inputs, the specialized program does no more operations, tests or calls than the original,
+   even where a list is needed whole many times. Each of its functions can be reached from the entry.
 8. No whole constant of over 60 bytes is written twice in the remaining code.
 9. Naming a constant changes no answer, failure or count of steps.
 10. Unfolding keeps no memory for a step that it has finished, apart from the code that it has made.
@@ -32,11 +30,12 @@
   `let`s that stand in for an unfolded call, and the expressions that a failure cuts short. A call is
   still unfolded where that raises the number.
 - There's no budget for the whole job. Each limit applies to one call or one function.
-- A value is wholly known or wholly unknown, so `head([1, x])` waits for `x`.
+- A partly known list that's needed whole at several places is built once, before the smallest
+  expression that holds them all. That may be an `if` whose other branch doesn't need it.
+- A copy that needs a partly known argument whole, or a list inside it, is passed that list after all
+  of its other parameters. It's named after the parameter that it's part of.
 - Work on unknown values is never dropped or simplified, since it might fail. So `x * 1` stays, and
-  `let a = head(x) in 3` counts as delayed.
-- A known result waits if it comes with unknown work. With `def first(a, b) = a`, the test in
-  `if first(3, x + 1) > 2` stays.
+  `let a = head(x) in 3` is marked as delayed, though what's done with its 3 is done now.
 - `/` rounds toward zero, and `%` has the sign of its left operand. Texts can only be compared with
   `==` and `!=`.
 - `a and b` means `if a then b else false`, and `a or b` means `if a then true else b`. So `b` needn't
@@ -45,6 +44,8 @@
   is unfolded in full or not at all.
 - Whatever that limit is, an unfolding is also given up if it recurses through 50,000 expressions,
   with calls counted twice, or makes code that's over 1,000 levels deep or has over 100,000 parts.
+- Only operations stop an unfolding as soon as it has too much code. One that leaves just `let`s and
+  calls may hold them until it ends.
 - An argument that takes work gets a `let`. A call isn't unfolded where that could put over 1,000 of
   those around each other.
 - A call whose unfolding was stopped partway by a limit isn't followed again for the same known
@@ -54,6 +55,10 @@
   full wherever it's used, even by name, but not as an argument that a copy has built in.
 - A whole constant is all that the remaining program would be read as having there. So `[later(1), 2]`
   leaves one constant, and the one that ends `[x, table]` is a list that holds the table.
+- At the copy limit, the known items that become unknown are those that have taken over half as many
+  values as the most varied one. An item is told by its position and the lengths of the lists around it.
+- A parameter that's passed at run time, as its known values vary too much, has its partly known lists
+  passed whole too.
 - The copy of a function that knows nothing doesn't count toward the copy limit. An entry that knows
   something does, but it's made even if the limit is 0.
 - The entry keeps its name, and its unknown parameters keep theirs. A copy that knows nothing keeps
