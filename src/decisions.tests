@@ -123,28 +123,35 @@ fn Walker.enter(edit self, function: Size, scope: [Fact], is_unfolding: Bool) ->
 }
 
 fn Walker.walk(edit self, expr: Expr, frame: Frame) -> Fact {
+  var own_lets = Fact.known(:empty)  // They're shown as a delay, even if the result is known.
   fact = match expr.form {
     :literal(value) => Fact.known(value)
     :variable(slot) => frame.scope[slot].by(:variable)
     :bind(_, value, body) => {
       (bound, is_work) = @walk_value(value.value, frame)
       rest = @walk(body.value, Frame { ..frame, scope: frame.scope + [bound] }).by(:body)
-      if is_work { rest.also(bound.by(:bound_value)) } else { rest }
+      if is_work { own_lets = bound.by(:bound_value) }
+      if rest is :waits(_) { rest.also(own_lets) } else { rest }
     }
     :branch(_, _, _) => @branch(expr, frame)
     :unary(_, _) | :binary(_, _, _) => @operation(expr, frame)
-    :call(function, _) => @call(expr, function, frame)
+    :call(function, _) => @call(expr, function, frame, edit own_lets)
   }
 
-  @visits.push(Visit { context: frame.context, span: expr.span, reasons: fact.reasons() })
+  @visits.push(Visit {
+    context: frame.context,
+    span: expr.span,
+    reasons: fact.also(own_lets).reasons(),
+  })
+
   fact
 }
 
-// Also returns whether the expression leaves any work, which then can't be dropped.
+// Also returns whether the value is unknown and takes work, and so needs a `let`.
 fn Walker.walk_value(edit self, expr: Expr, frame: Frame) -> (Fact, Bool) {
   before = @work.size
   fact = @walk(expr, frame)
-  (fact, @work.size > before)
+  (fact, fact is :waits(_) and @work.size > before)
 }
 
 fn Walker.branch(edit self, expr: Expr, frame: Frame) -> Fact {
@@ -184,7 +191,7 @@ fn computed(span: Span, answer: Answer) -> Fact {
   }
 }
 
-fn Walker.call(edit self, expr: Expr, function: Size, frame: Frame) -> Fact {
+fn Walker.call(edit self, expr: Expr, function: Size, frame: Frame, edit own_lets: Fact) -> Fact {
   var arguments = List<Fact>(), worked_on = Fact.known(:empty)
   for child in expr.children() {
     (argument, is_work) = @walk_value(child, frame)
@@ -207,7 +214,8 @@ fn Walker.call(edit self, expr: Expr, function: Size, frame: Frame) -> Fact {
     return fact
   }
 
-  unfolded.by(:unfolded).also(worked_on.by(:argument))
+  if unfolded is not :waits(_) { own_lets = worked_on.by(:argument) }
+  unfolded.by(:unfolded)
 }
 
 fn Walker.unfold(edit self, function: Size, arguments: [Fact]) -> Fact {

@@ -44,7 +44,7 @@ fn Listing.section(self, context: Context, number: Size) -> Text {
   heading = "# {function.name}{knowledge(function, context)}"
   count = whole.computed + whole.delayed
   times = if count == 1 { "once" } else { count.with_noun("time") }
-  if whole.delayed == 0 { return "{heading}: computed now, {times}\n" }
+  if whole.delayed == 0 and not whole.has_lets { return "{heading}: computed now, {times}\n" }
 
   var remarks = List<Remark>()
   @collect_remarks(function.body, number, edit remarks)
@@ -66,7 +66,8 @@ fn knowledge(function: Function, context: Context) -> Text {
   }
 }
 
-// The remarks come out in the order of their starts. Only a delayed expression's parts get any.
+// The remarks come out in the order of their starts. An expression that's done now gets none for
+// its parts, unless they leave some work.
 fn Listing.collect_remarks(self, expr: Expr, context: Size, edit remarks: List<Remark>) {
   span = expr.span
   if span != nowhere {
@@ -78,10 +79,10 @@ fn Listing.collect_remarks(self, expr: Expr, context: Size, edit remarks: List<R
     if expr.form is :literal(_) { return }
     if tally.delayed == 0 {
       remarks.push(Remark { span, underline: "-", message: "now" })
-      return
+      if not tally.has_lets { return }
+    } else {
+      remarks.push(Remark { span, underline: "^", message: @explanation(tally) })
     }
-
-    remarks.push(Remark { span, underline: "^", message: @explanation(tally) })
   }
 
   for child in expr.children() { @collect_remarks(child, context, edit remarks) }

@@ -48,6 +48,19 @@ test "each expression is marked as done now, delayed or never reached" {
     """
 }
 
+test "the work inside an expression that's done now still has its reason" {
+  expect annotated("def f(x) = first(3, -x) > 2\ndef first(a, b) = a", []) == """
+    # f, with nothing known: specialized once
+    #    1 | def f(x) = first(3, -x) > 2
+    #      |            ---------------- now
+    #      |            ^^^^^^^^^^^^ unfolded, but an argument needs the input `x`
+    #      |                     ^^ an operand needs the input `x`
+    #      |                      ^ it needs the input `x`
+    #
+    # first, with a known: computed now, once
+    """
+}
+
 test "each kind of cause has its own explanation" {
   library = """
     def count(n, i) = if i == n then i else count(n, i + 1)

@@ -31,7 +31,12 @@ pub data Delay { route: Route, cause: Cause }
 // A function's expressions are counted apart for each choice of which parameters are known.
 pub data Context { function: Size, is_known: List<Bool> }
 
-pub data Tally { computed: Int = 0, delayed: Int = 0, delays: Set<Delay> = Set() }
+pub data Tally {
+  computed: Int = 0,
+  delayed: Int = 0,
+  delays: Set<Delay> = Set(),
+  has_lets: Bool = false,  // Whether a result that didn't wait came with work that did.
+}
 
 pub type Notes {
   pub readonly contexts: Map<Context, Size> = Map(),
@@ -46,8 +51,9 @@ pub fn Notes.number_of(edit self, context: Context) -> Size {
 }
 
 // `delay` is none if the expression was computed.
-pub fn Notes.mark(edit self, context: Size, span: Span, take delay: Delay?) {
+pub fn Notes.mark(edit self, context: Size, span: Span, take delay: Delay?, has_lets: Bool) {
   edit tally = @tallies.get_or_insert((context, span), Tally {})
+  if has_lets { tally.has_lets = true }
   if delay is some(why) {
     tally.delayed += 1
     tally.delays.add(why)

@@ -7,13 +7,13 @@ import ./effort { Effort, Runaway }
 import ./lexer { Span, nowhere }
 import ./meaning
 import ./notes { Cause, Context, Delay, Exceeded, Notes, Route }
-import ./operators { Answer, Binary, Fault, Unary }
+import ./operations
+import ./operators { Answer, Fault }
+import ./residues { Outcome, Residue, code_of, delayed, in_slot, value_of }
 import ./syntax { Expr, Parameter, Program }
+import ./tidy { Setting }
 import ./values { Value }
 import ./variants { Variant, is_body_for, unknown_before }
-
-// What's left of an expression.
-pub type Residue = known(Value) | delayed(Expr, Delay)
 
 pub data WaitingCall { function: Size, arguments: List<Residue> }
 
@@ -32,10 +32,6 @@ const max_unfolded_weight = 100_000
 
 // An argument's `let` nests the rest of its call deeper than the source did.
 const max_named_arguments = 1_000
-
-// A few calls can build a list that's too large to print, so past these it's built at run time.
-const max_built_weight = 100_000
-const max_built_nesting = 1_000
 
 type Reducer {
   steady: read Set<Parameter>,
@@ -63,8 +59,8 @@ data Place {
 
 data Call { span: Span, function: Size, arguments: Frozen<List<Expr>> }
 
-// `slot` is where the argument's value goes, if it needs a `let`.
-data Argument { residue: Residue, slot: Size }
+// `slots` is how many variables there are before its `let`s.
+data Argument { outcome: Outcome, slots: Size }
 
 data Checkpoint { waiting_calls: Size, operations: Int }
 
@@ -72,39 +68,10 @@ data Checkpoint { waiting_calls: Size, operations: Int }
 // outermost.
 type Stop = must_wait(Cause) | limit(Exceeded)
 
-pub fn Residue.code(self) -> Expr {
-  match self {
-    :known(value) => syntax.literal(nowhere, value)
-    :delayed(code, _) => code
-  }
-}
-
-fn Residue.delay(self) -> Delay? {
-  if self is :delayed(_, delay) { delay } else { none }
-}
-
-// The same residue, as the residue of an expression around this one.
-fn Residue.by(take self, route: Route) -> Residue {
-  match take self {
-    :known(value) => :known(value)
-    :delayed(code, delay) => delayed(code, route, delay.cause)
-  }
-}
-
-fn delayed(take code: Expr, route: Route, take cause: Cause) -> Residue {
-  :delayed(code, Delay { route, cause })
-}
-
-fn in_slot(slot: Size, cause: Cause) -> Residue {
-  delayed(syntax.variable(nowhere, slot), :variable, cause)
-}
-
 fn Place.deeper(self) -> Place { Place { ..self, depth: @depth + 1 } }
 
-fn Place.under_let(self) -> Place { Place { ..self, slots: @slots + 1 } }
-
-fn Place.under_argument(self) -> Place {
-  Place { ..@under_let(), named_arguments: @named_arguments + 1 }
+fn Place.after(self, outcome: Outcome) -> Place {
+  Place { ..self, slots: @slots + outcome.lets.size }
 }
 
 // Returns a body whose parameters are the variant's unknown ones. `causes` says why each of those
@@ -143,7 +110,7 @@ pub fn reduce(
   }
 
   place = Place { slots, context: reducer.context_of(variant.function, scope) }
-  residue = reducer.reduce(
+  outcome = reducer.reduce(
     program,
     program.functions[variant.function].body,
     edit scope,
@@ -152,10 +119,9 @@ pub fn reduce(
     panic("only an unfolding stops")
   }
 
-  proof body_agrees(program, variant, scope, residue)
   effort = take reducer.effort
   notes = take reducer.notes
-  Reduced { body: residue.code(), calls: take reducer.waiting_calls }
+  Reduced { body: outcome.code(), calls: take reducer.waiting_calls }
 }
 
 fn Reducer.context_of(edit self, function: Size, atoms: [Residue]) -> Size {
@@ -169,153 +135,147 @@ fn Reducer.reduce(
   expr: Expr,
   edit scope: List<Residue>,
   outer: Place,
-) -> Residue {
+) -> Outcome {
   decreases (room(outer.depth + 1), meaning.size(expr), 1)
   spec slack = room(outer.depth + 1)
   claim if succeeds { scope == old scope }
   claim if succeeds { agrees(program, expr, scope, outer.slots, result, slack) }
 
   place = outer.deeper()
-  residue = match expr.form {
-    :literal(value) => Residue.known(value)
-    :variable(slot) => scope[slot].by(:variable)
-    :bind(name, value, body) => @bind(program, name, value.value, body.value, edit scope, place)
-    :branch(condition, yes, no) =>
-      @branch(program, condition.value, yes.value, no.value, edit scope, place)
-    :unary(operator, operand) =>
-      unary(expr.span, operator, @reduce(program, operand.value, edit scope, place))
-    :binary(operator, left, right) => {
-      first = @reduce(program, left.value, edit scope, place)
-      binary(expr.span, operator, first, @reduce(program, right.value, edit scope, place))
-    }
+  outcome = match expr.form {
+    :literal(value) => Outcome { residue: :known(value) }
+    :variable(slot) => Outcome { residue: scope[slot] }.by(:variable)
+    :bind(_, _, _) => @bind(program, expr, edit scope, place)
+    :branch(_, _, _) => @branch(program, expr, edit scope, place)
+    :unary(_, _) => @unary(program, expr, edit scope, place)
+    :binary(_, _, _) => @binary(program, expr, edit scope, place)
     // A call takes twice as much stack as the others do.
     :call(function, arguments) =>
       @call(program, Call { span: expr.span, function, arguments }, edit scope, place.deeper())
   }
 
-  proof if expr.form is :call(_, _) {
-    whole_call_agrees(program, expr, scope, place.slots, residue, slack)
+  if place.is_unfolding and outcome.lets.size > max_unfolded_nesting { fail Stop.limit(:nesting) }
+  if place.context is some(context) {
+    @notes.mark(context, expr.span, delay_of(expr, outcome), not outcome.lets.is_empty())
   }
 
-  if residue is :delayed(_, _) and expr.form is :unary(_, _) | :binary(_, _, _) {
-    @operations += 1
-    if place.is_unfolding and @operations > max_unfolded_weight { fail Stop.limit(:size) }
+  outcome
+}
+
+// A `let` or a call that leaves a `let` of its own has to wait for that, even if its result
+// doesn't.
+fn delay_of(expr: Expr, outcome: Outcome) -> Delay? {
+  if outcome.residue is :delayed(_, delay) { return delay }
+  route: Route = match expr.form {
+    :bind(_, _, _) => :bound_value
+    :call(_, _) => :argument
+    else => return none
   }
 
-  if place.context is some(context) { @notes.mark(context, expr.span, residue.delay()) }
-  residue
+  own = try outcome.lets.last_where(one => one.owner == expr.span)
+  Delay { route, cause: own.cause }
 }
 
 fn Reducer.bind(
   edit self,
   program: Program,
-  name: Str,
-  value: Expr,
-  body: Expr,
+  expr: Expr,
   edit scope: List<Residue>,
   place: Place,
-) -> Residue {
-  decreases (room(place.depth), 1 + meaning.size(value) + meaning.size(body), 0)
-  spec source = syntax.bind(nowhere, name, value, body)
+) -> Outcome {
+  decreases (room(place.depth), meaning.size(expr), 0)
   spec slack = room(place.depth + 1)
   claim if succeeds { scope == old scope }
-  claim if succeeds { agrees(program, source, scope, place.slots, result, slack) }
+  claim if succeeds { agrees(program, expr, scope, place.slots, result, slack) }
 
-  bound = @reduce(program, value, edit scope, place)
-  if bound is :delayed(code, delay) and not code.is_atom() {
-    // The `let` stays even if nothing uses it, since its value may fail or never end.
-    shared = in_slot(place.slots, delay.cause)
-    scope.push(copy shared)
-    rest = @reduce(program, body, edit scope, place.under_let())
-    _ = scope.pop()
-    whole = delayed(syntax.bind(nowhere, name, code, rest.code()), :bound_value, delay.cause)
-    proof keeping_a_let_agrees(
-      program, source, scope, place.slots, bound, shared, rest, whole, slack,
-    )
-    return whole
+  :bind(name, value, body) = expr.form else panic("this is a `let`")
+  reduced = @reduce(program, value.value, edit scope, place)
+  is_kept = reduced.residue.takes_work()
+  bound = reduced.named(name, expr.span, place.slots)
+  scope.push(copy bound.residue)
+  var rest = @reduce(program, body.value, edit scope, place.after(bound)).by(:body)
+  _ = scope.pop()
+  if is_kept and bound.residue is :delayed(_, delay) {
+    rest = rest.because(:bound_value, delay.cause)
   }
 
-  scope.push(copy bound)
-  rest = @reduce(program, body, edit scope, place)
-  _ = scope.pop()
-  proof substituting_agrees(program, source, scope, place.slots, bound, rest, slack)
-  rest.by(:body)
+  rest.after(bound.lets)
 }
 
 fn Reducer.branch(
   edit self,
   program: Program,
-  condition: Expr,
-  yes: Expr,
-  no: Expr,
+  expr: Expr,
   edit scope: List<Residue>,
   place: Place,
-) -> Residue {
-  decreases (
-    room(place.depth),
-    1 + meaning.size(condition) + meaning.size(yes) + meaning.size(no),
-    0,
-  )
+) -> Outcome {
+  decreases (room(place.depth), meaning.size(expr), 0)
+  spec slack = room(place.depth + 1)
   claim if succeeds { scope == old scope }
-  claim if succeeds {
-    agrees(
-      program,
-      syntax.branch(nowhere, condition, yes, no),
-      scope,
-      place.slots,
-      result,
-      room(place.depth + 1),
-    )
-  }
+  claim if succeeds { agrees(program, expr, scope, place.slots, result, slack) }
 
-  decided = @reduce(program, condition, edit scope, place)
-  cause = match decided {
-    :known(:truth(true)) => return @reduce(program, yes, edit scope, place).by(:branch_taken)
-    :known(:truth(false)) => return @reduce(program, no, edit scope, place).by(:branch_taken)
+  :branch(condition, yes, no) = expr.form else panic("this is an `if`")
+  decided = @reduce(program, condition.value, edit scope, place)
+  cause = match decided.residue {
+    :known(:truth(holds)) => {
+      taken = if holds { yes.value } else { no.value }
+      rest = @reduce(program, taken, edit scope, place.after(decided))
+      return rest.by(:branch_taken).after(decided.lets)
+    }
     :known(other) => Cause.failure(condition.span, Fault.wrong_type(:truth, other).message())
     :delayed(_, delay) => delay.cause
   }
 
   if place.is_unfolding { fail Stop.must_wait(cause) }
-  if_true = @reduce(program, yes, edit scope, place).code()
-  if_false = @reduce(program, no, edit scope, place).code()
-  delayed(syntax.branch(nowhere, decided.code(), if_true, if_false), :condition, cause)
+  if_true = @reduce(program, yes.value, edit scope, place).code()
+  if_false = @reduce(program, no.value, edit scope, place).code()
+  code = syntax.branch(nowhere, decided.code(), if_true, if_false)
+  Outcome { residue: delayed(code, :condition, cause) }
 }
 
-fn unary(span: Span, operator: Unary, operand: Residue) -> Residue {
-  claim is_unary(result, operator, operand)
+fn Reducer.unary(
+  edit self,
+  program: Program,
+  expr: Expr,
+  edit scope: List<Residue>,
+  place: Place,
+) -> Outcome {
+  decreases (room(place.depth), meaning.size(expr), 0)
+  spec slack = room(place.depth + 1)
+  claim if succeeds { scope == old scope }
+  claim if succeeds { agrees(program, expr, scope, place.slots, result, slack) }
 
-  code = syntax.unary(span, operator, operand.code())
-  match operand {
-    :delayed(_, delay) => delayed(code, :operand, delay.cause)
-    :known(_) if operator is :later => delayed(code, :itself, :later(span))
-    :known(value) => computed(span, code, operator.apply(value))
-  }
+  :unary(operator, inner) = expr.form else panic("this has one operand")
+  operand = @reduce(program, inner.value, edit scope, place)
+  outcome = operations.unary(expr.span, operator, operand.residue)
+  @count_operation(outcome, place)
+  outcome.after(operand.lets)
 }
 
-fn binary(span: Span, operator: Binary, left: Residue, right: Residue) -> Residue {
-  claim is_binary(result, operator, left, right)
+fn Reducer.binary(
+  edit self,
+  program: Program,
+  expr: Expr,
+  edit scope: List<Residue>,
+  place: Place,
+) -> Outcome {
+  decreases (room(place.depth), meaning.size(expr), 0)
+  spec slack = room(place.depth + 1)
+  claim if succeeds { scope == old scope }
+  claim if succeeds { agrees(program, expr, scope, place.slots, result, slack) }
 
-  code = syntax.binary(span, operator, left.code(), right.code())
-  match (left, right) {
-    (:delayed(_, delay), _) | (_, :delayed(_, delay)) => delayed(code, :operand, delay.cause)
-    (:known(first), :known(second)) => match operator.apply(first, second) {
-      :value(built) if is_too_large(built) => delayed(code, :itself, :too_large)
-      answer => computed(span, code, answer)
-    }
-  }
+  :binary(operator, first, second) = expr.form else panic("this has two operands")
+  left = @reduce(program, first.value, edit scope, place)
+  right = @reduce(program, second.value, edit scope, place.after(left))
+  outcome = operations.binary(expr.span, operator, left.residue, right)
+  @count_operation(outcome, place)
+  outcome.after(left.lets)
 }
 
-fn is_too_large(value: Value) -> Bool {
-  value.weight() > max_built_weight or value.nesting() > max_built_nesting
-}
-
-// An operation that fails is kept, so that it fails at run time, and only if it's reached.
-fn computed(span: Span, code: Expr, answer: Answer) -> Residue {
-  match answer {
-    :value(value) => :known(value)
-    :fault(fault) => delayed(code, :itself, :failure(span, fault.message()))
-  }
+fn Reducer.count_operation(edit self, outcome: Outcome, place: Place) {
+  if not outcome.residue.takes_work() { return }
+  @operations += 1
+  if place.is_unfolding and @operations > max_unfolded_weight { fail Stop.limit(:size) }
 }
 
 // Turns the arguments into atoms, and then makes the call. One that takes work gets a `let`, so
@@ -326,7 +286,7 @@ fn Reducer.call(
   call: Call,
   edit scope: List<Residue>,
   outer: Place,
-) -> Residue {
+) -> Outcome {
   decreases (room(outer.depth), 1 + meaning.total_size(call.arguments.value), 1)
   spec slack = room(outer.depth)
   claim if succeeds { scope == old scope }
@@ -336,53 +296,27 @@ fn Reducer.call(
 
   most_lets = call.arguments.value.count(source => not source.is_atom())
   if not outer.is_unfolding and outer.named_arguments + most_lets > max_named_arguments {
-    return @leave_without_lets(program, call, edit scope, outer)
+    return Outcome { residue: @leave_without_lets(program, call, edit scope, outer) }
   }
 
   var arguments = List<Argument>(), place = outer
   for at, source in call.arguments.value {
-    invariant arguments.size == at and place.depth == outer.depth
-    invariant place.slots == slots_before(arguments, outer.slots, at)
-    invariant are_reduced(program, call, scope, outer.slots, arguments, slack)
-
-    argument = Argument { residue: @reduce(program, source, edit scope, place), slot: place.slots }
-    if argument.takes_work() { place = place.under_argument() }
+    reduced = @reduce(program, source, edit scope, place)
+    if reduced.residue.takes_work() { place.named_arguments += 1 }
+    name = program.functions[call.function].parameters[at][..]
+    argument = Argument { outcome: reduced.named(name, call.span, place.slots), slots: place.slots }
+    place = place.after(argument.outcome)
     arguments.push(argument)
   }
 
-  atoms = arguments.map(argument => argument.atom())
+  atoms = arguments.map(argument => argument.outcome.residue)
   var whole = if place.is_unfolding {
     @unfold(program, call, atoms, place)
   } else {
     @unfold_within_limit(program, call, atoms, place)
   }
 
-  for at, argument in reverse arguments {
-    invariant agrees_with_rest(
-      program,
-      call,
-      atoms[..at],
-      scope,
-      slots_before(arguments, outer.slots, at),
-      whole,
-      slack,
-    )
-
-    spec rest = whole
-    whole = argument.bound_in(whole, program.functions[call.function].parameters[at])
-    proof an_argument_agrees(
-      program,
-      call,
-      atoms[..at],
-      scope,
-      argument,
-      atoms[at],
-      rest,
-      whole,
-      slack,
-    )
-  }
-
+  for argument in reverse arguments { whole = whole.after(argument.outcome.lets) }
   whole
 }
 
@@ -398,40 +332,16 @@ fn Reducer.leave_without_lets(
   spec slack = room(place.depth)
   claim if succeeds { scope == old scope }
   claim if succeeds {
-    agrees_with_rest(program, call, [], scope, place.slots, result, slack)
+    agrees_with_rest(program, call, [], scope, place.slots, Outcome { residue: result }, slack)
   }
 
   var arguments = List<Residue>()
-  for at, source in call.arguments.value {
-    invariant arguments.size == at
-      and all_agree(program, call, scope, place.slots, arguments, slack)
-
-    arguments.push(@reduce(program, source, edit scope, place))
+  for source in call.arguments.value {
+    outcome = @reduce(program, source, edit scope, place)
+    arguments.push(outcome.in_place())
   }
 
-  left = delayed(@wait_for(call, arguments), :itself, :unfold_limit(call.span, :nesting))
-  proof staying_in_place_agrees(program, call, scope, place.slots, arguments, left, slack)
-  left
-}
-
-fn Argument.takes_work(self) -> Bool { @residue is :delayed(code, _) and not code.is_atom() }
-
-fn Argument.atom(self) -> Residue {
-  if @takes_work() and @residue is :delayed(_, delay) {
-    in_slot(@slot, delay.cause)
-  } else {
-    @residue
-  }
-}
-
-// Puts the argument's `let`, if it needs one, around the rest of its call.
-fn Argument.bound_in(self, take rest: Residue, name: Str) -> Residue {
-  if @takes_work() and @residue is :delayed(code, delay) {
-    why = rest.delay() else Delay { route: :argument, cause: delay.cause }
-    :delayed(syntax.bind(nowhere, name, code, rest.code()), why)
-  } else {
-    rest
-  }
+  delayed(@wait_for(call, arguments), :itself, :unfold_limit(call.span, :nesting))
 }
 
 // Unfolds an outermost call in full or not at all, since half of a runaway recursion is just bulk.
@@ -443,10 +353,10 @@ fn Reducer.unfold_within_limit(
   call: Call,
   atoms: [Residue],
   place: Place,
-) -> Residue {
+) -> Outcome {
   decreases (room(place.depth), 0, 1)
   claim if succeeds {
-    agrees_with_call(program, call.function, atoms, place.slots, code_of(result), room(place.depth))
+    agrees_with_call(program, call.function, atoms, place.slots, result, room(place.depth))
   }
 
   variant = variant_of(call, atoms)
@@ -502,8 +412,9 @@ fn Reducer.give_up(
   Runaway { exceeded, depth: place.depth, is_steady, entered: @entered }
 }
 
-fn excess_of(unfolded: Residue, steady: Set<Parameter>) -> Exceeded? {
-  :delayed(code, _) = unfolded else return none
+fn excess_of(unfolded: Outcome, steady: Set<Parameter>) -> Exceeded? {
+  if unfolded.lets.is_empty() and unfolded.residue is :known(_) { return none }
+  code = unfolded.code()
   if not code.nests_within(max_unfolded_nesting) { return :nesting }
   if weight(code, steady) > max_unfolded_weight { :size } else { none }
 }
@@ -524,10 +435,10 @@ fn weight(expr: Expr, steady: Set<Parameter>) -> i128 {
 
 // Leaves a call for run time. The known arguments that its recursion was changing are hidden, or
 // its copy would only run into the limit again. The steady ones are still worth specializing for.
-fn Reducer.leave(edit self, call: Call, atoms: [Residue], runaway: Runaway) -> Residue {
+fn Reducer.leave(edit self, call: Call, atoms: [Residue], runaway: Runaway) -> Outcome {
   claim every program: Program {
     every slots: Size {
-      agrees_with_call(program, call.function, atoms, slots, code_of(result), 0)
+      agrees_with_call(program, call.function, atoms, slots, result, 0)
     }
   }
 
@@ -541,16 +452,7 @@ fn Reducer.leave(edit self, call: Call, atoms: [Residue], runaway: Runaway) -> R
     }
   }
 
-  code = @wait_for(call, arguments)
-  prove every program: Program {
-    every slots: Size {
-      agrees_with_call(program, call.function, atoms, slots, code, 0)
-    }
-  } by {
-    hiding_agrees(program, call.function, atoms, arguments, slots, code, 0)
-  }
-
-  delayed(code, :itself, cause)
+  Outcome { residue: delayed(@wait_for(call, arguments), :itself, cause) }
 }
 
 fn is_known_as(atom: Residue, value: Value) -> Bool {
@@ -563,11 +465,11 @@ fn Reducer.unfold(
   call: Call,
   atoms: [Residue],
   outer: Place,
-) -> Residue {
+) -> Outcome {
   decreases (room(outer.depth), 0, 0)
   spec slack = room(outer.depth)
   claim if succeeds {
-    agrees_with_call(program, call.function, atoms, outer.slots, code_of(result), slack)
+    agrees_with_call(program, call.function, atoms, outer.slots, result, slack)
   }
 
   if call.function == @outermost_function { @latest_atoms = copy atoms }
@@ -583,7 +485,7 @@ fn Reducer.unfold(
   context: Size? = if is_kept { @context_of(call.function, atoms) } else { none }
   place = Place { ..outer, context, is_unfolding: true }
   var scope = copy atoms
-  residue = @reduce(
+  outcome = @reduce(
     program,
     program.functions[call.function].body,
     edit scope,
@@ -591,13 +493,10 @@ fn Reducer.unfold(
   ) catch :must_wait(cause) {
     @note_undecided(number, undecided_before)
     @roll_back(start)
-    code = @wait_for(call, atoms)
-    proof waiting_agrees(program, call.function, atoms, outer.slots, code, slack)
-    return delayed(code, :copied, cause)
+    return Outcome { residue: delayed(@wait_for(call, atoms), :copied, cause) }
   }
 
-  proof unfolding_agrees(program, call.function, atoms, outer.slots, residue, slack - 1)
-  residue.by(:unfolded)
+  outcome.by(:unfolded)
 }
 
 // Keeps just the first `before` of the others. The rest were inside this call, so they'll get no

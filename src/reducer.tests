@@ -44,6 +44,15 @@ test "unfolding doesn't repeat, drop or reorder an argument's work" {
   expect reduced("first(x + 1, x / 2)") == "let a = x + 1 in let b = x / 2 in a"
 }
 
+test "a known result doesn't wait for the work that comes with it" {
+  expect reduced("if first(k, x + 1) > 2 then 7 else 0") == "let b = x + 1 in 7"
+  expect reduced("power(2, let a = -x in k) + first(1, x / 2)")
+    == "let a = -x in let b = x / 2 in 9"
+  expect reduced("head(x) + first(k, -x) * 2") == "head(x) + (let b = -x in 6)"
+  expect reduced("first(k, -x) * 2 + head(x)") == "let b = -x in 6 + head(x)"
+  expect reduced("larger(first(k, -x), x)") == "let b = -x in larger(3, x)"
+}
+
 test "an operation that fails is left to fail at run time" {
   expect reduced("if x then k / 0 else head([])") == "if x then 3 / 0 else head([])"
   expect reduced("if k then 1 else 2") == "if 3 then 1 else 2"
