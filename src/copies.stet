@@ -115,8 +115,8 @@ pub fn Copies.request(edit self, call: WaitingCall) {
 
   var causes = List<Cause>()
   for position, argument in call.arguments {
-    if argument is :delayed(_, delay) {
-      causes.push(delay.cause)
+    if argument.cause() is some(cause) {
+      causes.push(cause)
     } else if variant.known[position] is none {
       causes.push(:copy_limit(Parameter { function: call.function, position }))
     }
@@ -129,6 +129,7 @@ pub fn Copies.request(edit self, call: WaitingCall) {
 pub fn Copies.link(self, expr: Expr) -> Expr {
   claim is_linked(@variants, expr, result)
 
+  if expr.label is not none { return expr }
   match expr.form {
     :literal(_) | :variable(_) => expr
     :bind(name, value, body) => syntax.bind(expr.span, name, @link(value.value), @link(body.value))

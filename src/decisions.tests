@@ -2,7 +2,7 @@
 // copies that were made, it lists the work that should be left, and every reason that would be
 // true.
 import ./lexer { Span, nowhere }
-import ./notes { Cause, Context, Delay, Route }
+import ./notes { Cause, Context, Delay, Knowledge, Route }
 import ./operators { Answer, Fault }
 import ./samples
 import ./specializer { Limits, Specialized }
@@ -20,12 +20,22 @@ pub data Study {
   limits: Limits,
   specialized: Specialized,
   visits: List<Visit>,
-  work_left: List<List<Span>>,  // For each copy.
+  built: List<Visit>,  // The partly known lists that turned out to be needed whole.
+  left: List<Left>,    // For each copy.
 }
 
-type Fact = known(Value) | waits(List<Delay>)
+// A partly known list may be built later than it was written, so `lists` is sorted, and `work` has
+// no `::` from the same place.
+pub data Left { work: List<Span>, lists: List<Span> }
 
-// An operation, a test or a call that's left for run time.
+type Fact = known(Value) | list(Frozen<Cell>) | waits(List<Delay>)
+
+// A partly known list. It's `made` unless a copy was given it.
+data Cell { id: Int, made: Made?, head: Fact, tail: Fact }
+
+data Made { span: Span, context: Context, shown_at: Span }
+
+// An operation, a test or a call that's left for run time. `arguments` has what it's given.
 data Work { expr: Expr, arguments: List<Fact> = [], is_over_limit: Bool = false }
 
 type Halt = undecided(Fact) | over_limit | too_large
@@ -34,15 +44,22 @@ type Walker {
   program: read Program,
   unfold_limit: Int,
   calls_left: Int = 0,
+  cells: Int = 0,
   visits: List<Visit> = [],
   work: List<Work> = [],
 }
 
-data Frame { context: Context, scope: List<Fact>, is_unfolding: Bool }
+data Frame {
+  context: Context,
+  scope: List<Fact>,
+  is_unfolding: Bool,
+  is_needed_whole: Bool,
+  spelled: Span = nowhere,  // The nearest expression that the source spells out.
+}
 
 // Returns none if a value grows large, since the model leaves out the limits on size.
 pub fn study(seed: u32) -> Study? {
-  var sample = samples.new(seed)
+  var sample = samples.either(seed)
   program = sample.program()
   entry = Variant { function: 0, known: sample.some_inputs() }
   limits = Limits {
@@ -51,19 +68,34 @@ pub fn study(seed: u32) -> Study? {
   }
 
   specialized = specializer.specialize(program, entry, limits)
-  var walker = Walker { program, unfold_limit: limits.unfolding }, work_left = List<List<Span>>()
+  var walker = Walker { program, unfold_limit: limits.unfolding }, left = List<Left>()
+  var built = List<Visit>()
   var scopes = Map<Size, List<Fact>>()
   scopes[0] = scope_of(entry, at => begins(:input(program.functions[0].parameters[at])))
   for number, variant in specialized.variants {
     scope = copy scopes.get(number) else break
-    _ = walker.enter(variant.function, scope, is_unfolding: false) catch :too_large { return none }
-    expected = replace(edit walker.work, []).filter(work => work.expr.form is not :unary(:later, _))
-    work_left.push(expected.map(work => place_of(work.expr)))
+    answer = walker.enter(variant.function, scope, false, true) catch :too_large { return none }
+    work = replace(edit walker.work, [])
+    var cells = Map<Int, Cell>()
+    for whole in work.flat_map(one => one.arguments) + [answer] { whole.add_cells(edit cells) }
+
+    var lists = List<Span>()
+    for _, cell in cells {
+      made = cell.made else continue
+      lists.push(made.span)
+      reasons = Fact.list(Frozen.of(cell)).whole().by(:operand).reasons()
+      built.push(Visit { context: made.context, span: made.shown_at, reasons })
+    }
+
+    expected = work.map(one => one.expr).filter(expr => expr.form is not :unary(:later, _))
+    left.push(sorted_out(expected, lists, lists))
 
     // A copy's parameters are unknown for the reasons of its first call.
-    for at, made in work_in(specialized.program.functions[number].body) {
+    calls = work.filter(one => one.expr.form is :call(_, _))
+    body = specialized.program.functions[number].body
+    for at, made in work_in(body).filter(expr => expr.form is :call(_, _)) {
       :call(callee, _) = made.form else continue
-      if not scopes.has(callee) and expected.get(at) is some(call) and call.expr.span == made.span {
+      if not scopes.has(callee) and calls.get(at) is some(call) and call.expr.span == made.span {
         called = specialized.variants[callee]
         scopes[callee] = scope_of(called, position => call.passed(called.function, position))
       }
@@ -71,17 +103,31 @@ pub fn study(seed: u32) -> Study? {
   }
 
   visits = copy walker.visits
-  Study { source: sample.source(), program, limits, specialized, visits, work_left }
+  Study { source: sample.source(), program, limits, specialized, visits, built, left }
+}
+
+// `places` are where the lists that should be built were written.
+pub fn left_in(body: Expr, places: [Span]) -> Left { sorted_out(work_in(body), places, []) }
+
+fn sorted_out(work: [Expr], places: [Span], lists: [Span]) -> Left {
+  var left = Left { work: [], lists: copy lists }
+  for expr in work {
+    is_list = expr.form is :binary(:prepend, _, _) and places.has(expr.span)
+    if is_list { left.lists.push(expr.span) } else { left.work.push(place_of(expr)) }
+  }
+
+  left.lists.sort_by(span => (span.start, span.end))
+  left
 }
 
 // The operations, tests and calls, each after its parts.
-pub fn work_in(expr: Expr) -> List<Expr> {
+fn work_in(expr: Expr) -> List<Expr> {
   inner = expr.children().flat_map(child => work_in(child))
   if expr.form is :literal(_) | :variable(_) | :bind(_, _, _) { inner } else { inner + [expr] }
 }
 
 // A test that's left doesn't keep its span.
-pub fn place_of(work: Expr) -> Span {
+fn place_of(work: Expr) -> Span {
   if work.form is :branch(_, _, _) { nowhere } else { work.span }
 }
 
@@ -96,12 +142,53 @@ fn scope_of(variant: Variant, unknown: fn(Size) -> Fact) -> List<Fact> {
 
 // Only a limit can be why a known argument is passed at run time.
 fn Work.passed(self, function: Size, position: Size) -> Fact {
-  if @arguments[position] is :waits(_) { return @arguments[position] }
+  if @arguments[position] is not :known(_) { return @arguments[position].whole() }
   varies = begins(:copy_limit(Parameter { function, position }))
   if @is_over_limit { varies.also(begins(:unfold_limit(@expr.span, :calls))) } else { varies }
 }
 
 fn begins(cause: Cause) -> Fact { :waits([Delay { route: :itself, cause }]) }
+
+fn Fact.knowledge(self) -> Knowledge {
+  match self {
+    :known(_) => :whole
+    :list(_) => :part
+    :waits(_) => :nothing
+  }
+}
+
+// A list that's needed whole waits for each of its unknown items.
+fn Fact.whole(self) -> Fact {
+  :list(cell) = self else return self
+  Fact.waits(cell.head.whole().reasons() + cell.tail.whole().reasons()).by(:variable)
+}
+
+fn Fact.add_cells(self, edit cells: Map<Int, Cell>) {
+  :list(cell) = self else return
+  cells[cell.id] = cell.value
+  cell.head.add_cells(edit cells)
+  cell.tail.add_cells(edit cells)
+}
+
+// Returns none unless it's known to be a list.
+fn Fact.items(self) -> List<Fact>? {
+  match self {
+    :known(:empty) => []
+    :known(:pair(pair)) => [Fact.known(pair.head)] + try Fact.known(pair.tail).items()
+    :list(cell) => [cell.head] + try cell.tail.items()
+    else => none
+  }
+}
+
+fn Fact.weight(self) -> Int { (@items() else []).sum(item => 1 + item.weight()) }
+
+fn are_different(a: Fact, b: Fact) -> Bool {
+  if a is :waits(_) or b is :waits(_) { return false }
+  if a is :known(first) and b is :known(second) { return first != second }
+  ours = a.items() else return true
+  theirs = b.items() else return true
+  ours.size != theirs.size or any at in 0..ours.size { are_different(ours[at], theirs[at]) }
+}
 
 fn Fact.reasons(self) -> List<Delay> {
   if self is :waits(reasons) { reasons } else { [] }
@@ -117,70 +204,106 @@ fn Fact.also(self, other: Fact) -> Fact {
   if other is :waits(reasons) { :waits(@reasons() + reasons) } else { self }
 }
 
-fn Walker.enter(edit self, function: Size, scope: [Fact], is_unfolding: Bool) -> Fact {
-  context = Context { function, is_known: scope.map(fact => fact is :known(_)) }
-  @walk(copy @program.functions[function].body, Frame { context, scope: copy scope, is_unfolding })
+fn Walker.enter(
+  edit self,
+  function: Size,
+  scope: [Fact],
+  is_unfolding: Bool,
+  is_needed_whole: Bool,
+) -> Fact {
+  context = Context { function, known: scope.map(fact => fact.knowledge()) }
+  frame = Frame { context, scope: copy scope, is_unfolding, is_needed_whole }
+  @walk(copy @program.functions[function].body, frame)
 }
 
 fn Walker.walk(edit self, expr: Expr, frame: Frame) -> Fact {
   var own_lets = Fact.known(:empty)  // They're shown as a delay, even if the result is known.
-  fact = match expr.form {
-    :literal(value) => Fact.known(value)
-    :variable(slot) => frame.scope[slot].by(:variable)
+  (fact, route) = match expr.form {
+    :literal(value) => (Fact.known(value), Route.itself)
+    :variable(slot) => (frame.scope[slot].by(:variable), Route.variable)
     :bind(_, value, body) => {
       (bound, is_work) = @walk_value(value.value, frame)
       rest = @walk(body.value, Frame { ..frame, scope: frame.scope + [bound] }).by(:body)
       if is_work { own_lets = bound.by(:bound_value) }
-      if rest is :waits(_) { rest.also(own_lets) } else { rest }
+      (if rest is :waits(_) { rest.also(own_lets) } else { rest }, Route.body)
     }
-    :branch(_, _, _) => @branch(expr, frame)
-    :unary(_, _) | :binary(_, _, _) => @operation(expr, frame)
-    :call(function, _) => @call(expr, function, frame, edit own_lets)
+    :branch(_, _, _) => (@branch(expr, frame), Route.branch_taken)
+    :unary(_, _) | :binary(_, _, _) => (@operation(expr, frame), Route.itself)
+    :call(function, _) => (@call(expr, function, frame, edit own_lets), Route.unfolded)
   }
 
-  @visits.push(Visit {
-    context: frame.context,
-    span: expr.span,
-    reasons: fact.also(own_lets).reasons(),
-  })
+  shown = if frame.is_needed_whole and route != :itself and fact is :list(_) {
+    fact.whole().by(route)
+  } else {
+    fact
+  }
 
+  reasons = shown.also(own_lets).reasons()
+  @visits.push(Visit { context: frame.context, span: expr.span, reasons })
   fact
 }
 
 // Also returns whether the value is unknown and takes work, and so needs a `let`.
 fn Walker.walk_value(edit self, expr: Expr, frame: Frame) -> (Fact, Bool) {
   before = @work.size
-  fact = @walk(expr, frame)
+  fact = @walk(expr, Frame { ..frame, is_needed_whole: false })
   (fact, fact is :waits(_) and @work.size > before)
 }
 
 fn Walker.branch(edit self, expr: Expr, frame: Frame) -> Fact {
   [condition, yes, no] = expr.children() else panic("a branch has three parts")
-  undecided = match @walk(condition, frame) {
+  whole = Frame { ..frame, is_needed_whole: true }
+  decided = @walk(condition, whole)
+  undecided = match decided {
     :known(:truth(holds)) => return @walk(if holds { yes } else { no }, frame).by(:branch_taken)
     :known(other) => begins(:failure(condition.span, Fault.wrong_type(:truth, other).message()))
-    waiting => waiting
+    waiting => waiting.whole()
   }
 
   if frame.is_unfolding { fail Halt.undecided(undecided) }
-  _ = @walk(yes, frame)
-  _ = @walk(no, frame)
-  @work.push(Work { expr })
+  arguments = [decided, @walk(yes, whole), @walk(no, whole)]
+  @work.push(Work { expr, arguments })
   undecided.by(:condition)
 }
 
 fn Walker.operation(edit self, expr: Expr, frame: Frame) -> Fact {
   var operands = List<Fact>()
-  for child in expr.children() { operands.push(@walk(child, frame)) }
+  spelled = if expr.span == nowhere { frame.spelled } else { expr.span }
+  for child in expr.children() {
+    is_needed_whole = match expr.form {
+      :unary(:head | :tail | :is_empty | :is_list | :is_number | :is_text, _) => false
+      :binary(:equal | :unequal, _, _) => operands.first() is some(:waits(_))
+      :binary(:prepend, _, _) => frame.is_needed_whole
+      else => true
+    }
+
+    operands.push(@walk(child, Frame { ..frame, is_needed_whole, spelled }))
+  }
+
   fact = match (expr.form, operands[..]) {
     (:unary(:later, _), [:known(_)]) => begins(:later(expr.span))
     (:unary(operator, _), [:known(a)]) => computed(expr.span, operator.apply(a))
     (:binary(operator, _, _), [:known(a), :known(b)]) => computed(expr.span, operator.apply(a, b))
-    else => Fact.waits(operands.flat_map(operand => operand.reasons())).by(:operand)
+    (:unary(:head, _), [:list(cell)]) => return cell.head.by(:variable)
+    (:unary(:tail, _), [:list(cell)]) => cell.tail
+    (:unary(:is_list, _), [:list(_)]) => Fact.known(:truth(true))
+    (:unary(:is_empty | :is_number | :is_text, _), [:list(_)]) => Fact.known(:truth(false))
+    (:binary(:equal, _, _), [a, b]) if are_different(a, b) => Fact.known(:truth(false))
+    (:binary(:unequal, _, _), [a, b]) if are_different(a, b) => Fact.known(:truth(true))
+    (:binary(:prepend, _, _), [head, tail])
+      if not frame.is_needed_whole and tail.items() is not none =>
+        @cell(Made { span: expr.span, context: frame.context, shown_at: spelled }, head, tail)
+    else => Fact.waits(operands.flat_map(operand => operand.whole().reasons())).by(:operand)
   }
 
-  if fact is :waits(_) { @work.push(Work { expr }) }
+  if fact.weight() > 500 { fail Halt.too_large }
+  if fact is :waits(_) { @work.push(Work { expr, arguments: operands }) }
   fact
+}
+
+fn Walker.cell(edit self, made: Made?, head: Fact, tail: Fact) -> Fact {
+  @cells += 1
+  :list(Frozen.of(Cell { id: @cells, made, head, tail }))
 }
 
 fn computed(span: Span, answer: Answer) -> Fact {
@@ -201,7 +324,7 @@ fn Walker.call(edit self, expr: Expr, function: Size, frame: Frame, edit own_let
 
   (visits, work) = (@visits.size, @work.size)
   if not frame.is_unfolding { @calls_left = @unfold_limit }
-  unfolded = @unfold(function, arguments) catch halt {
+  unfolded = @unfold(function, arguments, frame.is_needed_whole) catch halt {
     fact = match halt {
       :undecided(condition) => condition.by(:copied)
       :over_limit if not frame.is_unfolding => begins(:unfold_limit(expr.span, :calls))
@@ -218,8 +341,8 @@ fn Walker.call(edit self, expr: Expr, function: Size, frame: Frame, edit own_let
   unfolded.by(:unfolded)
 }
 
-fn Walker.unfold(edit self, function: Size, arguments: [Fact]) -> Fact {
+fn Walker.unfold(edit self, function: Size, arguments: [Fact], is_needed_whole: Bool) -> Fact {
   if @calls_left == 0 { fail Halt.over_limit }
   @calls_left -= 1
-  @enter(function, arguments, is_unfolding: true)
+  @enter(function, arguments, true, is_needed_whole)
 }

@@ -44,48 +44,64 @@ fn Listing.section(self, context: Context, number: Size) -> Text {
   heading = "# {function.name}{knowledge(function, context)}"
   count = whole.computed + whole.delayed
   times = if count == 1 { "once" } else { count.with_noun("time") }
-  if whole.delayed == 0 and not whole.has_lets { return "{heading}: computed now, {times}\n" }
-
   var remarks = List<Remark>()
-  @collect_remarks(function.body, number, edit remarks)
+  _ = @collect_remarks(function.body, number, edit remarks)
+  if whole.delayed == 0 and not remarks.any(remark => remark.underline == "^") {
+    return "{heading}: computed now, {times}\n"
+  }
+
   "{heading}: specialized {times}\n{@excerpt(function.span, remarks)}"
 }
 
 fn knowledge(function: Function, context: Context) -> Text {
-  var known = List<Text>()
+  var whole = List<Text>(), part = List<Text>()
   for position, name in function.parameters {
-    if context.is_known[position] { known.push(name) }
+    if context.known[position] is :whole { whole.push(name) }
+    if context.known[position] is :part { part.push(name) }
   }
 
-  if function.parameters.is_empty() { return "" }
-  last = known.pop() else "nothing"
-  if known.is_empty() {
-    ", with {last} known"
-  } else {
-    ", with {known.join(", ")} and {last} known"
+  match (whole.is_empty(), part.is_empty()) {
+    _ if function.parameters.is_empty() => ""
+    (_, true) => ", with {in_words(whole)} known"
+    (true, false) => ", with {in_words(part)} partly known"
+    (false, false) => ", with {in_words(whole)} known, and {in_words(part)} partly known"
   }
 }
 
+fn in_words(take names: List<Text>) -> Text {
+  var others = names
+  last = others.pop() else "nothing"
+  if others.is_empty() { last } else { "{others.join(", ")} and {last}" }
+}
+
 // The remarks come out in the order of their starts. An expression that's done now gets none for
-// its parts, unless they leave some work.
-fn Listing.collect_remarks(self, expr: Expr, context: Size, edit remarks: List<Remark>) {
+// its parts, unless they leave something. Returns whether it makes a list that's built at run time.
+fn Listing.collect_remarks(self, expr: Expr, context: Size, edit remarks: List<Remark>) -> Bool {
   span = expr.span
+  var shows_parts = true, builds = false
   if span != nowhere {
     tally = @notes.tally(context, span) else {
       remarks.push(Remark { span, underline: ".", message: "never reached" })
-      return
+      return false
     }
 
-    if expr.form is :literal(_) { return }
-    if tally.delayed == 0 {
+    if expr.form is :literal(_) { return false }
+    builds = tally.is_built
+    if tally.delays.is_empty() {
       remarks.push(Remark { span, underline: "-", message: "now" })
-      if not tally.has_lets { return }
+      shows_parts = tally.has_parts_left
     } else {
       remarks.push(Remark { span, underline: "^", message: @explanation(tally) })
     }
   }
 
-  for child in expr.children() { @collect_remarks(child, context, edit remarks) }
+  before = remarks.size
+  for child in expr.children() {
+    if @collect_remarks(child, context, edit remarks) { builds = true }
+  }
+
+  if not shows_parts and not builds { remarks.truncate(before) }
+  builds
 }
 
 fn Listing.explanation(self, tally: Tally) -> Text {
@@ -95,7 +111,7 @@ fn Listing.explanation(self, tally: Tally) -> Text {
     reasons.push("and {(delays.size - reasons.size).with_noun("other reason")}")
   }
 
-  share = if tally.computed == 0 {
+  share = if tally.computed == 0 or tally.is_built {
     ""
   } else {
     " ({tally.delayed} of {tally.delayed + tally.computed} times)"

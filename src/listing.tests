@@ -61,6 +61,37 @@ test "the work inside an expression that's done now still has its reason" {
     """
 }
 
+test "what's done early on a list is done now, and an unknown item keeps its own reason" {
+  source = """
+    def f(x, y) = let p = [x, 1] in
+      if is_empty(p) then 0 else g(head(tail([x, y])), p)
+    def g(a, l) = head(tail(l)) + a :: l
+    """
+  expect annotated(source, []) == """
+    # f, with nothing known: specialized once
+    #    1 | def f(x, y) = let p = [x, 1] in
+    #      |               ^^^^^^^^^^^^^^^^^ its body needs the input `y`
+    #      |                       ^^^^^^ an operand needs the input `x`
+    #      |                        ^ it needs the input `x`
+    #    2 |   if is_empty(p) then 0 else g(head(tail([x, y])), p)
+    #      |   ^^^^^^^^^^^^^^^^^^^^^^^^^^^^^^^^^^^^^^^^^^^^^^^^^^^ the branch taken needs the input `y`
+    #      |      ----------- now
+    #      |                       . never reached
+    #      |                              ^^^^^^^^^^^^^^^^^^^^^^^^ unfolded, but its result needs the input `y`
+    #      |                                ^^^^^^^^^^^^^^^^^^ it needs the input `y`
+    #      |                                     ------------ now
+    #      |                                                    - now
+    #
+    # g, with l partly known: specialized once
+    #    3 | def g(a, l) = head(tail(l)) + a :: l
+    #      |               ^^^^^^^^^^^^^^^^^^^^^^ an operand needs the input `y`
+    #      |               ^^^^^^^^^^^^^^^^^ an operand needs the input `y`
+    #      |               ------------- now
+    #      |                               ^ it needs the input `y`
+    #      |                                    ^ it needs the input `x`
+    """
+}
+
 test "each kind of cause has its own explanation" {
   library = """
     def count(n, i) = if i == n then i else count(n, i + 1)
@@ -124,7 +155,7 @@ fn has_remarks_throughout(expr: Expr, remarks: [Remark]) -> Bool {
 }
 
 test "every operation and call that's left of a made-up program has its reason shown" (seed: u32) {
-  var sample = samples.new(seed)
+  var sample = samples.either(seed)
   source = sample.source()
   program = sample.program()
   known = sample.some_inputs()
@@ -140,7 +171,7 @@ test "every operation and call that's left of a made-up program has its reason s
 
   var remarks = List<Remark>()
   for context, number in result.notes.contexts {
-    listing.collect_remarks(program.functions[context.function].body, number, edit remarks)
+    _ = listing.collect_remarks(program.functions[context.function].body, number, edit remarks)
   }
 
   expect result.program.functions.all(function => has_remarks_throughout(function.body, remarks))
@@ -164,11 +195,16 @@ test "each reason for a made-up program is true, and so is each count" (seed: u3
   expect study.visits.all(visit => notes.contexts.has(visit.context))
   for context, number in notes.contexts {
     var remarks = List<Remark>()
-    listing.collect_remarks(study.program.functions[context.function].body, number, edit remarks)
+    _ = listing.collect_remarks(
+      study.program.functions[context.function].body,
+      number,
+      edit remarks,
+    )
     for remark in remarks {
       expect (remark.underline == ".") == not by_place.has((context, remark.span))
       visits = by_place.get((context, remark.span)) else continue
-      reasons = visits.flat_map(visit => visit.reasons)
+      built = study.built.filter(visit => visit.context == context and visit.span == remark.span)
+      reasons = (visits + built).flat_map(visit => visit.reasons)
       expect (remark.underline == "-") == reasons.is_empty()
 
       tally = notes.tally(number, remark.span) else panic("it was reached")

@@ -29,13 +29,16 @@ pub type Route =
 pub data Delay { route: Route, cause: Cause }
 
 // A function's expressions are counted apart for each choice of which parameters are known.
-pub data Context { function: Size, is_known: List<Bool> }
+pub data Context { function: Size, known: List<Knowledge> }
+
+pub type Knowledge = nothing | part | whole
 
 pub data Tally {
   computed: Int = 0,
   delayed: Int = 0,
   delays: Set<Delay> = Set(),
-  has_lets: Bool = false,  // Whether a result that didn't wait came with work that did.
+  has_parts_left: Bool = false,  // Whether some of it had to wait, even when its result didn't.
+  is_built: Bool = false,        // Whether it made a partly known list that's needed whole.
 }
 
 pub type Notes {
@@ -51,15 +54,22 @@ pub fn Notes.number_of(edit self, context: Context) -> Size {
 }
 
 // `delay` is none if the expression was computed.
-pub fn Notes.mark(edit self, context: Size, span: Span, take delay: Delay?, has_lets: Bool) {
+pub fn Notes.mark(edit self, context: Size, span: Span, take delay: Delay?, has_parts_left: Bool) {
   edit tally = @tallies.get_or_insert((context, span), Tally {})
-  if has_lets { tally.has_lets = true }
+  if has_parts_left { tally.has_parts_left = true }
   if delay is some(why) {
     tally.delayed += 1
     tally.delays.add(why)
   } else {
     tally.computed += 1
   }
+}
+
+// That's only found out afterward, so the expression has been counted as computed.
+pub fn Notes.mark_built(edit self, context: Size, span: Span, cause: Cause) {
+  edit tally = @tallies.get_or_insert((context, span), Tally {})
+  tally.is_built = true
+  tally.delays.add(Delay { route: :operand, cause })
 }
 
 // Returns none if the expression was never reached in that context.

@@ -2,9 +2,9 @@
 import ./lexer { Span }
 import ./notes { Delay }
 import ./operators { Binary, Fault, Unary }
-import ./residues { Outcome, Residue }
+import ./residues { Cell, Outcome, Residue, Source }
 import ./syntax
-import ./values { Value }
+import ./values
 
 // A few calls can build a list that's too large to print, so past these it's built at run time.
 const max_built_weight = 100_000
@@ -13,6 +13,13 @@ const max_built_nesting = 1_000
 pub fn unary(span: Span, operator: Unary, operand: Residue) -> Outcome {
   delay = match operand {
     :delayed(_, delay) => Delay { route: :operand, cause: delay.cause }
+    :partial(cell) => {
+      if taken_apart(operator, cell.value) is some(residue) {
+        return Outcome { residue }.by(:variable)
+      }
+
+      Delay { route: :operand, cause: cell.label().cause }
+    }
     :known(_) if operator is :later => Delay { route: :itself, cause: :later(span) }
     :known(value) => match operator.apply(value) {
       :value(answer) => return Outcome { residue: :known(answer) }
@@ -23,24 +30,93 @@ pub fn unary(span: Span, operator: Unary, operand: Residue) -> Outcome {
   Outcome { residue: :delayed(syntax.unary(span, operator, operand.code()), delay) }
 }
 
-pub fn binary(span: Span, operator: Binary, left: Residue, take right: Outcome) -> Outcome {
-  delay = match (left, right.residue) {
-    (:delayed(_, delay), _) | (_, :delayed(_, delay)) => Delay {
-      route: :operand,
-      cause: delay.cause,
-    }
-    (:known(first), :known(second)) => match operator.apply(first, second) {
-      :value(built) if is_too_large(built) => Delay { route: :itself, cause: :too_large }
-      :value(value) => return Outcome { lets: take right.lets, residue: :known(value) }
-      :fault(fault) => failure(span, fault)
+// The others need a list whole.
+pub fn takes_apart(operator: Unary) -> Bool {
+  operator is not (:negate | :invert | :raise | :later)
+}
+
+fn taken_apart(operator: Unary, cell: Cell) -> Residue? {
+  match operator {
+    :head => cell.head
+    :tail => cell.tail
+    :is_list => :known(:truth(true))
+    :is_empty | :is_number | :is_text => :known(:truth(false))
+    :negate | :invert | :raise | :later => none
+  }
+}
+
+// A `::` only makes a partly known list if there's a `source` for it.
+pub fn binary(
+  span: Span,
+  operator: Binary,
+  left: Residue,
+  take right: Outcome,
+  take source: Source?,
+) -> Outcome {
+  residue = settled(span, operator, left, right.residue, source) catch delay {
+    code = syntax.binary(span, operator, left.code(), right.code())
+    return Outcome { residue: :delayed(code, delay) }
+  }
+
+  Outcome { lets: take right.lets, residue }
+}
+
+// Fails with the reason if the operation has to wait.
+fn settled(
+  span: Span,
+  operator: Binary,
+  left: Residue,
+  right: Residue,
+  take source: Source?,
+) -> Residue {
+  if left is :known(first) and right is :known(second) {
+    return match operator.apply(first, second) {
+      :value(value) => within_limits(:known(value))
+      :fault(fault) => fail failure(span, fault)
     }
   }
 
-  Outcome { residue: :delayed(syntax.binary(span, operator, left.code(), right.code()), delay) }
+  if operator is :prepend and take source is some(origin) and right.is_list() {
+    return within_limits(residues.partial(span, origin, left, right))
+  }
+
+  if operator is :equal | :unequal and differ(left, right) {
+    return :known(:truth(operator is :unequal))
+  }
+
+  cause = left.cause() else right.cause() else panic("one of them isn't known")
+  fail Delay { route: :operand, cause }
 }
 
-fn is_too_large(value: Value) -> Bool {
-  value.weight() > max_built_weight or value.nesting() > max_built_nesting
+fn within_limits(take built: Residue) -> Residue {
+  measures = built.measures()
+  if measures.weight > max_built_weight or measures.nesting > max_built_nesting {
+    fail Delay { route: :itself, cause: :too_large }
+  }
+
+  built
+}
+
+// Whether a length, a kind or a known item shows that they differ.
+fn differ(left: Residue, right: Residue) -> Bool {
+  var ours = copy left, theirs = copy right
+  loop {
+    if ours is :delayed(_, _) or theirs is :delayed(_, _) { return false }
+    if ours is :known(a) and theirs is :known(b) { return not values.are_equal(a, b) }
+    (our_head, our_tail) = halves(ours) else return true
+    (their_head, their_tail) = halves(theirs) else return true
+    if differ(our_head, their_head) { return true }
+    ours = our_tail
+    theirs = their_tail
+  }
+}
+
+fn halves(list: Residue) -> (Residue, Residue)? {
+  match list {
+    :known(:pair(pair)) => (:known(pair.head), :known(pair.tail))
+    :partial(cell) => (cell.head, cell.tail)
+    :known(_) | :delayed(_, _) => none
+  }
 }
 
 // An operation that fails is kept, so that it fails at run time, and only if it's reached.

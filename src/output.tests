@@ -13,7 +13,7 @@ test "a text that parses as another program is refused" {
 }
 
 test "a made-up program's text is accepted, and asks for just the unknown inputs" (seed: u32) {
-  var sample = samples.new(seed)
+  var sample = samples.either(seed)
   program = sample.program()
   entry = Variant { function: 0, known: sample.some_inputs() }
   limits = Limits { unfolding: sample.pick([Size(0), 3, 60]), copies: sample.pick([Size(0), 8]) }

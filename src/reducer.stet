@@ -3,13 +3,14 @@
 // original functions.
 part proofs/reducer
 
+import ./bulk
 import ./effort { Effort, Runaway }
 import ./lexer { Span, nowhere }
 import ./meaning
-import ./notes { Cause, Context, Delay, Exceeded, Notes, Route }
+import ./notes { Cause, Context, Delay, Exceeded, Knowledge, Notes, Route }
 import ./operations
 import ./operators { Answer, Fault }
-import ./residues { Outcome, Residue, code_of, delayed, in_slot, value_of }
+import ./residues { Outcome, Residue, Source, code_of, delayed, in_slot, value_of }
 import ./syntax { Expr, Parameter, Program }
 import ./tidy { Setting }
 import ./values { Value }
@@ -41,6 +42,7 @@ type Reducer {
   waiting_calls: List<WaitingCall> = [],
   calls_left: Size = 0,
   operations: Int = 0,  // How many the outermost call has left for run time so far.
+  lists: Size = 0,      // How many numbers have been given to partly known lists.
   // The function of the outermost call that's being unfolded, and its latest call's arguments.
   outermost_function: Size = 0,
   latest_atoms: List<Residue> = [],
@@ -55,6 +57,10 @@ data Place {
   depth: Size = 0,
   named_arguments: Size = 0,  // How many of the variables are arguments' `let`s.
   is_unfolding: Bool = false,
+  // What would hold a list that's made here. This is none if it's needed whole, and so is just
+  // built.
+  holder: Str? = none,
+  span: Span = nowhere,  // The nearest expression that's spelled out in the source.
 }
 
 data Call { span: Span, function: Size, arguments: Frozen<List<Expr>> }
@@ -70,7 +76,15 @@ type Stop = must_wait(Cause) | limit(Exceeded)
 
 fn Place.deeper(self) -> Place { Place { ..self, depth: @depth + 1 } }
 
+fn Place.held_by(self, holder: Str?) -> Place { Place { ..self, holder } }
+
+fn Place.for_operand(self, is_taken_apart: Bool) -> Place {
+  @held_by(if is_taken_apart { "list" } else { none })
+}
+
 fn Place.after(self, outcome: Outcome) -> Place {
+  from self
+
   Place { ..self, slots: @slots + outcome.lets.size }
 }
 
@@ -125,7 +139,13 @@ pub fn reduce(
 }
 
 fn Reducer.context_of(edit self, function: Size, atoms: [Residue]) -> Size {
-  @notes.number_of(Context { function, is_known: atoms.map(atom => atom is :known(_)) })
+  @notes.number_of(Context { function, known: atoms.map(atom => knowledge_of(atom)) })
+}
+
+table knowledge_of(atom: Residue) -> Knowledge {
+  :known(_)      => :whole
+  :partial(_)    => :part
+  :delayed(_, _) => :nothing
 }
 
 // `scope` has the atom that stands for each of the source's variables.
@@ -156,24 +176,33 @@ fn Reducer.reduce(
 
   if place.is_unfolding and outcome.lets.size > max_unfolded_nesting { fail Stop.limit(:nesting) }
   if place.context is some(context) {
-    @notes.mark(context, expr.span, delay_of(expr, outcome), not outcome.lets.is_empty())
+    is_new_list = expr.form is :binary(_, _, _) and outcome.residue is :partial(_)
+    has_parts_left = is_new_list or not outcome.lets.is_empty()
+    @notes.mark(context, expr.span, delay_of(expr, outcome, place), has_parts_left)
   }
 
   outcome
 }
 
 // A `let` or a call that leaves a `let` of its own has to wait for that, even if its result
-// doesn't.
-fn delay_of(expr: Expr, outcome: Outcome) -> Delay? {
+// doesn't. A partly known list only has to wait where it's needed whole.
+fn delay_of(expr: Expr, outcome: Outcome, place: Place) -> Delay? {
   if outcome.residue is :delayed(_, delay) { return delay }
-  route: Route = match expr.form {
-    :bind(_, _, _) => :bound_value
-    :call(_, _) => :argument
-    else => return none
+  if expr.form is :bind(_, _, _) | :call(_, _)
+      and outcome.lets.last_where(one => one.owner == expr.span) is some(own) {
+    route: Route = if expr.form is :call(_, _) { :argument } else { :bound_value }
+    return Delay { route, cause: own.cause }
   }
 
-  own = try outcome.lets.last_where(one => one.owner == expr.span)
-  Delay { route, cause: own.cause }
+  if place.holder is not none { return none }
+  cause = try outcome.residue.cause()
+  match expr.form {
+    :variable(_) => Delay { route: :variable, cause }
+    :bind(_, _, _) => Delay { route: :body, cause }
+    :branch(_, _, _) => Delay { route: :branch_taken, cause }
+    :call(_, _) => Delay { route: :unfolded, cause }
+    :literal(_) | :unary(_, _) | :binary(_, _, _) => none
+  }
 }
 
 fn Reducer.bind(
@@ -189,7 +218,7 @@ fn Reducer.bind(
   claim if succeeds { agrees(program, expr, scope, place.slots, result, slack) }
 
   :bind(name, value, body) = expr.form else panic("this is a `let`")
-  reduced = @reduce(program, value.value, edit scope, place)
+  reduced = @reduce(program, value.value, edit scope, place.held_by(name))
   is_kept = reduced.residue.takes_work()
   bound = reduced.named(name, expr.span, place.slots)
   scope.push(copy bound.residue)
@@ -215,7 +244,8 @@ fn Reducer.branch(
   claim if succeeds { agrees(program, expr, scope, place.slots, result, slack) }
 
   :branch(condition, yes, no) = expr.form else panic("this is an `if`")
-  decided = @reduce(program, condition.value, edit scope, place)
+  whole = place.held_by(none)
+  decided = @reduce(program, condition.value, edit scope, whole)
   cause = match decided.residue {
     :known(:truth(holds)) => {
       taken = if holds { yes.value } else { no.value }
@@ -223,12 +253,13 @@ fn Reducer.branch(
       return rest.by(:branch_taken).after(decided.lets)
     }
     :known(other) => Cause.failure(condition.span, Fault.wrong_type(:truth, other).message())
+    :partial(cell) => cell.label().cause
     :delayed(_, delay) => delay.cause
   }
 
   if place.is_unfolding { fail Stop.must_wait(cause) }
-  if_true = @reduce(program, yes.value, edit scope, place).code()
-  if_false = @reduce(program, no.value, edit scope, place).code()
+  if_true = @reduce(program, yes.value, edit scope, whole).code()
+  if_false = @reduce(program, no.value, edit scope, whole).code()
   code = syntax.branch(nowhere, decided.code(), if_true, if_false)
   Outcome { residue: delayed(code, :condition, cause) }
 }
@@ -246,7 +277,8 @@ fn Reducer.unary(
   claim if succeeds { agrees(program, expr, scope, place.slots, result, slack) }
 
   :unary(operator, inner) = expr.form else panic("this has one operand")
-  operand = @reduce(program, inner.value, edit scope, place)
+  operand =
+    @reduce(program, inner.value, edit scope, place.for_operand(operations.takes_apart(operator)))
   outcome = operations.unary(expr.span, operator, operand.residue)
   @count_operation(outcome, place)
   outcome.after(operand.lets)
@@ -265,11 +297,29 @@ fn Reducer.binary(
   claim if succeeds { agrees(program, expr, scope, place.slots, result, slack) }
 
   :binary(operator, first, second) = expr.form else panic("this has two operands")
-  left = @reduce(program, first.value, edit scope, place)
-  right = @reduce(program, second.value, edit scope, place.after(left))
-  outcome = operations.binary(expr.span, operator, left.residue, right)
+  is_comparison = operator is :equal | :unequal
+  var inner = if operator is :prepend { place } else { place.for_operand(is_comparison) }
+  if expr.span != nowhere { inner.span = expr.span }
+  var left = @reduce(program, first.value, edit scope, inner)
+  if is_comparison and left.residue is :delayed(_, _) { inner.holder = none }
+
+  source = if operator is :prepend { @source_of_list(inner) } else { none }
+  names_item = source is not none and left.residue.takes_work()
+  if names_item { left = left.named("item", nowhere, place.slots) }
+  right = @reduce(program, second.value, edit scope, inner.after(left))
+  outcome = operations.binary(expr.span, operator, left.residue, right, source)
   @count_operation(outcome, place)
+  if names_item and outcome.residue is :delayed(_, _) {
+    left.lets[left.lets.size - 1].name = tidy.needless_let
+  }
+
   outcome.after(left.lets)
+}
+
+fn Reducer.source_of_list(edit self, place: Place) -> Source? {
+  name = try place.holder
+  @lists += 1
+  Source { number: @lists, name, span: place.span, context: place.context }
 }
 
 fn Reducer.count_operation(edit self, outcome: Outcome, place: Place) {
@@ -301,9 +351,9 @@ fn Reducer.call(
 
   var arguments = List<Argument>(), place = outer
   for at, source in call.arguments.value {
-    reduced = @reduce(program, source, edit scope, place)
-    if reduced.residue.takes_work() { place.named_arguments += 1 }
     name = program.functions[call.function].parameters[at][..]
+    reduced = @reduce(program, source, edit scope, place.held_by(name))
+    if reduced.residue.takes_work() { place.named_arguments += 1 }
     argument = Argument { outcome: reduced.named(name, call.span, place.slots), slots: place.slots }
     place = place.after(argument.outcome)
     arguments.push(argument)
@@ -335,13 +385,14 @@ fn Reducer.leave_without_lets(
     agrees_with_rest(program, call, [], scope, place.slots, Outcome { residue: result }, slack)
   }
 
+  cause: Cause = :unfold_limit(call.span, :nesting)
   var arguments = List<Residue>()
   for source in call.arguments.value {
-    outcome = @reduce(program, source, edit scope, place)
-    arguments.push(outcome.in_place())
+    outcome = @reduce(program, source, edit scope, place.held_by(none))
+    arguments.push(outcome.hidden(cause))
   }
 
-  delayed(@wait_for(call, arguments), :itself, :unfold_limit(call.span, :nesting))
+  delayed(@wait_for(call, arguments), :itself, cause)
 }
 
 // Unfolds an outermost call in full or not at all, since half of a runaway recursion is just bulk.
@@ -412,25 +463,16 @@ fn Reducer.give_up(
   Runaway { exceeded, depth: place.depth, is_steady, entered: @entered }
 }
 
+// Only code counts, and not a result that's known or partly known.
 fn excess_of(unfolded: Outcome, steady: Set<Parameter>) -> Exceeded? {
-  if unfolded.lets.is_empty() and unfolded.residue is :known(_) { return none }
-  code = unfolded.code()
-  if not code.nests_within(max_unfolded_nesting) { return :nesting }
-  if weight(code, steady) > max_unfolded_weight { :size } else { none }
-}
-
-// Counts the expressions, and the items of each constant wherever it will be used.
-fn weight(expr: Expr, steady: Set<Parameter>) -> i128 {
-  if expr.form is :literal(value) { return 1 + value.weight() }
-  var total: i128 = 1
-  for position, child in expr.children() {
-    is_built_in = child.form is :literal(_)
-      and expr.form is :call(function, _)
-      and steady.has(Parameter { function, position })
-    if not is_built_in { total += weight(child, steady) }
+  code = if unfolded.residue is :delayed(_, _) {
+    unfolded.code()
+  } else {
+    Outcome { lets: unfolded.lets, residue: :known(:empty) }.code()
   }
 
-  total
+  if not bulk.nests_within(code, max_unfolded_nesting) { return :nesting }
+  if bulk.weight(code, steady) > max_unfolded_weight { :size } else { none }
 }
 
 // Leaves a call for run time. The known arguments that its recursion was changing are hidden, or

@@ -10,7 +10,24 @@ import ./syntax { Expr }
 import ./tidy { Setting }
 import ./values { Value }
 
-pub type Residue = known(Value) | delayed(Expr, Delay)
+pub type Residue = known(Value) | partial(Frozen<Cell>) | delayed(Expr, Delay)
+
+// A partly known list. Its items are atoms, so it takes no work until it's needed whole. Then
+// `code` is written at each place that needs it, and `building` later has those places share one
+// list.
+pub type Cell { pub readonly code: Expr, pub readonly head: Residue, pub readonly tail: Residue }
+  claim @code.form is :binary(:prepend, head, tail)
+    and head.value == code_of(@head)
+    and tail.value == code_of(@tail)
+
+// Marks the code of a partly known list. Code with the same number stands for the very same list.
+pub data Label { source: Source, cause: Cause, measures: Measures }
+
+// The `::` that made a list, and the name for a `let` that holds it.
+pub data Source { number: Size, name: Text, span: Span, context: Size? }
+
+// The first two are counted as they are for a value.
+pub data Measures { weight: Int, nesting: Int, unknown_items: Int }
 
 // A `let` of the reduced code. It stays even if nothing uses it, since its value may fail or never
 // end. `owner` is the expression of the source that it was made for.
@@ -31,7 +48,62 @@ pub fn in_slot(slot: Size, cause: Cause) -> Residue {
 pub fn Residue.code(self) -> Expr {
   match self {
     :known(value) => syntax.literal(nowhere, value)
+    :partial(cell) => cell.code
     :delayed(code, _) => code
+  }
+}
+
+// Why it isn't wholly known. For a list, that's the reason of its first unknown item.
+pub fn Residue.cause(self) -> Cause? {
+  match self {
+    :known(_) => none
+    :partial(cell) => cell.label().cause
+    :delayed(_, delay) => delay.cause
+  }
+}
+
+pub fn Residue.is_list(self) -> Bool { self is :partial(_) | :known(:empty | :pair(_)) }
+
+pub fn Residue.measures(self) -> Measures {
+  match self {
+    :known(value) => Measures { weight: value.weight(), nesting: value.nesting(), unknown_items: 0 }
+    :partial(cell) => cell.label().measures
+    :delayed(_, _) => Measures { weight: 0, nesting: 0, unknown_items: 1 }
+  }
+}
+
+pub fn Cell.label(self) -> read Label {
+  if @code.label is some(label) { label.value } else { panic("a cell's code has a label") }
+}
+
+// Puts an atom before a list, where at least one of them isn't wholly known.
+pub fn partial(span: Span, take source: Source, head: Residue, tail: Residue) -> Residue {
+  (first, rest) = (head.measures(), tail.measures())
+  measures = Measures {
+    weight: 1 + first.weight + rest.weight,
+    nesting: max(1 + first.nesting, rest.nesting),
+    unknown_items: first.unknown_items + rest.unknown_items,
+  }
+
+  cause = head.cause() else tail.cause() else panic("a known list is a value")
+  code = Expr {
+    ..syntax.binary(span, :prepend, head.code(), tail.code()),
+    label: Frozen.of(Label { source, cause, measures }),
+  }
+
+  :partial(Frozen.of(Cell { code, head, tail }))
+}
+
+// Whether this is the code of an atom, which is sure to have a value among so many variables.
+pub fn is_inert(expr: Expr, slots: Size) -> Bool {
+  match expr.form {
+    :literal(_) => true
+    :variable(slot) => slot < slots
+    :binary(:prepend, head, tail) => tail.form is :binary(:prepend, _, _)
+        | :literal(:empty | :pair(_))
+      and is_inert(head.value, slots)
+      and is_inert(tail.value, slots)
+    else => false
   }
 }
 
@@ -51,10 +123,13 @@ pub fn Outcome.because(take self, route: Route, cause: Cause) -> Outcome {
   outcome
 }
 
-// One residue for the whole outcome, which has to wait if there are any `let`s.
-pub fn Outcome.in_place(take self) -> Residue {
-  first = @lets.first() else return take @residue
-  delayed(@code(), :bound_value, first.cause)
+// Gives up what's known of a list, or of a result with `let`s, because of a limit.
+pub fn Outcome.hidden(take self, cause: Cause) -> Residue {
+  if @residue is :partial(_) {
+    return delayed(syntax.unary(nowhere, :later, @code()), :itself, cause)
+  }
+
+  if @lets.is_empty() { take @residue } else { delayed(@code(), :itself, cause) }
 }
 
 pub fn Outcome.code(self) -> Expr { wrapped(@lets, @residue.code()) }

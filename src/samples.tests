@@ -15,7 +15,12 @@ data Variable { name: Text, sort: Sort }
 // The first parameter is a number that a recursive call usually counts down.
 data Signature { name: Text, parameters: List<Variable>, sort: Sort }
 
-pub type Sample { pub definitions: List<Definition>, signatures: List<Signature>, rng: random.Rng }
+pub type Sample {
+  pub definitions: List<Definition>,
+  signatures: List<Signature>,
+  rng: random.Rng,
+  is_about_lists: Bool,  // It mostly makes lists, passes them around and takes them apart.
+}
 
 // These names shadow each other, and clash with the names that a printer is likely to make up.
 const function_names: List<Text> = ["f", "f_1", "g", "a"]
@@ -26,8 +31,11 @@ const text_pieces: List<Text> = [
   "a", "b", "n", " ", "\n", "\t", "\"", "\\", "#", "é", "日本", "def f() = 1", "], [", "-1",
 ]
 
-pub fn new(seed: u32) -> Sample {
-  var sample = Sample { definitions: [], signatures: [], rng: random.new(seed) }
+// The test is run for both kinds of program.
+pub fn either(seed: u32) -> Sample { new(seed, each(false, true)) }
+
+pub fn new(seed: u32, is_about_lists: Bool = false) -> Sample {
+  var sample = Sample { definitions: [], signatures: [], rng: random.new(seed), is_about_lists }
   for name in function_names[sample.rng.below(2)..2 + sample.rng.below(3)] {
     var parameters: List<Variable> = [Variable { name: "n", sort: :number }]
     for other in variable_names[1..1 + sample.rng.below(4)] {
@@ -80,6 +88,7 @@ pub fn outcome(answer: Answer) -> Text {
 pub fn Sample.pick<T: Copy>(edit self, choices: [T]) -> T { choices[@rng.below(choices.size)] }
 
 fn Sample.sort(edit self) -> Sort {
+  if @is_about_lists and @rng.chance(0.7) { return @pick([Sort.list, :list, :tree]) }
   @pick([Sort.number, :number, :number, :truth, :truth, :list, :tree, :item])
 }
 
@@ -89,6 +98,7 @@ fn Sample.datum(edit self, sort: Sort) -> Datum {
     :number if @rng.chance(0.02) => :number(@pick([Int.min_value(), Int.max_value()]))
     :number => :number(@rng.below(7) - 1)
     :truth => :truth(@rng.chance(0.5))
+    :list if @is_about_lists => :list([Datum.number(@rng.below(3)), :number(2)])
     :list => :list(List.filled_by(@rng.below(4), at => Datum.number(at + 1)))
     :tree => @tree(3)
     :item => @item(3)
@@ -162,6 +172,7 @@ fn Sample.operator(edit self, sort: Sort) -> (Text, List<Sort>) {
   if @rng.chance(0.15) { return ("if", [:truth, sort, sort]) }
   if @rng.chance(0.01) { return ("fail", [sort]) }
   if @rng.chance(0.02) { return ("later", [sort]) }
+  if @is_about_lists and @rng.chance(0.6) { return @list_operator(sort) }
   any_sort = @sort()
   match (sort, @rng.below(6)) {
     (:number, 0) => if @rng.chance(0.5) { ("head", [:list]) } else { ("negate", [:number]) }
@@ -181,5 +192,20 @@ fn Sample.operator(edit self, sort: Sort) -> (Text, List<Sort>) {
     (:item, 0) => ("head", [:tree])
     (:item, 1 | 2) => ("::", [:item, :list])
     (:item, _) => ("if", [:truth, :item, :item])
+  }
+}
+
+fn Sample.list_operator(edit self, sort: Sort) -> (Text, List<Sort>) {
+  match (sort, @rng.below(6)) {
+    (:number, _) => ("head", [:list])
+    (:truth, 0) => ("==", [:tree, :tree])
+    (:truth, _) => (@pick(["==", "!="]), [:list, :list])
+    (:list, 0) => ("tail", [:list])
+    (:list, 1) => ("::", [:number, :list])
+    (:list, 2) => ("head", [:tree])
+    (:list, _) => ("[]", [:number, :number, :number])
+    (:tree, 0) => ("::", [:list, :tree])
+    (:tree, _) => ("[]", [:list, :list])
+    (:item, _) => ("head", [:tree])
   }
 }

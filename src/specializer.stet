@@ -1,6 +1,7 @@
 // Specializes a whole program: the entry, and a copy for each call that's left in it, and so on.
 part proofs/specializer
 
+import ./building
 import ./copies { Copies, TooManyCopies, are_passed, is_linked }
 import ./effort { Effort }
 import ./meaning
@@ -146,7 +147,9 @@ fn attempt(
     parameters = unknown_parameters(original, variant)
     linked = copies.link(bodies[number])
     spec all_linked += [linked]
-    body = tidy.tidied(linked, parameters.size)
+    plan = building.plan(linked)
+    plan.mark_in(edit notes)
+    body = tidy.tidied(plan.applied_to(linked, parameters.size), parameters.size)
     functions.push(Function { ..original, name, parameters, body })
   }
 

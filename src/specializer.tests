@@ -181,8 +181,10 @@ test "when both limits are reached by calls that all differ, the work is their p
 }
 
 test "a runaway with a long body is given up before it has made all of its calls" {
-  source = "def f(x) = spin(x) def spin(x) = [{"-x, ".repeat(500)}] == spin(x)"
-  expect unfolded_calls(source) == 101  // Each call leaves 1,000 operations.
+  // Each call leaves 1,000 operations, or 500 if its list might never have to be built.
+  (end, calls) = each(("x", 101), ("[]", 201))
+  source = "def f(x) = spin(x) def spin(x) = ({"-x :: ".repeat(500)}{end}) == spin(x)"
+  expect unfolded_calls(source) == calls
 }
 
 test "an unfolding stops in the call that passes the limit on size, wherever its code is kept" {
@@ -220,7 +222,7 @@ fn calls_in(expr: Expr) -> List<Size> {
 }
 
 test "the limits bound the copies of a made-up program, and the work of making them" (seed: u32) {
-  var sample = samples.new(seed)
+  var sample = samples.either(seed)
   program = sample.program()
   known = sample.some_inputs()
   limits = Limits { unfolding: sample.pick([Size(1), 3, 20]), copies: sample.pick([Size(0), 1, 3]) }
@@ -237,7 +239,7 @@ test "the limits bound the copies of a made-up program, and the work of making t
 }
 
 test "a copy limit that's just enough for a made-up program changes nothing" (seed: u32) {
-  var sample = samples.new(seed)
+  var sample = samples.either(seed)
   program = sample.program()
   entry = Variant { function: 0, known: sample.some_inputs() }
   limits = Limits { unfolding: 20, copies: 8 }
@@ -252,7 +254,7 @@ test "a copy limit that's just enough for a made-up program changes nothing" (se
 }
 
 test "a made-up program gives the same answers once it's specialized and printed" (seed: u32) {
-  var sample = samples.new(seed)
+  var sample = samples.either(seed)
   program = sample.program()
   fixed = sample.inputs()
   is_known = List.filled_by(fixed.size, _ => sample.pick([true, false]))
@@ -283,7 +285,7 @@ test "a made-up program gives the same answers once it's specialized and printed
 }
 
 test "a specialized program has no answer where the original runs forever" (seed: u32) {
-  var sample = samples.new(seed)
+  var sample = samples.either(seed)
   program = sample.program()
   all = sample.inputs().map(input => samples.to_value(input))
   var known = List<Value?>(), rest = List<Value>()
@@ -315,7 +317,7 @@ fn has_work_left(expr: Expr) -> Bool {
 }
 
 test "with every input known, a made-up program that ends becomes its answer" (seed: u32) {
-  var sample = samples.new(seed)
+  var sample = samples.either(seed)
   all = sample.inputs()
   expected = model.outcome(sample.definitions, all) else return
   if expected.starts_with("failed") or sample.source().contains("later") { return }
@@ -326,7 +328,7 @@ test "with every input known, a made-up program that ends becomes its answer" (s
 }
 
 test "nothing that could be computed is left in a made-up program" (seed: u32) {
-  var sample = samples.new(seed)
+  var sample = samples.either(seed)
   if sample.source().contains("later") { return }
   known = sample.some_inputs()
   result = specialize(
@@ -339,12 +341,15 @@ test "nothing that could be computed is left in a made-up program" (seed: u32) {
 
 test "the operations, tests and calls that are left are just those that have to wait" (seed: u32) {
   study = decisions.study(seed) else return
-  left = study.specialized.program.functions.map(function => decisions.work_in(function.body))
-  expect left.map(all => all.map(work => decisions.place_of(work))) == study.work_left
+  functions = study.specialized.program.functions
+  expect functions.size == study.left.size
+  for number, expected in study.left {
+    expect decisions.left_in(functions[number].body, expected.lists) == expected
+  }
 }
 
 test "every function of a specialized program is called, starting from the entry" (seed: u32) {
-  var sample = samples.new(seed)
+  var sample = samples.either(seed)
   entry = Variant { function: 0, known: sample.some_inputs() }
   limits = Limits { unfolding: sample.pick([Size(0), 3, 60]), copies: sample.pick([Size(1), 8]) }
   functions = specialize(sample.program(), entry, limits).program.functions
@@ -373,8 +378,8 @@ fn measured(program: Program, given: [Value]) -> Measured {
   Measured { run: machine.run(program, 0, given), cost: costs.of_run(program, given) }
 }
 
-fn before_and_after(seed: u32) -> (Measured, Measured)? {
-  var sample = samples.new(seed)
+fn before_and_after(seed: u32, is_about_lists: Bool = false) -> (Measured, Measured)? {
+  var sample = samples.new(seed, is_about_lists)
   given = sample.inputs()
   _ = try model.outcome(sample.definitions, given)
   all = given.map(input => samples.to_value(input))
@@ -392,7 +397,7 @@ fn before_and_after(seed: u32) -> (Measured, Measured)? {
 }
 
 test "a specialized program never does more operations, tests or calls" (seed: u32) {
-  (before, after) = before_and_after(seed) else return
+  (before, after) = before_and_after(seed, each(false, true)) else return
   expect after.cost.operations <= before.cost.operations
   expect after.cost.tests <= before.cost.tests
   expect after.cost.calls <= before.cost.calls

@@ -1,6 +1,7 @@
 // Programs as trees. The original and the specialized program are both written with these.
 import ./lexer { Span }
 import ./operators { Binary, Unary }
+import ./residues { Label }
 import ./values { Value }
 
 // Every pass over a tree recurses, so this keeps them all on the stack.
@@ -13,7 +14,8 @@ pub data Function { name: Text, parameters: List<Text>, body: Expr, span: Span }
 
 pub data Parameter { function: Size, position: Size }
 
-pub data Expr { span: Span, form: Form }
+// Only the reducer's code has labels.
+pub data Expr { span: Span, form: Form, label: Frozen<Label>? = none }
 
 // A variable is the number of its slot. A function's parameters take the first slots, and each
 // `let` takes the next one for as long as its body runs. So a name is only a hint for printing.

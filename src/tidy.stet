@@ -11,6 +11,11 @@ import ./values { Value }
 // long run of `let`s from becoming one expression that's too deep to parse.
 const max_levels = 12
 
+// An item is given a `let` before it's known whether it's put onto a list that could be taken
+// apart. If it isn't, the `let` takes this name, and its value always goes back into the `::` after
+// it.
+pub const needless_let = "::"
+
 // Anywhere that an expression might be evaluated.
 pub spec data Setting { program: Program, slots: List<Value>, fuel: Int }
 
@@ -33,7 +38,7 @@ pub fn tidied(expr: Expr, slots: Size) -> Expr {
     :bind(name, value, body) => {
       bound = tidied(value.value, slots)
       rest = tidied(body.value, slots + 1)
-      if bound.nests_within(max_levels)
+      if (name == needless_let or bound.nests_within(max_levels))
           and inlined(rest, slots, bound, max_levels) is some(merged) {
         return merged
       }

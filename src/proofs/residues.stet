@@ -3,6 +3,7 @@ part of residues
 pub spec fn code_of(residue: Residue) -> Expr {
   match residue {
     :known(value) => Expr { span: nowhere, form: :literal(value) }
+    :partial(cell) => cell.code
     :delayed(code, _) => code
   }
 }
@@ -13,6 +14,11 @@ pub spec fn value_of(atom: Expr, slots: [Value]) -> Value? {
     :literal(value) => value
     :variable(slot) if slot < slots.size => slots[slot]
     :unary(:later, operand) => value_of(operand.value, slots)
+    :binary(:prepend, head, tail) => {
+      first = try value_of(head.value, slots)
+      rest = try value_of(tail.value, slots)
+      if rest is :empty | :pair(_) { values.prepend(first, rest) } else { none }
+    }
     else => none
   }
 }
