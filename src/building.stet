@@ -7,6 +7,8 @@ import ./syntax { Expr }
 
 // The lists that some code needs. Its expressions are numbered in order, with a list as just one.
 pub type Plan {
+  given: Size,  // The lists with lower numbers are in the copy's arguments.
+  pub readonly given_needed: Set<Size> = Set(),  // Its callers build these.
   parents: List<Size> = [],
   uses: Map<Size, Uses> = Map(),  // By each list's number.
   lists: List<Expr> = [],         // Each comes after those that are inside it.
@@ -15,8 +17,8 @@ pub type Plan {
 // `home` is the smallest expression that holds all of a list's uses.
 data Uses { count: Int, home: Size }
 
-pub fn plan(body: Expr) -> Plan {
-  var plan = Plan {}
+pub fn plan(body: Expr, given: Size) -> Plan {
+  var plan = Plan { given }
   plan.survey(body, 0)
 
   // A list that's built uses those inside it, once, at the place where it's built.
@@ -47,13 +49,14 @@ fn Plan.survey(edit self, expr: Expr, parent: Size) {
 
 fn Plan.add_lists(edit self, expr: Expr) {
   if expr.label is none or @uses.has(number_of(expr)) { return }
+  if number_of(expr) < @given { return @given_needed.add(number_of(expr)) }
   @uses[number_of(expr)] = Uses { count: 0, home: 0 }
   for inner in expr.children() { @add_lists(inner) }
   @lists.push(expr)
 }
 
 fn Plan.add_use(edit self, expr: Expr, at: Size) {
-  if expr.label is none { return }
+  if expr.label is none or number_of(expr) < @given { return }
   before = @uses[number_of(expr)]
   home = if before.count == 0 { at } else { @around(before.home, at) }
   @uses[number_of(expr)] = Uses { count: before.count + 1, home }
@@ -88,8 +91,8 @@ type Builder {
   built: Map<Size, Size> = Map(),  // The slot of each list that has one, by its number.
 }
 
-// `slots` is the number of parameters.
-pub fn Plan.applied_to(self, body: Expr, slots: Size) -> Expr {
+// The body has `slots` parameters. The result has one more for each of the lists in `wholes`.
+pub fn Plan.applied_to(self, body: Expr, slots: Size, wholes: [Expr]) -> Expr {
   var builder = Builder { shared: Map(), moved: List.filled_by(slots, slot => slot) }
   for list in @lists {
     uses = @uses[number_of(list)]
@@ -97,6 +100,11 @@ pub fn Plan.applied_to(self, body: Expr, slots: Size) -> Expr {
   }
 
   var holders = List.filled_by(slots, slot => syntax.variable(nowhere, slot))
+  for list in wholes {
+    builder.built[number_of(list)] = holders.size
+    holders.push(list)
+  }
+
   builder.rewritten(body, slots, edit holders, is_in_list: false)
 }
 

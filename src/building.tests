@@ -5,7 +5,7 @@ import ./variants { Variant }
 // What's left of the body of f(x, y), on one line.
 fn left_of(body: Str) -> Text {
   program = parser.parse_program("def f(x, y) = {body}\ndef same(a) = a\ndef both(a) = [a, a]")
-  entry = Variant { function: 0, known: [none, none] }
+  entry = variants.of(0, [none, none])
   text = specializer.specialize(program, entry, Limits { unfolding: 9, copies: 9 }).source(program)
   text.words().list().join(" ").trim_prefix("# f(x, y) def f(x, y) = ")
 }

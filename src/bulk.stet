@@ -1,4 +1,5 @@
 // Measures the reducer's code, for the limits. A partly known list counts as a constant does.
+import ./policy { Policy }
 import ./syntax { Expr, Parameter }
 import ./tidy
 
@@ -6,17 +7,19 @@ pub fn nests_within(expr: Expr, levels: Size) -> Bool {
   levels > 0 and parts(expr).all(part => nests_within(part, levels - 1))
 }
 
-// Counts the expressions, and the items of each constant wherever it will be used. A copy has its
-// known arguments built in, for the parameters that are `steady`.
-pub fn weight(expr: Expr, steady: Set<Parameter>) -> i128 {
+// Counts the expressions, and the items of each constant wherever it will be used. What a copy has
+// built in doesn't count.
+pub fn weight(expr: Expr, policy: Policy) -> i128 {
   if expr.form is :literal(value) { return 1 + value.weight() }
   if expr.label is some(label) { return 1 + label.measures.weight }
   var total: i128 = 1
   for position, part in parts(expr) {
-    is_built_in = part.form is :literal(_)
-      and expr.form is :call(function, _)
-      and steady.has(Parameter { function, position })
-    if not is_built_in { total += weight(part, steady) }
+    if expr.form is :call(function, _)
+        and policy.builds_in(Parameter { function, position }, part) {
+      total += part.label?.measures.unknown_items else 0
+    } else {
+      total += weight(part, policy)
+    }
   }
 
   total

@@ -5,6 +5,7 @@ import ./lexer { Span, nowhere }
 import ./notes { Cause, Context, Delay, Knowledge, Route }
 import ./operators { Answer, Fault }
 import ./samples
+import ./shapes { Path, Shape }
 import ./specializer { Limits, Specialized }
 import ./syntax { Expr, Parameter, Program }
 import ./values { Value }
@@ -61,7 +62,7 @@ data Frame {
 pub fn study(seed: u32) -> Study? {
   var sample = samples.either(seed)
   program = sample.program()
-  entry = Variant { function: 0, known: sample.some_inputs() }
+  entry = variants.of(0, sample.some_inputs())
   limits = Limits {
     unfolding: sample.pick([Size(0), 1, 3, 30, 30]),
     copies: sample.pick([Size(0), 2, 8, 8]),
@@ -71,13 +72,50 @@ pub fn study(seed: u32) -> Study? {
   var walker = Walker { program, unfold_limit: limits.unfolding }, left = List<Left>()
   var built = List<Visit>()
   var scopes = Map<Size, List<Fact>>()
-  scopes[0] = scope_of(entry, at => begins(:input(program.functions[0].parameters[at])))
+  inputs = program.functions[0].parameters.map(name => begins(:input(name)))
+  scopes[0] =
+    List.filled_by(inputs.size, at => walker.given(entry.known[at], inputs[at], inputs[at]))
   for number, variant in specialized.variants {
     scope = copy scopes.get(number) else break
     answer = walker.enter(variant.function, scope, false, true) catch :too_large { return none }
     work = replace(edit walker.work, [])
     var cells = Map<Int, Cell>()
-    for whole in work.flat_map(one => one.arguments) + [answer] { whole.add_cells(edit cells) }
+    answer.add_cells(edit cells)
+    for one in work {
+      if one.expr.form is not :call(_, _) {
+        for operand in one.arguments { operand.add_cells(edit cells) }
+      }
+    }
+
+    calls = work.filter(one => one.expr.form is :call(_, _))
+    body = specialized.program.functions[number].body
+    for at, made in work_in(body).filter(expr => expr.form is :call(_, _)) {
+      :call(callee, _) = made.form else continue
+      call = calls[at]
+      called = specialized.variants[callee]
+      for position, shape in called.known { call.arguments[position].add_passed(shape, edit cells) }
+      for part in specialized.wholes[callee] {
+        call.arguments[part.position].at(part.path).add_cells(edit cells)
+      }
+
+      // A copy's parameters are unknown for the reasons of its first call.
+      if not scopes.has(callee) {
+        scopes[callee] = List.filled_by(
+          called.known.size,
+          position => walker.given(
+            called.known[position],
+            call.arguments[position],
+            call.hidden(called.function, position),
+          ),
+        )
+      }
+    }
+
+    // It's passed just the lists that it needs whole.
+    wholes = specialized.wholes[number].map(part => scope[part.position].at(part.path))
+    expect Set.of(wholes.map(whole => whole.id()))
+      == Set.of(cells.values().filter(cell => cell.made is none).map(cell => cell.id))
+    expect wholes.size == cells.count((_, cell) => cell.made is none)
 
     var lists = List<Span>()
     for _, cell in cells {
@@ -89,17 +127,6 @@ pub fn study(seed: u32) -> Study? {
 
     expected = work.map(one => one.expr).filter(expr => expr.form is not :unary(:later, _))
     left.push(sorted_out(expected, lists, lists))
-
-    // A copy's parameters are unknown for the reasons of its first call.
-    calls = work.filter(one => one.expr.form is :call(_, _))
-    body = specialized.program.functions[number].body
-    for at, made in work_in(body).filter(expr => expr.form is :call(_, _)) {
-      :call(callee, _) = made.form else continue
-      if not scopes.has(callee) and calls.get(at) is some(call) and call.expr.span == made.span {
-        called = specialized.variants[callee]
-        scopes[callee] = scope_of(called, position => call.passed(called.function, position))
-      }
-    }
   }
 
   visits = copy walker.visits
@@ -131,20 +158,52 @@ fn place_of(work: Expr) -> Span {
   if work.form is :branch(_, _, _) { nowhere } else { work.span }
 }
 
-fn scope_of(variant: Variant, unknown: fn(Size) -> Fact) -> List<Fact> {
-  var scope = List<Fact>()
-  for at, known in variant.known {
-    scope.push(if known is some(value) { :known(value) } else { unknown(at) })
+// What a copy knows of an argument. `hidden` is the reason for what it could have known.
+fn Walker.given(edit self, shape: Shape, argument: Fact, hidden: Fact) -> Fact {
+  match shape {
+    :known(value) => :known(value)
+    :unknown => if argument is :waits(_) { argument } else { hidden }
+    :pair(head, tail) => {
+      first = @given(head.value, argument.halves().0, hidden)
+      rest = @given(tail.value, argument.halves().1, hidden)
+      @cell(none, first, rest)
+    }
   }
-
-  scope
 }
 
-// Only a limit can be why a known argument is passed at run time.
-fn Work.passed(self, function: Size, position: Size) -> Fact {
-  if @arguments[position] is not :known(_) { return @arguments[position].whole() }
+// Only a limit can be why something that's known is passed at run time.
+fn Work.hidden(self, function: Size, position: Size) -> Fact {
   varies = begins(:copy_limit(Parameter { function, position }))
   if @is_over_limit { varies.also(begins(:unfold_limit(@expr.span, :calls))) } else { varies }
+}
+
+fn Fact.halves(self) -> (Fact, Fact) {
+  match self {
+    :list(cell) => (cell.head, cell.tail)
+    :known(:pair(pair)) => (:known(pair.head), :known(pair.tail))
+    else => panic("a copy expects a list that its caller doesn't have")
+  }
+}
+
+fn Fact.at(self, path: Path) -> Fact {
+  match path {
+    :whole => self
+    :head(before) => @at(before.value).halves().0
+    :tail(before) => @at(before.value).halves().1
+  }
+}
+
+fn Fact.id(self) -> Int {
+  if self is :list(cell) { cell.id } else { 0 }
+}
+
+// Adds the lists that have to be built for a copy with this shape.
+fn Fact.add_passed(self, shape: Shape, edit cells: Map<Int, Cell>) {
+  if shape is :unknown { @add_cells(edit cells) }
+  if shape is :pair(head, tail) {
+    @halves().0.add_passed(head.value, edit cells)
+    @halves().1.add_passed(tail.value, edit cells)
+  }
 }
 
 fn begins(cause: Cause) -> Fact { :waits([Delay { route: :itself, cause }]) }
@@ -166,6 +225,7 @@ fn Fact.whole(self) -> Fact {
 fn Fact.add_cells(self, edit cells: Map<Int, Cell>) {
   :list(cell) = self else return
   cells[cell.id] = cell.value
+  if cell.made is none { return }
   cell.head.add_cells(edit cells)
   cell.tail.add_cells(edit cells)
 }

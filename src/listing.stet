@@ -4,8 +4,9 @@ import scan
 import unicode
 import ./lexer { Span, nowhere }
 import ./notes { Cause, Context, Delay, Exceeded, Notes, Route, Tally }
+import ./policy { max_unknown_items }
 import ./specializer { Limits }
-import ./syntax { Expr, Function, Program }
+import ./syntax { Expr, Function, Parameter, Program }
 
 // A longer line is shown in pieces. Otherwise each of its underlines could be as long as it is.
 const max_row_bytes = 100
@@ -150,11 +151,21 @@ fn Listing.origin(self, cause: Cause) -> Text {
     :too_large => "a list that's too large to build now"
     :unfold_limit(span, exceeded) =>
       "the work left at {@position(span)}, where unfolding {@excess(exceeded)}"
-    :copy_limit(parameter) => {
-      function = @program.functions[parameter.function]
-      "`{function.parameters[parameter.position]}`, which varies too much for {@limits.copies.with_noun("copy", "copies")} of `{function.name}`"
-    }
+    :copy_limit(parameter) => @varies(parameter)
+    :too_many_items(parameter) => @about(
+      parameter,
+      "has more than the limit of {max_unknown_items.with_commas()} unknown items for a copy",
+    )
   }
+}
+
+fn Listing.varies(self, parameter: Parameter) -> Text {
+  @about(parameter, "varies too much for {@limits.copies.with_noun("copy", "copies")}")
+}
+
+fn Listing.about(self, parameter: Parameter, fault: Str) -> Text {
+  function = @program.functions[parameter.function]
+  "`{function.parameters[parameter.position]}`, which {fault} of `{function.name}`"
 }
 
 fn Listing.excess(self, exceeded: Exceeded) -> Text {

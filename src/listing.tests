@@ -10,7 +10,7 @@ const limits = Limits { unfolding: 20, copies: 5 }
 // Returns the listing without its legend.
 fn annotated(source: Str, words: [Text]) -> Text {
   program = parser.parse_program(source)
-  entry = Variant { function: 0, known: inputs.read_some(program.functions[0], words) }
+  entry = variants.of(0, inputs.read_some(program.functions[0], words))
   notes = specializer.specialize(program, entry, limits).notes
   annotate(source, program, notes, limits).lines()[2..].join("\n")
 }
@@ -159,7 +159,7 @@ test "every operation and call that's left of a made-up program has its reason s
   source = sample.source()
   program = sample.program()
   known = sample.some_inputs()
-  result = specializer.specialize(program, Variant { function: 0, known }, limits)
+  result = specializer.specialize(program, variants.of(0, known), limits)
 
   listing = Listing {
     source,

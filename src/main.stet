@@ -9,7 +9,7 @@ import ./output
 import ./parser
 import ./specializer { Limits }
 import ./syntax { Program }
-import ./variants { Variant }
+import ./variants
 
 // Specializes a program for the inputs that are already known.
 type Command =
@@ -71,7 +71,7 @@ fn specialize(file: cli.File, words: [Text], options: SpecializeOptions) {
 
   Source { text, program } = load(file)
   function = inputs.find_entry(program, options.entry)
-  entry = Variant { function, known: inputs.read_some(program.functions[function], words) }
+  entry = variants.of(function, inputs.read_some(program.functions[function], words))
   limits = Limits { unfolding: options.unfold_limit, copies: options.copy_limit }
   annotated: Str? = if options.quiet { none } else { text }
   remaining = output.specialized_text(program, entry, limits, annotated) catch e {

@@ -57,6 +57,75 @@ test "specializing an interpreter for a script compiles the script" with scenari
   })
 }
 
+const price = """
+  def price(rule, qty, unit) = eval(rule, [["qty", qty], ["unit", unit]])
+  def eval(t, env) =
+    if is_number(t) then t
+    else if is_text(t) then lookup(t, env)
+    else if head(t) == "let" then eval(at(t, 3), [at(t, 1), eval(at(t, 2), env)] :: env)
+    else if head(t) == "if" then (if eval(at(t, 1), env) then eval(at(t, 2), env) else eval(at(t, 3), env))
+    else op(head(t), eval(at(t, 1), env), eval(at(t, 2), env))
+  def lookup(name, env) =
+    if is_empty(env) then fail(["unbound", name])
+    else if head(head(env)) == name then at(head(env), 1) else lookup(name, tail(env))
+  def op(o, a, b) =
+    if o == "+" then a + b else if o == "-" then a - b else if o == "*" then a * b
+    else if o == "/" then a / b else if o == "<" then a < b else fail(o)
+  def at(l, i) = if i == 0 then head(l) else at(tail(l), i - 1)
+  """
+
+test "an interpreter that keeps its variables in a list is compiled away" with scenarios {
+  rule =
+    `["let", "t", ["*", "qty", "unit"], ["if", ["<", 100, "t"], ["-", "t", ["/", "t", 10]], "t"]]`
+  remaining = """
+    # price(rule = ["let", "t", ["*", "qty", "unit"], ["if", ["<", 100, "t"], [..., qty, unit)
+    def price(qty, unit) = eval_1(qty * unit, qty, unit)
+
+    # eval(t = ["if", ["<", 100, "t"], ["-", "t", ["/", "t", 10]], "t"], env = [["t", ?], ["qty", ?], ["unit", ?]])
+    def eval_1(env_1, env_2, env_3) =
+      if 100 < env_1 then env_1 - env_1 / 10 else env_1
+    """
+  with_tool(() => {
+    write_file("p.fun", price)
+    expect run_command("specialize p.fun -q 'rule={rule}'")
+      == CommandResult { stdout: "{remaining}\n" }
+
+    write_file("left.fun", remaining)
+    expect run_command("run left.fun qty=20 unit=10 --show-steps")
+      == CommandResult { stdout: "180\n", stderr: "27 steps\n" }
+  })
+}
+
+test "so is one that keeps its stack in a list" with scenarios {
+  source = """
+    def vm(code, x) = go(code, [], x)
+    def go(code, s, x) =
+      if is_empty(code) then head(s)
+      else let i = head(code) in
+      if is_number(i) then go(tail(code), i :: s, x)
+      else if i == "x" then go(tail(code), x :: s, x)
+      else if i == "add" then go(tail(code), head(tail(s)) + head(s) :: tail(tail(s)), x)
+      else go(tail(code), head(tail(s)) * head(s) :: tail(tail(s)), x)
+    """
+  code = `["x", 2, 3, "add", "mul", "x", "add"]`
+  with_tool(() => {
+    write_file("p.fun", source)
+    expect run_command("specialize p.fun -q 'code={code}'")
+      == CommandResult { stdout: "# vm(code = {code}, x)\ndef vm(x) = x * 5 + x\n" }
+  })
+}
+
+test "work whose result isn't needed is still done" with scenarios {
+  with_tool(() => {
+    write_file(
+      "p.fun",
+      "def f(x, y) = if first(3, x + 1) > 2 then head([7, x / y]) * 3 else 0\ndef first(a, b) = a",
+    )
+    expect run_command("specialize p.fun -q").stdout
+      == "# f(x, y)\ndef f(x, y) = let b = x + 1 in let item = x / y in 21\n"
+  })
+}
+
 // An expression for interpreter.fun, which adds up `count` tests.
 fn sum_of_tests(count: Int) -> Text {
   if count == 1 { return `["if", ["<", "x", 1], 2, "x"]` }

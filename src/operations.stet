@@ -103,19 +103,11 @@ fn differ(left: Residue, right: Residue) -> Bool {
   loop {
     if ours is :delayed(_, _) or theirs is :delayed(_, _) { return false }
     if ours is :known(a) and theirs is :known(b) { return not values.are_equal(a, b) }
-    (our_head, our_tail) = halves(ours) else return true
-    (their_head, their_tail) = halves(theirs) else return true
+    (our_head, our_tail) = ours.halves() else return true
+    (their_head, their_tail) = theirs.halves() else return true
     if differ(our_head, their_head) { return true }
     ours = our_tail
     theirs = their_tail
-  }
-}
-
-fn halves(list: Residue) -> (Residue, Residue)? {
-  match list {
-    :known(:pair(pair)) => (:known(pair.head), :known(pair.tail))
-    :partial(cell) => (cell.head, cell.tail)
-    :known(_) | :delayed(_, _) => none
   }
 }
 

@@ -11,7 +11,9 @@ pub data Unreadable { message: Text }
 // The annotations are left out if there's no `source`.
 pub fn specialized_text(program: Program, entry: Variant, limits: Limits, source: Str?) -> Text {
   // The text is a program, whose first function ends just as the original does.
-  claim if succeeds { is_copy_of(program, entry, parser.parse_program(result), 0) }
+  claim if succeeds {
+    is_copy_of(program, entry, [], parser.parse_program(result), 0)
+  }
 
   specialized = specializer.specialize(program, entry, limits)
   var text = specialized.source(program)

@@ -15,13 +15,13 @@ test "a text that parses as another program is refused" {
 test "a made-up program's text is accepted, and asks for just the unknown inputs" (seed: u32) {
   var sample = samples.either(seed)
   program = sample.program()
-  entry = Variant { function: 0, known: sample.some_inputs() }
+  entry = variants.of(0, sample.some_inputs())
   limits = Limits { unfolding: sample.pick([Size(0), 3, 60]), copies: sample.pick([Size(0), 8]) }
   text = specialized_text(program, entry, limits, sample.source())
 
   var unknown = List<Text>()
   for at, name in program.functions[0].parameters {
-    if entry.known[at] is none { unknown.push(name) }
+    if entry.known[at] is :unknown { unknown.push(name) }
   }
 
   reread = parser.parse_program(text)
@@ -37,7 +37,7 @@ test "calls that nest half as deep as is allowed are accepted, however wide they
     def g({List.filled_by(width, at => "a{at}, ").join("")}z) = {body}
     def last(x) = {"- ".repeat(990)}x
     """
-  entry = Variant { function: 0, known: [none] }
+  entry = variants.of(0, [none])
   limits = Limits { unfolding: 10, copies: 1 }
   expect specialized_text(parser.parse_program(source), entry, limits, none) succeeds
 }
@@ -45,7 +45,7 @@ test "calls that nest half as deep as is allowed are accepted, however wide they
 test "any text that's accepted as an input can be printed, in code and comments" (contents: Text) {
   value = parser.parse_value("\"{contents}\"") catch _ { return }
   source = "def f(x, k) = if x then k else fail([k])"
-  entry = Variant { function: 0, known: [none, value] }
+  entry = variants.of(0, [none, value])
   limits = Limits { unfolding: 1, copies: 1 }
   expect specialized_text(parser.parse_program(source), entry, limits, source) succeeds
 }
@@ -88,7 +88,7 @@ fn program_with_constants(seed: u32) -> Program {
   parser.parse_program("def f(x) = {entry} def constant(a, b) = if a == b then {helper} else b")
 }
 
-const unknown_x = Variant { function: 0, known: [none] }
+const unknown_x = variants.of(0, [none])
 const few = Limits { unfolding: 10, copies: 3 }
 
 // The whole constants of a program, in order, as `run` prints them.

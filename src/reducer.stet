@@ -5,21 +5,24 @@ part proofs/reducer
 
 import ./bulk
 import ./effort { Effort, Runaway }
+import ./given { Given }
 import ./lexer { Span, nowhere }
 import ./meaning
 import ./notes { Cause, Context, Delay, Exceeded, Knowledge, Notes, Route }
 import ./operations
 import ./operators { Answer, Fault }
-import ./residues { Outcome, Residue, Source, code_of, delayed, in_slot, value_of }
-import ./syntax { Expr, Parameter, Program }
+import ./policy { Policy }
+import ./residues { Outcome, Residue, Source, code_of, delayed, value_of }
+import ./shapes
+import ./syntax { Expr, Program }
 import ./tidy { Setting }
 import ./values { Value }
-import ./variants { Variant, is_body_for, unknown_before }
+import ./variants { Variant, is_body_for }
 
 pub data WaitingCall { function: Size, arguments: List<Residue> }
 
 // `calls` lists the calls in `body`.
-pub data Reduced { body: Expr, calls: List<WaitingCall> }
+pub data Reduced { given: Given, body: Expr, calls: List<WaitingCall> }
 
 // The reducer recurses, so it stops unfolding before it could run out of stack.
 const max_depth_of_unfolding = 50_000
@@ -35,14 +38,14 @@ const max_unfolded_weight = 100_000
 const max_named_arguments = 1_000
 
 type Reducer {
-  steady: read Set<Parameter>,
+  policy: read Policy,
   unfold_limit: Size,
   notes: Notes,
   effort: Effort,
   waiting_calls: List<WaitingCall> = [],
   calls_left: Size = 0,
   operations: Int = 0,  // How many the outermost call has left for run time so far.
-  lists: Size = 0,      // How many numbers have been given to partly known lists.
+  lists: Size,          // How many numbers have been given to partly known lists.
   // The function of the outermost call that's being unfolded, and its latest call's arguments.
   outermost_function: Size = 0,
   latest_atoms: List<Residue> = [],
@@ -88,14 +91,13 @@ fn Place.after(self, outcome: Outcome) -> Place {
   Place { ..self, slots: @slots + outcome.lets.size }
 }
 
-// Returns a body whose parameters are the variant's unknown ones. `causes` says why each of those
+// Returns a body whose parameters are the variant's unknown items. `causes` says why each of those
 // is unknown. Each call in the original body may unfold into `unfold_limit` calls, counting itself.
-// A copy has its known arguments built in, for the parameters that are `steady`.
 pub fn reduce(
   program: Program,
   variant: Variant,
   causes: [Cause],
-  steady: Set<Parameter>,
+  policy: Policy,
   unfold_limit: Size,
   edit notes: Notes,
   edit effort: Effort,
@@ -103,27 +105,17 @@ pub fn reduce(
   claim is_body_for(program, variant, result.body)
   claim terminates
 
-  var scope = List<Residue>(), slots: Size = 0
-  for position, known in variant.known {
-    invariant is_scope_for(variant.known, position, scope)
-      and slots == unknown_before(variant.known, position)
-
-    if known is some(value) {
-      scope.push(:known(value))
-    } else {
-      scope.push(in_slot(slots, causes[slots]))
-      slots += 1
-    }
-  }
-
+  arguments = given.to(variant, causes)
+  var scope = copy arguments.atoms
   var reducer = Reducer {
-    steady,
+    policy,
+    lists: arguments.lists.size,
     unfold_limit,
     notes: replace(edit notes, Notes.new()),
     effort: replace(edit effort, Effort.new()),
   }
 
-  place = Place { slots, context: reducer.context_of(variant.function, scope) }
+  place = Place { slots: arguments.slots, context: reducer.context_of(variant.function, scope) }
   outcome = reducer.reduce(
     program,
     program.functions[variant.function].body,
@@ -135,7 +127,7 @@ pub fn reduce(
 
   effort = take reducer.effort
   notes = take reducer.notes
-  Reduced { body: outcome.code(), calls: take reducer.waiting_calls }
+  Reduced { given: arguments, body: outcome.code(), calls: take reducer.waiting_calls }
 }
 
 fn Reducer.context_of(edit self, function: Size, atoms: [Residue]) -> Size {
@@ -319,7 +311,7 @@ fn Reducer.binary(
 fn Reducer.source_of_list(edit self, place: Place) -> Source? {
   name = try place.holder
   @lists += 1
-  Source { number: @lists, name, span: place.span, context: place.context }
+  Source { number: @lists - 1, name, span: place.span, context: place.context }
 }
 
 fn Reducer.count_operation(edit self, outcome: Outcome, place: Place) {
@@ -410,8 +402,7 @@ fn Reducer.unfold_within_limit(
     agrees_with_call(program, call.function, atoms, place.slots, result, room(place.depth))
   }
 
-  variant = variant_of(call, atoms)
-  if copy @effort.recall(variant, place.depth) is some(runaway) {
+  if copy @effort.recall(call.function, atoms, place.depth) is some(runaway) {
     return @leave(call, atoms, runaway)
   }
 
@@ -422,12 +413,12 @@ fn Reducer.unfold_within_limit(
     :limit(exceeded) = stop else panic("a call that must wait is still made")
     @effort.count_calls(@unfold_limit - @calls_left)
     runaway = @give_up(atoms, start, place, exceeded)
-    @effort.remember(variant, runaway)
+    @effort.remember(call.function, atoms, runaway)
     return @leave(call, atoms, runaway)
   }
 
   @effort.count_calls(@unfold_limit - @calls_left)
-  if excess_of(tried, @steady) is some(exceeded) {
+  if excess_of(tried, @policy) is some(exceeded) {
     runaway = @give_up(atoms, start, place, exceeded)
     return @leave(call, atoms, runaway)
   }
@@ -444,10 +435,6 @@ fn Reducer.begin_unfolding(edit self, call: Call) {
   @entered = Set()
 }
 
-fn variant_of(call: Call, atoms: [Residue]) -> Variant {
-  Variant { function: call.function, known: atoms.map(atom => atom.code().constant()) }
-}
-
 fn Reducer.give_up(
   edit self,
   atoms: [Residue],
@@ -456,15 +443,12 @@ fn Reducer.give_up(
   exceeded: Exceeded,
 ) -> Runaway {
   @roll_back(start)
-  is_steady = List.filled_by(
-    atoms.size,
-    at => atoms[at] is :known(value) and is_known_as(@latest_atoms[at], value),
-  )
+  is_steady = List.filled_by(atoms.size, at => are_known_alike(atoms[at], @latest_atoms[at]))
   Runaway { exceeded, depth: place.depth, is_steady, entered: @entered }
 }
 
 // Only code counts, and not a result that's known or partly known.
-fn excess_of(unfolded: Outcome, steady: Set<Parameter>) -> Exceeded? {
+fn excess_of(unfolded: Outcome, policy: Policy) -> Exceeded? {
   code = if unfolded.residue is :delayed(_, _) {
     unfolded.code()
   } else {
@@ -472,7 +456,7 @@ fn excess_of(unfolded: Outcome, steady: Set<Parameter>) -> Exceeded? {
   }
 
   if not bulk.nests_within(code, max_unfolded_nesting) { return :nesting }
-  if bulk.weight(code, steady) > max_unfolded_weight { :size } else { none }
+  if bulk.weight(code, policy) > max_unfolded_weight { :size } else { none }
 }
 
 // Leaves a call for run time. The known arguments that its recursion was changing are hidden, or
@@ -487,7 +471,7 @@ fn Reducer.leave(edit self, call: Call, atoms: [Residue], runaway: Runaway) -> O
   cause: Cause = :unfold_limit(call.span, runaway.exceeded)
   var arguments = List<Residue>()
   for position, atom in atoms {
-    if atom is :known(_) and not runaway.is_steady[position] {
+    if atom is not :delayed(_, _) and not runaway.is_steady[position] {
       arguments.push(delayed(syntax.unary(nowhere, :later, atom.code()), :itself, cause))
     } else {
       arguments.push(atom)
@@ -497,8 +481,12 @@ fn Reducer.leave(edit self, call: Call, atoms: [Residue], runaway: Runaway) -> O
   Outcome { residue: delayed(@wait_for(call, arguments), :itself, cause) }
 }
 
-fn is_known_as(atom: Residue, value: Value) -> Bool {
-  atom is :known(held) and values.are_equal(held, value)
+fn are_known_alike(first: Residue, latest: Residue) -> Bool {
+  match (first, latest) {
+    (:known(a), :known(b)) => values.are_equal(a, b)
+    (:partial(a), :partial(b)) => shapes.of(a.code) == shapes.of(b.code)
+    else => false
+  }
 }
 
 fn Reducer.unfold(
@@ -558,7 +546,7 @@ fn Reducer.note_undecided(edit self, number: Size, before: Size) {
 // outermost function has to be followed, to see which of that one's arguments it changes.
 fn Reducer.enter(edit self, call: Call, atoms: [Residue], place: Place) {
   @entered.add(call.function)
-  runaway = @effort.recall(variant_of(call, atoms), place.depth) else return
+  runaway = @effort.recall(call.function, atoms, place.depth) else return
   if runaway.entered.has(@outermost_function) { return }
   @entered.add_all(runaway.entered)
   fail Stop.limit(runaway.exceeded)

@@ -15,10 +15,17 @@ const library = """
 // Reduces the body of f(x, k), where k is 3.
 fn reduced(body: Str, unfold_limit: Size = 100) -> Text {
   program = parser.parse_program("def f(x, k) = {body}\n{library}")
-  variant = Variant { function: 0, known: inputs.read_some(program.functions[0], ["k=3"]) }
+  variant = variants.of(0, inputs.read_some(program.functions[0], ["k=3"]))
   var notes = Notes.new(), effort = Effort.new()
-  body_left =
-    reduce(program, variant, [:input("x")], Set(), unfold_limit, edit notes, edit effort).body
+  body_left = reduce(
+    program,
+    variant,
+    [:input("x")],
+    Policy.new(Program { functions: [] }),
+    unfold_limit,
+    edit notes,
+    edit effort,
+  ).body
   function = Function { ..program.functions[0], parameters: ["x"], body: body_left }
   printer.function_source(program, function).words().list().join(" ").trim_prefix("def f(x) = ")
 }
@@ -90,9 +97,9 @@ fn delays(body: Str) -> List<Delay> {
   var notes = Notes.new(), effort = Effort.new()
   _ = reduce(
     program,
-    Variant { function: 0, known: [none, :number(3)] },
+    variants.of(0, [none, :number(3)]),
     [:input("x")],
-    Set(),
+    Policy.new(program),
     10,
     edit notes,
     edit effort,

@@ -64,6 +64,15 @@ pub fn Residue.cause(self) -> Cause? {
 
 pub fn Residue.is_list(self) -> Bool { self is :partial(_) | :known(:empty | :pair(_)) }
 
+// Its head and its tail, if it's known to have them.
+pub fn Residue.halves(self) -> (Residue, Residue)? {
+  match self {
+    :known(:pair(pair)) => (:known(pair.head), :known(pair.tail))
+    :partial(cell) => (cell.head, cell.tail)
+    :known(_) | :delayed(_, _) => none
+  }
+}
+
 pub fn Residue.measures(self) -> Measures {
   match self {
     :known(value) => Measures { weight: value.weight(), nesting: value.nesting(), unknown_items: 0 }

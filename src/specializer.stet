@@ -1,18 +1,18 @@
 // Specializes a whole program: the entry, and a copy for each call that's left in it, and so on.
-part proofs/specializer
-
 import ./building
-import ./copies { Copies, TooManyCopies, are_passed, is_linked }
+import ./copies { Copies, StartAgain }
 import ./effort { Effort }
+import ./given { Given }
 import ./meaning
 import ./notes { Cause, Notes }
 import ./operators { Answer }
+import ./policy { Policy }
 import ./printer
-import ./reducer { calls_per_body }
-import ./syntax { Expr, Function, Parameter, Program }
+import ./reducer { Reduced, calls_per_body }
+import ./syntax { Expr, Function, Program }
 import ./tidy
 import ./values { Value }
-import ./variants { Trial, Variant, is_body_for, unknown_before }
+import ./variants { Part, Trial, Variant, is_body_for, unknown_before }
 
 pub data Limits {
   unfolding: Size,  // How many calls one call may unfold into.
@@ -23,15 +23,18 @@ pub data Limits {
 pub data Specialized {
   program: Program,
   variants: List<Variant>,
+  wholes: List<List<Part>>,  // The lists that each is passed whole, after its remaining inputs.
   notes: Notes,
   unfolded_calls: Int,  // The work that it took, including all that was thrown away.
 }
 
-// Whether the function at `number`, given just the remaining inputs, ends as the original does,
-// and only if it does. The original may need more fuel, for the calls that were unfolded.
+// Whether the function at `number`, given just the remaining inputs and any `wholes`, ends as the
+// original does, and only if it does. The original may need more fuel, for the calls that were
+// unfolded.
 pub spec fn is_copy_of(
   original: Program,
   variant: Variant,
+  wholes: [Part],
   specialized: Program,
   number: Int,
 ) -> Bool {
@@ -39,10 +42,10 @@ pub spec fn is_copy_of(
     if variant.covers(trial.inputs) {
       meaning.keeps(
         meaning.of_call(original, variant.function, trial.inputs, trial.fuel),
-        meaning.of_call(specialized, number, variant.remaining(trial.inputs), trial.fuel),
+        meaning.of_call(specialized, number, variant.passed(wholes, trial.inputs), trial.fuel),
       )
         and meaning.keeps(
-          meaning.of_call(specialized, number, variant.remaining(trial.inputs), trial.fuel),
+          meaning.of_call(specialized, number, variant.passed(wholes, trial.inputs), trial.fuel),
           meaning.of_call(original, variant.function, trial.inputs, trial.fuel * calls_per_body),
         )
     }
@@ -52,7 +55,10 @@ pub spec fn is_copy_of(
 // Whether each function is a copy of its variant, and no variant has two.
 pub spec fn Specialized.has_one_copy_each(self, original: Program) -> Bool {
   @program.functions.size == @variants.size
-    and (every number, variant in @variants { is_copy_of(original, variant, @program, number) })
+    and @wholes.size == @variants.size
+    and (every number, variant in @variants {
+      is_copy_of(original, variant, @wholes[number], @program, number)
+    })
     and every number, variant in @variants {
       every earlier in 0..number { @variants[earlier] != variant }
     }
@@ -61,7 +67,7 @@ pub spec fn Specialized.has_one_copy_each(self, original: Program) -> Bool {
 pub fn specialize(program: Program, entry: Variant, limits: Limits) -> Specialized {
   // On the remaining inputs, the specialized program gives the same answer as the original, and
   // runs forever where that does.
-  claim is_copy_of(program, entry, result.program, 0)
+  claim is_copy_of(program, entry, [], result.program, 0)
 
   // A function specialized twice for the same known values is emitted once.
   claim result.has_one_copy_each(program)
@@ -69,32 +75,23 @@ pub fn specialize(program: Program, entry: Variant, limits: Limits) -> Specializ
   // Specializing always finishes.
   claim terminates
 
-  causes =
-    unknown_parameters(program.functions[entry.function], entry).map(name => Cause.input(name))
+  inputs = parameters_of(program.functions[entry.function], entry, [])
+  causes = inputs.map(name => Cause.input(name))
 
   // Starting again, without the parameter that kept changing, gives one loop where carrying on
   // would give a long chain of copies with that loop at its end.
-  var steady = all_parameters(program), effort = Effort.new()
+  var policy = Policy.new(program), effort = Effort.new()
   loop {
-    decreases steady.size
+    decreases (policy.rank().0, policy.rank().1)
 
-    copies = Copies.new(program, entry, causes, steady, limits.copies)
+    copies = Copies.new(program, entry, causes, policy, limits.copies)
     specialized = attempt(program, copies, limits, edit effort) catch e {
-      _ = steady.swap_remove(e.parameter)
+      policy = e.policy
       continue
     }
 
     return specialized
   }
-}
-
-fn all_parameters(program: Program) -> Set<Parameter> {
-  var all = Set<Parameter>()
-  for function, original in program.functions {
-    for position in 0..original.parameters.size { all.add(Parameter { function, position }) }
-  }
-
-  all
 }
 
 fn attempt(
@@ -107,78 +104,112 @@ fn attempt(
     result.has_one_copy_each(program) and copies.variants.is_prefix_of(result.variants)
   }
 
-  claim if fails TooManyCopies { parameter } { copies.steady.has(parameter) }
+  claim if fails StartAgain { policy } { policy.is_below(copies.policy) }
 
-  var bodies = List<Expr>(), notes = Notes.new()
-  while bodies.size < copies.variants.size {
-    invariant every number, body in bodies { is_body_for(program, copies.variants[number], body) }
-    decreases copies.variants.size + copies.room() - bodies.size
+  var reduced = List<Reduced>(), notes = Notes.new(), callers = Map<Size, Set<Size>>()
+  while reduced.size < copies.variants.size {
+    invariant every number, one in reduced {
+      is_body_for(program, copies.variants[number], one.body)
+    }
 
-    next = bodies.size
-    reduced = reducer.reduce(
+    decreases copies.variants.size + copies.room() - reduced.size
+
+    next = reduced.size
+    var one = reducer.reduce(
       program,
       copies.variants[next],
       copies.causes[next],
-      copies.steady,
+      copies.policy,
       limits.unfolding,
       edit notes,
       edit effort,
     )
-    for call in reduced.calls { copies.request(call) }
-
-    bodies.push(reduced.body)
-  }
-
-  var functions = List<Function>()
-  spec var all_linked: List<Expr> = []
-  for number, name in names(program, copies.variants) {
-    invariant functions.size == number and all_linked.size == number
-    invariant every at in 0..number {
-      is_linked(copies.variants, bodies[at], all_linked[at])
-        and tidy.are_alike(
-          all_linked[at],
-          functions[at].body,
-          unknown_before(copies.variants[at].known, copies.variants[at].known.size),
-        )
+    for call in replace(edit one.calls, []) {
+      callers.get_or_insert(copies.request(call), Set()).add(next)
     }
 
+    reduced.push(one)
+  }
+
+  wholes = wholes_needed(copies, reduced, callers)
+  var functions = List<Function>()
+  for number, name in names(program, copies.variants) {
     variant = copies.variants[number]
     original = program.functions[variant.function]
-    parameters = unknown_parameters(original, variant)
-    linked = copies.link(bodies[number])
-    spec all_linked += [linked]
-    plan = building.plan(linked)
-    plan.mark_in(edit notes)
-    body = tidy.tidied(plan.applied_to(linked, parameters.size), parameters.size)
+    linked = copies.link(wholes, reduced[number].body, reduced[number].given.slots)
+    body = finished(linked, reduced[number].given, wholes[number], edit notes)
+    parameters = parameters_of(original, variant, wholes[number])
     functions.push(Function { ..original, name, parameters, body })
   }
 
-  specialized = Program { functions }
-  proof every_copy_is_right(Stages {
-    original: program,
-    variants: copies.variants,
-    bodies,
-    linked: all_linked,
-    specialized,
-  })
-
   Specialized {
-    program: specialized,
+    program: Program { functions },
     variants: copies.variants,
+    wholes,
     notes,
     unfolded_calls: effort.unfolded_calls,
   }
 }
 
-fn unknown_parameters(function: Function, variant: Variant) -> List<Text> {
-  claim result.size == unknown_before(variant.known, variant.known.size)
+// A copy doesn't build a list that it's given in parts, since its caller may have built it already.
+// So if it needs one whole, so do its callers.
+fn wholes_needed(
+  copies: Copies,
+  reduced: [Reduced],
+  callers: Map<Size, Set<Size>>,
+) -> List<List<Part>> {
+  var wholes: List<List<Part>> = reduced.map(_ => []), found = Set<(Size, Size)>()
+  var pending = Set.of(List.filled_by(reduced.size, number => Size(number)))
 
-  var unknown = List<Text>()
-  for position, known in variant.known {
-    if known is none { unknown.push(function.parameters[position]) }
+  // Each round but the last finds at least one list.
+  for _ in 0..=reduced.sum(one => one.given.lists.size) {
+    for number in replace(edit pending, Set()) {
+      Reduced { given, body, .. } = reduced[number]
+      if number == 0 or given.lists.is_empty() { continue }
+      plan = building.plan(copies.link(wholes, body, given.slots), given.lists.size)
+      for list in plan.given_needed {
+        if found.has((number, list)) { continue }
+        found.add((number, list))
+        wholes[number].push(given.lists[list])
+        pending.add_all(callers[number])
+      }
+    }
   }
 
-  unknown
+  wholes
+}
+
+fn finished(linked: Expr, given: Given, wholes: [Part], edit notes: Notes) -> Expr {
+  plan = building.plan(linked, given.lists.size)
+  plan.mark_in(edit notes)
+  lists = wholes.map(part => part.path.within(given.atoms[part.position].code()))
+  tidy.tidied(plan.applied_to(linked, given.slots, lists), given.slots + lists.size)
+}
+
+fn parameters_of(function: Function, variant: Variant, wholes: [Part]) -> List<Text> {
+  var taken = Set.of(function.parameters), chosen = List<Text>()
+  for position, shape in variant.known {
+    name = function.parameters[position]
+    if shape is :unknown {
+      chosen.push(name)
+      continue
+    }
+
+    for item in 0..shape.unknown_items() {
+      chosen.push(printer.free_name(name, taken, item + 1))
+      taken.add(chosen[chosen.size - 1])
+    }
+  }
+
+  for at, part in wholes {
+    name = function.parameters[part.position]
+    chosen.push(
+      if part.path is :whole { name } else { printer.free_name("{name}_part", taken, at + 1) }
+    )
+    taken.add(chosen[chosen.size - 1])
+  }
+
+  chosen
 }
 
 // The entry keeps its name, and so does a copy that knows nothing. The others are numbered.
@@ -189,8 +220,7 @@ fn names(program: Program, variants: [Variant]) -> List<Text> {
   var numbered = List.filled(program.functions.size, 0)  // How many of each function's copies.
   for number, variant in variants {
     original = program.functions[variant.function].name
-    is_general = variant.known.all(known => known is none)
-    if number == 0 or (is_general and variant.function != variants[0].function) {
+    if number == 0 or (variant.knows_nothing() and variant.function != variants[0].function) {
       chosen.push(original)
       continue
     }
@@ -220,9 +250,8 @@ fn description(program: Program, variant: Variant) -> Text {
   function = program.functions[variant.function]
   var parts = List<Text>()
   for position, name in function.parameters {
-    parts.push(
-      if variant.known[position] is some(value) { "{name} = {value.summary()}" } else { name }
-    )
+    shape = variant.known[position]
+    parts.push(if shape is :unknown { name } else { "{name} = {shape.summary()}" })
   }
 
   "{function.name}({parts.join(", ")})"

@@ -12,7 +12,7 @@ const roomy = Limits { unfolding: 1_000, copies: 20 }
 
 fn specialized(source: Str, words: [Text], limits: Limits = roomy) -> Text {
   program = parser.parse_program(source)
-  entry = Variant { function: 0, known: inputs.read_some(program.functions[0], words) }
+  entry = variants.of(0, inputs.read_some(program.functions[0], words))
   specialize(program, entry, limits).source(program).trim().replace("\n\n", "\n")
 }
 
@@ -160,7 +160,7 @@ test "the copy that knows nothing doesn't take a specialized copy's place" {
 }
 
 fn unfolded_calls(source: Str) -> Int {
-  entry = Variant { function: 0, known: [none] }
+  entry = variants.of(0, [none])
   specialize(parser.parse_program(source), entry, roomy).unfolded_calls
 }
 
@@ -226,10 +226,10 @@ test "the limits bound the copies of a made-up program, and the work of making t
   program = sample.program()
   known = sample.some_inputs()
   limits = Limits { unfolding: sample.pick([Size(1), 3, 20]), copies: sample.pick([Size(0), 1, 3]) }
-  result = specialize(program, Variant { function: 0, known }, limits)
+  result = specialize(program, variants.of(0, known), limits)
   for function in 0..program.functions.size {
     made = result.variants[1..].filter(variant => variant.function == function)
-    expect made.count(variant => variant.known.any(value => value is not none)) <= limits.copies
+    expect made.count(variant => not variant.knows_nothing()) <= limits.copies
   }
 
   starts = 1 + program.functions.sum(function => function.parameters.size)
@@ -241,14 +241,14 @@ test "the limits bound the copies of a made-up program, and the work of making t
 test "a copy limit that's just enough for a made-up program changes nothing" (seed: u32) {
   var sample = samples.either(seed)
   program = sample.program()
-  entry = Variant { function: 0, known: sample.some_inputs() }
+  entry = variants.of(0, sample.some_inputs())
   limits = Limits { unfolding: 20, copies: 8 }
   causes = entry.known.map(_ => Cause.input("n"))
-  copies = Copies.new(program, entry, causes, all_parameters(program), limits.copies)
+  copies = Copies.new(program, entry, causes, Policy.new(program), limits.copies)
   var effort = Effort.new()
   wanted = attempt(program, copies, limits, edit effort) catch _ { return }
 
-  knowing = wanted.variants.filter(variant => variant.known.any(value => value is not none))
+  knowing = wanted.variants.filter(variant => not variant.knows_nothing())
   enough = knowing.group_by(variant => variant.function).map((_, all) => all.size).max() else 0
   expect specialize(program, entry, Limits { ..limits, copies: enough }).variants == wanted.variants
 }
@@ -269,7 +269,7 @@ test "a made-up program gives the same answers once it's specialized and printed
     copies: sample.pick([Size(0), 1, 3, 8]),
   }
 
-  result = specialize(program, Variant { function: 0, known }, limits)
+  result = specialize(program, variants.of(0, known), limits)
   expect Set.of(result.variants).size == result.program.functions.size
 
   remaining = parser.parse_program(result.source(program))
@@ -295,7 +295,7 @@ test "a specialized program has no answer where the original runs forever" (seed
     if not is_known { rest.push(value) }
   }
 
-  entry = Variant { function: 0, known }
+  entry = variants.of(0, known)
   remaining = specialize(program, entry, Limits { unfolding: 20, copies: 8 }).program
   run = machine.run(remaining, 0, rest, max_steps: 2_000) catch _ { return }
   expect machine.run(program, 0, all, max_steps: 10_000_000).answer == run.answer
@@ -322,7 +322,7 @@ test "with every input known, a made-up program that ends becomes its answer" (s
   expected = model.outcome(sample.definitions, all) else return
   if expected.starts_with("failed") or sample.source().contains("later") { return }
 
-  entry = Variant { function: 0, known: all.map(input => some(samples.to_value(input))) }
+  entry = variants.of(0, all.map(input => some(samples.to_value(input))))
   [only] = specialize(sample.program(), entry, roomy).program.functions else panic("a copy is left")
   expect only.body.constant()?.source() == expected
 }
@@ -331,11 +331,7 @@ test "nothing that could be computed is left in a made-up program" (seed: u32) {
   var sample = samples.either(seed)
   if sample.source().contains("later") { return }
   known = sample.some_inputs()
-  result = specialize(
-    sample.program(),
-    Variant { function: 0, known },
-    Limits { unfolding: 60, copies: 8 },
-  )
+  result = specialize(sample.program(), variants.of(0, known), Limits { unfolding: 60, copies: 8 })
   expect not result.program.functions.any(function => has_work_left(function.body))
 }
 
@@ -350,7 +346,7 @@ test "the operations, tests and calls that are left are just those that have to 
 
 test "every function of a specialized program is called, starting from the entry" (seed: u32) {
   var sample = samples.either(seed)
-  entry = Variant { function: 0, known: sample.some_inputs() }
+  entry = variants.of(0, sample.some_inputs())
   limits = Limits { unfolding: sample.pick([Size(0), 3, 60]), copies: sample.pick([Size(1), 8]) }
   functions = specialize(sample.program(), entry, limits).program.functions
   var reached = Set<Size>(), pending: List<Size> = [0]
@@ -392,7 +388,7 @@ fn before_and_after(seed: u32, is_about_lists: Bool = false) -> (Measured, Measu
 
   program = sample.program()
   limits = Limits { unfolding: sample.pick([Size(0), 3, 30]), copies: sample.pick([Size(0), 4]) }
-  remaining = specialize(program, Variant { function: 0, known }, limits).program
+  remaining = specialize(program, variants.of(0, known), limits).program
   (measured(program, all), measured(remaining, rest))
 }
 
@@ -444,7 +440,7 @@ const long_unfoldings: List<Text> = [
 // The test fails if this takes over a megabyte. The stack counts too, and takes about a quarter.
 fn calls_in_little_memory(source: Str) -> Int {
   program = parser.parse_program(source)
-  entry = Variant { function: 0, known: [none] }
+  entry = variants.of(0, [none])
   tasks.isolated(limits: tasks.Limits { memory: 1 << 20 }, () => {
     specialize(program, entry, Limits { unfolding: 300_000, copies: 0 }).unfolded_calls
   })

@@ -21,6 +21,8 @@ const max_measure = 1 << 60
 // Up to this weight, the built-in comparison, which recurses, is sure to fit on the stack.
 const max_recursive_weight = 10_000
 
+const max_summary_bytes = 60
+
 // About as much room as a large number takes.
 const bytes_per_item = 16
 
@@ -39,6 +41,19 @@ pub fn Value.nesting(self) -> Measure {
 }
 
 pub fn Value.is_list(self) -> Bool { self is :empty | :pair(_) }
+
+// It has none unless it's a list.
+pub fn Value.items(self) -> List<Value> {
+  var items = List<Value>(), rest = copy self
+  while copy rest is :pair(pair) {
+    decreases node_count(rest)
+
+    items.push(pair.head)
+    rest = pair.tail
+  }
+
+  items
+}
 
 pub fn text(contents: Str) -> Value { :text(Frozen.of(copy contents)) }
 
@@ -83,10 +98,14 @@ spec fn node_count(value: Value) -> Int {
 pub fn Value.source(self) -> Text { @source_up_to(Int.max_value()) }
 
 // Writes the start of the value, for a message or a comment.
-pub fn Value.summary(self) -> Text {
-  room = 60
-  written = @source_up_to(room)
-  if written.size <= room { written } else { "{written.first_bytes(room)}..." }
+pub fn Value.summary(self) -> Text { summarized(@source_up_to(max_summary_bytes)) }
+
+pub fn summarized(written: Str) -> Text {
+  if written.size <= max_summary_bytes {
+    written
+  } else {
+    "{written.first_bytes(max_summary_bytes)}..."
+  }
 }
 
 // Stops once it has written more than `room` bytes.

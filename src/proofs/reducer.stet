@@ -96,14 +96,5 @@ spec fn is_call_on(code: Expr, function: Int, atoms: [Residue]) -> Bool {
     and every i in 0..atoms.size { arguments.value[i] == code_of(atoms[i]) }
 }
 
-spec fn is_scope_for(known: [Value?], count: Int, scope: [Residue]) -> Bool {
-  scope.size == count and count <= known.size and every i in 0..count {
-    match known[i] {
-      some(value) => scope[i] == :known(value)
-      none => code_of(scope[i]).form is :variable(slot) and slot == unknown_before(known, i)
-    }
-  }
-}
-
 // How much deeper unfolding may go.
 spec fn room(depth: Int) -> Int { max(max_depth_of_unfolding + 1 - depth, 0) }

@@ -1,0 +1,123 @@
+import ./costs
+import ./inputs
+import ./machine
+import ./parser
+import ./specializer { Limits }
+
+fn specialized(source: Str, words: [Text] = [], copies: Size = 20) -> Text {
+  program = parser.parse_program(source)
+  entry = variants.of(0, inputs.read_some(program.functions[0], words))
+  result = specializer.specialize(program, entry, Limits { unfolding: 2_000, copies })
+  result.source(program).trim().replace("\n\n", "\n")
+}
+
+test "a copy takes the unknown items of a list, and has the others built in" {
+  source = """
+    def f(n, x) = go(n, [x, 3])
+    def go(n, s) = if n == 0 then head(s) else go(n - 1, [head(s) * head(tail(s)), head(tail(s))])
+    """
+  expect specialized(source) == """
+    # f(n, x)
+    def f(n, x) = go_1(n, x)
+    # go(n, s = [?, 3])
+    def go_1(n, s_1) = if n == 0 then s_1 else go_1(n - 1, s_1 * 3)
+    """
+}
+
+test "each item is passed from left to right, used or not, by a name that's free" {
+  source = """
+    def f(x, y) = [g([[x, 1], -y, [[y]]], x, y), g([[y, 1], y, [[x]]], y, y)]
+    def g(e, e_2, z) = if z then head(tail(e)) else e_2
+    """
+  expect specialized(source) == """
+    # f(x, y)
+    def f(x, y) = [g_1(x, -y, y, x, y), g_1(y, y, x, y, y)]
+    # g(e = [[?, 1], ?, [[?]]], e_2, z)
+    def g_1(e_1, e_3, e_4, e_2, z) = if z then e_3 else e_2
+    """
+}
+
+test "a copy that needs a list whole is passed it, and still uses what's known of it" {
+  source = """
+    def f(n, x) = go(n, [3, x, x])
+    def go(n, s) = if n == 0 then [] else pick(n, s) :: go(n - 1, s)
+    def pick(n, s) = if n > head(s) then tail(s) else 0
+    """
+  expect specialized(source) == """
+    # f(n, x)
+    def f(n, x) = go_1(n, x, x, [x, x])
+    # go(n, s = [3, ?, ?])
+    def go_1(n, s_1, s_2, s_part) =
+      if n == 0 then []
+      else pick_1(n, s_1, s_2, s_part) :: go_1(n - 1, s_1, s_2, s_part)
+    # pick(n, s = [3, ?, ?])
+    def pick_1(n, s_1, s_2, s_part) = if n > 3 then s_part else 0
+    """
+}
+
+test "a list that's needed whole in each round of a loop costs no more than it did" {
+  whole = each("s", "tail(s)", "[s, tail(s), head(s)]", "s == later(s)", "n :: s")
+  next = each("s", "[n] :: tail(s)", "[head(s), n, head(tail(s))]")
+  source = """
+    def f(n) = let s = [[n], n, 1] in [go(n, s), go(n, s), s]
+    def go(n, s) = if n == 0 then [] else ({whole}) :: go(n - 1, {next})
+    """
+  (before, after) = (parser.parse_program(source), parser.parse_program(specialized(source)))
+  expect machine.run(after, 0, [:number(50)]).answer == machine.run(before, 0, [:number(50)]).answer
+  expect costs.of_run(after, [:number(50)]).operations
+    <= costs.of_run(before, [:number(50)]).operations
+}
+
+test "a list that keeps growing is passed whole, and a wholly known one is still built in" {
+  source = """
+    def reverse(l) = go(l, [])
+    def go(l, acc) = if is_empty(l) then acc else go(tail(l), head(l) :: acc)
+    """
+  expect specialized(source, copies: each(Size(1), 20, 200)) == """
+    # reverse(l)
+    def reverse(l) = go_1(l)
+    # go(l, acc = [])
+    def go_1(l) = if is_empty(l) then [] else go(tail(l), [head(l)])
+    # go(l, acc)
+    def go(l, acc) = if is_empty(l) then acc else go(tail(l), head(l) :: acc)
+    """
+}
+
+test "only what varies gives way, whether that's a known value or a list" {
+  (first, next, comment) = each(
+    ("0", "i + 1", "# go(n, s = [?, 3], i, k = 7)"),
+    ("[n]", "n :: i", "# go(n, s = [?, 3], i, k = 7)"),
+  )
+  source = """
+    def f(n) = [go(n, [n, 3], n, n), go(n, [n, 3], {first}, 7)]
+    def go(n, s, i, k) = if n == 0 then head(s) else go(n - 1, s, {next}, k)
+    """
+  expect specialized(source).lines().filter(line => line.starts_with("# go"))
+    == ["# go(n, s = [?, 3], i, k)", comment]
+}
+
+test "a parameter may take 1,000 unknown items, and past that its lists are all passed whole" {
+  (count, is_split) = each((1_000, true), (1_001, false))
+  list = each("[{"x, ".repeat(count)}]", "repeat({count}, x)")
+  source = """
+    def f(x) = [g(x, [x, 1]), g(x, {list})]
+    def g(x, l) = if x then head(l) else 0
+    def repeat(n, x) = if n == 0 then [] else x :: repeat(n - 1, x)
+    """
+  remaining = specialized(source)
+  expect remaining.contains("l_1000") == is_split and remaining.contains("l = [?, 1]") == is_split
+}
+
+test "a loop that's too long to unfold is still specialized for the lists that it doesn't change" {
+  source = """
+    def f(x) = go([x, 3], [1000000, x])
+    def go(k, s) = if head(s) == 0 then head(k) else go(k, head(s) - head(tail(k)) :: tail(s))
+    """
+  expect specialized(source) == """
+    # f(x)
+    def f(x) = go_1(x, [1000000, x])
+    # go(k = [?, 3], s)
+    def go_1(k_1, s) =
+      if head(s) == 0 then k_1 else go_1(k_1, head(s) - 3 :: tail(s))
+    """
+}

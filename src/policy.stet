@@ -1,0 +1,133 @@
+// What the copies of a function may know of each of its parameters. At a limit, they know less.
+import ./notes { Cause }
+import ./shapes { Shape }
+import ./syntax { Expr, Parameter, Program }
+import ./variants { Variant }
+
+pub const max_unknown_items = 1_000
+
+pub type Policy {
+  steady: Set<Parameter>,            // The others are passed at run time, even if they're known.
+  split: Set<Parameter>,             // The others have their partly known lists passed whole.
+  too_long: Set<Parameter> = Set(),  // These had too many unknown items to be split.
+}
+
+// Each fresh start lowers this, so they come to an end.
+pub spec fn Policy.rank(self) -> (Int, Int) { (@steady.size, @split.size) }
+
+pub spec fn Policy.is_below(self, other: Policy) -> Bool { @rank() < other.rank() }
+
+pub fn Policy.new(program: Program) -> Policy {
+  var all = Set<Parameter>()
+  for function, original in program.functions {
+    for position in 0..original.parameters.size { all.add(Parameter { function, position }) }
+  }
+
+  Policy { steady: all, split: all }
+}
+
+// Whether a copy has the known parts of this argument built in.
+pub fn Policy.builds_in(self, parameter: Parameter, argument: Expr) -> Bool {
+  if argument.form is :literal(_) { return @steady.has(parameter) }
+  argument.label is not none and @split.has(parameter)
+}
+
+pub fn Policy.shape_for(self, parameter: Parameter, argument: Expr) -> Shape {
+  if @builds_in(parameter, argument) { shapes.of(argument) } else { :unknown }
+}
+
+// Why something that was known of an argument is passed at run time.
+pub fn Policy.cause_for(self, parameter: Parameter, is_wholly_known: Bool) -> Cause {
+  if @too_long.has(parameter) and not is_wholly_known {
+    :too_many_items(parameter)
+  } else {
+    :copy_limit(parameter)
+  }
+}
+
+// Returns none unless the variant would take too many parameters.
+pub fn Policy.for_fewer_items(self, variant: Variant) -> Policy? {
+  claim if result is some(next) { next.is_below(self) }
+
+  for position, shape in variant.known {
+    parameter = Parameter { function: variant.function, position }
+    if shape.unknown_items() > max_unknown_items and @split.has(parameter) {
+      var next = @passing_whole(parameter)
+      next.too_long.add(parameter)
+      return next
+    }
+  }
+
+  none
+}
+
+// `copies` are those that one function needs, which are more than `limit`. The last is the latest.
+pub fn Policy.for_fewer_copies(self, copies: [Variant], limit: Size) -> Policy {
+  claim result.is_below(self)
+
+  alone = copies.map(variant => variant.known.map(shape => wholly_known(shape)))
+  knowing = Set.of(alone.filter(known => known.any(shape => shape is :known(_))))
+  if knowing.size > limit and knowing.has(alone[alone.size - 1]) {
+    return @passing(most_varied(copies, @steady, are_partly_known: false), copies[0].known.size)
+  }
+
+  @passing_whole(most_varied(copies, @split, are_partly_known: true))
+}
+
+fn wholly_known(shape: Shape) -> Shape {
+  if shape is :known(_) { shape } else { :unknown }
+}
+
+// A counter takes a new value in each copy, and a setting doesn't, so this picks the counter.
+fn most_varied(copies: [Variant], among: Set<Parameter>, are_partly_known: Bool) -> Parameter {
+  claim among.has(result)
+
+  var best: Parameter? = none, most_values = 0
+  for position in 0..copies[0].known.size {
+    parameter = Parameter { function: copies[0].function, position }
+    values = shapes_at(copies, position, are_partly_known).size
+    if values > most_values and among.has(parameter) {
+      best = parameter
+      most_values = values
+    }
+  }
+
+  best else panic("the copies differ in a parameter that hasn't given way")
+}
+
+fn shapes_at(copies: [Variant], position: Size, are_partly_known: Bool) -> Set<Shape> {
+  all = copies.map(variant => variant.known[position])
+  Set.of(all.filter(shape => if are_partly_known {
+    shape is :pair(_, _)
+  } else {
+    shape is :known(_)
+  }))
+}
+
+// The function's lists may only have given way because of this parameter, so they get another try.
+fn Policy.passing(self, parameter: Parameter, parameters: Size) -> Policy {
+  proved require @steady.has(parameter)
+  claim result.is_below(self)
+
+  var next = copy self
+  _ = next.steady.swap_remove(parameter)
+  _ = next.split.swap_remove(parameter)
+  for position in 0..parameters {
+    other = Parameter { ..parameter, position }
+    if next.steady.has(other) {
+      next.split.add(other)
+      _ = next.too_long.swap_remove(other)
+    }
+  }
+
+  next
+}
+
+fn Policy.passing_whole(self, parameter: Parameter) -> Policy {
+  proved require @split.has(parameter)
+  claim result.is_below(self)
+
+  var next = copy self
+  _ = next.split.swap_remove(parameter)
+  next
+}
