@@ -55,8 +55,9 @@ None.
   full wherever it's used, even by name, but not as an argument that a copy has built in.
 - A whole constant is all that the remaining program would be read as having there. So `[later(1), 2]`
   leaves one constant, and the one that ends `[x, table]` is a list that holds the table.
-- At the copy limit, the known items that become unknown are those that have taken over half as many
-  values as the most varied one. An item is told by its position and the lengths of the lists around it.
+- At the copy limit, a known item "keeps changing" if it has taken over half as many values as the most
+  varied item, or took two new ones in the later half of the lists. An item is told by its position,
+  and by the lengths of the lists around it.
 - A parameter that's passed at run time, as its known values vary too much, has its partly known lists
   passed whole too.
 - The copy of a function that knows nothing doesn't count toward the copy limit. An entry that knows

@@ -69,7 +69,7 @@ pub fn Copies.request(edit self, call: WaitingCall) -> Size {
   var causes = List<Cause>()
   for position, argument in call.arguments {
     parameter = Parameter { function: call.function, position }
-    hidden = @policy.cause_for(parameter, argument is :known(_))
+    hidden = @policy.cause_for(parameter, argument.code())
     add_causes(variant.known[position], argument, hidden, edit causes)
   }
 

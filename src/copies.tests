@@ -83,6 +83,55 @@ test "a list that keeps growing is passed whole, and a wholly known one is still
     """
 }
 
+test "a counter in a list becomes unknown" {
+  source = """
+    def f(n) = go([["i", 0], ["n", n]])
+    def go(e) = if get("i", e) == get("n", e) then get("i", e) else go([["i", get("i", e) + 1], head(tail(e))])
+    def get(k, e) = if head(head(e)) == k then head(tail(head(e))) else get(k, tail(e))
+    """
+  expect specialized(source, copies: each(Size(1), 20, 200)) == """
+    # f(n)
+    def f(n) = go_1(0, n)
+    # go(e = [["i", ?], ["n", ?]])
+    def go_1(e_1, e_2) = if e_1 == e_2 then e_1 else go_1(e_1 + 1, e_2)
+    """
+}
+
+// What each copy of `go` knows of its parameter `s`.
+fn lists_of_go(source: Str) -> Text {
+  remaining = specialized(source)
+  comments = remaining.lines().filter_map(line => line.strip_prefix("# go(n, s"))
+  comments.map(rest => rest.trim_suffix(")").strip_prefix(" = ") else "whole").join(" ")
+}
+
+test "a counter doesn't hide the item in its position in a list of another length" {
+  source = """
+    def f(n) = [go(n, [0, n]), go(n, [5, n, n])]
+    def go(n, s) =
+      if n == 0 then 0 else if is_empty(tail(tail(s))) then go(n - 1, [head(s) + 1, n]) else go(n - 1, s)
+    """
+  expect lists_of_go(source) == "[?, ?] [5, ?, ?]"
+}
+
+test "just the items that keep changing become unknown, or else the list is passed whole" {
+  (starts, next, lists) = each(
+    (["[n, 0, 7]"], "[n, b + 1, c]", "[?, ?, 7]"),
+    (["[n, 0, 7]"], "[n, b + 1, c - 2]", "[?, ?, ?]"),
+    (["[n, 0, 0]"], "[n, b + 1, b / 3]", "[?, ?, ?]"),
+    (["[n, 0, 7]", "[n, 0, 8]"], "[n, b + 1, c]", "[?, ?, 7] [?, ?, 8]"),
+    (["[n, [], 7]"], "[n, 1 :: b, c]", "[?, ?, 7]"),
+    (["[1, 0, 7]"], "[n, b + 1, c]", "[1, 0, 7] [?, ?, 7]"),
+    (["[n, 0, 7]"], "n :: b + 1 :: tail(s)", "whole"),
+    (["[n, [n], 7]"], "[n, n :: b, c]", "whole"),
+  )
+  source = """
+    def f(n) = [{starts.map(start => "go(n, {start})").join(", ")}]
+    def go(n, s) = let b = head(tail(s)) in let c = head(tail(tail(s))) in
+      if n == 0 then c else go(n - 1, {next})
+    """
+  expect lists_of_go(source) == lists
+}
+
 test "only what varies gives way, whether that's a known value or a list" {
   (first, next, comment) = each(
     ("0", "i + 1", "# go(n, s = [?, 3], i, k = 7)"),

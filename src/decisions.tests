@@ -105,7 +105,7 @@ pub fn study(seed: u32) -> Study? {
           position => walker.given(
             called.known[position],
             call.arguments[position],
-            call.hidden(called.function, position),
+            call.hidden(called, position),
           ),
         )
       }
@@ -172,8 +172,10 @@ fn Walker.given(edit self, shape: Shape, argument: Fact, hidden: Fact) -> Fact {
 }
 
 // Only a limit can be why something that's known is passed at run time.
-fn Work.hidden(self, function: Size, position: Size) -> Fact {
-  varies = begins(:copy_limit(Parameter { function, position }))
+fn Work.hidden(self, called: Variant, position: Size) -> Fact {
+  parameter = Parameter { function: called.function, position }
+  if called.known[position] is :pair(_, _) { return begins(:changing_item(parameter)) }
+  varies = begins(:copy_limit(parameter))
   if @is_over_limit { varies.also(begins(:unfold_limit(@expr.span, :calls))) } else { varies }
 }
 

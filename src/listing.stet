@@ -152,6 +152,7 @@ fn Listing.origin(self, cause: Cause) -> Text {
     :unfold_limit(span, exceeded) =>
       "the work left at {@position(span)}, where unfolding {@excess(exceeded)}"
     :copy_limit(parameter) => @varies(parameter)
+    :changing_item(parameter) => "an item of {@varies(parameter)}"
     :too_many_items(parameter) => @about(
       parameter,
       "has more than the limit of {max_unknown_items.with_commas()} unknown items for a copy",

@@ -96,10 +96,20 @@ test "each kind of cause has its own explanation" {
   library = """
     def count(n, i) = if i == n then i else count(n, i + 1)
     def double(n, a) = if n == 0 then a else double(n - 1, [a, a])
+    def tick(s) = if head(s) == head(tail(s)) then s else tick(head(s) + 1 :: tail(s))
+    def grow(n, s) = if n then head(s) else grow(n, n :: s)
     """
   (body, reason) = each(
     ("count(x, 0)", "calls a copy, as a test in the function needs the input `x`"),
     ("count(x, 0)", "it needs `i`, which varies too much for 5 copies of `count`"),
+    ("tick([0, x])", "it needs an item of `s`, which varies too much for 5 copies of `tick`"),
+    ("grow(x, [x])", "it needs `s`, which varies too much for 5 copies of `grow`"),
+    (
+      "grow(x, [{"x, ".repeat(1_001)}])",
+      "it needs `s`, which has more than the limit of 1,000 unknown items for a copy of `grow`",
+    ),
+    ("tick([0, 50, x])", "it needs the work left at 1:12, where unfolding passed the limit"),
+    ("let a = double(15, x) in head([a, a])", "a list that's too large to build now"),
     ("count(50, 0)", "unfolding it passed the limit of 20 calls"),
     ("-count(50, 0)", "needs the work left at 1:13, where unfolding passed the limit of 20 calls"),
     ("1 / 0", "it fails (division by zero), which has to happen at run time"),

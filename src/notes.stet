@@ -10,6 +10,7 @@ pub type Cause =
   | too_large
   | unfold_limit(Span, Exceeded)
   | copy_limit(Parameter)
+  | changing_item(Parameter)
   | too_many_items(Parameter)
 
 pub type Exceeded = calls | nesting | size

@@ -1,4 +1,5 @@
 // What the copies of a function may know of each of its parameters. At a limit, they know less.
+import ./items { Item }
 import ./notes { Cause }
 import ./shapes { Shape }
 import ./syntax { Expr, Parameter, Program }
@@ -7,13 +8,15 @@ import ./variants { Variant }
 pub const max_unknown_items = 1_000
 
 pub type Policy {
-  steady: Set<Parameter>,            // The others are passed at run time, even if they're known.
-  split: Set<Parameter>,             // The others have their partly known lists passed whole.
+  steady: Set<Parameter>,  // The others are passed at run time, even if they're known.
+  split: Set<Parameter>,  // The others have their partly known lists passed whole.
   too_long: Set<Parameter> = Set(),  // These had too many unknown items to be split.
+  hidden: Map<Parameter, List<Item>> = Map(),  // These items are unknown, even if they're known.
+  hidings_left: Size,
 }
 
 // Each fresh start lowers this, so they come to an end.
-pub spec fn Policy.rank(self) -> (Int, Int) { (@steady.size, @split.size) }
+pub spec fn Policy.rank(self) -> (Int, Int, Int) { (@steady.size, @split.size, @hidings_left) }
 
 pub spec fn Policy.is_below(self, other: Policy) -> Bool { @rank() < other.rank() }
 
@@ -23,7 +26,8 @@ pub fn Policy.new(program: Program) -> Policy {
     for position in 0..original.parameters.size { all.add(Parameter { function, position }) }
   }
 
-  Policy { steady: all, split: all }
+  // That's enough to hide every item that could be passed, one at a time.
+  Policy { steady: all, split: all, hidings_left: all.size * max_unknown_items }
 }
 
 // Whether a copy has the known parts of this argument built in.
@@ -33,16 +37,20 @@ pub fn Policy.builds_in(self, parameter: Parameter, argument: Expr) -> Bool {
 }
 
 pub fn Policy.shape_for(self, parameter: Parameter, argument: Expr) -> Shape {
-  if @builds_in(parameter, argument) { shapes.of(argument) } else { :unknown }
+  if not @builds_in(parameter, argument) { return :unknown }
+  shape = shapes.of(argument)
+  if shape is :pair(_, _) and @hidden.get(parameter) is some(changing) {
+    items.hidden(shape, changing)
+  } else {
+    shape
+  }
 }
 
-// Why something that was known of an argument is passed at run time.
-pub fn Policy.cause_for(self, parameter: Parameter, is_wholly_known: Bool) -> Cause {
-  if @too_long.has(parameter) and not is_wholly_known {
-    :too_many_items(parameter)
-  } else {
-    :copy_limit(parameter)
-  }
+// Why something that's known of an argument isn't built in.
+pub fn Policy.cause_for(self, parameter: Parameter, argument: Expr) -> Cause {
+  if @builds_in(parameter, argument) { return :changing_item(parameter) }
+  is_too_long = argument.label is not none and @too_long.has(parameter)
+  if is_too_long { :too_many_items(parameter) } else { :copy_limit(parameter) }
 }
 
 // Returns none unless the variant would take too many parameters.
@@ -71,7 +79,14 @@ pub fn Policy.for_fewer_copies(self, copies: [Variant], limit: Size) -> Policy {
     return @passing(most_varied(copies, @steady, are_partly_known: false), copies[0].known.size)
   }
 
-  @passing_whole(most_varied(copies, @split, are_partly_known: true))
+  parameter = most_varied(copies, @split, are_partly_known: true)
+  changing = items.changing(shapes_at(copies, parameter.position, are_partly_known: true).keys())
+  if changing.is_empty() or @hidings_left == 0 { return @passing_whole(parameter) }
+
+  var next = copy self
+  next.hidden.get_or_insert(parameter, []).append(changing)
+  next.hidings_left -= 1
+  next
 }
 
 fn wholly_known(shape: Shape) -> Shape {
@@ -117,6 +132,7 @@ fn Policy.passing(self, parameter: Parameter, parameters: Size) -> Policy {
     if next.steady.has(other) {
       next.split.add(other)
       _ = next.too_long.swap_remove(other)
+      _ = next.hidden.swap_remove(other)
     }
   }
 

@@ -65,6 +65,19 @@ pub fn of(code: Expr) -> Shape {
   }
 }
 
+pub fn list(items: [Shape]) -> Shape {
+  var list: Shape = :known(:empty)
+  for item in reverse items {
+    list = if item is :known(head) and list is :known(tail) {
+      :known(values.prepend(head, tail))
+    } else {
+      :pair(Frozen.of(copy item), Frozen.of(list))
+    }
+  }
+
+  list
+}
+
 pub fn Shape.unknown_items(self) -> Size {
   claim result == @item_count()
 

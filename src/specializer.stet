@@ -82,7 +82,7 @@ pub fn specialize(program: Program, entry: Variant, limits: Limits) -> Specializ
   // would give a long chain of copies with that loop at its end.
   var policy = Policy.new(program), effort = Effort.new()
   loop {
-    decreases (policy.rank().0, policy.rank().1)
+    decreases (policy.rank().0, policy.rank().1, policy.rank().2)
 
     copies = Copies.new(program, entry, causes, policy, limits.copies)
     specialized = attempt(program, copies, limits, edit effort) catch e {
