@@ -48,11 +48,14 @@ None.
   calls may hold them until it ends.
 - An argument that takes work gets a `let`. A call isn't unfolded where that could put over 1,000 of
   those around each other.
+- If keeping parts known would make any function nest over 4,000 levels, the whole program is
+  specialized again with every list and result either wholly known or wholly unknown.
 - A call whose unfolding was stopped partway by a limit isn't followed again for the same known
   values, unless one has over 1,000 items. If it would pass several limits, its reason may name any.
 - A list with over 100,000 items in all, or over 1,000 levels, isn't built early.
 - In those counts of items and parts, each 16 bytes of a text count as one more. A constant counts in
-  full wherever it's used, even by name, but not as an argument that a copy has built in.
+  full wherever it's used, even by name, but not as an argument that a copy has built in. A partly
+  known list counts as a constant does, and one that a long recursion changes is passed whole.
 - A whole constant is all that the remaining program would be read as having there. So `[later(1), 2]`
   leaves one constant, and the one that ends `[x, table]` is a list that holds the table.
 - At the copy limit, a known item "keeps changing" if it has taken over half as many values as the most

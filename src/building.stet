@@ -75,11 +75,13 @@ fn Plan.around(self, first: Size, second: Size) -> Size {
   outer
 }
 
+pub fn Plan.lets(self) -> Size { @uses.count((_, uses) => uses.count > 1) }
+
 pub fn Plan.mark_in(self, edit notes: Notes) {
   for list in @lists {
     label = label_of(list)
     if label.source.context is some(context) {
-      notes.mark_built(context, label.source.span, label.cause)
+      notes.mark_built(context, label.source.span, label.cause.value)
     }
   }
 }

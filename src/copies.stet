@@ -1,4 +1,5 @@
 // The copies that the specialized program is made of, and which copy each call goes to.
+import hint
 import ./meaning
 import ./notes { Cause }
 import ./policy { Policy }
@@ -81,13 +82,18 @@ pub fn Copies.request(edit self, call: WaitingCall) -> Size {
 fn add_causes(shape: Shape, argument: Residue, hidden: Cause, edit causes: List<Cause>) {
   match shape {
     :known(_) => {}
-    :unknown => causes.push(if argument is :delayed(_, delay) { delay.cause } else { hidden })
+    :unknown => add_cause(argument, hidden, edit causes)
     :pair(head, tail) => {
       (first, rest) = argument.halves() else panic("a shape only has a pair where its atom does")
       add_causes(head.value, first, hidden, edit causes)
       add_causes(tail.value, rest, hidden, edit causes)
     }
   }
+}
+
+fn add_cause(item: Residue, hidden: Cause, edit causes: List<Cause>) {
+  hint.no_inline()  // It would take stack for each item of a long list.
+  causes.push(if item is :delayed(_, reason) { reason.cause.value } else { hidden })
 }
 
 // Sends each call to its copy, with just what that copy doesn't have built in. `wholes` has the

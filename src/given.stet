@@ -24,7 +24,7 @@ fn Given.atom(edit self, shape: Shape, part: Part, causes: [Cause]) -> Residue {
     :known(value) => :known(value)
     :unknown => {
       @slots += 1
-      in_slot(@slots - 1, causes[@slots - 1])
+      in_slot(@slots - 1, Frozen.of(copy causes[@slots - 1]))
     }
     :pair(head, tail) => {
       before = Frozen.of(part.path)

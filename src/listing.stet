@@ -126,6 +126,7 @@ fn Listing.reason(self, delay: Delay) -> Text {
     (:itself, :later(_)) => "it's marked to be left until later"
     (:itself, :failure(_, message)) => "it fails ({message}), which has to happen at run time"
     (:itself, :too_large) => "the list is too large to build now"
+    (:itself, :too_deep) => "keeping what's known of it would pass the limit on nesting"
     (:itself, :unfold_limit(_, exceeded)) => "unfolding it {@excess(exceeded)}"
     (route, cause) => "{subject(route)} needs {@origin(cause)}"
   }
@@ -149,6 +150,7 @@ fn Listing.origin(self, cause: Cause) -> Text {
     :later(span) => "the `later` at {@position(span)}"
     :failure(span, message) => "the code at {@position(span)}, which fails ({message})"
     :too_large => "a list that's too large to build now"
+    :too_deep => "a value that was left unknown, to stay within the limit on nesting"
     :unfold_limit(span, exceeded) =>
       "the work left at {@position(span)}, where unfolding {@excess(exceeded)}"
     :copy_limit(parameter) => @varies(parameter)

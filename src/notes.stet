@@ -8,6 +8,7 @@ pub type Cause =
   | later(Span)
   | failure(Span, message: Text)
   | too_large
+  | too_deep
   | unfold_limit(Span, Exceeded)
   | copy_limit(Parameter)
   | changing_item(Parameter)

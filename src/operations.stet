@@ -1,8 +1,8 @@
 // Does an operation now if what's known of its operands settles it, and otherwise makes its code.
 import ./lexer { Span }
-import ./notes { Delay }
+import ./notes { Cause }
 import ./operators { Binary, Fault, Unary }
-import ./residues { Cell, Outcome, Residue, Source }
+import ./residues { Cell, Outcome, Reason, Residue, Source }
 import ./syntax
 import ./values
 
@@ -11,23 +11,23 @@ const max_built_weight = 100_000
 pub const max_built_nesting = 1_000
 
 pub fn unary(span: Span, operator: Unary, operand: Residue) -> Outcome {
-  delay = match operand {
-    :delayed(_, delay) => Delay { route: :operand, cause: delay.cause }
+  reason = match operand {
+    :delayed(_, reason) => Reason { route: :operand, cause: reason.cause }
     :partial(cell) => {
       if taken_apart(operator, cell.value) is some(residue) {
         return Outcome { residue }.by(:variable)
       }
 
-      Delay { route: :operand, cause: cell.label().cause }
+      Reason { route: :operand, cause: cell.label().cause }
     }
-    :known(_) if operator is :later => Delay { route: :itself, cause: :later(span) }
+    :known(_) if operator is :later => begins(:later(span))
     :known(value) => match operator.apply(value) {
       :value(answer) => return Outcome { residue: :known(answer) }
       :fault(fault) => failure(span, fault)
     }
   }
 
-  Outcome { residue: :delayed(syntax.unary(span, operator, operand.code()), delay) }
+  Outcome { residue: :delayed(Frozen.of(syntax.unary(span, operator, operand.code())), reason) }
 }
 
 // The others need a list whole.
@@ -53,9 +53,9 @@ pub fn binary(
   take right: Outcome,
   take source: Source?,
 ) -> Outcome {
-  residue = settled(span, operator, left, right.residue, source) catch delay {
+  residue = settled(span, operator, left, right.residue, source) catch reason {
     code = syntax.binary(span, operator, left.code(), right.code())
-    return Outcome { residue: :delayed(code, delay) }
+    return Outcome { residue: :delayed(Frozen.of(code), reason) }
   }
 
   Outcome { lets: take right.lets, residue }
@@ -85,13 +85,13 @@ fn settled(
   }
 
   cause = left.cause() else right.cause() else panic("one of them isn't known")
-  fail Delay { route: :operand, cause }
+  fail Reason { route: :operand, cause }
 }
 
 fn within_limits(take built: Residue) -> Residue {
   measures = built.measures()
   if measures.weight > max_built_weight or measures.nesting > max_built_nesting {
-    fail Delay { route: :itself, cause: :too_large }
+    fail begins(:too_large)
   }
 
   built
@@ -112,6 +112,6 @@ fn differ(left: Residue, right: Residue) -> Bool {
 }
 
 // An operation that fails is kept, so that it fails at run time, and only if it's reached.
-fn failure(span: Span, fault: Fault) -> Delay {
-  Delay { route: :itself, cause: :failure(span, fault.message()) }
-}
+fn failure(span: Span, fault: Fault) -> Reason { begins(:failure(span, fault.message())) }
+
+fn begins(take cause: Cause) -> Reason { Reason { route: :itself, cause: Frozen.of(cause) } }

@@ -42,6 +42,24 @@ test "calls that nest half as deep as is allowed are accepted, however wide they
   expect specialized_text(parser.parse_program(source), entry, limits, none) succeeds
 }
 
+test "what's known isn't kept if that would make the program too deep, and the reason says so" {
+  (body, reason) = each(
+    ("let l = repeat(5000, x) in [head(l), l]", "unfolding it nested too deeply"),
+    ("{"one(-x, -x) + ".repeat(2_100)}0", "left unknown, to stay within the limit on nesting"),
+    ("head([{"[-x, -x], ".repeat(2_100)}])", "keeping what's known of it would pass the limit"),
+  )
+  source = """
+    def f(x) = {body}
+    def repeat(n, x) = if n == 0 then [] else x :: repeat(n - 1, x)
+    def one(a, b) = 1
+    """
+  program = parser.parse_program(source)
+  text = specialized_text(program, unknown_x, Limits { unfolding: 10_000, copies: 3 }, source)
+  expect machine.run(parser.parse_program(text), 0, [:number(1)]).answer
+    == machine.run(program, 0, [:number(1)]).answer
+  expect text.contains(reason)
+}
+
 test "any text that's accepted as an input can be printed, in code and comments" (contents: Text) {
   value = parser.parse_value("\"{contents}\"") catch _ { return }
   source = "def f(x, k) = if x then k else fail([k])"

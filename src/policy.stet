@@ -8,6 +8,8 @@ import ./variants { Variant }
 pub const max_unknown_items = 1_000
 
 pub type Policy {
+  // Without this, a result with any unknown item or work is wholly unknown.
+  pub readonly keeps_parts: Bool = true,
   steady: Set<Parameter>,  // The others are passed at run time, even if they're known.
   split: Set<Parameter>,  // The others have their partly known lists passed whole.
   too_long: Set<Parameter> = Set(),  // These had too many unknown items to be split.
@@ -16,7 +18,9 @@ pub type Policy {
 }
 
 // Each fresh start lowers this, so they come to an end.
-pub spec fn Policy.rank(self) -> (Int, Int, Int) { (@steady.size, @split.size, @hidings_left) }
+pub spec fn Policy.rank(self) -> (Int, Int, Int, Int) {
+  (if @keeps_parts { 1 } else { 0 }, @steady.size, @split.size, @hidings_left)
+}
 
 pub spec fn Policy.is_below(self, other: Policy) -> Bool { @rank() < other.rank() }
 
@@ -28,6 +32,11 @@ pub fn Policy.new(program: Program) -> Policy {
 
   // That's enough to hide every item that could be passed, one at a time.
   Policy { steady: all, split: all, hidings_left: all.size * max_unknown_items }
+}
+
+// The last resort, if the `let`s and lists that come of keeping parts nest too deeply to be read.
+pub fn Policy.without_parts(program: Program) -> Policy {
+  Policy { ..Policy.new(program), keeps_parts: false }
 }
 
 // Whether a copy has the known parts of this argument built in.

@@ -3,6 +3,7 @@
 // original functions.
 part proofs/reducer
 
+import hint
 import ./bulk
 import ./effort { Effort, Runaway }
 import ./given { Given }
@@ -10,11 +11,11 @@ import ./lexer { Span, nowhere }
 import ./meaning
 import ./notes { Cause, Context, Delay, Exceeded, Knowledge, Notes, Route }
 import ./operations
-import ./operators { Answer, Fault }
+import ./operators { Answer, Binary, Fault }
 import ./policy { Policy }
 import ./residues { Outcome, Residue, Source, code_of, delayed, value_of }
 import ./shapes
-import ./syntax { Expr, Program }
+import ./syntax { Expr, Program, max_nesting }
 import ./tidy { Setting }
 import ./values { Value }
 import ./variants { Variant, is_body_for }
@@ -24,7 +25,8 @@ pub data WaitingCall { function: Size, arguments: List<Residue> }
 // `calls` lists the calls in `body`.
 pub data Reduced { given: Given, body: Expr, calls: List<WaitingCall> }
 
-// The reducer recurses, so it stops unfolding before it could run out of stack.
+// The reducer recurses, so it stops unfolding before it could run out of stack. Its helpers aren't
+// inlined, since their variables would then take room at each level.
 const max_depth_of_unfolding = 50_000
 
 // A call of a reduced body stands for calls of the source that are nested at most this deep.
@@ -75,7 +77,7 @@ data Checkpoint { waiting_calls: Size, operations: Int }
 
 // Why an unfolding is abandoned. `must_wait` gives up the innermost call, and `limit` the
 // outermost.
-type Stop = must_wait(Cause) | limit(Exceeded)
+type Stop = must_wait(Frozen<Cause>) | limit(Exceeded)
 
 fn Place.deeper(self) -> Place { Place { ..self, depth: @depth + 1 } }
 
@@ -154,7 +156,7 @@ fn Reducer.reduce(
   claim if succeeds { agrees(program, expr, scope, outer.slots, result, slack) }
 
   place = outer.deeper()
-  outcome = match expr.form {
+  var outcome = match expr.form {
     :literal(value) => Outcome { residue: :known(value) }
     :variable(slot) => Outcome { residue: scope[slot] }.by(:variable)
     :bind(_, _, _) => @bind(program, expr, edit scope, place)
@@ -166,28 +168,39 @@ fn Reducer.reduce(
       @call(program, Call { span: expr.span, function, arguments }, edit scope, place.deeper())
   }
 
+  @conclude(expr, edit outcome, place)
+  outcome
+}
+
+// Applies the limits on `let`s, and notes what happened.
+fn Reducer.conclude(edit self, expr: Expr, edit outcome: Outcome, place: Place) {
+  hint.no_inline()
   if place.is_unfolding and outcome.lets.size > max_unfolded_nesting { fail Stop.limit(:nesting) }
-  if place.context is some(context) {
-    is_new_list = expr.form is :binary(_, _, _) and outcome.residue is :partial(_)
-    has_parts_left = is_new_list or not outcome.lets.is_empty()
-    @notes.mark(context, expr.span, delay_of(expr, outcome, place), has_parts_left)
+  if outcome.lets.size > if @policy.keeps_parts { max_nesting } else { 0 } {
+    outcome = Outcome { residue: (copy outcome).hidden(:too_deep) }
   }
 
-  outcome
+  context = place.context else return
+  is_new_list = expr.form is :binary(_, _, _) and outcome.residue is :partial(_)
+  has_parts_left = is_new_list or not outcome.lets.is_empty()
+  @notes.mark(context, expr.span, delay_of(expr, outcome, place), has_parts_left)
 }
 
 // A `let` or a call that leaves a `let` of its own has to wait for that, even if its result
 // doesn't. A partly known list only has to wait where it's needed whole.
 fn delay_of(expr: Expr, outcome: Outcome, place: Place) -> Delay? {
-  if outcome.residue is :delayed(_, delay) { return delay }
+  if outcome.residue is :delayed(_, reason) {
+    return Delay { route: reason.route, cause: reason.cause.value }
+  }
+
   if expr.form is :bind(_, _, _) | :call(_, _)
       and outcome.lets.last_where(one => one.owner == expr.span) is some(own) {
     route: Route = if expr.form is :call(_, _) { :argument } else { :bound_value }
-    return Delay { route, cause: own.cause }
+    return Delay { route, cause: own.cause.value }
   }
 
   if place.holder is not none { return none }
-  cause = try outcome.residue.cause()
+  cause = (try outcome.residue.cause()).value
   match expr.form {
     :variable(_) => Delay { route: :variable, cause }
     :bind(_, _, _) => Delay { route: :body, cause }
@@ -216,8 +229,8 @@ fn Reducer.bind(
   scope.push(copy bound.residue)
   var rest = @reduce(program, body.value, edit scope, place.after(bound)).by(:body)
   _ = scope.pop()
-  if is_kept and bound.residue is :delayed(_, delay) {
-    rest = rest.because(:bound_value, delay.cause)
+  if is_kept and bound.residue is :delayed(_, reason) {
+    rest = rest.because(:bound_value, reason.cause)
   }
 
   rest.after(bound.lets)
@@ -244,9 +257,10 @@ fn Reducer.branch(
       rest = @reduce(program, taken, edit scope, place.after(decided))
       return rest.by(:branch_taken).after(decided.lets)
     }
-    :known(other) => Cause.failure(condition.span, Fault.wrong_type(:truth, other).message())
+    :known(other) =>
+      Frozen.of(Cause.failure(condition.span, Fault.wrong_type(:truth, other).message()))
     :partial(cell) => cell.label().cause
-    :delayed(_, delay) => delay.cause
+    :delayed(_, reason) => reason.cause
   }
 
   if place.is_unfolding { fail Stop.must_wait(cause) }
@@ -295,12 +309,10 @@ fn Reducer.binary(
   var left = @reduce(program, first.value, edit scope, inner)
   if is_comparison and left.residue is :delayed(_, _) { inner.holder = none }
 
-  source = if operator is :prepend { @source_of_list(inner) } else { none }
-  names_item = source is not none and left.residue.takes_work()
+  names_item = operator is :prepend and @keeps_lists(place) and left.residue.takes_work()
   if names_item { left = left.named("item", nowhere, place.slots) }
   right = @reduce(program, second.value, edit scope, inner.after(left))
-  outcome = operations.binary(expr.span, operator, left.residue, right, source)
-  @count_operation(outcome, place)
+  outcome = @operate(expr.span, operator, left.residue, right, inner)
   if names_item and outcome.residue is :delayed(_, _) {
     left.lets[left.lets.size - 1].name = tidy.needless_let
   }
@@ -308,13 +320,36 @@ fn Reducer.binary(
   outcome.after(left.lets)
 }
 
-fn Reducer.source_of_list(edit self, place: Place) -> Source? {
-  name = try place.holder
-  @lists += 1
-  Source { number: @lists - 1, name, span: place.span, context: place.context }
+fn Reducer.keeps_lists(self, place: Place) -> Bool {
+  place.holder is not none and @policy.keeps_parts
+}
+
+fn Reducer.operate(
+  edit self,
+  span: Span,
+  operator: Binary,
+  left: Residue,
+  take right: Outcome,
+  place: Place,
+) -> Outcome {
+  hint.no_inline()
+  var source: Source? = none, is_denied = false
+  if operator is :prepend and place.holder is some(name) {
+    if @policy.keeps_parts {
+      source = Source { number: @lists, name, span: place.span, context: place.context }
+      @lists += 1
+    } else {
+      is_denied = right.residue.is_list() or right.residue.cause()?.value == Cause.too_deep
+    }
+  }
+
+  outcome = operations.binary(span, operator, left, right, source)
+  @count_operation(outcome, place)
+  if is_denied { outcome.because(:itself, Frozen.of(Cause.too_deep)) } else { outcome }
 }
 
 fn Reducer.count_operation(edit self, outcome: Outcome, place: Place) {
+  hint.no_inline()
   if not outcome.residue.takes_work() { return }
   @operations += 1
   if place.is_unfolding and @operations > max_unfolded_weight { fail Stop.limit(:size) }
@@ -384,7 +419,7 @@ fn Reducer.leave_without_lets(
     arguments.push(outcome.hidden(cause))
   }
 
-  delayed(@wait_for(call, arguments), :itself, cause)
+  delayed(@wait_for(call, arguments), :itself, Frozen.of(cause))
 }
 
 // Unfolds an outermost call in full or not at all, since half of a runaway recursion is just bulk.
@@ -468,7 +503,7 @@ fn Reducer.leave(edit self, call: Call, atoms: [Residue], runaway: Runaway) -> O
     }
   }
 
-  cause: Cause = :unfold_limit(call.span, runaway.exceeded)
+  cause = Frozen.of(Cause.unfold_limit(call.span, runaway.exceeded))
   var arguments = List<Residue>()
   for position, atom in atoms {
     if atom is not :delayed(_, _) and not runaway.is_steady[position] {

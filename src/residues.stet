@@ -2,15 +2,19 @@
 // that has to be done before it.
 part proofs/residues
 
+import hint
 import ./lexer { Span, nowhere }
 import ./meaning
-import ./notes { Cause, Delay, Route }
+import ./notes { Cause, Route }
 import ./operators { Answer }
 import ./syntax { Expr }
 import ./tidy { Setting }
 import ./values { Value }
 
-pub type Residue = known(Value) | partial(Frozen<Cell>) | delayed(Expr, Delay)
+// The reducer holds several of these at each level of its recursion, so they're kept small.
+pub type Residue = known(Value) | partial(Frozen<Cell>) | delayed(Frozen<Expr>, Reason)
+
+pub data Reason { route: Route, cause: Frozen<Cause> }
 
 // A partly known list. Its items are atoms, so it takes no work until it's needed whole. Then
 // `code` is written at each place that needs it, and `building` later has those places share one
@@ -21,7 +25,7 @@ pub type Cell { pub readonly code: Expr, pub readonly head: Residue, pub readonl
     and tail.value == code_of(@tail)
 
 // Marks the code of a partly known list. Code with the same number stands for the very same list.
-pub data Label { source: Source, cause: Cause, measures: Measures }
+pub data Label { source: Source, cause: Frozen<Cause>, measures: Measures }
 
 // The `::` that made a list, and the name for a `let` that holds it.
 pub data Source { number: Size, name: Text, span: Span, context: Size? }
@@ -31,17 +35,17 @@ pub data Measures { weight: Int, nesting: Int, unknown_items: Int }
 
 // A `let` of the reduced code. It stays even if nothing uses it, since its value may fail or never
 // end. `owner` is the expression of the source that it was made for.
-pub data Let { name: Text, value: Expr, owner: Span, cause: Cause }
+pub data Let { name: Text, value: Expr, owner: Span, cause: Frozen<Cause> }
 
 // The residue may use the variables of the `let`s. They're kept apart from it for as long as it's
 // known, so that it can still be computed with.
 pub data Outcome { lets: List<Let> = [], residue: Residue }
 
-pub fn delayed(take code: Expr, route: Route, take cause: Cause) -> Residue {
-  :delayed(code, Delay { route, cause })
+pub fn delayed(take code: Expr, route: Route, take cause: Frozen<Cause>) -> Residue {
+  :delayed(Frozen.of(code), Reason { route, cause })
 }
 
-pub fn in_slot(slot: Size, cause: Cause) -> Residue {
+pub fn in_slot(slot: Size, cause: Frozen<Cause>) -> Residue {
   delayed(syntax.variable(nowhere, slot), :variable, cause)
 }
 
@@ -49,16 +53,16 @@ pub fn Residue.code(self) -> Expr {
   match self {
     :known(value) => syntax.literal(nowhere, value)
     :partial(cell) => cell.code
-    :delayed(code, _) => code
+    :delayed(code, _) => code.value
   }
 }
 
 // Why it isn't wholly known. For a list, that's the reason of its first unknown item.
-pub fn Residue.cause(self) -> Cause? {
+pub fn Residue.cause(self) -> Frozen<Cause>? {
   match self {
     :known(_) => none
     :partial(cell) => cell.label().cause
-    :delayed(_, delay) => delay.cause
+    :delayed(_, reason) => reason.cause
   }
 }
 
@@ -66,6 +70,7 @@ pub fn Residue.is_list(self) -> Bool { self is :partial(_) | :known(:empty | :pa
 
 // Its head and its tail, if it's known to have them.
 pub fn Residue.halves(self) -> (Residue, Residue)? {
+  hint.no_inline()
   match self {
     :known(:pair(pair)) => (:known(pair.head), :known(pair.tail))
     :partial(cell) => (cell.head, cell.tail)
@@ -87,6 +92,7 @@ pub fn Cell.label(self) -> read Label {
 
 // Puts an atom before a list, where at least one of them isn't wholly known.
 pub fn partial(span: Span, take source: Source, head: Residue, tail: Residue) -> Residue {
+  hint.no_inline()
   (first, rest) = (head.measures(), tail.measures())
   measures = Measures {
     weight: 1 + first.weight + rest.weight,
@@ -117,23 +123,24 @@ pub fn is_inert(expr: Expr, slots: Size) -> Bool {
 }
 
 // The others are atoms, which may be copied or dropped.
-pub fn Residue.takes_work(self) -> Bool { self is :delayed(code, _) and not code.is_atom() }
+pub fn Residue.takes_work(self) -> Bool { self is :delayed(code, _) and not code.value.is_atom() }
 
 // The same outcome, as the outcome of an expression around this one.
 pub fn Outcome.by(take self, route: Route) -> Outcome {
   var outcome = self
-  if edit outcome.residue is :delayed(_, delay) { delay.route = route }
+  if edit outcome.residue is :delayed(_, reason) { reason.route = route }
   outcome
 }
 
-pub fn Outcome.because(take self, route: Route, cause: Cause) -> Outcome {
+pub fn Outcome.because(take self, route: Route, cause: Frozen<Cause>) -> Outcome {
   var outcome = self
-  if edit outcome.residue is :delayed(_, delay) { delay = Delay { route, cause } }
+  if edit outcome.residue is :delayed(_, reason) { reason = Reason { route, cause } }
   outcome
 }
 
 // Gives up what's known of a list, or of a result with `let`s, because of a limit.
-pub fn Outcome.hidden(take self, cause: Cause) -> Residue {
+pub fn Outcome.hidden(take self, take limit: Cause) -> Residue {
+  cause = Frozen.of(limit)
   if @residue is :partial(_) {
     return delayed(syntax.unary(nowhere, :later, @code()), :itself, cause)
   }
@@ -151,11 +158,14 @@ fn wrapped(lets: [Let], take body: Expr) -> Expr {
 
 // Puts some `let`s before this outcome.
 pub fn Outcome.after(take self, take lets: List<Let>) -> Outcome {
+  hint.no_inline()
   if lets.is_empty() { return self }
   var all = lets
   all.append(take @lets)
   match take @residue {
-    :delayed(code, delay) => Outcome { residue: :delayed(wrapped(all, code), delay) }
+    :delayed(code, reason) => Outcome {
+      residue: delayed(wrapped(all, code.value), reason.route, reason.cause),
+    }
     residue => Outcome { lets: all, residue }
   }
 }
@@ -163,10 +173,11 @@ pub fn Outcome.after(take self, take lets: List<Let>) -> Outcome {
 // Makes the residue an atom, by giving it a `let` if it takes work. `slots` is the number of
 // variables in scope.
 pub fn Outcome.named(take self, name: Str, owner: Span, slots: Size) -> Outcome {
+  hint.no_inline()
   if not @residue.takes_work() { return self }
-  :delayed(value, delay) = take @residue else panic("only a delayed residue takes work")
+  :delayed(value, reason) = take @residue else panic("only a delayed residue takes work")
   var lets = take @lets
-  residue = in_slot(slots + lets.size, delay.cause)
-  lets.push(Let { name, value, owner, cause: delay.cause })
+  residue = in_slot(slots + lets.size, reason.cause)
+  lets.push(Let { name, value: value.value, owner, cause: reason.cause })
   Outcome { lets, residue }
 }

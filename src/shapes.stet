@@ -1,4 +1,5 @@
 // What a copy knows about one of its arguments.
+import hint
 import ./residues { value_of }
 import ./syntax { Expr }
 import ./values { Value }
@@ -112,7 +113,9 @@ pub fn Path.within(self, code: Expr) -> Expr {
   }
 }
 
+// Inlining this would take stack for each item of a long list.
 fn halves(list: Expr) -> (Expr, Expr) {
+  hint.no_inline()
   match list.form {
     :binary(:prepend, head, tail) => (head.value, tail.value)
     :literal(:pair(pair)) =>

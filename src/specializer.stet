@@ -1,5 +1,6 @@
 // Specializes a whole program: the entry, and a copy for each call that's left in it, and so on.
 import ./building
+import ./bulk
 import ./copies { Copies, StartAgain }
 import ./effort { Effort }
 import ./given { Given }
@@ -9,7 +10,7 @@ import ./operators { Answer }
 import ./policy { Policy }
 import ./printer
 import ./reducer { Reduced, calls_per_body }
-import ./syntax { Expr, Function, Program }
+import ./syntax { Expr, Function, Program, max_nesting }
 import ./tidy
 import ./values { Value }
 import ./variants { Part, Trial, Variant, is_body_for, unknown_before }
@@ -82,7 +83,7 @@ pub fn specialize(program: Program, entry: Variant, limits: Limits) -> Specializ
   // would give a long chain of copies with that loop at its end.
   var policy = Policy.new(program), effort = Effort.new()
   loop {
-    decreases (policy.rank().0, policy.rank().1, policy.rank().2)
+    decreases (policy.rank().0, policy.rank().1, policy.rank().2, policy.rank().3)
 
     copies = Copies.new(program, entry, causes, policy, limits.copies)
     specialized = attempt(program, copies, limits, edit effort) catch e {
@@ -124,6 +125,7 @@ fn attempt(
       edit notes,
       edit effort,
     )
+    check_nesting(program, copies.policy, bulk.nests_within(one.body, max_nesting))
     for call in replace(edit one.calls, []) {
       callers.get_or_insert(copies.request(call), Set()).add(next)
     }
@@ -137,7 +139,8 @@ fn attempt(
     variant = copies.variants[number]
     original = program.functions[variant.function]
     linked = copies.link(wholes, reduced[number].body, reduced[number].given.slots)
-    body = finished(linked, reduced[number].given, wholes[number], edit notes)
+    body =
+      finished(program, copies.policy, linked, reduced[number].given, wholes[number], edit notes)
     parameters = parameters_of(original, variant, wholes[number])
     functions.push(Function { ..original, name, parameters, body })
   }
@@ -179,11 +182,33 @@ fn wholes_needed(
   wholes
 }
 
-fn finished(linked: Expr, given: Given, wholes: [Part], edit notes: Notes) -> Expr {
+// Has each list built once, and tidies up.
+fn finished(
+  program: Program,
+  policy: Policy,
+  linked: Expr,
+  given: Given,
+  wholes: [Part],
+  edit notes: Notes,
+) -> Expr {
   plan = building.plan(linked, given.lists.size)
   plan.mark_in(edit notes)
+  check_nesting(program, policy, plan.lets() <= max_nesting)
+
   lists = wholes.map(part => part.path.within(given.atoms[part.position].code()))
-  tidy.tidied(plan.applied_to(linked, given.slots, lists), given.slots + lists.size)
+  built = plan.applied_to(linked, given.slots, lists)
+  check_nesting(program, policy, bulk.nests_within(built, max_nesting))
+
+  body = tidy.tidied(built, given.slots + lists.size)
+  check_nesting(program, policy, body.nests_within(max_nesting))
+  body
+}
+
+// Each pass recurses through the code before it, and the last one's has to be read back.
+fn check_nesting(program: Program, policy: Policy, fits: Bool) {
+  claim if fails StartAgain { policy: next } { next.is_below(policy) }
+
+  if policy.keeps_parts and not fits { fail StartAgain { policy: Policy.without_parts(program) } }
 }
 
 fn parameters_of(function: Function, variant: Variant, wholes: [Part]) -> List<Text> {

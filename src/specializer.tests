@@ -117,6 +117,18 @@ test "a value that grows too large to print is finished at run time" {
   expect remaining.size < 1_000_000 and answer.nesting() == times
 }
 
+test "a partly known list that grows too large is finished at run time too" {
+  (grown, times) = each(("[list, list]", 100), ("[list]", 5_000))
+  source = """
+    def main(x) = grow({times}, [x])
+    def grow(n, list) = if n == 0 then list else grow(n - 1, {grown})
+    """
+  remaining = specialized(source, [], Limits { ..roomy, unfolding: 10_000 })
+  :value(answer) =
+    machine.run(parser.parse_program(remaining), 0, [:number(1)]).answer else panic("it failed")
+  expect remaining.size < 1_000_000 and answer.nesting() == times + 1
+}
+
 test "a long text isn't printed thousands of times" {
   repeated = each("grow(12, text)", "compare(9, text, x)")
   source = """
@@ -432,6 +444,11 @@ const long_unfoldings: List<Text> = [
     def f(x) = g(x, 16)
     def g(x, n) = if n == 0 then x else let a = g(x, n - 1) in first(g(a, n - 1), [n, "a"])
     def first(a, b) = a
+    """,
+  // This one makes a partly known list in each call, and passes it on.
+  """
+    def f(x) = head(g([x, 0], 17))
+    def g(s, n) = if n == 0 then [head(s), head(tail(s)) + 1] else g(g(s, n - 1), n - 1)
     """,
   // This one is given up at the limit.
   "def f(x) = g(x, 20) def g(x, n) = if n == 0 then x else g(g(x, n - 1), n - 1)",

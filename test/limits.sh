@@ -129,3 +129,39 @@ expect_same_answer 1
 echo 'def fib(n) = if n < 2 then n else fib(n - 1) + fib(n - 2)' > original.fun
 "$PROGRAM" specialize original.fun -q --unfold-limit 10000000 n=30 > remaining.fun
 printf '# fib(n = 30)\ndef fib() = 832040\n' | cmp - remaining.fun
+
+# The specializer's stack is as deep for an endless list as for the other endless unfoldings.
+cat > original.fun <<END
+def f(x) = if x then 0 else head(forever(x))
+def forever(x) = $(repeat '-x :: ' 3990) forever(x)
+END
+expect_same_answer true --unfold-limit 1000000000
+
+# A partly known list may be as long as a known one. It's passed to copies, compared, and built.
+long="def grow(n, l) = if n == 0 then l else grow(n - 1, $(repeat '1 :: ' 100) l)
+def pick(x, l) = if x > 0 then head(l) else pick(x + 1, l)
+def all(x, l) = if x > 0 then l else all(x + 1, l)"
+
+echo "def f(x) = let l = grow(999, [x]) in [pick(x, l), l == 2 :: tail(l)] $long" > original.fun
+expect_same_answer 0 -q
+grep -q '^def f(x) = \[pick_1(x, x), false\]' remaining.fun
+
+echo "def f(x) = let l = grow(999, [x]) in [all(x, l), l == grow(999, [x])] $long" > original.fun
+expect_same_answer 0 -q
+
+# An interpreter with 900 variables is compiled away, and so is its loop's counter.
+cat > original.fun <<END
+def f(x) = loop(["i", 0] :: variables(900, x))
+def variables(n, x) = if n == 0 then [] else [n, x] :: variables(n - 1, x)
+def get(k, e) = if head(head(e)) == k then head(tail(head(e))) else get(k, tail(e))
+def loop(e) = if get("i", e) > get(1, e) then get("i", e) else loop(["i", get("i", e) + 1] :: tail(e))
+END
+(ulimit -t 20 && expect_same_answer 5)
+grep -q 'if e_1 > e_901 then e_1' remaining.fun
+
+# Thousands of items that take work are taken apart, or put onto a list that's unknown.
+echo "def f(x) = head([$(repeat '-x, ' 3990)])" > original.fun
+expect_same_answer 1 -q
+
+echo "def f(x) = head($(repeat '-x :: ' 3990) later([]))" > original.fun
+expect_same_answer 1 -q

@@ -4,7 +4,7 @@ pub spec fn code_of(residue: Residue) -> Expr {
   match residue {
     :known(value) => Expr { span: nowhere, form: :literal(value) }
     :partial(cell) => cell.code
-    :delayed(code, _) => code
+    :delayed(code, _) => code.value
   }
 }
 
