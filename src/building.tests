@@ -40,7 +40,7 @@ test "what the known parts of a list settle is done now, and the rest waits" {
 test "a list that's needed whole many times is built once, and no sooner than it's needed" {
   expect left_of("let p = [x, y] in [p, p, tail(p)]")
     == "let p = [y] in let p_2 = x :: p in [p_2, p_2, p]"
-  expect left_of("both(both([-x]))") == "let a = [-x] in let a_2 = [a, a] in [a_2, a_2]"
+  expect left_of("head([both(both([-x]))])") == "let a = [-x] in let a_2 = [a, a] in [a_2, a_2]"
   expect left_of("let p = [x, 1] in if y then head(p) else p == p")
     == "if y then x else let p = [x, 1] in p == p"
   expect left_of("[[x], [x]]") == "[[x], [x]]"
@@ -50,4 +50,20 @@ test "a list that's just built, or is put onto an unknown one, is printed as it'
   deep = "{"-".repeat(20)}x"
   body = each("[[{deep}, y], [-y, -x]]", "head({deep} :: -y :: x)")
   expect left_of(body) == body
+}
+
+test "so is one that's only named or passed along on its way out" {
+  list = "[[-x, -y], [x / y, {"-x, ".repeat(3)}1]]"
+  expect left_of(each("same({list})", "let p = {list} in same(p)")) == list
+  expect left_of("let p = {list} in both(p)") == "let p = {list} in [p, p]"
+}
+
+test "but it isn't built for a use that's never reached, or whose result is taken apart" {
+  body = each(
+    "let p = [y] in if 1 > 2 then p else x",
+    "let p = [y] in x",
+    "head(head(both(same([x, y]))))",
+    "head(let p = [x, y] in same(p))",
+  )
+  expect left_of(body) == "x"
 }

@@ -2,6 +2,7 @@
 // copies that were made, it lists the work that should be left, and every reason that would be
 // true.
 import ./lexer { Span, nowhere }
+import ./needs { Need, Needs }
 import ./notes { Cause, Context, Delay, Knowledge, Route }
 import ./operators { Answer, Fault }
 import ./samples
@@ -44,6 +45,7 @@ type Halt = undecided(Fact) | over_limit | too_large
 type Walker {
   program: read Program,
   unfold_limit: Int,
+  needs: Needs?,
   calls_left: Int = 0,
   cells: Int = 0,
   visits: List<Visit> = [],
@@ -59,7 +61,9 @@ data Frame {
 }
 
 // Returns none if a value grows large, since the model leaves out the limits on size.
-pub fn study(seed: u32) -> Study? {
+// Whether a variable is sure to be needed whole changes the reasons that are shown, but not the
+// work that's left. So the model only asks the real code about that `for_reasons`.
+pub fn study(seed: u32, for_reasons: Bool) -> Study? {
   var sample = samples.either(seed)
   program = sample.program()
   entry = variants.of(0, sample.some_inputs())
@@ -69,7 +73,8 @@ pub fn study(seed: u32) -> Study? {
   }
 
   specialized = specializer.specialize(program, entry, limits)
-  var walker = Walker { program, unfold_limit: limits.unfolding }, left = List<Left>()
+  found: Needs? = if for_reasons { needs.of(program) } else { none }
+  var walker = Walker { program, unfold_limit: limits.unfolding, needs: found }, left = List<Left>()
   var built = List<Visit>()
   var scopes = Map<Size, List<Fact>>()
   inputs = program.functions[0].parameters.map(name => begins(:input(name)))
@@ -284,7 +289,7 @@ fn Walker.walk(edit self, expr: Expr, frame: Frame) -> Fact {
     :literal(value) => (Fact.known(value), Route.itself)
     :variable(slot) => (frame.scope[slot].by(:variable), Route.variable)
     :bind(_, value, body) => {
-      (bound, is_work) = @walk_value(value.value, frame)
+      (bound, is_work) = @walk_value(value.value, @needs.map(all => all.of_let(expr.span)), frame)
       rest = @walk(body.value, Frame { ..frame, scope: frame.scope + [bound] }).by(:body)
       if is_work { own_lets = bound.by(:bound_value) }
       (if rest is :waits(_) { rest.also(own_lets) } else { rest }, Route.body)
@@ -306,9 +311,10 @@ fn Walker.walk(edit self, expr: Expr, frame: Frame) -> Fact {
 }
 
 // Also returns whether the value is unknown and takes work, and so needs a `let`.
-fn Walker.walk_value(edit self, expr: Expr, frame: Frame) -> (Fact, Bool) {
+fn Walker.walk_value(edit self, expr: Expr, need: Need?, frame: Frame) -> (Fact, Bool) {
   before = @work.size
-  fact = @walk(expr, Frame { ..frame, is_needed_whole: false })
+  is_needed_whole = need is some(:whole) or (need is some(:like_result) and frame.is_needed_whole)
+  fact = @walk(expr, Frame { ..frame, is_needed_whole })
   (fact, fact is :waits(_) and @work.size > before)
 }
 
@@ -378,8 +384,9 @@ fn computed(span: Span, answer: Answer) -> Fact {
 
 fn Walker.call(edit self, expr: Expr, function: Size, frame: Frame, edit own_lets: Fact) -> Fact {
   var arguments = List<Fact>(), worked_on = Fact.known(:empty)
-  for child in expr.children() {
-    (argument, is_work) = @walk_value(child, frame)
+  for position, child in expr.children() {
+    need = @needs.map(all => all.of_parameter(Parameter { function, position }))
+    (argument, is_work) = @walk_value(child, need, frame)
     if is_work { worked_on = worked_on.also(argument) }
     arguments.push(argument)
   }

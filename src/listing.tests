@@ -191,7 +191,7 @@ test "every operation and call that's left of a made-up program has its reason s
 }
 
 test "each reason for a made-up program is true, and so is each count" (seed: u32) {
-  study = decisions.study(seed) else return
+  study = decisions.study(seed, for_reasons: true) else return
   notes = study.specialized.notes
   listing = Listing {
     source: study.source,

@@ -1,5 +1,6 @@
 // What the copies of a function may know of each of its parameters. At a limit, they know less.
 import ./items { Item }
+import ./needs { Needs }
 import ./notes { Cause }
 import ./shapes { Shape }
 import ./syntax { Expr, Parameter, Program }
@@ -10,6 +11,7 @@ pub const max_unknown_items = 1_000
 pub type Policy {
   // Without this, a result with any unknown item or work is wholly unknown.
   pub readonly keeps_parts: Bool = true,
+  pub readonly needs: Frozen<Needs>,
   steady: Set<Parameter>,  // The others are passed at run time, even if they're known.
   split: Set<Parameter>,  // The others have their partly known lists passed whole.
   too_long: Set<Parameter> = Set(),  // These had too many unknown items to be split.
@@ -31,7 +33,12 @@ pub fn Policy.new(program: Program) -> Policy {
   }
 
   // That's enough to hide every item that could be passed, one at a time.
-  Policy { steady: all, split: all, hidings_left: all.size * max_unknown_items }
+  Policy {
+    needs: Frozen.of(needs.of(program)),
+    steady: all,
+    split: all,
+    hidings_left: all.size * max_unknown_items,
+  }
 }
 
 // The last resort, if the `let`s and lists that come of keeping parts nest too deeply to be read.

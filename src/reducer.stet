@@ -9,13 +9,14 @@ import ./effort { Effort, Runaway }
 import ./given { Given }
 import ./lexer { Span, nowhere }
 import ./meaning
+import ./needs { Need }
 import ./notes { Cause, Context, Delay, Exceeded, Knowledge, Notes, Route }
 import ./operations
 import ./operators { Answer, Binary, Fault }
 import ./policy { Policy }
 import ./residues { Outcome, Residue, Source, code_of, delayed, value_of }
 import ./shapes
-import ./syntax { Expr, Program, max_nesting }
+import ./syntax { Expr, Parameter, Program, max_nesting }
 import ./tidy { Setting }
 import ./values { Value }
 import ./variants { Variant, is_body_for }
@@ -82,6 +83,11 @@ type Stop = must_wait(Frozen<Cause>) | limit(Exceeded)
 fn Place.deeper(self) -> Place { Place { ..self, depth: @depth + 1 } }
 
 fn Place.held_by(self, holder: Str?) -> Place { Place { ..self, holder } }
+
+fn Place.for_variable(self, name: Str, need: Need) -> Place {
+  is_whole = need is :whole or (need is :like_result and @holder is none)
+  @held_by(if is_whole { none } else { name })
+}
 
 fn Place.for_operand(self, is_taken_apart: Bool) -> Place {
   @held_by(if is_taken_apart { "list" } else { none })
@@ -223,7 +229,8 @@ fn Reducer.bind(
   claim if succeeds { agrees(program, expr, scope, place.slots, result, slack) }
 
   :bind(name, value, body) = expr.form else panic("this is a `let`")
-  reduced = @reduce(program, value.value, edit scope, place.held_by(name))
+  need = @policy.needs.of_let(expr.span)
+  reduced = @reduce(program, value.value, edit scope, place.for_variable(name, need))
   is_kept = reduced.residue.takes_work()
   bound = reduced.named(name, expr.span, place.slots)
   scope.push(copy bound.residue)
@@ -379,7 +386,8 @@ fn Reducer.call(
   var arguments = List<Argument>(), place = outer
   for at, source in call.arguments.value {
     name = program.functions[call.function].parameters[at][..]
-    reduced = @reduce(program, source, edit scope, place.held_by(name))
+    need = @policy.needs.of_parameter(Parameter { function: call.function, position: at })
+    reduced = @reduce(program, source, edit scope, place.for_variable(name, need))
     if reduced.residue.takes_work() { place.named_arguments += 1 }
     argument = Argument { outcome: reduced.named(name, call.span, place.slots), slots: place.slots }
     place = place.after(argument.outcome)

@@ -21,7 +21,7 @@ fn reduced(body: Str, unfold_limit: Size = 100) -> Text {
     program,
     variant,
     [:input("x")],
-    Policy.new(Program { functions: [] }),
+    Policy.new(program),
     unfold_limit,
     edit notes,
     edit effort,

@@ -348,7 +348,7 @@ test "nothing that could be computed is left in a made-up program" (seed: u32) {
 }
 
 test "the operations, tests and calls that are left are just those that have to wait" (seed: u32) {
-  study = decisions.study(seed) else return
+  study = decisions.study(seed, for_reasons: false) else return
   functions = study.specialized.program.functions
   expect functions.size == study.left.size
   for number, expected in study.left {
