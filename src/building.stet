@@ -1,9 +1,15 @@
 // Has each partly known list built at most once. The reducer writes a list out wherever it's needed
 // whole, so one that's written at several places gets a `let`, just around them all.
+part proofs/building
+
 import ./lexer { nowhere }
+import ./meaning
 import ./notes { Notes }
-import ./residues { Label }
-import ./syntax { Expr }
+import ./operators { Answer }
+import ./residues { Label, has_value, value_of }
+import ./syntax { Expr, Program }
+import ./tidy { Setting }
+import ./values { Value }
 
 // The lists that some code needs. Its expressions are numbered in order, with a list as just one.
 pub type Plan {
@@ -95,6 +101,10 @@ type Builder {
 
 // The body has `slots` parameters. The result has one more for each of the lists in `wholes`.
 pub fn Plan.applied_to(self, body: Expr, slots: Size, wholes: [Expr]) -> Expr {
+  claim every scene: Scene {
+    if scene.adds(wholes, slots) { scene.of_old(body) == scene.of_new(result) }
+  }
+
   var builder = Builder { shared: Map(), moved: List.filled_by(slots, slot => slot) }
   for list in @lists {
     uses = @uses[number_of(list)]
@@ -102,12 +112,17 @@ pub fn Plan.applied_to(self, body: Expr, slots: Size, wholes: [Expr]) -> Expr {
   }
 
   var holders = List.filled_by(slots, slot => syntax.variable(nowhere, slot))
-  for list in wholes {
+  spec variables = holders
+  for at, list in wholes {
+    invariant holders == variables + wholes[..at]
+
     builder.built[number_of(list)] = holders.size
     holders.push(list)
   }
 
-  builder.rewritten(body, slots, edit holders, is_in_list: false)
+  built = builder.rewritten(body, slots, edit holders, is_in_list: false)
+  proof parameters_are_held(body, slots, wholes, holders, built)
+  built
 }
 
 // `holders` says what each slot of the new code holds, in terms of the old code's variables.
@@ -118,6 +133,9 @@ fn Builder.rewritten(
   edit holders: List<Expr>,
   is_in_list: Bool,
 ) -> Expr {
+  decreases (if is_in_list { 0 } else { 1 }, meaning.size(expr), 2, 0)
+  claim holders == old holders and is_rewritten(expr, slots, holders, result)
+
   if is_in_list {
     return @with_parts_rewritten(expr, slots, edit holders, true)
   }
@@ -134,6 +152,9 @@ fn Builder.after_lists(
   slots: Size,
   edit holders: List<Expr>,
 ) -> Expr {
+  decreases (1, meaning.size(expr), 1, lists.size)
+  claim holders == old holders and is_rewritten(expr, slots, holders, result)
+
   list = lists.first()
     else return @with_parts_rewritten(expr, slots, edit holders, expr.label is not none)
   if not residues.is_inert(list, slots) { panic("a list's items are in scope around its uses") }
@@ -143,7 +164,9 @@ fn Builder.after_lists(
   holders.push(list)
   rest = @after_lists(lists[1..], expr, slots, edit holders)
   _ = holders.pop()
-  syntax.bind(nowhere, label_of(list).source.name, value, rest)
+  whole = syntax.bind(nowhere, label_of(list).source.name, value, rest)
+  proof a_list_is_shared(list, expr, slots, holders, whole)
+  whole
 }
 
 fn Builder.with_parts_rewritten(
@@ -153,6 +176,12 @@ fn Builder.with_parts_rewritten(
   edit holders: List<Expr>,
   is_in_list: Bool,
 ) -> Expr {
+  decreases (if is_in_list { 0 } else { 1 }, meaning.size(expr), 0, 0)
+  claim holders == old holders
+  claim is_rewritten(expr, slots, holders, result) by {
+    a_step_is_rewritten(expr, slots, holders, result)
+  }
+
   if expr.label is some(label)
       and @built.get(label.source.number) is some(slot)
       and holders[slot] == expr {
@@ -190,7 +219,10 @@ fn Builder.with_parts_rewritten(
     }
     :call(function, arguments) => {
       var passed = List<Expr>()
-      for argument in arguments.value {
+      for at, argument in arguments.value {
+        invariant holders == old holders
+          and are_rewritten(arguments.value[..at], slots, holders, passed)
+
         passed.push(@rewritten(argument, slots, edit holders, is_in_list))
       }
 

@@ -1,4 +1,5 @@
 // Measures the reducer's code, for the limits. A partly known list counts as a constant does.
+import ./meaning
 import ./policy { Policy }
 import ./syntax { Expr, Parameter }
 import ./tidy
@@ -10,6 +11,8 @@ pub fn nests_within(expr: Expr, levels: Size) -> Bool {
 // Counts the expressions, and the items of each constant wherever it will be used. What a copy has
 // built in doesn't count.
 pub fn weight(expr: Expr, policy: Policy) -> i128 {
+  decreases meaning.size(expr)
+
   if expr.form is :literal(value) { return 1 + value.weight() }
   if expr.label is some(label) { return 1 + label.measures.weight }
   var total: i128 = 1
@@ -26,9 +29,13 @@ pub fn weight(expr: Expr, policy: Policy) -> i128 {
 }
 
 fn parts(expr: Expr) -> List<Expr> {
+  claim every part in result { meaning.size(part) < meaning.size(expr) }
+
   if expr.label is not none { return [] }
-  if expr.form is :bind(name, item, list) and name == tidy.needless_let {
-    return [item.value, list.value.children()[1]]
+  if expr.form is :bind(name, item, list)
+      and name == tidy.needless_let
+      and list.form is :binary(_, _, rest) {
+    return [item.value, rest.value]
   }
 
   expr.children()

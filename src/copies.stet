@@ -4,7 +4,7 @@ import ./meaning
 import ./notes { Cause }
 import ./policy { Policy }
 import ./reducer { WaitingCall }
-import ./residues { Residue, value_of }
+import ./residues { Residue, has_value }
 import ./shapes { Shape }
 import ./syntax { Expr, Parameter, Program }
 import ./variants { Part, Variant, unknown_before }
@@ -24,6 +24,86 @@ pub type Copies {
 }
   claim every number, variant in @variants { @numbers.get(variant) == number }
   claim every variant, number in @numbers { @variants.get(number) == variant }
+
+// Each copy's variant, and the lists that it's passed whole.
+pub spec data Callees { variants: List<Variant>, wholes: List<List<Part>> }
+
+// Whether `linked` is `expr`, with each call sent to a copy that fits its arguments.
+pub spec fn Callees.are_linked(self, expr: Expr, linked: Expr, slots: Int) -> Bool {
+  decreases (meaning.size(expr), 0)
+
+  if expr == linked and has_value(expr, slots) { return true }
+  match (expr.form, linked.form) {
+    (:literal(a), :literal(b)) => a == b
+    (:variable(a), :variable(b)) => a == b
+    (:bind(_, a, c), :bind(_, b, d)) =>
+      @are_linked(a.value, b.value, slots) and @are_linked(c.value, d.value, slots + 1)
+    (:branch(a, c, e), :branch(b, d, f)) => @are_linked(a.value, b.value, slots)
+      and @are_linked(c.value, d.value, slots)
+      and @are_linked(e.value, f.value, slots)
+    (:unary(ours, a), :unary(theirs, b)) => ours == theirs and @are_linked(a.value, b.value, slots)
+    (:binary(ours, a, c), :binary(theirs, b, d)) => ours == theirs
+      and @are_linked(a.value, b.value, slots)
+      and @are_linked(c.value, d.value, slots)
+    (:call(function, arguments), :call(number, passed)) => number < @variants.size
+      and @variants[number].function == function
+      and @is_call_of(number, arguments.value, passed.value, slots)
+    else => false
+  }
+}
+
+pub spec fn Callees.is_call_of(
+  self,
+  number: Int,
+  arguments: [Expr],
+  passed: [Expr],
+  slots: Int,
+) -> Bool {
+  decreases (1 + meaning.total_size(arguments), 1)
+
+  variant = @variants.get(number) else return false
+  known = variant.known
+  wholes = @wholes.get(number) else return false
+  items = unknown_before(known, arguments.size)
+  known.size == arguments.size
+    and passed.size == items + wholes.size
+    and @are_passed(known, arguments, arguments.size, passed[..items], slots)
+    and are_wholes(wholes, known, arguments, passed[items..])
+}
+
+// Whether each of the first `count` arguments is passed in its turn, or else its unknown items are.
+pub spec fn Callees.are_passed(
+  self,
+  known: [Shape],
+  arguments: [Expr],
+  count: Int,
+  passed: [Expr],
+  slots: Int,
+) -> Bool {
+  decreases (1 + meaning.total_size(arguments), 0)
+
+  count <= known.size
+    and count <= arguments.size
+    and passed.size == unknown_before(known, count)
+    and every i in 0..count {
+      start = unknown_before(known, i)
+      end = start + known[i].item_count()
+      end <= passed.size
+        and if known[i] is :unknown {
+          @are_linked(arguments[i], passed[start], slots)
+        } else {
+          has_value(arguments[i], slots) and known[i].splits(arguments[i], passed[start..end])
+        }
+    }
+}
+
+pub spec fn are_wholes(parts: [Part], known: [Shape], arguments: [Expr], lists: [Expr]) -> Bool {
+  known.size == arguments.size and parts.size == lists.size and every i, part in parts {
+    part.position < known.size
+      and known[part.position] is not :unknown
+      and part.path.leads_to(lists[i], arguments[part.position])
+  }
+}
 
 // How many more copies could be made. Each one uses some of this up, so the making of them ends.
 pub spec fn Copies.room(self) -> Int {
@@ -80,6 +160,8 @@ pub fn Copies.request(edit self, call: WaitingCall) -> Size {
 
 // `hidden` is the reason for anything that the argument knows and the shape doesn't.
 fn add_causes(shape: Shape, argument: Residue, hidden: Cause, edit causes: List<Cause>) {
+  decreases shape.size()
+
   match shape {
     :known(_) => {}
     :unknown => add_cause(argument, hidden, edit causes)
@@ -99,6 +181,9 @@ fn add_cause(item: Residue, hidden: Cause, edit causes: List<Cause>) {
 // Sends each call to its copy, with just what that copy doesn't have built in. `wholes` has the
 // lists that each copy needs whole, and `slots` is the number of variables in scope.
 pub fn Copies.link(self, wholes: [List<Part>], expr: Expr, slots: Size) -> Expr {
+  decreases (meaning.size(expr), 0)
+  claim Callees { variants: @variants, wholes }.are_linked(expr, result, slots)
+
   if expr.label is not none and residues.is_inert(expr, slots) { return expr }
   match expr.form {
     :literal(_) | :variable(_) => expr
@@ -120,23 +205,91 @@ pub fn Copies.link(self, wholes: [List<Part>], expr: Expr, slots: Size) -> Expr 
     :call(function, arguments) => {
       variant = @variant_for(function, arguments.value)
       number = @numbers.get(variant) else panic("a call is requested before it's linked")
-      var passed = List<Expr>()
-      for position, argument in arguments.value {
-        if variant.known[position] is :unknown {
-          passed.push(@link(wholes, argument, slots))
-        } else {
-          if not residues.is_inert(argument, slots) { panic("only an atom has known parts") }
-          variant.known[position].add_items(argument, edit passed)
-        }
-      }
-
-      for part in wholes[number] {
-        passed.push(part.path.within(arguments.value[part.position]))
-      }
-
-      syntax.call(expr.span, number, passed)
+      items = @passed(wholes, variant.known, arguments.value, slots)
+      lists = wholes_in(wholes[number], variant.known, arguments.value)
+      prove Callees { variants: @variants, wholes }.is_call_of(
+        number,
+        arguments.value,
+        items + lists,
+        slots,
+      )
+      syntax.call(expr.span, number, items + lists)
     }
   }
+}
+
+fn Copies.passed(
+  self,
+  wholes: [List<Part>],
+  known: [Shape],
+  arguments: [Expr],
+  slots: Size,
+) -> List<Expr> {
+  proved require known.size == arguments.size
+  decreases (1 + meaning.total_size(arguments), 0)
+  spec callees = Callees { variants: @variants, wholes }
+  claim callees.are_passed(known, arguments, arguments.size, result, slots)
+
+  var passed = List<Expr>()
+  for position, argument in arguments {
+    invariant callees.are_passed(known, arguments, position, passed, slots)
+
+    spec before = passed
+    if known[position] is :unknown {
+      passed.push(@link(wholes, argument, slots))
+    } else {
+      if not residues.is_inert(argument, slots) { panic("only an atom has known parts") }
+      known[position].add_items(argument, edit passed)
+    }
+
+    proof one_more_passed(callees, known, arguments, position, before, passed, slots)
+  }
+
+  passed
+}
+
+proof fn one_more_passed(
+  callees: Callees,
+  known: [Shape],
+  arguments: [Expr],
+  at: Int,
+  before: [Expr],
+  passed: [Expr],
+  slots: Int,
+) {
+  require 0 <= at < known.size, at < arguments.size, before.is_prefix_of(passed)
+  require callees.are_passed(known, arguments, at, before, slots)
+  require if known[at] is :unknown {
+    passed.size == before.size + 1 and callees.are_linked(arguments[at], passed[before.size], slots)
+  } else {
+    has_value(arguments[at], slots) and known[at].splits(arguments[at], passed[before.size..])
+  }
+
+  claim callees.are_passed(known, arguments, at + 1, passed, slots)
+
+  prove every i in 0..at {
+    start = unknown_before(known, i)
+    end = start + known[i].item_count()
+    end <= before.size and passed[start..end] == before[start..end]
+  }
+
+  prove passed[before.size..before.size + known[at].item_count()] == passed[before.size..]
+}
+
+// The code of each of those lists, in the code of a call's arguments.
+pub fn wholes_in(parts: [Part], known: [Shape], arguments: [Expr]) -> List<Expr> {
+  require known.size == arguments.size
+  claim are_wholes(parts, known, arguments, result)
+
+  var lists = List<Expr>()
+  for at, part in parts {
+    invariant are_wholes(parts[..at], known, arguments, lists)
+
+    if known[part.position] is :unknown { panic("a part is of an argument that's partly known") }
+    lists.push(part.path.within(arguments[part.position]))
+  }
+
+  lists
 }
 
 fn Copies.variant_for(self, function: Size, arguments: [Expr]) -> Variant {

@@ -1,9 +1,13 @@
 // Does an operation now if what's known of its operands settles it, and otherwise makes its code.
+part proofs/operations
+
 import ./lexer { Span }
+import ./meaning
 import ./notes { Cause }
-import ./operators { Binary, Fault, Unary }
-import ./residues { Cell, Outcome, Reason, Residue, Source }
+import ./operators { Answer, Binary, Fault, Unary }
+import ./residues { Cell, Outcome, Reason, Residue, Source, code_of, is_atom, value_of }
 import ./syntax
+import ./tidy { Setting }
 import ./values
 
 // A few calls can build a list that's too large to print, so past these it's built at run time.
@@ -11,11 +15,13 @@ const max_built_weight = 100_000
 pub const max_built_nesting = 1_000
 
 pub fn unary(span: Span, operator: Unary, operand: Residue) -> Outcome {
+  claim is_unary(result, operator, operand) by { taking_apart(result, operator, operand) }
+
   reason = match operand {
     :delayed(_, reason) => Reason { route: :operand, cause: reason.cause }
     :partial(cell) => {
       if taken_apart(operator, cell.value) is some(residue) {
-        return Outcome { residue }.by(:variable)
+        return Outcome { residue: residue.by(:variable) }
       }
 
       Reason { route: :operand, cause: cell.label().cause }
@@ -53,12 +59,17 @@ pub fn binary(
   take right: Outcome,
   take source: Source?,
 ) -> Outcome {
+  claim is_binary(result, operator, left, right)
+
   residue = settled(span, operator, left, right.residue, source) catch reason {
     code = syntax.binary(span, operator, left.code(), right.code())
     return Outcome { residue: :delayed(Frozen.of(code), reason) }
   }
 
-  Outcome { lets: take right.lets, residue }
+  spec before = right
+  outcome = Outcome { lets: take right.lets, residue }
+  proof settling(outcome, operator, left, before)
+  outcome
 }
 
 // Fails with the reason if the operation has to wait.
@@ -69,6 +80,8 @@ fn settled(
   right: Residue,
   take source: Source?,
 ) -> Residue {
+  claim if succeeds { settles(result, operator, left, right) }
+
   if left is :known(first) and right is :known(second) {
     return match operator.apply(first, second) {
       :value(value) => within_limits(:known(value))
@@ -76,7 +89,10 @@ fn settled(
     }
   }
 
-  if operator is :prepend and take source is some(origin) and right.is_list() {
+  if operator is :prepend
+      and take source is some(origin)
+      and right.is_list()
+      and not left.takes_work() {
     return within_limits(residues.partial(span, origin, left, right))
   }
 
@@ -99,8 +115,19 @@ fn within_limits(take built: Residue) -> Residue {
 
 // Whether a length, a kind or a known item shows that they differ.
 fn differ(left: Residue, right: Residue) -> Bool {
+  decreases meaning.size(code_of(left)) + meaning.size(code_of(right))
+  claim if result {
+    is_atom(left) and is_atom(right) and never_equal(left, right)
+  }
+
   var ours = copy left, theirs = copy right
   loop {
+    invariant if never_equal(ours, theirs) { never_equal(left, right) }
+    invariant (ours == left and theirs == right) or (is_atom(left) and is_atom(right))
+    invariant meaning.size(code_of(ours)) + meaning.size(code_of(theirs))
+      <= meaning.size(code_of(left)) + meaning.size(code_of(right))
+    decreases meaning.size(code_of(ours)) + meaning.size(code_of(theirs))
+
     if ours is :delayed(_, _) or theirs is :delayed(_, _) { return false }
     if ours is :known(a) and theirs is :known(b) { return not values.are_equal(a, b) }
     (our_head, our_tail) = ours.halves() else return true

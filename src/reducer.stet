@@ -14,7 +14,9 @@ import ./notes { Cause, Context, Delay, Exceeded, Knowledge, Notes, Route }
 import ./operations
 import ./operators { Answer, Binary, Fault }
 import ./policy { Policy }
-import ./residues { Outcome, Residue, Source, code_of, delayed, value_of }
+import ./residues {
+  Outcome, Residue, Source, code_of, delayed, is_atom, progress, stand_for, value_of,
+}
 import ./shapes
 import ./syntax { Expr, Parameter, Program, max_nesting }
 import ./tidy { Setting }
@@ -110,7 +112,7 @@ pub fn reduce(
   edit notes: Notes,
   edit effort: Effort,
 ) -> Reduced {
-  claim is_body_for(program, variant, result.body)
+  claim is_body_for(program, variant, result.body) and result.given.is_for(variant)
   claim terminates
 
   arguments = given.to(variant, causes)
@@ -133,9 +135,11 @@ pub fn reduce(
     panic("only an unfolding stops")
   }
 
+  body = outcome.code()
+  proof body_agrees(program, variant, arguments, outcome, body)
   effort = take reducer.effort
   notes = take reducer.notes
-  Reduced { given: arguments, body: outcome.code(), calls: take reducer.waiting_calls }
+  Reduced { given: arguments, body, calls: take reducer.waiting_calls }
 }
 
 fn Reducer.context_of(edit self, function: Size, atoms: [Residue]) -> Size {
@@ -164,7 +168,7 @@ fn Reducer.reduce(
   place = outer.deeper()
   var outcome = match expr.form {
     :literal(value) => Outcome { residue: :known(value) }
-    :variable(slot) => Outcome { residue: scope[slot] }.by(:variable)
+    :variable(slot) => Outcome { residue: (copy scope[slot]).by(:variable) }
     :bind(_, _, _) => @bind(program, expr, edit scope, place)
     :branch(_, _, _) => @branch(program, expr, edit scope, place)
     :unary(_, _) => @unary(program, expr, edit scope, place)
@@ -174,12 +178,26 @@ fn Reducer.reduce(
       @call(program, Call { span: expr.span, function, arguments }, edit scope, place.deeper())
   }
 
+  proof {
+    if expr.form is :literal(_) | :variable(_) {
+      an_atom_agrees(program, expr, scope, place.slots, outcome, slack)
+    }
+
+    if expr.form is :call(_, _) {
+      whole_call_agrees(program, expr, scope, place.slots, outcome, slack)
+    }
+  }
+
+  spec reduced = outcome
   @conclude(expr, edit outcome, place)
+  proof likeness_agrees(program, expr, scope, place.slots, reduced, outcome, slack)
   outcome
 }
 
 // Applies the limits on `let`s, and notes what happened.
 fn Reducer.conclude(edit self, expr: Expr, edit outcome: Outcome, place: Place) {
+  claim outcome.is_like(old outcome)
+
   hint.no_inline()
   if place.is_unfolding and outcome.lets.size > max_unfolded_nesting { fail Stop.limit(:nesting) }
   if outcome.lets.size > if @policy.keeps_parts { max_nesting } else { 0 } {
@@ -232,15 +250,27 @@ fn Reducer.bind(
   need = @policy.needs.of_let(expr.span)
   reduced = @reduce(program, value.value, edit scope, place.for_variable(name, need))
   is_kept = reduced.residue.takes_work()
+  spec unnamed = reduced
   bound = reduced.named(name, expr.span, place.slots)
+  proof likeness_agrees(program, value.value, scope, place.slots, unnamed, bound, slack)
+
+  inner = place.after(bound)
   scope.push(copy bound.residue)
-  var rest = @reduce(program, body.value, edit scope, place.after(bound)).by(:body)
-  _ = scope.pop()
-  if is_kept and bound.residue is :delayed(_, reason) {
-    rest = rest.because(:bound_value, reason.cause)
+  var rest = @reduce(program, body.value, edit scope, inner)
+  spec inside = rest
+  rest = if is_kept and bound.residue is :delayed(_, reason) {
+    rest.because(:bound_value, reason.cause)
+  } else {
+    rest.by(:body)
   }
 
-  rest.after(bound.lets)
+  proof likeness_agrees(program, body.value, scope, inner.slots, inside, rest, slack)
+  _ = scope.pop()
+  spec first = bound
+  spec then = rest
+  whole = rest.after(bound.lets)
+  proof a_let_agrees(program, expr, scope, place.slots, first, then, whole, slack)
+  whole
 }
 
 fn Reducer.branch(
@@ -261,8 +291,16 @@ fn Reducer.branch(
   cause = match decided.residue {
     :known(:truth(holds)) => {
       taken = if holds { yes.value } else { no.value }
-      rest = @reduce(program, taken, edit scope, place.after(decided))
-      return rest.by(:branch_taken).after(decided.lets)
+      inner = place.after(decided)
+      var rest = @reduce(program, taken, edit scope, inner)
+      spec inside = rest
+      rest = rest.by(:branch_taken)
+      proof likeness_agrees(program, taken, scope, inner.slots, inside, rest, slack)
+      spec first = decided
+      spec then = rest
+      outcome = rest.after(decided.lets)
+      proof a_decided_test_agrees(program, expr, scope, place.slots, first, then, outcome, slack)
+      return outcome
     }
     :known(other) =>
       Frozen.of(Cause.failure(condition.span, Fault.wrong_type(:truth, other).message()))
@@ -271,10 +309,14 @@ fn Reducer.branch(
   }
 
   if place.is_unfolding { fail Stop.must_wait(cause) }
-  if_true = @reduce(program, yes.value, edit scope, whole).code()
-  if_false = @reduce(program, no.value, edit scope, whole).code()
-  code = syntax.branch(nowhere, decided.code(), if_true, if_false)
-  Outcome { residue: delayed(code, :condition, cause) }
+  if_true = @reduce(program, yes.value, edit scope, whole)
+  if_false = @reduce(program, no.value, edit scope, whole)
+  code = syntax.branch(nowhere, decided.code(), if_true.code(), if_false.code())
+  left = Outcome { residue: delayed(code, :condition, cause) }
+  proof a_waiting_test_agrees(
+    program, expr, scope, place.slots, decided, if_true, if_false, left, slack,
+  )
+  left
 }
 
 fn Reducer.unary(
@@ -294,7 +336,11 @@ fn Reducer.unary(
     @reduce(program, inner.value, edit scope, place.for_operand(operations.takes_apart(operator)))
   outcome = operations.unary(expr.span, operator, operand.residue)
   @count_operation(outcome, place)
-  outcome.after(operand.lets)
+  spec first = operand
+  spec then = outcome
+  whole = outcome.after(operand.lets)
+  proof one_operand_agrees(program, expr, scope, place.slots, first, then, whole, slack)
+  whole
 }
 
 fn Reducer.binary(
@@ -314,17 +360,24 @@ fn Reducer.binary(
   var inner = if operator is :prepend { place } else { place.for_operand(is_comparison) }
   if expr.span != nowhere { inner.span = expr.span }
   var left = @reduce(program, first.value, edit scope, inner)
+  spec unnamed = left
   if is_comparison and left.residue is :delayed(_, _) { inner.holder = none }
 
   names_item = operator is :prepend and @keeps_lists(place) and left.residue.takes_work()
   if names_item { left = left.named("item", nowhere, place.slots) }
   right = @reduce(program, second.value, edit scope, inner.after(left))
+  spec other = right
   outcome = @operate(expr.span, operator, left.residue, right, inner)
   if names_item and outcome.residue is :delayed(_, _) {
-    left.lets[left.lets.size - 1].name = tidy.needless_let
+    left = left.with_last_let_called(tidy.needless_let)
   }
 
-  outcome.after(left.lets)
+  proof likeness_agrees(program, first.value, scope, place.slots, unnamed, left, slack)
+  spec one = left
+  spec then = outcome
+  whole = outcome.after(left.lets)
+  proof two_operands_agree(program, expr, scope, place.slots, one, other, then, whole, slack)
+  whole
 }
 
 fn Reducer.keeps_lists(self, place: Place) -> Bool {
@@ -339,6 +392,8 @@ fn Reducer.operate(
   take right: Outcome,
   place: Place,
 ) -> Outcome {
+  claim if succeeds { operations.is_binary(result, operator, left, right) }
+
   hint.no_inline()
   var source: Source? = none, is_denied = false
   if operator is :prepend and place.holder is some(name) {
@@ -380,16 +435,22 @@ fn Reducer.call(
 
   most_lets = call.arguments.value.count(source => not source.is_atom())
   if not outer.is_unfolding and outer.named_arguments + most_lets > max_named_arguments {
-    return Outcome { residue: @leave_without_lets(program, call, edit scope, outer) }
+    return @leave_without_lets(program, call, edit scope, outer)
   }
 
   var arguments = List<Argument>(), place = outer
   for at, source in call.arguments.value {
+    invariant arguments.size == at and place.depth == outer.depth
+    invariant place.slots == slots_before(arguments, outer.slots, at)
+    invariant are_reduced(program, call, scope, outer.slots, arguments, slack)
+
     name = program.functions[call.function].parameters[at][..]
     need = @policy.needs.of_parameter(Parameter { function: call.function, position: at })
     reduced = @reduce(program, source, edit scope, place.for_variable(name, need))
     if reduced.residue.takes_work() { place.named_arguments += 1 }
+    spec unnamed = reduced
     argument = Argument { outcome: reduced.named(name, call.span, place.slots), slots: place.slots }
+    proof likeness_agrees(program, source, scope, place.slots, unnamed, argument.outcome, slack)
     place = place.after(argument.outcome)
     arguments.push(argument)
   }
@@ -401,7 +462,32 @@ fn Reducer.call(
     @unfold_within_limit(program, call, atoms, place)
   }
 
-  for argument in reverse arguments { whole = whole.after(argument.outcome.lets) }
+  for at, argument in reverse arguments {
+    invariant agrees_with_rest(
+      program,
+      call,
+      atoms[..at],
+      scope,
+      slots_before(arguments, outer.slots, at),
+      whole,
+      slack,
+    )
+
+    spec rest = whole
+    whole = whole.after(argument.outcome.lets)
+    proof an_argument_agrees(
+      program,
+      call,
+      atoms[..at],
+      scope,
+      argument.slots,
+      argument.outcome,
+      rest,
+      whole,
+      slack,
+    )
+  }
+
   whole
 }
 
@@ -412,22 +498,30 @@ fn Reducer.leave_without_lets(
   call: Call,
   edit scope: List<Residue>,
   place: Place,
-) -> Residue {
+) -> Outcome {
   decreases (room(place.depth), 1 + meaning.total_size(call.arguments.value), 0)
   spec slack = room(place.depth)
   claim if succeeds { scope == old scope }
   claim if succeeds {
-    agrees_with_rest(program, call, [], scope, place.slots, Outcome { residue: result }, slack)
+    agrees_with_rest(program, call, [], scope, place.slots, result, slack)
   }
 
   cause: Cause = :unfold_limit(call.span, :nesting)
   var arguments = List<Residue>()
-  for source in call.arguments.value {
+  for at, source in call.arguments.value {
+    invariant arguments.size == at
+      and all_agree(program, call, scope, place.slots, arguments, slack)
+
     outcome = @reduce(program, source, edit scope, place.held_by(none))
-    arguments.push(outcome.hidden(cause))
+    spec shown = outcome
+    residue = outcome.hidden(cause)
+    proof likeness_agrees(program, source, scope, place.slots, shown, Outcome { residue }, slack)
+    arguments.push(residue)
   }
 
-  delayed(@wait_for(call, arguments), :itself, Frozen.of(cause))
+  left = Outcome { residue: delayed(@wait_for(call, arguments), :itself, Frozen.of(cause)) }
+  proof staying_in_place_agrees(program, call, scope, place.slots, arguments, left, slack)
+  left
 }
 
 // Unfolds an outermost call in full or not at all, since half of a runaway recursion is just bulk.
@@ -521,7 +615,16 @@ fn Reducer.leave(edit self, call: Call, atoms: [Residue], runaway: Runaway) -> O
     }
   }
 
-  Outcome { residue: delayed(@wait_for(call, arguments), :itself, cause) }
+  left = Outcome { residue: delayed(@wait_for(call, arguments), :itself, cause) }
+  prove every program: Program {
+    every slots: Size {
+      agrees_with_call(program, call.function, atoms, slots, left, 0)
+    }
+  } by {
+    hiding_agrees(program, call.function, atoms, arguments, slots, left)
+  }
+
+  left
 }
 
 fn are_known_alike(first: Residue, latest: Residue) -> Bool {
@@ -566,10 +669,17 @@ fn Reducer.unfold(
   ) catch :must_wait(cause) {
     @note_undecided(number, undecided_before)
     @roll_back(start)
-    return Outcome { residue: delayed(@wait_for(call, atoms), :copied, cause) }
+    left = Outcome { residue: delayed(@wait_for(call, atoms), :copied, cause) }
+    proof waiting_agrees(program, call.function, atoms, outer.slots, left, slack)
+    return left
   }
 
-  outcome.by(:unfolded)
+  spec inside = outcome
+  unfolded = outcome.by(:unfolded)
+  spec body = program.functions[call.function].body
+  proof likeness_agrees(program, body, atoms, outer.slots, inside, unfolded, slack - 1)
+  proof unfolding_agrees(program, call.function, atoms, outer.slots, unfolded, slack - 1)
+  unfolded
 }
 
 // Keeps just the first `before` of the others. The rest were inside this call, so they'll get no

@@ -50,6 +50,8 @@ pub fn in_slot(slot: Size, cause: Frozen<Cause>) -> Residue {
 }
 
 pub fn Residue.code(self) -> Expr {
+  claim result == code_of(self)
+
   match self {
     :known(value) => syntax.literal(nowhere, value)
     :partial(cell) => cell.code
@@ -70,6 +72,14 @@ pub fn Residue.is_list(self) -> Bool { self is :partial(_) | :known(:empty | :pa
 
 // Its head and its tail, if it's known to have them.
 pub fn Residue.halves(self) -> (Residue, Residue)? {
+  claim if result is some((head, tail)) { are_halves(code_of(head), code_of(tail), code_of(self)) }
+  claim if result is some((head, tail)) {
+    max(meaning.size(code_of(head)), meaning.size(code_of(tail)))
+      <= meaning.size(code_of(self)) - if self is :partial(_) { 1 } else { 0 }
+  }
+
+  claim (result is none) == (self is not (:partial(_) | :known(:pair(_))))
+
   hint.no_inline()
   match self {
     :known(:pair(pair)) => (:known(pair.head), :known(pair.tail))
@@ -92,6 +102,8 @@ pub fn Cell.label(self) -> read Label {
 
 // Puts an atom before a list, where at least one of them isn't wholly known.
 pub fn partial(span: Span, take source: Source, head: Residue, tail: Residue) -> Residue {
+  claim result is :partial(cell) and cell.head == head and cell.tail == tail
+
   hint.no_inline()
   (first, rest) = (head.measures(), tail.measures())
   measures = Measures {
@@ -111,6 +123,8 @@ pub fn partial(span: Span, take source: Source, head: Residue, tail: Residue) ->
 
 // Whether this is the code of an atom, which is sure to have a value among so many variables.
 pub fn is_inert(expr: Expr, slots: Size) -> Bool {
+  claim if result { has_value(expr, slots) }
+
   match expr.form {
     :literal(_) => true
     :variable(slot) => slot < slots
@@ -123,16 +137,30 @@ pub fn is_inert(expr: Expr, slots: Size) -> Bool {
 }
 
 // The others are atoms, which may be copied or dropped.
-pub fn Residue.takes_work(self) -> Bool { self is :delayed(code, _) and not code.value.is_atom() }
+pub fn Residue.takes_work(self) -> Bool {
+  claim result == not is_atom(self)
 
-// The same outcome, as the outcome of an expression around this one.
+  self is :delayed(code, _) and not code.value.is_atom()
+}
+
+// The same residue, as the residue of an expression around this one.
+pub fn Residue.by(take self, route: Route) -> Residue {
+  claim code_of(result) == code_of(self) and is_atom(result) == is_atom(self)
+
+  var residue = self
+  if edit residue is :delayed(_, reason) { reason.route = route }
+  residue
+}
+
 pub fn Outcome.by(take self, route: Route) -> Outcome {
-  var outcome = self
-  if edit outcome.residue is :delayed(_, reason) { reason.route = route }
-  outcome
+  claim result.is_like(self)
+
+  Outcome { lets: take @lets, residue: (take @residue).by(route) }
 }
 
 pub fn Outcome.because(take self, route: Route, cause: Frozen<Cause>) -> Outcome {
+  claim result.is_like(self)
+
   var outcome = self
   if edit outcome.residue is :delayed(_, reason) { reason = Reason { route, cause } }
   outcome
@@ -140,6 +168,8 @@ pub fn Outcome.because(take self, route: Route, cause: Frozen<Cause>) -> Outcome
 
 // Gives up what's known of a list, or of a result with `let`s, because of a limit.
 pub fn Outcome.hidden(take self, take limit: Cause) -> Residue {
+  claim Outcome { residue: result }.is_like(self)
+
   cause = Frozen.of(limit)
   if @residue is :partial(_) {
     return delayed(syntax.unary(nowhere, :later, @code()), :itself, cause)
@@ -148,31 +178,56 @@ pub fn Outcome.hidden(take self, take limit: Cause) -> Residue {
   if @lets.is_empty() { take @residue } else { delayed(@code(), :itself, cause) }
 }
 
-pub fn Outcome.code(self) -> Expr { wrapped(@lets, @residue.code()) }
+pub fn Outcome.code(self) -> Expr {
+  claim every setting: Setting { setting.of(result) == @answer(setting) }
+  claim @lets.is_empty() or result.form is :bind(_, _, _)
 
-fn wrapped(lets: [Let], take body: Expr) -> Expr {
-  var code = body
-  for one in reverse lets { code = syntax.bind(nowhere, one.name, one.value, code) }
+  wrapped(@lets, @residue.code())
+}
+
+fn wrapped(lets: [Let], body: Expr) -> Expr {
+  claim every setting: Setting { setting.of(result) == answer_after(setting, lets, body) }
+  claim lets.is_empty() or result.form is :bind(_, _, _)
+
+  var code = copy body
+  for at, one in reverse lets {
+    invariant at == lets.size or code.form is :bind(_, _, _)
+    invariant every setting: Setting {
+      answer_after(setting, lets[..at], code) == answer_after(setting, lets, body)
+    }
+
+    spec rest = code
+    code = syntax.bind(nowhere, one.name, one.value, code)
+    proof wrapping_the_last(lets[..at + 1], rest, code)
+  }
+
   code
 }
 
 // Puts some `let`s before this outcome.
 pub fn Outcome.after(take self, take lets: List<Let>) -> Outcome {
+  claim result.follows(lets, self)
+
   hint.no_inline()
   if lets.is_empty() { return self }
+  spec rest = self
+  spec before = lets
   var all = lets
   all.append(take @lets)
-  match take @residue {
-    :delayed(code, reason) => Outcome {
-      residue: delayed(wrapped(all, code.value), reason.route, reason.cause),
-    }
-    residue => Outcome { lets: all, residue }
+  joined = Outcome { lets: all, residue: take @residue }
+  proof joining_follows(before, rest, joined)
+  if joined.residue is :delayed(_, reason) {
+    return Outcome { residue: delayed(joined.code(), reason.route, reason.cause) }
   }
+
+  joined
 }
 
 // Makes the residue an atom, by giving it a `let` if it takes work. `slots` is the number of
 // variables in scope.
 pub fn Outcome.named(take self, name: Str, owner: Span, slots: Size) -> Outcome {
+  claim is_atom(result.residue) and result.is_like_among(self, slots)
+
   hint.no_inline()
   if not @residue.takes_work() { return self }
   :delayed(value, reason) = take @residue else panic("only a delayed residue takes work")
@@ -180,4 +235,13 @@ pub fn Outcome.named(take self, name: Str, owner: Span, slots: Size) -> Outcome 
   residue = in_slot(slots + lets.size, reason.cause)
   lets.push(Let { name, value: value.value, owner, cause: reason.cause })
   Outcome { lets, residue }
+}
+
+pub fn Outcome.with_last_let_called(take self, name: Str) -> Outcome {
+  claim result.is_like(self) and result.lets.size == @lets.size and result.residue == @residue
+
+  var outcome = self
+  last = outcome.lets.pop() else panic("there's a `let` to rename")
+  outcome.lets.push(Let { ..last, name })
+  outcome
 }

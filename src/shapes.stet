@@ -1,7 +1,8 @@
 // What a copy knows about one of its arguments.
 import hint
-import ./residues { value_of }
+import ./residues { are_halves, value_of }
 import ./syntax { Expr }
+import ./tidy { Setting }
 import ./values { Value }
 
 // A `pair` is a list with an unknown item in it somewhere. Its tail is never `unknown`.
@@ -40,6 +41,13 @@ pub spec fn Shape.item_count(self) -> Int {
   }
 }
 
+// This is only for showing that a recursion ends.
+pub spec fn Shape.size(self) -> Int {
+  claim result > 0
+
+  if self is :pair(head, tail) { 1 + head.value.size() + tail.value.size() } else { 1 }
+}
+
 pub spec fn Path.of(self, value: Value) -> Value {
   match self {
     :whole => value
@@ -54,6 +62,46 @@ spec fn head_of(list: Value) -> Value {
 
 spec fn tail_of(list: Value) -> Value {
   if list is :pair(pair) { pair.tail } else { list }
+}
+
+// Whether the code's value has this shape, and `items` give its unknown items.
+pub spec fn Shape.splits(self, code: Expr, items: [Expr]) -> Bool {
+  items.size == @item_count() and every setting: Setting { @splits_in(code, items, setting.slots) }
+}
+
+pub spec fn Shape.splits_in(self, code: Expr, items: [Expr], slots: [Value]) -> Bool {
+  if value_of(code, slots) is some(value) {
+    @covers(value)
+      and items.size == @item_count()
+      and every i in 0..items.size { value_of(items[i], slots) == @items(value)[i] }
+  }
+}
+
+pub spec fn Path.leads_to(self, inner: Expr, code: Expr) -> Bool {
+  every setting: Setting {
+    if value_of(code, setting.slots) is some(value) { value_of(inner, setting.slots) == @of(value) }
+  }
+}
+
+proof fn a_pair_splits(
+  shape: Shape,
+  code: Expr,
+  first: Expr,
+  rest: Expr,
+  before: [Expr],
+  after: [Expr],
+) {
+  require are_halves(first, rest, code)
+  require shape is :pair(head, tail)
+    and head.value.splits(first, before)
+    and tail.value.splits(rest, after)
+  claim shape.splits(code, before + after)
+
+  :pair(head, tail) = shape else return
+  prove every setting: Setting { shape.splits_in(code, before + after, setting.slots) } by {
+    prove head.value.splits_in(first, before, setting.slots)
+    prove tail.value.splits_in(rest, after, setting.slots)
+  }
 }
 
 // All that's known of some code.
@@ -91,6 +139,9 @@ pub fn Shape.unknown_items(self) -> Size {
 
 // Adds the code of each unknown item. `code` is an atom's, and has at least this shape.
 pub fn Shape.add_items(self, code: Expr, edit items: List<Expr>) {
+  decreases @size()
+  claim (old items).is_prefix_of(items) and @splits(code, items[(old items).size..])
+
   match self {
     :unknown => items.push(code)
     :known(value) => if not (code.form is :literal(found) and values.are_equal(found, value)) {
@@ -98,14 +149,21 @@ pub fn Shape.add_items(self, code: Expr, edit items: List<Expr>) {
     }
     :pair(head, tail) => {
       (first, rest) = halves(code)
+      spec start = items.size
       head.value.add_items(first, edit items)
+      spec before = items[start..]
+      spec middle = items.size
       tail.value.add_items(rest, edit items)
+      prove items[start..] == before + items[middle..]
+      proof a_pair_splits(self, code, first, rest, before, items[middle..])
     }
   }
 }
 
 // The code of the list that this leads to, in the code of an atom.
 pub fn Path.within(self, code: Expr) -> Expr {
+  claim @leads_to(result, code)
+
   match self {
     :whole => code
     :head(before) => halves(before.value.within(code)).0
@@ -115,6 +173,8 @@ pub fn Path.within(self, code: Expr) -> Expr {
 
 // Inlining this would take stack for each item of a long list.
 fn halves(list: Expr) -> (Expr, Expr) {
+  claim are_halves(result.0, result.1, list)
+
   hint.no_inline()
   match list.form {
     :binary(:prepend, head, tail) => (head.value, tail.value)

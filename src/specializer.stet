@@ -1,7 +1,9 @@
 // Specializes a whole program: the entry, and a copy for each call that's left in it, and so on.
-import ./building
+part proofs/specializer
+
+import ./building { Scene }
 import ./bulk
-import ./copies { Copies, StartAgain }
+import ./copies { Callees, Copies, StartAgain, are_wholes, wholes_in }
 import ./effort { Effort }
 import ./given { Given }
 import ./meaning
@@ -10,8 +12,9 @@ import ./operators { Answer }
 import ./policy { Policy }
 import ./printer
 import ./reducer { Reduced, calls_per_body }
+import ./residues { code_of, stand_for, value_of }
 import ./syntax { Expr, Function, Program, max_nesting }
-import ./tidy
+import ./tidy { Setting }
 import ./values { Value }
 import ./variants { Part, Trial, Variant, is_body_for, unknown_before }
 
@@ -102,7 +105,9 @@ fn attempt(
   edit effort: Effort,
 ) -> Specialized {
   claim if succeeds {
-    result.has_one_copy_each(program) and copies.variants.is_prefix_of(result.variants)
+    result.has_one_copy_each(program)
+      and copies.variants.is_prefix_of(result.variants)
+      and every wholes in result.wholes.first_items(1) { wholes.is_empty() }
   }
 
   claim if fails StartAgain { policy } { policy.is_below(copies.policy) }
@@ -111,6 +116,7 @@ fn attempt(
   while reduced.size < copies.variants.size {
     invariant every number, one in reduced {
       is_body_for(program, copies.variants[number], one.body)
+        and one.given.is_for(copies.variants[number])
     }
 
     decreases copies.variants.size + copies.room() - reduced.size
@@ -135,18 +141,36 @@ fn attempt(
 
   wholes = wholes_needed(copies, reduced, callers)
   var functions = List<Function>()
+  spec callees = Callees { variants: copies.variants, wholes }
+  spec var all_linked: List<Expr> = []
   for number, name in names(program, copies.variants) {
+    invariant functions.size == number and all_linked.size == number
+    invariant every at in 0..number {
+      callees.are_linked(reduced[at].body, all_linked[at], reduced[at].given.slots)
+        and is_finished(copies.variants[at], wholes[at], all_linked[at], functions[at].body)
+    }
+
     variant = copies.variants[number]
     original = program.functions[variant.function]
-    linked = copies.link(wholes, reduced[number].body, reduced[number].given.slots)
-    body =
-      finished(program, copies.policy, linked, reduced[number].given, wholes[number], edit notes)
+    given = reduced[number].given
+    linked = copies.link(wholes, reduced[number].body, given.slots)
+    spec all_linked += [linked]
+    body = finished(program, copies.policy, variant, given, wholes[number], linked, edit notes)
     parameters = parameters_of(original, variant, wholes[number])
     functions.push(Function { ..original, name, parameters, body })
   }
 
+  specialized = Program { functions }
+  proof every_copy_is_right(Stages {
+    original: program,
+    callees,
+    bodies: reduced.map(one => one.body),
+    linked: all_linked,
+    specialized,
+  })
+
   Specialized {
-    program: Program { functions },
+    program: specialized,
     variants: copies.variants,
     wholes,
     notes,
@@ -161,6 +185,8 @@ fn wholes_needed(
   reduced: [Reduced],
   callers: Map<Size, Set<Size>>,
 ) -> List<List<Part>> {
+  claim result.size == reduced.size and (result.is_empty() or result[0].is_empty())
+
   var wholes: List<List<Part>> = reduced.map(_ => []), found = Set<(Size, Size)>()
   var pending = Set.of(List.filled_by(reduced.size, number => Size(number)))
 
@@ -186,21 +212,28 @@ fn wholes_needed(
 fn finished(
   program: Program,
   policy: Policy,
-  linked: Expr,
+  variant: Variant,
   given: Given,
   wholes: [Part],
+  linked: Expr,
   edit notes: Notes,
 ) -> Expr {
+  proved require given.is_for(variant)
+  claim if succeeds { is_finished(variant, wholes, linked, result) }
+  claim if fails StartAgain { policy: next } { next.is_below(policy) }
+
   plan = building.plan(linked, given.lists.size)
   plan.mark_in(edit notes)
   check_nesting(program, policy, plan.lets() <= max_nesting)
 
-  lists = wholes.map(part => part.path.within(given.atoms[part.position].code()))
+  arguments = given.atoms.map(atom => atom.code())
+  lists = wholes_in(wholes, variant.known, arguments)
   built = plan.applied_to(linked, given.slots, lists)
   check_nesting(program, policy, bulk.nests_within(built, max_nesting))
 
   body = tidy.tidied(built, given.slots + lists.size)
   check_nesting(program, policy, body.nests_within(max_nesting))
+  proof finishing(variant, given, wholes, arguments, lists, linked, built, body)
   body
 }
 

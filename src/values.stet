@@ -12,6 +12,9 @@ pub type Pair {
   pub readonly head: Value,
   pub readonly tail: Value,
 }
+  claim @tail is :empty | :pair(_)
+  claim @weight == min(1 + @head.weight() + @tail.weight(), max_measure)
+  claim @nesting == min(max(1 + @head.nesting(), @tail.nesting()), max_measure)
 
 // A measure stops growing at a count that's far too large to print.
 pub type Measure = Int where 0 <= it <= max_measure
@@ -58,11 +61,18 @@ pub fn Value.items(self) -> List<Value> {
 pub fn text(contents: Str) -> Value { :text(Frozen.of(copy contents)) }
 
 pub fn prepend(head: Value, tail: Value) -> Value {
+  require tail.is_list()
   claim result is :pair(pair) and pair.head == head and pair.tail == tail
 
   weight = min(1 + head.weight() + tail.weight(), max_measure)
   nesting = min(max(1 + head.nesting(), tail.nesting()), max_measure)
   :pair(Frozen.of(Pair { weight, nesting, head, tail }))
+}
+
+pub proof fn is_its_halves(list: Value) {
+  claim if list is :pair(pair) {
+    pair.tail.is_list() and prepend(pair.head, pair.tail) == list
+  }
 }
 
 // Compares two values, however long or deeply nested they are.

@@ -29,11 +29,11 @@ spec fn Setting.without(self, slot: Int) -> Setting {
   Setting { ..self, slots: @slots.without(slot) }
 }
 
-spec fn Setting.of_rest(self, function: Int, arguments: [Expr], done: [Value]) -> Answer? {
+pub spec fn Setting.of_rest(self, function: Int, arguments: [Expr], done: [Value]) -> Answer? {
   meaning.of_rest(@program, function, arguments, done, @slots, @fuel)
 }
 
-proof fn same_arguments(
+pub proof fn same_arguments(
   first: Setting,
   second: Setting,
   function: Int,
