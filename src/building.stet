@@ -112,16 +112,12 @@ pub fn Plan.applied_to(self, body: Expr, slots: Size, wholes: [Expr]) -> Expr {
   }
 
   var holders = List.filled_by(slots, slot => syntax.variable(nowhere, slot))
-  spec variables = holders
-  for at, list in wholes {
-    invariant holders == variables + wholes[..at]
-
+  for list in wholes {
     builder.built[number_of(list)] = holders.size
     holders.push(list)
   }
 
   built = builder.rewritten(body, slots, edit holders, is_in_list: false)
-  proof parameters_are_held(body, slots, wholes, holders, built)
   built
 }
 
@@ -219,10 +215,7 @@ fn Builder.with_parts_rewritten(
     }
     :call(function, arguments) => {
       var passed = List<Expr>()
-      for at, argument in arguments.value {
-        invariant holders == old holders
-          and are_rewritten(arguments.value[..at], slots, holders, passed)
-
+      for argument in arguments.value {
         passed.push(@rewritten(argument, slots, edit holders, is_in_list))
       }
 

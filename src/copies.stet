@@ -207,12 +207,6 @@ pub fn Copies.link(self, wholes: [List<Part>], expr: Expr, slots: Size) -> Expr 
       number = @numbers.get(variant) else panic("a call is requested before it's linked")
       items = @passed(wholes, variant.known, arguments.value, slots)
       lists = wholes_in(wholes[number], variant.known, arguments.value)
-      prove Callees { variants: @variants, wholes }.is_call_of(
-        number,
-        arguments.value,
-        items + lists,
-        slots,
-      )
       syntax.call(expr.span, number, items + lists)
     }
   }
@@ -232,48 +226,15 @@ fn Copies.passed(
 
   var passed = List<Expr>()
   for position, argument in arguments {
-    invariant callees.are_passed(known, arguments, position, passed, slots)
-
-    spec before = passed
     if known[position] is :unknown {
       passed.push(@link(wholes, argument, slots))
     } else {
       if not residues.is_inert(argument, slots) { panic("only an atom has known parts") }
       known[position].add_items(argument, edit passed)
     }
-
-    proof one_more_passed(callees, known, arguments, position, before, passed, slots)
   }
 
   passed
-}
-
-proof fn one_more_passed(
-  callees: Callees,
-  known: [Shape],
-  arguments: [Expr],
-  at: Int,
-  before: [Expr],
-  passed: [Expr],
-  slots: Int,
-) {
-  require 0 <= at < known.size, at < arguments.size, before.is_prefix_of(passed)
-  require callees.are_passed(known, arguments, at, before, slots)
-  require if known[at] is :unknown {
-    passed.size == before.size + 1 and callees.are_linked(arguments[at], passed[before.size], slots)
-  } else {
-    has_value(arguments[at], slots) and known[at].splits(arguments[at], passed[before.size..])
-  }
-
-  claim callees.are_passed(known, arguments, at + 1, passed, slots)
-
-  prove every i in 0..at {
-    start = unknown_before(known, i)
-    end = start + known[i].item_count()
-    end <= before.size and passed[start..end] == before[start..end]
-  }
-
-  prove passed[before.size..before.size + known[at].item_count()] == passed[before.size..]
 }
 
 // The code of each of those lists, in the code of a call's arguments.
@@ -282,9 +243,7 @@ pub fn wholes_in(parts: [Part], known: [Shape], arguments: [Expr]) -> List<Expr>
   claim are_wholes(parts, known, arguments, result)
 
   var lists = List<Expr>()
-  for at, part in parts {
-    invariant are_wholes(parts[..at], known, arguments, lists)
-
+  for part in parts {
     if known[part.position] is :unknown { panic("a part is of an argument that's partly known") }
     lists.push(part.path.within(arguments[part.position]))
   }

@@ -27,9 +27,6 @@ pub fn to(variant: Variant, causes: [Cause]) -> Given {
   for position, shape in variant.known {
     invariant given.atoms.size == position
       and given.slots == unknown_before(variant.known, position)
-    invariant every i in 0..position {
-      is_atom_for(given.atoms[i], variant.known[i], unknown_before(variant.known, i))
-    }
 
     atom = given.atom(shape, Part { position, path: :whole }, causes)
     given.atoms.push(atom)

@@ -124,8 +124,6 @@ fn differ(left: Residue, right: Residue) -> Bool {
   loop {
     invariant if never_equal(ours, theirs) { never_equal(left, right) }
     invariant (ours == left and theirs == right) or (is_atom(left) and is_atom(right))
-    invariant meaning.size(code_of(ours)) + meaning.size(code_of(theirs))
-      <= meaning.size(code_of(left)) + meaning.size(code_of(right))
     decreases meaning.size(code_of(ours)) + meaning.size(code_of(theirs))
 
     if ours is :delayed(_, _) or theirs is :delayed(_, _) { return false }

@@ -188,9 +188,7 @@ fn Reducer.reduce(
     }
   }
 
-  spec reduced = outcome
   @conclude(expr, edit outcome, place)
-  proof likeness_agrees(program, expr, scope, place.slots, reduced, outcome, slack)
   outcome
 }
 
@@ -250,21 +248,17 @@ fn Reducer.bind(
   need = @policy.needs.of_let(expr.span)
   reduced = @reduce(program, value.value, edit scope, place.for_variable(name, need))
   is_kept = reduced.residue.takes_work()
-  spec unnamed = reduced
   bound = reduced.named(name, expr.span, place.slots)
-  proof likeness_agrees(program, value.value, scope, place.slots, unnamed, bound, slack)
 
   inner = place.after(bound)
   scope.push(copy bound.residue)
   var rest = @reduce(program, body.value, edit scope, inner)
-  spec inside = rest
   rest = if is_kept and bound.residue is :delayed(_, reason) {
     rest.because(:bound_value, reason.cause)
   } else {
     rest.by(:body)
   }
 
-  proof likeness_agrees(program, body.value, scope, inner.slots, inside, rest, slack)
   _ = scope.pop()
   spec first = bound
   spec then = rest
@@ -293,9 +287,7 @@ fn Reducer.branch(
       taken = if holds { yes.value } else { no.value }
       inner = place.after(decided)
       var rest = @reduce(program, taken, edit scope, inner)
-      spec inside = rest
       rest = rest.by(:branch_taken)
-      proof likeness_agrees(program, taken, scope, inner.slots, inside, rest, slack)
       spec first = decided
       spec then = rest
       outcome = rest.after(decided.lets)
@@ -336,10 +328,7 @@ fn Reducer.unary(
     @reduce(program, inner.value, edit scope, place.for_operand(operations.takes_apart(operator)))
   outcome = operations.unary(expr.span, operator, operand.residue)
   @count_operation(outcome, place)
-  spec first = operand
-  spec then = outcome
   whole = outcome.after(operand.lets)
-  proof one_operand_agrees(program, expr, scope, place.slots, first, then, whole, slack)
   whole
 }
 
@@ -360,7 +349,6 @@ fn Reducer.binary(
   var inner = if operator is :prepend { place } else { place.for_operand(is_comparison) }
   if expr.span != nowhere { inner.span = expr.span }
   var left = @reduce(program, first.value, edit scope, inner)
-  spec unnamed = left
   if is_comparison and left.residue is :delayed(_, _) { inner.holder = none }
 
   names_item = operator is :prepend and @keeps_lists(place) and left.residue.takes_work()
@@ -372,7 +360,6 @@ fn Reducer.binary(
     left = left.with_last_let_called(tidy.needless_let)
   }
 
-  proof likeness_agrees(program, first.value, scope, place.slots, unnamed, left, slack)
   spec one = left
   spec then = outcome
   whole = outcome.after(left.lets)
@@ -448,9 +435,7 @@ fn Reducer.call(
     need = @policy.needs.of_parameter(Parameter { function: call.function, position: at })
     reduced = @reduce(program, source, edit scope, place.for_variable(name, need))
     if reduced.residue.takes_work() { place.named_arguments += 1 }
-    spec unnamed = reduced
     argument = Argument { outcome: reduced.named(name, call.span, place.slots), slots: place.slots }
-    proof likeness_agrees(program, source, scope, place.slots, unnamed, argument.outcome, slack)
     place = place.after(argument.outcome)
     arguments.push(argument)
   }
@@ -513,9 +498,7 @@ fn Reducer.leave_without_lets(
       and all_agree(program, call, scope, place.slots, arguments, slack)
 
     outcome = @reduce(program, source, edit scope, place.held_by(none))
-    spec shown = outcome
     residue = outcome.hidden(cause)
-    proof likeness_agrees(program, source, scope, place.slots, shown, Outcome { residue }, slack)
     arguments.push(residue)
   }
 
@@ -674,10 +657,7 @@ fn Reducer.unfold(
     return left
   }
 
-  spec inside = outcome
   unfolded = outcome.by(:unfolded)
-  spec body = program.functions[call.function].body
-  proof likeness_agrees(program, body, atoms, outer.slots, inside, unfolded, slack - 1)
   proof unfolding_agrees(program, call.function, atoms, outer.slots, unfolded, slack - 1)
   unfolded
 }

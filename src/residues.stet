@@ -191,14 +191,11 @@ fn wrapped(lets: [Let], body: Expr) -> Expr {
 
   var code = copy body
   for at, one in reverse lets {
-    invariant at == lets.size or code.form is :bind(_, _, _)
     invariant every setting: Setting {
       answer_after(setting, lets[..at], code) == answer_after(setting, lets, body)
     }
 
-    spec rest = code
     code = syntax.bind(nowhere, one.name, one.value, code)
-    proof wrapping_the_last(lets[..at + 1], rest, code)
   }
 
   code

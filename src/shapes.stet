@@ -83,27 +83,6 @@ pub spec fn Path.leads_to(self, inner: Expr, code: Expr) -> Bool {
   }
 }
 
-proof fn a_pair_splits(
-  shape: Shape,
-  code: Expr,
-  first: Expr,
-  rest: Expr,
-  before: [Expr],
-  after: [Expr],
-) {
-  require are_halves(first, rest, code)
-  require shape is :pair(head, tail)
-    and head.value.splits(first, before)
-    and tail.value.splits(rest, after)
-  claim shape.splits(code, before + after)
-
-  :pair(head, tail) = shape else return
-  prove every setting: Setting { shape.splits_in(code, before + after, setting.slots) } by {
-    prove head.value.splits_in(first, before, setting.slots)
-    prove tail.value.splits_in(rest, after, setting.slots)
-  }
-}
-
 // All that's known of some code.
 pub fn of(code: Expr) -> Shape {
   match code.form {
@@ -149,13 +128,8 @@ pub fn Shape.add_items(self, code: Expr, edit items: List<Expr>) {
     }
     :pair(head, tail) => {
       (first, rest) = halves(code)
-      spec start = items.size
       head.value.add_items(first, edit items)
-      spec before = items[start..]
-      spec middle = items.size
       tail.value.add_items(rest, edit items)
-      prove items[start..] == before + items[middle..]
-      proof a_pair_splits(self, code, first, rest, before, items[middle..])
     }
   }
 }

@@ -69,12 +69,6 @@ pub fn prepend(head: Value, tail: Value) -> Value {
   :pair(Frozen.of(Pair { weight, nesting, head, tail }))
 }
 
-pub proof fn is_its_halves(list: Value) {
-  claim if list is :pair(pair) {
-    pair.tail.is_list() and prepend(pair.head, pair.tail) == list
-  }
-}
-
 // Compares two values, however long or deeply nested they are.
 pub fn are_equal(left: Value, right: Value) -> Bool {
   claim result == (left == right)

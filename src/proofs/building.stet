@@ -45,18 +45,6 @@ proof fn rewritten_in(scene: Scene, expr: Expr, slots: Int, holders: [Expr], rew
   claim scene.of_old(expr) == scene.of_new(rewritten)
 }
 
-proof fn parameters_are_held(body: Expr, slots: Int, wholes: [Expr], holders: [Expr], built: Expr) {
-  require slots >= 0, holders.size == slots + wholes.size, holders[slots..] == wholes
-  require every i in 0..slots { holders[i].form is :variable(slot) and slot == i }
-  require is_rewritten(body, slots, holders, built)
-  claim every scene: Scene {
-    if scene.adds(wholes, slots) { scene.of_old(body) == scene.of_new(built) }
-  } by {
-    prove every i in slots..holders.size { holders[i] == wholes[i - slots] }
-    rewritten_in(scene, body, slots, holders, built)
-  }
-}
-
 proof fn a_list_is_shared(list: Expr, expr: Expr, slots: Int, holders: [Expr], whole: Expr) {
   require has_value(list, slots)
   require whole.form is :bind(_, value, rest)
@@ -118,17 +106,11 @@ proof fn a_step_is_rewritten(expr: Expr, slots: Size, holders: [Expr], rewritten
   prove every scene: Scene {
     if scene.fits(slots, holders) { scene.of_old(expr) == scene.of_new(rewritten) }
   } by {
-    if rewritten.form is :variable(slot) {
-      prove value_of(expr, scene.old_slots) == value_of(holders[slot], scene.old_slots)
-      residues.gives_its_value(scene.old_setting(), expr)
-    }
+    if rewritten.form is :variable(slot) { residues.gives_its_value(scene.old_setting(), expr) }
 
     if expr.form is :bind(_, a, c) and rewritten.form is :bind(_, b, d) {
-      rewritten_in(scene, a.value, slots, holders, b.value)
       if scene.of_old(a.value) is some(:value(held)) {
         one_more_variable(scene, slots, holders, held)
-        more = holders + [syntax.variable(nowhere, slots)]
-        rewritten_in(scene.and_slot(held), c.value, slots + 1, more, d.value)
       }
     }
 

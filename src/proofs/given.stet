@@ -28,8 +28,6 @@ proof fn a_pair_is_given(list: Residue, shape: Shape, first: Int) {
   :partial(cell) = list else return
   prove every filling: Filling { filling.suits(list, shape, first) } by {
     if filling.value is :pair(pair) and are_at(shape.items(filling.value), filling.slots, first) {
-      values.is_its_halves(filling.value)
-      both_are_at(head.value.items(pair.head), tail.value.items(pair.tail), filling.slots, first)
       prove Filling { ..filling, value: pair.head }.suits(cell.head, head.value, first)
       prove Filling { ..filling, value: pair.tail }.suits(
         cell.tail,
@@ -38,11 +36,6 @@ proof fn a_pair_is_given(list: Residue, shape: Shape, first: Int) {
       )
     }
   }
-}
-
-proof fn both_are_at(before: [Value], after: [Value], slots: [Value], first: Int) {
-  require are_at(before + after, slots, first)
-  claim are_at(before, slots, first) and are_at(after, slots, first + before.size)
 }
 
 proof fn where_they_remain(variant: Variant, inputs: [Value], position: Int) {

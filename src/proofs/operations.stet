@@ -76,7 +76,6 @@ proof fn taking_apart(outcome: Outcome, operator: Unary, operand: Residue) {
     }
   } by {
     residues.gives_its_value(setting, code_of(operand))
-    residues.gives_its_value(setting, code_of(outcome.residue))
   }
 }
 
@@ -91,7 +90,6 @@ proof fn settling(outcome: Outcome, operator: Binary, left: Residue, right: Outc
           == after_binary(operator, setting.of(code_of(left)), right.answer(setting))
     }
   } by {
-    residues.gives_its_value(setting, code_of(left))
     if residues.progress(setting, right.lets) is :through(slots) {
       inside = Setting { ..setting, slots }
       residues.keeps_its_value(code_of(left), setting.slots, slots)

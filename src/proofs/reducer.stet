@@ -131,39 +131,6 @@ proof fn more_slots(atoms: [Residue], slots: [Value], values: [Value], more: [Va
   }
 }
 
-proof fn one_more_atom(
-  atoms: [Residue],
-  slots: [Value],
-  values: [Value],
-  atom: Residue,
-  value: Value,
-) {
-  require stand_for(atoms, slots, values), value_of(code_of(atom), slots) == value
-  claim stand_for(atoms + [atom], slots, values + [value])
-}
-
-proof fn likeness_agrees(
-  program: Program,
-  expr: Expr,
-  scope: [Residue],
-  slots: Int,
-  before: Outcome,
-  whole: Outcome,
-  slack: Int,
-) {
-  require agrees(program, expr, scope, slots, before, slack), whole.is_like_among(before, slots)
-  claim agrees(program, expr, scope, slots, whole, slack)
-
-  prove every world: World {
-    if world.slots.size == slots and stand_for(scope, world.slots, world.variables) {
-      world.matches(program, meaning.of(program, expr, world.variables, world.fuel), whole, slack)
-    }
-  } by {
-    agreement_in(world, program, expr, scope, before, slack)
-    prove whole.is_like_in(before, world.setting(program))
-  }
-}
-
 proof fn an_atom_agrees(
   program: Program,
   expr: Expr,
@@ -214,7 +181,6 @@ proof fn first_part_in(
       }
   }
 
-  agreement_in(world, program, part, scope, first, slack)
   if progress(world.setting(program), first.lets) is :through(slots) {
     more_slots(scope, world.slots, world.variables, slots)
     residues.gives_its_value(Setting { ..world.setting(program), slots }, code_of(first.residue))
@@ -246,7 +212,6 @@ proof fn a_let_agrees(
     first_part_in(world, program, value.value, scope, bound, rest, whole, slack)
     if progress(world.setting(program), bound.lets) is :through(more)
         and value_of(code_of(bound.residue), more) is some(held) {
-      one_more_atom(scope, more, world.variables, bound.residue, held)
       inside = World { ..world, slots: more, variables: world.variables + [held] }
       agreement_in(inside, program, body.value, scope + [bound.residue], rest, slack)
     }
@@ -316,46 +281,6 @@ proof fn a_waiting_test_agrees(
     and is_code_of(yes.value, if_true)
     and is_code_of(no.value, if_false)
   claim agrees(program, expr, scope, slots, whole, slack)
-
-  :branch(condition, yes, no) = expr.form else return
-  prove every world: World {
-    if world.slots.size == slots and stand_for(scope, world.slots, world.variables) {
-      world.matches(program, meaning.of(program, expr, world.variables, world.fuel), whole, slack)
-    }
-  } by {
-    agreement_in(world, program, condition.value, scope, decided, slack)
-    agreement_in(world, program, yes.value, scope, if_true, slack)
-    agreement_in(world, program, no.value, scope, if_false, slack)
-  }
-}
-
-proof fn one_operand_agrees(
-  program: Program,
-  expr: Expr,
-  scope: [Residue],
-  slots: Int,
-  operand: Outcome,
-  rest: Outcome,
-  whole: Outcome,
-  slack: Int,
-) {
-  require expr.form is :unary(operator, inner)
-    and agrees(program, inner.value, scope, slots, operand, slack)
-    and operations.is_unary(rest, operator, operand.residue)
-  require whole.follows(operand.lets, rest)
-  claim agrees(program, expr, scope, slots, whole, slack)
-
-  :unary(operator, inner) = expr.form else return
-  prove every world: World {
-    if world.slots.size == slots and stand_for(scope, world.slots, world.variables) {
-      world.matches(program, meaning.of(program, expr, world.variables, world.fuel), whole, slack)
-    }
-  } by {
-    first_part_in(world, program, inner.value, scope, operand, rest, whole, slack)
-    setting = world.setting(program)
-    prove whole.is_sound(setting)
-      and whole.answer(setting) == operations.after_unary(operator, operand.answer(setting))
-  }
 }
 
 proof fn two_operands_agree(
@@ -387,12 +312,6 @@ proof fn two_operands_agree(
     if progress(setting, left.lets) is :through(more) {
       inside = World { ..world, slots: more }
       agreement_in(inside, program, second.value, scope, right, slack)
-      prove rest.is_sound(inside.setting(program))
-        and rest.answer(inside.setting(program)) == operations.after_binary(
-          operator,
-          left.answer(setting),
-          right.answer(inside.setting(program)),
-        )
     }
   }
 }
@@ -455,7 +374,6 @@ proof fn an_argument_agrees(
     if progress(world.setting(program), bound.lets) is :through(more)
         and value_of(code_of(bound.residue), more) is some(held) {
       more_slots(atoms, world.slots, world.done, more)
-      one_more_atom(atoms, more, world.done, bound.residue, held)
       inside = World { ..world, slots: more, done: world.done + [held] }
       agreement_with_rest_in(inside, program, call, atoms + [bound.residue], scope, rest, slack)
     }

@@ -86,7 +86,6 @@ pub proof fn arguments_give_their_values(
     before = values[..values.size - 1]
     arguments_give_their_values(setting, function, arguments, done, before)
     gives_its_value(setting, arguments[done.size + before.size])
-    prove done + before + [values[before.size]] == done + values
   }
 }
 
@@ -166,16 +165,6 @@ pub spec fn Outcome.follows_in(self, lets: [Let], rest: Outcome, setting: Settin
 // Whether it does what the `let`s do, and then what `rest` does.
 pub spec fn Outcome.follows(self, lets: [Let], rest: Outcome) -> Bool {
   every setting: Setting { @follows_in(lets, rest, setting) }
-}
-
-proof fn wrapping_the_last(lets: [Let], rest: Expr, code: Expr) {
-  require lets.size > 0
-  require code.form is :bind(_, value, body)
-    and value.value == lets[lets.size - 1].value
-    and body.value == rest
-  claim every setting: Setting {
-    answer_after(setting, lets[..lets.size - 1], code) == answer_after(setting, lets, rest)
-  }
 }
 
 proof fn one_after_another(setting: Setting, first: [Let], second: [Let]) {

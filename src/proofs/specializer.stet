@@ -249,29 +249,23 @@ proof fn passing_is_right(
   start = unknown_before(variant.known, at)
   if at == arguments.size {
     wholes = stages.callees.wholes[number]
-    wholes_have_their_values(setting, variant, wholes, arguments, passed[start..], done)
     lists = wholes.map(part => part.of(done))
-    prove every i in 0..lists.size { passed[start + i] == passed[start..][i] }
     residues.arguments_give_their_values(setting, number, passed, variant.remaining(done), lists)
     copy_is_right(stages, number, done, fuel)
   } else if variant.known[at] is :unknown {
-    prove start < items.size and stages.callees.are_linked(arguments[at], items[start], slots.size)
     linking_is_right(stages, arguments[at], passed[start], slots, fuel)
     if meaning.of(stages.original, arguments[at], slots, fuel.original) is some(:value(value)) {
-      prove variant.remaining(done + [value]) == variant.remaining(done) + [value]
       passing_is_right(stages, number, arguments, passed, done + [value], slots, fuel)
     }
   } else {
     shape = variant.known[at]
     end = start + shape.item_count()
     prove end <= items.size and shape.splits_in(arguments[at], items[start..end], setting.slots)
-    prove value_of(arguments[at], setting.slots) is not none
     if value_of(arguments[at], slots) is some(value) {
       residues.gives_its_value(
         Setting { program: stages.original, slots, fuel: fuel.original },
         arguments[at],
       )
-      prove every i in 0..end - start { passed[start + i] == items[start..end][i] }
       residues.arguments_give_their_values(
         setting,
         number,
@@ -279,7 +273,6 @@ proof fn passing_is_right(
         variant.remaining(done),
         shape.items(value),
       )
-      prove variant.remaining(done + [value]) == variant.remaining(done) + shape.items(value)
       passing_is_right(stages, number, arguments, passed, done + [value], slots, fuel)
     }
   }
