@@ -58,7 +58,7 @@ pub fn Notes.number_of(edit self, context: Context) -> Size {
 
 // `delay` is none if the expression was computed.
 pub fn Notes.mark(edit self, context: Size, span: Span, take delay: Delay?, has_parts_left: Bool) {
-  edit tally = @tallies.get_or_insert((context, span), Tally {})
+  edit tally = @tallies.get_or_insert_by((context, span), () => Tally {})
   if has_parts_left { tally.has_parts_left = true }
   if delay is some(why) {
     tally.delayed += 1

@@ -168,7 +168,7 @@ fn Reducer.reduce(
   place = outer.deeper()
   var outcome = match expr.form {
     :literal(value) => Outcome { residue: :known(value) }
-    :variable(slot) => Outcome { residue: (copy scope[slot]).by(:variable) }
+    :variable(slot) => Outcome { residue: scope[slot].by(:variable) }
     :bind(_, _, _) => @bind(program, expr, edit scope, place)
     :branch(_, _, _) => @branch(program, expr, edit scope, place)
     :unary(_, _) => @unary(program, expr, edit scope, place)
@@ -188,7 +188,10 @@ fn Reducer.reduce(
     }
   }
 
-  @conclude(expr, edit outcome, place)
+  if place.context is not none or not outcome.lets.is_empty() {
+    @conclude(expr, edit outcome, place)
+  }
+
   outcome
 }
 
@@ -328,8 +331,7 @@ fn Reducer.unary(
     @reduce(program, inner.value, edit scope, place.for_operand(operations.takes_apart(operator)))
   outcome = operations.unary(expr.span, operator, operand.residue)
   @count_operation(outcome, place)
-  whole = outcome.after(operand.lets)
-  whole
+  outcome.after(operand.lets)
 }
 
 fn Reducer.binary(
@@ -394,11 +396,14 @@ fn Reducer.operate(
 
   outcome = operations.binary(span, operator, left, right, source)
   @count_operation(outcome, place)
-  if is_denied { outcome.because(:itself, Frozen.of(Cause.too_deep)) } else { outcome }
+  if is_denied and outcome.residue is :delayed(_, reason) and reason.route is :operand {
+    return outcome.because(:itself, Frozen.of(Cause.too_deep))
+  }
+
+  outcome
 }
 
 fn Reducer.count_operation(edit self, outcome: Outcome, place: Place) {
-  hint.no_inline()
   if not outcome.residue.takes_work() { return }
   @operations += 1
   if place.is_unfolding and @operations > max_unfolded_weight { fail Stop.limit(:size) }

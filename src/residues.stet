@@ -144,18 +144,22 @@ pub fn Residue.takes_work(self) -> Bool {
 }
 
 // The same residue, as the residue of an expression around this one.
-pub fn Residue.by(take self, route: Route) -> Residue {
+pub inline fn Residue.by(self, route: Route) -> Residue {
   claim code_of(result) == code_of(self) and is_atom(result) == is_atom(self)
 
-  var residue = self
-  if edit residue is :delayed(_, reason) { reason.route = route }
-  residue
+  match self {
+    :known(value) => :known(value)
+    :partial(cell) => :partial(cell)
+    :delayed(code, reason) => :delayed(code, Reason { ..reason, route })
+  }
 }
 
 pub fn Outcome.by(take self, route: Route) -> Outcome {
   claim result.is_like(self)
 
-  Outcome { lets: take @lets, residue: (take @residue).by(route) }
+  var outcome = self
+  if edit outcome.residue is :delayed(_, reason) { reason.route = route }
+  outcome
 }
 
 pub fn Outcome.because(take self, route: Route, cause: Frozen<Cause>) -> Outcome {
@@ -205,8 +209,14 @@ fn wrapped(lets: [Let], body: Expr) -> Expr {
 pub fn Outcome.after(take self, take lets: List<Let>) -> Outcome {
   claim result.follows(lets, self)
 
+  if lets.is_empty() { self } else { @joined_to(lets) }
+}
+
+fn Outcome.joined_to(take self, take lets: List<Let>) -> Outcome {
+  proved require not lets.is_empty()
+  claim result.follows(lets, self)
+
   hint.no_inline()
-  if lets.is_empty() { return self }
   spec rest = self
   spec before = lets
   var all = lets
@@ -237,6 +247,7 @@ pub fn Outcome.named(take self, name: Str, owner: Span, slots: Size) -> Outcome 
 pub fn Outcome.with_last_let_called(take self, name: Str) -> Outcome {
   claim result.is_like(self) and result.lets.size == @lets.size and result.residue == @residue
 
+  hint.no_inline()
   var outcome = self
   last = outcome.lets.pop() else panic("there's a `let` to rename")
   outcome.lets.push(Let { ..last, name })
