@@ -1,7 +1,9 @@
 # Notes
 
 ## Open questions
-None.
+- When a long recursion reaches `--unfold-limit`, a partly known list that it was changing is passed
+  whole, as a known one is. So an interpreter whose loop has a known count of a million rounds keeps
+  its lookups. Should just the changing items become unknown there, as they do at the copy limit?
 
 ## Rules that must always hold
 1. On the remaining inputs, the specialized program gives the same answer as the original, or fails
@@ -32,8 +34,12 @@ None.
 - There's no budget for the whole job. Each limit applies to one call or one function.
 - A partly known list that's needed whole at several places is built once, before the smallest
   expression that holds them all. That may be an `if` whose other branch doesn't need it.
+- A list that's built up through the parameter of a function with an `if`, as an accumulator is, is
+  partly known on its way. So its items' work gets `let`s, even if the list is then just returned.
+- A copy's item names skip all of the function's own parameters, even those that are built in. Its
+  comment cuts a partly known list short after 60 bytes, as it does a known one.
 - A copy that needs a partly known argument whole, or a list inside it, is passed that list after all
-  of its other parameters. It's named after the parameter that it's part of.
+  of its other parameters. For a parameter `env`, those are called `env`, `env_part` and so on.
 - Work on unknown values is never dropped or simplified, since it might fail. So `x * 1` stays, and
   `let a = head(x) in 3` is marked as delayed, though what's done with its 3 is done now.
 - `/` rounds toward zero, and `%` has the sign of its left operand. Texts can only be compared with
@@ -44,8 +50,7 @@ None.
   is unfolded in full or not at all.
 - Whatever that limit is, an unfolding is also given up if it recurses through 50,000 expressions,
   with calls counted twice, or makes code that's over 1,000 levels deep or has over 100,000 parts.
-- Only operations stop an unfolding as soon as it has too much code. One that leaves just `let`s and
-  calls may hold them until it ends.
+- An unfolding that leaves only `let`s and calls may hold them until it ends.
 - An argument that takes work gets a `let`. A call isn't unfolded where that could put over 1,000 of
   those around each other.
 - If keeping parts known would make any function nest over 4,000 levels, the whole program is
@@ -69,8 +74,10 @@ None.
   its function's name if that's free, and the others are numbered.
 - Constants are numbered in the order of their first uses in the output, whatever the source called
   them. A number is skipped if a function, a parameter or a `let` is printed with that name.
-- A function is annotated once for each set of its parameters that was known. Where several calls
+- A function is annotated once for each choice of known and partly known parameters. Where several calls
   share a copy, the reasons for its unknown parameters are those of the first call.
+- A partly known list is marked as done now, except where it's needed whole, and where one that's
+  built was written. That reason has no count of times.
 - An expression may nest 4,000 levels deep, or 8,000 counting its parentheses and the brackets of its
   constants. Each item of a list is a level, up to the last that isn't a constant. If the remaining
   program would nest deeper, nothing is printed and the exit code is 1.

@@ -70,6 +70,8 @@ the value would mean there, unless a parameter or a `let` hides it.
 ## How it decides
 
 - An operation on known values is computed, unless it fails. Then it's kept, to fail at run time.
+- A known result doesn't wait for unknown work that comes with it. That work gets a `let`, and is
+  still done once and in its order, even if nothing uses it.
 - A call is unfolded if each test that it reaches in that function can be decided. Otherwise it
   calls a copy of the function that's specialized for its known arguments.
 - A call that would unfold into more than `--unfold-limit` calls (10,000) is left for run time. Its
@@ -82,6 +84,36 @@ the value would mean there, unless a parameter or a `let` hides it.
   the last function, as `constant_1`, `constant_2` and so on. Only whole constants count, and not their
   parts. One that ends a list counts too, as in `x :: constant_1`.
 
+## Partly known lists
+
+A list with unknown items is partly known if it's made by `[…]`, or by `::` onto a known or partly
+known list. So an interpreter that keeps its variables or its stack in a list is compiled away too.
+
+```
+def f(n, x) = go(n, [x, 3])
+def go(n, s) = if n == 0 then head(s) else go(n - 1, [head(s) * head(tail(s)), head(tail(s))])
+```
+
+becomes
+
+```
+# f(n, x)
+def f(n, x) = go_1(n, x)
+
+# go(n, s = [?, 3])
+def go_1(n, s_1) = if n == 0 then s_1 else go_1(n - 1, s_1 * 3)
+```
+
+- `head`, `tail` and the `is_` tests on such a list are done now. So are `==` and `!=`, if a length, a
+  kind or a known item shows that the sides differ. An item's work may get a `let` called `item`.
+- `::` onto an unknown value is wholly unknown. So is `later(…)`, and the result of an `if` or a call
+  that's left for run time.
+- A list is only built if it's needed whole, and then no more often than the original built it.
+- A copy takes each unknown item as a parameter. If it needs the list whole, it's passed that too.
+- If it's partly known lists that take a function past `--copy-limit`, the parameter whose lists vary
+  most gives way. First the known items that keep changing become unknown. If that isn't enough, its
+  partly known lists are passed whole. So are those of a parameter with over 1,000 unknown items.
+
 ## What's proved, and what's tested
 
 src/meaning.stet defines the language. These are proved against it, for every program, choice of
@@ -92,12 +124,16 @@ parsed, and stop at the specialized program's tree.
   the remaining inputs. If the original runs forever, so does the specialized program. Both hold when
   a limit is reached, too.
 - No two functions of the specialized program are copies of the same function for the same known
-  values.
+  values and known parts.
 - Specializing never runs forever. That covers unfolding, the making of copies, and the fresh starts
-  after a function reaches the copy limit. It doesn't say how long they take, or rule out a crash.
+  after a limit is reached. It doesn't say how long they take, or rule out a crash.
 - The value or failure that `run` arrives at is the one that the definition gives.
 
-It's checked on every call that the whole output, with its named constants and annotations, parses back
+The first of those leans on checks that are made on every call, and that would crash if they failed:
+that each argument has the known parts that its copy expects, and that each variable and shared list
+is in scope where it's used.
+
+It's also checked on every call that the whole output, with its named constants and annotations, parses back
 to the specialized program. If it doesn't, nothing is printed. It's proved that a text which passes
 this check ends just as the original does, and that this text is what `specialize` prints.
 
@@ -111,14 +147,17 @@ interpreter (src/model.tests), and with a plain model of what has to wait (src/d
 - Just the large constants that would be repeated are named, so none is written twice. Naming changes
   no count of steps, and the output can be specialized again.
 - A function gets as many copies as the limit allows, and no more.
-- The operations, tests and calls that are left are just those that have to wait. Only examples show
-  which known arguments a copy is given, and that the limits on size and depth apply.
+- The operations, tests and calls that are left are just those that have to wait. A partly known list
+  is only built, or passed whole, where it's needed whole. Only examples show which known arguments
+  and items a copy is given, what gives way at the copy limit, and that the limits on size and depth
+  apply.
 - Each delayed expression is shown with a reason. What a reason names does reach that expression, by
   the route that it gives, and the counts are right.
-- The specialized program does no more operations, tests or calls than the original, and has no
-  function that isn't called. `--show-steps` counts `let`s too, so it's usually lower but not always.
-- The work of specializing is bounded by the limits. There's at most one fresh start for each
-  parameter, and each call in each copy unfolds up to the limit. So the limits multiply, and a program
-  with hundreds of counting loops, or whose copies each run away in different calls, can take minutes.
+- The specialized program does no more operations, tests or calls than the original, however often a
+  list is needed whole, and has no function that isn't called. `--show-steps` counts `let`s too, so it's usually lower but not always.
+- The work of specializing is bounded by the limits. There's a fresh start each time that a parameter
+  or some of its items give way, and each call in each copy unfolds up to the limit. So the limits
+  multiply, and a program with hundreds of counting loops, or whose copies each run away in different
+  calls, can take minutes.
 - Unfolding keeps no memory for the steps that it has finished, apart from the code that it's making.
   Unfoldings of 130,000 to 300,000 calls have to fit in a megabyte. No other use of memory is tested.
