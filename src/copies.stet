@@ -1,5 +1,4 @@
 // The copies that the specialized program is made of, and which copy each call goes to.
-import hint
 import ./meaning
 import ./notes { Cause }
 import ./policy { Policy }
@@ -174,7 +173,6 @@ fn add_causes(shape: Shape, argument: Residue, hidden: Cause, edit causes: List<
 }
 
 fn add_cause(item: Residue, hidden: Cause, edit causes: List<Cause>) {
-  hint.no_inline()  // It would take stack for each item of a long list.
   causes.push(if item is :delayed(_, reason) { reason.cause.value } else { hidden })
 }
 

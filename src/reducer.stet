@@ -3,7 +3,6 @@
 // original functions.
 part proofs/reducer
 
-import hint
 import ./bulk
 import ./effort { Effort, Runaway }
 import ./given { Given }
@@ -28,8 +27,8 @@ pub data WaitingCall { function: Size, arguments: List<Residue> }
 // `calls` lists the calls in `body`.
 pub data Reduced { given: Given, body: Expr, calls: List<WaitingCall> }
 
-// The reducer recurses, so it stops unfolding before it could run out of stack. Its helpers aren't
-// inlined, since their variables would then take room at each level.
+// The reducer recurses, so it stops unfolding before it could run out of stack. That leaves about
+// 1,200 bytes for each level, which test/limits.sh checks.
 const max_depth_of_unfolding = 50_000
 
 // A call of a reduced body stands for calls of the source that are nested at most this deep.
@@ -167,25 +166,24 @@ fn Reducer.reduce(
 
   place = outer.deeper()
   var outcome = match expr.form {
-    :literal(value) => Outcome { residue: :known(value) }
-    :variable(slot) => Outcome { residue: scope[slot].by(:variable) }
+    :literal(_) | :variable(_) => {
+      var atom = atom_of(expr, scope)
+      proof an_atom_agrees(program, expr, scope, place.slots, atom, slack)
+      if place.context is not none { @conclude(expr, edit atom, place) }
+      return atom
+    }
     :bind(_, _, _) => @bind(program, expr, edit scope, place)
     :branch(_, _, _) => @branch(program, expr, edit scope, place)
     :unary(_, _) => @unary(program, expr, edit scope, place)
+    :binary(:prepend, _, _) => @prepend(program, expr, edit scope, place)
     :binary(_, _, _) => @binary(program, expr, edit scope, place)
     // A call takes twice as much stack as the others do.
     :call(function, arguments) =>
       @call(program, Call { span: expr.span, function, arguments }, edit scope, place.deeper())
   }
 
-  proof {
-    if expr.form is :literal(_) | :variable(_) {
-      an_atom_agrees(program, expr, scope, place.slots, outcome, slack)
-    }
-
-    if expr.form is :call(_, _) {
-      whole_call_agrees(program, expr, scope, place.slots, outcome, slack)
-    }
+  proof if expr.form is :call(_, _) {
+    whole_call_agrees(program, expr, scope, place.slots, outcome, slack)
   }
 
   if place.context is not none or not outcome.lets.is_empty() {
@@ -195,11 +193,18 @@ fn Reducer.reduce(
   outcome
 }
 
+fn atom_of(expr: Expr, scope: [Residue]) -> Outcome {
+  match expr.form {
+    :literal(value) => Outcome { residue: :known(value) }
+    :variable(slot) => Outcome { residue: scope[slot].by(:variable) }
+    else => panic("this is an atom")
+  }
+}
+
 // Applies the limits on `let`s, and notes what happened.
 fn Reducer.conclude(edit self, expr: Expr, edit outcome: Outcome, place: Place) {
   claim outcome.is_like(old outcome)
 
-  hint.no_inline()
   if place.is_unfolding and outcome.lets.size > max_unfolded_nesting { fail Stop.limit(:nesting) }
   if outcome.lets.size > if @policy.keeps_parts { max_nesting } else { 0 } {
     outcome = Outcome { residue: (copy outcome).hidden(:too_deep) }
@@ -285,33 +290,39 @@ fn Reducer.branch(
   :branch(condition, yes, no) = expr.form else panic("this is an `if`")
   whole = place.held_by(none)
   decided = @reduce(program, condition.value, edit scope, whole)
-  cause = match decided.residue {
-    :known(:truth(holds)) => {
-      taken = if holds { yes.value } else { no.value }
-      inner = place.after(decided)
-      var rest = @reduce(program, taken, edit scope, inner)
-      rest = rest.by(:branch_taken)
-      spec first = decided
-      spec then = rest
-      outcome = rest.after(decided.lets)
-      proof a_decided_test_agrees(program, expr, scope, place.slots, first, then, outcome, slack)
-      return outcome
-    }
-    :known(other) =>
-      Frozen.of(Cause.failure(condition.span, Fault.wrong_type(:truth, other).message()))
-    :partial(cell) => cell.label().cause
-    :delayed(_, reason) => reason.cause
+  if decided.residue is :known(:truth(holds)) {
+    taken = if holds { yes.value } else { no.value }
+    rest = @reduce(program, taken, edit scope, place.after(decided)).by(:branch_taken)
+    spec first = decided
+    spec then = rest
+    outcome = rest.after(decided.lets)
+    proof a_decided_test_agrees(program, expr, scope, place.slots, first, then, outcome, slack)
+    return outcome
   }
 
-  if place.is_unfolding { fail Stop.must_wait(cause) }
+  if place.is_unfolding {
+    fail Stop.must_wait(why_undecided(condition.span, decided.residue))
+  }
+
   if_true = @reduce(program, yes.value, edit scope, whole)
   if_false = @reduce(program, no.value, edit scope, whole)
   code = syntax.branch(nowhere, decided.code(), if_true.code(), if_false.code())
-  left = Outcome { residue: delayed(code, :condition, cause) }
+  left = Outcome {
+    residue: delayed(code, :condition, why_undecided(condition.span, decided.residue)),
+  }
+
   proof a_waiting_test_agrees(
     program, expr, scope, place.slots, decided, if_true, if_false, left, slack,
   )
   left
+}
+
+fn why_undecided(span: Span, condition: Residue) -> Frozen<Cause> {
+  match condition {
+    :known(other) => Frozen.of(Cause.failure(span, Fault.wrong_type(:truth, other).message()))
+    :partial(cell) => cell.label().cause
+    :delayed(_, reason) => reason.cause
+  }
 }
 
 fn Reducer.unary(
@@ -347,17 +358,40 @@ fn Reducer.binary(
   claim if succeeds { agrees(program, expr, scope, place.slots, result, slack) }
 
   :binary(operator, first, second) = expr.form else panic("this has two operands")
-  is_comparison = operator is :equal | :unequal
-  var inner = if operator is :prepend { place } else { place.for_operand(is_comparison) }
-  if expr.span != nowhere { inner.span = expr.span }
-  var left = @reduce(program, first.value, edit scope, inner)
-  if is_comparison and left.residue is :delayed(_, _) { inner.holder = none }
-
-  names_item = operator is :prepend and @keeps_lists(place) and left.residue.takes_work()
-  if names_item { left = left.named("item", nowhere, place.slots) }
+  var inner = place.for_operand(operator is :equal | :unequal)
+  left = @reduce(program, first.value, edit scope, inner)
+  if left.residue is :delayed(_, _) { inner.holder = none }
   right = @reduce(program, second.value, edit scope, inner.after(left))
   spec other = right
   outcome = @operate(expr.span, operator, left.residue, right, inner)
+  spec one = left
+  spec then = outcome
+  whole = outcome.after(left.lets)
+  proof two_operands_agree(program, expr, scope, place.slots, one, other, then, whole, slack)
+  whole
+}
+
+// Unless the list is needed whole, an item that takes work gets a `let`, so that it can be an atom.
+fn Reducer.prepend(
+  edit self,
+  program: Program,
+  expr: Expr,
+  edit scope: List<Residue>,
+  place: Place,
+) -> Outcome {
+  decreases (room(place.depth), meaning.size(expr), 0)
+  spec slack = room(place.depth + 1)
+  claim if succeeds { scope == old scope }
+  claim if succeeds { agrees(program, expr, scope, place.slots, result, slack) }
+
+  :binary(:prepend, first, second) = expr.form else panic("this is a `::`")
+  inner = if expr.span == nowhere { place } else { Place { ..place, span: expr.span } }
+  var left = @reduce(program, first.value, edit scope, inner)
+  names_item = place.holder is not none and @policy.keeps_parts and left.residue.takes_work()
+  if names_item { left = left.named("item", nowhere, place.slots) }
+  right = @reduce(program, second.value, edit scope, inner.after(left))
+  spec other = right
+  outcome = @operate(expr.span, :prepend, left.residue, right, inner)
   if names_item and outcome.residue is :delayed(_, _) {
     left = left.with_last_let_called(tidy.needless_let)
   }
@@ -367,10 +401,6 @@ fn Reducer.binary(
   whole = outcome.after(left.lets)
   proof two_operands_agree(program, expr, scope, place.slots, one, other, then, whole, slack)
   whole
-}
-
-fn Reducer.keeps_lists(self, place: Place) -> Bool {
-  place.holder is not none and @policy.keeps_parts
 }
 
 fn Reducer.operate(
@@ -383,7 +413,6 @@ fn Reducer.operate(
 ) -> Outcome {
   claim if succeeds { operations.is_binary(result, operator, left, right) }
 
-  hint.no_inline()
   var source: Source? = none, is_denied = false
   if operator is :prepend and place.holder is some(name) {
     if @policy.keeps_parts {

@@ -2,7 +2,6 @@
 // that has to be done before it.
 part proofs/residues
 
-import hint
 import ./lexer { Span, nowhere }
 import ./meaning
 import ./notes { Cause, Route }
@@ -80,7 +79,6 @@ pub fn Residue.halves(self) -> (Residue, Residue)? {
 
   claim (result is none) == (self is not (:partial(_) | :known(:pair(_))))
 
-  hint.no_inline()
   match self {
     :known(:pair(pair)) => (:known(pair.head), :known(pair.tail))
     :partial(cell) => (cell.head, cell.tail)
@@ -104,7 +102,6 @@ pub fn Cell.label(self) -> read Label {
 pub fn partial(span: Span, take source: Source, head: Residue, tail: Residue) -> Residue {
   claim result is :partial(cell) and cell.head == head and cell.tail == tail
 
-  hint.no_inline()
   (first, rest) = (head.measures(), tail.measures())
   measures = Measures {
     weight: 1 + first.weight + rest.weight,
@@ -216,7 +213,6 @@ fn Outcome.joined_to(take self, take lets: List<Let>) -> Outcome {
   proved require not lets.is_empty()
   claim result.follows(lets, self)
 
-  hint.no_inline()
   spec rest = self
   spec before = lets
   var all = lets
@@ -235,7 +231,6 @@ fn Outcome.joined_to(take self, take lets: List<Let>) -> Outcome {
 pub fn Outcome.named(take self, name: Str, owner: Span, slots: Size) -> Outcome {
   claim is_atom(result.residue) and result.is_like_among(self, slots)
 
-  hint.no_inline()
   if not @residue.takes_work() { return self }
   :delayed(value, reason) = take @residue else panic("only a delayed residue takes work")
   var lets = take @lets
@@ -247,9 +242,7 @@ pub fn Outcome.named(take self, name: Str, owner: Span, slots: Size) -> Outcome 
 pub fn Outcome.with_last_let_called(take self, name: Str) -> Outcome {
   claim result.is_like(self) and result.lets.size == @lets.size and result.residue == @residue
 
-  hint.no_inline()
   var outcome = self
-  last = outcome.lets.pop() else panic("there's a `let` to rename")
-  outcome.lets.push(Let { ..last, name })
+  outcome.lets[outcome.lets.size - 1].name = name
   outcome
 }

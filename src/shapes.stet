@@ -1,5 +1,4 @@
 // What a copy knows about one of its arguments.
-import hint
 import ./residues { are_halves, value_of }
 import ./syntax { Expr }
 import ./tidy { Setting }
@@ -145,11 +144,9 @@ pub fn Path.within(self, code: Expr) -> Expr {
   }
 }
 
-// Inlining this would take stack for each item of a long list.
 fn halves(list: Expr) -> (Expr, Expr) {
   claim are_halves(result.0, result.1, list)
 
-  hint.no_inline()
   match list.form {
     :binary(:prepend, head, tail) => (head.value, tail.value)
     :literal(:pair(pair)) =>

@@ -137,6 +137,13 @@ def forever(x) = $(repeat '-x :: ' 3990) forever(x)
 END
 expect_same_answer true --unfold-limit 1000000000
 
+# It's deepest of all if the last call starts just within the limit on depth.
+cat > original.fun <<END
+def f(x) = if x then 0 else $(repeat '- ' 2090) forever(x)
+def forever(x) = $(repeat '- ' 3990) forever(x)
+END
+expect_same_answer true -q --unfold-limit 1000000000
+
 # A partly known list may be as long as a known one. It's passed to copies, compared, and built.
 long="def grow(n, l) = if n == 0 then l else grow(n - 1, $(repeat '1 :: ' 100) l)
 def pick(x, l) = if x > 0 then head(l) else pick(x + 1, l)
