@@ -124,7 +124,7 @@ parsed, and stop at the specialized program's tree.
   the remaining inputs. If the original runs forever, so does the specialized program. Both hold when
   a limit is reached, too.
 - No two functions of the specialized program are copies of the same function for the same known
-  values and known parts.
+  values and known parts. That the same parts are always recorded in the same way is only tested.
 - Specializing never runs forever. That covers unfolding, the making of copies, and the fresh starts
   after a limit is reached. It doesn't say how long they take, or rule out a crash.
 - The value or failure that `run` arrives at is the one that the definition gives.
@@ -133,8 +133,8 @@ The first of those leans on checks that are made on every call, and that would c
 that each argument has the known parts that its copy expects, and that each variable and shared list
 is in scope where it's used.
 
-It's also checked on every call that the whole output, with its named constants and annotations, parses back
-to the specialized program. If it doesn't, nothing is printed. It's proved that a text which passes
+It's also checked on every call that the whole output, with its named constants and annotations, parses
+back to the specialized program. If it doesn't, nothing is printed. It's proved that a text which passes
 this check ends just as the original does, and that this text is what `specialize` prints.
 
 The rest is only tested, on examples and on made-up programs. Those are compared with a separate, plain
@@ -154,7 +154,8 @@ interpreter (src/model.tests), and with a plain model of what has to wait (src/d
 - Each delayed expression is shown with a reason. What a reason names does reach that expression, by
   the route that it gives, and the counts are right.
 - The specialized program does no more operations, tests or calls than the original, however often a
-  list is needed whole, and has no function that isn't called. `--show-steps` counts `let`s too, so it's usually lower but not always.
+  list is needed whole, and has no function that isn't called. `--show-steps` counts `let`s too, so
+  it's usually lower but not always.
 - The work of specializing is bounded by the limits. There's a fresh start each time that a parameter
   or some of its items give way, and each call in each copy unfolds up to the limit. So the limits
   multiply, and a program with hundreds of counting loops, or whose copies each run away in different
