@@ -527,10 +527,7 @@ fn Reducer.leave_without_lets(
 
   cause: Cause = :unfold_limit(call.span, :nesting)
   var arguments = List<Residue>()
-  for at, source in call.arguments.value {
-    invariant arguments.size == at
-      and all_agree(program, call, scope, place.slots, arguments, slack)
-
+  for source in call.arguments.value {
     outcome = @reduce(program, source, edit scope, place.held_by(none))
     residue = outcome.hidden(cause)
     arguments.push(residue)

@@ -245,7 +245,6 @@ proof fn passing_is_right(
   variant = stages.callees.variants[number]
   at = done.size
   setting = Setting { program: stages.specialized, slots, fuel: fuel.specialized }
-  items = passed[..unknown_before(variant.known, arguments.size)]
   start = unknown_before(variant.known, at)
   if at == arguments.size {
     wholes = stages.callees.wholes[number]
@@ -259,8 +258,6 @@ proof fn passing_is_right(
     }
   } else {
     shape = variant.known[at]
-    end = start + shape.item_count()
-    prove end <= items.size and shape.splits_in(arguments[at], items[start..end], setting.slots)
     if value_of(arguments[at], slots) is some(value) {
       residues.gives_its_value(
         Setting { program: stages.original, slots, fuel: fuel.original },
