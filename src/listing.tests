@@ -61,6 +61,15 @@ test "the work inside an expression that's done now still has its reason" {
     """
 }
 
+test "a call isn't blamed for the `let` of a deeper call at the same place" {
+  source = """
+    def f(x) = g(2, x)
+    def g(n, x) = if n == 0 then 0 else g(n - 1, if n == 1 then -x else x)
+    """
+  expect annotated(source, [])
+    .contains("unfolded, but an argument needs the input `x` (1 of 2 times)")
+}
+
 test "what's done early on a list is done now, and an unknown item keeps its own reason" {
   source = """
     def f(x, y) = let p = [x, 1] in

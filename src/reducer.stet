@@ -223,9 +223,11 @@ fn delay_of(expr: Expr, outcome: Outcome, place: Place) -> Delay? {
     return Delay { route: reason.route, cause: reason.cause.value }
   }
 
-  if expr.form is :bind(_, _, _) | :call(_, _)
-      and outcome.lets.last_where(one => one.owner == expr.span) is some(own) {
-    route: Route = if expr.form is :call(_, _) { :argument } else { :bound_value }
+  is_call = expr.form is :call(_, _)
+  depth = if is_call { place.deeper().depth } else { place.depth }
+  if (is_call or expr.form is :bind(_, _, _))
+      and outcome.lets.last_where(one => one.owner == depth) is some(own) {
+    route: Route = if is_call { :argument } else { :bound_value }
     return Delay { route, cause: own.cause.value }
   }
 
@@ -256,7 +258,7 @@ fn Reducer.bind(
   need = @policy.needs.of_let(expr.span)
   reduced = @reduce(program, value.value, edit scope, place.for_variable(name, need))
   is_kept = reduced.residue.takes_work()
-  bound = reduced.named(name, expr.span, place.slots)
+  bound = reduced.named(name, place.depth, place.slots)
 
   inner = place.after(bound)
   scope.push(copy bound.residue)
@@ -388,7 +390,7 @@ fn Reducer.prepend(
   inner = if expr.span == nowhere { place } else { Place { ..place, span: expr.span } }
   var left = @reduce(program, first.value, edit scope, inner)
   names_item = place.holder is not none and @policy.keeps_parts and left.residue.takes_work()
-  if names_item { left = left.named("item", nowhere, place.slots) }
+  if names_item { left = left.named("item", place.depth, place.slots) }
   right = @reduce(program, second.value, edit scope, inner.after(left))
   spec other = right
   outcome = @operate(expr.span, :prepend, left.residue, right, inner)
@@ -469,7 +471,11 @@ fn Reducer.call(
     need = @policy.needs.of_parameter(Parameter { function: call.function, position: at })
     reduced = @reduce(program, source, edit scope, place.for_variable(name, need))
     if reduced.residue.takes_work() { place.named_arguments += 1 }
-    argument = Argument { outcome: reduced.named(name, call.span, place.slots), slots: place.slots }
+    argument = Argument {
+      outcome: reduced.named(name, place.depth, place.slots),
+      slots: place.slots,
+    }
+
     place = place.after(argument.outcome)
     arguments.push(argument)
   }

@@ -33,8 +33,8 @@ pub data Source { number: Size, name: Text, span: Span, context: Size? }
 pub data Measures { weight: Int, nesting: Int, unknown_items: Int }
 
 // A `let` of the reduced code. It stays even if nothing uses it, since its value may fail or never
-// end. `owner` is the expression of the source that it was made for.
-pub data Let { name: Text, value: Expr, owner: Span, cause: Frozen<Cause> }
+// end. `owner` is the reducer's depth at the expression that it was made for.
+pub data Let { name: Text, value: Expr, owner: Size, cause: Frozen<Cause> }
 
 // The residue may use the variables of the `let`s. They're kept apart from it for as long as it's
 // known, so that it can still be computed with.
@@ -228,7 +228,7 @@ fn Outcome.joined_to(take self, take lets: List<Let>) -> Outcome {
 
 // Makes the residue an atom, by giving it a `let` if it takes work. `slots` is the number of
 // variables in scope.
-pub fn Outcome.named(take self, name: Str, owner: Span, slots: Size) -> Outcome {
+pub fn Outcome.named(take self, name: Str, owner: Size, slots: Size) -> Outcome {
   claim is_atom(result.residue) and result.is_like_among(self, slots)
 
   if not @residue.takes_work() { return self }
