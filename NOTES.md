@@ -29,8 +29,8 @@
 - A failure is an answer. A program that would divide by zero still does so after it's specialized,
   and only on the inputs where it did before.
 - "A smaller program" means rule 7, so the text can be longer. `run --show-steps` also counts the
-  `let`s that stand in for an unfolded call, and the expressions that a failure cuts short. A call is
-  still unfolded where that raises the number.
+  `let`s that stand in for an unfolded call, the items that a copy is passed, and the expressions that
+  a failure cuts short. A call is still unfolded where that raises the number.
 - There's no budget for the whole job. Each limit applies to one call or one function.
 - A partly known list that's needed whole at several places is built once, before the smallest
   expression that holds them all. That may be an `if` whose other branch doesn't need it.

@@ -154,8 +154,8 @@ interpreter (src/model.tests), and with a plain model of what has to wait (src/d
 - Each delayed expression is shown with a reason. What a reason names does reach that expression, by
   the route that it gives, and the counts are right.
 - The specialized program does no more operations, tests or calls than the original, however often a
-  list is needed whole, and has no function that isn't called. `--show-steps` counts `let`s too, so
-  it's usually lower but not always.
+  list is needed whole, and has no function that isn't called. `--show-steps` counts `let`s, and each
+  item that a copy is passed, so it's usually lower but not always.
 - The work of specializing is bounded by the limits. There's a fresh start each time that a parameter
   or some of its items give way, and each call in each copy unfolds up to the limit. So the limits
   multiply, and a program with hundreds of counting loops, or whose copies each run away in different

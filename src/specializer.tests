@@ -382,8 +382,8 @@ test "no copy is made for a call in an unfolding that was given up" {
 // A made-up program before or after it's specialized, on inputs for which it ends.
 data Measured { run: machine.Run, cost: costs.Cost }
 
-fn measured(program: Program, given: [Value]) -> Measured {
-  Measured { run: machine.run(program, 0, given), cost: costs.of_run(program, given) }
+fn measured(program: Program, given: [Value], parts: [Int] = []) -> Measured {
+  Measured { run: machine.run(program, 0, given), cost: costs.of_run(program, given, parts) }
 }
 
 fn before_and_after(seed: u32, is_about_lists: Bool = false) -> (Measured, Measured)? {
@@ -400,8 +400,13 @@ fn before_and_after(seed: u32, is_about_lists: Bool = false) -> (Measured, Measu
 
   program = sample.program()
   limits = Limits { unfolding: sample.pick([Size(0), 3, 30]), copies: sample.pick([Size(0), 4]) }
-  remaining = specialize(program, variants.of(0, known), limits).program
-  (measured(program, all), measured(remaining, rest))
+  result = specialize(program, variants.of(0, known), limits)
+  parts = List.filled_by(result.variants.size, number => {
+    whole_parameters = result.variants[number].known.count(shape => shape is :unknown)
+    result.program.functions[number].parameters.size - whole_parameters
+  })
+
+  (measured(program, all), measured(result.program, rest, parts))
 }
 
 test "a specialized program never does more operations, tests or calls" (seed: u32) {
@@ -411,8 +416,17 @@ test "a specialized program never does more operations, tests or calls" (seed: u
   expect after.cost.calls <= before.cost.calls
 
   // Naming an argument takes the machine two steps, and reading it takes a third. Starting an
-  // expression takes one, even if a failure inside it means that it's never done.
-  expect after.run.steps <= before.run.steps + 3 * after.cost.lets + after.cost.unfinished
+  // expression takes one, even if a failure inside it means that it's never done. Passing a part
+  // of a list takes two.
+  extra = 3 * after.cost.lets + after.cost.unfinished + 2 * after.cost.parts
+  expect after.run.steps <= before.run.steps + extra
+}
+
+test "passing a list's items can take more steps than passing the list did" {
+  (before, after) = before_and_after(1_597_921_260) else panic("it ends")
+  without_parts = before.run.steps + 3 * after.cost.lets + after.cost.unfinished
+  expect (after.run.steps, without_parts) == (65, 59)
+  expect after.run.steps <= without_parts + 2 * after.cost.parts
 }
 
 test "the lets that stand in for an unfolded call can take more steps than the call did" {
