@@ -1,9 +1,11 @@
 # Notes
 
 ## Open questions
-- When a long recursion reaches `--unfold-limit`, a partly known list that it was changing is passed
-  whole, as a known one is. So an interpreter whose loop has a known count of a million rounds keeps
-  its lookups. Should just the changing items become unknown there, as they do at the copy limit?
+- `x + 0` fails if `x` is a text, and `x` alone doesn't. So leaving out every operation that changes
+  nothing would break rule 1, and one stays where it may be what catches a wrong type. That includes
+  `x + y * 1`, where `x + y` would blame `x` and not `y` if both are texts. Should rule 1 give way?
+- In `a * b + (let v = tail(v) in 0)`, the 0 is known, but its work has to be done after `a * b`. So
+  there's no printing just `a * b`, and the `+` stays. Should `a * b` get a `let`, and by what name?
 
 ## Rules that must always hold
 1. On the remaining inputs, the specialized program gives the same answer as the original, or fails
@@ -20,6 +22,7 @@
 8. No whole constant of over 60 bytes is written twice in the remaining code.
 9. Naming a constant changes no answer, failure or count of steps.
 10. Unfolding keeps no memory for a step that it has finished, apart from the code that it has made.
+11. Where an operation is left out, its operand's work is still done, once and in its original order.
 
 ## Other rules
 - Functions aren't values.
@@ -40,8 +43,21 @@
   comment cuts a partly known list short after 60 bytes, as it does a known one.
 - A copy that needs a partly known argument whole, or a list inside it, is passed that list after all
   of its other parameters. For a parameter `env`, those are called `env`, `env_part` and so on.
-- Work on unknown values is never dropped or simplified, since it might fail. So `x * 1` stays, and
-  `let a = head(x) in 3` is marked as delayed, though what's done with its 3 is done now.
+- Apart from the operations that change nothing, work on unknown values is never dropped or simplified,
+  since it might fail. So `x * 0` stays, and `let a = head(x) in 3` is marked as delayed, though what's
+  done with its 3 is done now.
+- `e + 0`, `0 + e`, `e - 0`, `e * 1`, `1 * e`, `e / 1`, `e and true`, `e or false` and
+  `if e then true else false` are printed as `e`, if either of these shows that no failure changes:
+  - `e` is sure to be a number, or true or false, as the operation needs. That's seen from operators,
+    `let`s, both branches of an `if` and what a copy returns. A variable is also sure after an operation
+    or a test has accepted it, or `is_number` has, but not past the end of the branch that did so.
+  - The next thing that could fail would refuse the same value in the same words, as in `(e + 0) % 18`
+    and `x * (x * 1)`. That's looked for in the operation, test or `let` that takes the result.
+- A copy's parameters may have any type, whatever its callers pass, since `--entry` can run it.
+- Of several such operations on a value that may have the wrong type, the first stays.
+- If the 0 or 1 on the right comes with work of its own, the operation only goes if `e` is a variable.
+- Operations are left out after all else is decided, so they still count toward the limits. Only a `let`
+  that this turns into a renaming goes, so `let a = later(x) in a + a` keeps its `let`.
 - `/` rounds toward zero, and `%` has the sign of its left operand. Texts can only be compared with
   `==` and `!=`.
 - `a and b` means `if a then b else false`, and `a or b` means `if a then true else b`. So `b` needn't
@@ -60,7 +76,7 @@
 - A list with over 100,000 items in all, or over 1,000 levels, isn't built early.
 - In those counts of items and parts, each 16 bytes of a text count as one more. A constant counts in
   full wherever it's used, even by name, but not as an argument that a copy has built in. A partly
-  known list counts as a constant does, and one that a long recursion changes is passed whole.
+  known list counts as a constant does.
 - A whole constant is all that the remaining program would be read as having there. So `[later(1), 2]`
   leaves one constant, and the one that ends `[x, table]` is a list that holds the table.
 - At the copy limit, a known item "keeps changing" if it has taken over half as many values as the most

@@ -110,6 +110,7 @@ def go_1(n, s_1) = if n == 0 then s_1 else go_1(n - 1, s_1 * 3)
   that's left for run time.
 - A list is only built if it's needed whole, and then no more often than the original built it.
 - A copy takes each unknown item as a parameter. If it needs the list whole, it's passed that too.
+- At the unfolding limit, a partly known list that the recursion changes is passed whole.
 - If it's partly known lists that take a function past `--copy-limit`, the parameter whose lists vary
   most gives way. First the known items that keep changing become unknown. If that isn't enough, its
   partly known lists are passed whole. So are those of a parameter with over 1,000 unknown items.
