@@ -124,6 +124,7 @@ parsed, and stop at the specialized program's tree.
 - If the original ends, with a value or a failure, the specialized program ends in the same way on
   the remaining inputs. If the original runs forever, so does the specialized program. Both hold when
   a limit is reached, too.
+- A call's arguments have the known values and known items that its copy expects.
 - No two functions of the specialized program are copies of the same function for the same known
   values and known parts. That the same parts are always recorded in the same way is only tested.
 - Specializing never runs forever. That covers unfolding, the making of copies, and the fresh starts
@@ -131,8 +132,8 @@ parsed, and stop at the specialized program's tree.
 - The value or failure that `run` arrives at is the one that the definition gives.
 
 The first of those leans on checks that are made on every call, and that would crash if they failed:
-that each argument has the known parts that its copy expects, and that each variable and shared list
-is in scope where it's used.
+that each variable and shared list is in scope where it's used, that an argument with known parts takes
+no work, and that a list which a copy needs whole is found in its argument.
 
 It's also checked on every call that the whole output, with its named constants and annotations, parses
 back to the specialized program. If it doesn't, nothing is printed. It's proved that a text which passes

@@ -96,6 +96,10 @@ pub spec fn Callees.are_passed(
     }
 }
 
+spec fn all_fit(known: [Shape], arguments: [Expr]) -> Bool {
+  known.size == arguments.size and every i, shape in known { shape.fits(arguments[i]) }
+}
+
 pub spec fn are_wholes(parts: [Part], known: [Shape], arguments: [Expr], lists: [Expr]) -> Bool {
   known.size == arguments.size and parts.size == lists.size and every i, part in parts {
     part.position < known.size
@@ -217,7 +221,7 @@ fn Copies.passed(
   arguments: [Expr],
   slots: Size,
 ) -> List<Expr> {
-  proved require known.size == arguments.size
+  proved require all_fit(known, arguments)
   decreases (1 + meaning.total_size(arguments), 0)
   spec callees = Callees { variants: @variants, wholes }
   claim callees.are_passed(known, arguments, arguments.size, result, slots)
@@ -250,7 +254,8 @@ pub fn wholes_in(parts: [Part], known: [Shape], arguments: [Expr]) -> List<Expr>
 }
 
 fn Copies.variant_for(self, function: Size, arguments: [Expr]) -> Variant {
-  claim result.function == function and result.known.size == arguments.size
+  // A call's arguments have the known values and parts that its copy expects.
+  claim result.function == function and all_fit(result.known, arguments)
 
   var known = List<Shape>()
   for position, argument in arguments {

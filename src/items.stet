@@ -1,6 +1,7 @@
 // Finds the known items that keep changing from one partly known list to the next, and hides them.
 import ./operations { max_built_nesting }
 import ./shapes { Shape }
+import ./syntax { Expr }
 import ./values { Value }
 
 // Where an item is, from the outermost list in. Lists of different lengths have nothing in common.
@@ -62,18 +63,31 @@ fn appearance(shape: Shape) -> Appearance? {
   }
 }
 
+spec fn knows_no_more(vague: Shape, shape: Shape) -> Bool {
+  every code: Expr {
+    if shape.fits(code) { vague.fits(code) }
+  }
+}
+
 pub fn hidden(shape: Shape, items: [Item]) -> Shape {
+  claim knows_no_more(result, shape)
+
   hidden_below(shape, items.map(item => item[..]), max_built_nesting)
 }
 
 fn hidden_below(shape: Shape, items: [[Step]], levels: Size) -> Shape {
   decreases levels
+  claim knows_no_more(result, shape)
 
   if shape is :known(_) and items.any(item => item.is_empty()) { return :unknown }
   if items.is_empty() or levels == 0 { return shape }
   var parts = shape.list_items() else return shape
   inside = items.filter(item => item.first()?.length == parts.size)
   for index, below in inside.group_by(item => item[0].index) {
+    invariant every code: Expr {
+      if shape.fits(code) { shapes.are_items(parts, code) }
+    }
+
     parts[index] = hidden_below(parts[index], below.map(item => item[1..]), levels - 1)
   }
 

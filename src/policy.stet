@@ -53,6 +53,8 @@ pub fn Policy.builds_in(self, parameter: Parameter, argument: Expr) -> Bool {
 }
 
 pub fn Policy.shape_for(self, parameter: Parameter, argument: Expr) -> Shape {
+  claim result.fits(argument)
+
   if not @builds_in(parameter, argument) { return :unknown }
   shape = shapes.of(argument)
   if shape is :pair(_, _) and @hidden.get(parameter) is some(changing) {

@@ -1,4 +1,7 @@
 // What a copy knows about one of its arguments.
+part proofs/shapes
+
+import ./meaning
 import ./residues { are_halves, value_of }
 import ./syntax { Expr }
 import ./tidy { Setting }
@@ -63,6 +66,16 @@ spec fn tail_of(list: Value) -> Value {
   if list is :pair(pair) { pair.tail } else { list }
 }
 
+// Whether the code has each value and list that this shape knows, in its place.
+pub spec fn Shape.fits(self, code: Expr) -> Bool {
+  match self {
+    :unknown => true
+    :known(value) => spells(code, value)
+    :pair(head, tail) =>
+      is_pair(code) and head.value.fits(head_in(code)) and tail.value.fits(tail_in(code))
+  }
+}
+
 // Whether the code's value has this shape, and `items` give its unknown items.
 pub spec fn Shape.splits(self, code: Expr, items: [Expr]) -> Bool {
   items.size == @item_count() and every setting: Setting { @splits_in(code, items, setting.slots) }
@@ -84,6 +97,8 @@ pub spec fn Path.leads_to(self, inner: Expr, code: Expr) -> Bool {
 
 // All that's known of some code.
 pub fn of(code: Expr) -> Shape {
+  claim result.fits(code)
+
   match code.form {
     :literal(value) => :known(value)
     :binary(:prepend, head, tail) if code.label is not none =>
@@ -93,8 +108,16 @@ pub fn of(code: Expr) -> Shape {
 }
 
 pub fn list(items: [Shape]) -> Shape {
+  claim every code: Expr {
+    if are_items(items, code) { result.fits(code) }
+  }
+
   var list: Shape = :known(:empty)
-  for item in reverse items {
+  for at, item in reverse items {
+    invariant every code: Expr {
+      if are_items(items, code) { list.fits(after(code, at)) }
+    }
+
     list = if item is :known(head) and list is :known(tail) {
       :known(values.prepend(head, tail))
     } else {
@@ -115,16 +138,15 @@ pub fn Shape.unknown_items(self) -> Size {
   }
 }
 
-// Adds the code of each unknown item. `code` is an atom's, and has at least this shape.
+// Adds the code of each unknown item.
 pub fn Shape.add_items(self, code: Expr, edit items: List<Expr>) {
+  proved require @fits(code)
   decreases @size()
   claim (old items).is_prefix_of(items) and @splits(code, items[(old items).size..])
 
   match self {
     :unknown => items.push(code)
-    :known(value) => if not (code.form is :literal(found) and values.are_equal(found, value)) {
-      panic("a shape only knows what its code does")
-    }
+    :known(_) => {}
     :pair(head, tail) => {
       (first, rest) = halves(code)
       head.value.add_items(first, edit items)
@@ -139,36 +161,58 @@ pub fn Path.within(self, code: Expr) -> Expr {
 
   match self {
     :whole => code
-    :head(before) => halves(before.value.within(code)).0
-    :tail(before) => halves(before.value.within(code)).1
+    :head(before) | :tail(before) => {
+      list = before.value.within(code)
+      if list.form is not (:binary(:prepend, _, _) | :literal(:pair(_))) {
+        panic("a list that's needed whole is in its argument")
+      }
+
+      if self is :head(_) { halves(list).0 } else { halves(list).1 }
+    }
   }
 }
 
 fn halves(list: Expr) -> (Expr, Expr) {
+  proved require is_pair(list)
   claim are_halves(result.0, result.1, list)
+  claim result.0 == head_in(list) and result.1 == tail_in(list)
 
   match list.form {
     :binary(:prepend, head, tail) => (head.value, tail.value)
     :literal(:pair(pair)) =>
       (syntax.literal(list.span, pair.head), syntax.literal(list.span, pair.tail))
-    else => panic("a shape only has a pair where its code does")
+    else => panic("it's proved to be a pair")
   }
 }
 
 // Returns none unless it's known to be a list.
 pub fn Shape.list_items(self) -> List<Shape>? {
-  if self is not (:pair(_, _) | :known(:empty | :pair(_))) { return none }
-  var items = List<Shape>()
-  @add_list_items(edit items)
-  items
+  claim every code: Expr {
+    if result is some(items) and @fits(code) { are_items(items, code) }
+  }
+
+  var items = List<Shape>(), rest = copy self
+  while rest.halves() is some((head, tail)) {
+    invariant every code: Expr {
+      if @fits(code) {
+        are_first_items(items, code) and rest.fits(after(code, items.size))
+      }
+    }
+
+    decreases (rest.size(), known_nodes(rest))
+
+    items.push(head)
+    rest = tail
+  }
+
+  if rest is :known(:empty) { items } else { none }
 }
 
-fn Shape.add_list_items(self, edit items: List<Shape>) {
-  if self is :pair(head, tail) {
-    items.push(head.value)
-    tail.value.add_list_items(edit items)
-  } else if self is :known(list) {
-    items.append(list.items().map(item => Shape.known(item)))
+fn Shape.halves(self) -> (Shape, Shape)? {
+  match self {
+    :pair(head, tail) => (head.value, tail.value)
+    :known(:pair(pair)) => (:known(pair.head), :known(pair.tail))
+    else => none
   }
 }
 

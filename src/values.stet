@@ -92,7 +92,7 @@ pub fn are_equal(left: Value, right: Value) -> Bool {
   true
 }
 
-spec fn node_count(value: Value) -> Int {
+pub spec fn node_count(value: Value) -> Int {
   claim result > 0
 
   if value is :pair(pair) { 1 + node_count(pair.head) + node_count(pair.tail) } else { 1 }
