@@ -28,7 +28,10 @@ pub data Study {
 
 // A partly known list may be built later than it was written, so `lists` is sorted, and `work` has
 // no `::` from the same place.
-pub data Left { work: List<Span>, lists: List<Span> }
+pub data Left { work: List<Task>, lists: List<Span> }
+
+// One that changes nothing may be left out. src/identities.tests says when it has to be.
+pub data Task { span: Span, changes_nothing: Bool }
 
 type Fact = known(Value) | list(Frozen<Cell>) | waits(List<Delay>)
 
@@ -130,7 +133,7 @@ pub fn study(seed: u32, for_reasons: Bool) -> Study? {
       built.push(Visit { context: made.context, span: made.shown_at, reasons })
     }
 
-    expected = work.map(one => one.expr).filter(expr => expr.form is not :unary(:later, _))
+    expected = work.filter(one => one.expr.form is not :unary(:later, _))
     left.push(sorted_out(expected, lists, lists))
   }
 
@@ -139,13 +142,41 @@ pub fn study(seed: u32, for_reasons: Bool) -> Study? {
 }
 
 // `places` are where the lists that should be built were written.
-pub fn left_in(body: Expr, places: [Span]) -> Left { sorted_out(work_in(body), places, []) }
+pub fn left_in(body: Expr, places: [Span]) -> Left {
+  sorted_out(work_in(body).map(expr => Work { expr }), places, [])
+}
 
-fn sorted_out(work: [Expr], places: [Span], lists: [Span]) -> Left {
+// Whether `found` is just this work, in this order, but for some that changes nothing.
+pub fn Left.allows(self, found: Left) -> Bool {
+  var matched = Set.of([0])  // Each count of found tasks that those so far could account for.
+  for task in @work {
+    next = matched.keys().filter(count => found.work.get(count)?.span == task.span)
+    if not task.changes_nothing { matched = Set() }
+    matched.extend(next.map(count => count + 1))
+  }
+
+  matched.has(found.work.size) and found.lists == @lists
+}
+
+fn Work.changes_nothing(self) -> Bool {
+  match (@expr.form, @arguments[..]) {
+    (:binary(:add | :subtract, _, _), [_, :known(:number(0))]) => true
+    (:binary(:multiply | :divide, _, _), [_, :known(:number(1))]) => true
+    (:binary(:add, _, _), [:known(:number(0)), _]) => true
+    (:binary(:multiply, _, _), [:known(:number(1)), _]) => true
+    (:branch(_, _, _), [_, :known(:truth(true)), :known(:truth(false))]) => true
+    else => false
+  }
+}
+
+fn sorted_out(work: [Work], places: [Span], lists: [Span]) -> Left {
   var left = Left { work: [], lists: copy lists }
-  for expr in work {
-    is_list = expr.form is :binary(:prepend, _, _) and places.has(expr.span)
-    if is_list { left.lists.push(expr.span) } else { left.work.push(place_of(expr)) }
+  for one in work {
+    if one.expr.form is :binary(:prepend, _, _) and places.has(one.expr.span) {
+      left.lists.push(one.expr.span)
+    } else {
+      left.work.push(Task { span: place_of(one.expr), changes_nothing: one.changes_nothing() })
+    }
   }
 
   left.lists.sort_by(span => (span.start, span.end))

@@ -6,6 +6,7 @@ import ./bulk
 import ./copies { Callees, Copies, StartAgain, are_wholes, wholes_in }
 import ./effort { Effort }
 import ./given { Given }
+import ./identities
 import ./meaning
 import ./notes { Cause, Notes }
 import ./operators { Answer }
@@ -160,7 +161,7 @@ fn attempt(
     functions.push(Function { ..original, name, parameters, body })
   }
 
-  specialized = Program { functions }
+  specialized = identities.left_out(Program { functions })
   proof every_copy_is_right(Stages {
     original: program,
     callees,

@@ -352,7 +352,7 @@ test "the operations, tests and calls that are left are just those that have to 
   functions = study.specialized.program.functions
   expect functions.size == study.left.size
   for number, expected in study.left {
-    expect decisions.left_in(functions[number].body, expected.lists) == expected
+    expect expected.allows(decisions.left_in(functions[number].body, expected.lists))
   }
 }
 

@@ -49,7 +49,11 @@ pub fn tidied(expr: Expr, slots: Size) -> Expr {
       decided = tidied(condition.value, slots)
       syntax.branch(expr.span, decided, tidied(yes.value, slots), tidied(no.value, slots))
     }
-    :unary(:later, operand) => tidied(operand.value, slots)  // It has done its job by now.
+    // It has done its job by now. A constant takes its span, which shows that it wasn't known.
+    :unary(:later, operand) => {
+      inner = tidied(operand.value, slots)
+      if inner.form is :literal(value) { syntax.literal(expr.span, value) } else { inner }
+    }
     :unary(operator, operand) => syntax.unary(expr.span, operator, tidied(operand.value, slots))
     :binary(operator, left, right) =>
       syntax.binary(expr.span, operator, tidied(left.value, slots), tidied(right.value, slots))

@@ -1,0 +1,150 @@
+import ./inputs
+import ./parser
+import ./samples
+import ./specializer { Limits }
+import ./variants
+
+const limits = Limits { unfolding: 60, copies: 8 }
+
+const library = """
+  def same(a) = a
+  def square(v) = v * v
+  def first(a, b) = a
+  def pick(c, a) = if c then a else 1
+  """
+
+// What's left of the body of f(z, u, x, y), where z is 0 and u is 1, on one line.
+fn left_of(body: Str) -> Text {
+  program = parser.parse_program("def f(z, u, x, y) = {body}\n{library}")
+  entry = variants.of(0, inputs.read_some(program.functions[0], ["z=0", "u=1"]))
+  text = specializer.specialize(program, entry, limits).source(program)
+  (first, _) = text.cut_text("\n\n")
+  first.words().list().join(" ").trim_prefix("# f(z = 0, u = 1, x, y) def f(x, y) = ")
+}
+
+test "an operation that hands back a number is left out, however its 0 or 1 is known" {
+  (zero, one) = each(("0", "1"), ("z", "u"), ("(u - 1)", "square(-u)"))
+  e = each("x * y", "-x", "x % y")
+  body = each(
+    "({e}) + {zero}",
+    "{zero} + ({e})",
+    "({e}) - {zero}",
+    "({e}) * {one}",
+    "{one} * ({e})",
+    "({e}) / {one}",
+    "{zero} + ({e}) * {one} / {one} - {zero}",
+  )
+  expect left_of(body) == e
+}
+
+test "so is one that hands back true or false" {
+  e = each("x < y", "x != 4", "not(x)", "is_text(x)", "x == 1 or y == 1")
+  body = each(
+    "({e}) and true",
+    "({e}) or false",
+    "if {e} then true else false",
+    "(({e}) and u > z) or u < z",
+  )
+  expect left_of(body) == e
+}
+
+test "nothing else is simplified" {
+  body = each(
+    "[0 - x * y, 1 / (x - y), (x - y) % 1, (x - y) * 0, 0 * (x - y), x * y + 1, (x - y) * -1]",
+    "[x < y and false, x < y or true, if x < y then false else true, (x < y) == true]",
+  )
+  expect left_of(body) == body
+}
+
+test "a later constant isn't known" {
+  (body, left) = each(
+    ("-x * later(u)", "-x * 1"),
+    ("later(0) + -x", "0 + -x"),
+    ("let a = later(1) in a * -x", "1 * -x"),
+    ("-x + later(0) * 1", "-x + 0"),
+    ("x < y and later(true)", "x < y and true"),
+    ("later(-x) * 1", "-x"),
+  )
+  expect left_of(body) == left
+}
+
+test "an operand's type is seen through lets and branches" {
+  (body, left) = each(
+    ("let d = x - y in d * 1 + d", "let d = x - y in d + d"),
+    ("(let d = x - y in d * d) + 0", "let d = x - y in d * d"),
+    ("(if x then -y else 2) + 0", "if x then -y else 2"),
+    ("(if x then -y else fail(y)) + 0", "if x then -y else fail(y)"),
+    ("pick(x, -y * 1)", "pick(x, -y)"),
+  )
+  expect left_of(body) == left
+}
+
+test "an operation stays where it may be what catches a wrong type" {
+  body = each(
+    "x + 0",
+    "1 * head(x)",
+    "x and true",
+    "(x < y) + 0",
+    "x - y and true",
+    `"a" + 0`,
+    "[x] * 1",
+    "(if x then -y else y) + 0",
+    "let a = head(x) in [a * 1, a]",
+  )
+  expect left_of(body) == body
+}
+
+test "the first of several stays, and a let may move once one has gone" {
+  expect left_of("x * 1 + 0") == "x * 1"
+  expect left_of("let d = x - y in let a = d / x in d * 1 + a") == "let d = x - y in d + d / x"
+}
+
+// Whether the code is plainly sure not to have the wrong type. `kinds` has each variable's.
+fn kind_of(expr: Expr, kinds: [Kind?]) -> Kind? {
+  match expr.form {
+    :literal(:number(_)) | :unary(:negate, _) => :number
+    :literal(:truth(_)) | :unary(:invert | :is_empty | :is_list | :is_number | :is_text, _) =>
+      :truth
+    :binary(:add | :subtract | :multiply | :divide | :remainder, _, _) => :number
+    :binary(:prepend, _, _) => none
+    :binary(_, _, _) => :truth
+    :variable(slot) => kinds[slot]
+    :bind(_, value, body) => kind_of(body.value, kinds + [kind_of(value.value, kinds)])
+    :branch(_, yes, no) if kind_of(yes.value, kinds) == kind_of(no.value, kinds) =>
+      kind_of(yes.value, kinds)
+    else => none
+  }
+}
+
+fn has_litter(expr: Expr, kinds: [Kind?]) -> Bool {
+  if expr.form is :bind(_, value, body) {
+    return has_litter(value.value, kinds)
+      or has_litter(body.value, kinds + [kind_of(value.value, kinds)])
+  }
+
+  parts = expr.children()
+  is_litter = match (
+    expr.form,
+    parts.map(part => part.constant()?.source() else "e").join(" ")[..],
+  ) {
+    (:binary(:add | :subtract, _, _), "e 0") | (:binary(:multiply | :divide, _, _), "e 1") =>
+      kind_of(parts[0], kinds) is some(:number)
+    (:binary(:add, _, _), "0 e") | (:binary(:multiply, _, _), "1 e") =>
+      kind_of(parts[1], kinds) is some(:number)
+    (:branch(_, _, _), "e true false") => kind_of(parts[0], kinds) is some(:truth)
+    else => false
+  }
+
+  is_litter or parts.any(part => has_litter(part, kinds))
+}
+
+test "none is left in a made-up program on an operand that's plainly of the right type" (
+  seed: u32,
+) {
+  var sample = samples.either(seed)
+  if sample.source().contains("later") { return }
+  entry = variants.of(0, sample.some_inputs())
+  for function in specializer.specialize(sample.program(), entry, limits).program.functions {
+    expect not has_litter(function.body, function.parameters.map(_ => none))
+  }
+}
