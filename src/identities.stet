@@ -73,7 +73,13 @@ fn lean(expr: Expr, scope: Scope) -> Lean {
     :bind(name, value, body) => {
       bound = lean(value.value, scope)
       rest = lean(body.value, scope.and_slot(bound.sort))
-      Lean { code: syntax.bind(expr.span, name, bound.code, rest.code), sort: rest.sort }
+      code = if bound.code.form is :variable(earlier) and not value.value.is_atom() {
+        tidy.renamed(rest.code, scope.size(), earlier)
+      } else {
+        syntax.bind(expr.span, name, bound.code, rest.code)
+      }
+
+      Lean { code, sort: rest.sort }
     }
     :branch(condition, yes, no) => {
       decided = lean(condition.value, scope)

@@ -99,6 +99,21 @@ test "the first of several stays, and a let may move once one has gone" {
   expect left_of("let d = x - y in let a = d / x in d * 1 + a") == "let d = x - y in d + d / x"
 }
 
+test "a let that would then only rename a variable goes too, and no other does" {
+  (body, left) = each(
+    ("let d = x - y in square(d * u + z) - d", "let d = x - y in d * d - d"),
+    ("let d = x - y in square(later(d) * 1) - d", "let d = x - y in d * d - d"),
+    (
+      "let d = x - y in let a = d * 1 in let b = a + 0 in let c = b / x in [d, pick(a, b), c, c]",
+      "let d = x - y in let c = d / x in [d, pick(d, d), c, c]",
+    ),
+    ("let d = x - y in first(d, d * 1) - d", "let d = x - y in d - d"),
+    ("square(-x * 1)", "let v = -x in v * v"),
+    ("square(later(x)) + 0", "let v = x in v * v"),
+  )
+  expect left_of(body) == left
+}
+
 // Whether the code is plainly sure not to have the wrong type. `kinds` has each variable's.
 fn kind_of(expr: Expr, kinds: [Kind?]) -> Kind? {
   match expr.form {

@@ -111,39 +111,49 @@ fn is_atom_before(expr: Expr, slot: Size) -> Bool {
   expr.form is :literal(_) or (expr.form is :variable(used) and used < slot)
 }
 
-// Renumbers the variables as if `slot` had never been bound. Returns none if it's used.
-fn without(expr: Expr, slot: Size) -> Expr? {
+// The body of a `let` that only renames an earlier variable, with that one in its place.
+pub fn renamed(body: Expr, slot: Size, earlier: Size) -> Expr {
+  without(body, slot, earlier) else panic("each use is replaced")
+}
+
+// Renumbers the variables as if `slot` had never been bound. Returns none if it's used, unless
+// there's a variable to use `instead`.
+fn without(expr: Expr, slot: Size, instead: Size? = none) -> Expr? {
   claim if result is some(renumbered) { is_without(expr, slot, renumbered) } by {
     if result is some(renumbered) { renumbering_step(expr, slot, renumbered) }
   }
 
   match expr.form {
     :literal(_) => expr
-    :variable(used) if used == slot => none
+    :variable(used) if used == slot => syntax.variable(expr.span, try instead)
     :variable(used) => if used < slot { expr } else { syntax.variable(expr.span, used - 1) }
-    :bind(name, value, body) =>
-      syntax.bind(expr.span, name, try without(value.value, slot), try without(body.value, slot))
-    :branch(condition, yes, no) => {
-      decided = try without(condition.value, slot)
-      syntax.branch(expr.span, decided, try without(yes.value, slot), try without(no.value, slot))
+    :bind(name, value, body) => {
+      bound = try without(value.value, slot, instead)
+      syntax.bind(expr.span, name, bound, try without(body.value, slot, instead))
     }
-    :unary(operator, operand) => syntax.unary(expr.span, operator, try without(operand.value, slot))
+    :branch(condition, yes, no) => {
+      decided = try without(condition.value, slot, instead)
+      if_true = try without(yes.value, slot, instead)
+      syntax.branch(expr.span, decided, if_true, try without(no.value, slot, instead))
+    }
+    :unary(operator, operand) =>
+      syntax.unary(expr.span, operator, try without(operand.value, slot, instead))
     :binary(operator, left, right) => syntax.binary(
       expr.span,
       operator,
-      try without(left.value, slot),
-      try without(right.value, slot),
+      try without(left.value, slot, instead),
+      try without(right.value, slot, instead),
     )
     :call(function, arguments) =>
-      syntax.call(expr.span, function, try all_without(arguments.value, slot))
+      syntax.call(expr.span, function, try all_without(arguments.value, slot, instead))
   }
 }
 
-fn all_without(exprs: [Expr], slot: Size) -> List<Expr>? {
+fn all_without(exprs: [Expr], slot: Size, instead: Size? = none) -> List<Expr>? {
   claim if result is some(all) { are_without(exprs, slot, all) }
 
   var renumbered = List<Expr>()
-  for expr in exprs { renumbered.push(try without(expr, slot)) }
+  for expr in exprs { renumbered.push(try without(expr, slot, instead)) }
 
   renumbered
 }
