@@ -1,6 +1,6 @@
 // Leaves out the operations that only hand back their operand, such as `e + 0`. Each of them also
 // fails if its operand has the wrong type, so it only goes where that can't make a difference.
-import ./lexer { nowhere }
+import ./lexer { Span, nowhere }
 import ./operators { Binary, Kind }
 import ./sorts { Scope, Sort }
 import ./syntax { Expr, Function, Program, max_nesting }
@@ -68,15 +68,15 @@ fn is_known_as(expr: Expr, value: Value) -> Bool {
 
 fn lean(expr: Expr, scope: Scope) -> Lean {
   match expr.form {
-    :literal(value) => Lean { code: expr, sort: sorts.of(value) }
-    :variable(slot) => Lean { code: expr, sort: scope.of(slot) }
+    :literal(_) | :variable(_) => Lean { code: expr, sort: scope.of(expr) }
     :bind(name, value, body) => {
       bound = lean(value.value, scope)
       rest = lean(body.value, scope.and_slot(bound.sort))
-      code = if bound.code.form is :variable(earlier) and not value.value.is_atom() {
+      held = held_for(bound.code, rest.code, scope)
+      code = if held.form is :variable(earlier) and not value.value.is_atom() {
         tidy.renamed(rest.code, scope.size(), earlier)
       } else {
-        syntax.bind(expr.span, name, bound.code, rest.code)
+        syntax.bind(expr.span, name, held, rest.code)
       }
 
       Lean { code, sort: rest.sort }
@@ -85,29 +85,19 @@ fn lean(expr: Expr, scope: Scope) -> Lean {
       decided = lean(condition.value, scope)
       if_true = lean(yes.value, scope)
       if_false = lean(no.value, scope)
-      code = syntax.branch(expr.span, decided.code, if_true.code, if_false.code)
-      sort = if_true.sort.joined(if_false.sort)
-      if decided.sort.is_sure_to_be(:truth) and identity_in(code) is some(identity) {
-        return Lean { code: identity.operand, sort }
-      }
-
-      Lean { code, sort }
+      code = branch(expr.span, decided, if_true.code, if_false.code)
+      Lean { code, sort: if_true.sort.joined(if_false.sort) }
     }
     :unary(operator, operand) => {
-      code = syntax.unary(expr.span, operator, lean(operand.value, scope).code)
+      inner = lean(operand.value, scope)
+      code = syntax.unary(expr.span, operator, unchecked(inner.code, sorts.needed_by(operator)))
       Lean { code, sort: sorts.of_unary(operator) }
     }
     :binary(operator, left, right) => {
       first = lean(left.value, scope)
       second = lean(right.value, scope)
-      code = syntax.binary(expr.span, operator, first.code, second.code)
-      sort = sorts.of_binary(operator)
-      are_numbers = first.sort.is_sure_to_be(:number) and second.sort.is_sure_to_be(:number)
-      if are_numbers and identity_in(code) is some(identity) {
-        return Lean { code: identity.operand, sort }
-      }
-
-      Lean { code, sort }
+      code = binary(expr.span, operator, first, second, scope)
+      Lean { code, sort: sorts.of_binary(operator) }
     }
     :call(function, arguments) => {
       passed = arguments.value.map(argument => lean(argument, scope).code)
@@ -115,3 +105,92 @@ fn lean(expr: Expr, scope: Scope) -> Lean {
     }
   }
 }
+
+// The value of a `let`, without the checks that its body begins by making again.
+fn held_for(value: Expr, body: Expr, scope: Scope) -> Expr {
+  inner = scope.and_slot(:anything)
+  unchecked_before(unchecked(value, first_check(body, scope.size(), inner)), body, inner)
+}
+
+fn branch(span: Span, condition: Lean, yes: Expr, no: Expr) -> Expr {
+  whole = syntax.branch(span, condition.code, yes, no)
+  if condition.sort.is_sure_to_be(:truth) and identity_in(whole) is some(identity) {
+    return identity.operand
+  }
+
+  syntax.branch(span, unchecked(condition.code, :truth), yes, no)
+}
+
+// An operator checks its operands once it has both, and the left one first.
+fn binary(span: Span, operator: Binary, left: Lean, right: Lean, scope: Scope) -> Expr {
+  var first = copy left.code, second = copy right.code
+  if sorts.needs_numbers(operator) {
+    is_left_sure = left.sort.is_sure_to_be(:number)
+    if is_left_sure
+        and right.sort.is_sure_to_be(:number)
+        and identity_in(syntax.binary(span, operator, first, second)) is some(identity) {
+      return identity.operand
+    }
+
+    bare = unchecked(second, :number)
+    if is_left_sure or (first.form is :variable(slot) and is_variable(bare, slot)) { second = bare }
+    if tidy.is_atom_before(second, scope.size()) { first = unchecked(first, :number) }
+  }
+
+  syntax.binary(span, operator, unchecked_before(first, second, scope), second)
+}
+
+// The code for a place where its value is checked for that kind before anything else can fail.
+fn unchecked(expr: Expr, kind: Kind?) -> Expr {
+  if kind is none { return expr }
+  if identity_in(expr) is some(identity) and kind == identity.kind { return identity.operand }
+  match expr.form {
+    :bind(name, value, body) =>
+      syntax.bind(expr.span, name, value.value, unchecked(body.value, kind))
+    :branch(condition, yes, no) => {
+      if_true = unchecked(yes.value, kind)
+      syntax.branch(expr.span, condition.value, if_true, unchecked(no.value, kind))
+    }
+    else => expr
+  }
+}
+
+// Just the variable, if `expr` only checks one that `next` begins by checking too.
+fn unchecked_before(expr: Expr, next: Expr, scope: Scope) -> Expr {
+  if identity_in(expr) is some(identity)
+      and identity.operand.form is :variable(slot)
+      and first_check(next, slot, scope) == identity.kind {
+    return identity.operand
+  }
+
+  expr
+}
+
+// The kind that the variable is checked for, if that's the first thing that can fail.
+fn first_check(expr: Expr, slot: Size, scope: Scope) -> Kind? {
+  slots = scope.size()
+  match expr.form {
+    :literal(_) | :variable(_) => none
+    :bind(_, value, _) => first_check(value.value, slot, scope)
+    :branch(condition, _, _) if is_variable(condition.value, slot) => :truth
+    :branch(condition, _, _) => first_check(condition.value, slot, scope)
+    :unary(operator, operand) if is_variable(operand.value, slot) => sorts.needed_by(operator)
+    :unary(_, operand) => first_check(operand.value, slot, scope)
+    :binary(operator, left, right) => {
+      if not tidy.is_atom_before(left.value, slots) { return first_check(left.value, slot, scope) }
+      if not tidy.is_atom_before(right.value, slots) {
+        return first_check(right.value, slot, scope)
+      }
+
+      is_first = is_variable(left.value, slot)
+        or (is_variable(right.value, slot) and scope.of(left.value).is_sure_to_be(:number))
+      if is_first and sorts.needs_numbers(operator) { :number } else { none }
+    }
+    :call(_, arguments) => {
+      at = try arguments.value.find_where(argument => not tidy.is_atom_before(argument, slots))
+      first_check(arguments.value[at], slot, scope)
+    }
+  }
+}
+
+fn is_variable(expr: Expr, slot: Size) -> Bool { expr.form is :variable(used) and used == slot }

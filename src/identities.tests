@@ -114,6 +114,44 @@ test "a let that would then only rename a variable goes too, and no other does" 
   expect left_of(body) == left
 }
 
+test "an operation goes if what's done next would fail in just the same way" {
+  (body, left) = each(
+    ("(0 + head(x)) % 18", "head(x) % 18"),
+    ("[-(x + 0), not(y and true)]", "[-x, not(y)]"),
+    ("if x or false then 1 else 2", "if x then 1 else 2"),
+    ("x * 1 + y * 1", "x + y"),
+    ("x * 1 < y", "x < y"),
+    ("-x + head(y) * 1", "-x + head(y)"),
+    ("x * (x * (x * 1))", "x * (x * x)"),
+    ("x * 1 + 3 * (x * x)", "x + 3 * (x * x)"),
+    ("[x * 1, pick(y, 2 * x)]", "[x, pick(y, 2 * x)]"),
+    ("2 * (if x then y + 0 else 1)", "2 * (if x then y else 1)"),
+    ("2 * (let a = -x in y + 0)", "2 * (let a = -x in y)"),
+    ("same(head(x) + 0) * 2", "head(x) * 2"),
+    ("square(x * u + z)", "x * x"),
+    ("square(head(x) * u)", "let v = head(x) in v * v"),
+    ("let a = x * 1 in let b = y * 1 in (a - b) * (a + b)", "(x - y) * (x + y)"),
+    ("let a = x * 1 in [x / y, a]", "[x / y, x]"),
+  )
+  expect left_of(body) == left
+}
+
+test "but not if something else could fail first, or would fail in other words" {
+  body = each(
+    "x + y * 1",
+    "(x + 0) * head(y)",
+    "x * 1 + y * x",
+    "[x * 1, y - x]",
+    "x + 0 == y",
+    "not(x + 0)",
+    "-(x and true)",
+    "pick(y, x + 0)",
+    "let a = x + 0 in y * a + a",
+    "let a = x + 0 in if y then a * a else 0",
+  )
+  expect left_of(body) == body
+}
+
 // Whether the code is plainly sure not to have the wrong type. `kinds` has each variable's.
 fn kind_of(expr: Expr, kinds: [Kind?]) -> Kind? {
   match expr.form {

@@ -31,7 +31,7 @@ test "run prints the answer" with scenarios {
 
 test "specialize prints a program that needs only the other inputs" with scenarios {
   with_tool(() => {
-    remaining = "# power(x, n = 3)\ndef power(x) = x * (x * (x * 1))\n"
+    remaining = "# power(x, n = 3)\ndef power(x) = x * (x * x)\n"
     expect run_command("specialize power.fun n=3 -q") == CommandResult { stdout: remaining }
 
     annotated = run_command("specialize power.fun n=3").stdout
@@ -220,7 +220,7 @@ test "a table that's used twice is printed once" with scenarios {
     # hash(table = [7, 12, 3, 16, 0, 9, 14, 5, 1, 17, 10, 4, 13, 8, 2, 15, 6, 1..., n = 2, data)
     def hash(data) =
       let data_2 = tail(data) in
-      let h = at(constant_1, (0 + head(data)) % 18) in
+      let h = at(constant_1, head(data) % 18) in
       let data_3 = tail(data_2) in
       at(constant_1, (h + head(data_2)) % 18)
 

@@ -1,11 +1,12 @@
 // What's sure about the type of a value that isn't known.
 import ./operators { Binary, Kind, Unary }
+import ./syntax { Expr }
 import ./values { Value }
 
 // Code that's sure to fail, or to run forever, gives `nothing`.
 pub type Sort = nothing | number | truth | anything
 
-pub fn of(value: Value) -> Sort {
+fn of(value: Value) -> Sort {
   match value {
     :number(_) => :number
     :truth(_) => :truth
@@ -26,6 +27,15 @@ pub table of_binary(operator: Binary) -> Sort {
   :prepend => :anything
 }
 
+// The kind that it fails without, if that's a number, or true or false.
+pub table needed_by(operator: Unary) -> Kind? {
+  :negate => :number
+  :invert => :truth
+  _       => none
+}
+
+pub fn needs_numbers(operator: Binary) -> Bool { operator is not (:equal | :unequal | :prepend) }
+
 pub fn Sort.is_sure_to_be(self, kind: Kind) -> Bool {
   (self, kind) is (:nothing, _) | (:number, :number) | (:truth, :truth)
 }
@@ -44,7 +54,13 @@ pub fn Scope.new(parameters: Size) -> Scope {
 
 pub fn Scope.size(self) -> Size { @sorts.value.size }
 
-pub fn Scope.of(self, slot: Size) -> Sort { @sorts.value[slot] }
+pub fn Scope.of(self, atom: Expr) -> Sort {
+  match atom.form {
+    :literal(value) => of(value)
+    :variable(slot) => @sorts.value[slot]
+    else => :anything
+  }
+}
 
 pub fn Scope.and_slot(self, sort: Sort) -> Scope {
   Scope { sorts: Frozen.of(@sorts.value + [sort]) }

@@ -107,7 +107,7 @@ fn inlined(expr: Expr, slot: Size, value: Expr, levels: Size) -> Expr? {
   }
 }
 
-fn is_atom_before(expr: Expr, slot: Size) -> Bool {
+pub fn is_atom_before(expr: Expr, slot: Size) -> Bool {
   expr.form is :literal(_) or (expr.form is :variable(used) and used < slot)
 }
 
