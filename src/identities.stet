@@ -10,8 +10,8 @@ import ./values { Value }
 // An operation that gives the value of `operand`, once it has checked that for its kind.
 data Identity { operand: Expr, kind: Kind }
 
-// Some code without the operations that could go, and what it gives.
-data Lean { code: Expr, sort: Sort }
+// Some code without the operations that could go, what it gives, and what's sure once it has.
+data Lean { code: Expr, sort: Sort, after: Scope }
 
 // The program has been tidied, and is tidied again where anything may have gone.
 pub fn left_out(program: Program) -> Program {
@@ -68,10 +68,10 @@ fn is_known_as(expr: Expr, value: Value) -> Bool {
 
 fn lean(expr: Expr, scope: Scope) -> Lean {
   match expr.form {
-    :literal(_) | :variable(_) => Lean { code: expr, sort: scope.of(expr) }
+    :literal(_) | :variable(_) => Lean { code: expr, sort: scope.of(expr), after: scope }
     :bind(name, value, body) => {
       bound = lean(value.value, scope)
-      rest = lean(body.value, scope.and_slot(bound.sort))
+      rest = lean(body.value, bound.after.and_slot(bound.sort))
       held = held_for(bound.code, rest.code, scope)
       code = if held.form is :variable(earlier) and not value.value.is_atom() {
         tidy.renamed(rest.code, scope.size(), earlier)
@@ -79,29 +79,38 @@ fn lean(expr: Expr, scope: Scope) -> Lean {
         syntax.bind(expr.span, name, held, rest.code)
       }
 
-      Lean { code, sort: rest.sort }
+      Lean { code, sort: rest.sort, after: rest.after.without_last() }
     }
     :branch(condition, yes, no) => {
       decided = lean(condition.value, scope)
-      if_true = lean(yes.value, scope)
-      if_false = lean(no.value, scope)
+      after = decided.after.accepting(decided.code, :truth)
+      if_true = lean(yes.value, after.given(decided.code, true))
+      if_false = lean(no.value, after.given(decided.code, false))
       code = branch(expr.span, decided, if_true.code, if_false.code)
-      Lean { code, sort: if_true.sort.joined(if_false.sort) }
+      Lean { code, sort: if_true.sort.joined(if_false.sort), after }
     }
     :unary(operator, operand) => {
       inner = lean(operand.value, scope)
-      code = syntax.unary(expr.span, operator, unchecked(inner.code, sorts.needed_by(operator)))
-      Lean { code, sort: sorts.of_unary(operator) }
+      kind = sorts.needed_by(operator)
+      code = syntax.unary(expr.span, operator, unchecked(inner.code, kind))
+      Lean { code, sort: sorts.of_unary(operator), after: inner.after.accepting(inner.code, kind) }
     }
     :binary(operator, left, right) => {
       first = lean(left.value, scope)
-      second = lean(right.value, scope)
+      second = lean(right.value, first.after)
       code = binary(expr.span, operator, first, second, scope)
-      Lean { code, sort: sorts.of_binary(operator) }
+      after = second.after.after_binary(operator, first.code, second.code)
+      Lean { code, sort: sorts.of_binary(operator), after }
     }
     :call(function, arguments) => {
-      passed = arguments.value.map(argument => lean(argument, scope).code)
-      Lean { code: syntax.call(expr.span, function, passed), sort: :anything }
+      var passed = List<Expr>(), after = copy scope
+      for argument in arguments.value {
+        one = lean(argument, after)
+        passed.push(one.code)
+        after = one.after
+      }
+
+      Lean { code: syntax.call(expr.span, function, passed), sort: :anything, after }
     }
   }
 }

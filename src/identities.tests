@@ -152,6 +152,35 @@ test "but not if something else could fail first, or would fail in other words" 
   expect left_of(body) == body
 }
 
+test "a variable's type is sure once it has been accepted" {
+  (body, left) = each(
+    ("if x <= 0 then 0 else x * 1", "if x <= 0 then 0 else x"),
+    ("[x - y, x + 0, y + 0]", "[x - y, x, y]"),
+    ("[x + 0, x * 1]", "[x + 0, x]"),
+    ("pick(-x, x + 0)", "pick(-x, x)"),
+    ("let a = -x in [a, a, x + 0]", "let a = -x in [a, a, x]"),
+    ("[let a = -x in a * a, x + 0]", "[let a = -x in a * a, x]"),
+    ("[x and y, x or false]", "[x and y, x]"),
+    ("if is_number(x) then x + 0 else x + 0", "if is_number(x) then x else x + 0"),
+    ("if not(is_number(x)) then x + 0 else x + 0", "if not(is_number(x)) then x + 0 else x"),
+    ("if x > 0 and y > 0 then y + 0 else y + 0", "if x > 0 and y > 0 then y else y + 0"),
+    ("if x or y then y and true else y and true", "if x or y then y and true else y"),
+  )
+  expect left_of(body) == left
+}
+
+test "but not by a check that may not have been made, or that accepts any type" {
+  body = each(
+    "[if y then -x else 0, x + 0]",
+    "if y then -x else x + 0",
+    "[x == 1, x + 0]",
+    "[is_number(x), x + 0]",
+    "[not(x), x + 0]",
+    "[let a = head(x) in a * a, let a = head(y) in [a + 0, a]]",
+  )
+  expect left_of(body) == body
+}
+
 // Whether the code is plainly sure not to have the wrong type. `kinds` has each variable's.
 fn kind_of(expr: Expr, kinds: [Kind?]) -> Kind? {
   match expr.form {

@@ -65,3 +65,35 @@ pub fn Scope.of(self, atom: Expr) -> Sort {
 pub fn Scope.and_slot(self, sort: Sort) -> Scope {
   Scope { sorts: Frozen.of(@sorts.value + [sort]) }
 }
+
+pub fn Scope.without_last(self) -> Scope {
+  Scope { sorts: Frozen.of(copy @sorts.value[..@size() - 1]) }
+}
+
+// What's sure once the operand has turned out to be of that kind.
+pub fn Scope.accepting(self, operand: Expr, kind: Kind?) -> Scope {
+  :variable(slot) = operand.form else return self
+  if kind is not some(:number | :truth) or @sorts.value[slot] is not :anything { return self }
+  var sorts = copy @sorts.value
+  sorts[slot] = if kind is some(:number) { :number } else { :truth }
+  Scope { sorts: Frozen.of(sorts) }
+}
+
+pub fn Scope.after_binary(self, operator: Binary, left: Expr, right: Expr) -> Scope {
+  if needs_numbers(operator) { @accepting(left, :number).accepting(right, :number) } else { self }
+}
+
+// What's sure in the branch that's taken if the condition `holds`, or else in the other.
+pub fn Scope.given(self, condition: Expr, holds: Bool) -> Scope {
+  match condition.form {
+    :unary(:is_number, operand) if holds => @accepting(operand.value, :number)
+    :unary(:invert, operand) => @given(operand.value, not holds)
+    :binary(operator, left, right) => @after_binary(operator, left.value, right.value)
+    // An `and` that holds, or an `or` that doesn't, has been through both of its sides.
+    :branch(first, yes, no) if holds and no.form is :literal(:truth(false)) =>
+      @given(first.value, true).given(yes.value, true)
+    :branch(first, yes, no) if not holds and yes.form is :literal(:truth(true)) =>
+      @given(first.value, false).given(no.value, false)
+    else => @accepting(condition, :truth)
+  }
+}
