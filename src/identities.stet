@@ -2,7 +2,7 @@
 // fails if its operand has the wrong type, so it only goes where that can't make a difference.
 import ./lexer { Span, nowhere }
 import ./operators { Binary, Kind }
-import ./sorts { Scope, Sort }
+import ./sorts { Scope, Signature, Sort }
 import ./syntax { Expr, Function, Program, max_nesting }
 import ./tidy
 import ./values { Value }
@@ -15,19 +15,51 @@ data Lean { code: Expr, sort: Sort, after: Scope }
 
 // The program has been tidied, and is tidied again where anything may have gone.
 pub fn left_out(program: Program) -> Program {
-  Program {
-    functions: program.functions.map(function => Function {
-      ..function,
-      body: lean_body(function.body, function.parameters.size),
-    }),
+  if not program.functions.any(function => has_identity(function.body)) { return program }
+  signatures = signatures_of(program)
+  var functions = List<Function>()
+  for function in program.functions {
+    functions.push(Function { ..function, body: lean_body(function, signatures) })
   }
+
+  Program { functions }
 }
 
-fn lean_body(body: Expr, parameters: Size) -> Expr {
-  if not has_identity(body) { return body }
-  code = lean(body, Scope.new(parameters)).code
-  tidied = tidy.tidied(code, parameters)
+fn lean_body(function: Function, signatures: [Signature]) -> Expr {
+  if not has_identity(function.body) { return function.body }
+  code = lean(function.body, Scope.new(function.parameters.size), signatures).code
+  tidied = tidy.tidied(code, function.parameters.size)
   if tidied.nests_within(max_nesting) { tidied } else { code }
+}
+
+// Supposes that no function gives anything, and then widens that until each body bears it out.
+// Going both ways in turn suits callees above or below their callers.
+fn signatures_of(program: Program) -> List<Signature> {
+  var signatures = program.functions.map(function => Signature {
+    parameters: function.parameters.size,
+    result: :nothing,
+  })
+
+  var is_backward = true
+  while widen(edit signatures, program, is_backward) { is_backward = not is_backward }
+  signatures
+}
+
+// Returns whether any had to be widened.
+fn widen(edit signatures: List<Signature>, program: Program, is_backward: Bool) -> Bool {
+  var has_widened = false
+  for done in 0..signatures.size {
+    at = if is_backward { signatures.size - 1 - done } else { done }
+    before = signatures[at].result
+    if before is :anything { continue }
+    found = lean(program.functions[at].body, Scope.new(signatures[at].parameters), signatures).sort
+    if before.joined(found) != before {
+      signatures[at].result = before.joined(found)
+      has_widened = true
+    }
+  }
+
+  has_widened
 }
 
 fn has_identity(expr: Expr) -> Bool {
@@ -66,12 +98,12 @@ fn is_known_as(expr: Expr, value: Value) -> Bool {
   expr.form is :literal(found) and found == value and expr.span == nowhere
 }
 
-fn lean(expr: Expr, scope: Scope) -> Lean {
+fn lean(expr: Expr, scope: Scope, signatures: [Signature]) -> Lean {
   match expr.form {
     :literal(_) | :variable(_) => Lean { code: expr, sort: scope.of(expr), after: scope }
     :bind(name, value, body) => {
-      bound = lean(value.value, scope)
-      rest = lean(body.value, bound.after.and_slot(bound.sort))
+      bound = lean(value.value, scope, signatures)
+      rest = lean(body.value, bound.after.and_slot(bound.sort), signatures)
       held = held_for(bound.code, rest.code, scope)
       code = if held.form is :variable(earlier) and not value.value.is_atom() {
         tidy.renamed(rest.code, scope.size(), earlier)
@@ -82,22 +114,22 @@ fn lean(expr: Expr, scope: Scope) -> Lean {
       Lean { code, sort: rest.sort, after: rest.after.without_last() }
     }
     :branch(condition, yes, no) => {
-      decided = lean(condition.value, scope)
+      decided = lean(condition.value, scope, signatures)
       after = decided.after.accepting(decided.code, :truth)
-      if_true = lean(yes.value, after.given(decided.code, true))
-      if_false = lean(no.value, after.given(decided.code, false))
+      if_true = lean(yes.value, after.given(decided.code, true), signatures)
+      if_false = lean(no.value, after.given(decided.code, false), signatures)
       code = branch(expr.span, decided, if_true.code, if_false.code)
       Lean { code, sort: if_true.sort.joined(if_false.sort), after }
     }
     :unary(operator, operand) => {
-      inner = lean(operand.value, scope)
+      inner = lean(operand.value, scope, signatures)
       kind = sorts.needed_by(operator)
       code = syntax.unary(expr.span, operator, unchecked(inner.code, kind))
       Lean { code, sort: sorts.of_unary(operator), after: inner.after.accepting(inner.code, kind) }
     }
     :binary(operator, left, right) => {
-      first = lean(left.value, scope)
-      second = lean(right.value, first.after)
+      first = lean(left.value, scope, signatures)
+      second = lean(right.value, first.after, signatures)
       code = binary(expr.span, operator, first, second, scope)
       after = second.after.after_binary(operator, first.code, second.code)
       Lean { code, sort: sorts.of_binary(operator), after }
@@ -105,12 +137,13 @@ fn lean(expr: Expr, scope: Scope) -> Lean {
     :call(function, arguments) => {
       var passed = List<Expr>(), after = copy scope
       for argument in arguments.value {
-        one = lean(argument, after)
+        one = lean(argument, after, signatures)
         passed.push(one.code)
         after = one.after
       }
 
-      Lean { code: syntax.call(expr.span, function, passed), sort: :anything, after }
+      sort = sorts.of_call(signatures[function], passed.size)
+      Lean { code: syntax.call(expr.span, function, passed), sort, after }
     }
   }
 }

@@ -11,6 +11,12 @@ const library = """
   def square(v) = v * v
   def first(a, b) = a
   def pick(c, a) = if c then a else 1
+  def count(l) = if is_empty(l) then 0 else 1 + count(tail(l))
+  def even(n) = n == 0 or odd(n - 1)
+  def odd(n) = n != 0 and even(n - 1)
+  def last(l) = if is_empty(tail(l)) then head(l) else inner(tail(l))
+  def inner(l) = if is_empty(l) then 0 else last(l)
+  def fallback(l) = if is_empty(l) then 0 else pick(l, l)
   """
 
 // What's left of the body of f(z, u, x, y), where z is 0 and u is 1, on one line.
@@ -179,6 +185,19 @@ test "but not by a check that may not have been made, or that accepts any type" 
     "[let a = head(x) in a * a, let a = head(y) in [a + 0, a]]",
   )
   expect left_of(body) == body
+}
+
+test "a call's type is sure if all that its copy can return has that type" {
+  (body, left) = each(
+    ("count(x) * u", "count(x)"),
+    ("even(x) and true", "even(x)"),
+    ("pick(x, 2) + z", "pick_1(x)"),
+    ("pick(x, y) + z", "pick(x, y) + 0"),
+    ("even(x) + z", "even(x) + 0"),
+    ("[last(x), inner(y) + z]", "[last(x), inner(y) + 0]"),
+    ("[pick(x, y), fallback(y) + z]", "[pick(x, y), fallback(y) + 0]"),
+  )
+  expect left_of(body) == left
 }
 
 // Whether the code is plainly sure not to have the wrong type. `kinds` has each variable's.

@@ -97,3 +97,10 @@ pub fn Scope.given(self, condition: Expr, holds: Bool) -> Scope {
     else => @accepting(condition, :truth)
   }
 }
+
+// What a function gives, if it's passed as many arguments as it has parameters.
+pub data Signature { parameters: Size, result: Sort }
+
+pub fn of_call(signature: Signature, arguments: Size) -> Sort {
+  if arguments == signature.parameters { signature.result } else { :anything }
+}
