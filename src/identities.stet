@@ -63,7 +63,10 @@ fn widen(edit signatures: List<Signature>, program: Program, is_backward: Bool) 
 }
 
 fn has_identity(expr: Expr) -> Bool {
-  identity_in(expr) is not none or expr.children().any(child => has_identity(child))
+  identity_in(expr) is not none
+    or (expr.form is :binary(operator, left, right)
+      and after_work(operator, left.value, right.value) is not none)
+    or expr.children().any(child => has_identity(child))
 }
 
 fn identity_in(expr: Expr) -> Identity? {
@@ -82,6 +85,16 @@ fn identity_in(expr: Expr) -> Identity? {
       }
     else => none
   }
+}
+
+// Turns `x + (let a = … in 0)` into `let a = … in x`. Only a variable can wait for that work.
+fn after_work(operator: Binary, left: Expr, right: Expr) -> Expr? {
+  if left.form is not :variable(_) { return none }
+  if right.form is :bind(name, value, body) {
+    return syntax.bind(right.span, name, value.value, try after_work(operator, left, body.value))
+  }
+
+  if is_known_as(right, try unit_of(operator)) { left } else { none }
 }
 
 // The right operand that changes nothing.
@@ -172,6 +185,12 @@ fn binary(span: Span, operator: Binary, left: Lean, right: Lean, scope: Scope) -
         and right.sort.is_sure_to_be(:number)
         and identity_in(syntax.binary(span, operator, first, second)) is some(identity) {
       return identity.operand
+    }
+
+    if is_left_sure
+        and tidy.is_atom_before(first, scope.size())
+        and after_work(operator, first, second) is some(moved) {
+      return moved
     }
 
     bare = unchecked(second, :number)

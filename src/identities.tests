@@ -200,6 +200,20 @@ test "a call's type is sure if all that its copy can return has that type" {
   expect left_of(body) == left
 }
 
+test "work that comes with the 0 or 1 is still done in its order" {
+  (body, left) = each(
+    ("first(z, head(y)) + -x", "let b = head(y) in -x"),
+    ("let d = -x in [d * first(u, head(y)), d]", "let d = -x in [let b = head(y) in d, d]"),
+    ("-x + first(z, head(y))", "-x + (let b = head(y) in 0)"),
+    ("x + first(z, head(y))", "x + (let b = head(y) in 0)"),
+    (
+      "if x < y then first(true, head(y)) else false",
+      "if x < y then let b = head(y) in true else false",
+    ),
+  )
+  expect left_of(body) == left
+}
+
 // Whether the code is plainly sure not to have the wrong type. `kinds` has each variable's.
 fn kind_of(expr: Expr, kinds: [Kind?]) -> Kind? {
   match expr.form {
