@@ -284,6 +284,135 @@ test "texts and the ends of lists are named, and the output can be specialized" 
   })
 }
 
+// Specializes a program for some inputs, and returns all that's printed.
+fn specialized(source: Str, words: Str) -> Text {
+  write_file("p.fun", source)
+  result = run_command("specialize p.fun {words}")
+  expect (result.exit_code, result.stderr) == (0, "")
+  result.stdout.trim_suffix("\n")
+}
+
+test "an unfolded sum doesn't end in + 0" with scenarios {
+  source = """
+    def distance(p, x, y) = sum(p, [x, y])
+    def sum(p, v) =
+      if is_empty(p) then 0
+      else let d = head(v) - head(p) in d * d + sum(tail(p), tail(v))
+    """
+  remaining = """
+    # distance(p = [1, 2], x, y)
+    def distance(x, y) = let d = x - 1 in d * d + (let d_2 = y - 2 in d_2 * d_2)
+    """
+  with_tool(() => { expect specialized(source, "-q 'p=[1, 2]'") == remaining })
+}
+
+test "each way of adding 0 or multiplying by 1 is left out" with scenarios {
+  source = "def f(z, u, a, b) = [a * b + z, z + a * b, a * b - z, (a - b) * u, u * (a + b), -a / u]"
+  remaining = """
+    # f(z = 0, u = 1, a, b)
+    def f(a, b) = [a * b, a * b, a * b, a - b, a + b, -a]
+    """
+  with_tool(() => { expect specialized(source, "-q z=0 u=1") == remaining })
+}
+
+test "the other operations with 0 and 1 stay" with scenarios {
+  source = "def f(z, u, a, b) = [z - a * b, u / (a - b), (a - b) % u, (a - b) * z, -a * later(u)]"
+  remaining = """
+    # f(z = 0, u = 1, a, b)
+    def f(a, b) = [0 - a * b, 1 / (a - b), (a - b) % 1, (a - b) * 0, -a * 1]
+    """
+  with_tool(() => { expect specialized(source, "-q z=0 u=1") == remaining })
+}
+
+test "a chain of tests doesn't end in true or false" with scenarios {
+  source = """
+    def f(l, x) = [all(l, x), any(l, x), if is_text(x) then true else false]
+    def all(l, x) = if is_empty(l) then true else x != head(l) and all(tail(l), x)
+    def any(l, x) = if is_empty(l) then false else x == head(l) or any(tail(l), x)
+    """
+  remaining = """
+    # f(l = [3, 4], x)
+    def f(x) = [all_1(x), any_1(x), is_text(x)]
+
+    # all(l = [3, 4], x)
+    def all_1(x) = x != 3 and all_2(x)
+
+    # any(l = [3, 4], x)
+    def any_1(x) = x == 3 or any_2(x)
+
+    # all(l = [4], x)
+    def all_2(x) = x != 4
+
+    # any(l = [4], x)
+    def any_2(x) = x == 4
+    """
+  with_tool(() => { expect specialized(source, "-q 'l=[3, 4]'") == remaining })
+}
+
+test "a scale of 1 and an offset of 0 leave nothing behind" with scenarios {
+  source = """
+    def f(scale, offset, x, y) = let d = x - y in square(d * scale + offset) - d
+    def square(v) = v * v
+    """
+  remaining = """
+    # f(scale = 1, offset = 0, x, y)
+    def f(x, y) = let d = x - y in d * d - d
+    """
+  with_tool(() => {
+    expect specialized(source, "-q scale=1 offset=0") == remaining
+  })
+}
+
+test "a power doesn't end in * 1" with scenarios {
+  source = """
+    def f(n, x) = power(x + 1, n)
+    def power(b, n) = if n == 0 then 1 else b * power(b, n - 1)
+    """
+  remaining = """
+    # f(n = 3, x)
+    def f(x) = let b = x + 1 in b * (b * b)
+    """
+  with_tool(() => { expect specialized(source, "-q n=3") == remaining })
+}
+
+test "a weight of 1 is left out of a loop" with scenarios {
+  source = "def total(weight, n) = if n <= 0 then 0 else weight * (n * n) + total(weight, n - 1)"
+  remaining = """
+    # total(weight = 1, n)
+    def total(n) = if n <= 0 then 0 else n * n + total(n - 1)
+    """
+  with_tool(() => { expect specialized(source, "-q weight=1") == remaining })
+}
+
+test "an operation that's left out is still marked as waiting" with scenarios {
+  source = "def f(k, x) = x * x * (k - 1)"
+  remaining = """
+    # f(k = 2, x)
+    def f(x) = x * x
+
+    # Annotated source: --- is done now, ^^^ waits for run time, ... is never reached.
+    #
+    # f, with k known: specialized once
+    #    1 | def f(k, x) = x * x * (k - 1)
+    #      |               ^^^^^^^^^^^^^^^ an operand needs the input `x`
+    #      |               ^^^^^ an operand needs the input `x`
+    #      |               ^ it needs the input `x`
+    #      |                   ^ it needs the input `x`
+    #      |                        ----- now
+    """
+  with_tool(() => { expect specialized(source, "k=2") == remaining })
+}
+
+test "an operation that catches a wrong type still does once it's specialized" with scenarios {
+  with_tool(() => {
+    write_file("left.fun", specialized(power, "n=1"))
+    expect run_command("run left.fun x=true") == CommandResult {
+      exit_code: 1,
+      stderr: "mix: the program failed: expected a number, but got true\n",
+    }
+  })
+}
+
 test "a loop that's within the default limit is computed" with scenarios {
   with_tool(() => {
     write_file("sum.fun", "def sum(n, a, step) = if n == 0 then a else sum(n - 1, a + step, step)")
