@@ -172,3 +172,25 @@ expect_same_answer 1 -q
 
 echo "def f(x) = head($(repeat '-x :: ' 3990) later([]))" > original.fun
 expect_same_answer 1 -q
+
+# Thousands of operations that change nothing are left out, and so are their lets.
+echo "def f(x) = x $(repeat '* 1 + 0 ' 1990)" > original.fun
+expect_same_answer 1 -q
+grep -q '^def f(x) = x \* 1$' remaining.fun
+
+echo "def f(x) = let d = -x in $(repeat 'let d = d * 1 + d * 0 in let d = d + 0 in ' 1990) d * d" > original.fun
+(ulimit -t 20 && expect_same_answer 1 -q)
+[ "$(grep -c ' \* 1\| + 0' remaining.fun)" = 0 ]
+
+# What a call returns is followed through 20,000 functions, whichever way they call each other.
+for last in 'x' '-x'; do
+  awk -v last="$last" 'BEGIN {
+    print "def f(x) = g0(x) * 1"
+    print "def g0(x) = if x > 0 then g1(x - 1) else 0"
+    for (i = 1; i < 20000; i++) printf "def g%d(x) = if x > 0 then g%d(x - 1) else if x < 0 then g%d(x) else 0\n", i, i + 1, i - 1
+    print "def g20000(x) = if x == 0 then 0 else " last
+  }' > original.fun
+  (ulimit -t 20 && expect_same_answer 15000 -q)
+  if [ "$last" = x ]; then left='g0(x) * 1'; else left='g0(x)'; fi
+  grep -qxF "def f(x) = $left" remaining.fun
+done
