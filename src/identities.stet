@@ -1,10 +1,13 @@
 // Leaves out the operations that only hand back their operand, such as `e + 0`. Each of them also
 // fails if its operand has the wrong type, so it only goes where that can't make a difference.
+part proofs/identities
+
 import ./lexer { Span, nowhere }
+import ./meaning
 import ./operators { Binary, Kind }
-import ./sorts { Scope, Signature, Sort }
+import ./sorts { Inputs, Scope, Signature, Sort, are_right, checked, is_of }
 import ./syntax { Expr, Function, Program, max_nesting }
-import ./tidy
+import ./tidy { Setting }
 import ./values { Value }
 
 // An operation that gives the value of `operand`, once it has checked that for its kind.
@@ -15,6 +18,8 @@ data Lean { code: Expr, sort: Sort, after: Scope }
 
 // The program has been tidied, and is tidied again where anything may have gone.
 pub fn left_out(program: Program) -> Program {
+  claim has_same_bodies(program, result)
+
   if not program.functions.any(function => has_identity(function.body)) { return program }
   signatures = signatures_of(program)
   var functions = List<Function>()
@@ -22,10 +27,14 @@ pub fn left_out(program: Program) -> Program {
     functions.push(Function { ..function, body: lean_body(function, signatures) })
   }
 
-  Program { functions }
+  after = Program { functions }
+  proof bodies_are_same(program, after, signatures)
+  after
 }
 
 fn lean_body(function: Function, signatures: [Signature]) -> Expr {
+  claim is_lean_body(function, result, signatures)
+
   if not has_identity(function.body) { return function.body }
   code = lean(function.body, Scope.new(function.parameters.size), signatures).code
   tidied = tidy.tidied(code, function.parameters.size)
@@ -35,20 +44,45 @@ fn lean_body(function: Function, signatures: [Signature]) -> Expr {
 // Supposes that no function gives anything, and then widens that until each body bears it out.
 // Going both ways in turn suits callees above or below their callers.
 fn signatures_of(program: Program) -> List<Signature> {
+  claim are_for(result, program) and every at in 0..result.size { bears_out(program, result, at) }
+
   var signatures = program.functions.map(function => Signature {
     parameters: function.parameters.size,
     result: :nothing,
   })
 
   var is_backward = true
-  while widen(edit signatures, program, is_backward) { is_backward = not is_backward }
-  signatures
+  loop {
+    decreases room(signatures)
+
+    if not widen(edit signatures, program, is_backward) { return signatures }
+    is_backward = not is_backward
+  }
 }
 
 // Returns whether any had to be widened.
 fn widen(edit signatures: List<Signature>, program: Program, is_backward: Bool) -> Bool {
+  proved require are_for(signatures, program)
+  claim are_for(signatures, program)
+  claim if result {
+    room(signatures) < room(old signatures)
+  } else {
+    every at in 0..signatures.size { bears_out(program, signatures, at) }
+  }
+
   var has_widened = false
   for done in 0..signatures.size {
+    invariant are_for(signatures, program)
+    invariant if has_widened {
+      room(signatures) < room(old signatures)
+    } else {
+      signatures == old signatures and every at in 0..signatures.size {
+        if (if is_backward { at >= signatures.size - done } else { at < done }) {
+          bears_out(program, signatures, at)
+        }
+      }
+    }
+
     at = if is_backward { signatures.size - 1 - done } else { done }
     before = signatures[at].result
     if before is :anything { continue }
@@ -70,6 +104,8 @@ fn has_identity(expr: Expr) -> Bool {
 }
 
 fn identity_in(expr: Expr) -> Identity? {
+  claim if result is some(found) { is_identity(expr, found.operand, found.kind) }
+
   match expr.form {
     :binary(operator, left, right) => {
       unit = try unit_of(operator)
@@ -89,6 +125,8 @@ fn identity_in(expr: Expr) -> Identity? {
 
 // Turns `x + (let a = … in 0)` into `let a = … in x`. Only a variable can wait for that work.
 fn after_work(operator: Binary, left: Expr, right: Expr) -> Expr? {
+  claim if result is some(moved) { is_after_work(operator, left, right, moved) }
+
   if left.form is not :variable(_) { return none }
   if right.form is :bind(name, value, body) {
     return syntax.bind(right.span, name, value.value, try after_work(operator, left, body.value))
@@ -112,62 +150,114 @@ fn is_known_as(expr: Expr, value: Value) -> Bool {
 }
 
 fn lean(expr: Expr, scope: Scope, signatures: [Signature]) -> Lean {
+  decreases (meaning.size(expr), 1)
+  claim result.is_right(expr, scope, signatures)
+
   match expr.form {
     :literal(_) | :variable(_) => Lean { code: expr, sort: scope.of(expr), after: scope }
-    :bind(name, value, body) => {
-      bound = lean(value.value, scope, signatures)
-      rest = lean(body.value, bound.after.and_slot(bound.sort), signatures)
-      held = held_for(bound.code, rest.code, scope)
-      code = if held.form is :variable(earlier) and not value.value.is_atom() {
-        tidy.renamed(rest.code, scope.size(), earlier)
-      } else {
-        syntax.bind(expr.span, name, held, rest.code)
-      }
-
-      Lean { code, sort: rest.sort, after: rest.after.without_last() }
-    }
-    :branch(condition, yes, no) => {
-      decided = lean(condition.value, scope, signatures)
-      after = decided.after.accepting(decided.code, :truth)
-      if_true = lean(yes.value, after.given(decided.code, true), signatures)
-      if_false = lean(no.value, after.given(decided.code, false), signatures)
-      code = branch(expr.span, decided, if_true.code, if_false.code)
-      Lean { code, sort: if_true.sort.joined(if_false.sort), after }
-    }
-    :unary(operator, operand) => {
-      inner = lean(operand.value, scope, signatures)
-      kind = sorts.needed_by(operator)
-      code = syntax.unary(expr.span, operator, unchecked(inner.code, kind))
-      Lean { code, sort: sorts.of_unary(operator), after: inner.after.accepting(inner.code, kind) }
-    }
-    :binary(operator, left, right) => {
-      first = lean(left.value, scope, signatures)
-      second = lean(right.value, first.after, signatures)
-      code = binary(expr.span, operator, first, second, scope)
-      after = second.after.after_binary(operator, first.code, second.code)
-      Lean { code, sort: sorts.of_binary(operator), after }
-    }
-    :call(function, arguments) => {
-      var passed = List<Expr>(), after = copy scope
-      for argument in arguments.value {
-        one = lean(argument, after, signatures)
-        passed.push(one.code)
-        after = one.after
-      }
-
-      sort = sorts.of_call(signatures[function], passed.size)
-      Lean { code: syntax.call(expr.span, function, passed), sort, after }
-    }
+    :bind(_, _, _) => lean_let(expr, scope, signatures)
+    :branch(_, _, _) => lean_branch(expr, scope, signatures)
+    :unary(_, _) => lean_unary(expr, scope, signatures)
+    :binary(_, _, _) => lean_binary(expr, scope, signatures)
+    :call(_, _) => lean_call(expr, scope, signatures)
   }
+}
+
+fn lean_let(expr: Expr, scope: Scope, signatures: [Signature]) -> Lean {
+  decreases (meaning.size(expr), 0)
+  claim result.is_right(expr, scope, signatures)
+
+  :bind(name, value, body) = expr.form else panic("this is a `let`")
+  bound = lean(value.value, scope, signatures)
+  rest = lean(body.value, bound.after.and_slot(bound.sort), signatures)
+  held = held_for(bound.code, rest.code, scope)
+  code = if held.form is :variable(earlier) and earlier < scope.size() and not value.is_atom() {
+    tidy.renamed(rest.code, scope.size(), earlier)
+  } else {
+    syntax.bind(expr.span, name, held, rest.code)
+  }
+
+  Lean { code, sort: rest.sort, after: rest.after.without_last() }
+}
+
+fn lean_branch(expr: Expr, scope: Scope, signatures: [Signature]) -> Lean {
+  decreases (meaning.size(expr), 0)
+  claim result.is_right(expr, scope, signatures)
+
+  :branch(condition, yes, no) = expr.form else panic("this is an `if`")
+  decided = lean(condition.value, scope, signatures)
+  after = decided.after.accepting(decided.code, :truth)
+  if_true = lean(yes.value, after.given(decided.code, true), signatures)
+  if_false = lean(no.value, after.given(decided.code, false), signatures)
+  code = branch(expr.span, decided, if_true.code, if_false.code)
+  Lean { code, sort: if_true.sort.joined(if_false.sort), after }
+}
+
+fn lean_unary(expr: Expr, scope: Scope, signatures: [Signature]) -> Lean {
+  decreases (meaning.size(expr), 0)
+  claim result.is_right(expr, scope, signatures)
+
+  :unary(operator, operand) = expr.form else panic("this has one operand")
+  inner = lean(operand.value, scope, signatures)
+  kind = sorts.needed_by(operator)
+  code = syntax.unary(expr.span, operator, unchecked(inner.code, kind))
+  Lean { code, sort: sorts.of_unary(operator), after: inner.after.accepting(inner.code, kind) }
+}
+
+fn lean_binary(expr: Expr, scope: Scope, signatures: [Signature]) -> Lean {
+  decreases (meaning.size(expr), 0)
+  claim result.is_right(expr, scope, signatures)
+
+  :binary(operator, left, right) = expr.form else panic("this has two operands")
+  first = lean(left.value, scope, signatures)
+  second = lean(right.value, first.after, signatures)
+  code = binary(expr.span, operator, first, second, scope)
+  after = second.after.after_binary(operator, first.code, second.code)
+  Lean { code, sort: sorts.of_binary(operator), after }
+}
+
+fn lean_call(expr: Expr, scope: Scope, signatures: [Signature]) -> Lean {
+  decreases (meaning.size(expr), 0)
+  claim result.is_right(expr, scope, signatures)
+
+  :call(function, arguments) = expr.form else panic("this is a call")
+  var passed = List<Expr>(), after = copy scope
+  for at, argument in arguments.value {
+    invariant passed.size == at and after.count() == scope.count()
+    invariant every setting: Setting {
+      if is_described(setting, scope, signatures) {
+        are_passed(setting, arguments.value, passed, after)
+      }
+    }
+
+    one = lean(argument, after, signatures)
+    passed.push(one.code)
+    after = one.after
+  }
+
+  sort = sorts.of_call(signatures[function], passed.size)
+  whole = Lean { code: syntax.call(expr.span, function, passed), sort, after }
+  proof a_call_is_right(expr, whole, scope, signatures)
+  whole
 }
 
 // The value of a `let`, without the checks that its body begins by making again.
 fn held_for(value: Expr, body: Expr, scope: Scope) -> Expr {
+  claim every setting: Setting {
+    if scope.holds(setting.slots) { setting.of_let(result, body) == setting.of_let(value, body) }
+  }
+
   inner = scope.and_slot(:anything)
   unchecked_before(unchecked(value, first_check(body, scope.size(), inner)), body, inner)
 }
 
 fn branch(span: Span, condition: Lean, yes: Expr, no: Expr) -> Expr {
+  claim every setting: Setting {
+    if condition.sort.allows(setting.of(condition.code)) {
+      setting.of(result) == setting.of(syntax.branch(span, condition.code, yes, no))
+    }
+  }
+
   whole = syntax.branch(span, condition.code, yes, no)
   if condition.sort.is_sure_to_be(:truth) and identity_in(whole) is some(identity) {
     return identity.operand
@@ -178,6 +268,12 @@ fn branch(span: Span, condition: Lean, yes: Expr, no: Expr) -> Expr {
 
 // An operator checks its operands once it has both, and the left one first.
 fn binary(span: Span, operator: Binary, left: Lean, right: Lean, scope: Scope) -> Expr {
+  claim every setting: Setting {
+    if scope.holds(setting.slots) and are_sorted(setting, left, right) {
+      setting.of(result) == setting.of(syntax.binary(span, operator, left.code, right.code))
+    }
+  }
+
   var first = copy left.code, second = copy right.code
   if sorts.needs_numbers(operator) {
     is_left_sure = left.sort.is_sure_to_be(:number)
@@ -203,6 +299,8 @@ fn binary(span: Span, operator: Binary, left: Lean, right: Lean, scope: Scope) -
 
 // The code for a place where its value is checked for that kind before anything else can fail.
 fn unchecked(expr: Expr, kind: Kind?) -> Expr {
+  claim are_alike_if_checked(expr, result, kind)
+
   if kind is none { return expr }
   if identity_in(expr) is some(identity) and kind == identity.kind { return identity.operand }
   match expr.form {
@@ -218,6 +316,8 @@ fn unchecked(expr: Expr, kind: Kind?) -> Expr {
 
 // Just the variable, if `expr` only checks one that `next` begins by checking too.
 fn unchecked_before(expr: Expr, next: Expr, scope: Scope) -> Expr {
+  claim is_bare_before(expr, result, next, scope)
+
   if identity_in(expr) is some(identity)
       and identity.operand.form is :variable(slot)
       and first_check(next, slot, scope) == identity.kind {
@@ -229,6 +329,8 @@ fn unchecked_before(expr: Expr, next: Expr, scope: Scope) -> Expr {
 
 // The kind that the variable is checked for, if that's the first thing that can fail.
 fn first_check(expr: Expr, slot: Size, scope: Scope) -> Kind? {
+  claim if result is some(kind) { checks_first(expr, slot, kind, scope) }
+
   slots = scope.size()
   match expr.form {
     :literal(_) | :variable(_) => none
@@ -249,7 +351,9 @@ fn first_check(expr: Expr, slot: Size, scope: Scope) -> Kind? {
     }
     :call(_, arguments) => {
       at = try arguments.value.find_where(argument => not tidy.is_atom_before(argument, slots))
-      first_check(arguments.value[at], slot, scope)
+      kind = try first_check(arguments.value[at], slot, scope)
+      proof an_argument_checks_first(expr, at, slot, kind, scope)
+      kind
     }
   }
 }

@@ -1,6 +1,10 @@
 // What's sure about the type of a value that isn't known.
-import ./operators { Binary, Kind, Unary }
-import ./syntax { Expr }
+part proofs/sorts
+
+import ./meaning
+import ./operators { Answer, Binary, Kind, Unary }
+import ./syntax { Expr, Program }
+import ./tidy { Setting }
 import ./values { Value }
 
 // Code that's sure to fail, or to run forever, gives `nothing`.
@@ -49,6 +53,11 @@ pub fn Sort.joined(self, other: Sort) -> Sort {
 pub type Scope { sorts: Frozen<List<Sort>> }
 
 pub fn Scope.new(parameters: Size) -> Scope {
+  claim result.count() == parameters
+  claim every setting: Setting {
+    if setting.slots.size == parameters { result.holds(setting.slots) }
+  }
+
   Scope { sorts: Frozen.of(List.filled(parameters, Sort.anything)) }
 }
 
@@ -72,6 +81,13 @@ pub fn Scope.without_last(self) -> Scope {
 
 // What's sure once the operand has turned out to be of that kind.
 pub fn Scope.accepting(self, operand: Expr, kind: Kind?) -> Scope {
+  claim result.count() == @count()
+  claim every setting: Setting {
+    if @holds(setting.slots) and checked(kind, setting.of(operand)) is some(:value(_)) {
+      result.holds(setting.slots)
+    }
+  }
+
   :variable(slot) = operand.form else return self
   if kind is not some(:number | :truth) or @sorts.value[slot] is not :anything { return self }
   var sorts = copy @sorts.value
@@ -85,6 +101,13 @@ pub fn Scope.after_binary(self, operator: Binary, left: Expr, right: Expr) -> Sc
 
 // What's sure in the branch that's taken if the condition `holds`, or else in the other.
 pub fn Scope.given(self, condition: Expr, holds: Bool) -> Scope {
+  claim result.count() == @count()
+  claim every setting: Setting {
+    if @holds(setting.slots) and setting.of(condition) == :value(:truth(holds)) {
+      result.holds(setting.slots)
+    }
+  }
+
   match condition.form {
     :unary(:is_number, operand) if holds => @accepting(operand.value, :number)
     :unary(:invert, operand) => @given(operand.value, not holds)

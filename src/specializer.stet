@@ -147,7 +147,8 @@ fn attempt(
   for number, name in names(program, copies.variants) {
     invariant functions.size == number and all_linked.size == number
     invariant every at in 0..number {
-      callees.are_linked(reduced[at].body, all_linked[at], reduced[at].given.slots)
+      functions[at].parameters.size == count_passed(copies.variants[at], wholes[at])
+        and callees.are_linked(reduced[at].body, all_linked[at], reduced[at].given.slots)
         and is_finished(copies.variants[at], wholes[at], all_linked[at], functions[at].body)
     }
 
@@ -161,12 +162,14 @@ fn attempt(
     functions.push(Function { ..original, name, parameters, body })
   }
 
-  specialized = identities.left_out(Program { functions })
+  tidied = Program { functions }
+  specialized = identities.left_out(tidied)
   proof every_copy_is_right(Stages {
     original: program,
     callees,
     bodies: reduced.map(one => one.body),
     linked: all_linked,
+    tidied,
     specialized,
   })
 
@@ -246,8 +249,12 @@ fn check_nesting(program: Program, policy: Policy, fits: Bool) {
 }
 
 fn parameters_of(function: Function, variant: Variant, wholes: [Part]) -> List<Text> {
+  claim result.size == count_passed(variant, wholes)
+
   var taken = Set.of(function.parameters), chosen = List<Text>()
   for position, shape in variant.known {
+    invariant chosen.size == unknown_before(variant.known, position)
+
     name = function.parameters[position]
     if shape is :unknown {
       chosen.push(name)

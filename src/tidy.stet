@@ -113,14 +113,20 @@ pub fn is_atom_before(expr: Expr, slot: Size) -> Bool {
 
 // The body of a `let` that only renames an earlier variable, with that one in its place.
 pub fn renamed(body: Expr, slot: Size, earlier: Size) -> Expr {
+  claim every setting: Setting {
+    if earlier < slot and slot == setting.slots.size {
+      setting.of(result) == setting.and_slot(setting.slots[earlier]).of(body)
+    }
+  }
+
   without(body, slot, earlier) else panic("each use is replaced")
 }
 
 // Renumbers the variables as if `slot` had never been bound. Returns none if it's used, unless
 // there's a variable to use `instead`.
 fn without(expr: Expr, slot: Size, instead: Size? = none) -> Expr? {
-  claim if result is some(renumbered) { is_without(expr, slot, renumbered) } by {
-    if result is some(renumbered) { renumbering_step(expr, slot, renumbered) }
+  claim if result is some(renumbered) { is_without(expr, slot, renumbered, instead) } by {
+    if result is some(renumbered) { renumbering_step(expr, slot, renumbered, instead) }
   }
 
   match expr.form {
@@ -150,7 +156,7 @@ fn without(expr: Expr, slot: Size, instead: Size? = none) -> Expr? {
 }
 
 fn all_without(exprs: [Expr], slot: Size, instead: Size? = none) -> List<Expr>? {
-  claim if result is some(all) { are_without(exprs, slot, all) }
+  claim if result is some(all) { are_without(exprs, slot, all, instead) }
 
   var renumbered = List<Expr>()
   for expr in exprs { renumbered.push(try without(expr, slot, instead)) }

@@ -1,12 +1,13 @@
 part of specializer
 
-// Each stage of making the copies: `bodies` are reduced, `linked` call the copies, and the
-// functions of `specialized` have their lists shared and are tidied.
+// Each stage of making the copies: `bodies` are reduced, `linked` call the copies, the functions
+// of `tidied` have their lists shared, and `specialized` leaves out what changes nothing.
 spec data Stages {
   original: Program,
   callees: Callees,
   bodies: List<Expr>,
   linked: List<Expr>,
+  tidied: Program,
   specialized: Program,
 }
 
@@ -15,7 +16,8 @@ spec fn Stages.are_complete(self) -> Bool {
   @callees.wholes.size == count
     and @bodies.size == count
     and @linked.size == count
-    and @specialized.functions.size == count
+    and @tidied.functions.size == count
+    and identities.has_same_bodies(@tidied, @specialized)
     and every number, variant in @callees.variants {
       is_body_for(@original, variant, @bodies[number])
         and @callees.are_linked(
@@ -27,9 +29,15 @@ spec fn Stages.are_complete(self) -> Bool {
           variant,
           @callees.wholes[number],
           @linked[number],
-          @specialized.functions[number].body,
+          @tidied.functions[number].body,
         )
+        and @tidied.functions[number].parameters.size
+          == count_passed(variant, @callees.wholes[number])
     }
+}
+
+spec fn count_passed(variant: Variant, wholes: [Part]) -> Int {
+  unknown_before(variant.known, variant.known.size) + wholes.size
 }
 
 // The slots of a setting stand for a call's inputs here.
@@ -150,8 +158,10 @@ proof fn copy_is_right(stages: Stages, number: Int, inputs: [Value], fuel: Fuel)
     body_in(Trial { inputs, fuel: left.original }, stages.original, variant, stages.bodies[number])
     linking_is_right(stages, stages.bodies[number], stages.linked[number], remaining, left)
     call = Setting { program: stages.specialized, slots: inputs, fuel: left.specialized }
-    body = stages.specialized.functions[number].body
+    body = stages.tidied.functions[number].body
     prove is_finished_for(call, variant, stages.callees.wholes[number], stages.linked[number], body)
+    entered = Setting { ..call, slots: variant.passed(stages.callees.wholes[number], inputs) }
+    prove entered.of(stages.specialized.functions[number].body) == entered.of(body)
   }
 }
 

@@ -1,9 +1,14 @@
 part of tidy
 
-spec fn is_without(expr: Expr, slot: Int, renumbered: Expr) -> Bool {
+spec fn is_without(expr: Expr, slot: Int, renumbered: Expr, instead: Size?) -> Bool {
   every setting: Setting {
-    if 0 <= slot < setting.slots.size { setting.of(expr) == setting.without(slot).of(renumbered) }
+    if setting.can_lose(slot, instead) { setting.of(expr) == setting.without(slot).of(renumbered) }
   }
+}
+
+spec fn Setting.can_lose(self, slot: Int, instead: Size?) -> Bool {
+  0 <= slot < @slots.size
+    and if instead is some(earlier) { earlier < slot and @slots[earlier] == @slots[slot] }
 }
 
 spec fn is_inlined(expr: Expr, slot: Int, value: Expr, merged: Expr) -> Bool {
@@ -12,14 +17,14 @@ spec fn is_inlined(expr: Expr, slot: Int, value: Expr, merged: Expr) -> Bool {
   }
 }
 
-spec fn Setting.of_let(self, value: Expr, body: Expr) -> Answer? {
+pub spec fn Setting.of_let(self, value: Expr, body: Expr) -> Answer? {
   match @of(value) {
     some(:value(held)) => @and_slot(held).of(body)
     stopped => stopped
   }
 }
 
-spec fn Setting.and_slot(self, value: Value) -> Setting {
+pub spec fn Setting.and_slot(self, value: Value) -> Setting {
   Setting { ..self, slots: @slots + [value] }
 }
 
@@ -51,7 +56,7 @@ pub proof fn same_arguments(
   }
 }
 
-proof fn stopping_argument(
+pub proof fn stopping_argument(
   setting: Setting,
   function: Int,
   arguments: [Expr],
@@ -69,34 +74,41 @@ proof fn stopping_argument(
 }
 
 // Each lemma from here on takes one step up a tree, from what's known of a node's children.
-spec fn has_children_without(expr: Expr, slot: Int, renumbered: Expr) -> Bool {
+spec fn has_children_without(expr: Expr, slot: Int, renumbered: Expr, instead: Size?) -> Bool {
   match (expr.form, renumbered.form) {
     (:literal(a), :literal(b)) => a == b
-    (:variable(a), :variable(b)) => a != slot and b == if a < slot { a } else { a - 1 }
+    (:variable(a), :variable(b)) => if a == slot {
+      instead == b
+    } else {
+      b == if a < slot { a } else { a - 1 }
+    }
     (:bind(_, a, c), :bind(_, b, d)) =>
-      is_without(a.value, slot, b.value) and is_without(c.value, slot, d.value)
-    (:branch(a, c, e), :branch(b, d, f)) => is_without(a.value, slot, b.value)
-      and is_without(c.value, slot, d.value)
-      and is_without(e.value, slot, f.value)
-    (:unary(ours, a), :unary(theirs, b)) => ours == theirs and is_without(a.value, slot, b.value)
-    (:binary(ours, a, c), :binary(theirs, b, d)) =>
-      ours == theirs and is_without(a.value, slot, b.value) and is_without(c.value, slot, d.value)
-    (:call(ours, a), :call(theirs, b)) => ours == theirs and are_without(a.value, slot, b.value)
+      is_without(a.value, slot, b.value, instead) and is_without(c.value, slot, d.value, instead)
+    (:branch(a, c, e), :branch(b, d, f)) => is_without(a.value, slot, b.value, instead)
+      and is_without(c.value, slot, d.value, instead)
+      and is_without(e.value, slot, f.value, instead)
+    (:unary(ours, a), :unary(theirs, b)) =>
+      ours == theirs and is_without(a.value, slot, b.value, instead)
+    (:binary(ours, a, c), :binary(theirs, b, d)) => ours == theirs
+      and is_without(a.value, slot, b.value, instead)
+      and is_without(c.value, slot, d.value, instead)
+    (:call(ours, a), :call(theirs, b)) =>
+      ours == theirs and are_without(a.value, slot, b.value, instead)
     else => false
   }
 }
 
-spec fn are_without(exprs: [Expr], slot: Int, renumbered: [Expr]) -> Bool {
+spec fn are_without(exprs: [Expr], slot: Int, renumbered: [Expr], instead: Size?) -> Bool {
   exprs.size == renumbered.size
-    and every i in 0..exprs.size { is_without(exprs[i], slot, renumbered[i]) }
+    and every i in 0..exprs.size { is_without(exprs[i], slot, renumbered[i], instead) }
 }
 
-proof fn renumbering_step(expr: Expr, slot: Int, renumbered: Expr) {
-  require has_children_without(expr, slot, renumbered)
-  claim is_without(expr, slot, renumbered)
+proof fn renumbering_step(expr: Expr, slot: Int, renumbered: Expr, instead: Size?) {
+  require has_children_without(expr, slot, renumbered, instead)
+  claim is_without(expr, slot, renumbered, instead)
 
   prove every setting: Setting {
-    if 0 <= slot < setting.slots.size { setting.of(expr) == setting.without(slot).of(renumbered) }
+    if setting.can_lose(slot, instead) { setting.of(expr) == setting.without(slot).of(renumbered) }
   } by {
     if expr.form is :call(function, ours) and renumbered.form is :call(_, theirs) {
       same_arguments(setting, setting.without(slot), function, ours.value, theirs.value, [])
@@ -104,7 +116,7 @@ proof fn renumbering_step(expr: Expr, slot: Int, renumbered: Expr) {
   }
 }
 
-spec fn is_earlier(expr: Expr, slot: Int) -> Bool {
+pub spec fn is_earlier(expr: Expr, slot: Int) -> Bool {
   expr.form is :literal(_) or (expr.form is :variable(used) and used < slot)
 }
 
@@ -112,17 +124,17 @@ spec fn has_child_inlined(expr: Expr, slot: Int, value: Expr, merged: Expr) -> B
   if expr.form is :variable(used) { return used == slot and merged == value }
   match (expr.form, merged.form) {
     (:bind(_, a, c), :bind(_, b, d)) =>
-      is_inlined(a.value, slot, value, b.value) and is_without(c.value, slot, d.value)
+      is_inlined(a.value, slot, value, b.value) and is_without(c.value, slot, d.value, none)
     (:branch(a, c, e), :branch(b, d, f)) => is_inlined(a.value, slot, value, b.value)
-      and is_without(c.value, slot, d.value)
-      and is_without(e.value, slot, f.value)
+      and is_without(c.value, slot, d.value, none)
+      and is_without(e.value, slot, f.value, none)
     (:unary(ours, a), :unary(theirs, b)) =>
       ours == theirs and is_inlined(a.value, slot, value, b.value)
     (:binary(ours, a, c), :binary(theirs, b, d)) if is_earlier(a.value, slot) =>
       ours == theirs and a.value == b.value and is_inlined(c.value, slot, value, d.value)
     (:binary(ours, a, c), :binary(theirs, b, d)) => ours == theirs
       and is_inlined(a.value, slot, value, b.value)
-      and is_without(c.value, slot, d.value)
+      and is_without(c.value, slot, d.value, none)
     else => false
   }
 }
@@ -146,7 +158,10 @@ proof fn inlining_an_argument(expr: Expr, slot: Int, value: Expr, at: Int, merge
       is_earlier(ours.value[i], slot) and theirs.value[i] == ours.value[i]
     })
     and is_inlined(ours.value[at], slot, value, theirs.value[at])
-    and (every i in at + 1..ours.value.size { is_without(ours.value[i], slot, theirs.value[i]) })
+    and (every i in at + 1..ours.value.size {
+      is_without(ours.value[i], slot, theirs.value[i], none)
+    })
+
   claim is_inlined(expr, slot, value, merged)
 
   :call(function, ours) = expr.form else return
