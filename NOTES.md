@@ -52,10 +52,12 @@
     `let`s, both branches of an `if` and what a copy returns. A variable is also sure after an operation
     or a test has accepted it, or `is_number` has, but not past the end of the branch that did so.
   - The next thing that could fail would refuse the same value in the same words, as in `(e + 0) % 18`
-    and `x * (x * 1)`. That's looked for in the operation, test or `let` that takes the result.
+    and `x * (x * 1)`. That's looked for in the operation, test or `let` that takes the result, and
+    not in a copy that it's passed to or returned from.
 - A copy's parameters may have any type, whatever its callers pass, since `--entry` can run it.
-- Of several such operations on a value that may have the wrong type, the first stays.
-- If the 0 or 1 on the right comes with work of its own, the operation only goes if `e` is a variable.
+- Of several such operations in a row on a value that may have the wrong type, the first stays.
+- If the 0 or 1 on the right comes with work of its own, the operation only goes if `e` is a variable
+  that's sure to be a number.
 - Operations are left out after all else is decided, so they still count toward the limits. Only a `let`
   that this turns into a renaming goes, so `let a = later(x) in a + a` keeps its `let`.
 - `/` rounds toward zero, and `%` has the sign of its left operand. Texts can only be compared with

@@ -9,7 +9,7 @@ Build it with `stet build -o tmp/mix`.
 ```
 $ tmp/mix specialize examples/power.fun n=3
 # power(x, n = 3)
-def power(x) = x * (x * (x * 1))
+def power(x) = x * (x * x)
 
 # Annotated source: --- is done now, ^^^ waits for run time, ... is never reached.
 #
@@ -84,6 +84,23 @@ the value would mean there, unless a parameter or a `let` hides it.
   the last function, as `constant_1`, `constant_2` and so on. Only whole constants count, and not their
   parts. One that ends a list counts too, as in `x :: constant_1`.
 
+## Operations that change nothing
+
+These are printed as just `e`, whether the 0, 1, `true` or `false` is written, given as an input or
+computed early. A `let` that would then only rename a variable goes too.
+
+- `e + 0`, `0 + e` and `e - 0`
+- `e * 1`, `1 * e` and `e / 1`
+- `e and true`, `e or false` and `if e then true else false`
+
+Each of them also fails if `e` has the wrong type, and the specialized program has to fail just as the
+original does. So one only goes if `e` is sure to have the right type, as in `x * y + 0`, or if what's
+done next would fail in the same way, as in `(head(x) + 0) % 18`. A plain `x + 0` on an input stays,
+since `x` might be a text. NOTES.md says how far `mix` looks to tell those apart.
+
+Nothing else is simplified, so `e * 0` stays, and so does `e * later(1)`, which is printed as `e * 1`. In
+the annotated source, an operation that's left out is still marked as waiting.
+
 ## Partly known lists
 
 A list with unknown items is partly known if it's made by `[…]`, or by `::` onto a known or partly
@@ -123,7 +140,7 @@ parsed, and stop at the specialized program's tree.
 
 - If the original ends, with a value or a failure, the specialized program ends in the same way on
   the remaining inputs. If the original runs forever, so does the specialized program. Both hold when
-  a limit is reached, too.
+  a limit is reached, too, and where operations that change nothing are left out.
 - A call's arguments have the known values and known items that its copy expects.
 - No two functions of the specialized program are copies of the same function for the same known
   values and known parts. That the same parts are always recorded in the same way is only tested.
@@ -149,10 +166,12 @@ interpreter (src/model.tests), and with a plain model of what has to wait (src/d
 - Just the large constants that would be repeated are named, so none is written twice. Naming changes
   no count of steps, and the output can be specialized again.
 - A function gets as many copies as the limit allows, and no more.
-- The operations, tests and calls that are left are just those that have to wait. A partly known list
-  is only built, or passed whole, where it's needed whole. Only examples show which known arguments
-  and items a copy is given, what gives way at the copy limit, and that the limits on size and depth
-  apply.
+- The operations, tests and calls that are left are just those that have to wait, in their order, but
+  for some that change nothing. A partly known list is only built, or passed whole, where it's needed
+  whole. Only examples show which known arguments and items a copy is given, what gives way at the copy
+  limit, and that the limits on size and depth apply.
+- An operation that changes nothing is left out if its operand's own operators show its type. Only
+  examples show the other ways that one goes, and which `let`s go with it.
 - Each delayed expression is shown with a reason. What a reason names does reach that expression, by
   the route that it gives, and the counts are right.
 - The specialized program does no more operations, tests or calls than the original, however often a
