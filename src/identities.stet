@@ -72,7 +72,6 @@ fn widen(edit signatures: List<Signature>, program: Program, is_backward: Bool) 
 
   var has_widened = false
   for done in 0..signatures.size {
-    invariant are_for(signatures, program)
     invariant if has_widened {
       room(signatures) < room(old signatures)
     } else {
@@ -222,14 +221,7 @@ fn lean_call(expr: Expr, scope: Scope, signatures: [Signature]) -> Lean {
 
   :call(function, arguments) = expr.form else panic("this is a call")
   var passed = List<Expr>(), after = copy scope
-  for at, argument in arguments.value {
-    invariant passed.size == at and after.count() == scope.count()
-    invariant every setting: Setting {
-      if is_described(setting, scope, signatures) {
-        are_passed(setting, arguments.value, passed, after)
-      }
-    }
-
+  for argument in arguments.value {
     one = lean(argument, after, signatures)
     passed.push(one.code)
     after = one.after

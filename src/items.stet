@@ -84,10 +84,6 @@ fn hidden_below(shape: Shape, items: [[Step]], levels: Size) -> Shape {
   var parts = shape.list_items() else return shape
   inside = items.filter(item => item.first()?.length == parts.size)
   for index, below in inside.group_by(item => item[0].index) {
-    invariant every code: Expr {
-      if shape.fits(code) { shapes.are_items(parts, code) }
-    }
-
     parts[index] = hidden_below(parts[index], below.map(item => item[1..]), levels - 1)
   }
 

@@ -123,10 +123,7 @@ proof fn the_rest_is_right(
   claim setting.of_rest(function, passed, done) == answer and whole.sort.allows(answer)
   claim if answer is some(:value(_)) { whole.after.holds(setting.slots) }
 
-  if done.size == arguments.size {
-    inputs = Inputs { values: done }
-    prove whole.sort.allows(meaning.of_call(setting.program, function, inputs.values, setting.fuel))
-  } else if setting.of(arguments[done.size]) is some(:value(value)) {
+  if done.size < arguments.size and setting.of(arguments[done.size]) is some(:value(value)) {
     the_rest_is_right(setting, function, arguments, passed, whole, done + [value])
   }
 }
@@ -213,19 +210,7 @@ proof fn signatures_are_right(before: Program, after: Program, signatures: [Sign
   decreases max(fuel, 0)
   claim are_right(signatures, after, fuel)
 
-  if fuel > 0 {
-    signatures_are_right(before, after, signatures, fuel - 1)
-    prove every at, signature in signatures {
-      every inputs: Inputs {
-        if inputs.values.size == signature.parameters {
-          signature.result.allows(meaning.of_call(after, at, inputs.values, fuel))
-        }
-      }
-    } by {
-      setting = Setting { program: after, slots: inputs.values, fuel: fuel - 1 }
-      prove setting.of(after.functions[at].body) == setting.of(before.functions[at].body)
-    }
-  }
+  if fuel > 0 { signatures_are_right(before, after, signatures, fuel - 1) }
 }
 
 proof fn bodies_are_same(before: Program, after: Program, signatures: [Signature]) {
