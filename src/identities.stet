@@ -42,26 +42,29 @@ fn lean_body(function: Function, signatures: [Signature]) -> Expr {
 }
 
 // Supposes that no function gives anything, and then widens that until each body bears it out.
-// Going both ways in turn suits callees above or below their callers.
 fn signatures_of(program: Program) -> List<Signature> {
   claim are_for(result, program) and every at in 0..result.size { bears_out(program, result, at) }
 
-  var signatures = program.functions.map(function => Signature {
-    parameters: function.parameters.size,
-    result: :nothing,
-  })
+  var signatures = List<Signature>(), callers: List<Set<Size>> = program.functions.map(_ => Set())
+  for at, function in program.functions {
+    signatures.push(Signature { parameters: function.parameters.size, result: :nothing })
+    add_caller(at, function.body, edit callers)
+  }
 
-  var is_backward = true
   loop {
     decreases room(signatures)
 
-    if not widen(edit signatures, program, is_backward) { return signatures }
-    is_backward = not is_backward
+    if not widen(edit signatures, program, callers) { return signatures }
   }
 }
 
-// Returns whether any had to be widened.
-fn widen(edit signatures: List<Signature>, program: Program, is_backward: Bool) -> Bool {
+fn add_caller(caller: Size, expr: Expr, edit callers: List<Set<Size>>) {
+  if expr.form is :call(function, _) { callers[function].add(caller) }
+  for child in expr.children() { add_caller(caller, child, edit callers) }
+}
+
+// Looks at each function, and again at the callers of any that it widens. Returns whether it did.
+fn widen(edit signatures: List<Signature>, program: Program, callers: [Set<Size>]) -> Bool {
   proved require are_for(signatures, program)
   claim are_for(signatures, program)
   claim if result {
@@ -70,24 +73,25 @@ fn widen(edit signatures: List<Signature>, program: Program, is_backward: Bool) 
     every at in 0..signatures.size { bears_out(program, signatures, at) }
   }
 
-  var has_widened = false
-  for done in 0..signatures.size {
+  var pending = Set.of(List.filled_by(signatures.size, at => Size(at))), has_widened = false
+  while pending.size > 0 {
     invariant if has_widened {
       room(signatures) < room(old signatures)
     } else {
-      signatures == old signatures and every at in 0..signatures.size {
-        if (if is_backward { at >= signatures.size - done } else { at < done }) {
-          bears_out(program, signatures, at)
-        }
-      }
+      signatures == old signatures
+        and every at in 0..signatures.size { pending.has(at) or bears_out(program, signatures, at) }
     }
 
-    at = if is_backward { signatures.size - 1 - done } else { done }
+    decreases (room(signatures), pending.size)
+
+    at = copy pending.key_at(pending.size - 1)
+    _ = pending.swap_remove(at)
     before = signatures[at].result
     if before is :anything { continue }
     found = lean(program.functions[at].body, Scope.new(signatures[at].parameters), signatures).sort
     if before.joined(found) != before {
       signatures[at].result = before.joined(found)
+      pending.add_all(callers[at])
       has_widened = true
     }
   }

@@ -194,3 +194,15 @@ for last in 'x' '-x'; do
   if [ "$last" = x ]; then left='g0(x) * 1'; else left='g0(x)'; fi
   grep -qxF "def f(x) = $left" remaining.fun
 done
+
+# Nor does it matter in what order their copies were made. Here that's every other one first.
+awk 'BEGIN {
+  printf "def f(x) = all("
+  for (odd = 0; odd < 2; odd++) for (i = odd; i < 20000; i += 2) printf "g%d(0 * x), ", i
+  printf "g0(x) * 1)\ndef all("
+  for (i = 0; i < 20000; i++) printf "a%d, ", i
+  print "z) = z"
+  for (i = 0; i < 20000; i++) printf "def g%d(x) = if x > 0 then g%d(x - 1) else 0\n", i, i + 1
+  print "def g20000(x) = if x == 0 then 0 else x"
+}' > original.fun
+(ulimit -t 20 && expect_same_answer 5 -q)
