@@ -135,32 +135,34 @@ def go_1(n, s_1) = if n == 0 then s_1 else go_1(n - 1, s_1 * 3)
 ## What's proved, and what's tested
 
 src/meaning.stet defines the language. These are proved against it, for every program, choice of
-known inputs and limit. They start from the program's tree and the inputs' values, once those are
-parsed, and stop at the specialized program's tree.
+known inputs and limit. They cover the work after the program and its inputs have been read, and before
+the result is written out as text.
 
 - If the original ends, with a value or a failure, the specialized program ends in the same way on
   the remaining inputs. If the original runs forever, so does the specialized program. Both hold when
   a limit is reached, too, and where operations that change nothing are left out.
 - A call's arguments have the known values and known items that its copy expects.
-- No two functions of the specialized program are copies of the same function for the same known
-  values and known parts. That the same parts are always recorded in the same way is only tested.
-- Specializing never runs forever. That covers unfolding, the making of copies, and the fresh starts
-  after a limit is reached. It doesn't say how long they take, or rule out a crash.
-- The value or failure that `run` arrives at is the one that the definition gives.
+- A function never gets two copies for the same known values and known items. For a partly known list,
+  that relies on equal lists being recorded alike, which is only tested.
+- Specializing never runs forever. That covers unfolding, making copies, and starting again after a
+  limit is reached.
+- If `run` arrives at a value or a failure, it's the one that the language defines.
 
-The first of those leans on checks that are made on every call, and that would crash if they failed:
-that each variable and shared list is in scope where it's used, that an argument with known parts takes
-no work, and that a list which a copy needs whole is found in its argument.
+None of the proofs limits time or memory, or rules out a crash, such as running out of stack on a huge
+list. Three things that they rely on are checked each time that `mix` specializes, and it crashes if one
+is false: each variable and shared list is in scope where it's used, an argument with known parts takes
+no work, and a list that a copy needs whole is found in its argument.
 
-It's also checked on every call that the whole output, with its named constants and annotations, parses
-back to the specialized program. If it doesn't, nothing is printed. It's proved that a text which passes
-this check ends just as the original does, and that this text is what `specialize` prints.
+`mix` also reads its whole output back each time, with the named constants and annotations. If that isn't
+the specialized program, nothing is printed. It's proved that a text which passes this check ends just
+as the original does, and that this text is what `specialize` prints.
 
 The rest is only tested, on examples and on made-up programs. Those are compared with a separate, plain
 interpreter (src/model.tests), and with a plain model of what has to wait (src/decisions.tests).
 
-- The parser reads programs and inputs as the language says, each `NAME=VALUE` reaches its parameter,
-  and `run` prints the value that it arrived at.
+- The parser reads programs and inputs as the language says. Each `NAME=VALUE` reaches its parameter,
+  and `--entry` and the other options take effect.
+- `run` does arrive at an answer if the program has one, and prints it.
 - The output passes its check, unless it nests too deeply. Its entry asks for just the unknown inputs,
   and nothing crashes.
 - Just the large constants that would be repeated are named, so none is written twice. Naming changes
