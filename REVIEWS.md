@@ -82,3 +82,76 @@ README.md or NOTES.md allows each of these but the last. I tried them, and they 
   4 for `x=4`.
 - **`run` cuts the value of a `fail` at 60 bytes, and there's no way to see the rest.**
   `fail(["the order was refused, since the quantity is outside the allowed range", x])` never shows `x`.
+
+## 2027-01-07, at c69f742
+
+A second look at the same code, where the review above didn't go. I found no wrong answer and no crash.
+There's one slow case, and one fault in the annotated source. Times are taken as above.
+
+### What I tried
+- The annotations of 40,000 made-up programs, at small limits. Nothing that my own interpreter reached was
+  marked "never reached" or "never called", no reason named a known input, and no function had too many
+  copies.
+- The same programs against a build of 9626072, from before the ticket. The annotations and the copies were
+  always the same, and so was the code wherever it had none of the ticket's operations.
+- Regular expressions, string search, a Turing machine, a register machine, a sorting network, matrices,
+  decision trees and a schema check, most of them on both sides of a limit.
+- With annotations: 20,000 functions on one line, 30,000 parameters, 300,000 constants and a 10 MB text.
+  Also bad options and inputs, and 30 million tail calls, which ran in 14 MB.
+
+### Bugs
+1. **Compiling a large script with examples/interpreter.fun takes minutes, though no limit is reached.**
+   ```
+   python3 -c "
+   import json
+   def t(d, i):
+     if d == 0: return ['+', 'x', i]
+     return ['if', ['<', 'x', i], t(d - 1, i - 2 ** (d - 1)), t(d - 1, i + 2 ** (d - 1))]
+   print('def f(x) = interpret(rules, x)')
+   print('def rules =', json.dumps([t(14, 0)]))" | cat - examples/interpreter.fun > p.fun
+   mix specialize p.fun -q --copy-limit 20000
+   ```
+   This script is a decision tree of 750 KB, and needs one copy for each `if`. It should take a second or
+   two: with `evaluate([], head(script), x)` as the body of `interpret`, the very same code is printed in
+   1.4 s. But it took 479 s. With 13, 12 and 11 in place of 14, it took 67 s, 15 s and 3.5 s. There's no
+   counting loop and nothing runs away, so README.md's warning that the limits multiply doesn't apply.
+   At the default limits, passing a table of 50,000 items down through 2,000 functions took 10 s.
+
+2. **From line 10,000 on, the annotations underline the wrong characters.**
+   ```
+   python3 -c "print('\n' * 9999 + 'def f(k, x) = k * x')" > p.fun
+   mix specialize p.fun k=2
+   ```
+   Each mark should be under its expression, as it is on line 9,999. But each is one column to the left, so
+   the marks for `k` and `x` are under spaces. A table with an item on each line is enough to get there.
+   ```
+   # 10000 | def f(k, x) = k * x
+   #      |               ^^^^^ an operand needs the input `x`
+   #      |               - now
+   #      |                   ^ it needs the input `x`
+   ```
+
+### For the owner to decide
+The answers are right in the first three, and README.md or NOTES.md can be read to allow them.
+- **At the copy limit, a state can give way before the counter that's to blame.** Then both are passed at
+  run time, and nothing is specialized. That happens here, but with `% 5`, or with `later(0)` for `count`,
+  there's a copy for each state.
+  ```
+  def f(s) = go(0, 0, s)
+  def go(state, count, s) =
+    if is_empty(s) then count
+    else if head(s) then go(2 * state % 30, count + 1, tail(s))
+    else go((2 * state + 1) % 30, count + 1, tail(s))
+  ```
+- **A helper can lose its copies because of a loop's copies that are then thrown away.** Here
+  `clamp(x, 255)` gets no copy, since `top` "varies too much for 200 copies of `clamp`", though the
+  remaining program needs just that one. It does get it if the two sides of the `+` are swapped.
+  ```
+  def f(x) = [clamp(x, 255), sum(0, x)]
+  def sum(i, x) = if i > x then 0 else clamp(x, i) + sum(i + 1, x)
+  def clamp(x, top) = if x > top then top else x
+  ```
+- **One long list turns partly known lists off for the whole program.** With an accumulator of 5,000 unknown
+  items in another branch, README.md's `go(n, [x, 3])` is no longer specialized. With 3,000, it is.
+- **A text with a right-to-left mark (U+200F) is refused,** as "a control character", and has no escape.
+  Pasted Hebrew or Arabic may have one. Neither README.md nor NOTES.md says what a text can't hold.
