@@ -403,6 +403,34 @@ test "an operation that's left out is still marked as waiting" with scenarios {
   with_tool(() => { expect specialized(source, "k=2") == remaining })
 }
 
+test "the marks stay under their expressions from line 10,000 on" with scenarios {
+  start = """
+    # f(k = 2, x)
+    def f(x) = 2 * x
+
+    # Annotated source: --- is done now, ^^^ waits for run time, ... is never reached.
+    #
+    # f, with k known: specialized once
+    """
+  with_tool(() => {
+    expect specialized("{"\n".repeat(9_999)}def f(k, x) = k * x\n", "k=2") == """
+      {start}
+      # 10000 | def f(k, x) = k * x
+      #       |               ^^^^^ an operand needs the input `x`
+      #       |               - now
+      #       |                   ^ it needs the input `x`
+      """
+    expect specialized("{"\n".repeat(9_998)}def f(k, x) = k *\n  x\n", "k=2") == """
+      {start}
+      # 9999 | def f(k, x) = k *
+      #      |               ^^^ an operand needs the input `x`
+      #      |               - now
+      # 10000 |   x
+      #       |   ^ it needs the input `x`
+      """
+  })
+}
+
 test "an operation that catches a wrong type still does once it's specialized" with scenarios {
   with_tool(() => {
     write_file("left.fun", specialized(power, "n=1"))
