@@ -237,3 +237,47 @@ test "each reason for a made-up program is true, and so is each count" (seed: u3
     }
   }
 }
+
+// What a terminal shows in those columns of a line.
+fn in_columns(line: Str, first: Int, end: Int) -> Text {
+  var found = "", column = 0
+  for char in line.chars {
+    if first <= column < end { found.push_char(char) }
+    column += unicode.display_width("{char}")
+  }
+
+  found
+}
+
+test "each mark is under its expression, on whatever line that is" (seed: u32) {
+  var sample = samples.either(seed)
+  blank_lines = sample.pick([10, 100, 1_000, 10_000, 100_000]) - sample.pick([1, 2, 5])
+  source = "\n".repeat(blank_lines) + sample.source().replace(" else ", "\n  else ")
+  program = parser.parse_program(source)
+  notes = specializer.specialize(program, variants.of(0, sample.some_inputs()), limits).notes
+  listing = Listing { source, lines: scan.LineIndex.new(source), program, notes, limits }
+  for context, number in notes.contexts {
+    function = program.functions[context.function]
+    var remarks = List<Remark>(), row = "", marked: Size = 0
+    _ = listing.collect_remarks(function.body, number, edit remarks)
+    for line in listing.excerpt(function.span, remarks).lines() {
+      (margin, some(marks)) = line.cut('|') else panic("each line has a margin")
+      if margin.trim() != "#" {
+        row = line
+        continue
+      }
+
+      Remark { span, underline, .. } = remarks[marked]
+      marked += 1
+      first = line.size - marks.trim_start().size
+      end = first + marks.trim_start().cut(' ').0.count(underline)
+      written = source[span.start..span.end]
+      above = in_columns(row, first, end)
+      expect source[..span.start].ends_with(in_columns(row, margin.size + 2, first))
+      expect above == written or (written.starts_with(above) and row.ends_with(above))
+      expect not above.is_empty()
+    }
+
+    expect marked == remarks.size
+  }
+}
