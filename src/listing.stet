@@ -190,14 +190,15 @@ fn Listing.excerpt(self, span: Span, remarks: [Remark]) -> Text {
   while start < span.end {
     (row, _) = @source[start..span.end].first_bytes(max_row_bytes).cut('\n')
     end = start + row.size
-    out.add("# {"{@lines.line_at(start)}".pad_start(4)} | {shown(row)}".trim_end())
+    number = "{@lines.line_at(start)}".pad_start(4)
+    out.add("# {number} | {shown(row)}".trim_end())
     out.add("\n")
     while remarks.get(next) is some(remark) and remark.span.start < end {
       margin = " ".repeat(width(@source[start..remark.span.start]))
       underline = remark.underline.repeat(
         width(@source[remark.span.start..min(remark.span.end, end)].trim_end())
       )
-      out.add("#      | {margin}{underline} {remark.message}\n")
+      out.add("# {" ".repeat(number.size)} | {margin}{underline} {remark.message}\n")
       next += 1
     }
 
