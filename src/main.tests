@@ -441,6 +441,30 @@ test "an operation that catches a wrong type still does once it's specialized" w
   })
 }
 
+test "a state machine that also counts gets a copy for each state" with scenarios {
+  (states, parameters, next) = each(
+    (30, "state, count", "STATE % 30, count + 1"),
+    (40, "count, state", "count + 1, STATE % 40"),
+  )
+  source = """
+    def f(s) = go(0, 0, s)
+    def go({parameters}, s) =
+      if is_empty(s) then count
+      else if head(s) then go({next.replace("STATE", "2 * state")}, tail(s))
+      else go({next.replace("STATE", "(2 * state + 1)")}, tail(s))
+    """
+  copies = List.filled_by(states, state => """
+    # go({parameters.replace("state", "state = {state}")}, s)
+    def go_{state + 1}(count, s) =
+      if is_empty(s) then count
+      else if head(s) then go_{2 * state % states + 1}(count + 1, tail(s))
+      else go_{(2 * state + 1) % states + 1}(count + 1, tail(s))
+    """)
+  with_tool(() => {
+    expect specialized(source, "-q") == "# f(s)\ndef f(s) = go_1(0, s)\n\n{copies.join("\n\n")}"
+  })
+}
+
 test "a loop that's within the default limit is computed" with scenarios {
   with_tool(() => {
     write_file("sum.fun", "def sum(n, a, step) = if n == 0 then a else sum(n - 1, a + step, step)")
