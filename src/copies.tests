@@ -145,6 +145,48 @@ test "only what varies gives way, whether that's a known value or a list" {
     == ["# go(n, s = [?, 3], i, k)", comment]
 }
 
+type States = Int where 1 <= it <= 64
+type Holder = alone | in_list
+
+fn Holder.holding(self, value: Str) -> Text {
+  if self is :alone { value } else { "[{value}, s]" }
+}
+
+fn Holder.held_in(self, name: Str) -> Text {
+  if self is :alone { name } else { "head({name})" }
+}
+
+test "a counter costs a state machine none of its copies" (
+  states: States,
+  state_holder: Holder,
+  count_holder: Holder,
+  is_state_first: Bool,
+  has_three_ways: Bool,
+  counts_by_list: Bool,
+) {
+  (zero, one_more) = if counts_by_list { ("[]", "1 ::") } else { ("0", "1 +") }
+  ways = if has_three_ways { 3 } else { 2 }
+  counted = count_holder.holding("{one_more} {count_holder.held_in("count")}")
+  steps = List.filled_by(ways, way => {
+    next = state_holder.holding("({ways} * {state_holder.held_in("state")} + {way}) % {states}")
+    arguments = if is_state_first { "{next}, {counted}" } else { "{counted}, {next}" }
+    "if head(s) == {way} then go({arguments}, 7, tail(s)) else"
+  })
+
+  // The copies should be the same as if the user had said that the count is to wait.
+  [found, wanted] = [zero, "later({zero})"].map(start => {
+    (state, count) = (state_holder.holding("0"), count_holder.holding(start))
+    source = """
+      def f(s) = go({if is_state_first { "{state}, {count}" } else { "{count}, {state}" }}, 7, s)
+      def go({if is_state_first { "state, count" } else { "count, state" }}, k, s) =
+        {steps.join(" ")} k
+      """
+    specialized(source, copies: 200).lines().filter(line => line.starts_with("# go")).join("\n")
+  }) else panic("there are two")
+
+  expect found == wanted and found.count("# go") == states
+}
+
 test "a parameter may take 1,000 unknown items, and past that its lists are all passed whole" {
   (count, is_split) = each((1_000, true), (1_001, false))
   list = each("[{"x, ".repeat(count)}]", "repeat({count}, x)")
