@@ -78,8 +78,13 @@ the value would mean there, unless a parameter or a `let` hides it.
   copy is still specialized for the known arguments that its recursion doesn't change. There are
   fixed limits on depth and size too, which NOTES.md gives, so a loop of over about 16,000 rounds
   is never unfolded.
-- If a function would need more than `--copy-limit` copies (200), the parameter that varies most is
-  passed at run time instead.
+- If a function would need more than `--copy-limit` copies (200), the parameter that was the last to
+  take a new value is passed at run time instead, and specializing starts again. Of several, it's the
+  one that has taken the most values. So a counter gives way, and a state that has run out of new
+  values doesn't. That falls short where a state or a setting takes a new value after the counter's
+  last: it gives way first, and isn't tried again. A machine that counts its steps and goes one of two
+  ways in each may lose its states if it has over 73. Then raise the limit, or start the count at
+  `later(0)`.
 - A list or a text of over 60 bytes that would be written at two or more places is defined once, after
   the last function, as `constant_1`, `constant_2` and so on. Only whole constants count, and not their
   parts. One that ends a list counts too, as in `x :: constant_1`.
@@ -128,8 +133,9 @@ def go_1(n, s_1) = if n == 0 then s_1 else go_1(n - 1, s_1 * 3)
 - A list is only built if it's needed whole, and then no more often than the original built it.
 - A copy takes each unknown item as a parameter. If it needs the list whole, it's passed that too.
 - At the unfolding limit, a partly known list that the recursion changes is passed whole.
-- If it's partly known lists that take a function past `--copy-limit`, the parameter whose lists vary
-  most gives way. First the known items that keep changing become unknown. If that isn't enough, its
+- If it's partly known lists that take a function past `--copy-limit`, the parameter that was the last
+  to take a new one gives way, by the same rule. First the known items that keep changing become
+  unknown, and a state that's in the same list as a counter may go with it. If that isn't enough, its
   partly known lists are passed whole. So are those of a parameter with over 1,000 unknown items.
 
 ## What's proved, and what's tested

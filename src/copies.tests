@@ -145,6 +145,20 @@ test "only what varies gives way, whether that's a known value or a list" {
     == ["# go(n, s = [?, 3], i, k)", comment]
 }
 
+test "the parameter that took a new value last gives way, or of two, the one with more values" {
+  (last, comments) = each(
+    ("1, 2", "# g(x, a = 1, b) # g(x, a = 2, b) # g(x, a = 3, b)"),
+    ("4, 1", "# g(x, a, b = 1)"),
+    ("4, 2", "# g(x, a, b = 1) # g(x, a, b = 2)"),
+  )
+  source = """
+    def f(x) = [g(x, 1, 1), g(x, 2, 1), g(x, 3, 1), g(x, {last})]
+    def g(x, a, b) = if x then a else b
+    """
+  remaining = specialized(source, copies: 3)
+  expect remaining.lines().filter(line => line.starts_with("# g")).join(" ") == comments
+}
+
 type States = Int where 1 <= it <= 64
 type Holder = alone | in_list
 

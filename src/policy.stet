@@ -94,11 +94,12 @@ pub fn Policy.for_fewer_copies(self, copies: [Variant], limit: Size) -> Policy {
   alone = copies.map(variant => variant.known.map(shape => wholly_known(shape)))
   knowing = Set.of(alone.filter(known => known.any(shape => shape is :known(_))))
   if knowing.size > limit and knowing.has(alone[alone.size - 1]) {
-    return @passing(most_varied(copies, @steady, are_partly_known: false), copies[0].known.size)
+    return @passing(last_to_vary(copies, @steady, are_partly_known: false), copies[0].known.size)
   }
 
-  parameter = most_varied(copies, @split, are_partly_known: true)
-  changing = items.changing(shapes_at(copies, parameter.position, are_partly_known: true).keys())
+  parameter = last_to_vary(copies, @split, are_partly_known: true)
+  firsts = first_to_have_each(copies, parameter.position, are_partly_known: true)
+  changing = items.changing(firsts.map(at => copies[at].known[parameter.position]))
   if changing.is_empty() or @hidings_left == 0 { return @passing_whole(parameter) }
 
   var next = copy self
@@ -111,30 +112,38 @@ fn wholly_known(shape: Shape) -> Shape {
   if shape is :known(_) { shape } else { :unknown }
 }
 
-// A counter takes a new value in each copy, and a setting doesn't, so this picks the counter.
-fn most_varied(copies: [Variant], among: Set<Parameter>, are_partly_known: Bool) -> Parameter {
+// A counter never runs out of new values, and a state does, though it may have more of them so far.
+// So this picks the parameter that took a new value last, and of several, the one with the most.
+fn last_to_vary(copies: [Variant], among: Set<Parameter>, are_partly_known: Bool) -> Parameter {
   claim among.has(result)
 
-  var best: Parameter? = none, most_values = 0
+  var best: Parameter? = none, highest = (0, 0)
   for position in 0..copies[0].known.size {
     parameter = Parameter { function: copies[0].function, position }
-    values = shapes_at(copies, position, are_partly_known).size
-    if values > most_values and among.has(parameter) {
+    firsts = first_to_have_each(copies, position, are_partly_known)
+    latest = firsts.last() else continue
+    if (latest, firsts.size) > highest and among.has(parameter) {
       best = parameter
-      most_values = values
+      highest = (latest, firsts.size)
     }
   }
 
   best else panic("the copies differ in a parameter that hasn't given way")
 }
 
-fn shapes_at(copies: [Variant], position: Size, are_partly_known: Bool) -> Set<Shape> {
-  all = copies.map(variant => variant.known[position])
-  Set.of(all.filter(shape => if are_partly_known {
-    shape is :pair(_, _)
-  } else {
-    shape is :known(_)
-  }))
+// Which of the copies were the first to have each of a parameter's values, or each of its lists.
+fn first_to_have_each(copies: [Variant], position: Size, are_partly_known: Bool) -> List<Int> {
+  var seen = Set<Shape>(), firsts = List<Int>()
+  for at, variant in copies {
+    shape = variant.known[position]
+    counts = if are_partly_known { shape is :pair(_, _) } else { shape is :known(_) }
+    if counts and not seen.has(shape) {
+      seen.add(shape)
+      firsts.push(at)
+    }
+  }
+
+  firsts
 }
 
 // The function's lists may only have given way because of this parameter, so they get another try.
