@@ -465,6 +465,16 @@ test "a state machine that also counts gets a copy for each state" with scenario
   })
 }
 
+test "a lookup in a table that's longer than the copy limit is left for run time" with scenarios {
+  at = "def at(l, i) = if i == 0 then head(l) else at(tail(l), i - 1)"
+  digits = "[{List.filled_by(300, i => "{i % 10}").join(", ")}]"
+  with_tool(() => {
+    remaining = specialized("def f(i) = at(table, i)\n{at}\ndef table = {digits}\n", "-q")
+    expect remaining.replace("\n      ", " ")
+      == "# f(i)\ndef f(i) =\n  at({digits}, i)\n\n# at(l, i)\n{at}"
+  })
+}
+
 test "a loop that's within the default limit is computed" with scenarios {
   with_tool(() => {
     write_file("sum.fun", "def sum(n, a, step) = if n == 0 then a else sum(n - 1, a + step, step)")
