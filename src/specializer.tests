@@ -504,3 +504,32 @@ test "code that's thrown away leaves no memory behind, whatever it waited for" {
     """
   expect calls_in_little_memory(source) > 130_000
 }
+
+// The first parameter is unknown, and each list that's given ends in `long`. The megabyte leaves
+// too little stack for anything to recurse along that.
+fn check_with_long_lists(seed: u32, long: Value) {
+  var sample = samples.new(seed, is_about_lists: true), known: List<Value?> = [none]
+  for input in sample.inputs()[1..] {
+    start = samples.to_value(input)
+    var value = if start.is_list() { copy long } else { copy start }
+    for item in reverse start.items() { value = values.prepend(item, value) }
+    known.push(value)
+  }
+
+  program = sample.program()
+  limits = Limits { unfolding: sample.pick([Size(0), 5]), copies: sample.pick([Size(1), 4]) }
+  remaining = tasks.isolated(limits: tasks.Limits { memory: 1 << 20 }, () => {
+    specialize(program, variants.of(0, known), limits).program
+  })
+
+  all = known.map(given => given else :number(2))
+  before = machine.run(program, 0, all, max_steps: 2_000) catch _ { return }
+  expect machine.run(remaining, 0, [:number(2)], max_steps: 1_000_000).answer == before.answer
+}
+
+test "a made-up program is specialized however long its known lists are" (seed: u32) {
+  set_time_limit(120s)
+  var long: Value = :empty
+  for item in 0..110_000 { long = values.prepend(:number(item % 10), long) }
+  for step in 0..10 { check_with_long_lists(seed +% u32(step), long) }
+}
