@@ -144,6 +144,29 @@ test "a script with many tests is compiled too" with scenarios {
   })
 }
 
+test "a script that's a tree of tests gets a copy for each" with scenarios {
+  low = `["if", ["<", "x", -2], ["+", "x", -3], ["+", "x", -1]]`
+  high = `["if", ["<", "x", 2], ["+", "x", 1], ["+", "x", 3]]`
+  start =
+    "def f(x) = interpret(rules, x)\ndef rules = [[\"if\", [\"<\", \"x\", 0], {low}, {high}]]\n"
+  script = `script = [["if", ["<", "x", 0], ["if", ["<", "x", -2], ["+", "x", -3]...`
+  with_tool(() => {
+    expect specialized(start + interpreter.utf8_lossy(), "-q") == """
+      # f(x)
+      def f(x) = evaluate_1(x)
+
+      # evaluate({script}, term = ["if", ["<", "x", 0], ["if", ["<", "x", -2], ["+", "x", -3],..., x)
+      def evaluate_1(x) = if x < 0 then evaluate_2(x) else evaluate_3(x)
+
+      # evaluate({script}, term = {low}, x)
+      def evaluate_2(x) = if x < -2 then x + -3 else x + -1
+
+      # evaluate({script}, term = {high}, x)
+      def evaluate_3(x) = if x < 2 then x + 1 else x + 3
+      """
+  })
+}
+
 test "a matcher that's specialized for a pattern accepts the same paths" with scenarios {
   (path, answer) = each(
     (`["src", "a", "test"]`, "true\n"),
