@@ -1,20 +1,28 @@
 // The values that a program computes with, and how they're written.
+import fnv
+import splitmix
 
 // A list is a chain of shared pairs, so copying any value takes constant time.
-pub type Value = number(Int) | truth(Bool) | text(Frozen<Text>) | empty | pair(Frozen<Pair>)
+pub type Value = number(Int) | truth(Bool) | text(Frozen<Wording>) | empty | pair(Frozen<Pair>)
 
 // `tail` is always a list. Sharing lets a value double at each step, so a pair stores its measures:
 // working them out could take longer than anyone would wait. `==` compares them too, so only this
 // module may make a pair: with a wrong measure, equal lists would differ and get a copy each.
+// The digest comes first, so that `==` stops there for most lists that differ.
 pub type Pair {
+  digest: u64,
   weight: Measure,
   nesting: Measure,
   pub readonly head: Value,
   pub readonly tail: Value,
 }
   claim @tail is :empty | :pair(_)
+  claim @digest == combined(@head.digest(), @tail.digest())
   claim @weight == min(1 + @head.weight() + @tail.weight(), max_measure)
   claim @nesting == min(max(1 + @head.nesting(), @tail.nesting()), max_measure)
+
+pub type Wording { digest: u64, contents: Text }
+  claim @digest == fnv.hash_64(@contents)
 
 // A measure stops growing at a count that's far too large to print.
 pub type Measure = Int where 0 <= it <= max_measure
@@ -33,7 +41,7 @@ const bytes_per_item = 16
 pub fn Value.weight(self) -> Measure {
   match self {
     :pair(pair) => pair.weight
-    :text(contents) => contents.value.size / bytes_per_item
+    :text(wording) => wording.contents.size / bytes_per_item
     :number(_) | :truth(_) | :empty => 0
   }
 }
@@ -42,6 +50,22 @@ pub fn Value.weight(self) -> Measure {
 pub fn Value.nesting(self) -> Measure {
   if self is :pair(pair) { pair.nesting } else { 0 }
 }
+
+// Equal values have the same digest, and others seldom do. It takes constant time, where a Map's
+// own hash would recurse through the whole value.
+pub fn Value.digest(self) -> u64 {
+  match self {
+    :pair(pair) => pair.digest
+    :text(wording) => wording.digest
+    :number(number) => u64.wrap(number)
+    // These keep clear of the numbers that programs tend to have.
+    :truth(truth) => splitmix.mix(if truth { 1 } else { 2 })
+    :empty => splitmix.mix(3)
+  }
+}
+
+// The digest of one thing that's followed by another.
+pub fn combined(first: u64, rest: u64) -> u64 { splitmix.mix(first *% splitmix.increment +% rest) }
 
 pub fn Value.is_list(self) -> Bool { self is :empty | :pair(_) }
 
@@ -58,7 +82,9 @@ pub fn Value.items(self) -> List<Value> {
   items
 }
 
-pub fn text(contents: Str) -> Value { :text(Frozen.of(copy contents)) }
+pub fn text(contents: Str) -> Value {
+  :text(Frozen.of(Wording { digest: fnv.hash_64(contents), contents }))
+}
 
 pub fn prepend(head: Value, tail: Value) -> Value {
   require tail.is_list()
@@ -66,7 +92,8 @@ pub fn prepend(head: Value, tail: Value) -> Value {
 
   weight = min(1 + head.weight() + tail.weight(), max_measure)
   nesting = min(max(1 + head.nesting(), tail.nesting()), max_measure)
-  :pair(Frozen.of(Pair { weight, nesting, head, tail }))
+  digest = combined(head.digest(), tail.digest())
+  :pair(Frozen.of(Pair { digest, weight, nesting, head, tail }))
 }
 
 // Compares two values, however long or deeply nested they are.
@@ -121,7 +148,7 @@ fn Value.source_up_to(self, room: Int) -> Text {
       match value {
         :number(number) => out.add_int(number)
         :truth(truth) => out.add("{truth}")
-        :text(contents) => out.add(quoted(contents.value))
+        :text(wording) => out.add(quoted(wording.contents))
         :empty => out.add("[]")
         :pair(pair) => {
           out.add("[")

@@ -36,3 +36,13 @@ test "deep values are compared and written" {
   expect not are_equal(deep, nested(99_999, :number(1)))
   expect deep.source() == "[".repeat(100_000) + "1" + "]".repeat(100_000)
 }
+
+test "small values that differ have different digests, whatever their items' order and nesting" {
+  var all: List<Value> = [:number(0), :number(1), :truth(true), :truth(false), text(""), text("a")]
+  for _ in 0..2 {
+    pairs = all.flat_map(first => all.map(second => list([first, second])))
+    all = Set.of(all + pairs + all.map(only => list([only])) + [Value.empty]).keys()
+  }
+
+  expect all.size > 2_000 and Set.of(all.map(value => value.digest())).size == all.size
+}
