@@ -1,4 +1,5 @@
 // The copies that the specialized program is made of, and which copy each call goes to.
+import ./catalog { Catalog }
 import ./meaning
 import ./notes { Cause }
 import ./policy { Policy }
@@ -11,18 +12,14 @@ import ./variants { Part, Variant, unknown_before }
 // A function has reached a limit on its copies, and under this policy it may not.
 pub data StartAgain { policy: Policy }
 
-// A copy's number is its position in `variants`.
 pub type Copies {
-  pub readonly variants: List<Variant> = [],
+  pub readonly variants: Catalog<Variant> = Catalog.new(),
   pub readonly causes: List<List<Cause>> = [],  // Why each copy's first caller left its parameters.
-  numbers: Map<Variant, Size> = Map(),
   pub readonly policy: Policy,
   limit: Size,
   allowances: List<Size>,    // How many more copies each function may have.
   fallbacks: List<Variant>,  // Each function's variant that knows nothing.
 }
-  claim every number, variant in @variants { @numbers.get(variant) == number }
-  claim every variant, number in @numbers { @variants.get(number) == variant }
 
 // Each copy's variant, and the lists that it's passed whole.
 pub spec data Callees { variants: List<Variant>, wholes: List<List<Part>> }
@@ -112,7 +109,7 @@ pub spec fn are_wholes(parts: [Part], known: [Shape], arguments: [Expr], lists: 
 pub spec fn Copies.room(self) -> Int {
   claim result >= 0
 
-  @allowances.sum() + @fallbacks.count(fallback => not @numbers.has(fallback))
+  @allowances.sum() + @fallbacks.count(fallback => not @variants.entries.has(fallback))
 }
 
 // The entry is copy 0, and keeps all of its known values.
@@ -123,7 +120,7 @@ pub fn Copies.new(
   policy: Policy,
   limit: Size,
 ) -> Copies {
-  claim result.variants == [entry] and identical(result.policy, policy)
+  claim result.variants.entries == [entry] and identical(result.policy, policy)
 
   var fallbacks = List<Variant>()
   for function, original in program.functions {
@@ -138,15 +135,15 @@ pub fn Copies.new(
 // Makes sure that there's a copy for the call, and returns its number. There's always room for the
 // copy that knows nothing, which any call can fall back on.
 pub fn Copies.request(edit self, call: WaitingCall) -> Size {
-  claim (old @variants).is_prefix_of(@variants) and identical(@policy, old @policy)
-  claim @variants.size + @room() <= (old @variants).size + (old self).room()
+  claim (old @variants.entries).is_prefix_of(@variants.entries) and identical(@policy, old @policy)
+  claim @variants.entries.size + @room() <= (old @variants.entries).size + (old self).room()
   claim if fails StartAgain { policy } { policy.is_below(@policy) }
 
   variant = @variant_for(call.function, call.arguments.map(argument => argument.code()))
-  if @numbers.get(variant) is some(number) { return number }
+  if @variants.number_of(variant) is some(number) { return number }
   if @policy.for_fewer_items(variant) is some(policy) { fail StartAgain { policy } }
   if @allowances[call.function] == 0 and variant != @fallbacks[call.function] {
-    siblings = @variants.filter(other => other.function == call.function) + [variant]
+    siblings = @variants.entries.filter(other => other.function == call.function) + [variant]
     fail StartAgain { policy: @policy.for_fewer_copies(siblings, @limit) }
   }
 
@@ -158,7 +155,7 @@ pub fn Copies.request(edit self, call: WaitingCall) -> Size {
   }
 
   @add(variant, causes)
-  @variants.size - 1
+  @variants.entries.size - 1
 }
 
 // `hidden` is the reason for anything that the argument knows and the shape doesn't.
@@ -184,7 +181,7 @@ fn add_cause(item: Residue, hidden: Cause, edit causes: List<Cause>) {
 // lists that each copy needs whole, and `slots` is the number of variables in scope.
 pub fn Copies.link(self, wholes: [List<Part>], expr: Expr, slots: Size) -> Expr {
   decreases (meaning.size(expr), 0)
-  claim Callees { variants: @variants, wholes }.are_linked(expr, result, slots)
+  claim Callees { variants: @variants.entries, wholes }.are_linked(expr, result, slots)
 
   if expr.label is not none and residues.is_inert(expr, slots) { return expr }
   match expr.form {
@@ -206,7 +203,7 @@ pub fn Copies.link(self, wholes: [List<Part>], expr: Expr, slots: Size) -> Expr 
     }
     :call(function, arguments) => {
       variant = @variant_for(function, arguments.value)
-      number = @numbers.get(variant) else panic("a call is requested before it's linked")
+      number = @variants.number_of(variant) else panic("a call is requested before it's linked")
       items = @passed(wholes, variant.known, arguments.value, slots)
       lists = wholes_in(wholes[number], variant.known, arguments.value)
       syntax.call(expr.span, number, items + lists)
@@ -223,7 +220,7 @@ fn Copies.passed(
 ) -> List<Expr> {
   proved require all_fit(known, arguments)
   decreases (1 + meaning.total_size(arguments), 0)
-  spec callees = Callees { variants: @variants, wholes }
+  spec callees = Callees { variants: @variants.entries, wholes }
   claim callees.are_passed(known, arguments, arguments.size, result, slots)
 
   var passed = List<Expr>()
@@ -266,13 +263,12 @@ fn Copies.variant_for(self, function: Size, arguments: [Expr]) -> Variant {
 }
 
 fn Copies.add(edit self, variant: Variant, causes: [Cause]) {
-  proved require not @numbers.has(variant)
+  proved require not @variants.entries.has(variant)
   claim if ((old @allowances).get(variant.function) else 0) > 0 or (old @fallbacks).has(variant) {
     @room() < (old self).room()
   }
 
-  @numbers[variant] = @variants.size
-  @variants.push(variant)
+  _ = @variants.add(variant)
   @causes.push(copy causes)
   if @allowances[variant.function] > 0 and variant != @fallbacks[variant.function] {
     @allowances[variant.function] -= 1

@@ -3,6 +3,7 @@ import ./inputs
 import ./machine
 import ./parser
 import ./specializer { Limits }
+import ./values
 
 fn specialized(source: Str, words: [Text] = [], copies: Size = 20) -> Text {
   program = parser.parse_program(source)
@@ -35,6 +36,15 @@ test "each item is passed from left to right, used or not, by a name that's free
     # g(e = [[?, 1], ?, [[?]]], e_2, z)
     def g_1(e_1, e_3, e_4, e_2, z) = if z then e_3 else e_2
     """
+}
+
+test "arguments that have the same digest still get a copy each" {
+  twin = Int.wrap(values.text("a").digest())
+  source = """
+    def f(x) = [g(x, "a"), g(x, {twin}), g(x, ["a"]), g(x, [{twin}]), g(x, {twin}), g(x, ["a"])]
+    def g(x, k) = if x then k else 0
+    """
+  expect specialized(source).contains("[g_1(x), g_2(x), g_3(x), g_4(x), g_2(x), g_3(x)]")
 }
 
 test "a copy that needs a list whole is passed it, and still uses what's known of it" {

@@ -1,4 +1,5 @@
 // What the copies of a function may know of each of its parameters. At a limit, they know less.
+import ./catalog { Catalog }
 import ./items { Item }
 import ./needs { Needs }
 import ./notes { Cause }
@@ -91,9 +92,13 @@ pub fn Policy.for_fewer_items(self, variant: Variant) -> Policy? {
 pub fn Policy.for_fewer_copies(self, copies: [Variant], limit: Size) -> Policy {
   claim result.is_below(self)
 
-  alone = copies.map(variant => variant.known.map(shape => wholly_known(shape)))
-  knowing = Set.of(alone.filter(known => known.any(shape => shape is :known(_))))
-  if knowing.size > limit and knowing.has(alone[alone.size - 1]) {
+  alone = copies.map(variant => wholly_known(variant))
+  var knowing = Catalog<Variant>.new()
+  for variant in alone {
+    if not variant.knows_nothing() { _ = knowing.add(variant) }
+  }
+
+  if knowing.entries.size > limit and not alone[alone.size - 1].knows_nothing() {
     return @passing(last_to_vary(copies, @steady, are_partly_known: false), copies[0].known.size)
   }
 
@@ -108,8 +113,9 @@ pub fn Policy.for_fewer_copies(self, copies: [Variant], limit: Size) -> Policy {
   next
 }
 
-fn wholly_known(shape: Shape) -> Shape {
-  if shape is :known(_) { shape } else { :unknown }
+fn wholly_known(variant: Variant) -> Variant {
+  known = variant.known.map(shape => if shape is :known(_) { shape } else { Shape.unknown })
+  Variant { ..variant, known }
 }
 
 // A counter never runs out of new values, and a state does, though it may have more of them so far.
@@ -133,14 +139,11 @@ fn last_to_vary(copies: [Variant], among: Set<Parameter>, are_partly_known: Bool
 
 // Which of the copies were the first to have each of a parameter's values, or each of its lists.
 fn first_to_have_each(copies: [Variant], position: Size, are_partly_known: Bool) -> List<Int> {
-  var seen = Set<Shape>(), firsts = List<Int>()
+  var seen = Catalog<Shape>.new(), firsts = List<Int>()
   for at, variant in copies {
     shape = variant.known[position]
     counts = if are_partly_known { shape is :pair(_, _) } else { shape is :known(_) }
-    if counts and not seen.has(shape) {
-      seen.add(shape)
-      firsts.push(at)
-    }
+    if counts and seen.add(shape) { firsts.push(at) }
   }
 
   firsts

@@ -1,6 +1,7 @@
 // What a copy knows about one of its arguments.
 part proofs/shapes
 
+import ./catalog { Digested }
 import ./meaning
 import ./residues { are_halves, value_of }
 import ./syntax { Expr }
@@ -9,6 +10,25 @@ import ./values { Value }
 
 // A `pair` is a list with an unknown item in it somewhere. Its tail is never `unknown`.
 pub type Shape = unknown | known(Value) | pair(head: Frozen<Shape>, tail: Frozen<Shape>)
+
+pub Shape is Digested {
+  fn digest(self) -> u64 {
+    match self {
+      :unknown => 1 << 62  // This is a number that's seldom known.
+      :known(value) => value.digest()
+      :pair(head, tail) => values.combined(head.value.digest(), tail.value.digest())
+    }
+  }
+
+  // A partly known list is never too long for `==`.
+  fn is_same_as(self, other: Shape) -> Bool {
+    if self is :known(ours) and other is :known(theirs) {
+      values.are_equal(ours, theirs)
+    } else {
+      self == other
+    }
+  }
+}
 
 // The way to a list that's inside another. The last step is the outermost here.
 pub type Path = whole | head(Frozen<Path>) | tail(Frozen<Path>)

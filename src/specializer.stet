@@ -107,25 +107,25 @@ fn attempt(
 ) -> Specialized {
   claim if succeeds {
     result.has_one_copy_each(program)
-      and copies.variants.is_prefix_of(result.variants)
+      and copies.variants.entries.is_prefix_of(result.variants)
       and every wholes in result.wholes.first_items(1) { wholes.is_empty() }
   }
 
   claim if fails StartAgain { policy } { policy.is_below(copies.policy) }
 
   var reduced = List<Reduced>(), notes = Notes.new(), callers = Map<Size, Set<Size>>()
-  while reduced.size < copies.variants.size {
+  while reduced.size < copies.variants.entries.size {
     invariant every number, one in reduced {
-      is_body_for(program, copies.variants[number], one.body)
-        and one.given.is_for(copies.variants[number])
+      is_body_for(program, copies.variants.entries[number], one.body)
+        and one.given.is_for(copies.variants.entries[number])
     }
 
-    decreases copies.variants.size + copies.room() - reduced.size
+    decreases copies.variants.entries.size + copies.room() - reduced.size
 
     next = reduced.size
     var one = reducer.reduce(
       program,
-      copies.variants[next],
+      copies.variants.entries[next],
       copies.causes[next],
       copies.policy,
       limits.unfolding,
@@ -142,17 +142,17 @@ fn attempt(
 
   wholes = wholes_needed(copies, reduced, callers)
   var functions = List<Function>()
-  spec callees = Callees { variants: copies.variants, wholes }
+  spec callees = Callees { variants: copies.variants.entries, wholes }
   spec var all_linked: List<Expr> = []
-  for number, name in names(program, copies.variants) {
+  for number, name in names(program, copies.variants.entries) {
     invariant functions.size == number and all_linked.size == number
     invariant every at in 0..number {
-      functions[at].parameters.size == count_passed(copies.variants[at], wholes[at])
+      functions[at].parameters.size == count_passed(copies.variants.entries[at], wholes[at])
         and callees.are_linked(reduced[at].body, all_linked[at], reduced[at].given.slots)
-        and is_finished(copies.variants[at], wholes[at], all_linked[at], functions[at].body)
+        and is_finished(copies.variants.entries[at], wholes[at], all_linked[at], functions[at].body)
     }
 
-    variant = copies.variants[number]
+    variant = copies.variants.entries[number]
     original = program.functions[variant.function]
     given = reduced[number].given
     linked = copies.link(wholes, reduced[number].body, given.slots)
@@ -175,7 +175,7 @@ fn attempt(
 
   Specialized {
     program: specialized,
-    variants: copies.variants,
+    variants: copies.variants.entries,
     wholes,
     notes,
     unfolded_calls: effort.unfolded_calls,

@@ -1,4 +1,5 @@
 // What a function is specialized for, and what it means for a body to do that job.
+import ./catalog { Digested }
 import ./meaning
 import ./reducer { calls_per_body }
 import ./shapes { Path, Shape }
@@ -7,6 +8,23 @@ import ./values { Value }
 
 // A function, and what's known of each of its parameters.
 pub data Variant { function: Size, known: List<Shape> }
+
+pub Variant is Digested {
+  fn digest(self) -> u64 {
+    var digest = u64(@function)
+    for shape in @known { digest = values.combined(shape.digest(), digest) }
+    digest
+  }
+
+  fn is_same_as(self, other: Variant) -> Bool {
+    if @function != other.function or @known.size != other.known.size { return false }
+    for position, shape in @known {
+      if not shape.is_same_as(other.known[position]) { return false }
+    }
+
+    true
+  }
+}
 
 // A partly known list that's an argument, or is inside one.
 pub data Part { position: Size, path: Path }
