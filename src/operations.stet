@@ -11,7 +11,7 @@ import ./tidy { Setting }
 import ./values
 
 // A few calls can build a list that's too large to print, so past these it's built at run time.
-const max_built_weight = 100_000
+pub const max_built_weight = 100_000
 pub const max_built_nesting = 1_000
 
 pub fn unary(span: Span, operator: Unary, operand: Residue) -> Outcome {

@@ -3,6 +3,7 @@ part proofs/shapes
 
 import ./catalog { Digested }
 import ./meaning
+import ./operations { max_built_weight }
 import ./residues { are_halves, value_of }
 import ./syntax { Expr }
 import ./tidy { Setting }
@@ -20,10 +21,11 @@ pub Shape is Digested {
     }
   }
 
-  // A partly known list is never too long for `==`.
+  // A partly known list is never too long for `==`. Copies are looked up outside any unfolding, so
+  // the stack has as much room for a known one.
   fn is_same_as(self, other: Shape) -> Bool {
     if self is :known(ours) and other is :known(theirs) {
-      values.are_equal(ours, theirs)
+      values.are_equal(ours, theirs, levels: max_built_weight)
     } else {
       self == other
     }
@@ -243,6 +245,14 @@ fn Shape.source(self) -> Text {
   match self {
     :unknown => "?"
     :known(value) => value.summary()
-    :pair(_, _) => "[{(@list_items() else []).map(item => item.source()).join(", ")}]"
+    :pair(_, _) => {
+      var items = List<Text>(), rest = copy self
+      while items.size < values.max_summary_bytes and rest.halves() is some((head, tail)) {
+        items.push(head.source())
+        rest = tail
+      }
+
+      "[{items.join(", ")}]"
+    }
   }
 }

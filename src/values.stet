@@ -10,14 +10,16 @@ pub type Value = number(Int) | truth(Bool) | text(Frozen<Wording>) | empty | pai
 // module may make a pair: with a wrong measure, equal lists would differ and get a copy each.
 // The digest comes first, so that `==` stops there for most lists that differ.
 pub type Pair {
-  digest: u64,
+  digest: u32,
+  depth: Depth,
   weight: Measure,
   nesting: Measure,
   pub readonly head: Value,
   pub readonly tail: Value,
 }
   claim @tail is :empty | :pair(_)
-  claim @digest == combined(@head.digest(), @tail.digest())
+  claim @digest == u32.wrap(combined(@head.digest(), @tail.digest()))
+  claim @depth == min(1 + max(@head.depth(), @tail.depth()), max_depth)
   claim @weight == min(1 + @head.weight() + @tail.weight(), max_measure)
   claim @nesting == min(max(1 + @head.nesting(), @tail.nesting()), max_measure)
 
@@ -29,10 +31,13 @@ pub type Measure = Int where 0 <= it <= max_measure
 
 const max_measure = 1 << 60
 
-// Up to this weight, the built-in comparison, which recurses, is sure to fit on the stack.
-const max_recursive_weight = 10_000
+// A depth stops growing too, long after there's no recursing that far.
+type Depth = u32 where it <= max_depth
 
-const max_summary_bytes = 60
+const max_depth = 1 << 30
+
+pub const max_summary_bytes = 60
+const longest_char = 4
 
 // About as much room as a large number takes.
 const bytes_per_item = 16
@@ -67,6 +72,11 @@ pub fn Value.digest(self) -> u64 {
 // The digest of one thing that's followed by another.
 pub fn combined(first: u64, rest: u64) -> u64 { splitmix.mix(first *% splitmix.increment +% rest) }
 
+// How many pairs the built-in comparison may have to recurse through.
+fn Value.depth(self) -> Depth {
+  if self is :pair(pair) { pair.depth } else { 0 }
+}
+
 pub fn Value.is_list(self) -> Bool { self is :empty | :pair(_) }
 
 // It has none unless it's a list.
@@ -92,23 +102,26 @@ pub fn prepend(head: Value, tail: Value) -> Value {
 
   weight = min(1 + head.weight() + tail.weight(), max_measure)
   nesting = min(max(1 + head.nesting(), tail.nesting()), max_measure)
-  digest = combined(head.digest(), tail.digest())
-  :pair(Frozen.of(Pair { digest, weight, nesting, head, tail }))
+  digest = u32.wrap(combined(head.digest(), tail.digest()))
+  depth = min(1 + max(head.depth(), tail.depth()), max_depth)
+  :pair(Frozen.of(Pair { digest, depth, weight, nesting, head, tail }))
 }
 
-// Compares two values, however long or deeply nested they are.
-pub fn are_equal(left: Value, right: Value) -> Bool {
+// Compares two values, however long or deeply nested they are. The built-in comparison takes no
+// time for a part that they share, but it recurses, so it only gets what's within `levels`. The
+// default fits on the stack even at the bottom of an unfolding.
+pub fn are_equal(left: Value, right: Value, levels: Size = 10_000) -> Bool {
   claim result == (left == right)
 
-  if left.weight() <= max_recursive_weight { return left == right }
+  if left.depth() <= levels { return left == right }
 
   var pending: List<(Value, Value)> = [(left, right)]
   while pending.pop() is some((first, second)) {
     invariant (left == right) == every pair in pending { pair.0 == pair.1 }
     decreases pending.sum(pair => node_count(pair.0))
 
-    if first is :pair(one) and second is :pair(other) and one.weight > max_recursive_weight {
-      if one.weight != other.weight or one.nesting != other.nesting { return false }
+    if first is :pair(one) and second is :pair(other) and one.depth > levels {
+      if one.digest != other.digest or one.weight != other.weight { return false }
       pending.push((one.tail, other.tail))
       pending.push((one.head, other.head))
     } else if first != second {
@@ -126,7 +139,7 @@ pub spec fn node_count(value: Value) -> Int {
 }
 
 // Writes the value as it would be written in a program.
-pub fn Value.source(self) -> Text { @source_up_to(Int.max_value()) }
+pub fn Value.source(self) -> Text { @source_up_to(Int.max_value() - longest_char) }
 
 // Writes the start of the value, for a message or a comment.
 pub fn Value.summary(self) -> Text { summarized(@source_up_to(max_summary_bytes)) }
@@ -139,7 +152,8 @@ pub fn summarized(written: Str) -> Text {
   }
 }
 
-// Stops once it has written more than `room` bytes.
+// Stops once it has written more than `room` bytes. Only that many are sure to be right, since a
+// long text is cut short.
 fn Value.source_up_to(self, room: Int) -> Text {
   var out = "", next: Value? = self
   var open_lists = List<Value>()  // What's left to write of each list that has been opened.
@@ -148,7 +162,7 @@ fn Value.source_up_to(self, room: Int) -> Text {
       match value {
         :number(number) => out.add_int(number)
         :truth(truth) => out.add("{truth}")
-        :text(wording) => out.add(quoted(wording.contents))
+        :text(wording) => out.add(quoted(wording.contents.first_bytes(room + longest_char)))
         :empty => out.add("[]")
         :pair(pair) => {
           out.add("[")

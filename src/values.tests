@@ -46,3 +46,10 @@ test "small values that differ have different digests, whatever their items' ord
 
   expect all.size > 2_000 and Set.of(all.map(value => value.digest())).size == all.size
 }
+
+test "a summary is the start of all that would be written" {
+  filling = each("a", "é", "日", "😀", "\n")
+  long = text("a".repeat(each(0..4)) + filling.repeat(each(14, 15, 20, 29, 30, 56, 58, 100)))
+  value = each(long, list([long, :number(1)]))
+  expect value.summary() == summarized(value.source())
+}
