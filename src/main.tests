@@ -329,6 +329,29 @@ test "an unfolded sum doesn't end in + 0" with scenarios {
   with_tool(() => { expect specialized(source, "-q 'p=[1, 2]'") == remaining })
 }
 
+test "nor does a sum of calls that are left" with scenarios {
+  source = """
+    def score(x) = r0(x) + r1(x) + other(x) + 0
+    def other(x) = if x > 0 then 1 else r0(x) + r1(x)
+    def r0(x) = if x > 0 then 0 else 2
+    def r1(x) = if x > 1 then 1 else 2
+    """
+  remaining = """
+    # score(x)
+    def score(x) = r0(x) + r1(x) + other(x)
+
+    # r0(x)
+    def r0(x) = if x > 0 then 0 else 2
+
+    # r1(x)
+    def r1(x) = if x > 1 then 1 else 2
+
+    # other(x)
+    def other(x) = if x > 0 then 1 else r0(x) + r1(x)
+    """
+  with_tool(() => { expect specialized(source, "-q") == remaining })
+}
+
 test "each way of adding 0 or multiplying by 1 is left out" with scenarios {
   source = "def f(z, u, a, b) = [a * b + z, z + a * b, a * b - z, (a - b) * u, u * (a + b), -a / u]"
   remaining = """
