@@ -28,3 +28,18 @@ check() {
 }
 
 check 'if x > I then I else 2' 'A + B' 'rI(x)'
+
+# It doesn't matter what the small functions return, or whether they wait for each other. Nor does it
+# matter whether `other` adds their results up, tests them, or checks them and then returns them.
+for small in 'if x > I then rJ(x) else rJ(-x)' 'if x > I then head(x) else 2' 'x > I or x < 0'; do
+  check "$small" 'A + B' '(let a = rI(x) in a * a)'
+  check "$small" 'if rI(x) then A else B' 'x'
+done
+
+for small in 'if x > I then rJ(x) else rJ(-x)' 'if x > I then head(x) else 2'; do
+  check "$small" 'if x < I then A else B' '(let a = rI(x) in if a > 0 then a else 0)'
+done
+
+# Or it may return them as they are.
+check 'if x > I then I else 2' 'if x < I then A else B' 'rI(x)'
+check 'if x > I then rJ(x) else rJ(-x)' 'if x < I then A else B' 'rI(x)'
