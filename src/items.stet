@@ -1,4 +1,5 @@
 // Finds the known items that keep changing from one partly known list to the next, and hides them.
+import ./catalog { Catalog }
 import ./operations { max_built_nesting }
 import ./shapes { Shape }
 import ./syntax { Expr }
@@ -12,14 +13,18 @@ pub data Step { length: Size, index: Size }
 // A list counts by its length alone, since its own items are looked at next.
 type Appearance = unknown | plain(Value) | list(length: Size)
 
+// A shape, and whether it was first seen in the later half of the lists.
+data Sighting { shape: Shape, is_late: Bool }
+
 // `late_values` are those that were first seen in the later half of the lists.
 data Change { item: Item, values: Size, late_values: Size }
 
-// `lists` are in the order that they were met. A counter takes the most values, or if it's a slow
-// one, it's still taking new ones at the end. A setting does neither.
+// `lists` all differ, and are in the order that they were met. A counter takes the most values, or
+// if it's a slow one, it's still taking new ones at the end. A setting does neither.
 pub fn changing(lists: [Shape]) -> List<Item> {
-  var seen = Map<Shape, Bool>(), changes = List<Change>()
-  for at, list in lists { seen[list] = 2 * at >= lists.size }
+  seen =
+    List.filled_by(lists.size, at => Sighting { shape: lists[at], is_late: 2 * at >= lists.size })
+  var changes = List<Change>()
   add_changes(seen, [], max_built_nesting, edit changes)
   most = changes.map(change => change.values).max() else 0
   changes
@@ -27,20 +32,23 @@ pub fn changing(lists: [Shape]) -> List<Item> {
     .map(change => change.item)
 }
 
-// `seen` says whether each shape was first seen late.
-fn add_changes(seen: Map<Shape, Bool>, around: Item, levels: Size, edit changes: List<Change>) {
+fn add_changes(seen: [Sighting], around: Item, levels: Size, edit changes: List<Change>) {
   decreases levels
 
   if levels == 0 { return }
-  lists = seen.filter_map((shape, is_late) => (try shape.list_items(), is_late))
+  lists = seen.filter_map(one => (try one.shape.list_items(), one.is_late))
   for length, alike in lists.group_by(list => list.0.size) {
     if alike.size == 1 { continue }
     for index in 0..length {
-      var found = Map<Shape, Bool>(), values = Map<Appearance, Bool>()
-      for (items, is_late) in alike { _ = found.get_or_insert(items[index], is_late) }
+      var distinct = Catalog<Shape>.new(), found = List<Sighting>()
+      for (items, is_late) in alike {
+        if distinct.add(items[index]) { found.push(Sighting { shape: items[index], is_late }) }
+      }
+
       if found.size == 1 { continue }
-      for shape, is_late in found {
-        if appearance(shape) is some(value) { _ = values.get_or_insert(value, is_late) }
+      var values = Map<Appearance, Bool>()
+      for one in found {
+        if appearance(one.shape) is some(value) { _ = values.get_or_insert(value, one.is_late) }
       }
 
       item = copy around + [Step { length, index }]

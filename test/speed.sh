@@ -37,6 +37,15 @@ END
   done
 done
 
+# Nor does one that's in the same list as the counter that gives way.
+cat > original.fun <<END
+def f(x) = go([0, x, large], x)
+def go(v, x) = if x > head(v) then go(head(v) + 1 :: tail(v), x - 1) else head(v)
+def large = $numbers
+END
+quickly --copy-limit 30000
+grep -q '^# go(v = \[?, ?, \[1, 2, 3' remaining.fun
+
 # Nor do values that look alike at both ends.
 ends=$(seq -s , 30)
 for alike in "\"$ends %g $ends\"" "[$ends, [%g], $ends]"; do
