@@ -1,12 +1,5 @@
 # Notes
 
-## Open questions
-- `x + 0` fails if `x` is a text, and `x` alone doesn't. So leaving out every operation that changes
-  nothing would break rule 1, and one stays where it may be what catches a wrong type. That includes
-  `x + y * 1`, where `x + y` would blame `x` and not `y` if both are texts. Should rule 1 give way?
-- In `a * b + (let v = tail(v) in 0)`, the 0 is known, but its work has to be done after `a * b`. So
-  there's no printing just `a * b`, and the `+` stays. Should `a * b` get a `let`, and by what name?
-
 ## Rules that must always hold
 1. On the remaining inputs, the specialized program gives the same answer as the original, or fails
    in the same way. Where the original runs forever, so does it.
@@ -54,10 +47,12 @@
   - The next thing that could fail would refuse the same value in the same words, as in `(e + 0) % 18`
     and `x * (x * 1)`. That's looked for in the operation, test or `let` that takes the result, and
     not in a copy that it's passed to or returned from.
+- Otherwise it stays, since rule 1 comes first. That includes `x + y * 1`, where `x + y` would blame `x`
+  and not `y` if both are texts.
 - A copy's parameters may have any type, whatever its callers pass, since `--entry` can run it.
 - Of several such operations in a row on a value that may have the wrong type, the first stays.
 - If the 0 or 1 on the right comes with work of its own, the operation only goes if `e` is a variable
-  that's sure to be a number.
+  that's sure to be a number. So `a * b + (let v = tail(v) in 0)` keeps its `+`, and gets no new `let`.
 - Operations are left out after all else is decided, so they still count toward the limits. Only a `let`
   that this turns into a renaming goes, so `let a = later(x) in a + a` keeps its `let`.
 - `/` rounds toward zero, and `%` has the sign of its left operand. Texts can only be compared with

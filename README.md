@@ -132,7 +132,9 @@ def go_1(n, s_1) = if n == 0 then s_1 else go_1(n - 1, s_1 * 3)
   that's left for run time.
 - A list is only built if it's needed whole, and then no more often than the original built it.
 - A copy takes each unknown item as a parameter. If it needs the list whole, it's passed that too.
-- At the unfolding limit, a partly known list that the recursion changes is passed whole.
+- At the unfolding limit, a partly known list is passed whole if what's known of it differs between
+  the first call and the last one that was reached. So it stays partly known if just its unknown items
+  change, or if its known ones happen to be back where they started. The copy limit then still applies.
 - If it's partly known lists that take a function past `--copy-limit`, the parameter that was the last
   to take a new one gives way, by the same rule. First the known items that keep changing become
   unknown, and a state that's in the same list as a counter may go with it. If that isn't enough, its

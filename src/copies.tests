@@ -223,6 +223,19 @@ test "a parameter may take 1,000 unknown items, and past that its lists are all 
   expect remaining.contains("l_1000") == is_split and remaining.contains("l = [?, 1]") == is_split
 }
 
+test "at the unfolding limit, a list is passed whole if its known parts end up different" {
+  (item, call) = each(
+    ("head(tail(s))", "go_1(20000, x)"),
+    ("(head(tail(s)) + 1) % 2", "go_1(20000, x)"),
+    ("(head(tail(s)) + 1) % 3", "go(20000, [x, 0])"),
+  )
+  source = """
+    def f(x) = go(20000, [x, 0])
+    def go(n, s) = if n == 0 then head(s) else go(n - 1, [head(s) + 1, {item}])
+    """
+  expect specialized(source).lines()[1] == "def f(x) = {call}"
+}
+
 test "a loop that's too long to unfold is still specialized for the lists that it doesn't change" {
   source = """
     def f(x) = go([x, 3], [1000000, x])

@@ -352,6 +352,17 @@ test "nor does a sum of calls that are left" with scenarios {
   with_tool(() => { expect specialized(source, "-q") == remaining })
 }
 
+test "a + 0 stays if its 0 comes after work, and so does a * 1 that checks a type" with scenarios {
+  source = "def dot(w, v) = if is_empty(w) then 0 else head(w) * head(v) + dot(tail(w), tail(v))"
+  remaining = """
+    # dot(w = [2, 1], v)
+    def dot(v) =
+      2 * head(v)
+          + (let v_2 = tail(v) in 1 * head(v_2) + (let v_3 = tail(v_2) in 0))
+    """
+  with_tool(() => { expect specialized(source, "-q 'w=[2, 1]'") == remaining })
+}
+
 test "each way of adding 0 or multiplying by 1 is left out" with scenarios {
   source = "def f(z, u, a, b) = [a * b + z, z + a * b, a * b - z, (a - b) * u, u * (a + b), -a / u]"
   remaining = """
