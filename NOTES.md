@@ -76,6 +76,8 @@
   known list counts as a constant does.
 - A whole constant is all that the remaining program would be read as having there. So `[later(1), 2]`
   leaves one constant, and the one that ends `[x, table]` is a list that holds the table.
+- At the copy limit, "last" goes by the order in which the copies are asked for: all of the entry's
+  calls, then all of its first copy's, and so on. Of parameters that still tie, the first gives way.
 - At the copy limit, a known item "keeps changing" if it has taken over half as many values as the most
   varied item, or took two new ones in the later half of the lists. An item is told by its position,
   and by the lengths of the lists around it.

@@ -175,15 +175,16 @@ interpreter (src/model.tests), and with a plain model of what has to wait (src/d
   and nothing crashes.
 - Just the large constants that would be repeated are named, so none is written twice. Naming changes
   no count of steps, and the output can be specialized again.
-- A function gets as many copies as the limit allows, and no more.
+- A function gets as many copies as the limit allows, and no more. A counter costs a made-up state
+  machine of up to 64 states none of its copies, if they're different parameters.
 - The operations, tests and calls that are left are just those that have to wait, in their order, but
   for some that change nothing. A partly known list is only built, or passed whole, where it's needed
-  whole. Only examples show which known arguments and items a copy is given, what gives way at the copy
-  limit, and that the limits on size and depth apply.
+  whole. Only examples show which known arguments and items a copy is given, what else gives way at the
+  copy limit, and that the limits on size and depth apply.
 - An operation that changes nothing is left out if its operand's own operators show its type. Only
   examples show the other ways that one goes, and which `let`s go with it.
 - Each delayed expression is shown with a reason. What a reason names does reach that expression, by
-  the route that it gives, and the counts are right.
+  the route that it gives, and the counts are right. Each mark is under its expression.
 - The specialized program does no more operations, tests or calls than the original, however often a
   list is needed whole, and has no function that isn't called. `--show-steps` counts `let`s, and each
   item that a copy is passed, so it's usually lower but not always.
@@ -191,5 +192,8 @@ interpreter (src/model.tests), and with a plain model of what has to wait (src/d
   or some of its items give way, and each call in each copy unfolds up to the limit. So the limits
   multiply, and a program with hundreds of counting loops, or whose copies each run away in different
   calls, can take minutes.
+- A known list of millions of items doesn't run specializing out of stack. Passing a large value along
+  doesn't make a copy take longer, except that each call takes time for a list's length beyond 100,000.
+  Leaving operations out adds little time, even where one function calls 20,000 others.
 - Unfolding keeps no memory for the steps that it has finished, apart from the code that it's making.
   Unfoldings of 130,000 to 300,000 calls have to fit in a megabyte. No other use of memory is tested.
