@@ -8,7 +8,11 @@ set -eu
 # A and B stand for two smaller parts. The third is the smallest part.
 check() {
   awk -v small="$1" -v join="$2" -v leaf="$3" '
-    function numbered(text, i) { gsub(/I/, i, text); gsub(/J/, i + 1, text); return text }
+    function numbered(text, i,    at) {
+      while ((at = match(text, /[IJ]/)))
+        text = substr(text, 1, at - 1) (i + (substr(text, at, 1) == "J")) substr(text, at + 1)
+      return text
+    }
     function tree(first, end, join, leaf,    middle, pieces) {
       if (end - first == 1) { printf "%s", numbered(leaf, first); return }
       middle = int((first + end) / 2)
