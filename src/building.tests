@@ -1,13 +1,11 @@
-import ./parser
+import ./helpers
 import ./specializer { Limits }
-import ./variants { Variant }
 
 // What's left of the body of f(x, y), on one line.
 fn left_of(body: Str) -> Text {
-  program = parser.parse_program("def f(x, y) = {body}\ndef same(a) = a\ndef both(a) = [a, a]")
-  entry = variants.of(0, [none, none])
-  text = specializer.specialize(program, entry, Limits { unfolding: 9, copies: 9 }).source(program)
-  text.words().list().join(" ").trim_prefix("# f(x, y) def f(x, y) = ")
+  job = helpers.job("def f(x, y) = {body}\ndef same(a) = a\ndef both(a) = [a, a]")
+  remaining = job.remaining(Limits { unfolding: 9, copies: 9 })
+  helpers.on_one_line(remaining).trim_prefix("# f(x, y) def f(x, y) = ")
 }
 
 test "a list that's only taken apart is never built, but its work is done in order" {

@@ -1,15 +1,12 @@
 import ./costs
-import ./inputs
+import ./helpers
 import ./machine
 import ./parser
 import ./specializer { Limits }
 import ./values
 
-fn specialized(source: Str, words: [Text] = [], copies: Size = 20) -> Text {
-  program = parser.parse_program(source)
-  entry = variants.of(0, inputs.read_some(program.functions[0], words))
-  result = specializer.specialize(program, entry, Limits { unfolding: 2_000, copies })
-  result.source(program).trim().replace("\n\n", "\n")
+fn specialized(source: Str, copies: Size = 20) -> Text {
+  helpers.job(source).remaining(Limits { unfolding: 2_000, copies })
 }
 
 test "a copy takes the unknown items of a list, and has the others built in" {

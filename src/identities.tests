@@ -1,5 +1,5 @@
 import random
-import ./inputs
+import ./helpers
 import ./parser
 import ./samples
 import ./specializer { Limits }
@@ -22,11 +22,9 @@ const library = """
 
 // What's left of the body of f(z, u, x, y), where z is 0 and u is 1, on one line.
 fn left_of(body: Str) -> Text {
-  program = parser.parse_program("def f(z, u, x, y) = {body}\n{library}")
-  entry = variants.of(0, inputs.read_some(program.functions[0], ["z=0", "u=1"]))
-  text = specializer.specialize(program, entry, limits).source(program)
-  (first, _) = text.cut_text("\n\n")
-  first.words().list().join(" ").trim_prefix("# f(z = 0, u = 1, x, y) def f(x, y) = ")
+  remaining = helpers.job("def f(z, u, x, y) = {body}\n{library}", ["z=0", "u=1"]).remaining(limits)
+  (entry, _) = remaining.cut_text("\n#")
+  helpers.on_one_line(entry).trim_prefix("# f(z = 0, u = 1, x, y) def f(x, y) = ")
 }
 
 test "an operation that hands back a number is left out, however its 0 or 1 is known" {

@@ -1,5 +1,5 @@
 import ./decisions
-import ./inputs
+import ./helpers
 import ./parser
 import ./samples
 import ./specializer
@@ -9,10 +9,8 @@ const limits = Limits { unfolding: 20, copies: 5 }
 
 // Returns the listing without its legend.
 fn annotated(source: Str, words: [Text]) -> Text {
-  program = parser.parse_program(source)
-  entry = variants.of(0, inputs.read_some(program.functions[0], words))
-  notes = specializer.specialize(program, entry, limits).notes
-  annotate(source, program, notes, limits).lines()[2..].join("\n")
+  job = helpers.job(source, words)
+  annotate(source, job.program, job.specialized(limits).notes, limits).lines()[2..].join("\n")
 }
 
 test "each expression is marked as done now, delayed or never reached" {

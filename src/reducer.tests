@@ -1,5 +1,4 @@
-import ./inputs
-import ./parser
+import ./helpers { Job }
 import ./printer
 import ./syntax { Function }
 
@@ -12,22 +11,22 @@ const library = """
   def forever(a) = forever(a)
   """
 
-// Reduces the body of f(x, k), where k is 3.
+// The body of f(x, k), where k is 3.
+fn job_for(body: Str) -> Job { helpers.job("def f(x, k) = {body}\n{library}", ["k=3"]) }
+
+fn reduced_body(job: Job, unfold_limit: Size, edit notes: Notes) -> Expr {
+  var effort = Effort.new()
+  policy = Policy.new(job.program)
+  reduce(job.program, job.entry, [:input("x")], policy, unfold_limit, edit notes, edit effort).body
+}
+
+// What's left of that body, on one line.
 fn reduced(body: Str, unfold_limit: Size = 100) -> Text {
-  program = parser.parse_program("def f(x, k) = {body}\n{library}")
-  variant = variants.of(0, inputs.read_some(program.functions[0], ["k=3"]))
-  var notes = Notes.new(), effort = Effort.new()
-  body_left = reduce(
-    program,
-    variant,
-    [:input("x")],
-    Policy.new(program),
-    unfold_limit,
-    edit notes,
-    edit effort,
-  ).body
-  function = Function { ..program.functions[0], parameters: ["x"], body: body_left }
-  printer.function_source(program, function).words().list().join(" ").trim_prefix("def f(x) = ")
+  job = job_for(body)
+  var notes = Notes.new()
+  left = reduced_body(job, unfold_limit, edit notes)
+  function = Function { ..job.program.functions[0], parameters: ["x"], body: left }
+  helpers.on_one_line(printer.function_source(job.program, function)).trim_prefix("def f(x) = ")
 }
 
 test "what depends only on known values is computed" {
@@ -93,18 +92,10 @@ test "a large constant isn't repeated all through an unfolding" {
 
 // Returns what was noted about the whole body of f(x, k), where k is 3.
 fn delays(body: Str) -> List<Delay> {
-  program = parser.parse_program("def f(x, k) = {body}\n{library}")
-  var notes = Notes.new(), effort = Effort.new()
-  _ = reduce(
-    program,
-    variants.of(0, [none, :number(3)]),
-    [:input("x")],
-    Policy.new(program),
-    10,
-    edit notes,
-    edit effort,
-  )
-  tally = notes.tally(0, program.functions[0].body.span) else panic("the body is always reached")
+  job = job_for(body)
+  var notes = Notes.new()
+  _ = reduced_body(job, 10, edit notes)
+  tally = notes.tally(0, job.program.functions[0].body.span) else panic("it's always reached")
   tally.delays.keys()
 }
 

@@ -1,7 +1,7 @@
 import tasks
 import ./costs
 import ./decisions
-import ./inputs
+import ./helpers
 import ./machine
 import ./model
 import ./parser
@@ -11,9 +11,7 @@ import ./values { Value }
 const roomy = Limits { unfolding: 1_000, copies: 20 }
 
 fn specialized(source: Str, words: [Text], limits: Limits = roomy) -> Text {
-  program = parser.parse_program(source)
-  entry = variants.of(0, inputs.read_some(program.functions[0], words))
-  specialize(program, entry, limits).source(program).trim().replace("\n\n", "\n")
+  helpers.job(source, words).remaining(limits)
 }
 
 test "a function that's specialized twice for the same values is emitted once" {
@@ -171,10 +169,7 @@ test "the copy that knows nothing doesn't take a specialized copy's place" {
     .contains("[f(x, x), f_1(x), f_2(x)]")
 }
 
-fn unfolded_calls(source: Str) -> Int {
-  entry = variants.of(0, [none])
-  specialize(parser.parse_program(source), entry, roomy).unfolded_calls
-}
+fn unfolded_calls(source: Str) -> Int { helpers.job(source).specialized(roomy).unfolded_calls }
 
 test "a call that runs away is followed once, however many copies and fresh starts meet it" {
   source = """
@@ -470,10 +465,9 @@ const long_unfoldings: List<Text> = [
 
 // The test fails if this takes over a megabyte. The stack counts too, and takes about a quarter.
 fn calls_in_little_memory(source: Str) -> Int {
-  program = parser.parse_program(source)
-  entry = variants.of(0, [none])
+  job = helpers.job(source)
   tasks.isolated(limits: tasks.Limits { memory: 1 << 20 }, () => {
-    specialize(program, entry, Limits { unfolding: 300_000, copies: 0 }).unfolded_calls
+    job.specialized(Limits { unfolding: 300_000, copies: 0 }).unfolded_calls
   })
 }
 

@@ -1,3 +1,4 @@
+import ./helpers
 import ./parser
 import ./printer
 import ./syntax { Function }
@@ -5,8 +6,7 @@ import ./syntax { Function }
 fn tidied_body(body: Str) -> Text {
   program = parser.parse_program("def f(x, y) = {body}")
   function = Function { ..program.functions[0], body: tidied(program.functions[0].body, 2) }
-  source = printer.function_source(program, function)
-  source.words().list().join(" ").trim_prefix("def f(x, y) = ")
+  helpers.on_one_line(printer.function_source(program, function)).trim_prefix("def f(x, y) = ")
 }
 
 test "a value that's used once, and first, is moved to where it's used" {
