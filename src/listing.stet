@@ -23,8 +23,12 @@ type Listing {
 
 data Remark { span: Span, underline: Str, message: Text }
 
+fn Listing.new(source: Str, program: Program, notes: Notes, limits: Limits) -> Listing {
+  Listing { source, lines: scan.LineIndex.new(source), program, notes, limits }
+}
+
 pub fn annotate(source: Str, program: Program, notes: Notes, limits: Limits) -> Text {
-  listing = Listing { source, lines: scan.LineIndex.new(source), program, notes, limits }
+  listing = Listing.new(source, program, notes, limits)
   var sections: List<List<Text>> = program.functions.map(_ => [])
   for context, number in notes.contexts {
     sections[context.function].push(listing.section(context, number))
@@ -45,8 +49,7 @@ fn Listing.section(self, context: Context, number: Size) -> Text {
   heading = "# {function.name}{knowledge(function, context)}"
   count = whole.computed + whole.delayed
   times = if count == 1 { "once" } else { count.with_noun("time") }
-  var remarks = List<Remark>()
-  _ = @collect_remarks(function.body, number, edit remarks)
+  remarks = @remarks_on(function, number)
   if whole.delayed == 0 and not remarks.any(remark => remark.underline == "^") {
     return "{heading}: computed now, {times}\n"
   }
@@ -75,8 +78,15 @@ fn in_words(take names: List<Text>) -> Text {
   if others.is_empty() { last } else { "{others.join(", ")} and {last}" }
 }
 
-// The remarks come out in the order of their starts. An expression that's done now gets none for
-// its parts, unless they leave something. Returns whether it makes a list that's built at run time.
+// The remarks come out in the order of their starts.
+fn Listing.remarks_on(self, function: Function, context: Size) -> List<Remark> {
+  var remarks = List<Remark>()
+  _ = @collect_remarks(function.body, context, edit remarks)
+  remarks
+}
+
+// An expression that's done now gets no remarks for its parts, unless they leave something. Returns
+// whether it makes a list that's built at run time.
 fn Listing.collect_remarks(self, expr: Expr, context: Size, edit remarks: List<Remark>) -> Bool {
   span = expr.span
   var shows_parts = true, builds = false

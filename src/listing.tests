@@ -178,17 +178,10 @@ test "every operation and call that's left of a made-up program has its reason s
   known = sample.some_inputs()
   result = specializer.specialize(program, variants.of(0, known), limits)
 
-  listing = Listing {
-    source,
-    lines: scan.LineIndex.new(source),
-    program,
-    notes: result.notes,
-    limits,
-  }
-
+  listing = Listing.new(source, program, result.notes, limits)
   var remarks = List<Remark>()
   for context, number in result.notes.contexts {
-    _ = listing.collect_remarks(program.functions[context.function].body, number, edit remarks)
+    remarks.append(listing.remarks_on(program.functions[context.function], number))
   }
 
   expect result.program.functions.all(function => has_remarks_throughout(function.body, remarks))
@@ -200,24 +193,11 @@ test "every operation and call that's left of a made-up program has its reason s
 test "each reason for a made-up program is true, and so is each count" (seed: u32) {
   study = decisions.study(seed, for_reasons: true) else return
   notes = study.specialized.notes
-  listing = Listing {
-    source: study.source,
-    lines: scan.LineIndex.new(study.source),
-    program: study.program,
-    notes,
-    limits: study.limits,
-  }
-
+  listing = Listing.new(study.source, study.program, notes, study.limits)
   by_place = study.visits.group_by(visit => (visit.context, visit.span))
   expect study.visits.all(visit => notes.contexts.has(visit.context))
   for context, number in notes.contexts {
-    var remarks = List<Remark>()
-    _ = listing.collect_remarks(
-      study.program.functions[context.function].body,
-      number,
-      edit remarks,
-    )
-    for remark in remarks {
+    for remark in listing.remarks_on(study.program.functions[context.function], number) {
       expect (remark.underline == ".") == not by_place.has((context, remark.span))
       visits = by_place.get((context, remark.span)) else continue
       built = study.built.filter(visit => visit.context == context and visit.span == remark.span)
@@ -253,11 +233,11 @@ test "each mark is under its expression, on whatever line that is" (seed: u32) {
   source = "\n".repeat(blank_lines) + sample.source().replace(" else ", "\n  else ")
   program = parser.parse_program(source)
   notes = specializer.specialize(program, variants.of(0, sample.some_inputs()), limits).notes
-  listing = Listing { source, lines: scan.LineIndex.new(source), program, notes, limits }
+  listing = Listing.new(source, program, notes, limits)
   for context, number in notes.contexts {
     function = program.functions[context.function]
-    var remarks = List<Remark>(), row = "", marked: Size = 0
-    _ = listing.collect_remarks(function.body, number, edit remarks)
+    remarks = listing.remarks_on(function, number)
+    var row = "", marked: Size = 0
     for line in listing.excerpt(function.span, remarks).lines() {
       (margin, some(marks)) = line.cut('|') else panic("each line has a margin")
       if margin.trim() != "#" {

@@ -38,7 +38,7 @@ test "made-up programs give the same answers as in the model" (seed: u32) {
   var sample = samples.new(seed)
   inputs = sample.inputs()
   expected = model.outcome(sample.definitions, inputs) else return
-  answer = run(sample.program(), 0, inputs.map(input => samples.to_value(input))).answer
+  answer = run(sample.program(), 0, samples.to_values(inputs)).answer
   expect samples.outcome(answer) == expected
 }
 
@@ -60,7 +60,7 @@ test "the made-up inputs include nested lists, and texts that need escapes" {
   var inputs = List<Value>()
   for seed in 0..300 {
     var sample = samples.new(u32(seed))
-    inputs.append(sample.inputs().map(input => samples.to_value(input)))
+    inputs.append(samples.to_values(sample.inputs()))
   }
 
   expect inputs.count(input => input.nesting() > 1) > 20

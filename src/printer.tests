@@ -119,6 +119,6 @@ test "a made-up program means the same once it's printed" (seed: u32) {
 
   inputs = sample.inputs()
   expected = model.outcome(sample.definitions, inputs) else return
-  run = machine.run(parser.parse_program(printed), 0, inputs.map(input => samples.to_value(input)))
+  run = machine.run(parser.parse_program(printed), 0, samples.to_values(inputs))
   expect samples.outcome(run.answer) == expected
 }

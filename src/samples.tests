@@ -71,6 +71,23 @@ pub fn Sample.some_inputs(edit self) -> List<Value?> {
   @inputs().map(input => if @rng.chance(0.5) { some(to_value(input)) } else { none })
 }
 
+// The inputs of one run, as those that are known early and those that are left for the run itself.
+pub data Split { known: List<Value?> = [], remaining: List<Value> = [] }
+
+// Makes about half of the inputs known.
+pub fn Sample.split(edit self, inputs: [Datum]) -> Split {
+  var split = Split {}
+  for value in to_values(inputs) {
+    is_known = @pick([true, false])
+    split.known.push(if is_known { value } else { none })
+    if not is_known { split.remaining.push(value) }
+  }
+
+  split
+}
+
+pub fn to_values(data: [Datum]) -> List<Value> { data.map(datum => to_value(datum)) }
+
 pub fn to_value(datum: Datum) -> Value { parser.parse_value(datum.source()) }
 
 // Words an answer as the model does.

@@ -264,13 +264,7 @@ test "a made-up program gives the same answers once it's specialized and printed
   var sample = samples.either(seed)
   program = sample.program()
   fixed = sample.inputs()
-  is_known = List.filled_by(fixed.size, _ => sample.pick([true, false]))
-  known = List.filled_by(fixed.size, at => if is_known[at] {
-    some(samples.to_value(fixed[at]))
-  } else {
-    none
-  })
-
+  known = sample.split(fixed).known
   limits = Limits {
     unfolding: sample.pick([Size(0), 1, 3, 60, 60]),
     copies: sample.pick([Size(0), 1, 3, 8]),
@@ -283,7 +277,7 @@ test "a made-up program gives the same answers once it's specialized and printed
   for _ in 0..4 {
     var all = sample.inputs(), rest = List<Value>()
     for at in 0..all.size {
-      if is_known[at] { all[at] = fixed[at] } else { rest.push(samples.to_value(all[at])) }
+      if known[at] is none { rest.push(samples.to_value(all[at])) } else { all[at] = fixed[at] }
     }
 
     expected = model.outcome(sample.definitions, all) else continue
@@ -294,18 +288,12 @@ test "a made-up program gives the same answers once it's specialized and printed
 test "a specialized program has no answer where the original runs forever" (seed: u32) {
   var sample = samples.either(seed)
   program = sample.program()
-  all = sample.inputs().map(input => samples.to_value(input))
-  var known = List<Value?>(), rest = List<Value>()
-  for value in all {
-    is_known = sample.pick([true, false])
-    known.push(if is_known { value } else { none })
-    if not is_known { rest.push(value) }
-  }
-
-  entry = variants.of(0, known)
+  all = sample.inputs()
+  split = sample.split(all)
+  entry = variants.of(0, split.known)
   remaining = specialize(program, entry, Limits { unfolding: 20, copies: 8 }).program
-  run = machine.run(remaining, 0, rest, max_steps: 2_000) catch _ { return }
-  expect machine.run(program, 0, all, max_steps: 10_000_000).answer == run.answer
+  run = machine.run(remaining, 0, split.remaining, max_steps: 2_000) catch _ { return }
+  expect machine.run(program, 0, samples.to_values(all), max_steps: 10_000_000).answer == run.answer
 }
 
 // Whether any operation, test or `let` is left whose inputs are all there.
@@ -385,23 +373,16 @@ fn before_and_after(seed: u32, is_about_lists: Bool = false) -> (Measured, Measu
   var sample = samples.new(seed, is_about_lists)
   given = sample.inputs()
   _ = try model.outcome(sample.definitions, given)
-  all = given.map(input => samples.to_value(input))
-  var known = List<Value?>(), rest = List<Value>()
-  for value in all {
-    is_known = sample.pick([true, false])
-    known.push(if is_known { value } else { none })
-    if not is_known { rest.push(value) }
-  }
-
+  split = sample.split(given)
   program = sample.program()
   limits = Limits { unfolding: sample.pick([Size(0), 3, 30]), copies: sample.pick([Size(0), 4]) }
-  result = specialize(program, variants.of(0, known), limits)
+  result = specialize(program, variants.of(0, split.known), limits)
   parts = List.filled_by(result.variants.size, number => {
     whole_parameters = result.variants[number].known.count(shape => shape is :unknown)
     result.program.functions[number].parameters.size - whole_parameters
   })
 
-  (measured(program, all), measured(result.program, rest, parts))
+  (measured(program, samples.to_values(given)), measured(result.program, split.remaining, parts))
 }
 
 test "a specialized program never does more operations, tests or calls" (seed: u32) {
