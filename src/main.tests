@@ -9,12 +9,27 @@ const power = """
 
 const table = "[7, 12, 3, 16, 0, 9, 14, 5, 1, 17, 10, 4, 13, 8, 2, 15, 6, 11]"
 
-const glob: [u8] = embed "../examples/glob.fun"
-const interpreter: [u8] = embed "../examples/interpreter.fun"
+const glob_file: [u8] = embed "../examples/glob.fun"
+const interpreter_file: [u8] = embed "../examples/interpreter.fun"
+const glob = glob_file.utf8_lossy()
+const interpreter = interpreter_file.utf8_lossy()
 
 fn with_tool(scene: fn()) {
   files: List<(Str, [u8])> = [("power.fun", power), ("bad.fun", "def f(x) =\n  x + y")]
   scenarios.run(main, autostart: false, files: files, scene)
+}
+
+// Specializes a program, which has to succeed, and returns all that's printed but the last newline.
+fn specialized(source: Str, words: Str = "") -> Text {
+  write_file("p.fun", source)
+  result = run_command("specialize p.fun {words}")
+  expect (result.exit_code, result.stderr) == (0, "") and result.stdout.ends_with("\n")
+  result.stdout.trim_suffix("\n")
+}
+
+fn run_source(source: Str, words: Str) -> CommandResult {
+  write_file("p.fun", source)
+  run_command("run p.fun {words}")
 }
 
 fn refused(message: Str) -> CommandResult {
@@ -31,29 +46,26 @@ test "run prints the answer" with scenarios {
 
 test "specialize prints a program that needs only the other inputs" with scenarios {
   with_tool(() => {
-    remaining = "# power(x, n = 3)\ndef power(x) = x * (x * x)\n"
-    expect run_command("specialize power.fun n=3 -q") == CommandResult { stdout: remaining }
+    remaining = "# power(x, n = 3)\ndef power(x) = x * (x * x)"
+    expect specialized(power, "n=3 -q") == remaining
 
-    annotated = run_command("specialize power.fun n=3").stdout
-    expect annotated.starts_with("{remaining}\n# Annotated source")
-    write_file("cube.fun", annotated)
-    expect run_command("run cube.fun x=5") == CommandResult { stdout: "125\n" }
+    annotated = specialized(power, "n=3")
+    expect annotated.starts_with("{remaining}\n\n# Annotated source")
+    expect run_source(annotated, "x=5") == CommandResult { stdout: "125\n" }
   })
 }
 
 test "specializing an interpreter for a script compiles the script" with scenarios {
   script = `'script=[["if", ["<", "x", 2], "x", ["+", ["call", 0, ["-", "x", 1]], ["call", 0, ["-", "x", 2]]]]]'`
   with_tool(() => {
-    write_file("interpreter.fun", interpreter)
-    compiled = run_command("specialize interpreter.fun {script}").stdout
+    compiled = specialized(interpreter, script)
     expect compiled.lines().filter(line => line.starts_with("def")) == [
       "def interpret(x) = evaluate_1(x)",
       "def evaluate_1(x) = if x < 2 then x else evaluate_1(x - 1) + evaluate_1(x - 2)",
     ]
 
-    write_file("fibonacci.fun", compiled)
-    expect run_command("run interpreter.fun {script} x=10").stdout == "55\n"
-    expect run_command("run fibonacci.fun x=10").stdout == "55\n"
+    expect run_source(interpreter, "{script} x=10").stdout == "55\n"
+    expect run_source(compiled, "x=10").stdout == "55\n"
   })
 }
 
@@ -86,17 +98,13 @@ test "an interpreter that keeps its variables in a list is compiled away" with s
       if 100 < env_1 then env_1 - env_1 / 10 else env_1
     """
   with_tool(() => {
-    write_file("p.fun", price)
-    expect run_command("specialize p.fun -q 'rule={rule}'")
-      == CommandResult { stdout: "{remaining}\n" }
-
-    write_file("left.fun", remaining)
-    expect run_command("run left.fun qty=20 unit=10 --show-steps")
+    expect specialized(price, "-q 'rule={rule}'") == remaining
+    expect run_source(remaining, "qty=20 unit=10 --show-steps")
       == CommandResult { stdout: "180\n", stderr: "27 steps\n" }
   })
 }
 
-test "so is one that keeps its stack in a list" with scenarios {
+test "an interpreter that keeps its stack in a list is compiled away" with scenarios {
   source = """
     def vm(code, x) = go(code, [], x)
     def go(code, s, x) =
@@ -109,20 +117,19 @@ test "so is one that keeps its stack in a list" with scenarios {
     """
   code = `["x", 2, 3, "add", "mul", "x", "add"]`
   with_tool(() => {
-    write_file("p.fun", source)
-    expect run_command("specialize p.fun -q 'code={code}'")
-      == CommandResult { stdout: "# vm(code = {code}, x)\ndef vm(x) = x * 5 + x\n" }
+    expect specialized(source, "-q 'code={code}'")
+      == "# vm(code = {code}, x)\ndef vm(x) = x * 5 + x"
   })
 }
 
 test "work whose result isn't needed is still done" with scenarios {
+  source = """
+    def f(x, y) = if first(3, x + 1) > 2 then head([7, x / y]) * 3 else 0
+    def first(a, b) = a
+    """
   with_tool(() => {
-    write_file(
-      "p.fun",
-      "def f(x, y) = if first(3, x + 1) > 2 then head([7, x / y]) * 3 else 0\ndef first(a, b) = a",
-    )
-    expect run_command("specialize p.fun -q").stdout
-      == "# f(x, y)\ndef f(x, y) = let b = x + 1 in let item = x / y in 21\n"
+    expect specialized(source, "-q")
+      == "# f(x, y)\ndef f(x, y) = let b = x + 1 in let item = x / y in 21"
   })
 }
 
@@ -134,13 +141,11 @@ fn sum_of_tests(count: Int) -> Text {
 
 test "a script with many tests is compiled too" with scenarios {
   with_tool(() => {
-    write_file("interpreter.fun", interpreter)
-    compiled = run_command("specialize interpreter.fun -q 'script=[{sum_of_tests(120)}]'").stdout
+    compiled = specialized(interpreter, "-q 'script=[{sum_of_tests(120)}]'")
     expect compiled.lines().filter(line => line.starts_with("def"))
       == ["def interpret(x) =", "def evaluate_1(x) = if x < 1 then 2 else x"]
 
-    write_file("sum.fun", compiled)
-    expect run_command("run sum.fun x=3").stdout == "360\n"
+    expect run_source(compiled, "x=3").stdout == "360\n"
   })
 }
 
@@ -151,7 +156,7 @@ test "a script that's a tree of tests gets a copy for each" with scenarios {
     "def f(x) = interpret(rules, x)\ndef rules = [[\"if\", [\"<\", \"x\", 0], {low}, {high}]]\n"
   script = `script = [["if", ["<", "x", 0], ["if", ["<", "x", -2], ["+", "x", -3]...`
   with_tool(() => {
-    expect specialized(start + interpreter.utf8_lossy(), "-q") == """
+    expect specialized(start + interpreter, "-q") == """
       # f(x)
       def f(x) = evaluate_1(x)
 
@@ -176,17 +181,15 @@ test "a matcher that's specialized for a pattern accepts the same paths" with sc
   )
   pattern = `'pattern=["src", "**", "*", "test"]'`
   with_tool(() => {
-    write_file("glob.fun", glob)
-    write_file("tests.fun", run_command("specialize glob.fun {pattern}").stdout)
-    expect run_command("run glob.fun {pattern} 'path={path}'").stdout == answer
-    expect run_command("run tests.fun 'path={path}'").stdout == answer
+    expect run_source(glob, "{pattern} 'path={path}'").stdout == answer
+    expect run_source(specialized(glob, pattern), "'path={path}'").stdout == answer
   })
 }
 
 test "specialize takes any function as the entry, with all of its inputs or none" with scenarios {
   with_tool(() => {
-    expect run_command("specialize power.fun x=2 n=5").stdout.contains("def power() = 32\n")
-    expect run_command("specialize power.fun --entry same").stdout.contains("def same(a) = a\n")
+    expect specialized(power, "x=2 n=5").contains("def power() = 32\n")
+    expect specialized(power, "--entry same").contains("def same(a) = a\n")
     expect run_command("specialize power.fun y=1") == refused("`power` has no parameter `y`")
   })
 }
@@ -199,21 +202,16 @@ test "a program may define constants, and still starts at its first function" wi
     def g(rate) = rate + head(sizes)
     """
   with_tool(() => {
-    write_file("p.fun", source)
-    expect run_command("run p.fun x=5")
+    expect run_source(source, "x=5")
       == CommandResult { stdout: "[-15, 6, 7, [1, [\"a\"], true]]\n" }
-    expect run_command("run p.fun --entry rate") == refused("there's no function `rate`")
+    expect run_source(source, "--entry rate") == refused("there's no function `rate`")
   })
 }
 
 test "a constant is known when specializing" with scenarios {
+  source = "def f(x) = x * head(tail(table)) + rate\ndef table = {table}\ndef rate = 4"
   with_tool(() => {
-    write_file(
-      "p.fun",
-      "def f(x) = x * head(tail(table)) + rate\ndef table = {table}\ndef rate = 4",
-    )
-    expect run_command("specialize p.fun -q")
-      == CommandResult { stdout: "# f(x)\ndef f(x) = x * 12 + 4\n" }
+    expect specialized(source, "-q") == "# f(x)\ndef f(x) = x * 12 + 4"
   })
 }
 
@@ -224,21 +222,17 @@ test "a mistake in a constant exits with 2" with scenarios {
     ("def k = 1\n", "1:10: there's no function, only constants"),
   )
   with_tool(() => {
-    write_file("p.fun", source)
-    expect run_command("run p.fun x=1") == refused("p.fun:{message}")
+    expect run_source(source, "x=1") == refused("p.fun:{message}")
   })
 }
 
-fn hash(size: Int) -> Text {
-  """
+test "a table that's used twice is printed once" with scenarios {
+  source = """
     def hash(table, n, data) = go(table, n, data, 0)
     def go(table, n, data, h) =
-      if n == 0 then h else go(table, n - 1, tail(data), at(table, (h + head(data)) % {size}))
+      if n == 0 then h else go(table, n - 1, tail(data), at(table, (h + head(data)) % 18))
     def at(l, i) = if i == 0 then head(l) else at(tail(l), i - 1)
     """
-}
-
-test "a table that's used twice is printed once" with scenarios {
   remaining = """
     # hash(table = [7, 12, 3, 16, 0, 9, 14, 5, 1, 17, 10, 4, 13, 8, 2, 15, 6, 1..., n = 2, data)
     def hash(data) =
@@ -252,11 +246,10 @@ test "a table that's used twice is printed once" with scenarios {
 
     def constant_1 = {table}
     """
-  command = "specialize p.fun --copy-limit 5 'table={table}' n=2"
+  words = "--copy-limit 5 'table={table}' n=2"
   with_tool(() => {
-    write_file("p.fun", hash(18))
-    expect run_command("{command} -q") == CommandResult { stdout: "{remaining}\n" }
-    expect run_command(command).stdout.starts_with("{remaining}\n\n# Annotated source")
+    expect specialized(source, "{words} -q") == remaining
+    expect specialized(source, words).starts_with("{remaining}\n\n# Annotated source")
   })
 }
 
@@ -272,10 +265,7 @@ test "a constant of 60 bytes isn't named, and nor is one that's used once" with 
         y == [10, 11, 12, 13, 14, 15, 16, 17, 18, 19, 20, 21, 22, 23, 24]
       else y == [100, 11, 12, 13, 14, 15, 16, 17, 18, 19, 20, 21, 22, 23, 24]
     """
-  with_tool(() => {
-    write_file("p.fun", source)
-    expect run_command("specialize p.fun -q") == CommandResult { stdout: "{remaining}\n" }
-  })
+  with_tool(() => { expect specialized(source, "-q") == remaining })
 }
 
 test "texts and the ends of lists are named, and the output can be specialized" with scenarios {
@@ -299,20 +289,9 @@ test "texts and the ends of lists are named, and the output can be specialized" 
     def constant_3 = {list}
     """
   with_tool(() => {
-    write_file("p.fun", source)
-    expect run_command("specialize p.fun -q") == CommandResult { stdout: "{remaining}\n" }
-
-    write_file("again.fun", run_command("specialize p.fun").stdout)
-    expect run_command("specialize again.fun -q") == CommandResult { stdout: "{remaining}\n" }
+    expect specialized(source, "-q") == remaining
+    expect specialized(specialized(source), "-q") == remaining
   })
-}
-
-// Specializes a program for some inputs, and returns all that's printed.
-fn specialized(source: Str, words: Str) -> Text {
-  write_file("p.fun", source)
-  result = run_command("specialize p.fun {words}")
-  expect (result.exit_code, result.stderr) == (0, "")
-  result.stdout.trim_suffix("\n")
 }
 
 test "an unfolded sum doesn't end in + 0" with scenarios {
@@ -490,8 +469,7 @@ test "the marks stay under their expressions from line 10,000 on" with scenarios
 
 test "an operation that catches a wrong type still does once it's specialized" with scenarios {
   with_tool(() => {
-    write_file("left.fun", specialized(power, "n=1"))
-    expect run_command("run left.fun x=true") == CommandResult {
+    expect run_source(specialized(power, "n=1"), "x=true") == CommandResult {
       exit_code: 1,
       stderr: "mix: the program failed: expected a number, but got true\n",
     }
@@ -533,19 +511,18 @@ test "a lookup in a table that's longer than the copy limit is left for run time
 }
 
 test "a loop that's within the default limit is computed" with scenarios {
+  source = "def sum(n, a, step) = if n == 0 then a else sum(n - 1, a + step, step)"
   with_tool(() => {
-    write_file("sum.fun", "def sum(n, a, step) = if n == 0 then a else sum(n - 1, a + step, step)")
-    expect run_command("specialize sum.fun -q n=9000 a=0 step=2").stdout
-      == "# sum(n = 9000, a = 0, step = 2)\ndef sum() = 18000\n"
+    expect specialized(source, "-q n=9000 a=0 step=2")
+      == "# sum(n = 9000, a = 0, step = 2)\ndef sum() = 18000"
   })
 }
 
 test "the limits can be set" with scenarios {
   with_tool(() => {
-    expect run_command("specialize power.fun n=9 --unfold-limit 8").stdout.contains("power_1(x, 8)")
-    expect run_command("specialize power.fun n=9 --unfold-limit 0").stdout.contains("power_9(x)")
-    expect run_command("specialize power.fun n=9 --unfold-limit 0 --copy-limit 9").stdout
-      .contains("power_1(x, 8)")
+    expect specialized(power, "n=9 --unfold-limit 8").contains("power_1(x, 8)")
+    expect specialized(power, "n=9 --unfold-limit 0").contains("power_9(x)")
+    expect specialized(power, "n=9 --unfold-limit 0 --copy-limit 9").contains("power_1(x, 8)")
   })
 }
 
@@ -561,12 +538,8 @@ test "specialize doesn't print a program that's too deep to be read" with scenar
 
 test "the parentheses that specialize adds don't make a program too deep" with scenarios {
   with_tool(() => {
-    write_file("deep.fun", "def f(x) = {"1 + if x then 1 else ".repeat(1_500)}0")
-    result = run_command("specialize deep.fun -q")
-    expect result.stderr == ""
-
-    write_file("same.fun", result.stdout)
-    expect run_command("run same.fun x=false").stdout == "1500\n"
+    remaining = specialized("def f(x) = {"1 + if x then 1 else ".repeat(1_500)}0", "-q")
+    expect run_source(remaining, "x=false").stdout == "1500\n"
   })
 }
 
