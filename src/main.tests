@@ -36,6 +36,8 @@ fn refused(message: Str) -> CommandResult {
   CommandResult { exit_code: 2, stderr: "mix: {message}\n" }
 }
 
+// The two commands and their options.
+
 test "run prints the answer" with scenarios {
   with_tool(() => {
     expect run_command("run power.fun n=10 x=-2") == CommandResult { stdout: "1024\n" }
@@ -54,6 +56,27 @@ test "specialize prints a program that needs only the other inputs" with scenari
     expect run_source(annotated, "x=5") == CommandResult { stdout: "125\n" }
   })
 }
+
+test "specialize takes any function as the entry, with all of its inputs or none" with scenarios {
+  with_tool(() => {
+    expect specialized(power, "x=2 n=5").contains("def power() = 32\n")
+    expect specialized(power, "--entry same").contains("def same(a) = a\n")
+    expect run_command("specialize power.fun y=1") == refused("`power` has no parameter `y`")
+  })
+}
+
+test "work whose result isn't needed is still done" with scenarios {
+  source = """
+    def f(x, y) = if first(3, x + 1) > 2 then head([7, x / y]) * 3 else 0
+    def first(a, b) = a
+    """
+  with_tool(() => {
+    expect specialized(source, "-q")
+      == "# f(x, y)\ndef f(x, y) = let b = x + 1 in let item = x / y in 21"
+  })
+}
+
+// Interpreters, which are compiled away.
 
 test "specializing an interpreter for a script compiles the script" with scenarios {
   script = `'script=[["if", ["<", "x", 2], "x", ["+", ["call", 0, ["-", "x", 1]], ["call", 0, ["-", "x", 2]]]]]'`
@@ -122,17 +145,6 @@ test "an interpreter that keeps its stack in a list is compiled away" with scena
   })
 }
 
-test "work whose result isn't needed is still done" with scenarios {
-  source = """
-    def f(x, y) = if first(3, x + 1) > 2 then head([7, x / y]) * 3 else 0
-    def first(a, b) = a
-    """
-  with_tool(() => {
-    expect specialized(source, "-q")
-      == "# f(x, y)\ndef f(x, y) = let b = x + 1 in let item = x / y in 21"
-  })
-}
-
 // An expression for interpreter.fun, which adds up `count` tests.
 fn sum_of_tests(count: Int) -> Text {
   if count == 1 { return `["if", ["<", "x", 1], 2, "x"]` }
@@ -186,13 +198,7 @@ test "a matcher that's specialized for a pattern accepts the same paths" with sc
   })
 }
 
-test "specialize takes any function as the entry, with all of its inputs or none" with scenarios {
-  with_tool(() => {
-    expect specialized(power, "x=2 n=5").contains("def power() = 32\n")
-    expect specialized(power, "--entry same").contains("def same(a) = a\n")
-    expect run_command("specialize power.fun y=1") == refused("`power` has no parameter `y`")
-  })
-}
+// Constants, in the source and in the output.
 
 test "a program may define constants, and still starts at its first function" with scenarios {
   source = """
@@ -212,17 +218,6 @@ test "a constant is known when specializing" with scenarios {
   source = "def f(x) = x * head(tail(table)) + rate\ndef table = {table}\ndef rate = 4"
   with_tool(() => {
     expect specialized(source, "-q") == "# f(x)\ndef f(x) = x * 12 + 4"
-  })
-}
-
-test "a mistake in a constant exits with 2" with scenarios {
-  (source, message) = each(
-    ("def f(x) = x\ndef f = 2\n", "2:5: `f` is defined twice"),
-    ("def f(x) = x + k\ndef k = 1 + 2\n", "2:9: expected a constant, with no names or operations"),
-    ("def k = 1\n", "1:10: there's no function, only constants"),
-  )
-  with_tool(() => {
-    expect run_source(source, "x=1") == refused("p.fun:{message}")
   })
 }
 
@@ -293,6 +288,8 @@ test "texts and the ends of lists are named, and the output can be specialized" 
     expect specialized(specialized(source), "-q") == remaining
   })
 }
+
+// Operations that change nothing.
 
 test "an unfolded sum doesn't end in + 0" with scenarios {
   source = """
@@ -420,6 +417,17 @@ test "a weight of 1 is left out of a loop" with scenarios {
   with_tool(() => { expect specialized(source, "-q weight=1") == remaining })
 }
 
+test "an operation that catches a wrong type still does once it's specialized" with scenarios {
+  with_tool(() => {
+    expect run_source(specialized(power, "n=1"), "x=true") == CommandResult {
+      exit_code: 1,
+      stderr: "mix: the program failed: expected a number, but got true\n",
+    }
+  })
+}
+
+// The annotated source.
+
 test "an operation that's left out is still marked as waiting" with scenarios {
   source = "def f(k, x) = x * x * (k - 1)"
   remaining = """
@@ -467,12 +475,21 @@ test "the marks stay under their expressions from line 10,000 on" with scenarios
   })
 }
 
-test "an operation that catches a wrong type still does once it's specialized" with scenarios {
+// The limits.
+
+test "a loop that's within the default limit is computed" with scenarios {
+  source = "def sum(n, a, step) = if n == 0 then a else sum(n - 1, a + step, step)"
   with_tool(() => {
-    expect run_source(specialized(power, "n=1"), "x=true") == CommandResult {
-      exit_code: 1,
-      stderr: "mix: the program failed: expected a number, but got true\n",
-    }
+    expect specialized(source, "-q n=9000 a=0 step=2")
+      == "# sum(n = 9000, a = 0, step = 2)\ndef sum() = 18000"
+  })
+}
+
+test "the limits can be set" with scenarios {
+  with_tool(() => {
+    expect specialized(power, "n=9 --unfold-limit 8").contains("power_1(x, 8)")
+    expect specialized(power, "n=9 --unfold-limit 0").contains("power_9(x)")
+    expect specialized(power, "n=9 --unfold-limit 0 --copy-limit 9").contains("power_1(x, 8)")
   })
 }
 
@@ -510,22 +527,6 @@ test "a lookup in a table that's longer than the copy limit is left for run time
   })
 }
 
-test "a loop that's within the default limit is computed" with scenarios {
-  source = "def sum(n, a, step) = if n == 0 then a else sum(n - 1, a + step, step)"
-  with_tool(() => {
-    expect specialized(source, "-q n=9000 a=0 step=2")
-      == "# sum(n = 9000, a = 0, step = 2)\ndef sum() = 18000"
-  })
-}
-
-test "the limits can be set" with scenarios {
-  with_tool(() => {
-    expect specialized(power, "n=9 --unfold-limit 8").contains("power_1(x, 8)")
-    expect specialized(power, "n=9 --unfold-limit 0").contains("power_9(x)")
-    expect specialized(power, "n=9 --unfold-limit 0 --copy-limit 9").contains("power_1(x, 8)")
-  })
-}
-
 test "specialize doesn't print a program that's too deep to be read" with scenarios {
   with_tool(() => {
     write_file("deep.fun", "def f(x) = {"x :: ".repeat(3_990)}power(x, 20)\n{power}")
@@ -542,6 +543,8 @@ test "the parentheses that specialize adds don't make a program too deep" with s
     expect run_source(remaining, "x=false").stdout == "1500\n"
   })
 }
+
+// Failures, mistakes and exit codes.
 
 test "a program that fails or is stopped exits with 1" with scenarios {
   with_tool(() => {
@@ -569,6 +572,17 @@ test "a mistake in the program or its inputs exits with 2" with scenarios {
       "in the value of `x`: `a` isn't a variable here (a text needs quotes, as in 'x=\"a\"')"
     )
     expect run_command("run power.fun x=1 n=1 --max-steps=-1").exit_code == 2
+  })
+}
+
+test "a mistake in a constant exits with 2" with scenarios {
+  (source, message) = each(
+    ("def f(x) = x\ndef f = 2\n", "2:5: `f` is defined twice"),
+    ("def f(x) = x + k\ndef k = 1 + 2\n", "2:9: expected a constant, with no names or operations"),
+    ("def k = 1\n", "1:10: there's no function, only constants"),
+  )
+  with_tool(() => {
+    expect run_source(source, "x=1") == refused("p.fun:{message}")
   })
 }
 
