@@ -76,6 +76,21 @@ test "work whose result isn't needed is still done" with scenarios {
   })
 }
 
+test "a copy that needs a list and its tail whole is passed both, after its items" with scenarios {
+  source = """
+    def f(n, x) = pick(n, [3, x])
+    def pick(n, s) = if n > head(s) then s else tail(s)
+    """
+  remaining = """
+    # f(n, x)
+    def f(n, x) = let s = [x] in pick_1(n, x, 3 :: s, s)
+
+    # pick(n, s = [3, ?])
+    def pick_1(n, s_1, s, s_part) = if n > 3 then s else s_part
+    """
+  with_tool(() => { expect specialized(source, "-q") == remaining })
+}
+
 // Interpreters, which are compiled away.
 
 test "specializing an interpreter for a script compiles the script" with scenarios {
@@ -417,6 +432,25 @@ test "a weight of 1 is left out of a loop" with scenarios {
   with_tool(() => { expect specialized(source, "-q weight=1") == remaining })
 }
 
+test "a * 1 on a call goes only if its copy always returns a number" with scenarios {
+  source = """
+    def f(x, y) = [size(x) * 1, pick(x, y) * 1, head(-x :: -y :: y)]
+    def size(l) = if is_empty(l) then 0 else 1 + size(tail(l))
+    def pick(c, a) = if c then a else 1
+    """
+  remaining = """
+    # f(x, y)
+    def f(x, y) = [size(x), pick(x, y) * 1, head(-x :: -y :: y)]
+
+    # size(l)
+    def size(l) = if is_empty(l) then 0 else 1 + size(tail(l))
+
+    # pick(c, a)
+    def pick(c, a) = if c then a else 1
+    """
+  with_tool(() => { expect specialized(source, "-q") == remaining })
+}
+
 test "an operation that catches a wrong type still does once it's specialized" with scenarios {
   with_tool(() => {
     expect run_source(specialized(power, "n=1"), "x=true") == CommandResult {
@@ -427,6 +461,52 @@ test "an operation that catches a wrong type still does once it's specialized" w
 }
 
 // The annotated source.
+
+test "a function that's never called and a branch that's never reached are shown" with scenarios {
+  source = """
+    def unused(a) = a
+    def f(k, x) = if k > 0 then x else fail(k)
+    """
+  remaining = """
+    # f(k = 1, x)
+    def f(x) = x
+
+    # Annotated source: --- is done now, ^^^ waits for run time, ... is never reached.
+    #
+    # unused: never called
+    #
+    # f, with k known: specialized once
+    #    2 | def f(k, x) = if k > 0 then x else fail(k)
+    #      |               ^^^^^^^^^^^^^^^^^^^^^^^^^^^^ the branch taken needs the input `x`
+    #      |                  ----- now
+    #      |                             ^ it needs the input `x`
+    #      |                                    ....... never reached
+    """
+  with_tool(() => { expect specialized(source, "--entry f k=1") == remaining })
+}
+
+test "a call whose result is known is still marked for its argument's work" with scenarios {
+  source = """
+    def f(x) = keep(4, x / 2) + 1
+    def keep(a, b) = a
+    """
+  remaining = """
+    # f(x)
+    def f(x) = let b = x / 2 in 5
+
+    # Annotated source: --- is done now, ^^^ waits for run time, ... is never reached.
+    #
+    # f, with nothing known: specialized once
+    #    1 | def f(x) = keep(4, x / 2) + 1
+    #      |            ------------------ now
+    #      |            ^^^^^^^^^^^^^^ unfolded, but an argument needs the input `x`
+    #      |                    ^^^^^ an operand needs the input `x`
+    #      |                    ^ it needs the input `x`
+    #
+    # keep, with a known: computed now, once
+    """
+  with_tool(() => { expect specialized(source) == remaining })
+}
 
 test "an operation that's left out is still marked as waiting" with scenarios {
   source = "def f(k, x) = x * x * (k - 1)"
@@ -493,6 +573,32 @@ test "the limits can be set" with scenarios {
   })
 }
 
+test "a call that passes the unfolding limit goes to a copy that's a loop" with scenarios {
+  remaining = """
+    # power(x, n = 9)
+    def power(x) = x * power_1(x, 8)
+
+    # power(x, n)
+    def power_1(x, n) = if n == 0 then 1 else x * power_1(x, n - 1)
+    """
+  with_tool(() => {
+    expect specialized(power, "-q --unfold-limit 8 n=9") == remaining
+  })
+}
+
+test "a helper may lose its copy to those of a loop that are then thrown away" with scenarios {
+  source = """
+    def f(x) = [clamp(x, 255), sum(0, x)]
+    def sum(i, x) = if i > x then 0 else clamp(x, i) + sum(i + 1, x)
+    def clamp(x, top) = if x > top then top else x
+    """
+  with_tool(() => {
+    expect specialized(source, "-q").contains("def f(x) = [clamp(x, 255), sum(0, x)]")
+    expect specialized(source.replace("sum(0,", "sum(later(0),"), "-q")
+      .contains("def f(x) = [clamp_1(x), sum(0, x)]")
+  })
+}
+
 test "a state machine that also counts gets a copy for each state" with scenarios {
   (states, parameters, next) = each(
     (30, "state, count", "STATE % 30, count + 1"),
@@ -555,6 +661,29 @@ test "a program that fails or is stopped exits with 1" with scenarios {
 
     expect run_command("run power.fun x=2 n=-1 --max-steps 1000")
       == CommandResult { exit_code: 1, stderr: "mix: the program was stopped by --max-steps\n" }
+  })
+}
+
+test "an endless tail call is stopped by --max-steps too" with scenarios {
+  with_tool(() => {
+    expect run_source("def f(x) = f(x + 1)", "x=1 --max-steps 1000")
+      == CommandResult { exit_code: 1, stderr: "mix: the program was stopped by --max-steps\n" }
+  })
+}
+
+test "a failure's message cuts a value short after 60 bytes" with scenarios {
+  start = `["the order was refused, since the quantity is outside the a`
+  with_tool(() => {
+    expect run_source("def f(x) = fail({start}llowed range\", x])", "x=7")
+      == CommandResult { exit_code: 1, stderr: "mix: the program failed: fail({start}...)\n" }
+  })
+}
+
+test "a text can't hold a control character, such as a right-to-left mark" with scenarios {
+  with_tool(() => {
+    write_file("p.fun", "def f(x) = x == \"a\u{200f}b\"")
+    expect run_command("specialize p.fun")
+      == refused("p.fun:1:19: a text can't hold a control character")
   })
 }
 

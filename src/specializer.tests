@@ -398,6 +398,15 @@ test "a specialized program never does more operations, tests or calls" (seed: u
   expect after.run.steps <= before.run.steps + extra
 }
 
+test "but in a run that fails, an operation may be what fails in place of a test" {
+  source = "def f(b) = not(b and true)"
+  before = measured(parser.parse_program(source), [:number(1)])
+  after = measured(parser.parse_program(specialized(source, [])), [:number(1)])
+  expect after.run.answer == before.run.answer
+  expect (before.cost.operations, before.cost.tests) == (0, 1)
+  expect (after.cost.operations, after.cost.tests) == (1, 0)
+}
+
 test "passing a list's items can take more steps than passing the list did" {
   (before, after) = before_and_after(1_597_921_260) else panic("it ends")
   without_parts = before.run.steps + 3 * after.cost.lets + after.cost.unfinished
