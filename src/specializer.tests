@@ -385,9 +385,16 @@ fn before_and_after(seed: u32, is_about_lists: Bool = false) -> (Measured, Measu
   (measured(program, samples.to_values(given)), measured(result.program, split.remaining, parts))
 }
 
+// Whether the run failed at a `not` that took the place of a test, as rule 7 in NOTES.md allows.
+fn has_operation_for_test(before: Measured, after: Measured) -> Bool {
+  after.run.answer is :fault(:wrong_type(:truth, _))
+    and after.cost.operations == before.cost.operations + 1
+    and after.cost.tests < before.cost.tests
+}
+
 test "a specialized program never does more operations, tests or calls" (seed: u32) {
   (before, after) = before_and_after(seed, each(false, true)) else return
-  expect after.cost.operations <= before.cost.operations
+  expect after.cost.operations <= before.cost.operations or has_operation_for_test(before, after)
   expect after.cost.tests <= before.cost.tests
   expect after.cost.calls <= before.cost.calls
 
@@ -405,6 +412,7 @@ test "but in a run that fails, an operation may be what fails in place of a test
   expect after.run.answer == before.run.answer
   expect (before.cost.operations, before.cost.tests) == (0, 1)
   expect (after.cost.operations, after.cost.tests) == (1, 0)
+  expect before_and_after(11_130) is some(pair) and has_operation_for_test(pair.0, pair.1)
 }
 
 test "passing a list's items can take more steps than passing the list did" {
