@@ -28,7 +28,7 @@ pub data WaitingCall { function: Size, arguments: List<Residue> }
 pub data Reduced { given: Given, body: Expr, calls: List<WaitingCall> }
 
 // The reducer recurses, so it stops unfolding before it could run out of stack. That leaves about
-// 1,200 bytes for each level, which test/limits.sh checks.
+// 1,200 bytes for each level, which test/depth.sh checks.
 const max_depth_of_unfolding = 50_000
 
 // A call of a reduced body stands for calls of the source that are nested at most this deep.
