@@ -2,7 +2,7 @@
 // fails if its operand has the wrong type, so it only goes where that can't make a difference.
 part proofs/identities
 
-import ./lexer { Span, nowhere }
+import ./lexer { Span }
 import ./meaning
 import ./operators { Binary, Kind }
 import ./sorts { Inputs, Scope, Signature, Sort, are_right, checked, is_of }
@@ -206,9 +206,8 @@ fn unit_of(operator: Binary) -> Value? {
   }
 }
 
-// A constant only has a span if it was under a `later`.
 fn is_known_as(expr: Expr, value: Value) -> Bool {
-  expr.form is :literal(found) and found == value and expr.span == nowhere
+  expr.form is :literal(found) and found == value and not expr.was_later
 }
 
 fn lean(expr: Expr, scope: Scope, signatures: [Signature]) -> Lean {

@@ -14,8 +14,12 @@ pub data Function { name: Text, parameters: List<Text>, body: Expr, span: Span }
 
 pub data Parameter { function: Size, position: Size }
 
-// Only the reducer's code has labels.
-pub data Expr { span: Span, form: Form, label: Frozen<Label>? = none }
+pub data Expr {
+  span: Span,
+  form: Form,
+  label: Frozen<Label>? = none,  // Only the reducer's code has labels.
+  was_later: Bool = false,       // Whether it's a constant that `tidy` took out of a `later`.
+}
 
 // A variable is the number of its slot. A function's parameters take the first slots, and each
 // `let` takes the next one for as long as its body runs. So a name is only a hint for printing.

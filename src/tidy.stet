@@ -49,10 +49,10 @@ pub fn tidied(expr: Expr, slots: Size) -> Expr {
       decided = tidied(condition.value, slots)
       syntax.branch(expr.span, decided, tidied(yes.value, slots), tidied(no.value, slots))
     }
-    // It has done its job by now. A constant takes its span, which shows that it wasn't known.
+    // It has done its job by now, except that a constant under it still mustn't count as known.
     :unary(:later, operand) => {
       inner = tidied(operand.value, slots)
-      if inner.form is :literal(value) { syntax.literal(expr.span, value) } else { inner }
+      if inner.form is :literal(_) { Expr { ..inner, was_later: true } } else { inner }
     }
     :unary(operator, operand) => syntax.unary(expr.span, operator, tidied(operand.value, slots))
     :binary(operator, left, right) =>

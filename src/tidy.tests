@@ -28,6 +28,13 @@ test "a value stays if moving it would repeat it, drop it or change the order" {
   expect tidied_body(body) == body
 }
 
+test "a later goes, and a constant that was under one says so" {
+  program = parser.parse_program("def f(x) = later(1) + later(x) * 1")
+  [delayed, product] = tidied(program.functions[0].body, 1).children() else panic("it's a sum")
+  expect delayed.constant() == :number(1) and delayed.was_later
+  expect product.children().all(operand => operand.is_atom() and not operand.was_later)
+}
+
 test "a long run of lets doesn't become one deep expression" {
   program = parser.parse_program("def f(x) = {"let x = x + 1 + 1 + 1 in ".repeat(300)}x")
   expect tidied(program.functions[0].body, 1).nests_within(100)
