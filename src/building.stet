@@ -160,7 +160,7 @@ fn Builder.after_lists(
   holders.push(list)
   rest = @after_lists(lists[1..], expr, slots, edit holders)
   _ = holders.pop()
-  whole = syntax.bind(nowhere, label_of(list).source.name, value, rest)
+  whole = syntax.bind(nowhere, syntax.named(label_of(list).source.name), value, rest)
   proof a_list_is_shared(list, expr, slots, holders, whole)
   whole
 }
@@ -191,14 +191,14 @@ fn Builder.with_parts_rewritten(
       if holders[slot].form != expr.form { panic("a variable is held where it was moved to") }
       syntax.variable(expr.span, slot)
     }
-    :bind(name, value, body) => {
+    :bind(binder, value, body) => {
       bound = @rewritten(value.value, slots, edit holders, is_in_list)
       @moved.push(holders.size)
       holders.push(syntax.variable(nowhere, slots))
       rest = @rewritten(body.value, slots + 1, edit holders, is_in_list)
       _ = holders.pop()
       _ = @moved.pop()
-      syntax.bind(expr.span, name, bound, rest)
+      syntax.bind(expr.span, binder, bound, rest)
     }
     :branch(condition, yes, no) => {
       decided = @rewritten(condition.value, slots, edit holders, is_in_list)

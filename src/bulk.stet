@@ -2,7 +2,6 @@
 import ./meaning
 import ./policy { Policy }
 import ./syntax { Expr, Parameter }
-import ./tidy
 
 pub fn nests_within(expr: Expr, levels: Size) -> Bool {
   levels > 0 and parts(expr).all(part => nests_within(part, levels - 1))
@@ -32,8 +31,8 @@ fn parts(expr: Expr) -> List<Expr> {
   claim every part in result { meaning.size(part) < meaning.size(expr) }
 
   if expr.label is not none { return [] }
-  if expr.form is :bind(name, item, list)
-      and name == tidy.needless_let
+  if expr.form is :bind(binder, item, list)
+      and binder.is_needless
       and list.form is :binary(_, _, rest) {
     return [item.value, rest.value]
   }

@@ -19,8 +19,8 @@ pub fn made_whole(program: Program) -> Program {
 fn joined(expr: Expr) -> Expr {
   match expr.form {
     :literal(_) | :variable(_) => expr
-    :bind(name, value, body) =>
-      syntax.bind(expr.span, name, joined(value.value), joined(body.value))
+    :bind(binder, value, body) =>
+      syntax.bind(expr.span, binder, joined(value.value), joined(body.value))
     :branch(condition, yes, no) =>
       syntax.branch(expr.span, joined(condition.value), joined(yes.value), joined(no.value))
     :unary(operator, operand) => syntax.unary(expr.span, operator, joined(operand.value))

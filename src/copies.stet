@@ -186,9 +186,9 @@ pub fn Copies.link(self, wholes: [List<Part>], expr: Expr, slots: Size) -> Expr 
   if expr.label is not none and residues.is_inert(expr, slots) { return expr }
   match expr.form {
     :literal(_) | :variable(_) => expr
-    :bind(name, value, body) => {
+    :bind(binder, value, body) => {
       bound = @link(wholes, value.value, slots)
-      syntax.bind(expr.span, name, bound, @link(wholes, body.value, slots + 1))
+      syntax.bind(expr.span, binder, bound, @link(wholes, body.value, slots + 1))
     }
     :branch(condition, yes, no) => {
       decided = @link(wholes, condition.value, slots)

@@ -190,8 +190,8 @@ fn after_work(operator: Binary, left: Expr, right: Expr) -> Expr? {
   claim if result is some(moved) { is_after_work(operator, left, right, moved) }
 
   if left.form is not :variable(_) { return none }
-  if right.form is :bind(name, value, body) {
-    return syntax.bind(right.span, name, value.value, try after_work(operator, left, body.value))
+  if right.form is :bind(binder, value, body) {
+    return syntax.bind(right.span, binder, value.value, try after_work(operator, left, body.value))
   }
 
   if is_known_as(right, try unit_of(operator)) { left } else { none }
@@ -228,14 +228,14 @@ fn lean_let(expr: Expr, scope: Scope, signatures: [Signature]) -> Lean {
   decreases (meaning.size(expr), 0)
   claim result.is_right(expr, scope, signatures)
 
-  :bind(name, value, body) = expr.form else panic("this is a `let`")
+  :bind(binder, value, body) = expr.form else panic("this is a `let`")
   bound = lean(value.value, scope, signatures)
   rest = lean(body.value, bound.after.and_slot(bound.sort), signatures)
   held = held_for(bound.code, rest.code, scope)
   code = if held.form is :variable(earlier) and earlier < scope.size() and not value.is_atom() {
     tidy.renamed(rest.code, scope.size(), earlier)
   } else {
-    syntax.bind(expr.span, name, held, rest.code)
+    syntax.bind(expr.span, binder, held, rest.code)
   }
 
   Lean { code, sort: rest.sort, after: rest.after.without_last() }
@@ -358,8 +358,8 @@ fn unchecked(expr: Expr, kind: Kind?) -> Expr {
   if kind is none { return expr }
   if identity_in(expr) is some(identity) and kind == identity.kind { return identity.operand }
   match expr.form {
-    :bind(name, value, body) =>
-      syntax.bind(expr.span, name, value.value, unchecked(body.value, kind))
+    :bind(binder, value, body) =>
+      syntax.bind(expr.span, binder, value.value, unchecked(body.value, kind))
     :branch(condition, yes, no) => {
       if_true = unchecked(yes.value, kind)
       syntax.branch(expr.span, condition.value, if_true, unchecked(no.value, kind))

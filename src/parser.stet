@@ -270,7 +270,7 @@ fn Parser.bind(edit self, start: Size) -> Expr {
   @scope.push(name)
   body = @expression(:open)
   _ = @scope.pop()
-  syntax.bind(@span_from(start), name, value, body)
+  syntax.bind(@span_from(start), syntax.named(name), value, body)
 }
 
 fn Parser.branch(edit self, start: Size) -> Expr {

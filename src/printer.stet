@@ -72,9 +72,9 @@ fn new_constant_names(program: Program, count: Size) -> List<Text> {
 }
 
 fn add_let_names(expr: Expr, edit in_scope: Set<Text>, edit taken: Set<Text>) {
-  if expr.form is :bind(hint, value, body) {
+  if expr.form is :bind(binder, value, body) {
     add_let_names(value.value, edit in_scope, edit taken)
-    name = let_name(hint, in_scope)
+    name = let_name(binder.name, in_scope)
     taken.add(name)
     in_scope.add(name)
     add_let_names(body.value, edit in_scope, edit taken)
@@ -104,7 +104,7 @@ fn Printer.phrase(edit self, expr: Expr) -> Phrase {
   match expr.form {
     :literal(value) => atom(if @name_of(value) is some(name) { text(name) } else { spelled(value) })
     :variable(slot) => atom(text(@scope[slot]))
-    :bind(hint, value, body) => @bind(hint, value.value, body.value)
+    :bind(binder, value, body) => @bind(binder.name, value.value, body.value)
     :branch(condition, yes, no) => @branch(condition.value, yes.value, no.value)
     :unary(:negate, operand) => {
       // Without parentheses, a minus and a number would be read as one negative number.

@@ -104,7 +104,7 @@ test "an expression that's as deep as is allowed can be read once it's printed" 
       3 => syntax.branch(nowhere, body, a, syntax.literal(nowhere, :truth(false)))
       _ if body.form is not :binary(_, _, _) => syntax.binary(nowhere, operator, a, body)
       4 => syntax.unary(nowhere, :negate, body)
-      else => syntax.bind(nowhere, "b", body, a)
+      else => syntax.bind(nowhere, syntax.named("b"), body, a)
     }
   }
 

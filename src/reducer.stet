@@ -254,11 +254,11 @@ fn Reducer.bind(
   claim if succeeds { scope == old scope }
   claim if succeeds { agrees(program, expr, scope, place.slots, result, slack) }
 
-  :bind(name, value, body) = expr.form else panic("this is a `let`")
+  :bind(binder, value, body) = expr.form else panic("this is a `let`")
   need = @policy.needs.of_let(expr.span)
-  reduced = @reduce(program, value.value, edit scope, place.for_variable(name, need))
+  reduced = @reduce(program, value.value, edit scope, place.for_variable(binder.name, need))
   is_kept = reduced.residue.takes_work()
-  bound = reduced.named(name, place.depth, place.slots)
+  bound = reduced.named(binder.name, place.depth, place.slots)
 
   inner = place.after(bound)
   scope.push(copy bound.residue)
@@ -394,9 +394,7 @@ fn Reducer.prepend(
   right = @reduce(program, second.value, edit scope, inner.after(left))
   spec other = right
   outcome = @operate(expr.span, :prepend, left.residue, right, inner)
-  if names_item and outcome.residue is :delayed(_, _) {
-    left = left.with_last_let_called(tidy.needless_let)
-  }
+  if names_item and outcome.residue is :delayed(_, _) { left = left.with_last_let_needless() }
 
   spec one = left
   spec then = outcome

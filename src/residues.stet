@@ -6,7 +6,7 @@ import ./lexer { Span, nowhere }
 import ./meaning
 import ./notes { Cause, Route }
 import ./operators { Answer }
-import ./syntax { Expr }
+import ./syntax { Binder, Expr }
 import ./tidy { Setting }
 import ./values { Value }
 
@@ -34,7 +34,7 @@ pub data Measures { weight: Int, nesting: Int, unknown_items: Int }
 
 // A `let` of the reduced code. It stays even if nothing uses it, since its value may fail or never
 // end. `owner` is the reducer's depth at the expression that it was made for.
-pub data Let { name: Text, value: Expr, owner: Size, cause: Frozen<Cause> }
+pub data Let { binder: Frozen<Binder>, value: Expr, owner: Size, cause: Frozen<Cause> }
 
 // The residue may use the variables of the `let`s. They're kept apart from it for as long as it's
 // known, so that it can still be computed with.
@@ -196,7 +196,7 @@ fn wrapped(lets: [Let], body: Expr) -> Expr {
       answer_after(setting, lets[..at], code) == answer_after(setting, lets, body)
     }
 
-    code = syntax.bind(nowhere, one.name, one.value, code)
+    code = syntax.bind(nowhere, one.binder, one.value, code)
   }
 
   code
@@ -235,14 +235,15 @@ pub fn Outcome.named(take self, name: Str, owner: Size, slots: Size) -> Outcome 
   :delayed(value, reason) = take @residue else panic("only a delayed residue takes work")
   var lets = take @lets
   residue = in_slot(slots + lets.size, reason.cause)
-  lets.push(Let { name, value: value.value, owner, cause: reason.cause })
+  lets.push(Let { binder: syntax.named(name), value: value.value, owner, cause: reason.cause })
   Outcome { lets, residue }
 }
 
-pub fn Outcome.with_last_let_called(take self, name: Str) -> Outcome {
+pub fn Outcome.with_last_let_needless(take self) -> Outcome {
   claim result.is_like(self) and result.lets.size == @lets.size and result.residue == @residue
 
   var outcome = self
-  outcome.lets[outcome.lets.size - 1].name = name
+  edit last = outcome.lets[outcome.lets.size - 1]
+  last.binder = Frozen.of(Binder { ..last.binder.value, is_needless: true })
   outcome
 }

@@ -22,22 +22,33 @@ pub data Expr {
 }
 
 // A variable is the number of its slot. A function's parameters take the first slots, and each
-// `let` takes the next one for as long as its body runs. So a name is only a hint for printing.
+// `let` takes the next one for as long as its body runs.
 pub type Form =
   | literal(Value)
   | variable(Size)
-  | bind(name: Text, value: Frozen<Expr>, body: Frozen<Expr>)
+  | bind(Frozen<Binder>, value: Frozen<Expr>, body: Frozen<Expr>)
   | branch(condition: Frozen<Expr>, yes: Frozen<Expr>, no: Frozen<Expr>)
   | unary(Unary, Frozen<Expr>)
   | binary(Binary, Frozen<Expr>, Frozen<Expr>)
   | call(function: Size, arguments: Frozen<List<Expr>>)
 
+// What a `let` says of its variable. Each pass shares this, which keeps an `Expr` small.
+pub data Binder {
+  name: Text,  // This is only a hint for printing.
+
+  // The reducer gives a list's item a `let` before it knows whether the list could be taken apart.
+  // If it can't, the `let` is needless. Its body is the `::`, and `tidy` puts its value back there.
+  is_needless: Bool = false,
+}
+
+pub fn named(name: Str) -> Frozen<Binder> { Frozen.of(Binder { name }) }
+
 pub fn literal(span: Span, value: Value) -> Expr { Expr { span, form: :literal(value) } }
 
 pub fn variable(span: Span, slot: Size) -> Expr { Expr { span, form: :variable(slot) } }
 
-pub fn bind(span: Span, name: Str, take value: Expr, take body: Expr) -> Expr {
-  Expr { span, form: :bind(name, Frozen.of(value), Frozen.of(body)) }
+pub fn bind(span: Span, take binder: Frozen<Binder>, take value: Expr, take body: Expr) -> Expr {
+  Expr { span, form: :bind(binder, Frozen.of(value), Frozen.of(body)) }
 }
 
 pub fn branch(span: Span, take condition: Expr, take yes: Expr, take no: Expr) -> Expr {

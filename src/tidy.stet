@@ -11,11 +11,6 @@ import ./values { Value }
 // long run of `let`s from becoming one expression that's too deep to parse.
 const max_levels = 12
 
-// An item is given a `let` before it's known whether it's put onto a list that could be taken
-// apart. If it isn't, the `let` takes this name, and its value always goes back into the `::` after
-// it.
-pub const needless_let = "::"
-
 // Anywhere that an expression might be evaluated.
 pub spec data Setting { program: Program, slots: List<Value>, fuel: Int }
 
@@ -35,15 +30,15 @@ pub fn tidied(expr: Expr, slots: Size) -> Expr {
 
   match expr.form {
     :literal(_) | :variable(_) => expr
-    :bind(name, value, body) => {
+    :bind(binder, value, body) => {
       bound = tidied(value.value, slots)
       rest = tidied(body.value, slots + 1)
-      if (name == needless_let or bound.nests_within(max_levels))
+      if (binder.is_needless or bound.nests_within(max_levels))
           and inlined(rest, slots, bound, max_levels) is some(merged) {
         return merged
       }
 
-      syntax.bind(expr.span, name, bound, rest)
+      syntax.bind(expr.span, binder, bound, rest)
     }
     :branch(condition, yes, no) => {
       decided = tidied(condition.value, slots)
@@ -75,9 +70,9 @@ fn inlined(expr: Expr, slot: Size, value: Expr, levels: Size) -> Expr? {
   match expr.form {
     :literal(_) => none
     :variable(used) => if used == slot { value } else { none }
-    :bind(name, first, body) => {
+    :bind(binder, first, body) => {
       merged = try inlined(first.value, slot, value, levels - 1)
-      syntax.bind(expr.span, name, merged, try without(body.value, slot))
+      syntax.bind(expr.span, binder, merged, try without(body.value, slot))
     }
     :branch(condition, yes, no) => {
       merged = try inlined(condition.value, slot, value, levels - 1)
@@ -133,9 +128,9 @@ fn without(expr: Expr, slot: Size, instead: Size? = none) -> Expr? {
     :literal(_) => expr
     :variable(used) if used == slot => syntax.variable(expr.span, try instead)
     :variable(used) => if used < slot { expr } else { syntax.variable(expr.span, used - 1) }
-    :bind(name, value, body) => {
+    :bind(binder, value, body) => {
       bound = try without(value.value, slot, instead)
-      syntax.bind(expr.span, name, bound, try without(body.value, slot, instead))
+      syntax.bind(expr.span, binder, bound, try without(body.value, slot, instead))
     }
     :branch(condition, yes, no) => {
       decided = try without(condition.value, slot, instead)
