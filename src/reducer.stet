@@ -3,22 +3,21 @@
 // original functions.
 part proofs/reducer
 
-import ./bulk
 import ./effort { Effort, Runaway }
 import ./given { Given }
 import ./lexer { Span, nowhere }
 import ./meaning
 import ./needs { Need }
-import ./notes { Cause, Context, Delay, Exceeded, Knowledge, Notes, Route }
+import ./notes { Cause, Context, Delay, Knowledge, Notes, Route }
 import ./operations
 import ./operators { Answer, Binary, Fault }
 import ./policy { Policy }
 import ./residues {
   Outcome, Residue, Source, code_of, delayed, is_atom, progress, stand_for, value_of,
 }
-import ./shapes
 import ./syntax { Expr, Parameter, Program, max_nesting }
 import ./tidy { Setting }
+import ./unfolding { Stop, Unfolding, max_depth_of_unfolding, max_unfolded_nesting }
 import ./values { Value }
 import ./variants { Variant, is_body_for }
 
@@ -27,16 +26,8 @@ pub data WaitingCall { function: Size, arguments: List<Residue> }
 // `calls` lists the calls in `body`.
 pub data Reduced { given: Given, body: Expr, calls: List<WaitingCall> }
 
-// The reducer recurses, so it stops unfolding before it could run out of stack. That leaves about
-// 1,200 bytes for each level, which test/depth.sh checks.
-const max_depth_of_unfolding = 50_000
-
 // A call of a reduced body stands for calls of the source that are nested at most this deep.
 pub const calls_per_body = 1 + max_depth_of_unfolding
-
-// An unfolding that's deeper or heavier than this is too much code to be worth having.
-const max_unfolded_nesting = 1_000
-const max_unfolded_weight = 100_000
 
 // An argument's `let` nests the rest of its call deeper than the source did.
 const max_named_arguments = 1_000
@@ -47,14 +38,8 @@ type Reducer {
   notes: Notes,
   effort: Effort,
   waiting_calls: List<WaitingCall> = [],
-  calls_left: Size = 0,
-  operations: Int = 0,  // How many the outermost call has left for run time so far.
-  lists: Size,          // How many numbers have been given to partly known lists.
-  // The function of the outermost call that's being unfolded, and its latest call's arguments.
-  outermost_function: Size = 0,
-  latest_atoms: List<Residue> = [],
-  entered: Set<Size> = Set(),    // The functions that the outermost call has reached.
-  undecided: Set<Size> = Set(),  // Its calls that must wait, each named by `calls_left`.
+  lists: Size,  // How many numbers have been given to partly known lists.
+  unfolding: Unfolding = Unfolding.new(0, 0),  // This is only used where `Place.is_unfolding`.
 }
 
 // Where the code that's being made will go.
@@ -74,12 +59,6 @@ data Call { span: Span, function: Size, arguments: Frozen<List<Expr>> }
 
 // `slots` is how many variables there are before its `let`s.
 data Argument { outcome: Outcome, slots: Size }
-
-data Checkpoint { waiting_calls: Size, operations: Int }
-
-// Why an unfolding is abandoned. `must_wait` gives up the innermost call, and `limit` the
-// outermost.
-type Stop = must_wait(Frozen<Cause>) | limit(Exceeded)
 
 fn Place.deeper(self) -> Place { Place { ..self, depth: @depth + 1 } }
 
@@ -433,9 +412,7 @@ fn Reducer.operate(
 }
 
 fn Reducer.count_operation(edit self, outcome: Outcome, place: Place) {
-  if not outcome.residue.takes_work() { return }
-  @operations += 1
-  if place.is_unfolding and @operations > max_unfolded_weight { fail Stop.limit(:size) }
+  if place.is_unfolding and outcome.residue.takes_work() { @unfolding.count_operation() }
 }
 
 // Turns the arguments into atoms, and then makes the call. One that takes work gets a `let`, so
@@ -561,57 +538,29 @@ fn Reducer.unfold_within_limit(
     return @leave(call, atoms, runaway)
   }
 
-  start = @checkpoint()
-  @undecided = Set()
-  @begin_unfolding(call)
+  waiting_before = @waiting_calls.size
+  @unfolding = Unfolding.new(call.function, @unfold_limit)
   tried = @unfold(program, call, atoms, Place { ..place, context: none }) catch stop {
     :limit(exceeded) = stop else panic("a call that must wait is still made")
-    @effort.count_calls(@unfold_limit - @calls_left)
-    runaway = @give_up(atoms, start, place, exceeded)
+    @end_trial(waiting_before)
+    runaway = @unfolding.runaway(atoms, place.depth, exceeded)
     @effort.remember(call.function, atoms, runaway)
     return @leave(call, atoms, runaway)
   }
 
-  @effort.count_calls(@unfold_limit - @calls_left)
-  if excess_of(tried, @policy) is some(exceeded) {
-    runaway = @give_up(atoms, start, place, exceeded)
-    return @leave(call, atoms, runaway)
+  @end_trial(waiting_before)
+  if unfolding.excess_of(tried, @policy) is some(exceeded) {
+    return @leave(call, atoms, @unfolding.runaway(atoms, place.depth, exceeded))
   }
 
-  @roll_back(start)
-  @begin_unfolding(call)
+  @unfolding.rewind()
   @unfold(program, call, atoms, place) catch _ { panic("it goes just as it did when it was tried") }
 }
 
-fn Reducer.begin_unfolding(edit self, call: Call) {
-  @calls_left = @unfold_limit
-  @operations = 0
-  @outermost_function = call.function
-  @entered = Set()
-}
-
-fn Reducer.give_up(
-  edit self,
-  atoms: [Residue],
-  start: Checkpoint,
-  place: Place,
-  exceeded: Exceeded,
-) -> Runaway {
-  @roll_back(start)
-  is_steady = List.filled_by(atoms.size, at => are_known_alike(atoms[at], @latest_atoms[at]))
-  Runaway { exceeded, depth: place.depth, is_steady, entered: @entered }
-}
-
-// Only code counts, and not a result that's known or partly known.
-fn excess_of(unfolded: Outcome, policy: Policy) -> Exceeded? {
-  code = if unfolded.residue is :delayed(_, _) {
-    unfolded.code()
-  } else {
-    Outcome { lets: unfolded.lets, residue: :known(:empty) }.code()
-  }
-
-  if not bulk.nests_within(code, max_unfolded_nesting) { return :nesting }
-  if bulk.weight(code, policy) > max_unfolded_weight { :size } else { none }
+// The trial's code is thrown away, and so are the calls in it.
+fn Reducer.end_trial(edit self, waiting_before: Size) {
+  @effort.count_calls(@unfolding.calls)
+  @waiting_calls.truncate(waiting_before)
 }
 
 // Leaves a call for run time. The known arguments that its recursion was changing are hidden, or
@@ -645,14 +594,6 @@ fn Reducer.leave(edit self, call: Call, atoms: [Residue], runaway: Runaway) -> O
   left
 }
 
-fn are_known_alike(first: Residue, latest: Residue) -> Bool {
-  match (first, latest) {
-    (:known(a), :known(b)) => values.are_equal(a, b)
-    (:partial(a), :partial(b)) => shapes.of(a.code) == shapes.of(b.code)
-    else => false
-  }
-}
-
 fn Reducer.unfold(
   edit self,
   program: Program,
@@ -666,16 +607,9 @@ fn Reducer.unfold(
     agrees_with_call(program, call.function, atoms, outer.slots, result, slack)
   }
 
-  if call.function == @outermost_function { @latest_atoms = copy atoms }
-  if @calls_left == 0 { fail Stop.limit(:calls) }
-  if outer.depth > max_depth_of_unfolding { fail Stop.limit(:nesting) }
-  if not @entered.has(call.function) { @enter(call, atoms, outer) }
-  @calls_left -= 1
-
-  start = @checkpoint()
-  number = @calls_left
-  undecided_before = @undecided.size
-  is_kept = outer.context is not none and not @undecided.has(number)
+  begun = @unfolding.begin_call(call.function, atoms, outer.depth, @effort)
+  waiting_before = @waiting_calls.size
+  is_kept = outer.context is not none and not @unfolding.must_wait(begun)
   context: Size? = if is_kept { @context_of(call.function, atoms) } else { none }
   place = Place { ..outer, context, is_unfolding: true }
   var scope = copy atoms
@@ -685,8 +619,8 @@ fn Reducer.unfold(
     edit scope,
     place,
   ) catch :must_wait(cause) {
-    @note_undecided(number, undecided_before)
-    @roll_back(start)
+    @unfolding.abandon(begun)
+    @waiting_calls.truncate(waiting_before)
     left = Outcome { residue: delayed(@wait_for(call, atoms), :copied, cause) }
     proof waiting_agrees(program, call.function, atoms, outer.slots, left, slack)
     return left
@@ -697,41 +631,9 @@ fn Reducer.unfold(
   unfolded
 }
 
-// Keeps just the first `before` of the others. The rest were inside this call, so they'll get no
-// notes anyway, and keeping them would take memory for each step.
-fn Reducer.note_undecided(edit self, number: Size, before: Size) {
-  while @undecided.size > before {
-    decreases @undecided.size
-
-    latest = copy @undecided.key_at(@undecided.size - 1)
-    _ = @undecided.swap_remove(latest)
-  }
-
-  @undecided.add(number)
-}
-
-// Stops at once if a function's first call is one that ran away before. One that leads back to the
-// outermost function has to be followed, to see which of that one's arguments it changes.
-fn Reducer.enter(edit self, call: Call, atoms: [Residue], place: Place) {
-  @entered.add(call.function)
-  runaway = @effort.recall(call.function, atoms, place.depth) else return
-  if runaway.entered.has(@outermost_function) { return }
-  @entered.add_all(runaway.entered)
-  fail Stop.limit(runaway.exceeded)
-}
-
 fn Reducer.wait_for(edit self, call: Call, arguments: [Residue]) -> Expr {
   claim is_call_on(result, call.function, arguments)
 
   @waiting_calls.push(WaitingCall { function: call.function, arguments: copy arguments })
   syntax.call(call.span, call.function, arguments.map(argument => argument.code()))
-}
-
-fn Reducer.checkpoint(self) -> Checkpoint {
-  Checkpoint { waiting_calls: @waiting_calls.size, operations: @operations }
-}
-
-fn Reducer.roll_back(edit self, checkpoint: Checkpoint) {
-  @waiting_calls.truncate(checkpoint.waiting_calls)
-  @operations = checkpoint.operations
 }
