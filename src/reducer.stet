@@ -3,12 +3,13 @@
 // original functions.
 part proofs/reducer
 
+import ./delays
 import ./effort { Effort, Runaway }
 import ./given { Given }
 import ./lexer { Span, nowhere }
 import ./meaning
 import ./needs { Need }
-import ./notes { Cause, Context, Delay, Knowledge, Notes, Route }
+import ./notes { Cause, Notes }
 import ./operations
 import ./operators { Answer, Binary, Fault }
 import ./policy { Policy }
@@ -60,7 +61,12 @@ data Call { span: Span, function: Size, arguments: Frozen<List<Expr>> }
 // `slots` is how many variables there are before its `let`s.
 data Argument { outcome: Outcome, slots: Size }
 
-fn Place.deeper(self) -> Place { Place { ..self, depth: @depth + 1 } }
+// A call takes twice as much stack as any other expression does.
+fn Place.inside(self, expr: Expr) -> Place {
+  from self
+
+  Place { ..self, depth: @depth + if expr.form is :call(_, _) { 2 } else { 1 } }
+}
 
 fn Place.held_by(self, holder: Str?) -> Place { Place { ..self, holder } }
 
@@ -121,13 +127,7 @@ pub fn reduce(
 }
 
 fn Reducer.context_of(edit self, function: Size, atoms: [Residue]) -> Size {
-  @notes.number_of(Context { function, known: atoms.map(atom => knowledge_of(atom)) })
-}
-
-table knowledge_of(atom: Residue) -> Knowledge {
-  :known(_)      => :whole
-  :partial(_)    => :part
-  :delayed(_, _) => :nothing
+  @notes.number_of(delays.context_of(function, atoms))
 }
 
 // `scope` has the atom that stands for each of the source's variables.
@@ -143,12 +143,12 @@ fn Reducer.reduce(
   claim if succeeds { scope == old scope }
   claim if succeeds { agrees(program, expr, scope, outer.slots, result, slack) }
 
-  place = outer.deeper()
+  place = outer.inside(expr)
   var outcome = match expr.form {
     :literal(_) | :variable(_) => {
-      var atom = atom_of(expr, scope)
+      atom = atom_of(expr, scope)
       proof an_atom_agrees(program, expr, scope, place.slots, atom, slack)
-      if place.context is not none { @conclude(expr, edit atom, place) }
+      @note(expr, atom, place)
       return atom
     }
     :bind(_, _, _) => @bind(program, expr, edit scope, place)
@@ -156,19 +156,16 @@ fn Reducer.reduce(
     :unary(_, _) => @unary(program, expr, edit scope, place)
     :binary(:prepend, _, _) => @prepend(program, expr, edit scope, place)
     :binary(_, _, _) => @binary(program, expr, edit scope, place)
-    // A call takes twice as much stack as the others do.
     :call(function, arguments) =>
-      @call(program, Call { span: expr.span, function, arguments }, edit scope, place.deeper())
+      @call(program, Call { span: expr.span, function, arguments }, edit scope, place)
   }
 
   proof if expr.form is :call(_, _) {
     whole_call_agrees(program, expr, scope, place.slots, outcome, slack)
   }
 
-  if place.context is not none or not outcome.lets.is_empty() {
-    @conclude(expr, edit outcome, place)
-  }
-
+  if not outcome.lets.is_empty() { @limit_lets(edit outcome, place) }
+  @note(expr, outcome, place)
   outcome
 }
 
@@ -180,45 +177,20 @@ fn atom_of(expr: Expr, scope: [Residue]) -> Outcome {
   }
 }
 
-// Applies the limits on `let`s, and notes what happened.
-fn Reducer.conclude(edit self, expr: Expr, edit outcome: Outcome, place: Place) {
+// Each `let` is a level of the code, so a result can't stay known apart from too many of them.
+fn Reducer.limit_lets(self, edit outcome: Outcome, place: Place) {
   claim outcome.is_like(old outcome)
 
   if place.is_unfolding and outcome.lets.size > max_unfolded_nesting { fail Stop.limit(:nesting) }
   if outcome.lets.size > if @policy.keeps_parts { max_nesting } else { 0 } {
     outcome = Outcome { residue: (copy outcome).hidden(:too_deep) }
   }
-
-  context = place.context else return
-  is_new_list = expr.form is :binary(_, _, _) and outcome.residue is :partial(_)
-  has_parts_left = is_new_list or not outcome.lets.is_empty()
-  @notes.mark(context, expr.span, delay_of(expr, outcome, place), has_parts_left)
 }
 
-// A `let` or a call that leaves a `let` of its own has to wait for that, even if its result
-// doesn't. A partly known list only has to wait where it's needed whole.
-fn delay_of(expr: Expr, outcome: Outcome, place: Place) -> Delay? {
-  if outcome.residue is :delayed(_, reason) {
-    return Delay { route: reason.route, cause: reason.cause.value }
-  }
-
-  is_call = expr.form is :call(_, _)
-  depth = if is_call { place.deeper().depth } else { place.depth }
-  if (is_call or expr.form is :bind(_, _, _))
-      and outcome.lets.last_where(one => one.owner == depth) is some(own) {
-    route: Route = if is_call { :argument } else { :bound_value }
-    return Delay { route, cause: own.cause.value }
-  }
-
-  if place.holder is not none { return none }
-  cause = (try outcome.residue.cause()).value
-  match expr.form {
-    :variable(_) => Delay { route: :variable, cause }
-    :bind(_, _, _) => Delay { route: :body, cause }
-    :branch(_, _, _) => Delay { route: :branch_taken, cause }
-    :call(_, _) => Delay { route: :unfolded, cause }
-    :literal(_) | :unary(_, _) | :binary(_, _, _) => none
-  }
+fn Reducer.note(edit self, expr: Expr, outcome: Outcome, place: Place) {
+  context = place.context else return
+  site = delays.Site { context, depth: place.depth, is_needed_whole: place.holder is none }
+  delays.note(edit @notes, expr, outcome, site)
 }
 
 fn Reducer.bind(

@@ -1,4 +1,5 @@
 import ./helpers { Job }
+import ./notes { Delay, Route }
 import ./printer
 import ./syntax { Function }
 
@@ -91,7 +92,7 @@ test "a large constant isn't repeated all through an unfolding" {
 }
 
 // Returns what was noted about the whole body of f(x, k), where k is 3.
-fn delays(body: Str) -> List<Delay> {
+fn delays_of(body: Str) -> List<Delay> {
   job = job_for(body)
   var notes = Notes.new()
   _ = reduced_body(job, 10, edit notes)
@@ -111,15 +112,15 @@ test "a delay is traced back to the input, by the route that it took" {
     ("twice(x)", Route.unfolded),
     ("larger(x, k)", Route.copied),
   )
-  expect delays(body) == [Delay { route, cause: :input("x") }]
+  expect delays_of(body) == [Delay { route, cause: :input("x") }]
 }
 
 test "a delay can also begin at a failure, a limit or a later" {
-  expect delays("twice(k)") == []
-  expect delays("1 + k / 0")
+  expect delays_of("twice(k)") == []
+  expect delays_of("1 + k / 0")
     == [Delay { route: :operand, cause: :failure(Span { start: 18, end: 23 }, "division by zero") }]
-  expect delays("forever(k)")
+  expect delays_of("forever(k)")
     == [Delay { route: :itself, cause: :unfold_limit(Span { start: 14, end: 24 }, :calls) }]
-  expect delays("later(k)")
+  expect delays_of("later(k)")
     == [Delay { route: :itself, cause: :later(Span { start: 14, end: 22 }) }]
 }
