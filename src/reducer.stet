@@ -364,19 +364,34 @@ fn Reducer.operate(
 ) -> Outcome {
   claim if succeeds { operations.is_binary(result, operator, left, right) }
 
-  var source: Source? = none, is_denied = false
+  var source: Source? = none
   if operator is :prepend and place.holder is some(name) {
-    if @policy.keeps_parts {
-      source = Source { number: @lists, name, span: place.span, context: place.context }
-      @lists += 1
-    } else {
-      is_denied = right.residue.is_list() or right.residue.cause()?.value == Cause.too_deep
-    }
+    if not @policy.keeps_parts { return @prepend_without_parts(span, left, right, place) }
+    source = Source { number: @lists, name, span: place.span, context: place.context }
+    @lists += 1
   }
 
   outcome = operations.binary(span, operator, left, right, source)
   @count_operation(outcome, place)
-  if is_denied and outcome.residue is :delayed(_, reason) and reason.route is :operand {
+  outcome
+}
+
+// A `::` that isn't needed whole, once the limit on nesting has turned partly known lists off. If
+// it would have made one, its reason is that limit, since an unknown item alone wouldn't delay it.
+fn Reducer.prepend_without_parts(
+  edit self,
+  span: Span,
+  item: Residue,
+  take rest: Outcome,
+  place: Place,
+) -> Outcome {
+  claim if succeeds { operations.is_binary(result, :prepend, item, rest) }
+
+  // The rest may itself be a list that this limit has hidden.
+  would_be_list = rest.residue.is_list() or rest.residue.cause()?.value == Cause.too_deep
+  outcome = operations.binary(span, :prepend, item, rest, none)
+  @count_operation(outcome, place)
+  if would_be_list and outcome.residue is :delayed(_, reason) and reason.route is :operand {
     return outcome.because(:itself, Frozen.of(Cause.too_deep))
   }
 
