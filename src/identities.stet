@@ -14,7 +14,7 @@ import ./values { Value }
 data Identity { operand: Expr, kind: Kind }
 
 // Some code without the operations that could go, what it gives, and what's sure once it has.
-data Lean { code: Expr, sort: Sort, after: Scope }
+data Simplified { code: Expr, sort: Sort, after: Scope }
 
 // The callers of a function, each with the sort that it returns because of those calls, if they may
 // give anything. That's `nothing` if it never returns their results.
@@ -28,7 +28,7 @@ pub fn left_out(program: Program) -> Program {
   signatures = signatures_of(program)
   var functions = List<Function>()
   for function in program.functions {
-    functions.push(Function { ..function, body: lean_body(function, signatures) })
+    functions.push(Function { ..function, body: simplified_body(function, signatures) })
   }
 
   after = Program { functions }
@@ -36,11 +36,11 @@ pub fn left_out(program: Program) -> Program {
   after
 }
 
-fn lean_body(function: Function, signatures: [Signature]) -> Expr {
-  claim is_lean_body(function, result, signatures)
+fn simplified_body(function: Function, signatures: [Signature]) -> Expr {
+  claim is_simplified_body(function, result, signatures)
 
   if not has_identity(function.body) { return function.body }
-  code = lean(function.body, Scope.new(function.parameters.size), signatures).code
+  code = simplified(function.body, Scope.new(function.parameters.size), signatures).code
   tidied = tidy.tidied(code, function.parameters.size)
   if tidied.nests_within(max_nesting) { tidied } else { code }
 }
@@ -98,14 +98,14 @@ fn Uses.add_returned(edit self, expr: Expr, sort: Sort, scope: Scope, unsure: [S
         @variables[slot].joined(if accepted is :anything { sort } else { accepted })
     }
     :bind(_, value, body) => {
-      inner = lean(value.value, scope, unsure).after.and_slot(:anything)
+      inner = simplified(value.value, scope, unsure).after.and_slot(:anything)
       @variables.push(:nothing)
       @add_returned(body.value, sort, inner, unsure)
       held = @variables.pop() else panic("it was just pushed")
       if held is not :nothing { @add_returned(value.value, held, scope, unsure) }
     }
     :branch(condition, yes, no) => {
-      decided = lean(condition.value, scope, unsure)
+      decided = simplified(condition.value, scope, unsure)
       @add_returned(yes.value, sort, decided.after.given(decided.code, true), unsure)
       @add_returned(no.value, sort, decided.after.given(decided.code, false), unsure)
     }
@@ -142,7 +142,8 @@ fn widen(edit signatures: List<Signature>, program: Program, callers: [Callers])
     before = signatures[at].result
     if before is :anything or not may_widen[at] { continue }
     may_widen[at] = false
-    found = lean(program.functions[at].body, Scope.new(signatures[at].parameters), signatures).sort
+    found =
+      simplified(program.functions[at].body, Scope.new(signatures[at].parameters), signatures).sort
     after = before.joined(found)
     if after == before { continue }
     signatures[at].result = after
@@ -210,102 +211,106 @@ fn is_known_as(expr: Expr, value: Value) -> Bool {
   expr.form is :literal(found) and found == value and not expr.was_later
 }
 
-fn lean(expr: Expr, scope: Scope, signatures: [Signature]) -> Lean {
+fn simplified(expr: Expr, scope: Scope, signatures: [Signature]) -> Simplified {
   decreases (meaning.size(expr), 1)
   claim result.is_right(expr, scope, signatures)
 
   match expr.form {
-    :literal(_) | :variable(_) => Lean { code: expr, sort: scope.of(expr), after: scope }
-    :bind(_, _, _) => lean_let(expr, scope, signatures)
-    :branch(_, _, _) => lean_branch(expr, scope, signatures)
-    :unary(_, _) => lean_unary(expr, scope, signatures)
-    :binary(_, _, _) => lean_binary(expr, scope, signatures)
-    :call(_, _) => lean_call(expr, scope, signatures)
+    :literal(_) | :variable(_) => Simplified { code: expr, sort: scope.of(expr), after: scope }
+    :bind(_, _, _) => simplified_let(expr, scope, signatures)
+    :branch(_, _, _) => simplified_branch(expr, scope, signatures)
+    :unary(_, _) => simplified_unary(expr, scope, signatures)
+    :binary(_, _, _) => simplified_binary(expr, scope, signatures)
+    :call(_, _) => simplified_call(expr, scope, signatures)
   }
 }
 
-fn lean_let(expr: Expr, scope: Scope, signatures: [Signature]) -> Lean {
+fn simplified_let(expr: Expr, scope: Scope, signatures: [Signature]) -> Simplified {
   decreases (meaning.size(expr), 0)
   claim result.is_right(expr, scope, signatures)
 
   :bind(binder, value, body) = expr.form else panic("this is a `let`")
-  bound = lean(value.value, scope, signatures)
-  rest = lean(body.value, bound.after.and_slot(bound.sort), signatures)
-  held = held_for(bound.code, rest.code, scope)
+  bound = simplified(value.value, scope, signatures)
+  rest = simplified(body.value, bound.after.and_slot(bound.sort), signatures)
+  held = let_value_without_check(bound.code, rest.code, scope)
   code = if held.form is :variable(earlier) and earlier < scope.size() and not value.is_atom() {
     tidy.renamed(rest.code, scope.size(), earlier)
   } else {
     syntax.bind(expr.span, binder, held, rest.code)
   }
 
-  Lean { code, sort: rest.sort, after: rest.after.without_last() }
+  Simplified { code, sort: rest.sort, after: rest.after.without_last() }
 }
 
-fn lean_branch(expr: Expr, scope: Scope, signatures: [Signature]) -> Lean {
+fn simplified_branch(expr: Expr, scope: Scope, signatures: [Signature]) -> Simplified {
   decreases (meaning.size(expr), 0)
   claim result.is_right(expr, scope, signatures)
 
   :branch(condition, yes, no) = expr.form else panic("this is an `if`")
-  decided = lean(condition.value, scope, signatures)
+  decided = simplified(condition.value, scope, signatures)
   after = decided.after.accepting(decided.code, :truth)
-  if_true = lean(yes.value, after.given(decided.code, true), signatures)
-  if_false = lean(no.value, after.given(decided.code, false), signatures)
+  if_true = simplified(yes.value, after.given(decided.code, true), signatures)
+  if_false = simplified(no.value, after.given(decided.code, false), signatures)
   code = branch(expr.span, decided, if_true.code, if_false.code)
-  Lean { code, sort: if_true.sort.joined(if_false.sort), after }
+  Simplified { code, sort: if_true.sort.joined(if_false.sort), after }
 }
 
-fn lean_unary(expr: Expr, scope: Scope, signatures: [Signature]) -> Lean {
+fn simplified_unary(expr: Expr, scope: Scope, signatures: [Signature]) -> Simplified {
   decreases (meaning.size(expr), 0)
   claim result.is_right(expr, scope, signatures)
 
   :unary(operator, operand) = expr.form else panic("this has one operand")
-  inner = lean(operand.value, scope, signatures)
+  inner = simplified(operand.value, scope, signatures)
   kind = sorts.needed_by(operator)
-  code = syntax.unary(expr.span, operator, unchecked(inner.code, kind))
-  Lean { code, sort: sorts.of_unary(operator), after: inner.after.accepting(inner.code, kind) }
+  code = syntax.unary(expr.span, operator, without_check(inner.code, kind))
+  Simplified {
+    code,
+    sort: sorts.of_unary(operator),
+    after: inner.after.accepting(inner.code, kind),
+  }
 }
 
-fn lean_binary(expr: Expr, scope: Scope, signatures: [Signature]) -> Lean {
+fn simplified_binary(expr: Expr, scope: Scope, signatures: [Signature]) -> Simplified {
   decreases (meaning.size(expr), 0)
   claim result.is_right(expr, scope, signatures)
 
   :binary(operator, left, right) = expr.form else panic("this has two operands")
-  first = lean(left.value, scope, signatures)
-  second = lean(right.value, first.after, signatures)
+  first = simplified(left.value, scope, signatures)
+  second = simplified(right.value, first.after, signatures)
   code = binary(expr.span, operator, first, second, scope)
   after = second.after.after_binary(operator, first.code, second.code)
-  Lean { code, sort: sorts.of_binary(operator), after }
+  Simplified { code, sort: sorts.of_binary(operator), after }
 }
 
-fn lean_call(expr: Expr, scope: Scope, signatures: [Signature]) -> Lean {
+fn simplified_call(expr: Expr, scope: Scope, signatures: [Signature]) -> Simplified {
   decreases (meaning.size(expr), 0)
   claim result.is_right(expr, scope, signatures)
 
   :call(function, arguments) = expr.form else panic("this is a call")
   var passed = List<Expr>(), after = copy scope
   for argument in arguments.value {
-    one = lean(argument, after, signatures)
+    one = simplified(argument, after, signatures)
     passed.push(one.code)
     after = one.after
   }
 
   sort = sorts.of_call(signatures[function], passed.size)
-  whole = Lean { code: syntax.call(expr.span, function, passed), sort, after }
+  whole = Simplified { code: syntax.call(expr.span, function, passed), sort, after }
   proof a_call_is_right(expr, whole, scope, signatures)
   whole
 }
 
 // The value of a `let`, without the checks that its body begins by making again.
-fn held_for(value: Expr, body: Expr, scope: Scope) -> Expr {
+fn let_value_without_check(value: Expr, body: Expr, scope: Scope) -> Expr {
   claim every setting: Setting {
     if scope.holds(setting.slots) { setting.of_let(result, body) == setting.of_let(value, body) }
   }
 
   inner = scope.and_slot(:anything)
-  unchecked_before(unchecked(value, first_check(body, scope.size(), inner)), body, inner)
+  without_repeated_check(without_check(value, first_check(body, scope.size(), inner)), body, inner)
 }
 
-fn branch(span: Span, condition: Lean, yes: Expr, no: Expr) -> Expr {
+fn branch(span: Span, condition: Simplified, yes: Expr, no: Expr) -> Expr {
   claim every setting: Setting {
     if condition.sort.allows(setting.of(condition.code)) {
       setting.of(result) == setting.of(syntax.branch(span, condition.code, yes, no))
@@ -317,11 +322,11 @@ fn branch(span: Span, condition: Lean, yes: Expr, no: Expr) -> Expr {
     return identity.operand
   }
 
-  syntax.branch(span, unchecked(condition.code, :truth), yes, no)
+  syntax.branch(span, without_check(condition.code, :truth), yes, no)
 }
 
 // An operator checks its operands once it has both, and the left one first.
-fn binary(span: Span, operator: Binary, left: Lean, right: Lean, scope: Scope) -> Expr {
+fn binary(span: Span, operator: Binary, left: Simplified, right: Simplified, scope: Scope) -> Expr {
   claim every setting: Setting {
     if scope.holds(setting.slots) and are_sorted(setting, left, right) {
       setting.of(result) == setting.of(syntax.binary(span, operator, left.code, right.code))
@@ -343,33 +348,33 @@ fn binary(span: Span, operator: Binary, left: Lean, right: Lean, scope: Scope) -
       return moved
     }
 
-    bare = unchecked(second, :number)
+    bare = without_check(second, :number)
     if is_left_sure or (first.form is :variable(slot) and is_variable(bare, slot)) { second = bare }
-    if tidy.is_atom_before(second, scope.size()) { first = unchecked(first, :number) }
+    if tidy.is_atom_before(second, scope.size()) { first = without_check(first, :number) }
   }
 
-  syntax.binary(span, operator, unchecked_before(first, second, scope), second)
+  syntax.binary(span, operator, without_repeated_check(first, second, scope), second)
 }
 
 // The code for a place where its value is checked for that kind before anything else can fail.
-fn unchecked(expr: Expr, kind: Kind?) -> Expr {
+fn without_check(expr: Expr, kind: Kind?) -> Expr {
   claim are_alike_if_checked(expr, result, kind)
 
   if kind is none { return expr }
   if identity_in(expr) is some(identity) and kind == identity.kind { return identity.operand }
   match expr.form {
     :bind(binder, value, body) =>
-      syntax.bind(expr.span, binder, value.value, unchecked(body.value, kind))
+      syntax.bind(expr.span, binder, value.value, without_check(body.value, kind))
     :branch(condition, yes, no) => {
-      if_true = unchecked(yes.value, kind)
-      syntax.branch(expr.span, condition.value, if_true, unchecked(no.value, kind))
+      if_true = without_check(yes.value, kind)
+      syntax.branch(expr.span, condition.value, if_true, without_check(no.value, kind))
     }
     else => expr
   }
 }
 
 // Just the variable, if `expr` only checks one that `next` begins by checking too.
-fn unchecked_before(expr: Expr, next: Expr, scope: Scope) -> Expr {
+fn without_repeated_check(expr: Expr, next: Expr, scope: Scope) -> Expr {
   claim is_bare_before(expr, result, next, scope)
 
   if identity_in(expr) is some(identity)

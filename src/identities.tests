@@ -268,7 +268,7 @@ fn plain_results(program: Program, calls: [List<Size>]) -> List<Sort> {
   var signatures = program.functions.map(_ => Signature { parameters: 1, result: :nothing })
   var pending = List.filled_by(signatures.size, at => at)
   while pending.pop() is some(at) {
-    found = lean(program.functions[at].body, Scope.new(1), signatures).sort
+    found = simplified(program.functions[at].body, Scope.new(1), signatures).sort
     if signatures[at].result.joined(found) == signatures[at].result { continue }
     signatures[at].result = signatures[at].result.joined(found)
     for caller, callees in calls {

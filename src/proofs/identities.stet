@@ -44,7 +44,7 @@ spec fn is_after_work(operator: Binary, left: Expr, right: Expr, moved: Expr) ->
 }
 
 // What's sure of a right operand may rest on the left one's having given a value.
-spec fn are_sorted(setting: Setting, left: Lean, right: Lean) -> Bool {
+spec fn are_sorted(setting: Setting, left: Simplified, right: Simplified) -> Bool {
   left.sort.allows(setting.of(left.code))
     and if setting.of(left.code) is some(:value(_)) { right.sort.allows(setting.of(right.code)) }
 }
@@ -53,13 +53,13 @@ spec fn is_described(setting: Setting, scope: Scope, signatures: [Signature]) ->
   scope.holds(setting.slots) and are_right(signatures, setting.program, setting.fuel)
 }
 
-spec fn Lean.is_right_in(self, setting: Setting, expr: Expr) -> Bool {
+spec fn Simplified.is_right_in(self, setting: Setting, expr: Expr) -> Bool {
   setting.of(@code) == setting.of(expr)
     and @sort.allows(setting.of(expr))
     and if setting.of(expr) is some(:value(_)) { @after.holds(setting.slots) }
 }
 
-spec fn Lean.is_right(self, expr: Expr, scope: Scope, signatures: [Signature]) -> Bool {
+spec fn Simplified.is_right(self, expr: Expr, scope: Scope, signatures: [Signature]) -> Bool {
   @after.count() == scope.count() and every setting: Setting {
     if is_described(setting, scope, signatures) { @is_right_in(setting, expr) }
   }
@@ -106,7 +106,7 @@ proof fn the_rest_is_right(
   function: Int,
   arguments: [Expr],
   passed: [Expr],
-  whole: Lean,
+  whole: Simplified,
   done: [Value],
 ) {
   require passed.size == arguments.size, are_passed(setting, arguments, passed, whole.after)
@@ -128,7 +128,7 @@ proof fn the_rest_is_right(
   }
 }
 
-proof fn a_call_is_right(expr: Expr, whole: Lean, scope: Scope, signatures: [Signature]) {
+proof fn a_call_is_right(expr: Expr, whole: Simplified, scope: Scope, signatures: [Signature]) {
   require expr.form is :call(function, arguments)
     and whole.code.form is :call(same, passed)
     and function == same
@@ -175,7 +175,7 @@ spec fn room(signatures: [Signature]) -> Int {
   signatures.sum(signature => signature.result.room())
 }
 
-spec fn is_lean_body(function: Function, body: Expr, signatures: [Signature]) -> Bool {
+spec fn is_simplified_body(function: Function, body: Expr, signatures: [Signature]) -> Bool {
   every setting: Setting {
     if setting.slots.size == function.parameters.size
         and are_right(signatures, setting.program, setting.fuel) {
@@ -195,18 +195,18 @@ pub spec fn has_same_bodies(before: Program, after: Program) -> Bool {
   }
 }
 
-spec fn is_made_lean(before: Program, after: Program, signatures: [Signature]) -> Bool {
+spec fn is_simplified(before: Program, after: Program, signatures: [Signature]) -> Bool {
   are_for(signatures, before)
     and after.functions.size == before.functions.size
     and every at, function in before.functions {
       bears_out(before, signatures, at)
-        and is_lean_body(function, after.functions[at].body, signatures)
+        and is_simplified_body(function, after.functions[at].body, signatures)
     }
 }
 
 // Each signature is only right if the rest are. A call uses up some fuel, so that isn't circular.
 proof fn signatures_are_right(before: Program, after: Program, signatures: [Signature], fuel: Int) {
-  require is_made_lean(before, after, signatures)
+  require is_simplified(before, after, signatures)
   decreases max(fuel, 0)
   claim are_right(signatures, after, fuel)
 
@@ -214,7 +214,7 @@ proof fn signatures_are_right(before: Program, after: Program, signatures: [Sign
 }
 
 proof fn bodies_are_same(before: Program, after: Program, signatures: [Signature]) {
-  require is_made_lean(before, after, signatures)
+  require is_simplified(before, after, signatures)
   claim has_same_bodies(before, after)
 
   prove every at, function in before.functions {
