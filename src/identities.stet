@@ -9,23 +9,20 @@ import ./sorts { Inputs, Scope, Signature, Sort, are_right, checked, is_of }
 import ./syntax { Expr, Function, Program, max_nesting }
 import ./tidy { Setting }
 import ./values { Value }
+import ./returns
 
 // An operation that gives the value of `operand`, once it has checked that for its kind.
 data Identity { operand: Expr, kind: Kind }
 
 // Some code without the operations that could go, what it gives, and what's sure once it has.
-data Simplified { code: Expr, sort: Sort, after: Scope }
-
-// The callers of a function, each with the sort that it returns because of those calls, if they may
-// give anything. That's `nothing` if it never returns their results.
-type Callers = Map<Size, Sort>
+pub data Simplified { code: Expr, sort: Sort, after: Scope }
 
 // The program has been tidied, and is tidied again where anything may have gone.
 pub fn left_out(program: Program) -> Program {
   claim has_same_bodies(program, result)
 
   if not program.functions.any(function => has_identity(function.body)) { return program }
-  signatures = signatures_of(program)
+  signatures = returns.signatures_of(program)
   var functions = List<Function>()
   for function in program.functions {
     functions.push(Function { ..function, body: simplified_body(function, signatures) })
@@ -43,120 +40,6 @@ fn simplified_body(function: Function, signatures: [Signature]) -> Expr {
   code = simplified(function.body, Scope.new(function.parameters.size), signatures).code
   tidied = tidy.tidied(code, function.parameters.size)
   if tidied.nests_within(max_nesting) { tidied } else { code }
-}
-
-// Supposes that no function gives anything, and then widens that until each body bears it out.
-fn signatures_of(program: Program) -> List<Signature> {
-  claim are_for(result, program) and every at in 0..result.size { bears_out(program, result, at) }
-
-  callers = callers_in(program)
-  var signatures = all_giving(program, :nothing)
-  loop {
-    decreases room(signatures)
-
-    if not widen(edit signatures, program, callers) { return signatures }
-  }
-}
-
-fn all_giving(program: Program, sort: Sort) -> List<Signature> {
-  program.functions.map(function => Signature {
-    parameters: function.parameters.size,
-    result: sort,
-  })
-}
-
-fn callers_in(program: Program) -> List<Callers> {
-  unsure = all_giving(program, :anything)
-  var callers: List<Callers> = program.functions.map(_ => Map())
-  for at, function in program.functions {
-    var uses = Uses { variables: function.parameters.map(_ => Sort.nothing) }
-    uses.add_calls(function.body)
-    uses.add_returned(function.body, :anything, Scope.new(function.parameters.size), unsure)
-    for callee, sort in uses.callees { callers[callee][at] = sort }
-  }
-
-  callers
-}
-
-// What one function returns because of each callee and each variable, if that may be anything.
-type Uses { callees: Map<Size, Sort> = Map(), variables: List<Sort> }
-
-fn Uses.add_calls(edit self, expr: Expr) {
-  if expr.form is :call(function, _) { @callees[function] = :nothing }
-  for child in expr.children() { @add_calls(child) }
-}
-
-// `sort` is what the function returns because of `expr`. It's narrower for a variable that has been
-// accepted on the way.
-fn Uses.add_returned(edit self, expr: Expr, sort: Sort, scope: Scope, unsure: [Signature]) {
-  match expr.form {
-    :literal(_) | :unary(_, _) | :binary(_, _, _) => {}
-    :call(function, _) => @callees[function] = @callees[function].joined(sort)
-    :variable(slot) => {
-      accepted = scope.of(expr)
-      @variables[slot] =
-        @variables[slot].joined(if accepted is :anything { sort } else { accepted })
-    }
-    :bind(_, value, body) => {
-      inner = simplified(value.value, scope, unsure).after.and_slot(:anything)
-      @variables.push(:nothing)
-      @add_returned(body.value, sort, inner, unsure)
-      held = @variables.pop() else panic("it was just pushed")
-      if held is not :nothing { @add_returned(value.value, held, scope, unsure) }
-    }
-    :branch(condition, yes, no) => {
-      decided = simplified(condition.value, scope, unsure)
-      @add_returned(yes.value, sort, decided.after.given(decided.code, true), unsure)
-      @add_returned(no.value, sort, decided.after.given(decided.code, false), unsure)
-    }
-  }
-}
-
-// Looks at each function, and again at the callers of any that it widens. Returns whether it did.
-// A caller is passed over if that can't widen it too, or a large one would be gone through once for
-// each of its callees. It still waits its turn, since the order can affect what's found.
-fn widen(edit signatures: List<Signature>, program: Program, callers: [Callers]) -> Bool {
-  proved require are_for(signatures, program)
-  claim are_for(signatures, program)
-  claim if result {
-    room(signatures) < room(old signatures)
-  } else {
-    every at in 0..signatures.size { bears_out(program, signatures, at) }
-  }
-
-  var pending = Set.of(List.filled_by(signatures.size, at => Size(at))), has_widened = false
-  var may_widen = List.filled(signatures.size, true)
-  while pending.size > 0 {
-    invariant if has_widened {
-      room(signatures) < room(old signatures)
-    } else {
-      signatures == old signatures and every at in 0..signatures.size {
-        (pending.has(at) and may_widen[at]) or bears_out(program, signatures, at)
-      }
-    }
-
-    decreases (room(signatures), pending.size)
-
-    at = copy pending.key_at(pending.size - 1)
-    _ = pending.swap_remove(at)
-    before = signatures[at].result
-    if before is :anything or not may_widen[at] { continue }
-    may_widen[at] = false
-    found =
-      simplified(program.functions[at].body, Scope.new(signatures[at].parameters), signatures).sort
-    after = before.joined(found)
-    if after == before { continue }
-    signatures[at].result = after
-    has_widened = true
-    for caller, if_anything in callers[at] {
-      pending.add(caller)
-      returned = if after is :anything or if_anything is :nothing { if_anything } else { after }
-      so_far = signatures[caller].result
-      if so_far.joined(returned) != so_far { may_widen[caller] = true }
-    }
-  }
-
-  has_widened
 }
 
 fn has_identity(expr: Expr) -> Bool {
@@ -211,7 +94,7 @@ fn is_known_as(expr: Expr, value: Value) -> Bool {
   expr.form is :literal(found) and found == value and not expr.was_later
 }
 
-fn simplified(expr: Expr, scope: Scope, signatures: [Signature]) -> Simplified {
+pub fn simplified(expr: Expr, scope: Scope, signatures: [Signature]) -> Simplified {
   decreases (meaning.size(expr), 1)
   claim result.is_right(expr, scope, signatures)
 

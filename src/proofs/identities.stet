@@ -153,28 +153,6 @@ proof fn a_call_is_right(expr: Expr, whole: Simplified, scope: Scope, signatures
   }
 }
 
-// Whether the function's body gives what its own signature says, if the calls in it do.
-spec fn bears_out(program: Program, signatures: [Signature], at: Int) -> Bool {
-  0 <= at < signatures.size and at < program.functions.size and every setting: Setting {
-    if setting.slots.size == signatures[at].parameters
-        and are_right(signatures, setting.program, setting.fuel) {
-      signatures[at].result.allows(setting.of(program.functions[at].body))
-    }
-  }
-}
-
-spec fn are_for(signatures: [Signature], program: Program) -> Bool {
-  signatures.size == program.functions.size and every at, signature in signatures {
-    signature.parameters == program.functions[at].parameters.size
-  }
-}
-
-spec fn room(signatures: [Signature]) -> Int {
-  claim result >= 0
-
-  signatures.sum(signature => signature.result.room())
-}
-
 spec fn is_simplified_body(function: Function, body: Expr, signatures: [Signature]) -> Bool {
   every setting: Setting {
     if setting.slots.size == function.parameters.size
@@ -196,10 +174,10 @@ pub spec fn has_same_bodies(before: Program, after: Program) -> Bool {
 }
 
 spec fn is_simplified(before: Program, after: Program, signatures: [Signature]) -> Bool {
-  are_for(signatures, before)
+  returns.are_for(signatures, before)
     and after.functions.size == before.functions.size
     and every at, function in before.functions {
-      bears_out(before, signatures, at)
+      returns.bears_out(before, signatures, at)
         and is_simplified_body(function, after.functions[at].body, signatures)
     }
 }
