@@ -5,11 +5,11 @@ part proofs/identities
 import ./lexer { Span }
 import ./meaning
 import ./operators { Binary, Kind }
+import ./returns
 import ./sorts { Inputs, Scope, Signature, Sort, are_right, checked, is_of }
 import ./syntax { Expr, Function, Program, max_nesting }
 import ./tidy { Setting }
 import ./values { Value }
-import ./returns
 
 // An operation that gives the value of `operand`, once it has checked that for its kind.
 data Identity { operand: Expr, kind: Kind }

@@ -6,9 +6,17 @@ import ./sorts { Scope, Signature, Sort, are_right }
 import ./syntax { Expr, Program }
 import ./tidy { Setting }
 
-// The callers of a function, each with the sort that it returns because of those calls, if they may
-// give anything. That's `nothing` if it never returns their results.
-type Callers = Map<Size, Sort>
+// A function that calls another. `returns_at_most` is what it returns of those calls' results if
+// they may be anything. That's `nothing` if it never returns one, and `number` or `truth` if it
+// only does once that has been accepted as such.
+data Caller { function: Size, returns_at_most: Sort }
+
+// What it returns of those results if the callee gives `given`. Accepting a value only narrows its
+// sort from `anything`, so any other sort is returned as it is, if it's returned at all.
+fn Caller.returns(self, given: Sort) -> Sort {
+  if @returns_at_most is :nothing { return :nothing }
+  if given is :anything { @returns_at_most } else { given }
+}
 
 // Supposes that no function gives anything, and then widens that until each body bears it out.
 pub fn signatures_of(program: Program) -> List<Signature> {
@@ -30,14 +38,17 @@ fn all_giving(program: Program, sort: Sort) -> List<Signature> {
   })
 }
 
-fn callers_in(program: Program) -> List<Callers> {
+// Each function's callers, in order.
+fn callers_in(program: Program) -> List<List<Caller>> {
   unsure = all_giving(program, :anything)
-  var callers: List<Callers> = program.functions.map(_ => Map())
+  var callers: List<List<Caller>> = program.functions.map(_ => [])
   for at, function in program.functions {
     var uses = Uses { variables: function.parameters.map(_ => Sort.nothing) }
     uses.add_calls(function.body)
     uses.add_returned(function.body, :anything, Scope.new(function.parameters.size), unsure)
-    for callee, sort in uses.callees { callers[callee][at] = sort }
+    for callee, returns_at_most in uses.callees {
+      callers[callee].push(Caller { function: at, returns_at_most })
+    }
   }
 
   callers
@@ -80,7 +91,7 @@ fn Uses.add_returned(edit self, expr: Expr, sort: Sort, scope: Scope, unsure: [S
 // Looks at each function, and again at the callers of any that it widens. Returns whether it did.
 // A caller is passed over if that can't widen it too, or a large one would be gone through once for
 // each of its callees. It still waits its turn, since the order can affect what's found.
-fn widen(edit signatures: List<Signature>, program: Program, callers: [Callers]) -> Bool {
+fn widen(edit signatures: List<Signature>, program: Program, callers: [List<Caller>]) -> Bool {
   proved require are_for(signatures, program)
   claim are_for(signatures, program)
   claim if result {
@@ -113,11 +124,10 @@ fn widen(edit signatures: List<Signature>, program: Program, callers: [Callers])
     if after == before { continue }
     signatures[at].result = after
     has_widened = true
-    for caller, if_anything in callers[at] {
-      pending.add(caller)
-      returned = if after is :anything or if_anything is :nothing { if_anything } else { after }
-      so_far = signatures[caller].result
-      if so_far.joined(returned) != so_far { may_widen[caller] = true }
+    for caller in callers[at] {
+      pending.add(caller.function)
+      so_far = signatures[caller.function].result
+      if so_far.joined(caller.returns(after)) != so_far { may_widen[caller.function] = true }
     }
   }
 
