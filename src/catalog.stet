@@ -1,5 +1,6 @@
-// Tells apart things that hold known values. Those can't be the keys of a Map or a Set, whose hash
-// would take time for each item of a list, and would run out of stack on a long one.
+// Tells apart things that hold known values of any size. A Map or a Set only suits those whose size
+// is limited, since its hash takes time for each item of a list, and runs out of stack on a long
+// one.
 
 pub trait Digested: Equal + Copy + Owned {
   // Equal things have the same digest, and others seldom do.

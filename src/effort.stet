@@ -5,7 +5,8 @@ import ./residues { Residue }
 import ./shapes
 import ./variants { Variant }
 
-// Looking a call up takes time for each item of its known values, so larger ones aren't remembered.
+// A Map hashes each item of a key's known values, so a call with larger ones isn't remembered.
+// That's why this needs no `Catalog`.
 const max_remembered_weight = 1_000
 
 // An outermost call whose unfolding was given up at a limit.
@@ -24,20 +25,18 @@ pub fn Effort.new() -> Effort { Effort {} }
 pub fn Effort.count_calls(edit self, calls: Int) { @unfolded_calls += calls }
 
 pub fn Effort.remember(edit self, function: Size, atoms: [Residue], runaway: Runaway) {
-  if are_small(atoms) { @runaways[variant_of(function, atoms)] = runaway }
+  if key_for(function, atoms) is some(key) { @runaways[key] = runaway }
 }
 
 // How the same call ran away before, if it's sure to do so again at this depth.
 pub fn Effort.recall(self, function: Size, atoms: [Residue], depth: Size) -> read Runaway? {
-  if @runaways.is_empty() or not are_small(atoms) { return none }
-  runaway = try @runaways.get(variant_of(function, atoms))
+  if @runaways.is_empty() { return none }
+  runaway = try @runaways.get(try key_for(function, atoms))
   if runaway.exceeded is :nesting and depth < runaway.depth { none } else { runaway }
 }
 
-fn are_small(atoms: [Residue]) -> Bool {
-  atoms.all(atom => atom.measures().weight <= max_remembered_weight)
-}
-
-fn variant_of(function: Size, atoms: [Residue]) -> Variant {
+// Returns none if the call is too large to be a key.
+fn key_for(function: Size, atoms: [Residue]) -> Variant? {
+  if atoms.any(atom => atom.measures().weight > max_remembered_weight) { return none }
   Variant { function, known: atoms.map(atom => shapes.of(atom.code())) }
 }

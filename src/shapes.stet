@@ -25,7 +25,7 @@ pub Shape is Digested {
   // the stack has as much room for a known one.
   fn is_same_as(self, other: Shape) -> Bool {
     if self is :known(ours) and other is :known(theirs) {
-      values.are_equal(ours, theirs, levels: max_built_weight)
+      values.are_equal(ours, theirs, max_path: max_built_weight)
     } else {
       self == other
     }
@@ -241,18 +241,20 @@ fn Shape.halves(self) -> (Shape, Shape)? {
 // Writes the start of it, for a comment.
 pub fn Shape.summary(self) -> Text { values.summarized(@source()) }
 
+// Stops once it has written enough for a summary. Only that many bytes are sure to be right.
 fn Shape.source(self) -> Text {
   match self {
     :unknown => "?"
     :known(value) => value.summary()
     :pair(_, _) => {
-      var items = List<Text>(), rest = copy self
-      while items.size < values.max_summary_bytes and rest.halves() is some((head, tail)) {
-        items.push(head.source())
+      var out = "[", separator = "", rest = copy self
+      while out.size <= values.max_summary_bytes and rest.halves() is some((head, tail)) {
+        out.add("{separator}{head.source()}")
+        separator = ", "
         rest = tail
       }
 
-      "[{items.join(", ")}]"
+      "{out}]"
     }
   }
 }

@@ -132,7 +132,7 @@ fn attempt(
       edit notes,
       edit effort,
     )
-    check_nesting(program, copies.policy, bulk.nests_within(one.body, max_nesting))
+    check_nesting(program, copies.policy, bulk.outline_nests_within(one.body, max_nesting))
     for call in replace(edit one.calls, []) {
       callers.get_or_insert(copies.request(call), Set()).add(next)
     }
@@ -233,9 +233,13 @@ fn finished(
   arguments = given.atoms.map(atom => atom.code())
   lists = wholes_in(wholes, variant.known, arguments)
   built = plan.applied_to(linked, given.slots, lists)
-  check_nesting(program, policy, bulk.nests_within(built, max_nesting))
+
+  // This keeps tidying on the stack. The needless `let`s don't count, since it takes them out.
+  check_nesting(program, policy, bulk.outline_nests_within(built, max_nesting))
 
   body = tidy.tidied(built, given.slots + lists.size)
+
+  // Tidying can also move a value deeper. What's left has to fit just as the parser will count it.
   check_nesting(program, policy, body.nests_within(max_nesting))
   proof finishing(variant, given, wholes, arguments, lists, linked, built, body)
   body

@@ -119,6 +119,6 @@ pub fn excess_of(unfolded: Outcome, policy: Policy) -> Exceeded? {
     Outcome { lets: unfolded.lets, residue: :known(:empty) }.code()
   }
 
-  if not bulk.nests_within(code, max_unfolded_nesting) { return :nesting }
+  if not bulk.outline_nests_within(code, max_unfolded_nesting) { return :nesting }
   if bulk.weight(code, policy) > max_unfolded_weight { :size } else { none }
 }

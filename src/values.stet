@@ -11,7 +11,7 @@ pub type Value = number(Int) | truth(Bool) | text(Frozen<Wording>) | empty | pai
 // The digest comes first, so that `==` stops there for most lists that differ.
 pub type Pair {
   digest: u32,
-  depth: Depth,
+  longest_path: PathLength,
   weight: Measure,
   nesting: Measure,
   pub readonly head: Value,
@@ -19,7 +19,7 @@ pub type Pair {
 }
   claim @tail is :empty | :pair(_)
   claim @digest == u32.wrap(combined(@head.digest(), @tail.digest()))
-  claim @depth == min(1 + max(@head.depth(), @tail.depth()), max_depth)
+  claim @longest_path == min(1 + max(@head.longest_path(), @tail.longest_path()), max_path_length)
   claim @weight == min(1 + @head.weight() + @tail.weight(), max_measure)
   claim @nesting == min(max(1 + @head.nesting(), @tail.nesting()), max_measure)
 
@@ -31,10 +31,10 @@ pub type Measure = Int where 0 <= it <= max_measure
 
 const max_measure = 1 << 60
 
-// A depth stops growing too, long after there's no recursing that far.
-type Depth = u32 where it <= max_depth
+// This stops growing too, long after there's no recursing that far.
+type PathLength = u32 where it <= max_path_length
 
-const max_depth = 1 << 30
+const max_path_length = 1 << 30
 
 pub const max_summary_bytes = 60
 const longest_char = 4
@@ -72,9 +72,10 @@ pub fn Value.digest(self) -> u64 {
 // The digest of one thing that's followed by another.
 pub fn combined(first: u64, rest: u64) -> u64 { splitmix.mix(first *% splitmix.increment +% rest) }
 
-// How many pairs the built-in comparison may have to recurse through.
-fn Value.depth(self) -> Depth {
-  if self is :pair(pair) { pair.depth } else { 0 }
+// The most pairs on any way down through heads and tails, which is how far the built-in comparison
+// may recurse. For a flat list that's its length, where its `nesting` is 1.
+fn Value.longest_path(self) -> PathLength {
+  if self is :pair(pair) { pair.longest_path } else { 0 }
 }
 
 pub fn Value.is_list(self) -> Bool { self is :empty | :pair(_) }
@@ -103,24 +104,24 @@ pub fn prepend(head: Value, tail: Value) -> Value {
   weight = min(1 + head.weight() + tail.weight(), max_measure)
   nesting = min(max(1 + head.nesting(), tail.nesting()), max_measure)
   digest = u32.wrap(combined(head.digest(), tail.digest()))
-  depth = min(1 + max(head.depth(), tail.depth()), max_depth)
-  :pair(Frozen.of(Pair { digest, depth, weight, nesting, head, tail }))
+  longest_path = min(1 + max(head.longest_path(), tail.longest_path()), max_path_length)
+  :pair(Frozen.of(Pair { digest, longest_path, weight, nesting, head, tail }))
 }
 
 // Compares two values, however long or deeply nested they are. The built-in comparison takes no
-// time for a part that they share, but it recurses, so it only gets what's within `levels`. The
+// time for a part that they share, but it recurses, so it gets no path over `max_path`. The
 // default fits on the stack even at the bottom of an unfolding.
-pub fn are_equal(left: Value, right: Value, levels: Size = 10_000) -> Bool {
+pub fn are_equal(left: Value, right: Value, max_path: Size = 10_000) -> Bool {
   claim result == (left == right)
 
-  if left.depth() <= levels { return left == right }
+  if left.longest_path() <= max_path { return left == right }
 
   var pending: List<(Value, Value)> = [(left, right)]
   while pending.pop() is some((first, second)) {
     invariant (left == right) == every pair in pending { pair.0 == pair.1 }
     decreases pending.sum(pair => node_count(pair.0))
 
-    if first is :pair(one) and second is :pair(other) and one.depth > levels {
+    if first is :pair(one) and second is :pair(other) and one.longest_path > max_path {
       if one.digest != other.digest or one.weight != other.weight { return false }
       pending.push((one.tail, other.tail))
       pending.push((one.head, other.head))
