@@ -12,9 +12,9 @@ const max_remembered_weight = 1_000
 // An outermost call whose unfolding was given up at a limit.
 pub data Runaway {
   exceeded: Exceeded,
-  depth: Size,            // How deep the call was.
-  is_steady: List<Bool>,  // Whether its recursion left each argument known and unchanged.
-  entered: Set<Size>,     // The functions that it had reached.
+  depth: Size,               // How deep the call was.
+  is_unchanged: List<Bool>,  // Whether its recursion left each argument known and unchanged.
+  entered: Set<Size>,        // The functions that it had reached.
 }
 
 pub type Effort { pub readonly unfolded_calls: Int = 0, runaways: Map<Variant, Runaway> = Map() }

@@ -551,7 +551,7 @@ fn Reducer.end_trial(edit self, waiting_before: Size) {
 }
 
 // Leaves a call for run time. The known arguments that its recursion was changing are hidden, or
-// its copy would only run into the limit again. The steady ones are still worth specializing for.
+// its copy would only run into the limit again. The others are still worth specializing for.
 fn Reducer.leave(edit self, call: Call, atoms: [Residue], runaway: Runaway) -> Outcome {
   claim every program: Program {
     every slots: Size {
@@ -562,7 +562,7 @@ fn Reducer.leave(edit self, call: Call, atoms: [Residue], runaway: Runaway) -> O
   cause = Frozen.of(Cause.unfold_limit(call.span, runaway.exceeded))
   var arguments = List<Residue>()
   for position, atom in atoms {
-    if atom is not :delayed(_, _) and not runaway.is_steady[position] {
+    if atom is not :delayed(_, _) and not runaway.is_unchanged[position] {
       arguments.push(delayed(syntax.unary(nowhere, :later, atom.code()), :itself, cause))
     } else {
       arguments.push(atom)

@@ -98,8 +98,8 @@ pub fn Unfolding.count_operation(edit self) {
 // What's worth remembering of an unfolding that's given up. `atoms` and `depth` are those of the
 // outermost call.
 pub fn Unfolding.runaway(self, atoms: [Residue], depth: Size, exceeded: Exceeded) -> Runaway {
-  is_steady = List.filled_by(atoms.size, at => are_known_alike(atoms[at], @latest_atoms[at]))
-  Runaway { exceeded, depth, is_steady, entered: @entered }
+  is_unchanged = List.filled_by(atoms.size, at => are_known_alike(atoms[at], @latest_atoms[at]))
+  Runaway { exceeded, depth, is_unchanged, entered: @entered }
 }
 
 fn are_known_alike(first: Residue, latest: Residue) -> Bool {
