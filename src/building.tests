@@ -3,8 +3,8 @@ import ./specializer { Limits }
 
 // What's left of the body of f(x, y), on one line.
 fn left_of(body: Str) -> Text {
-  job = helpers.job("def f(x, y) = {body}\ndef same(a) = a\ndef both(a) = [a, a]")
-  remaining = job.remaining(Limits { unfolding: 9, copies: 9 })
+  source = "def f(x, y) = {body}\ndef same(a) = a\ndef both(a) = [a, a]"
+  remaining = helpers.specialized(source, limits: Limits { unfolding: 9, copies: 9 })
   helpers.on_one_line(remaining).trim_prefix("# f(x, y) def f(x, y) = ")
 }
 

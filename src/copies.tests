@@ -1,13 +1,9 @@
 import ./costs
-import ./helpers
+import ./helpers { roomy, specialized }
 import ./machine
 import ./parser
 import ./specializer { Limits }
 import ./values
-
-fn specialized(source: Str, copies: Size = 20) -> Text {
-  helpers.job(source).remaining(Limits { unfolding: 2_000, copies })
-}
 
 test "a copy takes the unknown items of a list, and has the others built in" {
   source = """
@@ -80,7 +76,7 @@ test "a list that keeps growing is passed whole, and a wholly known one is still
     def reverse(l) = go(l, [])
     def go(l, acc) = if is_empty(l) then acc else go(tail(l), head(l) :: acc)
     """
-  expect specialized(source, copies: each(Size(1), 20, 200)) == """
+  expect specialized(source, limits: Limits { ..roomy, copies: each(Size(1), 20, 200) }) == """
     # reverse(l)
     def reverse(l) = go_1(l)
     # go(l, acc = [])
@@ -96,7 +92,7 @@ test "a counter in a list becomes unknown" {
     def go(e) = if get("i", e) == get("n", e) then get("i", e) else go([["i", get("i", e) + 1], head(tail(e))])
     def get(k, e) = if head(head(e)) == k then head(tail(head(e))) else get(k, tail(e))
     """
-  expect specialized(source, copies: each(Size(1), 20, 200)) == """
+  expect specialized(source, limits: Limits { ..roomy, copies: each(Size(1), 20, 200) }) == """
     # f(n)
     def f(n) = go_1(0, n)
     # go(e = [["i", ?], ["n", ?]])
@@ -162,7 +158,7 @@ test "the parameter that took a new value last gives way, or of two, the one wit
     def f(x) = [g(x, 1, 1), g(x, 2, 1), g(x, 3, 1), g(x, {last})]
     def g(x, a, b) = if x then a else b
     """
-  remaining = specialized(source, copies: 3)
+  remaining = specialized(source, limits: Limits { ..roomy, copies: 3 })
   expect remaining.lines().filter(line => line.starts_with("# g")).join(" ") == comments
 }
 
@@ -202,7 +198,10 @@ test "a counter costs a state machine none of its copies" (
       def go({if is_state_first { "state, count" } else { "count, state" }}, k, s) =
         {steps.join(" ")} k
       """
-    specialized(source, copies: 200).lines().filter(line => line.starts_with("# go")).join("\n")
+    specialized(source, limits: Limits { ..roomy, copies: 200 })
+      .lines()
+      .filter(line => line.starts_with("# go"))
+      .join("\n")
   }) else panic("there are two")
 
   expect found == wanted and found.count("# go") == states
@@ -216,7 +215,7 @@ test "a parameter may take 1,000 unknown items, and past that its lists are all 
     def g(x, l) = if x then head(l) else 0
     def repeat(n, x) = if n == 0 then [] else x :: repeat(n - 1, x)
     """
-  remaining = specialized(source)
+  remaining = specialized(source, limits: Limits { ..roomy, unfolding: 2_000 })
   expect remaining.contains("l_1000") == is_split and remaining.contains("l = [?, 1]") == is_split
 }
 
@@ -230,7 +229,8 @@ test "at the unfolding limit, a list is passed whole if its known parts end up d
     def f(x) = go(20000, [x, 0])
     def go(n, s) = if n == 0 then head(s) else go(n - 1, [head(s) + 1, {item}])
     """
-  expect specialized(source).lines()[1] == "def f(x) = {call}"
+  expect specialized(source, limits: Limits { ..roomy, unfolding: 2_000 }).lines()[1]
+    == "def f(x) = {call}"
 }
 
 test "a loop that's too long to unfold is still specialized for the lists that it doesn't change" {

@@ -19,9 +19,12 @@ pub fn Job.specialized(self, limits: Limits) -> Specialized {
   specializer.specialize(@program, @entry, limits)
 }
 
+pub const roomy = Limits { unfolding: 1_000, copies: 20 }
+
 // The remaining program, without its blank lines.
-pub fn Job.remaining(self, limits: Limits) -> Text {
-  @specialized(limits).source(@program).trim().replace("\n\n", "\n")
+pub fn specialized(source: Str, words: [Text] = [], limits: Limits = roomy) -> Text {
+  asked = job(source, words)
+  asked.specialized(limits).source(asked.program).trim().replace("\n\n", "\n")
 }
 
 pub fn on_one_line(code: Str) -> Text { code.words().list().join(" ") }

@@ -20,7 +20,7 @@ const library = """
 
 // What's left of the body of f(z, u, x, y), where z is 0 and u is 1, on one line.
 fn left_of(body: Str) -> Text {
-  remaining = helpers.job("def f(z, u, x, y) = {body}\n{library}", ["z=0", "u=1"]).remaining(limits)
+  remaining = helpers.specialized("def f(z, u, x, y) = {body}\n{library}", ["z=0", "u=1"], limits)
   (entry, _) = remaining.cut_text("\n#")
   helpers.on_one_line(entry).trim_prefix("# f(z = 0, u = 1, x, y) def f(x, y) = ")
 }

@@ -1,18 +1,12 @@
 import tasks
 import ./costs
 import ./decisions
-import ./helpers
+import ./helpers { roomy, specialized }
 import ./machine
 import ./model
 import ./parser
 import ./samples
 import ./values { Value }
-
-const roomy = Limits { unfolding: 1_000, copies: 20 }
-
-fn specialized(source: Str, words: [Text], limits: Limits = roomy) -> Text {
-  helpers.job(source, words).remaining(limits)
-}
 
 test "a function that's specialized twice for the same values is emitted once" {
   source = """
@@ -67,7 +61,7 @@ test "a loop that's too long to unfold stays a loop, and is specialized for its 
     def repeat(line, times, x) =
       if times == 0 then x else repeat(line, times - 1, x / head(line) + head(tail(line)))
     """
-  expect specialized(source, []) == """
+  expect specialized(source) == """
     # main(x)
     def main(x) = repeat_1(1000000, x)
     # repeat(line = [2, 7], times, x)
@@ -85,14 +79,14 @@ test "an unfolding recurses through 50,000 expressions, however many arguments i
     def f() = down({times}{", 1".repeat(others.size)})
     def down(n{others.join("")}) = if n == 0 then 7 else down(n - 1{others.join("")})
     """
-  remaining = specialized(source, [], Limits { ..roomy, unfolding: 1_000_000 })
+  remaining = specialized(source, limits: Limits { ..roomy, unfolding: 1_000_000 })
   expect remaining.ends_with("def f() = 7") == is_computed
 }
 
 test "a computation that never ends is left for run time" {
   source =
     "def main(x) = if x then up(0) + same(1) else 0 def up(n) = up(n + 1) def same(n) = same(n)"
-  expect specialized(source, []) == """
+  expect specialized(source) == """
     # main(x)
     def main(x) = if x then up(0) + same_1() else 0
     # up(n)
@@ -109,7 +103,7 @@ test "a value that grows too large to print is finished at run time" {
     def main() = grow({times}, [])
     def grow(n, list) = if n == 0 then list else grow(n - 1, {grown})
     """
-  remaining = specialized(source, [], Limits { ..roomy, unfolding: 10_000 })
+  remaining = specialized(source, limits: Limits { ..roomy, unfolding: 10_000 })
   :value(answer) =
     machine.run(parser.parse_program(remaining), 0, []).answer else panic("it failed")
   expect remaining.size < 1_000_000 and answer.nesting() == times
@@ -121,7 +115,7 @@ test "a partly known list that grows too large is finished at run time too" {
     def main(x) = grow({times}, [x])
     def grow(n, list) = if n == 0 then list else grow(n - 1, {grown})
     """
-  remaining = specialized(source, [], Limits { ..roomy, unfolding: 10_000 })
+  remaining = specialized(source, limits: Limits { ..roomy, unfolding: 10_000 })
   :value(answer) =
     machine.run(parser.parse_program(remaining), 0, [:number(1)]).answer else panic("it failed")
   expect remaining.size < 1_000_000 and answer.nesting() == times + 1
@@ -153,19 +147,19 @@ test "a constant counts toward the size of an unfolding just where it's printed"
     def repeat(table, n, x) = if n == 0 then [] else ({use}) :: repeat(table, n - 1, x)
     def pick(table, x) = if x then head(table) else 1
     """
-  is_left = specialized(source, [], Limits { ..roomy, copies }).contains("def repeat")
+  is_left = specialized(source, limits: Limits { ..roomy, copies }).contains("def repeat")
   expect is_left == (is_printed and uses * 1_800 > 100_000)
 }
 
 test "a function may have as many copies as the limit, and no more" {
   source = "def main(x) = [f(x, 1), f(x, 2)] def f(x, k) = if x then k else 0"
-  expect specialized(source, [], Limits { ..roomy, copies: 2 }).contains("[f_1(x), f_2(x)]")
-  expect specialized(source, [], Limits { ..roomy, copies: 1 }).contains("[f(x, 1), f(x, 2)]")
+  expect specialized(source, limits: Limits { ..roomy, copies: 2 }).contains("[f_1(x), f_2(x)]")
+  expect specialized(source, limits: Limits { ..roomy, copies: 1 }).contains("[f(x, 1), f(x, 2)]")
 }
 
 test "the copy that knows nothing doesn't take a specialized copy's place" {
   source = "def main(x) = [f(x, x), f(x, 1), f(x, 2)] def f(x, k) = if x then k else 0"
-  expect specialized(source, [], Limits { ..roomy, copies: 2 })
+  expect specialized(source, limits: Limits { ..roomy, copies: 2 })
     .contains("[f(x, x), f_1(x), f_2(x)]")
 }
 
@@ -215,12 +209,12 @@ test "the code of a call that had to wait doesn't count toward the limit on size
     def repeat(n, x) = if n == 0 then 0 else pick(x) + repeat(n - 1, x)
     def pick(x) = if {"- ".repeat(1_000)}x > 0 then 1 else 0
     """
-  expect not specialized(source, []).contains("def repeat")
+  expect not specialized(source).contains("def repeat")
 }
 
 test "a runaway that leads back to its caller still shows which arguments change" {
   source = "def f(x) = if x then b(1) else a(0, 7) def a(n, k) = b(n + 1) def b(n) = a(n, 7)"
-  expect specialized(source, []).contains("else a_1(0)")
+  expect specialized(source).contains("else a_1(0)")
 }
 
 fn calls_in(expr: Expr) -> List<Size> {
@@ -359,7 +353,7 @@ test "no copy is made for a call in an unfolding that was given up" {
     def down(x, n) = if n == 0 then 0 else pick(x, n) + down(x, n - 1)
     def pick(x, n) = if x then n else 0
     """
-  expect specialized(source, []).count("def pick") == 1
+  expect specialized(source).count("def pick") == 1
 }
 
 // A made-up program before or after it's specialized, on inputs for which it ends.
@@ -408,7 +402,7 @@ test "a specialized program never does more operations, tests or calls" (seed: u
 test "but in a run that fails, an operation may be what fails in place of a test" {
   source = "def f(b) = not(b and true)"
   before = measured(parser.parse_program(source), [:number(1)])
-  after = measured(parser.parse_program(specialized(source, [])), [:number(1)])
+  after = measured(parser.parse_program(specialized(source)), [:number(1)])
   expect after.run.answer == before.run.answer
   expect (before.cost.operations, before.cost.tests) == (0, 1)
   expect (after.cost.operations, after.cost.tests) == (1, 0)
@@ -425,7 +419,7 @@ test "passing a list's items can take more steps than passing the list did" {
 test "the lets that stand in for an unfolded call can take more steps than the call did" {
   source = "def f(x) = g(x + 1, x + 2) def g(a, b) = a * a + b * b"
   before = measured(parser.parse_program(source), [:number(1)])
-  after = measured(parser.parse_program(specialized(source, [])), [:number(1)])
+  after = measured(parser.parse_program(specialized(source)), [:number(1)])
   expect (before.run.steps, before.cost) == (26, costs.Cost { operations: 5, calls: 1 })
   expect (after.run.steps, after.cost) == (27, costs.Cost { operations: 5, lets: 2 })
   expect before_and_after(3675).map(pair => (pair.0.run.steps, pair.1.run.steps)) == (141, 153)
@@ -434,7 +428,7 @@ test "the lets that stand in for an unfolded call can take more steps than the c
 test "a failure that's moved inside an expression is reached after that has been started" {
   source = "def f(x) = let a = head(x) in - - -a"
   before = measured(parser.parse_program(source), [:empty])
-  after = measured(parser.parse_program(specialized(source, [])), [:empty])
+  after = measured(parser.parse_program(specialized(source)), [:empty])
   expect (before.run.steps, before.cost.unfinished) == (4, 2)
   expect (after.run.steps, after.cost.unfinished) == (6, 4)
 }
