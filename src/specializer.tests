@@ -8,6 +8,8 @@ import ./parser
 import ./samples
 import ./values { Value }
 
+// Which copies are made.
+
 test "a function that's specialized twice for the same values is emitted once" {
   source = """
     def main(x, y, k) = [larger(x, k), larger(y, 1 + 2), larger(x, 4), larger(k, x), larger(x, y)]
@@ -43,178 +45,6 @@ test "a recursive call with the same known values goes back to the same copy" {
     # power(x = 2, n)
     def power(n) = if n == 0 then 1 else 2 * power(n - 1)
     """
-}
-
-test "a known value that keeps changing is passed at run time, and the others stay known" {
-  source = "def count(step, n, total) = if total > n then total else count(step, n, total + step)"
-  expect specialized(source, ["step=5", "total=0"]) == """
-    # count(step = 5, n, total = 0)
-    def count(n) = if 0 > n then 0 else count_1(n, 5)
-    # count(step = 5, n, total)
-    def count_1(n, total) = if total > n then total else count_1(n, total + 5)
-    """
-}
-
-test "a loop that's too long to unfold stays a loop, and is specialized for its steady values" {
-  source = """
-    def main(x) = repeat([2, 7], 1000000, x)
-    def repeat(line, times, x) =
-      if times == 0 then x else repeat(line, times - 1, x / head(line) + head(tail(line)))
-    """
-  expect specialized(source) == """
-    # main(x)
-    def main(x) = repeat_1(1000000, x)
-    # repeat(line = [2, 7], times, x)
-    def repeat_1(times, x) =
-      if times == 0 then x else repeat_1(times - 1, x / 2 + 7)
-    """
-}
-
-test "an unfolding recurses through 50,000 expressions, however many arguments its calls have" {
-  others = List.filled_by(each(0, 1, 6), at => ", a{at}")
-
-  // Each time has an `if`, and a call, which counts twice.
-  (times, is_computed) = each((16_666, true), (16_667, false))
-  source = """
-    def f() = down({times}{", 1".repeat(others.size)})
-    def down(n{others.join("")}) = if n == 0 then 7 else down(n - 1{others.join("")})
-    """
-  remaining = specialized(source, limits: Limits { ..roomy, unfolding: 1_000_000 })
-  expect remaining.ends_with("def f() = 7") == is_computed
-}
-
-test "a computation that never ends is left for run time" {
-  source =
-    "def main(x) = if x then up(0) + same(1) else 0 def up(n) = up(n + 1) def same(n) = same(n)"
-  expect specialized(source) == """
-    # main(x)
-    def main(x) = if x then up(0) + same_1() else 0
-    # up(n)
-    def up(n) = up(n + 1)
-    # same(n = 1)
-    def same_1() = same_1()
-    """
-}
-
-test "a value that grows too large to print is finished at run time" {
-  set_time_limit(120s)
-  (grown, times) = each(("[list, list]", 100), ("[list]", 5_000))
-  source = """
-    def main() = grow({times}, [])
-    def grow(n, list) = if n == 0 then list else grow(n - 1, {grown})
-    """
-  remaining = specialized(source, limits: Limits { ..roomy, unfolding: 10_000 })
-  :value(answer) =
-    machine.run(parser.parse_program(remaining), 0, []).answer else panic("it failed")
-  expect remaining.size < 1_000_000 and answer.nesting() == times
-}
-
-test "a partly known list that grows too large is finished at run time too" {
-  (grown, times) = each(("[list, list]", 100), ("[list]", 5_000))
-  source = """
-    def main(x) = grow({times}, [x])
-    def grow(n, list) = if n == 0 then list else grow(n - 1, {grown})
-    """
-  remaining = specialized(source, limits: Limits { ..roomy, unfolding: 10_000 })
-  :value(answer) =
-    machine.run(parser.parse_program(remaining), 0, [:number(1)]).answer else panic("it failed")
-  expect remaining.size < 1_000_000 and answer.nesting() == times + 1
-}
-
-test "a long text isn't printed thousands of times" {
-  repeated = each("grow(12, text)", "compare(9, text, x)")
-  source = """
-    def main(text, x) = {repeated}
-    def grow(n, a) = if n == 0 then a else grow(n - 1, [a, a])
-    def compare(n, a, x) = if n == 0 then x == a else [compare(n - 1, a, x), compare(n - 1, a, x)]
-    """
-  text = "text=\"{"a".repeat(20_000)}\""
-  expect specialized(source, [text], Limits { ..roomy, unfolding: 10_000 }).size < 100_000
-}
-
-type Uses = Int where 2 <= it <= 120
-
-test "a constant counts toward the size of an unfolding just where it's printed" (uses: Uses) {
-  (use, copies, is_printed) = each(
-    ("x == table", Size(20), true),
-    ("pick(table, x)", Size(20), false),
-    ("pick(table, pick(table, x))", Size(20), false),
-    ("pick(later(table), x)", Size(20), true),
-    ("pick(table, x)", Size(0), true),
-  )
-  source = """
-    def f(x) = repeat([{"0, ".repeat(1_800)}], {uses}, x)
-    def repeat(table, n, x) = if n == 0 then [] else ({use}) :: repeat(table, n - 1, x)
-    def pick(table, x) = if x then head(table) else 1
-    """
-  is_left = specialized(source, limits: Limits { ..roomy, copies }).contains("def repeat")
-  expect is_left == (is_printed and uses * 1_800 > 100_000)
-}
-
-test "a function may have as many copies as the limit, and no more" {
-  source = "def main(x) = [f(x, 1), f(x, 2)] def f(x, k) = if x then k else 0"
-  expect specialized(source, limits: Limits { ..roomy, copies: 2 }).contains("[f_1(x), f_2(x)]")
-  expect specialized(source, limits: Limits { ..roomy, copies: 1 }).contains("[f(x, 1), f(x, 2)]")
-}
-
-test "the copy that knows nothing doesn't take a specialized copy's place" {
-  source = "def main(x) = [f(x, x), f(x, 1), f(x, 2)] def f(x, k) = if x then k else 0"
-  expect specialized(source, limits: Limits { ..roomy, copies: 2 })
-    .contains("[f(x, x), f_1(x), f_2(x)]")
-}
-
-fn unfolded_calls(source: Str) -> Int { helpers.job(source).specialized(roomy).unfolded_calls }
-
-test "a call that runs away is followed once, however many copies and fresh starts meet it" {
-  source = """
-    def f(x) = g(x, [])
-    def g(x, seen) = spin(x) + g(x, 1 :: seen) + (if x then 1 else 2)
-    def spin(x) = 1 + spin(x)
-    """
-
-  // The first calls of `g` and `spin` reach the limit. Then each copy of `g` takes one call.
-  expect unfolded_calls(source) == 2 * roomy.unfolding + roomy.copies + 1
-}
-
-test "when both limits are reached by calls that all differ, the work is their product" {
-  source = "def f(x) = g(x, 0) def g(x, k) = if x then up(k) else g(x, k + 1) def up(n) = up(n + 1)"
-  expect unfolded_calls(source) == (roomy.copies + 1) * (roomy.unfolding + 1) + 2
-}
-
-test "a runaway with a long body is given up before it has made all of its calls" {
-  // Each call leaves 1,000 operations, or 500 if its list might never have to be built.
-  (end, calls) = each(("x", 101), ("[]", 201))
-  source = "def f(x) = spin(x) def spin(x) = ({"-x :: ".repeat(500)}{end}) == spin(x)"
-  expect unfolded_calls(source) == calls
-}
-
-test "an unfolding stops in the call that passes the limit on size, wherever its code is kept" {
-  operations = each(400, 3_000)
-  work = each("({"- ".repeat(operations)}x)", "({"x + ".repeat(operations)}x)")
-  body = each("{work} + spin(x)", "let a = {work} in spin(x)", "spin({work})")
-  expect unfolded_calls("def f(x) = spin(x) def spin(x) = {body}") == 100_000 / operations + 1
-}
-
-test "an unfolding that makes its code as its calls return is stopped too, and followed once" {
-  source = """
-    def f(x) = down(500, x) + down(500, x)
-    def down(n, x) = if n == 0 then 0 else down(n - 1, x) + {"- ".repeat(1_000)}x
-    """
-  expect unfolded_calls(source) == 501 + 1  // The copy of `down` takes one.
-}
-
-test "the code of a call that had to wait doesn't count toward the limit on size" {
-  source = """
-    def f(x) = repeat(200, x)
-    def repeat(n, x) = if n == 0 then 0 else pick(x) + repeat(n - 1, x)
-    def pick(x) = if {"- ".repeat(1_000)}x > 0 then 1 else 0
-    """
-  expect not specialized(source).contains("def repeat")
-}
-
-test "a runaway that leads back to its caller still shows which arguments change" {
-  source = "def f(x) = if x then b(1) else a(0, 7) def a(n, k) = b(n + 1) def b(n) = a(n, 7)"
-  expect specialized(source).contains("else a_1(0)")
 }
 
 fn calls_in(expr: Expr) -> List<Size> {
@@ -254,6 +84,22 @@ test "a copy limit that's just enough for a made-up program changes nothing" (se
   expect specialize(program, entry, Limits { ..limits, copies: enough }).variants == wanted.variants
 }
 
+test "every function of a specialized program is called, starting from the entry" (seed: u32) {
+  var sample = samples.either(seed)
+  entry = variants.of(0, sample.some_inputs())
+  limits = Limits { unfolding: sample.pick([Size(0), 3, 60]), copies: sample.pick([Size(1), 8]) }
+  functions = specialize(sample.program(), entry, limits).program.functions
+  var reached = Set<Size>(), pending: List<Size> = [0]
+  while pending.pop() is some(function) {
+    if not reached.has(function) { pending.append(calls_in(functions[function].body)) }
+    reached.add(function)
+  }
+
+  expect reached.size == functions.size
+}
+
+// The answers.
+
 test "a made-up program gives the same answers once it's specialized and printed" (seed: u32) {
   var sample = samples.either(seed)
   program = sample.program()
@@ -289,6 +135,62 @@ test "a specialized program has no answer where the original runs forever" (seed
   run = machine.run(remaining, 0, split.remaining, max_steps: 2_000) catch _ { return }
   expect machine.run(program, 0, samples.to_values(all), max_steps: 10_000_000).answer == run.answer
 }
+
+test "a value that grows too large to print is finished at run time" {
+  set_time_limit(120s)
+  (grown, times) = each(("[list, list]", 100), ("[list]", 5_000))
+  source = """
+    def main() = grow({times}, [])
+    def grow(n, list) = if n == 0 then list else grow(n - 1, {grown})
+    """
+  remaining = specialized(source, limits: Limits { ..roomy, unfolding: 10_000 })
+  :value(answer) =
+    machine.run(parser.parse_program(remaining), 0, []).answer else panic("it failed")
+  expect remaining.size < 1_000_000 and answer.nesting() == times
+}
+
+test "a partly known list that grows too large is finished at run time too" {
+  (grown, times) = each(("[list, list]", 100), ("[list]", 5_000))
+  source = """
+    def main(x) = grow({times}, [x])
+    def grow(n, list) = if n == 0 then list else grow(n - 1, {grown})
+    """
+  remaining = specialized(source, limits: Limits { ..roomy, unfolding: 10_000 })
+  :value(answer) =
+    machine.run(parser.parse_program(remaining), 0, [:number(1)]).answer else panic("it failed")
+  expect remaining.size < 1_000_000 and answer.nesting() == times + 1
+}
+
+// The first parameter is unknown, and each list that's given ends in `long`. The megabyte leaves
+// too little stack for anything to recurse along that.
+fn check_with_long_lists(seed: u32, long: Value) {
+  var sample = samples.new(seed, is_about_lists: true), known: List<Value?> = [none]
+  for input in sample.inputs()[1..] {
+    start = samples.to_value(input)
+    var value = if start.is_list() { copy long } else { copy start }
+    for item in reverse start.items() { value = values.prepend(item, value) }
+    known.push(value)
+  }
+
+  program = sample.program()
+  limits = Limits { unfolding: sample.pick([Size(0), 5]), copies: sample.pick([Size(1), 4]) }
+  remaining = tasks.isolated(limits: tasks.Limits { memory: 1 << 20 }, () => {
+    specialize(program, variants.of(0, known), limits).program
+  })
+
+  all = known.map(given => given else :number(2))
+  before = machine.run(program, 0, all, max_steps: 2_000) catch _ { return }
+  expect machine.run(remaining, 0, [:number(2)], max_steps: 1_000_000).answer == before.answer
+}
+
+test "a made-up program is specialized however long its known lists are" (seed: u32) {
+  set_time_limit(120s)
+  var long: Value = :empty
+  for item in 0..110_000 { long = values.prepend(:number(item % 10), long) }
+  for step in 0..10 { check_with_long_lists(seed +% u32(step), long) }
+}
+
+// The work that's left for run time.
 
 // Whether any operation, test or `let` is left whose inputs are all there.
 fn has_work_left(expr: Expr) -> Bool {
@@ -333,28 +235,7 @@ test "the operations, tests and calls that are left are just those that have to 
   }
 }
 
-test "every function of a specialized program is called, starting from the entry" (seed: u32) {
-  var sample = samples.either(seed)
-  entry = variants.of(0, sample.some_inputs())
-  limits = Limits { unfolding: sample.pick([Size(0), 3, 60]), copies: sample.pick([Size(1), 8]) }
-  functions = specialize(sample.program(), entry, limits).program.functions
-  var reached = Set<Size>(), pending: List<Size> = [0]
-  while pending.pop() is some(function) {
-    if not reached.has(function) { pending.append(calls_in(functions[function].body)) }
-    reached.add(function)
-  }
-
-  expect reached.size == functions.size
-}
-
-test "no copy is made for a call in an unfolding that was given up" {
-  source = """
-    def f(x) = down(x, 5000)
-    def down(x, n) = if n == 0 then 0 else pick(x, n) + down(x, n - 1)
-    def pick(x, n) = if x then n else 0
-    """
-  expect specialized(source).count("def pick") == 1
-}
+// What a run costs.
 
 // A made-up program before or after it's specialized, on inputs for which it ends.
 data Measured { run: machine.Run, cost: costs.Cost }
@@ -436,86 +317,4 @@ test "a failure that's moved inside an expression is reached after that has been
 test "the made-up programs take far fewer steps in all, even at low limits" {
   pairs = List.filled_by(100, seed => before_and_after(u32(seed))).filter_map(pair => pair)
   expect 3 * pairs.sum(pair => pair.1.run.steps) < 2 * pairs.sum(pair => pair.0.run.steps)
-}
-
-// Each of these unfolds hundreds of thousands of calls, and has no code to show for them.
-const long_unfoldings: List<Text> = [
-  "def f(x) = fib(25) def fib(n) = if n < 2 then n else fib(n - 1) + fib(n - 2)",
-  """
-    def f(x) = g(x, 16)
-    def g(x, n) = if n == 0 then x else let a = g(x, n - 1) in first(g(a, n - 1), [n, "a"])
-    def first(a, b) = a
-    """,
-  // This one makes a partly known list in each call, and passes it on.
-  """
-    def f(x) = head(g([x, 0], 17))
-    def g(s, n) = if n == 0 then [head(s), head(tail(s)) + 1] else g(g(s, n - 1), n - 1)
-    """,
-  // This one is given up at the limit.
-  "def f(x) = g(x, 20) def g(x, n) = if n == 0 then x else g(g(x, n - 1), n - 1)",
-]
-
-// The test fails if this takes over a megabyte. The stack counts too, and takes about a quarter.
-fn calls_in_little_memory(source: Str) -> Int {
-  job = helpers.job(source)
-  tasks.isolated(limits: tasks.Limits { memory: 1 << 20 }, () => {
-    job.specialized(Limits { unfolding: 300_000, copies: 0 }).unfolded_calls
-  })
-}
-
-test "an unfolding keeps no memory for the steps that it has finished" {
-  set_time_limit(120s)
-  expect calls_in_little_memory(each(long_unfoldings)) > 190_000
-}
-
-test "an unfolding keeps no memory for the calls inside one that had to wait" {
-  set_time_limit(120s)
-  source = """
-    def f(x) = g(x, 16)
-    def g(x, n) = if (if n == 0 then x else g(x, n - 1) == g(x, n - 1)) then 1 else 0
-    """
-  expect calls_in_little_memory(source) > 130_000
-}
-
-test "code that's thrown away leaves no memory behind, whatever it waited for" {
-  set_time_limit(120s)
-  leaf = each("x", "-x", "1 / n", "later(n)", "if x then 1 else 0")
-  inner = "g(x, n - 1)"
-  condition =
-    each("{inner} == {inner}", "let a = {inner} in {inner} == a", "same({inner}, {inner})")
-  source = """
-    def f(x) = g(x, 16)
-    def g(x, n) = if n == 0 then {leaf} else if {condition} then 1 else 0
-    def same(a, b) = a == b
-    """
-  expect calls_in_little_memory(source) > 130_000
-}
-
-// The first parameter is unknown, and each list that's given ends in `long`. The megabyte leaves
-// too little stack for anything to recurse along that.
-fn check_with_long_lists(seed: u32, long: Value) {
-  var sample = samples.new(seed, is_about_lists: true), known: List<Value?> = [none]
-  for input in sample.inputs()[1..] {
-    start = samples.to_value(input)
-    var value = if start.is_list() { copy long } else { copy start }
-    for item in reverse start.items() { value = values.prepend(item, value) }
-    known.push(value)
-  }
-
-  program = sample.program()
-  limits = Limits { unfolding: sample.pick([Size(0), 5]), copies: sample.pick([Size(1), 4]) }
-  remaining = tasks.isolated(limits: tasks.Limits { memory: 1 << 20 }, () => {
-    specialize(program, variants.of(0, known), limits).program
-  })
-
-  all = known.map(given => given else :number(2))
-  before = machine.run(program, 0, all, max_steps: 2_000) catch _ { return }
-  expect machine.run(remaining, 0, [:number(2)], max_steps: 1_000_000).answer == before.answer
-}
-
-test "a made-up program is specialized however long its known lists are" (seed: u32) {
-  set_time_limit(120s)
-  var long: Value = :empty
-  for item in 0..110_000 { long = values.prepend(:number(item % 10), long) }
-  for step in 0..10 { check_with_long_lists(seed +% u32(step), long) }
 }

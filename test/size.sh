@@ -28,7 +28,7 @@ def ackermann(m, n) =
 END
 expect_same_answer 100
 
-# Millions of calls are unfolded. src/specializer.tests limits the memory that this may take.
+# Millions of calls are unfolded. src/unfolding.tests limits the memory that this may take.
 echo 'def fib(n) = if n < 2 then n else fib(n - 1) + fib(n - 2)' > original.fun
 specialize -q --unfold-limit 10000000 n=30
 printf '# fib(n = 30)\ndef fib() = 832040\n' | cmp - remaining.fun
