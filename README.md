@@ -1,10 +1,14 @@
 # mix
 
-`mix` takes a program in a small functional language and some of its inputs, and prints a program
-that needs only the rest. Then it prints the source, annotated with why each delayed expression
-couldn't be computed early.
+A general routine often runs thousands of times with the same configuration. `mix` does that
+configuration's share of the work once, in advance. You give it a program in a small functional language
+and some of the program's inputs, and it prints a program that needs only the rest. This is called
+specializing. Then it prints the source, annotated with why each delayed expression couldn't be computed
+early.
 
-Build it with `stet build -o tmp/mix`.
+## Using it
+
+Build it with `stet build -o tmp/mix`. This specializes a power function for the exponent 3:
 
 ```
 $ tmp/mix specialize examples/power.fun n=3
@@ -26,7 +30,8 @@ def power(x) = x * (x * x)
 #      |                     ----- now
 ```
 
-The annotations are comments, so the whole output can be run. `-q` leaves them out.
+The annotations are comments, and `-q` leaves them out. `mix run` runs a program, whether it's yours or
+one that `mix specialize` printed. This makes a matcher for one pattern, and then runs it on a path:
 
 ```
 $ tmp/mix specialize examples/glob.fun 'pattern=["src", "**", "*", "test"]' > tmp/tests.fun
@@ -67,32 +72,37 @@ the value would mean there, unless a parameter or a `let` hides it.
 | `fail(e)` | Stops the program, as overflow, division by zero and a wrong type do |
 | `later(e)` | The value of `e`, which the specializer treats as unknown |
 
+Apart from `\n` and `\t`, which are written as escapes, a text can't hold a control character. That
+includes the marks that set the direction of writing, such as U+200F, which pasted Hebrew or Arabic may
+have.
+
+A failure's message cuts a value short after 60 bytes, and puts `...` in place of the rest. So in
+`fail([x, "a long explanation"])`, it's best to put the short part first.
+
 ## How it decides
 
-- An operation on known values is computed, unless it fails. Then it's kept, to fail at run time.
-- A known result doesn't wait for unknown work that comes with it. That work gets a `let`, and is
-  still done once and in its order, even if nothing uses it.
-- A call is unfolded if each test that it reaches in that function can be decided. Otherwise it
-  calls a copy of the function that's specialized for its known arguments.
-- A call that would unfold into more than `--unfold-limit` calls (10,000) is left for run time. Its
-  copy is still specialized for the known arguments that its recursion doesn't change. There are
-  fixed limits on depth and size too, which NOTES.md gives, so a loop of over about 16,000 rounds
-  is never unfolded.
-- If a function would need more than `--copy-limit` copies (200), the parameter that was the last to
-  take a new value is passed at run time instead, and specializing starts again. Of several, it's the
-  one that has taken the most values. So a counter gives way, and a state that has run out of new
-  values doesn't. That falls short where a state or a setting takes a new value after the counter's
-  last: it gives way first, and isn't tried again. A machine that counts its steps and goes one of two
-  ways in each may lose its states if it has over 73. Then raise the limit, or start the count at
-  `later(0)`.
-- A list or a text of over 60 bytes that would be written at two or more places is defined once, after
-  the last function, as `constant_1`, `constant_2` and so on. Only whole constants count, and not their
-  parts. One that ends a list counts too, as in `x :: constant_1`.
+A value is *known* if it can be worked out from the inputs that you gave. An operation on known values
+is computed now, unless it fails. Then it's kept, to fail at run time. A call is dealt with in one of
+two ways.
 
-## Operations that change nothing
+- If the test of each `if` that the call reaches in its function is known, the call is *unfolded*. That
+  means that it's replaced by the function's body, with whatever is known there computed. Unfolding is
+  how `power(x, 3)` became `x * (x * x)`.
+- Otherwise it stays a call, but to a *copy* of the function. A copy has the known arguments built in,
+  and takes only the others. It gets a name such as `go_1`, and a comment that says what it knows. Calls
+  with the same known arguments share one copy.
+
+A known result doesn't wait for unknown work that comes with it. That work gets a `let`, and is still
+done once and in its order, even if nothing uses it.
+
+A list or a text of over 60 bytes that would be written at two or more places is defined once, after the
+last function, as `constant_1`, `constant_2` and so on. Only whole constants count, and not their parts.
+One that ends a list counts too, as in `x :: constant_1`.
+
+### Operations that change nothing
 
 These are printed as just `e`, whether the 0, 1, `true` or `false` is written, given as an input or
-computed early. A `let` that would then only rename a variable goes too.
+computed early. A `let` that would then only rename a variable goes too, and no other does.
 
 - `e + 0`, `0 + e` and `e - 0`
 - `e * 1`, `1 * e` and `e / 1`
@@ -106,7 +116,7 @@ since `x` might be a text. NOTES.md says how far `mix` looks to tell those apart
 Nothing else is simplified, so `e * 0` stays, and so does `e * later(1)`, which is printed as `e * 1`. In
 the annotated source, an operation that's left out is still marked as waiting.
 
-## Partly known lists
+### Partly known lists
 
 A list with unknown items is partly known if it's made by `[…]`, or by `::` onto a known or partly
 known list. So an interpreter that keeps its variables or its stack in a list is compiled away too.
@@ -132,68 +142,76 @@ def go_1(n, s_1) = if n == 0 then s_1 else go_1(n - 1, s_1 * 3)
   that's left for run time.
 - A list is only built if it's needed whole, and then no more often than the original built it.
 - A copy takes each unknown item as a parameter. If it needs the list whole, it's passed that too.
-- At the unfolding limit, a partly known list is passed whole if what's known of it differs between
-  the first call and the last one that was reached. So it stays partly known if just its unknown items
-  change, or if its known ones happen to be back where they started. The copy limit then still applies.
-- If it's partly known lists that take a function past `--copy-limit`, the parameter that was the last
-  to take a new one gives way, by the same rule. First the known items that keep changing become
-  unknown, and a state that's in the same list as a counter may go with it. If that isn't enough, its
-  partly known lists are passed whole. So are those of a parameter with over 1,000 unknown items.
+
+## Limits
+
+### The unfolding limit
+
+A call that would unfold into more than `--unfold-limit` calls (10,000) is left for run time. Its copy
+is still specialized for the known arguments that its recursion doesn't change. A partly known list is
+passed whole if what's known of it differs between the first call and the last one that was reached.
+
+There are fixed limits on depth and size too, which NOTES.md gives, so a loop of over about 16,000
+rounds is never unfolded.
+
+### The copy limit
+
+A loop with a known counter and an unknown end could need a copy for every count. So if a function would
+need more than `--copy-limit` copies (200), one of its parameters *gives way*. That means that the copies
+know less about it, and specializing starts again. The parameter is the one that was the last to take a
+new value, and of several, the one that has taken the most. So a counter gives way, and a state that has
+run out of new values doesn't. There are three ways of giving way:
+
+1. If wholly known values are enough to pass the limit, the parameter is passed at run time.
+2. Otherwise it's partly known lists that pass it, and the parameter is chosen by those. The known items
+   that keep changing in its lists become unknown.
+3. If that isn't enough, its partly known lists are passed whole. So are those of a parameter with over
+   1,000 unknown items, whatever the limit is.
+
+This can give up more than it has to, though the answers stay right:
+
+- A state or a setting that takes a new value after the counter's last gives way first, and isn't tried
+  again. A machine that counts its steps and goes one of two ways in each may lose its states if it has
+  over 73. A state that's in the same list as a counter may go with it, too.
+- A helper may lose its copies because of a loop's copies that are then thrown away. If each round of a
+  counting loop calls `clamp(x, i)`, that can use up the copies of `clamp`. Then a `clamp(x, 255)`
+  elsewhere gets none, even after `i` has given way.
+
+Starting the count at `later(0)` avoids these, and raising the limit may help a machine with many states.
+
+### Time
+
+Each limit applies to one call or one function, and there's no budget for the whole job. Each call in
+each copy may unfold up to the limit, and that's done again whenever a parameter gives way. So a program
+with hundreds of counting loops, or whose copies each reach the unfolding limit in different calls, can
+take minutes. A known list of over 100,000 items also slows each call that it's passed to.
 
 ## What's proved, and what's tested
 
-src/meaning.stet defines the language. These are proved against it, for every program, choice of
-known inputs and limit. They cover the work after the program and its inputs have been read, and before
-the result is written out as text.
+src/meaning.stet defines the language. The following are **proved** against it, for every program,
+choice of known inputs and limit. They cover the work after the program and its inputs have been read.
 
-- If the original ends, with a value or a failure, the specialized program ends in the same way on
-  the remaining inputs. If the original runs forever, so does the specialized program. Both hold when
-  a limit is reached, too, and where operations that change nothing are left out.
-- A call's arguments have the known values and known items that its copy expects.
+- On the remaining inputs, the specialized program ends just as the original does, with the same value
+  or the same failure. If the original runs forever, so does it.
 - A function never gets two copies for the same known values and known items. For a partly known list,
   that relies on equal lists being recorded alike, which is only tested.
-- Specializing never runs forever. That covers unfolding, making copies, and starting again after a
-  limit is reached.
+- Specializing never runs forever, though writing the result out isn't covered by that proof.
 - If `run` arrives at a value or a failure, it's the one that the language defines.
 
-None of the proofs limits time or memory, or rules out a crash, such as running out of stack on a huge
-list. Three things that they rely on are checked each time that `mix` specializes, and it crashes if one
-is false: each variable and shared list is in scope where it's used, an argument with known parts takes
-no work, and a list that a copy needs whole is found in its argument.
+Some things are **checked each time** that `mix` specializes. It reads its whole output back, and prints
+nothing unless that's the specialized program. It's proved that what it then prints ends just as the
+original does. The proofs also rely on a few checks of its own bookkeeping, such as that each variable
+is in scope, and it crashes if one fails. No proof rules out a crash, or limits time or memory.
 
-`mix` also reads its whole output back each time, with the named constants and annotations. If that isn't
-the specialized program, nothing is printed. It's proved that a text which passes this check ends just
-as the original does, and that this text is what `specialize` prints.
+Everything else is **only tested**, on examples and on made-up programs. Those are compared with a
+separate, plain interpreter (src/model.tests), and with a plain model of what has to wait
+(src/decisions.tests). So these are tested and not proved:
 
-The rest is only tested, on examples and on made-up programs. Those are compared with a separate, plain
-interpreter (src/model.tests), and with a plain model of what has to wait (src/decisions.tests).
-
-- The parser reads programs and inputs as the language says. Each `NAME=VALUE` reaches its parameter,
-  and `--entry` and the other options take effect.
-- `run` does arrive at an answer if the program has one, and prints it.
-- The output passes its check, unless it nests too deeply. Its entry asks for just the unknown inputs,
-  and nothing crashes.
-- Just the large constants that would be repeated are named, so none is written twice. Naming changes
-  no count of steps, and the output can be specialized again.
-- A function gets as many copies as the limit allows, and no more. A counter costs a made-up state
-  machine of up to 64 states none of its copies, if they're different parameters.
-- The operations, tests and calls that are left are just those that have to wait, in their order, but
-  for some that change nothing. A partly known list is only built, or passed whole, where it's needed
-  whole. Only examples show which known arguments and items a copy is given, what else gives way at the
-  copy limit, and that the limits on size and depth apply.
-- An operation that changes nothing is left out if its operand's own operators show its type. Only
-  examples show the other ways that one goes, and which `let`s go with it.
-- Each delayed expression is shown with a reason. What a reason names does reach that expression, by
-  the route that it gives, and the counts are right. Each mark is under its expression.
-- The specialized program does no more operations, tests or calls than the original, however often a
-  list is needed whole, and has no function that isn't called. `--show-steps` counts `let`s, and each
-  item that a copy is passed, so it's usually lower but not always.
-- The work of specializing is bounded by the limits. There's a fresh start each time that a parameter
-  or some of its items give way, and each call in each copy unfolds up to the limit. So the limits
-  multiply, and a program with hundreds of counting loops, or whose copies each run away in different
-  calls, can take minutes.
-- A known list of millions of items doesn't run specializing out of stack. Passing a large value along
-  doesn't make a copy take longer, except that each call takes time for a list's length beyond 100,000.
-  Leaving operations out adds little time, even where one function calls 20,000 others.
-- Unfolding keeps no memory for the steps that it has finished, apart from the code that it's making.
-  Unfoldings of 130,000 to 300,000 calls have to fit in a megabyte. No other use of memory is tested.
+- Programs, inputs and options are read correctly, and `run` does arrive at an answer if there is one.
+- All that can be computed early is, and the specialized program does no more work than the original,
+  as rule 7 in NOTES.md counts it.
+- The limits, the naming of constants and the choice of operations to leave out follow the rules above.
+- Each delayed expression is marked in the right place, with a reason that's true.
+- Specializing doesn't crash, and copes with very deep programs, tables of millions of items and
+  programs of 20,000 functions. A long unfolding keeps no memory for its finished steps, and no other
+  use of memory is tested.
