@@ -77,7 +77,7 @@ pub fn Unfolding.must_wait(self, call: Begun) -> Bool { @undecided.has(call.numb
 
 // Records that a call must wait, so its code is thrown away. The calls inside it are forgotten:
 // they'll get no notes anyway, and keeping them would take memory for each step.
-pub fn Unfolding.abandon(edit self, call: Begun) {
+pub inline fn Unfolding.abandon(edit self, call: Begun) {
   while @undecided.size > call.undecided {
     decreases @undecided.size
 
